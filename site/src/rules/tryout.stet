@@ -1,0 +1,155 @@
+// Everything that people enter: the children, the evaluators, their scores and the teams. Ratings
+// and placements are always worked out from this, and are never stored.
+import json { Json }
+
+pub type Tenths = Decimal(1)
+
+// The scale starts at 1, so a zero can't be stored in place of a score that's missing.
+pub type Score = Tenths where 1.0 <= it <= 10.0, "Scores run from 1 to 10."
+pub type Age = Int where 3 <= it <= 19, "Ages run from 3 to 19."
+pub type Bib = Int where 0 <= it <= 9999, "Bib numbers run from 0 to 9999."
+pub type RosterSize = Int where 1 <= it <= 99, "A roster has from 1 to 99 places."
+pub type KeeperCount = Int where 0 <= it <= 9, "A team can ask for up to 9 goalkeepers."
+
+// A coach's decision about a child, which the proposal works around.
+pub type Pin = team(id: Int) | not_placed
+
+pub data Child { name: Text, age: Age, bib: Bib? = none, is_keeper: Bool = false }
+
+pub data Player {
+  key id: Int,
+  child: Child,
+  // The keys are evaluators' ids. One who didn't see the child has no entry.
+  scores: Map<Int, Score> = Map(),
+  pin: Pin? = none,
+}
+
+pub data Evaluator { key id: Int, name: Text, is_available: Bool = true }
+
+pub data Limits { size: RosterSize, max_age: Age? = none, keepers: KeeperCount = 1 }
+pub data Team { key id: Int, name: Text, limits: Limits }
+
+pub type Tryout {
+  pub title: Text,
+  pub readonly players: List<Player> = [],
+  pub readonly evaluators: List<Evaluator> = [],
+  // The most competitive team comes first.
+  pub readonly teams: List<Team> = [],
+  next_id: Int = 1,
+}
+  // No child, evaluator or team is listed twice.
+  claim are_distinct(@players.map(player => player.id), @next_id)
+  claim are_distinct(@evaluators.map(evaluator => evaluator.id), @next_id)
+  claim are_distinct(@teams.map(team => team.id), @next_id)
+  // Every score was given by one of the evaluators.
+  // allow(slow-guard): A child has only a few scores, and a tryout has a few dozen evaluators.
+  claim every player in @players {
+    every id, _ in player.scores { @evaluators.any(evaluator => evaluator.id == id) }
+  }
+
+fn are_distinct(ids: [Int], next_id: Int) -> Bool {
+  every i in 0..ids.size { ids[i] < next_id and not ids[..i].has(ids[i]) }
+}
+
+pub Tryout is Json
+pub Player is Json
+pub Child is Json
+pub Pin is Json
+pub Evaluator is Json
+pub Team is Json
+pub Limits is Json
+
+pub fn Tryout.new(title: Str) -> Tryout { Tryout { title } }
+
+pub fn Tryout.player(self, id: Int) -> read Player? {
+  @players.first_where(player => player.id == id)
+}
+
+pub fn Tryout.evaluator(self, id: Int) -> read Evaluator? {
+  @evaluators.first_where(evaluator => evaluator.id == id)
+}
+
+// The methods that take an id do nothing if it has gone, since another tab may have removed it.
+
+pub fn Tryout.add_player(edit self, child: Child) -> ignorable Int {
+  @players.push(Player { id: @next_id, child })
+  @next_id += 1
+  @next_id - 1
+}
+
+pub fn Tryout.describe_player(edit self, id: Int, child: Child) {
+  at = @players.find_where(player => player.id == id) else return
+  @players[at].child = child
+}
+
+pub fn Tryout.remove_player(edit self, id: Int) {
+  at = @players.find_where(player => player.id == id) else return
+  @players.remove(at)
+}
+
+pub fn Tryout.set_pin(edit self, id: Int, pin: Pin?) {
+  at = @players.find_where(player => player.id == id) else return
+  @players[at].pin = pin
+}
+
+// A score of none takes back the one that was there.
+pub fn Tryout.set_score(edit self, player_id: Int, evaluator_id: Int, score: Score?) {
+  at = @players.find_where(player => player.id == player_id) else return
+  if @evaluator(evaluator_id) is none { return }
+  if score is some(given) {
+    @players[at].scores[evaluator_id] = given
+  } else {
+    @players[at].scores.swap_remove(evaluator_id)
+  }
+}
+
+pub fn Tryout.add_evaluator(edit self, name: Str) -> ignorable Int {
+  @evaluators.push(Evaluator { id: @next_id, name })
+  @next_id += 1
+  @next_id - 1
+}
+
+pub fn Tryout.update_evaluator(edit self, evaluator: Evaluator) {
+  at = @evaluators.find_where(other => other.id == evaluator.id) else return
+  @evaluators[at] = evaluator
+}
+
+// Their scores go with them.
+pub fn Tryout.remove_evaluator(edit self, id: Int) {
+  at = @evaluators.find_where(evaluator => evaluator.id == id) else return
+  @evaluators.remove(at)
+  for edit player in @players { player.scores.swap_remove(id) }
+}
+
+// The new team is the least competitive.
+pub fn Tryout.add_team(edit self, name: Str, limits: Limits) -> ignorable Int {
+  @teams.push(Team { id: @next_id, name, limits })
+  @next_id += 1
+  @next_id - 1
+}
+
+pub fn Tryout.update_team(edit self, team: Team) {
+  at = @teams.find_where(other => other.id == team.id) else return
+  @teams[at] = team
+}
+
+pub fn Tryout.remove_team(edit self, id: Int) {
+  at = @teams.find_where(team => team.id == id) else return
+  @teams.remove(at)
+}
+
+// Trades a team's tier with that of the one above it.
+pub fn Tryout.raise_team(edit self, id: Int) {
+  at = @teams.find_where(team => team.id == id) else return
+  if at > 0 { @teams.swap(at - 1, at) }
+}
+
+// The plain average of the scores that were given, before any correction.
+pub fn Player.average(self) -> F64? {
+  claim (result is none) == @scores.is_empty()
+
+  if @scores.is_empty() { return none }
+  F64(@scores.values().sum(score => score.units)) / F64(10 * @scores.size)
+}
+
+pub fn points(score: Score) -> F64 { F64(score.units) / 10.0 }

@@ -1,0 +1,52 @@
+import json
+
+fn two_scores() -> (Tryout, Int, Int) {
+  var tryout = Tryout("Spring")
+  mia = tryout.add_player(Child { name: "Mia", age: 11 })
+  dana = tryout.add_evaluator("Dana")
+  raj = tryout.add_evaluator("Raj")
+  tryout.add_evaluator("Lee")
+  tryout.set_score(mia, dana, 8.0)
+  tryout.set_score(mia, raj, 7.0)
+  (tryout, mia, dana)
+}
+
+test "an average leaves out the evaluators who gave no score" {
+  (tryout, _, _) = two_scores()
+  expect tryout.players[0].average() == 7.5
+}
+
+test "a score that's taken back is missing, and not zero" {
+  (start, mia, dana) = two_scores()
+  var tryout = start
+  tryout.set_score(mia, dana, none)
+  expect tryout.players[0].average() == 7.0
+  expect Score.of(0.0) is none
+}
+
+test "an evaluator's scores go with them, and they can't give more" {
+  (start, mia, dana) = two_scores()
+  var tryout = start
+  tryout.remove_evaluator(dana)
+  tryout.set_score(mia, dana, 1.0)
+  expect tryout.players[0].average() == 7.0
+}
+
+test "a team can be raised as far as the top" {
+  var tryout = Tryout("Spring")
+  tryout.add_team("Red", Limits { size: 9 })
+  blue = tryout.add_team("Blue", Limits { size: 9 })
+  tryout.raise_team(blue)
+  tryout.raise_team(blue)
+  expect tryout.teams.map(team => team.name) == ["Blue", "Red"]
+}
+
+test "a saved tryout reads back, unless it lists a child twice" {
+  (tryout, _, _) = two_scores()
+  expect json.try_decode<Tryout>(json.encode(tryout)) == tryout
+
+  mia = `{"id":1,"child":{"name":"Mia","age":11}}`
+  saved = `{"title":"","next_id":2,"players":[PLAYERS]}`
+  expect json.try_decode<Tryout>(saved.replace("PLAYERS", mia)) is not none
+  expect json.try_decode<Tryout>(saved.replace("PLAYERS", "{mia},{mia}")) is none
+}
