@@ -1,0 +1,28 @@
+import ./tryout { Child, Score, Tryout }
+
+// Builds a tryout from a grid, with a row for each child and a column for each evaluator. The
+// evaluators are A, B, C and so on, and their ids are 1, 2, 3.
+pub fn tryout_of(grid: [List<Score?>]) -> Tryout {
+  var tryout = Tryout("Test")
+  for column in 0..(grid.map(row => row.size).max() else 0) {
+    tryout.add_evaluator("{Char(u8(65 + column))}")
+  }
+
+  for number, row in grid {
+    id = tryout.add_player(Child { name: "Child {number}", age: 11 })
+    for column, score in row { tryout.set_score(id, column + 1, score) }
+  }
+
+  tryout
+}
+
+// A generated grid of scores. It's sparse, so that the evaluators often fall into several circles.
+pub data Mark { child: Int, evaluator: Int, score: Score }
+  where 0 <= child < 10 and 0 <= evaluator < 6
+
+pub fn grid_of(marks: [Mark]) -> List<List<Score?>> {
+  var grid = List.filled(10, List<Score?>.filled(6, none))
+  for mark in marks.first_items(30) { grid[mark.child][mark.evaluator] = mark.score }
+
+  grid
+}
