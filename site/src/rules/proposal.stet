@@ -1,30 +1,86 @@
-// Proposes the teams. The coaches' pins come first, and then each team picks in turn from the top.
+// Proposes the teams. The coaches' pins come first, and then the teams pick from the rest.
 import ./board { Board }
+import ./draft { Candidate, are_on, is_passed_over, only_adds, pick_teams }
 import ./tryout { Tryout }
-
-// A child whom the teams can pick, since they have a rating and no pin holds them.
-data Candidate { child: Size, strength: Int }
 
 // `strengths` has a number for each of the tryout's players, or none for one who has no scores.
 pub fn propose(tryout: Tryout, strengths: [Int?]) -> Board {
   require strengths.size == tryout.players.size
   claim identical(result.players, tryout.players) and result.teams == tryout.teams
 
-  var board = Board(tryout.players, tryout.teams)
-  var ranking = List<Candidate>()
-  for child, strength in strengths {
-    if not follow_pin(edit board, child) and strength is some(known) {
-      ranking.push(Candidate { child, strength: known })
+  // Only a coach can place a child who has no scores.
+  claim every child, player in tryout.players {
+    if strengths[child] is none and player.pin is none { not result.is_placed(child) }
+  }
+
+  // Nobody with scores is left out while a team that could have them has room.
+  claim every child, player in tryout.players {
+    if strengths[child] is not none and player.pin is none {
+      every team in 0..tryout.teams.size { not result.can_join(child, team) }
     }
   }
 
-  ranking.sort_by(candidate => -candidate.strength)
-  for team in 0..tryout.teams.size {
-    pick_keepers(edit board, team, ranking)
-    pick_the_rest(edit board, team, ranking)
+  // A field player is never passed over for a weaker one, by a team that they're young enough for.
+  claim every child, player in tryout.players {
+    every rival, other in tryout.players {
+      if player.pin is none
+          and other.pin is none
+          and strengths[child] is some(higher)
+          and strengths[rival] is some(lower)
+          and higher > lower {
+        not is_passed_over(result, child, rival)
+      }
+    }
   }
 
+  var board = Board(tryout.players, tryout.teams)
+  ranking = follow_pins(edit board, strengths).sorted_by(candidate => -candidate.strength)
+  pick_teams(edit board, ranking)
   board
+}
+
+// Places the children who are pinned, and returns the others who can be ranked.
+fn follow_pins(edit board: Board, strengths: [Int?]) -> List<Candidate> {
+  require strengths.size == board.players.size
+  claim only_adds(old board, board)
+  claim are_on(board, result)
+  claim every candidate in result {
+    strengths[candidate.child] == candidate.strength
+      and board.places[candidate.child] == (old board).places[candidate.child]
+  }
+
+  claim every child, player in board.players {
+    if player.pin is none {
+      board.places[child] == (old board).places[child]
+        and if strengths[child] is some(strength) { result.has(Candidate { child, strength }) }
+    }
+  }
+
+  var candidates = List<Candidate>()
+  for child, strength in strengths {
+    invariant are_on(board, candidates)
+    invariant every other, place in old board.places {
+      if other >= child or board.players[other].pin is none { board.places[other] == place }
+    }
+
+    invariant every candidate in candidates {
+      candidate.child < child
+        and strengths[candidate.child] == candidate.strength
+        and board.places[candidate.child] == (old board).places[candidate.child]
+    }
+
+    invariant every other in 0..child {
+      if board.players[other].pin is none and strengths[other] is some(known) {
+        candidates.has(Candidate { child: other, strength: known })
+      }
+    }
+
+    if not follow_pin(edit board, child) and strength is some(known) {
+      candidates.push(Candidate { child, strength: known })
+    }
+  }
+
+  candidates
 }
 
 // Returns false if the child has no pin, or has one that would break a team's limits.
@@ -38,38 +94,4 @@ fn follow_pin(edit board: Board, child: Size) -> Bool {
       true
     }
   }
-}
-
-fn pick_keepers(edit board: Board, team: Size, ranking: [Candidate]) {
-  for candidate in ranking {
-    child = candidate.child
-    if board.is_keeper(child) and board.can_join(child, team) and board.keepers_short(team) > 0 {
-      board.place(child, team)
-    }
-  }
-}
-
-fn pick_the_rest(edit board: Board, team: Size, ranking: [Candidate]) {
-  for candidate in ranking {
-    child = candidate.child
-    if board.can_join(child, team) {
-      board.place(child, team_in_need(board, child, team, ranking) else team)
-    }
-  }
-}
-
-// A team takes an extra goalkeeper on merit only if enough are left for the teams below it.
-// Otherwise this is the one of those that the goalkeeper goes to.
-fn team_in_need(board: Board, child: Size, team: Size, ranking: [Candidate]) -> Size? {
-  if not board.is_keeper(child) { return none }
-  var spare =
-    ranking.count(other => board.is_keeper(other.child) and not board.is_placed(other.child))
-  for lower in team + 1..board.teams.size { spare -= board.keepers_short(lower) }
-
-  if spare > 0 { return none }
-  for lower in team + 1..board.teams.size {
-    if board.keepers_short(lower) > 0 and board.can_join(child, lower) { return lower }
-  }
-
-  none
 }
