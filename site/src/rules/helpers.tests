@@ -1,4 +1,4 @@
-import ./tryout { Child, Score, Tryout }
+import ./tryout { Child, Limits, Score, Tryout }
 
 // Builds a tryout from a grid, with a row for each child and a column for each evaluator. The
 // evaluators are A, B, C and so on, and their ids are 1, 2, 3.
@@ -25,4 +25,19 @@ pub fn grid_of(marks: [Mark]) -> List<List<Score?>> {
   for mark in marks.first_items(30) { grid[mark.child][mark.evaluator] = mark.score }
 
   grid
+}
+
+// A tryout in which two evaluators agree about every child. The first team has these limits, and so
+// on.
+pub fn agreed_tryout(scores: [Score], teams: [Limits]) -> Tryout {
+  var tryout = tryout_of(scores.map(score => [some(score), score]))
+  for number, limits in teams { tryout.add_team("Team {number}", limits) }
+
+  tryout
+}
+
+pub fn change_child(edit tryout: Tryout, child: Size, change: fn(edit Child)) {
+  var changed = copy tryout.players[child].child
+  change(edit changed)
+  tryout.describe_player(tryout.players[child].id, changed)
 }

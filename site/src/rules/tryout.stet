@@ -29,8 +29,16 @@ pub data Evaluator { key id: Int, name: Text, is_available: Bool = true }
 pub data Limits { size: RosterSize, max_age: Age? = none, keepers: KeeperCount = 1 }
 pub data Team { key id: Int, name: Text, limits: Limits }
 
+// A placement is too close to call if the chance that it's wrong is at least this.
+pub table Caution | label: Str | chance: F64 {
+  relaxed         | "2 in 5"   | 0.4
+  usual           | "1 in 3"   | 1.0 / 3.0
+  careful         | "1 in 4"   | 0.25
+}
+
 pub type Tryout {
   pub title: Text,
+  pub caution: Caution = :usual,
   pub readonly players: List<Player> = [],
   pub readonly evaluators: List<Evaluator> = [],
   // The most competitive team comes first.
@@ -58,6 +66,7 @@ pub Pin is Json
 pub Evaluator is Json
 pub Team is Json
 pub Limits is Json
+pub Caution is Json
 
 pub fn Tryout.new(title: Str) -> Tryout { Tryout { title } }
 

@@ -1,0 +1,69 @@
+import ./helpers { agreed_tryout, change_child, tryout_of }
+import ./standings { Standings }
+import ./tryout { Limits, Tryout }
+
+const pair = Limits { size: 2 }
+
+fn doubts(tryout: Tryout) -> List<Text> {
+  Standings(tryout).doubts.map(doubt => match doubt {
+    none => "sure"
+    some(:unseen) => "unseen"
+    some(:unlinked) => "unlinked"
+    some(:close(call)) => "{call.rival} at {call.chance.to_fixed(2)}"
+  })
+}
+
+// With four children the noise is sqrt(2 / 5), so a gap of 0.1 is 0.158 of a standard error.
+test "a narrow gap is flagged across a cut, and not within a team" {
+  expect doubts(agreed_tryout([9.0, 6.1, 6.0, 3.0], [pair, pair]))
+    == ["sure", "2 at 0.44", "1 at 0.44", "sure"]
+  expect doubts(agreed_tryout([9.0, 8.9, 3.1, 3.0], [pair, pair]))
+    == ["sure", "sure", "sure", "sure"]
+}
+
+test "a tie for the last place is a toss-up" {
+  expect doubts(agreed_tryout([9.0, 6.0, 6.0], [pair])) == ["sure", "2 at 0.50", "1 at 0.50"]
+}
+
+test "more caution flags a wider gap" {
+  var tryout = agreed_tryout([9.0, 6.4, 6.0, 3.0], [pair, pair])
+  expect doubts(tryout)[1] == "sure"
+  tryout.caution = :careful
+  expect doubts(tryout)[1] == "2 at 0.26"
+}
+
+test "a place that an age limit or a pin decides isn't a close call" {
+  close = agreed_tryout([9.0, 6.1, 6.0], [Limits { size: 2, max_age: 11 }])
+  var too_old = copy close
+  change_child(edit too_old, 2, child => child.age = 12)
+  expect doubts(too_old) == ["sure", "sure", "sure"]
+
+  var pinned = copy close
+  pinned.set_pin(close.players[1].id, :team(close.teams[0].id))
+  expect doubts(pinned) == ["sure", "sure", "sure"]
+}
+
+test "a team's only goalkeeper is weighed against other goalkeepers" {
+  var tryout = agreed_tryout([9.0, 4.1, 8.0, 4.0], [pair])
+  change_child(edit tryout, 1, child => child.is_keeper = true)
+  expect doubts(tryout) == ["sure", "sure", "sure", "sure"]
+  change_child(edit tryout, 3, child => child.is_keeper = true)
+  expect doubts(tryout) == ["sure", "3 at 0.44", "sure", "1 at 0.44"]
+}
+
+test "a goalkeeper is weighed against a field player only if one can be spared" {
+  var tryout = agreed_tryout([9.0, 6.1, 6.0, 3.0], [pair, pair])
+  for keeper in [0, 2] {
+    change_child(edit tryout, keeper, child => child.is_keeper = true)
+  }
+
+  expect doubts(tryout) == ["sure", "sure", "sure", "sure"]
+  change_child(edit tryout, 3, child => child.is_keeper = true)
+  expect doubts(tryout) == ["sure", "2 at 0.44", "1 at 0.44", "sure"]
+}
+
+test "a child outside the main circle is flagged as that, and is nobody's rival" {
+  var tryout = tryout_of([[9.0, none], [6.0, none], [none, 6.0], [none, none]])
+  tryout.add_team("Red", pair)
+  expect doubts(tryout) == ["sure", "sure", "unlinked", "unseen"]
+}

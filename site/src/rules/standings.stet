@@ -1,0 +1,52 @@
+// All that's worked out from a tryout. Each list here is in the order of the tryout's players.
+import ./board { Board }
+import ./doubts { Doubt, find_doubts }
+import ./proposal { propose }
+import ./ratings { Ratings }
+import ./tryout { Tryout }
+
+pub type Standings {
+  pub readonly ratings: Ratings,
+  pub readonly strengths: List<Int?>,
+  pub readonly board: Board,
+  // The board that the plain averages would have given.
+  pub readonly uncorrected: Board,
+  pub readonly doubts: List<Doubt?>,
+}
+
+pub fn Standings.new(tryout: Tryout) -> Standings {
+  claim identical(result.board.players, tryout.players) and result.board.teams == tryout.teams
+
+  // A child with no scores is never ranked. They're flagged, and wait for a look or a coach's pin.
+  claim every child, player in tryout.players {
+    if player.scores.is_empty() {
+      result.strengths[child] is none
+        and result.doubts[child] is some(:unseen)
+        and (player.pin is not none or not result.board.is_placed(child))
+    }
+  }
+
+  ratings = Ratings(tryout)
+  strengths = ratings.by_child.map(rating => strength(rating?.value))
+  board = propose(tryout, strengths)
+  uncorrected = propose(tryout, tryout.players.map(player => strength(player.average())))
+  doubts = find_doubts(board, ratings, tryout.caution)
+  Standings { ratings, strengths, board, uncorrected, doubts }
+}
+
+// Children are ranked by whole millionths of a point, since the prover can reason about those.
+fn strength(points: F64?) -> Int? {
+  ((try points) * 1e6).round().to_int() else panic("a rating is a small number")
+}
+
+pub fn Standings.columns(self) -> List<List<Size>> { @board.columns(@strengths) }
+
+// How many children would be in another column without the correction.
+pub fn Standings.corrected_count(self) -> Int {
+  var count = 0
+  for child, place in @board.places {
+    if place != @uncorrected.places[child] { count += 1 }
+  }
+
+  count
+}
