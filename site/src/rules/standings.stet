@@ -3,6 +3,7 @@ import ./board { Board }
 import ./doubts { Doubt, find_doubts }
 import ./proposal { propose }
 import ./ratings { Ratings }
+import ./second_look { pair_up }
 import ./tryout { Tryout }
 
 pub type Standings {
@@ -12,6 +13,8 @@ pub type Standings {
   // The board that the plain averages would have given.
   pub readonly uncorrected: Board,
   pub readonly doubts: List<Doubt?>,
+  // The id of the evaluator who's to take a second look at the child.
+  pub readonly pairing: List<Int?>,
 }
 
 pub fn Standings.new(tryout: Tryout) -> Standings {
@@ -31,7 +34,8 @@ pub fn Standings.new(tryout: Tryout) -> Standings {
   board = propose(tryout, strengths)
   uncorrected = propose(tryout, tryout.players.map(player => strength(player.average())))
   doubts = find_doubts(board, ratings, tryout.caution)
-  Standings { ratings, strengths, board, uncorrected, doubts }
+  pairing = pair_up(tryout, doubts, ratings.circles.first()?.evaluators else [])
+  Standings { ratings, strengths, board, uncorrected, doubts, pairing }
 }
 
 // Children are ranked by whole millionths of a point, since the prover can reason about those.
