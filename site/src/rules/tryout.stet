@@ -38,6 +38,7 @@ pub table Caution | label: Str | chance: F64 {
 
 pub type Tryout {
   pub title: Text,
+  pub is_sample: Bool = false,
   pub caution: Caution = :usual,
   pub readonly players: List<Player> = [],
   pub readonly evaluators: List<Evaluator> = [],

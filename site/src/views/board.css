@@ -1,0 +1,90 @@
+.tiers {
+  display: grid;
+  grid-auto-columns: minmax(14.5rem, 1fr);
+  grid-auto-flow: column;
+  gap: 0.6rem;
+  overflow-x: auto;
+}
+
+.tier {
+  display: flex;
+  flex-direction: column;
+  border-top: 4px solid var(--tier);
+  border-radius: var(--radius);
+  background: color-mix(in oklab, var(--tier) 8%, var(--background));
+}
+
+header {
+  display: flex;
+  flex-wrap: wrap;
+  align-items: center;
+  gap: 0 0.4rem;
+  padding: 0.45rem 0.65rem 0.2rem;
+}
+
+h2 {
+  flex: 1;
+  overflow: hidden;
+  margin: 0;
+  font-size: 1.05rem;
+  line-height: 2rem;
+  text-overflow: ellipsis;
+  white-space: nowrap;
+}
+
+.count {
+  font-weight: 600;
+  font-variant-numeric: tabular-nums;
+}
+
+.limits {
+  display: flex;
+  justify-content: space-between;
+  width: 100%;
+  margin: 0;
+  color: var(--muted-foreground);
+  font-size: 0.8rem;
+}
+
+.keepers {
+  display: inline-flex;
+  align-items: center;
+  gap: 0.25rem;
+}
+
+.keepers.short {
+  color: var(--destructive);
+  font-weight: 700;
+}
+
+.tier :global(ul) {
+  display: flex;
+  flex: 1;
+  flex-direction: column;
+  gap: 0.25rem;
+  min-height: 6rem;
+  margin: 0;
+  padding: 0.35rem;
+  list-style: none;
+}
+
+.tier :global(li) {
+  display: flex;
+  align-items: center;
+  gap: 0;
+  margin: 0;
+  padding: 0.25rem 0.55rem 0.25rem 0.3rem;
+  border: 1px solid var(--border);
+  border-radius: calc(var(--radius) - 2px);
+  background: var(--card);
+}
+
+.tier :global(li:has(.doubt)) {
+  border-color: color-mix(in oklab, var(--unknown) 55%, var(--card));
+  border-style: dashed;
+}
+
+.tier :global(li:has(.doubt.close)) {
+  border: 1px solid color-mix(in oklab, var(--close-mark) 65%, var(--card));
+  background: color-mix(in oklab, var(--close-mark) 11%, var(--card));
+}

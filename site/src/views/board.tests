@@ -1,0 +1,32 @@
+import test_tabs { css, open_tab }
+import ./pages { columns, open_with, small_tryout }
+
+with test_tabs
+
+test "the first visit shows the sample, with each child once" {
+  tab = open_tab("/")
+  expect tab.texts(css(".tier h2")) == ["Premier", "Select", "United", "Academy", "Not placed"]
+  names = tab.texts(css(".tier .name"))
+  expect names.size == 54 and Set.of(names).size == 54
+}
+
+test "the columns follow the corrected ratings" {
+  tab = open_with(small_tryout())
+  expect columns(tab) == ["Ava Ben", "Cy Dee Flo", "Gus Eve"]
+  expect tab.texts(css(".tier .rating")) == ["8.0", "6.5", "6.4", "5.0", "2.0", "–", "3.0"]
+  expect tab.texts(css(".tier .shirt")) == ["3", "2", "4", "1", "6", "7", "5"]
+}
+
+test "each column shows its size, its age limit and its goalkeepers" {
+  tab = open_with(small_tryout())
+  expect tab.texts(css(".tier .count")) == ["2 of 2", "3 of 3", "2"]
+  expect tab.texts(css(".limits span")) == ["Age 11 and under", "0 GK", "Any age", "1 GK"]
+}
+
+test "cards mark the doubts, and the children whom the correction moved" {
+  tab = open_with(small_tryout())
+  expect tab.texts(css(".player:has(.doubt) .name")) == ["Ben", "Cy", "Gus"]
+  expect tab.texts(css(".tier .doubt")) == ["Close call", "Close call", "No scores"]
+  expect tab.texts(css(".player:has(.shift) .name")) == ["Ben", "Cy"]
+  expect tab.attribute(css(".shift.risen"), "aria-label") == "Without the correction: Blues"
+}

@@ -1,0 +1,63 @@
+// A child's card on the board.
+import icons { Icon }
+import ../rules/doubts { Doubt }
+import ../rules/standings { Standings }
+import ../rules/tryout { Child }
+import ./words
+
+pub data Card {
+  id: Int,
+  child: Child,
+  rating: F64?,
+  doubt: Doubt?,
+  is_pinned: Bool,
+  // The column that plain averages would have put the child in, if that's a different one.
+  uncorrected: Text?,
+  has_risen: Bool,
+}
+
+pub fn card_of(standings: Standings, child: Size) -> Card {
+  player = standings.board.players[child]
+  (place, plain_place) = (standings.board.places[child], standings.uncorrected.places[child])
+  Card {
+    id: player.id,
+    child: player.child,
+    rating: standings.ratings.by_child[child]?.value,
+    doubt: standings.doubts[child],
+    is_pinned: player.pin is not none,
+    uncorrected: if place == plain_place { none } else { standings.board.column_name(plain_place) },
+    has_risen: place < plain_place,
+  }
+}
+
+pub view PlayerCard(card: Card) {
+  <div class="player" data-doubt={card.doubt.map(doubt => words.doubt_label(doubt))}>
+    <Shirt child={card.child}/>
+    <div class="who">
+      <span class="name">{card.child.name}</span>
+      <small>
+        <span>"Age {card.child.age}"</span>
+        if card.child.is_keeper { <abbr class="keeper" title="Goalkeeper">"GK"</abbr> }
+        if card.doubt is some(doubt) { <DoubtTag doubt={doubt}/> }
+      </small>
+    </div>
+    if card.uncorrected is some(column) { <Shift column={column} has_risen={card.has_risen}/> }
+    <b class="rating">{words.points(card.rating)}</b>
+  </div>
+}
+
+view Shift(column: Str, has_risen: Bool) {
+  live tip = "Without the correction: {column}"
+
+  <span class="shift" class.risen={has_risen} role="img" aria-label={@tip} data-tip={@tip}>
+    <Icon name={if has_risen { icons.arrow_up } else { icons.arrow_down }}/>
+  </span>
+}
+
+pub view Shirt(child: Child) {
+  <span class="shirt" class.in-goal={child.is_keeper}>{words.bib(child)}</span>
+}
+
+pub view DoubtTag(doubt: Doubt) {
+  <span class="doubt" class.close={doubt is :close(_)}>{words.doubt_label(doubt)}</span>
+}

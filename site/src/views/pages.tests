@@ -1,0 +1,46 @@
+// What the page tests share.
+import json
+import test_tabs { BrowserTab, css, open_blank_tab }
+import ../rules/tryout { Age, Child, Limits, Score, Tryout }
+
+// Gail marks a point high, and Stan a point low. So the ratings are Ava 8.0, Ben 6.5, Cy 6.4,
+// Dee 5.0, Eve 3.0 and Flo 2.0. By plain averages, Cy's 7.4 would beat Ben's 5.5.
+pub fn small_tryout() -> Tryout {
+  var tryout = Tryout("Spring")
+  tryout.add_team("Reds", Limits { size: 2, max_age: 11, keepers: 0 })
+  tryout.add_team("Blues", Limits { size: 3 })
+  tryout.add_evaluator("Gail")
+  tryout.add_evaluator("Stan")
+  enter(edit tryout, "Dee", 12, [6.0, 4.0])
+  enter(edit tryout, "Ben", 11, [none, 5.5])
+  enter(edit tryout, "Ava", 10, [9.0, 7.0])
+  enter(edit tryout, "Cy", 11, [7.4, none])
+  enter(edit tryout, "Eve", 10, [4.0, 2.0])
+  enter(edit tryout, "Flo", 10, [3.0, 1.0], is_keeper: true)
+  enter(edit tryout, "Gus", 11, [])
+  tryout
+}
+
+// Adds a child with the next bib, and a score or none from each evaluator in turn.
+pub fn enter(edit tryout: Tryout, name: Str, age: Age, scores: [Score?], is_keeper: Bool = false) {
+  bib = tryout.players.size + 1
+  id = tryout.add_player(Child { name, age, bib, is_keeper })
+  for at, score in scores {
+    evaluator_id = tryout.evaluators[at].id
+    tryout.set_score(id, evaluator_id, score)
+  }
+}
+
+pub fn open_with(tryout: Tryout) -> BrowserTab {
+  tab = open_blank_tab()
+  tab.store(:local, "tryout", json.encode(tryout))
+  tab.visit("/")
+  tab
+}
+
+// The names in each column, such as ["Ava Ben", "Cy"].
+pub fn columns(tab: BrowserTab) -> List<Text> {
+  List.filled_by(tab.count(css(".tier")), at => {
+    tab.texts(css(".tier:nth-child({at + 1}) .name")).join(" ")
+  })
+}
