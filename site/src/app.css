@@ -27,3 +27,10 @@ h1 {
 }
 
 main { padding: 0.9rem var(--gutter) 2rem }
+
+.tools {
+  display: flex;
+  gap: 0.2rem;
+  margin-inline-start: auto;
+  background: none;
+}

@@ -1,9 +1,78 @@
-// The tryout that's open, which is saved in the browser.
+// The tryout that's open, which is saved in the browser. Every change to it goes through `change`.
 import storage
+import extra/undo
+import widgets/toasts
+import ./rules/pins { Move }
 import ./rules/sample { sample }
 import ./rules/standings { Standings }
+import ./rules/tryout { Tryout }
+import ./views/words
 
-live saved = storage.slot("tryout", sample())
+// Once another tab has saved, Undo here would erase its work.
+live saved = storage.slot("tryout", sample(), on.outside_change: @history.clear())
+var history = undo.History<Tryout>.new(max_steps: 100)
 
 pub live tryout = @saved.value
 pub live standings = Standings(@tryout)
+pub live can_undo = @history.can_undo()
+pub live can_redo = @history.can_redo()
+
+// The ids of the children who have just changed columns.
+pub var just_moved = List<Int>()
+
+// Makes one step that can be undone, and says whom it moved. `news` is said first, and `subject` is
+// the id of a child whose move it already tells of.
+pub fn change(make_change: pure fn(edit Tryout), news: Str = "", subject: Int? = none) {
+  board = copy @standings.board
+  (before, unpinned) = @saved.change(tryout => {
+    earlier = copy tryout
+    make_change(edit tryout)
+    (earlier, pins.drop_broken_pins(edit tryout))
+  })
+
+  if before == @tryout { return }
+  @history.record(before)
+  moves = pins.moves_between(board, @standings.board)
+  highlight(moves)
+
+  others = moves.filter(move => move.player_id != subject)
+  message = words.sentences([news, words.unpinned(unpinned), words.moves(others)])
+  if not message.is_empty() { toasts.show(message) }
+}
+
+pub fn undo() { travel(tryout => @history.undo(edit tryout)) }
+pub fn redo() { travel(tryout => @history.redo(edit tryout)) }
+
+fn travel(step: fn(edit Tryout) -> Bool) {
+  @saved.read_again()
+  board = copy @standings.board
+  var version = copy @tryout
+  if not step(edit version) { return }
+  @saved.set(version)
+  highlight(pins.moves_between(board, @standings.board))
+}
+
+action highlight(moves: List<Move>) {
+  restart if running
+
+  @just_moved = moves.map(move => move.player_id)
+  await sleep(2s)
+  @just_moved = []
+}
+
+// Pins a child to a column, or says why not.
+pub fn pin(player_id: Int, column: Size) {
+  board = copy @standings.board
+  child = board.position_of(player_id) else return
+  name = board.players[child].child.name
+  if pins.refusal(board, child, column) is some(refusal) {
+    toasts.show(words.refusal(board, child, column, refusal), kind: :warning)
+    return
+  }
+
+  target = pins.pin_for(board, column)
+  news = "{name} is pinned to {board.column_name(column)}."
+  change(tryout => tryout.set_pin(player_id, target), news: news, subject: player_id)
+}
+
+pub fn unpin(player_id: Int) { change(tryout => tryout.set_pin(player_id, none)) }

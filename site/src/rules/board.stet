@@ -25,6 +25,10 @@ pub fn Board.new(players: [Player], teams: [Team]) -> Board {
   Board { players, teams, places: List.filled(players.size, teams.size) }
 }
 
+pub fn Board.position_of(self, player_id: Int) -> Size? {
+  @players.find_where(player => player.id == player_id)
+}
+
 pub fn Board.is_placed(self, child: Size) -> Bool { @places[child] < @teams.size }
 
 pub fn Board.is_keeper(self, child: Size) -> Bool { @players[child].child.is_keeper }

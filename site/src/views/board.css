@@ -88,3 +88,30 @@ h2 {
   border: 1px solid color-mix(in oklab, var(--close-mark) 65%, var(--card));
   background: color-mix(in oklab, var(--close-mark) 11%, var(--card));
 }
+
+.tier :global(li:has(.moved)) { animation: arrive 2s }
+
+@keyframes arrive {
+  0%, 50% { box-shadow: 0 0 0 3px var(--tier) }
+}
+
+/* It floats, so that the columns don't shift under the pointer. */
+.forecast {
+  position: fixed;
+  z-index: 20;
+  top: 0.8rem;
+  left: 50%;
+  width: max-content;
+  max-width: 92vw;
+  margin: 0;
+  padding: 0.6rem 1.1rem;
+  border-radius: 1.5rem;
+  background: #101a14;
+  box-shadow: 0 0 0 1px #fff4, 0 6px 20px #0005;
+  color: white;
+  font-weight: 600;
+  pointer-events: none;
+  translate: -50%;
+}
+
+.forecast.refused { background: #a82a1a }

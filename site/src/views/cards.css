@@ -74,3 +74,13 @@ small {
 }
 
 .doubt.close { color: var(--close) }
+
+.pin {
+  display: flex;
+  flex: none;
+  width: auto;
+  padding: 0.2rem;
+  color: var(--tier);
+}
+
+.pin :global(svg) { fill: currentColor }

@@ -3,6 +3,7 @@ import icons { Icon }
 import ../rules/doubts { Doubt }
 import ../rules/standings { Standings }
 import ../rules/tryout { Child }
+import ../state
 import ./words
 
 pub data Card {
@@ -31,7 +32,7 @@ pub fn card_of(standings: Standings, child: Size) -> Card {
 }
 
 pub view PlayerCard(card: Card) {
-  <div class="player" data-doubt={card.doubt.map(doubt => words.doubt_label(doubt))}>
+  <div class="player" class.moved={state.just_moved.has(card.id)}>
     <Shirt child={card.child}/>
     <div class="who">
       <span class="name">{card.child.name}</span>
@@ -41,6 +42,16 @@ pub view PlayerCard(card: Card) {
         if card.doubt is some(doubt) { <DoubtTag doubt={doubt}/> }
       </small>
     </div>
+    if card.is_pinned {
+      <button
+        class="plain pin"
+        aria-label="Unpin {card.child.name}"
+        data-tip="Pinned by a coach. Click to unpin."
+        on.click={state.unpin(card.id)}
+      >
+        <Icon name={icons.pin}/>
+      </button>
+    }
     if card.uncorrected is some(column) { <Shift column={column} has_risen={card.has_risen}/> }
     <b class="rating">{words.points(card.rating)}</b>
   </div>

@@ -44,3 +44,10 @@ pub fn columns(tab: BrowserTab) -> List<Text> {
     tab.texts(css(".tier:nth-child({at + 1}) .name")).join(" ")
   })
 }
+
+pub fn card(name: Str) -> Text { css(".tier .name", text: name) }
+
+// Drags a child's card to the column that another child is in.
+pub fn drag(tab: BrowserTab, name: Str, beside: Str) { tab.drag(card(name), card(beside)) }
+
+pub fn last_toast(tab: BrowserTab) -> Text { tab.texts(css(".toast")).first() else "" }

@@ -1,6 +1,7 @@
 // How figures and limits are put into words, so that every screen says them alike.
 import ../rules/board { Board }
 import ../rules/doubts { Doubt }
+import ../rules/pins { Move, Refusal }
 import ../rules/tryout { Child, Limits }
 
 // A number that's missing is a dash, and never a zero.
@@ -21,4 +22,32 @@ pub table doubt_label(doubt: Doubt) -> Str {
 // The style sheet has a color for each of six tiers, and one for the children who aren't placed.
 pub fn tier(board: Board, column: Size) -> Text {
   if column < board.teams.size { "{column % 6 + 1}" } else { "none" }
+}
+
+// Joins the sentences that aren't empty.
+pub fn sentences(parts: [Text]) -> Text { parts.filter(part => not part.is_empty()).join(" ") }
+
+// "Ava", "Ava and Ben", or "Ava, Ben and Cy".
+pub fn listed(names: [Text]) -> Text {
+  if names.size < 2 { return names.join("") }
+  "{names[..names.size - 1].join(", ")} and {names[names.size - 1]}"
+}
+
+pub fn children(count: Int) -> Text { count.with_noun("child", "children") }
+
+pub fn moves(made: [Move]) -> Text {
+  if made.size > 4 { return "{children(made.size)} change columns." }
+  sentences(made.map(move => "{move.name} moves to {move.to}."))
+}
+
+pub fn unpinned(names: [Text]) -> Text {
+  if names.is_empty() { "" } else { "The pin no longer fits for {listed(names)}." }
+}
+
+pub fn refusal(board: Board, child: Size, column: Size, reason: Refusal) -> Text {
+  (who, team) = (board.players[child].child, board.column_name(column))
+  match reason {
+    :too_old => "{who.name} is {who.age}, which is too old for {team}."
+    :all_pinned => "Every place on {team} is pinned. Unpin someone first."
+  }
 }

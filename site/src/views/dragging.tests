@@ -1,0 +1,74 @@
+import test_tabs { BrowserTab, css, open_tab, wait }
+import ./pages { card, columns, drag, last_toast, open_with, small_tryout }
+
+with test_tabs
+
+const proposed: List<Text> = ["Ava Ben", "Cy Dee Flo", "Gus Eve"]
+
+fn hold_over(tab: BrowserTab, name: Str, over: Str) {
+  tab.point_at(card(name), 5.0, 5.0)
+  tab.pointer_down()
+  tab.point_at(card(name), 15.0, 5.0)
+  tab.point_at(card(over), 5.0, 5.0)
+  wait(300ms)
+}
+
+test "dragging into a full team pins the child, and the last pick makes room" {
+  tab = open_with(small_tryout())
+  drag(tab, "Eve", "Ava")
+  expect columns(tab) == ["Ava Eve", "Ben Cy Flo", "Gus Dee"]
+  expect last_toast(tab)
+    .contains("Eve is pinned to Reds. Dee moves to Not placed. Ben moves to Blues.")
+
+  tab.reload()
+  tab.click("Unpin Eve")
+  expect columns(tab) == proposed
+}
+
+test "a child who's too old is refused, and nothing changes" {
+  tab = open_with(small_tryout())
+  drag(tab, "Dee", "Ava")
+  expect columns(tab) == proposed and tab.is_disabled("Undo")
+  expect last_toast(tab).contains("Dee is 12, which is too old for Reds.")
+}
+
+test "a team whose places are all pinned takes nobody else" {
+  tab = open_with(small_tryout())
+  drag(tab, "Eve", "Ava")
+  drag(tab, "Gus", "Ava")
+  drag(tab, "Ava", "Eve")
+  expect columns(tab)[0] == "Gus Eve"
+  expect last_toast(tab).contains("Every place on Reds is pinned.")
+}
+
+test "a held card shows what dropping it would do, and Escape puts it back" {
+  tab = open_with(small_tryout())
+  hold_over(tab, "Flo", "Ava")
+  expect tab.texts(css(".forecast")) == ["Ben moves to Blues."]
+  expect tab.texts(css(".keepers")) == ["1 GK", "0 of 1 GK"]
+
+  tab.press("escape")
+  tab.pointer_up()
+  expect columns(tab) == proposed and tab.count(css(".forecast")) == 0
+  expect tab.texts(css(".keepers")) == ["0 GK", "1 GK"]
+}
+
+test "a card that's moved within its column isn't pinned" {
+  tab = open_with(small_tryout())
+  drag(tab, "Flo", "Cy")
+  expect columns(tab) == proposed and tab.is_disabled("Undo")
+}
+
+test "a move can be undone and redone, until another tab changes the tryout" {
+  tab = open_with(small_tryout())
+  drag(tab, "Cy", "Ava")
+  tab.press("ctrl+z")
+  expect columns(tab) == proposed
+  tab.click("Redo")
+  expect columns(tab)[0] == "Ava Cy"
+
+  other = open_tab("/")
+  other.click("Unpin Cy")
+  wait(1s)
+  expect columns(tab) == proposed and tab.is_disabled("Undo")
+}
