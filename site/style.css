@@ -21,3 +21,11 @@
 [data-tier="5"] { --tier: light-dark(#5a4fbf, #aaa2f5) }
 [data-tier="6"] { --tier: light-dark(#8a5a2b, #d8a877) }
 [data-tier="none"] { --tier: var(--unplaced) }
+
+input.score {
+  width: 3.6rem;
+  min-width: 0;
+  padding-inline: 0.2rem;
+  font-variant-numeric: tabular-nums;
+  text-align: center;
+}

@@ -6,6 +6,7 @@ import widgets/toasts
 import widgets/tooltips
 import ./state
 import ./views/board { BoardScreen }
+import ./views/dialogs { OpenDialog }
 
 type Shortcut = undo | redo
 
@@ -51,6 +52,7 @@ view Page() {
       </div>
     </header>
     <main><BoardScreen/></main>
+    <OpenDialog/>
     <toasts.ToastList/>
     <tooltips.Tooltips/>
   </div>

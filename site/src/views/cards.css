@@ -14,6 +14,9 @@
 }
 
 .name {
+  display: block;
+  min-height: 0;
+  padding: 0;
   overflow: hidden;
   font-weight: 600;
   text-align: start;

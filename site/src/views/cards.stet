@@ -4,6 +4,7 @@ import ../rules/doubts { Doubt }
 import ../rules/standings { Standings }
 import ../rules/tryout { Child }
 import ../state
+import ./dialogs
 import ./words
 
 pub data Card {
@@ -35,7 +36,9 @@ pub view PlayerCard(card: Card) {
   <div class="player" class.moved={state.just_moved.has(card.id)}>
     <Shirt child={card.child}/>
     <div class="who">
-      <span class="name">{card.child.name}</span>
+      <button class="plain name" on.click={dialogs.open(:player(card.id))}>
+        {card.child.name}
+      </button>
       <small>
         <span>"Age {card.child.age}"</span>
         if card.child.is_keeper { <abbr class="keeper" title="Goalkeeper">"GK"</abbr> }

@@ -2,6 +2,7 @@
 import ../rules/board { Board }
 import ../rules/doubts { Doubt }
 import ../rules/pins { Move, Refusal }
+import ../rules/standings { Standings }
 import ../rules/tryout { Child, Limits }
 
 // A number that's missing is a dash, and never a zero.
@@ -50,4 +51,37 @@ pub fn refusal(board: Board, child: Size, column: Size, reason: Refusal) -> Text
     :too_old => "{who.name} is {who.age}, which is too old for {team}."
     :all_pinned => "Every place on {team} is pinned. Unpin someone first."
   }
+}
+
+pub fn about(child: Child) -> Text {
+  if child.is_keeper { "Age {child.age}, goalkeeper" } else { "Age {child.age}" }
+}
+
+pub fn lean(value: F64) -> Text {
+  size = value.abs().to_fixed(1)
+  if size == "0.0" { return "marks about average" }
+  "marks {size} {if value > 0.0 { "high" } else { "low" }}"
+}
+
+pub fn doubt_reason(standings: Standings, child: Size, doubt: Doubt) -> Text {
+  board = standings.board
+  match doubt {
+    :unseen => "Nobody has scored this child, so there’s no rating to place them by."
+    :unlinked => "No chain of shared children links their evaluators to the main circle, so the rating is provisional."
+    :close(call) => {
+      (name, column) = (board.players[call.rival].child.name, board.places[call.rival])
+      side = if column < board.places[child] { "behind" } else { "ahead of" }
+      "Just {side} {name} ({board.column_name(column)}), with a {(call.chance * 100.0).to_fixed(0)}% chance that it’s the other way round."
+    }
+  }
+}
+
+// Names the teams that the child is too old for.
+pub fn age_bar(board: Board, child: Size) -> Text? {
+  var names = List<Text>()
+  for column, team in board.teams {
+    if not board.is_young_enough(child, column) { names.push(team.name) }
+  }
+
+  if names.is_empty() { none } else { "Too old for {listed(names)}." }
 }

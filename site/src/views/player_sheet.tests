@@ -1,0 +1,54 @@
+import test_tabs { css }
+import ./pages { card, columns, last_toast, open_with, small_tryout }
+
+with test_tabs
+
+// The four children whom both saw leave three spare scores and no disagreement, so the noise is
+// sqrt(2 / 5). Ben's margin is that times sqrt(1 + 1/8), and his gap from Cy has the variance
+// 0.4 × 2.5, so 0.1 is a tenth of a standard error.
+test "the sheet shows how a rating comes about, and why it's a close call" {
+  tab = open_with(small_tryout())
+  tab.click(card("Ben"))
+  expect tab.texts(css("dialog hgroup p")) == ["Age 11 · Reds"]
+  expect tab.texts(css(".figures dd")) == ["6.5 ± 0.7", "5.5", "1"]
+  expect tab.texts(css(".correction")) == ["marks 1.0 low, so counts as 6.5"]
+  expect tab.texts(css(".reason"))
+    == ["Close call Just ahead of Cy (Blues), with a 46% chance that it’s the other way round."]
+}
+
+test "a child with no scores has dashes, and is placed once one is entered" {
+  tab = open_with(small_tryout())
+  tab.click(card("Gus"))
+  expect tab.texts(css(".figures dd")) == ["–", "–", "0"]
+  tab.type("Stan’s score for Gus", "8")
+  tab.press("enter")
+  expect tab.texts(css(".figures dd")) == ["9.0 ± 0.7", "8.0", "1"]
+  expect last_toast(tab).contains("Gus moves to Reds.")
+}
+
+test "a score that's cleared stops counting, and a zero isn't taken" {
+  tab = open_with(small_tryout())
+  tab.click(card("Ava"))
+  for mistake in ["0", "11", "good"] {
+    tab.type("Stan’s score for Ava", mistake)
+    tab.press("tab")
+    expect tab.texts(css(".figures dd")) == ["8.0 ± 0.4", "8.0", "2"]
+  }
+
+  tab.type("Stan’s score for Ava", "")
+  tab.press("enter")
+
+  // With three shared children left, the margin is sqrt(2 / 4) × sqrt(1 + 1/6).
+  expect tab.texts(css(".figures dd")) == ["8.0 ± 0.8", "9.0", "1"]
+}
+
+test "a child can be pinned and unpinned without dragging" {
+  tab = open_with(small_tryout())
+  tab.click(card("Dee"))
+  expect tab.is_visible("Too old for Reds.")
+  expect tab.texts(css("option[disabled]")) == ["Pin to Reds (too old)"]
+  tab.type("Placement", "Pin to Not placed")
+  expect columns(tab) == ["Ava Ben", "Cy Eve Flo", "Gus Dee"]
+  tab.type("Placement", "Let the ratings decide")
+  expect columns(tab) == ["Ava Ben", "Cy Dee Flo", "Gus Eve"]
+}
