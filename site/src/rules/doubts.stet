@@ -54,6 +54,8 @@ fn closest_call(
       continue
     }
 
+    // If the stronger child is the lower one, it wasn't their ratings that decided it.
+    if chance > 0.5 { continue }
     if closest is some(best) and best.chance >= chance { continue }
     closest = CloseCall { rival, chance }
   }

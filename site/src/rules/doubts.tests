@@ -1,6 +1,6 @@
 import ./helpers { agreed_tryout, change_child, tryout_of }
 import ./standings { Standings }
-import ./tryout { Limits, Tryout }
+import ./tryout { Child, Limits, Tryout }
 
 const pair = Limits { size: 2 }
 
@@ -60,6 +60,16 @@ test "a goalkeeper is weighed against a field player only if one can be spared" 
   expect doubts(tryout) == ["sure", "sure", "sure", "sure"]
   change_child(edit tryout, 3, child => child.is_keeper = true)
   expect doubts(tryout) == ["sure", "2 at 0.44", "1 at 0.44", "sure"]
+}
+
+test "a goalkeeper who's saved for a lower team isn't a close call with a far weaker child" {
+  var tryout = agreed_tryout([9.0, 8.0, 4.0, 1.0], [pair, pair])
+  for keeper in [0, 1] {
+    change_child(edit tryout, keeper, child => child.is_keeper = true)
+  }
+
+  tryout.add_player(Child { name: "Absent", age: 11, is_keeper: true })
+  expect doubts(tryout) == ["sure", "sure", "sure", "sure", "unseen"]
 }
 
 test "a child outside the main circle is flagged as that, and is nobody's rival" {
