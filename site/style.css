@@ -29,3 +29,11 @@ input.score {
   font-variant-numeric: tabular-nums;
   text-align: center;
 }
+
+.field-row {
+  display: grid;
+  grid-auto-columns: minmax(0, 1fr);
+  grid-auto-flow: column;
+  align-items: end;
+  gap: 0.75rem;
+}

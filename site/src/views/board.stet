@@ -9,6 +9,8 @@ import ../rules/standings { Standings }
 import ../rules/tryout { Tryout }
 import ../state
 import ./cards { PlayerCard, card_of }
+import ./column_header { ColumnHeader }
+import ./dialogs
 import ./words
 
 pub view BoardScreen() {
@@ -26,6 +28,17 @@ pub view BoardScreen() {
     none
   }
 
+  <div class="row toolbar">
+    <p class="muted">
+      "Drag a card to pin a child to another team, or click a name to see why they’re there."
+    </p>
+    <button class="small end" on.click={dialogs.open(:new_child)}>
+      <Icon name={icons.user_plus}/>"Add child"
+    </button>
+    <button class="small" on.click={dialogs.open(:new_team)}>
+      <Icon name={icons.plus}/>"Add team"
+    </button>
+  </div>
   <div class="tiers">
     for column in 0..@lists.size {
       name = @board.column_name(column)
@@ -72,34 +85,4 @@ fn preview_drop(tryout: Tryout, standings: Standings, player_id: Int, column: Si
     board,
     outcome: if others.is_empty() { "Nobody else moves." } else { words.moves(others) },
   }
-}
-
-view ColumnHeader(board: Board, column: Size) {
-  count = board.head_count(column)
-
-  <header>
-    <h2>{board.column_name(column)}</h2>
-    if board.teams.get(column) is some(team) {
-      <span class="count">"{count} of {team.limits.size}"</span>
-      <p class="limits">
-        <span>{words.age_limit(team.limits)}</span>
-        <Keepers count={board.keeper_count(column)} wanted={team.limits.keepers}/>
-      </p>
-    } else {
-      <span class="count">"{count}"</span>
-      <p class="limits">"Waiting for a place or a score"</p>
-    }
-  </header>
-}
-
-view Keepers(count: Int, wanted: Int) {
-  <span class="keepers" class.short={count < wanted}>
-    if count < wanted {
-      <Icon name={icons.triangle_alert}/>
-      "{count} of {wanted} GK"
-    } else {
-      <Icon name={icons.hand}/>
-      "{count} GK"
-    }
-  </span>
 }

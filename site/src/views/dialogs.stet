@@ -1,8 +1,10 @@
 // The dialog that's open, if any. Each names its subject by id, so it closes if that's removed.
 import ../state
+import ./child_form { ChildForm }
 import ./player_sheet { PlayerSheet }
+import ./team_form { TeamForm }
 
-pub type Dialog = player(id: Int)
+pub type Dialog = player(id: Int) | new_child | edit_child(id: Int) | new_team | edit_team(id: Int)
 
 var current: Dialog? = none
 
@@ -16,6 +18,14 @@ pub view OpenDialog() {
   match dialog {
     :player(id) => if state.standings.board.position_of(id) is some(child) {
       <PlayerSheet key={id} child={child} on.close={close()}/>
+    }
+    :new_child => <ChildForm key="new" player={none} on.close={close()}/>
+    :edit_child(id) => if state.tryout.player(id) is some(player) {
+      <ChildForm key={id} player={player} on.close={open(:player(id))}/>
+    }
+    :new_team => <TeamForm key="new" team={none} on.close={close()}/>
+    :edit_team(id) => if state.tryout.teams.first_where(team => team.id == id) is some(team) {
+      <TeamForm key={id} team={team} on.close={close()}/>
     }
   }
 }

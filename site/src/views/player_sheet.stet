@@ -6,6 +6,7 @@ import ../rules/pins
 import ../rules/tryout { Player, points }
 import ../state
 import ./cards { DoubtTag, Shirt }
+import ./dialogs
 import ./score_field { ScoreField }
 import ./words
 
@@ -13,6 +14,12 @@ pub view PlayerSheet(child: Size, on.close) {
   live board = state.standings.board
   live player = @board.players[child]
   live column = @board.places[child]
+
+  fn remove() {
+    (id, name) = (@player.id, copy @player.child.name)
+    on.close()
+    state.change(tryout => tryout.remove_player(id), news: "{name} is removed.")
+  }
 
   <dialog.Sheet side={:right} aria-label={@player.child.name} on.close={on.close()}>
     <div class="stack sheet-body" data-tier={words.tier(@board, @column)}>
@@ -34,6 +41,10 @@ pub view PlayerSheet(child: Size, on.close) {
       }
       <Placement board={@board} child={child}/>
       <Scores player={@player}/>
+      <footer class="row">
+        <button on.click={dialogs.open(:edit_child(@player.id))}>"Edit details"</button>
+        <button class="ghost danger end" on.click={remove()}>"Remove child"</button>
+      </footer>
     </div>
   </dialog.Sheet>
 }

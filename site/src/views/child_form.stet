@@ -1,0 +1,47 @@
+import unicode
+import ../rules/names
+import ../rules/tryout { Age, Bib, Child, Player }
+import ../state
+import ./form_dialog { FormDialog }
+
+// Edits a child's details, or adds a child if `player` is none.
+pub view ChildForm(player: Player?, on.close) {
+  var name = player?.child.name else ""
+  var age: Age? = player?.child.age
+  var bib: Bib? = player?.child.bib
+  var is_keeper = player?.child.is_keeper else false
+  var problem: Text? = none
+
+  fn save() {
+    known_age = @age else {
+      @problem = "Enter the child’s age, so that the age limits can be kept."
+      return
+    }
+
+    child = Child { name: unicode.trim(@name), age: known_age, bib: @bib, is_keeper: @is_keeper }
+    @problem = names.child_problem(state.tryout.players, child, player?.id)
+    if @problem is not none { return }
+    if player?.id is some(id) {
+      state.change(tryout => tryout.describe_player(id, child))
+    } else {
+      state.change(tryout => tryout.add_player(child), news: "{child.name} is added.")
+    }
+
+    on.close()
+  }
+
+  <FormDialog
+    title={if player is none { "Add a child" } else { "Edit details" }}
+    accept="Save"
+    problem={@problem}
+    on.submit={save()}
+    on.close={on.close()}
+  >
+    <label>"Name" <input autocomplete="off" value={edit @name}/></label>
+    <div class="field-row">
+      <label>"Age this season" <input inputmode="numeric" value={edit @age}/></label>
+      <label>"Bib" <input inputmode="numeric" placeholder="Optional" value={edit @bib}/></label>
+    </div>
+    <label><input type="checkbox" checked={edit @is_keeper}/>"Goalkeeper"</label>
+  </FormDialog>
+}

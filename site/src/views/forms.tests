@@ -1,0 +1,85 @@
+import test_tabs { BrowserTab, css, role }
+import ./pages { card, columns, last_toast, open_with, small_tryout }
+
+with test_tabs
+
+fn save(tab: BrowserTab, fields: [(Str, Str)]) {
+  for (label, text) in fields { tab.type(label, text) }
+
+  tab.click("Save")
+}
+
+fn problem(tab: BrowserTab) -> Text { tab.texts(css("form .alert")).join("") }
+
+fn choose(tab: BrowserTab, team: Str, option: Str) {
+  tab.click("Options for {team}")
+  tab.click(role(:menuitem, option))
+}
+
+test "a new child needs a name, an age and a bib of their own" {
+  tab = open_with(small_tryout())
+  tab.click("Add child")
+  save(tab, [("Name", " ava ")])
+  expect problem(tab).starts_with("Enter the child’s age")
+  save(tab, [("Age this season", "10")])
+  expect problem(tab) == "Ava is already entered. If there are two, give each a bib."
+  save(tab, [("Bib", "2")])
+  expect problem(tab) == "Ben already has bib 2."
+  save(tab, [("Bib", "20"), ("Name", " ")])
+  expect problem(tab) == "Enter the child’s name."
+  save(tab, [("Name", "Ava")])
+  expect columns(tab) == ["Ava Ben", "Cy Dee Flo", "Gus Ava Eve"]
+}
+
+test "a form that's canceled changes nothing, and starts afresh" {
+  tab = open_with(small_tryout())
+  tab.click("Add child")
+  tab.type("Name", "Half")
+  tab.click("Cancel")
+  tab.click("Add child")
+  expect tab.value("Name") == "" and tab.count(css(".player")) == 7
+}
+
+test "a corrected age takes a pinned child off a team that they're too old for" {
+  tab = open_with(small_tryout())
+  tab.click(card("Ava"))
+  tab.type("Placement", "Pin to Reds")
+  tab.click("Edit details")
+  save(tab, [("Age this season", "12")])
+  expect columns(tab) == ["Ben Cy", "Ava Dee Flo", "Gus Eve"]
+  expect last_toast(tab).starts_with("The pin no longer fits for Ava.")
+}
+
+test "a child who's removed comes back with their scores" {
+  tab = open_with(small_tryout())
+  tab.click(card("Ava"))
+  tab.click("Remove child")
+  expect columns(tab) == ["Ben Cy", "Dee Eve Flo", "Gus"]
+  tab.click("Undo")
+  expect columns(tab) == ["Ava Ben", "Cy Dee Flo", "Gus Eve"]
+}
+
+test "a team's new limits are kept at once" {
+  tab = open_with(small_tryout())
+  choose(tab, "Blues", "Edit name and limits")
+  save(tab, [("Roster size", "1"), ("Goalkeepers", "2")])
+  expect problem(tab) == "A team can’t have more goalkeepers than places."
+  save(tab, [("Roster size", "2"), ("Goalkeepers", "0"), ("Oldest age", "11")])
+  expect columns(tab) == ["Ava Ben", "Cy Eve", "Gus Dee Flo"]
+}
+
+test "teams can be added, reordered and removed" {
+  tab = open_with(small_tryout())
+  tab.click("Add team")
+  save(tab, [("Name", "reds")])
+  expect problem(tab) == "There’s already a team called Reds."
+  save(tab, [("Name", "Golds")])
+  expect columns(tab) == ["Ava Ben", "Cy Dee Flo", "Eve", "Gus"]
+  expect tab.texts(css(".tier .count")) == ["2 of 2", "3 of 3", "1 of 3", "1"]
+
+  choose(tab, "Reds", "Move down a tier")
+  choose(tab, "Golds", "Move up a tier")
+  expect tab.texts(css(".tier h2")) == ["Blues", "Golds", "Reds", "Not placed"]
+  choose(tab, "Golds", "Remove team")
+  expect columns(tab) == ["Ava Ben Flo", "Cy Eve", "Gus Dee"]
+}
