@@ -22,6 +22,8 @@
 [data-tier="6"] { --tier: light-dark(#8a5a2b, #d8a877) }
 [data-tier="none"] { --tier: var(--unplaced) }
 
+main { padding: 0.9rem var(--gutter) 2rem }
+
 input.score {
   width: 3.6rem;
   min-width: 0;
@@ -36,4 +38,20 @@ input.score {
   grid-auto-flow: column;
   align-items: end;
   gap: 0.75rem;
+}
+
+/* A screen's heading, with its buttons. */
+.intro {
+  display: flex;
+  flex-wrap: wrap;
+  align-items: center;
+  gap: 0.6rem 1rem;
+}
+
+.intro hgroup { flex: 1 1 22rem }
+
+.intro :is(h2, p) { margin: 0 }
+
+@media print {
+  .screen-only { display: none }
 }

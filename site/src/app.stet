@@ -1,12 +1,14 @@
 // A board that places young soccer players into tiers, after correcting for generous and strict
 // evaluators.
-import icons { Icon }
 import widgets/shortcuts { Command }
+import widgets/tabs
 import widgets/toasts
 import widgets/tooltips
 import ./state
 import ./views/board { BoardScreen }
 import ./views/dialogs { OpenDialog }
+import ./views/masthead { Masthead, Screen }
+import ./views/second_look { SecondLookScreen }
 
 type Shortcut = undo | redo
 
@@ -16,6 +18,7 @@ const commands: List<Command<Shortcut>> = [
 ]
 
 view Page() {
+  var screen = Screen.board
   var listener = shortcuts.Listener()
 
   <div
@@ -25,33 +28,15 @@ view Page() {
       :redo => state.redo()
     }}
   >
-    <header class="masthead">
-      <hgroup>
-        <p>"Tryout Tier Board"</p>
-        <h1>{state.tryout.title}</h1>
-      </hgroup>
-      <div class="tools dark">
-        <button
-          class="ghost icon"
-          aria-label="Undo"
-          data-tip="Undo"
-          disabled={not state.can_undo}
-          on.click={state.undo()}
-        >
-          <Icon name={icons.undo_2}/>
-        </button>
-        <button
-          class="ghost icon"
-          aria-label="Redo"
-          data-tip="Redo"
-          disabled={not state.can_redo}
-          on.click={state.redo()}
-        >
-          <Icon name={icons.redo_2}/>
-        </button>
-      </div>
-    </header>
-    <main><BoardScreen/></main>
+    <Masthead screen={edit @screen}/>
+    <main>
+      <tabs.Panel id="screens">
+        match @screen {
+          :board => <BoardScreen/>
+          :second_look => <SecondLookScreen/>
+        }
+      </tabs.Panel>
+    </main>
     <OpenDialog/>
     <toasts.ToastList/>
     <tooltips.Tooltips/>

@@ -54,3 +54,16 @@ pub fn Standings.corrected_count(self) -> Int {
 
   count
 }
+
+pub fn Standings.doubt_count(self) -> Int { @doubts.count(doubt => doubt is not none) }
+
+// The children who are paired with this evaluator, in order of bib. With none, it's those in doubt
+// who have no evaluator.
+pub fn Standings.to_watch(self, evaluator_id: Int?) -> List<Size> {
+  var watched = List<Size>()
+  for child, doubt in @doubts {
+    if doubt is not none and @pairing[child] == evaluator_id { watched.push(child) }
+  }
+
+  watched.sorted_by(child => @board.players[child].child.bib else Int.max_value())
+}

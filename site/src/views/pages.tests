@@ -51,3 +51,5 @@ pub fn card(name: Str) -> Text { css(".tier .name", text: name) }
 pub fn drag(tab: BrowserTab, name: Str, beside: Str) { tab.drag(card(name), card(beside)) }
 
 pub fn last_toast(tab: BrowserTab) -> Text { tab.texts(css(".toast")).first() else "" }
+
+pub fn go_to(tab: BrowserTab, screen: Str) { tab.click(css("[role=tab]", showing: screen)) }

@@ -1,0 +1,65 @@
+import test_tabs { BrowserTab, css }
+import ../rules/tryout { Evaluator }
+import ./pages { columns, go_to, last_toast, open_with, small_tryout }
+
+with test_tabs
+
+fn open_list() -> BrowserTab {
+  tab = open_with(small_tryout())
+  go_to(tab, "Second look")
+  tab
+}
+
+test "each child in doubt is listed under an evaluator who hasn't scored them" {
+  tab = open_list()
+  expect tab.texts(css(".tally")) == ["3"]
+  expect tab.texts(css(".assignment h3")) == ["Gail 2 children", "Stan 1 child"]
+  expect tab.texts(css(".assignment .name")) == ["Ben", "Gus", "Cy"]
+  expect tab.texts(css(".assignment li p"))[2]
+    == "Just behind Ben (Reds), with a 46% chance that it’s the other way round."
+}
+
+test "new scores wait to be saved together, and then settle the call" {
+  tab = open_list()
+  tab.click("Save new scores")
+  expect last_toast(tab).starts_with("Type the new scores")
+
+  tab.type("New score for Ben from Gail", "6")
+  tab.type("New score for Cy from Stan", "7")
+  go_to(tab, "Board")
+  expect columns(tab)[0] == "Ava Ben"
+  go_to(tab, "Second look")
+  tab.click("Save new scores")
+  expect last_toast(tab).starts_with("Saved 2 scores. Ben moves to Blues. Cy moves to Reds.")
+  expect tab.texts(css(".assignment .name")) == ["Gus"]
+}
+
+test "a child whom no available evaluator is new to is still listed" {
+  var tryout = small_tryout()
+  tryout.update_evaluator(Evaluator { ..tryout.evaluators[1], is_available: false })
+  tab = open_with(tryout)
+  go_to(tab, "Second look")
+  expect tab.texts(css(".assignment h3")) == ["No fresh evaluator 1 child", "Gail 2 children"]
+  expect tab.texts(css(".assignment .name")) == ["Cy", "Ben", "Gus"]
+}
+
+// Cy is 0.4 behind, with a standard error of 1, which is a chance of 34%.
+test "the level of caution decides how wide a gap is flagged" {
+  var tryout = small_tryout()
+  tryout.set_score(tryout.players[3].id, tryout.evaluators[0].id, 7.1)
+  tab = open_with(tryout)
+  go_to(tab, "Second look")
+  expect tab.texts(css(".tally")) == ["3"]
+  tab.type("Flag a chance of error from", "2 in 5")
+  expect tab.texts(css(".tally")) == ["1"]
+}
+
+test "the printout has a slip for each evaluator, and gives away no rating or team" {
+  tab = open_list()
+  expect not tab.is_visible(css(".slip")) and tab.screen().contains("Reds")
+  tab.set_printing(true)
+  expect tab.texts(css(".slip h2")) == ["Second look: Gail", "Second look: Stan"]
+  expect tab.texts(css(".slip .bib")) == ["2", "7", "4"]
+  expect tab.texts(css(".slip .child")) == ["Ben Age 11", "Gus Age 11", "Cy Age 11"]
+  expect not tab.screen().contains("Reds") and not tab.screen().contains("6.5")
+}
