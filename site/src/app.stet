@@ -7,6 +7,7 @@ import widgets/tooltips
 import ./state
 import ./views/board { BoardScreen }
 import ./views/dialogs { OpenDialog }
+import ./views/evaluators { EvaluatorsScreen }
 import ./views/masthead { Masthead, Screen }
 import ./views/second_look { SecondLookScreen }
 
@@ -34,6 +35,7 @@ view Page() {
         match @screen {
           :board => <BoardScreen/>
           :second_look => <SecondLookScreen/>
+          :evaluators => <EvaluatorsScreen/>
         }
       </tabs.Panel>
     </main>

@@ -79,6 +79,10 @@ pub fn Tryout.evaluator(self, id: Int) -> read Evaluator? {
   @evaluators.first_where(evaluator => evaluator.id == id)
 }
 
+pub fn Tryout.seen_count(self, evaluator_id: Int) -> Int {
+  @players.count(player => player.scores.has(evaluator_id))
+}
+
 // The methods that take an id do nothing if it has gone, since another tab may have removed it.
 
 pub fn Tryout.add_player(edit self, child: Child) -> ignorable Int {

@@ -1,10 +1,18 @@
 // The dialog that's open, if any. Each names its subject by id, so it closes if that's removed.
 import ../state
 import ./child_form { ChildForm }
+import ./evaluator_form { EvaluatorForm }
 import ./player_sheet { PlayerSheet }
 import ./team_form { TeamForm }
 
-pub type Dialog = player(id: Int) | new_child | edit_child(id: Int) | new_team | edit_team(id: Int)
+pub type Dialog =
+  | player(id: Int)
+  | new_child
+  | edit_child(id: Int)
+  | new_team
+  | edit_team(id: Int)
+  | new_evaluator
+  | edit_evaluator(id: Int)
 
 var current: Dialog? = none
 
@@ -22,6 +30,10 @@ pub view OpenDialog() {
     :new_child => <ChildForm key="new" player={none} on.close={close()}/>
     :edit_child(id) => if state.tryout.player(id) is some(player) {
       <ChildForm key={id} player={player} on.close={open(:player(id))}/>
+    }
+    :new_evaluator => <EvaluatorForm key="new" evaluator={none} on.close={close()}/>
+    :edit_evaluator(id) => if state.tryout.evaluator(id) is some(evaluator) {
+      <EvaluatorForm key={id} evaluator={evaluator} on.close={close()}/>
     }
     :new_team => <TeamForm key="new" team={none} on.close={close()}/>
     :edit_team(id) => if state.tryout.teams.first_where(team => team.id == id) is some(team) {

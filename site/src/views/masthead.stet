@@ -6,6 +6,7 @@ import ../state
 pub table Screen | label: Str {
   board          | "Board"
   second_look    | "Second look"
+  evaluators     | "Evaluators"
 }
 
 pub view Masthead(edit screen: Screen) {
