@@ -55,3 +55,16 @@ input.score {
 @media print {
   .screen-only { display: none }
 }
+
+@media screen {
+  .score-grid { max-height: max(20rem, 100dvh - 11rem) }
+}
+
+.score-grid td { padding-block: 0.2rem }
+
+/* The scores that were given stand out from the many blanks. */
+.score-grid input:placeholder-shown:not(:hover, :focus) {
+  border-color: transparent;
+  background: none;
+  box-shadow: none;
+}

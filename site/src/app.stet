@@ -9,6 +9,7 @@ import ./views/board { BoardScreen }
 import ./views/dialogs { OpenDialog }
 import ./views/evaluators { EvaluatorsScreen }
 import ./views/masthead { Masthead, Screen }
+import ./views/scores { ScoresScreen }
 import ./views/second_look { SecondLookScreen }
 
 type Shortcut = undo | redo
@@ -36,6 +37,7 @@ view Page() {
           :board => <BoardScreen/>
           :second_look => <SecondLookScreen/>
           :evaluators => <EvaluatorsScreen/>
+          :scores => <ScoresScreen/>
         }
       </tabs.Panel>
     </main>

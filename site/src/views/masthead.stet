@@ -7,6 +7,7 @@ pub table Screen | label: Str {
   board          | "Board"
   second_look    | "Second look"
   evaluators     | "Evaluators"
+  scores         | "Scores"
 }
 
 pub view Masthead(edit screen: Screen) {
