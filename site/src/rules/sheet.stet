@@ -1,0 +1,168 @@
+// Reads a spreadsheet, from a CSV file or a paste. It has either a row for each child and a column
+// for each evaluator, or a row for each score with "Evaluator" and "Score" columns.
+import csv
+import unicode
+import ./tryout { Age, Bib, Score, Tenths }
+
+pub data Problem { message: Text }
+
+// `score` is none if the evaluator didn't see the child.
+pub data Mark { evaluator: Text, score: Score? }
+
+// A detail is none, or an empty name, where the sheet doesn't give it.
+pub data Entry { row: Int, name: Text, bib: Bib?, age: Age?, is_keeper: Bool?, marks: List<Mark> }
+
+pub data Sheet {
+  entries: List<Entry> = [],
+  has_row_per_score: Bool,
+  // The headings of the columns that hold nothing that we use.
+  skipped: List<Text> = [],
+  zeros: Int = 0,
+}
+
+type Role = name | first_name | last_name | bib | age | keeper | evaluator | score | marks | skipped
+
+table role_of(heading: Str) -> Role? {
+  "name" or "player" or "child" or "player name" or "full name" => :name
+  "first name"             => :first_name
+  "last name" or "surname" => :last_name
+  "bib" or "#" or "no" or "no." or "number" or "pinnie" => :bib
+  "age"                    => :age
+  "goalkeeper" or "keeper" or "gk" or "position" => :keeper
+  "evaluator"              => :evaluator
+  "score"                  => :score
+  "" or "id" or "grade" or "notes" or "comments" or "team" => :skipped
+  "average" or "avg" or "plain average" or "total" or "rank" or "rating" => :skipped
+  else                     => none
+}
+
+data Row { number: Int, cells: List<Text> }
+
+fn Row.cell(self, column: Int?) -> Str { @cells.get(column else return "") else "" }
+
+fn Row.problem(self, message: Str) -> Problem { Problem { message: "Row {@number}: {message}" } }
+
+pub fn read_sheet(text: Str) -> Sheet fails Problem {
+  rows = split_rows(text)
+  if rows.size < 2 {
+    fail Problem { message: "The sheet needs a row of headings, and then the children." }
+  }
+
+  (headings, body) = (rows[0].cells, rows[1..])
+  roles = find_roles(headings, body)
+
+  var sheet = Sheet { has_row_per_score: roles.has(:score) }
+  for column, role in roles {
+    if role == :skipped and not headings[column].is_empty() { sheet.skipped.push(headings[column]) }
+  }
+
+  for row in body {
+    if row.cells.size > headings.size
+        and row.cells[headings.size..].any(cell => not cell.is_empty()) {
+      fail row.problem("there are more cells than headings.")
+    }
+
+    var entry = read_child(row, roles)
+    for column, role in roles {
+      if role is not :marks | :score { continue }
+      evaluator = if role == :score { row.cell(roles.find(:evaluator)) } else { headings[column] }
+      if evaluator.is_empty() { fail row.problem("the evaluator’s name is missing.") }
+      if to_number(row.cell(column)) == 0.0 { sheet.zeros += 1 }
+      entry.marks.push(Mark { evaluator, score: read_score(row, column) })
+    }
+
+    sheet.entries.push(entry)
+  }
+
+  sheet
+}
+
+// Returns the rows that have anything in them, numbered as a spreadsheet would.
+fn split_rows(text: Str) -> List<Row> {
+  separator = csv.guess_separator(text)
+  repaired = csv.repair(text, separator, csv.Leniency { quotes: :allow_bare })
+  var reader = csv.reader_with_blank_lines(repaired, separator)
+  var rows = List<Row>(), number = 0
+  while (reader.next() catch error {
+    fail Problem { message: "That can’t be read as a sheet: {error}" }
+  }) {
+    number += 1
+    cells = reader.row.map(cell => csv.unescape_formula(unicode.trim(cell)))
+    if cells.any(cell => not cell.is_empty()) { rows.push(Row { number, cells }) }
+  }
+
+  rows
+}
+
+fn find_roles(headings: [Text], body: [Row]) -> List<Role> {
+  named = headings.map(heading => role_of(unicode.name_key(heading)))
+  if not named.any(role => role is some(:name | :first_name | :bib)) {
+    fail Problem { message: "The first row needs a “Name” or a “Bib” heading." }
+  }
+
+  if named.has(Role.score) != named.has(Role.evaluator) {
+    fail Problem {
+      message: "Head each column of scores with its evaluator’s name, or have both an “Evaluator” and a “Score” column.",
+    }
+  }
+
+  List.filled_by(headings.size, column => named[column] else {
+    if not named.has(Role.score) and could_be_scores(body, column) { :marks } else { :skipped }
+  })
+}
+
+// A column of words, or of large numbers such as birth years, isn't an evaluator's.
+fn could_be_scores(body: [Row], column: Int) -> Bool {
+  body.all(row => is_blank(row.cell(column)))
+    or body.any(row => to_number(row.cell(column)) is some(number) and number <= 10.0)
+}
+
+fn read_child(row: Row, roles: [Role]) -> Entry {
+  parts = [Role.name, :first_name, :last_name].map(role => Text(row.cell(roles.find(role))))
+  name = if parts[0].is_empty() { unicode.trim(parts[1..].join(" ")) } else { parts[0] }
+  (bib, age) = (row.cell(roles.find(:bib)), row.cell(roles.find(:age)))
+  keeper = row.cell(roles.find(:keeper)).lower_ascii()
+  Entry {
+    row: row.number,
+    name,
+    bib: if bib.is_empty() {
+      none
+    } else {
+      to_bib(bib) else fail row.problem("“{bib}” isn’t a bib number.")
+    },
+    age: if age.is_empty() {
+      none
+    } else {
+      to_age(age) else fail row.problem("“{age}” isn’t an age from 3 to 19.")
+    },
+    is_keeper: if keeper.is_empty() { none } else { means_keeper(keeper) },
+    marks: [],
+  }
+}
+
+fn to_bib(cell: Str) -> Bib? { Bib.of(try (cell.strip_prefix("#") else cell).to_int()) }
+
+fn to_age(cell: Str) -> Age? { Age.of(try cell.to_int()) }
+
+fn means_keeper(cell: Str) -> Bool {
+  cell is "yes" | "y" | "x" | "true" | "1" | "g" | "keeper"
+    or cell.contains("gk")
+    or cell.contains("goal")
+}
+
+// People often write a zero for a child whom they didn't see, so it's read as a blank.
+fn read_score(row: Row, column: Int) -> Score? {
+  cell = row.cell(column)
+  if is_blank(cell) or to_number(cell) == 0.0 { return none }
+  to_score(cell) else fail row.problem("“{cell}” isn’t a score from 1 to 10.")
+}
+
+fn is_blank(cell: Str) -> Bool {
+  cell.lower_ascii() is "" | "-" | "–" | "—" | "n/a" | "na" | "absent"
+}
+
+fn to_number(cell: Str) -> F64? { cell.replace(",", ".").to_float() }
+
+fn to_score(cell: Str) -> Score? {
+  Score.of(try Tenths.from_float(try to_number(cell), :half_up))
+}

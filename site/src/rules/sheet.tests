@@ -1,0 +1,62 @@
+fn marks(sheet: Sheet) -> List<Text> {
+  sheet.entries.map(entry => {
+    entry.marks
+      .map(mark => "{mark.evaluator}={mark.score.map(score => "{score}") else "none"}")
+      .join(" ")
+  })
+}
+
+fn problem(text: Str) -> Text {
+  _ = read_sheet(text) catch problem { return problem.message }
+  "no problem"
+}
+
+test "a blank, a dash, a short row and a zero all mean not seen" {
+  sheet = read_sheet("Name,Age,Gail,Stan\nAva,10,,7\nBen,11,-,0\nCy,11,7.25\n")
+  expect marks(sheet) == ["Gail=none Stan=7.0", "Gail=none Stan=none", "Gail=7.3 Stan=none"]
+  expect sheet.zeros == 1
+}
+
+test "a paste has tabs, and a European file has semicolons and decimal commas" {
+  expect marks(read_sheet("Name\tGail\nO'Neil, Ava\t6.5")) == ["Gail=6.5"]
+  expect marks(read_sheet("\u{feff}Name;Gail\r\nAva;6,5\r\n")) == ["Gail=6.5"]
+}
+
+test "a sheet may have a row for each score" {
+  sheet = read_sheet("Bib,Evaluator,Score,Station\n7,Gail,6,1\n7,Stan,4,2")
+  expect marks(sheet) == ["Gail=6.0", "Stan=4.0"] and sheet.skipped == ["Station"]
+}
+
+test "columns that aren't an evaluator's scores are skipped" {
+  sheet = read_sheet(
+    "First name,Last name,#,Position,Born,Email,Gail,Average\nAva,Li,#4,GK/DF,2016,a@b,6,6"
+  )
+  expect sheet.skipped == ["Born", "Email", "Average"]
+  expect sheet.entries == [
+    Entry {
+      row: 2,
+      name: "Ava Li",
+      bib: 4,
+      age: none,
+      is_keeper: true,
+      marks: [Mark { evaluator: "Gail", score: 6.0 }],
+    },
+  ]
+}
+
+test "a mistake is reported with its row" {
+  expect problem("Name,Gail\nAva,6\n\nBen,11") == "Row 4: “11” isn’t a score from 1 to 10."
+  expect problem("Name,Gail\nAva,6\nBen,nan") == "Row 3: “nan” isn’t a score from 1 to 10."
+  expect problem("Name,Age\nAva,2016") == "Row 2: “2016” isn’t an age from 3 to 19."
+  expect problem("Name,Bib\nAva,red") == "Row 2: “red” isn’t a bib number."
+  expect problem("Name,Gail\nAva,6,5") == "Row 2: there are more cells than headings."
+  expect problem("Name,Evaluator,Score\nAva,,6") == "Row 2: the evaluator’s name is missing."
+}
+
+test "a sheet needs headings" {
+  expect problem("").starts_with("The sheet needs a row of headings")
+  expect problem("Ava,10\nBen,11").starts_with("The first row needs")
+  expect problem("Name,Score\nAva,6").starts_with("Head each column")
+}
+
+test "no text makes the reader panic" (rows: Text) { _ = problem("Name,Age,Bib,Gail\n{rows}") }
