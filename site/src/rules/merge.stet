@@ -1,0 +1,94 @@
+// Adds what a spreadsheet holds to a tryout, so that volunteers' sheets can come in one at a time.
+import ./names { are_same }
+import ./sheet { Entry, Problem, Sheet }
+import ./tryout { Child, Player, Tryout }
+
+pub data Merged {
+  tryout: Tryout,
+  // How many scores the sheet gave, and how many of those replaced a different one.
+  scores: Int = 0,
+  replaced: Int = 0,
+}
+
+// A blank cell leaves the score that was already there.
+pub fn merge(tryout: Tryout, sheet: Sheet) -> Merged fails Problem {
+  var merged = Merged { tryout }
+  var listed = Set<Int>(), scored = Set<(Int, Int)>()
+  for entry in sheet.entries {
+    player_id = enter_child(edit merged.tryout, entry)
+    if not listed.add(player_id) and not sheet.has_row_per_score {
+      fail problem(entry, "this child is listed twice. If there are two, give each a bib.")
+    }
+
+    for mark in entry.marks {
+      evaluator_id = enter_evaluator(edit merged.tryout, mark.evaluator)
+      score = mark.score else continue
+      if not scored.add((player_id, evaluator_id)) {
+        fail problem(entry, "{mark.evaluator} has two scores for this child.")
+      }
+
+      earlier = merged.tryout.player(player_id)?.scores.get(evaluator_id)
+      if earlier is not none and earlier != score { merged.replaced += 1 }
+      merged.tryout.set_score(player_id, evaluator_id, score)
+    }
+  }
+
+  merged.scores = scored.size
+  merged
+}
+
+fn problem(entry: Entry, message: Str) -> Problem {
+  Problem { message: "Row {entry.row}: {message}" }
+}
+
+fn enter_evaluator(edit tryout: Tryout, name: Str) -> Int {
+  tryout.evaluators.first_where(evaluator => are_same(evaluator.name, name))?.id
+    else tryout.add_evaluator(name)
+}
+
+// Adds the child or updates their details, and returns their id.
+fn enter_child(edit tryout: Tryout, entry: Entry) -> Int {
+  if find_child(tryout.players, entry) is some(at) {
+    (id, known) = (tryout.players[at].id, copy tryout.players[at].child)
+    tryout.describe_player(id, Child {
+      ..known,
+      age: entry.age else known.age,
+      bib: if entry.bib is none { known.bib } else { entry.bib },
+      is_keeper: entry.is_keeper else known.is_keeper,
+    })
+
+    return id
+  }
+
+  if entry.name.is_empty() {
+    fail problem(entry, "there’s no name, and no bib that’s already entered.")
+  }
+
+  age = entry.age else fail problem(entry, "{entry.name} is new, and needs an age.")
+  tryout.add_player(Child {
+    name: entry.name,
+    age,
+    bib: entry.bib,
+    is_keeper: entry.is_keeper else false,
+  })
+}
+
+// A child is found by bib, or else by name. It fails rather than give a score to the wrong child.
+fn find_child(players: [Player], entry: Entry) -> Int? {
+  if entry.bib is some(bib) and players.find_where(player => player.child.bib == bib) is some(at) {
+    owner = players[at].child.name
+    if entry.name.is_empty() or are_same(owner, entry.name) { return at }
+    fail problem(entry, "bib {bib} belongs to {owner}, and not to {entry.name}.")
+  }
+
+  first = try players.find_where(player => is_namesake(player.child, entry))
+  if players[first + 1..].any(player => is_namesake(player.child, entry)) {
+    fail problem(entry, "more than one child is called {entry.name}, so the row needs a bib.")
+  }
+
+  first
+}
+
+fn is_namesake(child: Child, entry: Entry) -> Bool {
+  (child.bib is none or entry.bib is none) and are_same(child.name, entry.name)
+}

@@ -1,0 +1,58 @@
+import ./export { scores_csv }
+import ./helpers { Mark, grid_of, tryout_of }
+import ./sheet { read_sheet }
+
+fn merge_all(texts: [Str]) -> Merged {
+  var merged = Merged { tryout: Tryout("Test") }
+  for text in texts { merged = merge(merged.tryout, read_sheet(text)) }
+
+  merged
+}
+
+fn lines(merged: Merged) -> List<Text> {
+  scores_csv(merged.tryout).lines()[1..].map(line => Text(line.trim()))
+}
+
+fn refusal(texts: [Str]) -> Text {
+  _ = merge_all(texts) catch refused { return refused.message }
+  "accepted"
+}
+
+const roster = "Name,Bib,Age,GK\nAva,1,10,yes\nBen,,11,"
+
+test "volunteers' sheets join the roster by bib or by name" {
+  merged = merge_all([roster, "Bib,Gail\n1,8", "Name,Bib,Stan,gail\nAVA,,6,\nben,2,5,7"])
+  expect lines(merged) == ["Ava,1,10,yes,8.0,6.0", "Ben,2,11,,7.0,5.0"]
+  expect (merged.scores, merged.replaced) == (3, 0)
+}
+
+test "a score that's replaced is counted, and one that's repeated isn't" {
+  merged = merge_all([roster, "Name,Gail\nAva,8\nBen,5", "Name,Gail\nAva,8\nBen,6"])
+  expect (merged.scores, merged.replaced) == (2, 1)
+}
+
+test "two children of one name are kept apart by their bibs" {
+  twins = "Name,Bib,Age,Gail\nSam,1,10,4\nSam,2,11,9"
+  expect lines(merge_all([twins])) == ["Sam,1,10,,4.0", "Sam,2,11,,9.0"]
+  expect refusal([twins, "Name,Stan\nSam,5"]).contains("more than one child is called Sam")
+  expect refusal(["Name,Age\nSam,10\nSam,11"]).starts_with("Row 3: this child is listed twice")
+}
+
+test "a row that might be another child's is refused" {
+  expect refusal([roster, "Name,Bib,Gail\nBen,1,5"])
+    == "Row 2: bib 1 belongs to Ava, and not to Ben."
+  expect refusal([roster, "Bib,Gail\n9,5"]).contains("no bib that’s already entered")
+  expect refusal([roster, "Name,Gail\nAvva,5"]) == "Row 2: Avva is new, and needs an age."
+  expect refusal([roster, "Bib,Evaluator,Score\n1,Gail,5\n1,Gail,6"])
+    == "Row 3: Gail has two scores for this child."
+}
+
+test "exported scores import as they were" (marks: List<Mark>) {
+  var tryout = tryout_of(grid_of(marks))
+  tryout.add_player(Child { name: "=Zoë \"Z\", Jr.", age: 9, bib: 0, is_keeper: true })
+  imported = merge_all([scores_csv(tryout)]).tryout
+  expect imported.players.map(player => player.child) == tryout.players.map(player => player.child)
+  expect imported.players.map(player => player.average())
+    == tryout.players.map(player => player.average())
+  expect scores_csv(imported) == scores_csv(tryout)
+}
