@@ -1,4 +1,4 @@
-// The tryout that's open, which is saved in the browser. Every change to it goes through `change`.
+// The tryout that's open, which is saved in the browser. Every change to it can be undone.
 import storage
 import extra/undo
 import widgets/toasts
@@ -38,6 +38,15 @@ pub fn change(make_change: pure fn(edit Tryout), news: Str = "", subject: Int? =
   others = moves.filter(move => move.player_id != subject)
   message = words.sentences([news, words.unpinned(unpinned), words.moves(others)])
   if not message.is_empty() { toasts.show(message) }
+}
+
+// Puts a whole tryout in place of the open one, as a step that can be undone.
+pub fn replace(next: Tryout, news: Str) {
+  var checked = copy next
+  unpinned = pins.drop_broken_pins(edit checked)
+  @history.record(@tryout)
+  @saved.set(checked)
+  toasts.show(words.sentences([news, words.unpinned(unpinned)]))
 }
 
 pub fn undo() { travel(tryout => @history.undo(edit tryout)) }

@@ -142,6 +142,11 @@ pub fn Tryout.add_team(edit self, name: Str, limits: Limits) -> ignorable Int {
   @next_id - 1
 }
 
+// Adds teams that are called Team 1, Team 2 and so on, with no age limit.
+pub fn Tryout.add_plain_teams(edit self, count: Int, size: RosterSize) {
+  for number in 1..=count { @add_team("Team {number}", Limits { size }) }
+}
+
 pub fn Tryout.update_team(edit self, team: Team) {
   at = @teams.find_where(other => other.id == team.id) else return
   @teams[at] = team

@@ -2,6 +2,7 @@
 import ../state
 import ./child_form { ChildForm }
 import ./evaluator_form { EvaluatorForm }
+import ./import_form { ImportForm }
 import ./player_sheet { PlayerSheet }
 import ./team_form { TeamForm }
 
@@ -13,6 +14,7 @@ pub type Dialog =
   | edit_team(id: Int)
   | new_evaluator
   | edit_evaluator(id: Int)
+  | import_sheet
 
 var current: Dialog? = none
 
@@ -35,6 +37,7 @@ pub view OpenDialog() {
     :edit_evaluator(id) => if state.tryout.evaluator(id) is some(evaluator) {
       <EvaluatorForm key={id} evaluator={evaluator} on.close={close()}/>
     }
+    :import_sheet => <ImportForm on.close={close()}/>
     :new_team => <TeamForm key="new" team={none} on.close={close()}/>
     :edit_team(id) => if state.tryout.teams.first_where(team => team.id == id) is some(team) {
       <TeamForm key={id} team={team} on.close={close()}/>

@@ -2,6 +2,7 @@
 import icons { Icon }
 import widgets/tabs
 import ../state
+import ./dialogs
 
 pub table Screen | label: Str {
   board          | "Board"
@@ -48,6 +49,9 @@ pub view Masthead(edit screen: Screen) {
         on.click={state.redo()}
       >
         <Icon name={icons.redo_2}/>
+      </button>
+      <button class="ghost" aria-label="Import a sheet" on.click={dialogs.open(:import_sheet)}>
+        <Icon name={icons.upload}/><span class="wide-only">"Import a sheet"</span>
       </button>
     </div>
   </header>

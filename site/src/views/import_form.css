@@ -1,0 +1,14 @@
+textarea {
+  width: 100%;
+  height: 9rem;
+  field-sizing: fixed;
+  font-family: ui-monospace, monospace;
+  font-size: 0.8rem;
+}
+
+.findings {
+  margin: 0;
+  padding: 0.6rem 1rem 0.6rem 1.8rem;
+  border-radius: var(--radius);
+  background: color-mix(in oklab, var(--primary) 10%, transparent);
+}

@@ -1,0 +1,117 @@
+// Brings in a spreadsheet, after showing what it would change.
+import icons { Icon }
+import uploads
+import ../rules/merge { Merged, merge }
+import ../rules/sheet { Sheet, read_sheet }
+import ../rules/tryout { Tryout }
+import ../state
+import ./form_dialog { FormDialog }
+import ./words
+
+const example = "Name, Bib, Age, Goalkeeper, Dana, Walt\nMaya Okafor, 1, 11, , 8, 6.5\nLeo Brandt, 2, 10, yes, , 7"
+const usual_roster = 12
+
+type Outcome = nothing | problem(Text) | ready(Merged, List<Text>)
+
+fn try_import(text: Str, current: Tryout, starts_afresh: Bool) -> Outcome {
+  if text.is_blank() { return :nothing }
+  start = if starts_afresh { Tryout("My tryout") } else { current }
+  sheet = read_sheet(text) catch problem { return :problem(problem.message) }
+  var merged = merge(start, sheet) catch problem { return :problem(problem.message) }
+  if starts_afresh {
+    merged.tryout.add_plain_teams(merged.tryout.players.size.ceil_div(usual_roster), usual_roster)
+  }
+
+  findings = describe(start, sheet, merged)
+  :ready(merged, findings)
+}
+
+fn describe(start: Tryout, sheet: Sheet, merged: Merged) -> List<Text> {
+  added = merged.tryout.players.size - start.players.size
+  newcomers = merged.tryout.evaluators[start.evaluators.size..].map(evaluator => evaluator.name)
+  var lines: List<Text> = [
+    "{added.with_noun("new child", "new children")} and {merged.scores.with_noun("score", "scores")}.",
+  ]
+  if not newcomers.is_empty() { lines.push("New evaluators: {words.listed(newcomers)}.") }
+  if merged.replaced > 0 {
+    lines.push("{merged.replaced.with_noun("earlier score", "earlier scores")} will be replaced.")
+  }
+
+  if sheet.zeros > 0 {
+    lines.push("{sheet.zeros.with_noun("zero is", "zeros are")} read as not seen.")
+  }
+
+  if not sheet.skipped.is_empty() {
+    lines.push("Skipped columns: {words.listed(sheet.skipped)}.")
+  }
+
+  lines
+}
+
+pub view ImportForm(on.close) {
+  var text = ""
+  var starts_afresh = state.tryout.is_sample
+  var notice: Text? = none
+  live outcome = try_import(@text, state.tryout, @starts_afresh)
+  live problem: Text? = if @outcome is :problem(message) { message } else { @notice }
+
+  action read_file(files: List<File>) {
+    restart if running
+
+    contents = await Files.read_text(files.first() else return)
+    @notice = if contents is none {
+      "That file can’t be read. Save it as “CSV UTF-8”, or copy and paste its cells."
+    } else {
+      none
+    }
+
+    @text = contents else ""
+  }
+
+  fn accept() {
+    match @outcome {
+      :nothing => @notice = "Paste some cells or choose a file first."
+      :problem(_) => {}
+      :ready(merged, _) => {
+        state.replace(merged.tryout, news: "The sheet is imported.")
+        on.close()
+      }
+    }
+  }
+
+  <FormDialog
+    title="Import a spreadsheet"
+    accept="Import"
+    problem={@problem}
+    on.submit={accept()}
+    on.close={on.close()}
+  >
+    <p class="muted">
+      "Give each child a row, and each evaluator a column of scores from 1 to 10. A row for each score works too, with “Evaluator” and “Score” columns. Nothing leaves this browser."
+    </p>
+    <uploads.DropZone class="stack" on.files={read_file(value)}>
+      <label>
+        "Paste the cells here"
+        <textarea
+          wrap="off"
+          spellcheck="false"
+          placeholder={example}
+          value={edit @text}
+          on.input={@notice = none}
+        ></textarea>
+      </label>
+      <uploads.FileButton accept=".csv,.tsv,.txt" multiple={false} on.files={read_file(value)}>
+        <Icon name={icons.file_spreadsheet}/>"Choose or drop a CSV file"
+      </uploads.FileButton>
+    </uploads.DropZone>
+    <label>
+      <input type="checkbox" checked={edit @starts_afresh}/>
+      "Start a new tryout in place of this one"
+    </label>
+    if @outcome is :ready(_, findings) {
+      <ul class="findings">
+        for line in findings { <li>{line}</li> }
+      </ul>
+    }
+  </FormDialog>
+}

@@ -1,0 +1,59 @@
+import test_tabs { BrowserTab, css, open_tab, wait }
+import ./pages { columns, open_with, small_tryout }
+
+with test_tabs
+
+fn paste(tab: BrowserTab, cells: Str) {
+  tab.click("Import a sheet")
+  tab.type("Paste the cells here", cells)
+}
+
+test "a sheet takes the place of the sample" {
+  tab = open_tab("/")
+  paste(
+    tab,
+    "Name\tAge\tGail\tStan\tEmail\nAnn\t9\t7\t5\ta@b\nBo\t9\t0\t6\tc@d\nCal\t9\t7.5\t\te@f",
+  )
+  expect tab.texts(css(".findings li")) == [
+    "3 new children and 4 scores.",
+    "New evaluators: Gail and Stan.",
+    "1 zero is read as not seen.",
+    "Skipped columns: Email.",
+  ]
+  tab.click("Import")
+  expect columns(tab) == ["Bo Cal Ann", ""]
+}
+
+test "a volunteer's file joins the tryout that's open, in one step that can be undone" {
+  tab = open_with(small_tryout())
+  tab.click("Import a sheet")
+  tab.add_file("stan.csv", "text/csv", "Bib,Stan\n7,9\n2,4.5\n".bytes)
+  tab.drop_files(css("textarea"), ["stan.csv"])
+  wait(1s)
+  expect tab.texts(css(".findings li"))
+    == ["0 new children and 2 scores.", "1 earlier score will be replaced."]
+  tab.click("Import")
+  expect columns(tab) == ["Gus Ava", "Cy Ben Flo", "Dee Eve"]
+  tab.click("Undo")
+  expect columns(tab) == ["Ava Ben", "Cy Dee Flo", "Gus Eve"]
+}
+
+test "a sheet with a mistake changes nothing, even in the rows before it" {
+  tab = open_with(small_tryout())
+  paste(tab, "Name,Stan\nGus,9\nBen,55")
+  tab.click("Import")
+  expect tab.is_visible("Row 3: “55” isn’t a score from 1 to 10.")
+  tab.click("Cancel")
+  expect columns(tab) == ["Ava Ben", "Cy Dee Flo", "Gus Eve"]
+}
+
+test "an empty form and a file that isn't text each get an explanation" {
+  tab = open_tab("/")
+  tab.click("Import a sheet")
+  tab.click("Import")
+  expect tab.is_visible("Paste some cells or choose a file first.")
+  tab.add_file("scores.xlsx", "application/zip", [0x50, 0x4b, 0xff, 0xfe])
+  tab.drop_files(css("textarea"), ["scores.xlsx"])
+  wait(1s)
+  expect tab.has_text(css("form .alert"), "That file can’t be read.")
+}
