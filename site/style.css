@@ -53,7 +53,7 @@ input.score {
 .intro :is(h2, p) { margin: 0 }
 
 @media print {
-  .screen-only { display: none }
+  .screen-only { display: none !important }
 }
 
 @media screen {

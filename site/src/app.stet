@@ -1,5 +1,6 @@
 // A board that places young soccer players into tiers, after correcting for generous and strict
 // evaluators.
+import widgets/dialog
 import widgets/shortcuts { Command }
 import widgets/tabs
 import widgets/toasts
@@ -9,6 +10,7 @@ import ./views/board { BoardScreen }
 import ./views/dialogs { OpenDialog }
 import ./views/evaluators { EvaluatorsScreen }
 import ./views/masthead { Masthead, Screen }
+import ./views/notices { Notices }
 import ./views/scores { ScoresScreen }
 import ./views/second_look { SecondLookScreen }
 
@@ -31,6 +33,7 @@ view Page() {
     }}
   >
     <Masthead screen={edit @screen}/>
+    <Notices/>
     <main>
       <tabs.Panel id="screens">
         match @screen {
@@ -42,6 +45,7 @@ view Page() {
       </tabs.Panel>
     </main>
     <OpenDialog/>
+    <dialog.ConfirmDialog/>
     <toasts.ToastList/>
     <tooltips.Tooltips/>
   </div>

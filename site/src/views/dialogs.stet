@@ -2,9 +2,11 @@
 import ../state
 import ./child_form { ChildForm }
 import ./evaluator_form { EvaluatorForm }
+import ./file_menu { OpenCopy }
 import ./import_form { ImportForm }
 import ./player_sheet { PlayerSheet }
 import ./team_form { TeamForm }
+import ./tryout_forms { NewTryoutForm, RenameForm }
 
 pub type Dialog =
   | player(id: Int)
@@ -15,6 +17,9 @@ pub type Dialog =
   | new_evaluator
   | edit_evaluator(id: Int)
   | import_sheet
+  | new_tryout
+  | rename_tryout
+  | open_copy
 
 var current: Dialog? = none
 
@@ -38,6 +43,9 @@ pub view OpenDialog() {
       <EvaluatorForm key={id} evaluator={evaluator} on.close={close()}/>
     }
     :import_sheet => <ImportForm on.close={close()}/>
+    :new_tryout => <NewTryoutForm on.close={close()}/>
+    :rename_tryout => <RenameForm on.close={close()}/>
+    :open_copy => <OpenCopy on.close={close()}/>
     :new_team => <TeamForm key="new" team={none} on.close={close()}/>
     :edit_team(id) => if state.tryout.teams.first_where(team => team.id == id) is some(team) {
       <TeamForm key={id} team={team} on.close={close()}/>

@@ -3,6 +3,7 @@ import icons { Icon }
 import widgets/tabs
 import ../state
 import ./dialogs
+import ./file_menu { FileMenu }
 
 pub table Screen | label: Str {
   board          | "Board"
@@ -53,6 +54,7 @@ pub view Masthead(edit screen: Screen) {
       <button class="ghost" aria-label="Import a sheet" on.click={dialogs.open(:import_sheet)}>
         <Icon name={icons.upload}/><span class="wide-only">"Import a sheet"</span>
       </button>
+      <FileMenu/>
     </div>
   </header>
 }

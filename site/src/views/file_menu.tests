@@ -1,0 +1,76 @@
+import test_tabs { BrowserTab, css, open_blank_tab, open_tab, role, wait }
+import ./pages { card, columns, go_to, open_with, small_tryout }
+
+with test_tabs
+
+fn choose(tab: BrowserTab, option: Str) {
+  tab.click("Tryout menu")
+  tab.click(role(:menuitem, option))
+}
+
+test "a new tryout starts with empty teams, and every screen says what's missing" {
+  tab = open_tab("/")
+  tab.click("Start your own")
+  tab.click("Start")
+  expect tab.has_text(css("form .alert"), "Fill in all three")
+  tab.type("Name", "Fall")
+  tab.type("Teams", "2")
+  tab.click("Start")
+  expect tab.texts(css("h1")) == ["Fall"] and tab.is_visible("Paste a spreadsheet")
+  expect tab.texts(css(".tier .count")) == ["0 of 12", "0 of 12", "0"]
+
+  go_to(tab, "Second look")
+  expect tab.is_visible("Nobody needs a second look.") and tab.is_disabled("Print slips")
+  go_to(tab, "Evaluators")
+  expect tab.is_visible("There are no evaluators yet.")
+}
+
+test "the rosters download as the board shows them" {
+  tab = open_with(small_tryout())
+  choose(tab, "Download the rosters")
+  file = tab.downloads()[0]
+  expect file.name == "Spring rosters.csv"
+  expect file.text().lines()[1..] == [
+    "Reds,Ava,3,10,,8.0", "Reds,Ben,2,11,,6.5", "Blues,Cy,4,11,,6.4", "Blues,Dee,1,12,,5.0",
+    "Blues,Flo,6,10,yes,2.0", "Not placed,Gus,7,11,,", "Not placed,Eve,5,10,,3.0",
+  ]
+}
+
+test "a saved copy opens in another browser, with its name and its pins" {
+  tab = open_with(small_tryout())
+  tab.click(card("Eve"))
+  tab.type("Placement", "Pin to Reds")
+  tab.click("Close")
+  choose(tab, "Rename this tryout")
+  tab.type("Name", "Final")
+  tab.click("Save")
+  choose(tab, "Save a copy")
+
+  other = open_tab("/", browser: "laptop")
+  choose(other, "Open a saved copy")
+  other.add_file("wrong.json", "application/json", "[]".bytes)
+  other.drop_files(css("dialog h2"), ["wrong.json"])
+  wait(1s)
+  expect other.has_text(css("dialog .alert"), "That isn’t a saved tryout.")
+  other.add_file("copy.json", "application/json", tab.downloads()[0].body)
+  other.drop_files(css("dialog h2"), ["copy.json"])
+  wait(1s)
+  expect other.texts(css("h1")) == ["Final"] and columns(other)[0] == "Ava Eve"
+}
+
+test "the sample replaces someone's own work only if they agree" {
+  tab = open_with(small_tryout())
+  choose(tab, "Load the sample")
+  tab.click("Cancel")
+  expect tab.texts(css("h1")) == ["Spring"]
+  choose(tab, "Load the sample")
+  tab.click("Replace")
+  expect tab.count(css(".player")) == 54
+}
+
+test "the page says so if what was saved can't be read" {
+  tab = open_blank_tab()
+  tab.store(:local, "tryout", "damaged")
+  tab.visit("/")
+  expect tab.has_text(css(".alert"), "can’t be read")
+}
