@@ -11,6 +11,8 @@ import ../state
 import ./cards { PlayerCard, card_of }
 import ./column_header { ColumnHeader }
 import ./dialogs
+import ./lineup { Lineup }
+import ./method { Method }
 import ./words
 
 pub view BoardScreen() {
@@ -28,7 +30,8 @@ pub view BoardScreen() {
     none
   }
 
-  <div class="row toolbar">
+  <Lineup standings={state.standings}/>
+  <div class="row toolbar screen-only">
     <p class="muted">
       "Drag a card to pin a child to another team, or click a name to see why they’re there."
     </p>
@@ -50,6 +53,7 @@ pub view BoardScreen() {
       </section>
     }
   </div>
+  <Method/>
   if @preview is some(shown) {
     <p class="forecast" class.refused={shown.is_refused} role="status">{shown.outcome}</p>
   }
