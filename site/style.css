@@ -17,8 +17,8 @@
 [data-tier="1"] { --tier: light-dark(#17723f, #5ccb8a) }
 [data-tier="2"] { --tier: light-dark(#1f63ad, #78b2f0) }
 [data-tier="3"] { --tier: light-dark(#b23a63, #f08fb0) }
-[data-tier="4"] { --tier: light-dark(#0c7c86, #57cbd4) }
-[data-tier="5"] { --tier: light-dark(#5a4fbf, #aaa2f5) }
+[data-tier="4"] { --tier: light-dark(#4b3fa8, #aaa2f5) }
+[data-tier="5"] { --tier: light-dark(#0c7c86, #57cbd4) }
 [data-tier="6"] { --tier: light-dark(#8a5a2b, #d8a877) }
 [data-tier="none"] { --tier: var(--unplaced) }
 

@@ -33,7 +33,7 @@ view Page() {
     }}
   >
     <Masthead screen={edit @screen}/>
-    <Notices/>
+    if @screen == :board { <Notices/> }
     <main>
       <tabs.Panel id="screens">
         match @screen {

@@ -66,6 +66,16 @@ pub fn Board.keepers_short(self, team: Size) -> Int {
   max(0, @teams[team].limits.keepers - @keeper_count(team))
 }
 
+// A team with an empty place that this child, who isn't placed, is too old to take.
+pub fn Board.barred_from(self, child: Size) -> Size? {
+  if @is_placed(child) { return none }
+  for team in 0..@teams.size {
+    if not @is_young_enough(child, team) and @has_room(team) { return team }
+  }
+
+  none
+}
+
 pub fn Board.column_name(self, column: Size) -> Text { @teams.get(column)?.name else "Not placed" }
 
 // The children in each column, strongest first. Those who have no strength, since nobody scored

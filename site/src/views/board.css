@@ -10,15 +10,35 @@
   grid-auto-columns: minmax(14.5rem, 1fr);
   grid-auto-flow: column;
   gap: 0.6rem;
-  overflow-x: auto;
+}
+
+/* The columns scroll in their own box, so that their headers stay in view during a drag. */
+@media screen {
+  .tiers {
+    position: relative;
+    max-height: calc(100dvh - 1rem);
+    overflow: auto;
+  }
+}
+
+@media print {
+  .tiers {
+    grid-auto-flow: row;
+    grid-template-columns: repeat(3, 1fr);
+    print-color-adjust: exact;
+  }
+
+  .tier { break-inside: avoid }
+
+  .tier :global(li > button) { display: none }
 }
 
 .tier {
+  --wash: color-mix(in oklab, var(--tier) 8%, var(--background));
   display: flex;
   flex-direction: column;
-  border-top: 4px solid var(--tier);
   border-radius: var(--radius);
-  background: color-mix(in oklab, var(--tier) 8%, var(--background));
+  background: var(--wash);
 }
 
 .tier :global(ul) {
@@ -37,7 +57,7 @@
   align-items: center;
   gap: 0;
   margin: 0;
-  padding: 0.25rem 0.55rem 0.25rem 0.3rem;
+  padding: 0.25rem 0.5rem 0.25rem 0;
   border: 1px solid var(--border);
   border-radius: calc(var(--radius) - 2px);
   background: var(--card);
@@ -63,7 +83,7 @@
 .forecast {
   position: fixed;
   z-index: 20;
-  top: 0.8rem;
+  bottom: 1.5rem;
   left: 50%;
   width: max-content;
   max-width: 92vw;

@@ -1,5 +1,6 @@
 import test_tabs { css, open_tab }
-import ./pages { columns, open_with, small_tryout }
+import ../rules/tryout { Limits }
+import ./pages { columns, enter, open_with, small_tryout }
 
 with test_tabs
 
@@ -29,4 +30,13 @@ test "cards mark the doubts, and the children whom the correction moved" {
   expect tab.texts(css(".tier .doubt")) == ["Close call", "Close call", "No scores"]
   expect tab.texts(css(".player:has(.shift) .name")) == ["Ben", "Cy"]
   expect tab.attribute(css(".shift.risen"), "aria-label") == "Without the correction: Blues"
+}
+
+test "a card says so if age keeps a child from an empty place" {
+  var tryout = small_tryout()
+  tryout.add_team("Minis", Limits { size: 5, max_age: 10 })
+  enter(edit tryout, "Hal", 11, [2.0])
+  tab = open_with(tryout)
+  expect columns(tab)[2..] == ["Eve", "Gus Hal"]
+  expect tab.texts(css("[data-tier=none] .age")) == ["Age 11", "Age 11, over for Minis"]
 }

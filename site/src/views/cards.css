@@ -1,20 +1,25 @@
 .player {
-  display: flex;
-  flex: 1;
-  align-items: center;
-  gap: 0.45rem;
-  min-width: 0;
-}
-
-.who {
   display: grid;
   flex: 1;
+  grid-template-columns: auto minmax(0, 1fr);
+  align-items: center;
+  gap: 0 0.45rem;
   min-width: 0;
   line-height: 1.25;
 }
 
+.player .shirt { grid-row: span 2 }
+
+.headline {
+  display: flex;
+  align-items: center;
+  gap: 0.15rem;
+}
+
 .name {
   display: block;
+  flex: 1;
+  min-width: 0;
   min-height: 0;
   padding: 0;
   overflow: hidden;
@@ -39,13 +44,12 @@ small {
 }
 
 .rating {
-  font-size: 1.05rem;
+  font-size: 1rem;
   font-variant-numeric: tabular-nums;
 }
 
 .shift {
   display: flex;
-  margin-inline-end: -0.3rem;
   color: var(--strict);
 }
 
@@ -82,6 +86,8 @@ small {
   display: flex;
   flex: none;
   width: auto;
+  min-height: 0;
+  margin-block: -0.2rem;
   padding: 0.2rem;
   color: var(--tier);
 }

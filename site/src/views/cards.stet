@@ -16,11 +16,14 @@ pub data Card {
   // The column that plain averages would have put the child in, if that's a different one.
   uncorrected: Text?,
   has_risen: Bool,
+  // A team that has room, if only the child's age keeps them from it.
+  too_old_for: Text?,
 }
 
 pub fn card_of(standings: Standings, child: Size) -> Card {
   player = standings.board.players[child]
   (place, plain_place) = (standings.board.places[child], standings.uncorrected.places[child])
+  is_waiting = player.pin is none and not player.scores.is_empty()
   Card {
     id: player.id,
     child: player.child,
@@ -29,35 +32,45 @@ pub fn card_of(standings: Standings, child: Size) -> Card {
     is_pinned: player.pin is not none,
     uncorrected: if place == plain_place { none } else { standings.board.column_name(plain_place) },
     has_risen: place < plain_place,
+    too_old_for: if is_waiting {
+      standings.board.barred_from(child).map(team => standings.board.column_name(team))
+    } else {
+      none
+    },
   }
 }
 
 pub view PlayerCard(card: Card) {
   <div class="player" class.moved={state.just_moved.has(card.id)}>
     <Shirt child={card.child}/>
-    <div class="who">
+    <div class="headline">
       <button class="plain name" on.click={dialogs.open(:player(card.id))}>
         {card.child.name}
       </button>
-      <small>
-        <span>"Age {card.child.age}"</span>
-        if card.child.is_keeper { <abbr class="keeper" title="Goalkeeper">"GK"</abbr> }
-        if card.doubt is some(doubt) { <DoubtTag doubt={doubt}/> }
-      </small>
+      if card.is_pinned { <Unpin card={card}/> }
+      if card.uncorrected is some(column) { <Shift column={column} has_risen={card.has_risen}/> }
+      <b class="rating">{words.points(card.rating)}</b>
     </div>
-    if card.is_pinned {
-      <button
-        class="plain pin"
-        aria-label="Unpin {card.child.name}"
-        data-tip="Pinned by a coach. Click to unpin."
-        on.click={state.unpin(card.id)}
-      >
-        <Icon name={icons.pin}/>
-      </button>
-    }
-    if card.uncorrected is some(column) { <Shift column={column} has_risen={card.has_risen}/> }
-    <b class="rating">{words.points(card.rating)}</b>
+    <small>
+      <span class="age">
+        "Age {card.child.age}"
+        if card.too_old_for is some(team) { ", over for {team}" }
+      </span>
+      if card.child.is_keeper { <abbr class="keeper" title="Goalkeeper">"GK"</abbr> }
+      if card.doubt is some(doubt) { <DoubtTag doubt={doubt}/> }
+    </small>
   </div>
+}
+
+view Unpin(card: Card) {
+  <button
+    class="plain pin"
+    aria-label="Unpin {card.child.name}"
+    data-tip="Pinned by a coach. Click to unpin."
+    on.click={state.unpin(card.id)}
+  >
+    <Icon name={icons.pin}/>
+  </button>
 }
 
 view Shift(column: Str, has_risen: Bool) {

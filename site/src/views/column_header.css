@@ -1,9 +1,15 @@
 header {
+  position: sticky;
+  z-index: 1;
+  top: 0;
   display: flex;
   flex-wrap: wrap;
   align-items: center;
   gap: 0 0.4rem;
   padding: 0.45rem 0.65rem 0.2rem;
+  border-top: 4px solid var(--tier);
+  border-radius: var(--radius) var(--radius) 0 0;
+  background: var(--wash);
 }
 
 h2 {
@@ -42,3 +48,7 @@ h2 {
 }
 
 header > :global(button) { margin-inline: -0.2rem -0.45rem }
+
+@media print {
+  header > :global(button) { display: none }
+}

@@ -5,6 +5,7 @@ import ../rules/merge { Merged, merge }
 import ../rules/sheet { Sheet, read_sheet }
 import ../rules/tryout { Tryout }
 import ../state
+import ./file_menu { replacement_warning }
 import ./form_dialog { FormDialog }
 import ./words
 
@@ -108,6 +109,9 @@ pub view ImportForm(on.close) {
       <input type="checkbox" checked={edit @starts_afresh}/>
       "Start a new tryout in place of this one"
     </label>
+    if @starts_afresh and state.has_own_work {
+      <p class="alert warning">{replacement_warning()}</p>
+    }
     if @outcome is :ready(_, findings) {
       <ul class="findings">
         for line in findings { <li>{line}</li> }

@@ -22,6 +22,7 @@ figcaption {
 svg {
   flex: 1;
   min-width: 0;
+  max-height: 18rem;
 }
 
 line { stroke: var(--border) }

@@ -66,6 +66,30 @@ h1 {
   font-weight: 700;
 }
 
+@media (max-width: 62rem) {
+  .masthead { column-gap: 0.3rem }
+
+  hgroup { flex: 1 }
+
+  .masthead :global([role=tablist]) {
+    order: 1;
+    width: 100%;
+  }
+
+  .masthead :global([role=tab]) {
+    flex: auto;
+    justify-content: center;
+    padding-inline: 0.4rem;
+    font-size: 0.85rem;
+  }
+}
+
+@media (max-width: 32rem) {
+  h1 { font-size: 1rem }
+
+  .tools { gap: 0 }
+}
+
 @media print {
   .masthead { display: none }
 }

@@ -1,4 +1,4 @@
-// What someone needs to know before they start, above whichever screen is showing.
+// What someone needs to know before they start.
 import ../state
 import ./dialogs
 
