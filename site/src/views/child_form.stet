@@ -5,7 +5,7 @@ import ../state
 import ./form_dialog { FormDialog }
 
 // Edits a child's details, or adds a child if `player` is none.
-pub view ChildForm(player: Player?, on.close) {
+pub view ChildForm(player: read Player?, on.close) {
   var name = player?.child.name else ""
   var age: Age? = player?.child.age
   var bib: Bib? = player?.child.bib

@@ -71,6 +71,7 @@ view Dot(standings: Standings, child: Size, spot: Spot, diameter: F64, has_bib: 
 
   <g
     class="dot"
+    role="presentation"
     class.in-doubt={standings.doubts[child] is not none}
     class.close={standings.doubts[child] is some(:close(_))}
     data-tier={words.tier(standings.board, standings.board.places[child])}

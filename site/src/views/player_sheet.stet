@@ -34,11 +34,13 @@ pub view PlayerSheet(child: Size, on.close) {
         </button>
       </header>
       <Figures player={@player} child={child}/>
-      if state.standings.doubts[child] is some(doubt) {
-        <p class="reason">
+      <p class="reason">
+        if state.standings.doubts[child] is some(doubt) {
           <DoubtTag doubt={doubt}/>" {words.doubt_reason(state.standings, child, doubt)}"
-        </p>
-      }
+        } else {
+          {words.settled_reason(@board, child)}
+        }
+      </p>
       <Placement board={@board} child={child}/>
       <Scores player={@player}/>
       <footer class="row">

@@ -52,3 +52,34 @@ test "a child can be pinned and unpinned without dragging" {
   tab.type("Placement", "Let the ratings decide")
   expect columns(tab) == ["Ava Ben", "Cy Dee Flo", "Gus Eve"]
 }
+
+test "a place that isn't in doubt has its reason too" {
+  tab = open_with(small_tryout())
+  for (name, reason) in [
+    ("Ava", "Placed by rating"),
+    ("Flo", "Blues needs a goalkeeper"),
+    ("Eve", "No team that"),
+  ] {
+    tab.click(card(name))
+    expect tab.texts(css(".reason"))[0].starts_with(reason)
+    tab.click("Close")
+  }
+}
+
+test "a score that settles a close call doesn't move the buttons under it" {
+  tab = open_with(small_tryout())
+  tab.click(card("Ben"))
+  before = tab.bounding_box("Edit details")
+  tab.type("Stan’s score for Ben", "9")
+  tab.press("enter")
+  expect tab.texts(css(".reason"))[0].starts_with("Placed by rating")
+  expect tab.bounding_box("Edit details").y == before.y
+}
+
+test "a score that's still being typed is kept when the sheet is closed" {
+  tab = open_with(small_tryout())
+  tab.click(card("Gus"))
+  tab.type("Stan’s score for Gus", "8")
+  tab.click("Close")
+  expect columns(tab)[0] == "Gus Ava"
+}

@@ -70,10 +70,26 @@ pub fn doubt_reason(standings: Standings, child: Size, doubt: Doubt) -> Text {
     :unlinked => "No chain of shared children links their evaluators to the main circle, so the rating is provisional."
     :close(call) => {
       (name, column) = (board.players[call.rival].child.name, board.places[call.rival])
+      if call.chance == 0.5 {
+        return "Level with {name} ({board.column_name(column)}), so it’s a toss-up."
+      }
+
       side = if column < board.places[child] { "behind" } else { "ahead of" }
       "Just {side} {name} ({board.column_name(column)}), with a {(call.chance * 100.0).to_fixed(0)}% chance that it’s the other way round."
     }
   }
+}
+
+// Why a child who isn't in doubt is where they are.
+pub fn settled_reason(board: Board, child: Size) -> Text {
+  column = board.places[child]
+  if board.players[child].pin is not none { return "A coach pinned this child here." }
+  team = board.teams.get(column) else return "No team that this child is young enough for has room."
+  if board.is_keeper(child) and board.keeper_count(column) <= team.limits.keepers {
+    return "{team.name} needs a goalkeeper, and this is the strongest one left for that place."
+  }
+
+  "Placed by rating, on the highest team that had room and is open at this age."
 }
 
 // Names the teams that the child is too old for.
