@@ -1,5 +1,7 @@
-import test_tabs { css, open_tab }
-import ./views/pages { go_to }
+import json
+import test_tabs { BrowserTab, css, open_tab }
+import ./rules/tryout { Tryout }
+import ./views/pages { go_to, open_with, small_tryout }
 
 with test_tabs
 
@@ -10,4 +12,63 @@ test "every screen fits a phone" {
     go_to(tab, screen.label)
     expect not tab.overflows_horizontally(css("html"))
   }
+}
+
+// Reads the board back, and holds it to the rules as its own headers state them.
+fn expect_rules_kept(tab: BrowserTab, children: Int) {
+  expect tab.count(css(".tier .player")) == children
+  for at in 1..tab.count(css(".tier")) {
+    tier = ".tier:nth-child({at})"
+    ages = tab.texts(css("{tier} .age")).map(text => number_in(text))
+    header = tab.texts(css("{tier} .count"))[0]
+    expect header.starts_with("{ages.size} of ")
+    expect ages.size <= number_in(header.cut(' ').1 else "")
+    limit = tab.texts(css("{tier} .limits span"))[0]
+    if limit != "Any age" { expect ages.all(age => age <= number_in(limit)) }
+  }
+}
+
+fn number_in(text: Str) -> Int {
+  text.words().list().filter_map(word => word.to_int()).first() else panic("it has a number")
+}
+
+test "the board keeps its rules, whatever someone clicks and types" {
+  set_time_limit(3m)
+  tab = open_with(small_tryout())
+  for _ in 0..5 {
+    tab.run_random_steps(30)
+    tab.reload()
+    saved = json.decode<Tryout>(tab.stored(:local, "tryout") else "")
+    expect_rules_kept(tab, saved.players.size)
+  }
+}
+
+// A large club's tryout, with 300 children and 30 evaluators who each mark a little higher.
+fn large_sheet() -> Text {
+  var sheet = "Name,Bib,Age,GK,Evaluator,Score\n"
+  for child in 0..300 {
+    for look in 0..3 {
+      evaluator = (child + look * 7) % 30
+      score = 1.0 + F64(child * 37 % 300) / 50.0 + F64(evaluator) / 10.0
+      keeper = if child % 12 == 0 { "yes" } else { "" }
+      sheet.add(
+        "Child {child},{child},{9 + child % 3},{keeper},Coach {evaluator},{score.to_fixed(1)}\n"
+      )
+    }
+  }
+
+  sheet
+}
+
+test "a large club's tryout is imported and placed" {
+  set_time_limit(2m)
+  tab = open_tab("/")
+  tab.click("Import a sheet")
+  tab.paste("Paste the cells here", large_sheet())
+  tab.click("Import")
+  expect tab.count(css(".tier")) == 26
+  expect_rules_kept(tab, 300)
+  go_to(tab, "Evaluators")
+  most_generous_first = tab.texts(css(".circle .who b"))
+  expect most_generous_first == List.filled_by(30, at => "Coach {29 - at}")
 }

@@ -72,3 +72,11 @@ test "a move can be undone and redone, until another tab changes the tryout" {
   wait(1s)
   expect columns(tab) == proposed and tab.is_disabled("Undo")
 }
+
+test "a card can be moved with the keyboard" {
+  tab = open_with(small_tryout())
+  tab.focus("Move Cy")
+  for key in ["space", "left", "space"] { tab.press(key) }
+
+  expect columns(tab) == ["Ava Cy", "Ben Dee Flo", "Gus Eve"]
+}
