@@ -1,25 +1,30 @@
 // The children in doubt, listed under the evaluators who are to watch them.
 import icons { Icon }
 import widgets/toasts
-import ../rules/tryout { Caution, Evaluator, Score }
+import ../rules/standings { Standings }
+import ../rules/tryout { Caution, Child, Evaluator, Score }
 import ../state
 import ./cards { DoubtTag, Shirt }
 import ./dialogs
 import ./slips { Slips }
 import ./words
 
-// Scores that are typed but not saved, by the ids of the child and the evaluator. They're saved
-// together, since each one can change the list that people are copying from paper.
-var drafts = Map<(Int, Int), Score>()
+// One field on the list. Another tryout may use the same ids, so it has the child's details too.
+data Entry { player_id: Int, child: Child, evaluator_id: Int }
 
-// The ones whose fields are on the list.
-live ready = @drafts.filter((ids, _) => {
-  state.standings.board.position_of(ids.0) is some(child)
-    and state.standings.pairing[child] == ids.1
-})
+// Scores that are typed but not saved. They're saved together, since each one can change the list
+// while someone is still copying from the slips.
+var drafts = Map<Entry, Score>()
 
-fn set_draft(ids: (Int, Int), score: Score?) {
-  if score is some(given) { @drafts[ids] = given } else { @drafts.swap_remove(ids) }
+live ready = @drafts.filter((entry, _) => is_listed(state.standings, entry))
+
+fn is_listed(standings: Standings, entry: Entry) -> Bool {
+  at = standings.board.position_of(entry.player_id) else return false
+  standings.board.players[at].child == entry.child and standings.pairing[at] == entry.evaluator_id
+}
+
+fn set_draft(entry: Entry, score: Score?) {
+  if score is some(given) { @drafts[entry] = given } else { @drafts.swap_remove(entry) }
 }
 
 fn save_drafts() {
@@ -29,12 +34,10 @@ fn save_drafts() {
   }
 
   @drafts.clear()
-  state.change(
-    tryout => {
-      for ids, score in scores { tryout.set_score(ids.0, ids.1, score) }
-    },
-    news: "Saved {scores.size.with_noun("score", "scores")}.",
-  )
+  news = "Saved {scores.size.with_noun("score", "scores")}."
+  state.change(tryout => {
+    for entry, score in scores { tryout.set_score(entry.player_id, entry.evaluator_id, score) }
+  }, news: news)
 }
 
 pub view SecondLookScreen() {
@@ -125,7 +128,8 @@ view Look(child: Size, evaluator: Evaluator?) {
       <p>{words.doubt_reason(state.standings, child, doubt)}</p>
     </div>
     if evaluator is some(fresh) {
-      draft: Score? = @drafts.get((player.id, fresh.id))
+      entry = Entry { player_id: player.id, child: player.child, evaluator_id: fresh.id }
+      draft: Score? = @drafts.get(entry)
       <input
         class="score"
         inputmode="decimal"
@@ -133,7 +137,7 @@ view Look(child: Size, evaluator: Evaluator?) {
         placeholder="–"
         aria-label="New score for {player.child.name} from {fresh.name}"
         value={draft}
-        on.change={set_draft((player.id, fresh.id), value)}
+        on.change={set_draft(entry, value)}
       />
     }
   </li>

@@ -1,5 +1,6 @@
-import test_tabs { BrowserTab, css }
-import ../rules/tryout { Evaluator }
+import json
+import test_tabs { BrowserTab, css, wait }
+import ../rules/tryout { Child, Evaluator }
 import ./pages { columns, go_to, last_toast, open_with, small_tryout }
 
 with test_tabs
@@ -32,6 +33,20 @@ test "new scores wait to be saved together, and then settle the call" {
   tab.click("Save new scores")
   expect last_toast(tab).starts_with("Saved 2 scores. Ben moves to Blues. Cy moves to Reds.")
   expect tab.texts(css(".assignment .name")) == ["Gus"]
+}
+
+test "a score that's typed for one child is never offered for another with the same id" {
+  tab = open_list()
+  tab.type("New score for Gus from Gail", "6")
+  tab.press("enter")
+
+  var other = small_tryout()
+  other.describe_player(other.players[6].id, Child { name: "Zed", age: 9 })
+  tab.store(:local, "tryout", json.encode(other))
+  wait(1s)
+  expect tab.value("New score for Zed from Gail") == ""
+  tab.click("Save new scores")
+  expect last_toast(tab).starts_with("Type the new scores")
 }
 
 test "a child whom no available evaluator is new to is still listed" {
