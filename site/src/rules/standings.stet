@@ -29,6 +29,11 @@ pub fn Standings.new(tryout: Tryout) -> Standings {
     }
   }
 
+  // Every other child is ranked, however few of the evaluators saw them.
+  claim every child, player in tryout.players {
+    player.scores.is_empty() or result.strengths[child] is not none
+  }
+
   ratings = Ratings(tryout)
   strengths = ratings.by_child.map(rating => strength(rating?.value))
   board = propose(tryout, strengths)
