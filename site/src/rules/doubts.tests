@@ -77,3 +77,12 @@ test "a child outside the main circle is flagged as that, and is nobody's rival"
   tryout.add_team("Red", pair)
   expect doubts(tryout) == ["sure", "sure", "unlinked", "unseen"]
 }
+
+test "a team's second goalkeeper is weighed against a field player" {
+  var tryout = agreed_tryout([9.0, 6.1, 6.0, 3.0], [pair])
+  for keeper in [0, 1] {
+    change_child(edit tryout, keeper, child => child.is_keeper = true)
+  }
+
+  expect doubts(tryout) == ["sure", "2 at 0.44", "1 at 0.44", "sure"]
+}

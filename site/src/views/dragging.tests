@@ -80,3 +80,10 @@ test "a card can be moved with the keyboard" {
 
   expect columns(tab) == ["Ava Cy", "Ben Dee Flo", "Gus Eve"]
 }
+
+test "a card that's held over a team it can't join says why before it's dropped" {
+  tab = open_with(small_tryout())
+  hold_over(tab, "Dee", "Ava")
+  expect tab.texts(css(".forecast.refused")) == ["Dee is 12, which is too old for Reds."]
+  expect tab.texts(css(".tier .count")) == ["2 of 2", "3 of 3", "2"]
+}

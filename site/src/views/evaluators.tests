@@ -73,3 +73,13 @@ test "evaluators can be added, renamed, stood down and removed" {
   go_to(tab, "Board")
   expect columns(tab) == ["Ava Cy", "Dee Eve Flo", "Ben Gus Hal"]
 }
+
+test "a line is thicker where more children are shared" {
+  var tryout = small_tryout()
+  tryout.add_evaluator("Una")
+  enter(edit tryout, "Hal", 10, [none, 2.0, 2.0])
+  tab = open_with(tryout)
+  go_to(tab, "Evaluators")
+  expect tab.attribute(css("line[data-tip*='share 4']"), "stroke-width")?.to_float() == 7.0
+  expect tab.attribute(css("line[data-tip*='share 1']"), "stroke-width")?.to_float() == 2.5
+}

@@ -74,3 +74,9 @@ test "the page says so if what was saved can't be read" {
   tab.visit("/")
   expect tab.has_text(css(".alert"), "can’t be read")
 }
+
+test "the scores download with blanks for those that are missing" {
+  tab = open_with(small_tryout())
+  choose(tab, "Download the scores")
+  expect tab.downloads()[0].text().lines()[1..3] == ["Dee,1,12,,6.0,4.0", "Ben,2,11,,,5.5"]
+}

@@ -78,3 +78,18 @@ test "the printout has a slip for each evaluator, and gives away no rating or te
   expect tab.texts(css(".slip .child")) == ["Ben Age 11", "Gus Age 11", "Cy Age 11"]
   expect not tab.screen().contains("Reds") and not tab.screen().contains("6.5")
 }
+
+test "a slip says which rivals to watch side by side" {
+  var tryout = small_tryout()
+  vic = tryout.add_evaluator("Vic")
+  tryout.set_score(tryout.players[2].id, vic, 8.0)
+  for busy in tryout.evaluators[..2].list() {
+    tryout.update_evaluator(Evaluator { ..busy, is_available: false })
+  }
+
+  tab = open_with(tryout)
+  go_to(tab, "Second look")
+  tab.set_printing(true)
+  expect tab.texts(css(".slip li"))
+    == ["2 Ben Age 11 Watch alongside Cy", "4 Cy Age 11 Watch alongside Ben", "7 Gus Age 11"]
+}
