@@ -6,6 +6,7 @@ import ./words
 
 const ring_radius = 150.0
 const label_radius = 172.0
+const longest_label = 12
 
 data Node { key id: Int, name: Text, angle: F64, lean: F64? }
 data Link { from: Node, to: Node, shared: Int }
@@ -82,6 +83,12 @@ view Dot(node: Node) {
       r="13"
       fill-opacity={node.lean.map(lean => min(1.0, 0.1 + 0.7 * lean.abs())) else 0.0}
     />
-    <text x={node.x(radius: label_radius)} y={node.y(radius: label_radius)}>{node.name}</text>
+    <text x={node.x(radius: label_radius)} y={node.y(radius: label_radius)}>
+      {shortened(node.name)}
+    </text>
   </g>
+}
+
+fn shortened(name: Str) -> Text {
+  if name.size <= longest_label { name } else { "{name.first_bytes(longest_label - 1)}…" }
 }
