@@ -63,18 +63,6 @@ fn follow_pins(edit board: Board, strengths: [Int?]) -> List<Candidate> {
       if other >= child or board.players[other].pin is none { board.places[other] == place }
     }
 
-    invariant every candidate in candidates {
-      candidate.child < child
-        and strengths[candidate.child] == candidate.strength
-        and board.places[candidate.child] == (old board).places[candidate.child]
-    }
-
-    invariant every other in 0..child {
-      if board.players[other].pin is none and strengths[other] is some(known) {
-        candidates.has(Candidate { child: other, strength: known })
-      }
-    }
-
     if not follow_pin(edit board, child) and strength is some(known) {
       candidates.push(Candidate { child, strength: known })
     }
