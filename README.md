@@ -1,3 +1,64 @@
 # Soccer Tryout Tier Board
 
-A web page, written in Stet, that places young players into ability tiers. SPEC.md has the brief.
+A web page that places young players into teams, after correcting for generous and strict
+evaluators, and shows who needs another look. It has no server, and keeps its data in the browser.
+It's written in Stet, whose pages are experimental, and it has only been tried in Chromium.
+
+    stet run --watch    # serves the page, which opens on a made-up sample
+    stet test
+    stet prove
+    stet release        # writes the site to site/dist
+
+## Using it
+
+1. **Import a sheet,** or type into **Scores**. A sheet has `Name` and `Age` columns, perhaps `Bib`
+   and `Goalkeeper`, and then a column for each evaluator, or else `Evaluator` and `Score` columns.
+   Later sheets are merged in by bib or name.
+2. On the **Board**, set each team's size, oldest age and goalkeepers from its menu. Drag a card to
+   pin that child to a column, and the teams are proposed again around the pin. While you hold the
+   card, the page says who else would move. Click a name for the scores and the reason.
+3. **Evaluators** shows who marks high or low, and who is linked to whom.
+4. **Second look** pairs each child in doubt with a fresh evaluator. Print the slips, which show no
+   ratings or teams, and type in the scores that come back.
+
+Changes can be undone until the page is reloaded or another tab saves. The **Tryout** menu downloads
+the rosters, or a copy for another coach.
+
+## The rules that it keeps
+
+The rules are in site/src/rules. The proofs are about what those files work out. That the page
+draws and prints their answers faithfully is only tested.
+
+| Rule | Proved | Only tested |
+|-|-|-|
+| Each child is in exactly one column | The columns list each child once. | |
+| A missing score never counts as zero | A score can't be zero. A child has a rating if and only if they have a score. One with none is flagged, and only a pin can put them on a team. | That a rating averages just the scores that were given, and that an import reads blanks as missing. |
+| Evaluators are compared only through a chain of shared children | The evaluators who are fitted together are always joined by such a chain. Every evaluator is in a circle, and no two circles share a child. | The fit itself, and that one circle's scores don't change another's ratings. |
+| No team is over its size or age limit | It holds of every board, whatever is pinned. | |
+| Nobody is passed over | Among unpinned children with scores, none is left out while a team that they're young enough for has room, and no such team takes a lower-ranked field player in place of a higher-ranked one. | That the ranking follows the ratings, how goalkeepers are shared out, and that an accepted pin is followed. |
+| A second look is fresh | Each child in doubt is paired with an available evaluator who hasn't scored them, unless there is none. | Which calls are close, and how the work is shared. |
+
+## What was decided where the brief is silent
+
+- **Scores** run from 1 to 10, in tenths. A zero in a sheet is read as not seen, and the preview says
+  so. An age is a whole number, as the association counts it for the season.
+- **The correction** is a least-squares fit of score = ability + the evaluator's lean. It corrects
+  for marking high or low, but not for using more or less of the scale.
+- **Unlinked evaluators** are corrected only among themselves. The main circle is the one that saw
+  the most children. Children outside it are still ranked with everyone else, on ratings that may be
+  on a different scale, so each is flagged "Not linked" and goes on the second-look list.
+- **Each team in turn** takes the goalkeepers that it asks for, and then the strongest children left
+  who are young enough. It takes an extra goalkeeper only if no lower team needs them. A tie goes to
+  the child who was entered first.
+- **A close call** is a place that a child in another column could have had, where the chance that
+  the two belong the other way round is at least 1 in 3, or the level that you choose. That chance is
+  an estimate, which assumes that every evaluator is equally noisy. A pinned child is never one.
+- **A pin** is refused if the child is too old or every place is pinned. It's dropped, with a notice,
+  if a later change makes it impossible.
+
+## Stet's parts
+
+It uses the look, sortable, data_table, undo, uploads, icons, dialog, menus, tabs, toasts, tooltips
+and shortcuts. It leaves data_table's grid, which edits only the fixed fields of a record, while the
+score columns come and go with the evaluators. It leaves combobox, since every choice is from a
+short list, and panes, since the board has any number of equal columns.
