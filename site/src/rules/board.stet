@@ -38,11 +38,21 @@ pub fn Board.head_count(self, column: Size) -> Int { @places.count(place => plac
 pub fn Board.has_room(self, team: Size) -> Bool { @head_count(team) < @teams[team].limits.size }
 
 pub fn Board.is_young_enough(self, child: Size, team: Size) -> Bool {
+  // A child of exactly the oldest age may play.
+  claim result
+    == not (@teams[team].limits.max_age is some(oldest) and @players[child].child.age > oldest)
+
   max_age = @teams[team].limits.max_age else return true
   @players[child].child.age <= max_age
 }
 
 pub fn Board.can_join(self, child: Size, team: Size) -> Bool {
+  // Nothing but age and a full roster keeps a waiting child out.
+  claim result
+    or @places[child] < @teams.size
+    or not @is_young_enough(child, team)
+    or @places.count(place => place == team) >= @teams[team].limits.size
+
   not @is_placed(child) and @is_young_enough(child, team) and @has_room(team)
 }
 

@@ -4,6 +4,12 @@ import ./tryout { Player, Tryout }
 
 // Whether this evaluator scored a child whom one of the others scored too.
 fn shares_a_child(players: [Player], evaluator: Int, others: [Int]) -> Bool {
+  claim every player in players {
+    every other in others {
+      if player.scores.has(evaluator) and player.scores.has(other) { result }
+    }
+  }
+
   players.any(player => {
     player.scores.has(evaluator) and others.any(other => player.scores.has(other))
   })
