@@ -1,4 +1,6 @@
-import ./tryout { Age, Child, Limits, Score, Tryout }
+import random { Rng }
+import ./pins { drop_broken_pins }
+import ./tryout { Age, Child, Limits, Pin, Score, Tenths, Tryout }
 
 // Builds a tryout from a grid, with a row for each child and a column for each evaluator. The
 // evaluators are A, B, C and so on, and their ids are 1, 2, 3.
@@ -62,4 +64,41 @@ pub fn six_children(teams: [Limits], older: [Text]) -> Tryout {
 
 pub fn pin_to_team(edit tryout: Tryout, child: Size, team: Size) {
   tryout.set_pin(tryout.players[child].id, :team(tryout.teams[team].id))
+}
+
+// A small tryout that's crowded with goalkeepers and age limits. It has ties, pins and children with
+// no scores, and its limits come in any order.
+pub fn draw_tryout(edit rng: Rng) -> Tryout {
+  var tryout = tryout_of(List.filled_by(rng.between(4, 13), _ => {
+    score: Score? = if rng.chance(0.05) { none } else { Tenths.units(rng.between(40, 80)) }
+    [score, score]
+  }))
+
+  for number in 0..rng.between(2, 5) {
+    size = rng.between(1, 3)
+    max_age: Age? = if rng.chance(0.4) { none } else { rng.between(10, 11) }
+    keepers = if rng.chance(0.7) { 1 } else { rng.between(0, min(size, 2)) }
+    tryout.add_team("Team {number}", Limits { size, max_age, keepers })
+  }
+
+  for child in 0..tryout.players.size {
+    id = tryout.players[child].id
+    (age, is_keeper) = (rng.between(10, 12), rng.chance(0.5))
+    tryout.describe_player(id, Child { name: "Child {child}", age, is_keeper })
+    if rng.chance(0.03) { tryout.set_pin(id, Pin.not_placed) }
+    if rng.chance(0.08) { pin_to_team(edit tryout, child, rng.below(tryout.teams.size)) }
+  }
+
+  _ = drop_broken_pins(edit tryout)
+  tryout
+}
+
+// The children whom the teams can pick, strongest first. It suits a tryout whose evaluators agree.
+pub fn ranking_of(tryout: Tryout) -> List<Size> {
+  var ranking = List<Size>()
+  for child, player in tryout.players {
+    if player.pin is none and not player.scores.is_empty() { ranking.push(child) }
+  }
+
+  ranking.sorted_by(child => -tryout.players[child].scores.values()[0].units)
 }

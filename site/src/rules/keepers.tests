@@ -1,4 +1,7 @@
-import ./helpers { any_age, pin_to_team, six_children, under_11 }
+import random
+import ./board { Board }
+import ./helpers { any_age, draw_tryout, pin_to_team, ranking_of, six_children, under_11 }
+import ./model
 import ./standings { Standings }
 import ./tryout { Limits, Tryout }
 
@@ -42,4 +45,80 @@ test "a pinned goalkeeper isn't held back" {
   for child in [0, 1] { pin_to_team(edit tryout, child, 0) }
 
   expect names(tryout) == ["Ava Bea", "Cal Dan", "Eli Fay"]
+}
+
+// The team's places for goalkeepers that no pin or goalkeeper holds.
+fn unfilled(tryout: Tryout, board: Board, team: Size) -> Int {
+  limits = tryout.teams[team].limits
+  var keepers = 0, taken = 0
+  for child, player in tryout.players {
+    if board.places[child] != team { continue }
+    if player.child.is_keeper { keepers += 1 }
+    if player.child.is_keeper or player.pin is not none { taken += 1 }
+  }
+
+  max(0, min(limits.keepers - keepers, limits.size - taken))
+}
+
+// The team's picks other than the goalkeepers that it asks for, strongest first.
+fn picked_by_rating(tryout: Tryout, board: Board, team: Size) -> List<Size> {
+  picks = ranking_of(tryout).filter(child => board.places[child] == team)
+  spare = max(0, board.keeper_count(team) - tryout.teams[team].limits.keepers)
+  keepers = picks.filter(child => board.is_keeper(child))
+  picks.filter(child => not board.is_keeper(child) or keepers.last_items(spare).has(child))
+}
+
+fn expect_no_keeper_to_spare(tryout: Tryout) {
+  board = Standings(tryout).board
+  for team in 0..tryout.teams.size {
+    for extra in picked_by_rating(tryout, board, team).filter(child => board.is_keeper(child)) {
+      for lower in team + 1..tryout.teams.size {
+        expect unfilled(tryout, board, lower) == 0 or not board.is_young_enough(extra, lower)
+      }
+    }
+  }
+}
+
+// Pins each goalkeeper to each team that passed them by, along with everyone who was picked before
+// their turn came, and looks for the team that then goes without.
+fn expect_none_held_for_nothing(tryout: Tryout) {
+  (board, ranking) = (Standings(tryout).board, ranking_of(tryout))
+  for at, keeper in ranking {
+    if not board.is_keeper(keeper) { continue }
+    for team in 0..board.places[keeper] {
+      if not board.is_young_enough(keeper, team) { continue }
+      later = picked_by_rating(tryout, board, team).filter(child => ranking[at..].has(child))
+      if later.is_empty() and not board.has_room(team) { continue }
+
+      var pinned = copy tryout
+      for child in ranking {
+        place = board.places[child]
+        if place <= team and not later.has(child) { pin_to_team(edit pinned, child, place) }
+      }
+
+      pin_to_team(edit pinned, keeper, team)
+      otherwise = Standings(pinned).board
+      expect any lower in team + 1..tryout.teams.size {
+        unfilled(tryout, otherwise, lower) > unfilled(tryout, board, lower)
+      }
+    }
+  }
+}
+
+test "no team goes without while one above has a goalkeeper to spare" (seed: u32) {
+  var rng = random.new(seed)
+  for _ in 0..20 { expect_no_keeper_to_spare(draw_tryout(edit rng)) }
+}
+
+test "no goalkeeper is sent down for nothing" (seed: u32) {
+  var rng = random.new(seed)
+  for _ in 0..20 { expect_none_held_for_nothing(draw_tryout(edit rng)) }
+}
+
+test "the proposal agrees with a model that tries every way" (seed: u32) {
+  var rng = random.new(seed)
+  for _ in 0..20 {
+    tryout = draw_tryout(edit rng)
+    expect Standings(tryout).board.places == model.draft(tryout).places
+  }
 }

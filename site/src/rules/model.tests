@@ -1,0 +1,103 @@
+// The rule for picking teams, written slowly and plainly. Wherever a team could let a goalkeeper go
+// by, this drafts all the rest both ways, and lets them go by only if that turns out better.
+import ./helpers { ranking_of }
+import ./tryout { Pin, Tryout }
+
+pub data Outcome {
+  places: List<Size>,
+  // The first team that held each child back.
+  held_from: List<Size?>,
+  extras: List<Size> = [],
+  // The goalkeepers' places that stayed unfilled, and those of them that an extra could have filled.
+  unfilled: Int = 0,
+  unfilled_needlessly: Int = 0,
+  // Goalkeepers who were held back, and then passed over an unfilled place or never got one.
+  wasted: Int = 0,
+}
+
+type Model { tryout: Tryout, ranking: List<Size> }
+
+pub fn draft(tryout: Tryout) -> Outcome {
+  places: List<Size> = tryout.players.map(player => {
+    tryout.teams.find_where(team => player.pin == Pin.team(team.id)) else tryout.teams.size
+  })
+
+  start = Outcome { places, held_from: List<Size?>.filled(places.size, none) }
+  Model { tryout, ranking: ranking_of(tryout) }.pick_keepers(start, 0, 0)
+}
+
+// `from` is how far down the ranking the team has got.
+fn Model.pick_keepers(self, take so_far: Outcome, team: Size, from: Size) -> Outcome {
+  if team == @tryout.teams.size {
+    so_far.wasted += @ranking.count(child => is_held(so_far, child) and @is_waiting(so_far, child))
+    return so_far
+  }
+
+  keepers = everyone(so_far).count(child => so_far.places[child] == team and @is_keeper(child))
+  wanted = min(@tryout.teams[team].limits.keepers - keepers, @room(so_far, team))
+  if wanted <= 0 { return @pick_the_rest(so_far, team, 0) }
+
+  for at in from..@ranking.size {
+    child = @ranking[at]
+    if not @is_keeper(child) or not @can_have(so_far, child, team) { continue }
+    taken = @pick_keepers(with_place(so_far, child, team), team, at + 1)
+    if not is_held(so_far, child) { return taken }
+    return better(taken, @pick_keepers(so_far, team, at + 1))
+  }
+
+  so_far.unfilled += wanted
+  if so_far.extras.any(child => @fits(child, team)) { so_far.unfilled_needlessly += wanted }
+  so_far.wasted += @ranking.count(child => @is_keeper(child) and @can_have(so_far, child, team))
+  @pick_the_rest(so_far, team, 0)
+}
+
+fn Model.pick_the_rest(self, take so_far: Outcome, team: Size, from: Size) -> Outcome {
+  for at in from..@ranking.size {
+    child = @ranking[at]
+    if @room(so_far, team) == 0 { break }
+    if is_held(so_far, child) or not @can_have(so_far, child, team) { continue }
+
+    var taken = with_place(so_far, child, team)
+    if not @is_keeper(child) { return @pick_the_rest(taken, team, at + 1) }
+    taken.extras.push(child)
+    so_far.held_from[child] = team
+    return better(@pick_the_rest(taken, team, at + 1), @pick_the_rest(so_far, team, at + 1))
+  }
+
+  @pick_keepers(so_far, team + 1, 0)
+}
+
+fn better(taken: Outcome, passed: Outcome) -> Outcome {
+  if faults(passed) < faults(taken) { passed } else { taken }
+}
+
+fn faults(outcome: Outcome) -> (Int, Int, Int) {
+  (outcome.wasted, outcome.unfilled_needlessly, outcome.unfilled)
+}
+
+fn with_place(take outcome: Outcome, child: Size, team: Size) -> Outcome {
+  outcome.places[child] = team
+  outcome
+}
+
+fn everyone(outcome: Outcome) -> List<Size> { List.filled_by(outcome.places.size, child => child) }
+
+fn is_held(outcome: Outcome, child: Size) -> Bool { outcome.held_from[child] is not none }
+
+fn Model.is_keeper(self, child: Size) -> Bool { @tryout.players[child].child.is_keeper }
+
+fn Model.is_waiting(self, outcome: Outcome, child: Size) -> Bool {
+  outcome.places[child] == @tryout.teams.size
+}
+
+fn Model.fits(self, child: Size, team: Size) -> Bool {
+  @tryout.players[child].child.age <= (@tryout.teams[team].limits.max_age else 19)
+}
+
+fn Model.can_have(self, outcome: Outcome, child: Size, team: Size) -> Bool {
+  @is_waiting(outcome, child) and @fits(child, team)
+}
+
+fn Model.room(self, outcome: Outcome, team: Size) -> Int {
+  @tryout.teams[team].limits.size - outcome.places.count(place => place == team)
+}
