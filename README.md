@@ -48,8 +48,18 @@ draws and prints their answers faithfully is only tested.
   the most children. Children outside it are still ranked with everyone else, on ratings that may be
   on a different scale, so each is flagged "Not linked" and goes on the second-look list.
 - **Each team in turn** takes the goalkeepers that it asks for, and then the strongest children left
-  who are young enough. It takes an extra goalkeeper only if no lower team needs them. A tie goes to
-  the child who was entered first.
+  who are young enough. A tie goes to the child who was entered first.
+- **Goalkeepers.** A team takes the strongest who are young enough. When a further one is next by
+  rating, it takes them too, unless holding them back gives the lower teams a goalkeeper that they'd
+  otherwise go without. That's judged by picking the rest of the teams both ways.
+  - Only an unpinned goalkeeper with a score, who is young enough, can fill a team's need. A team
+    whose places are all pinned needs nobody.
+  - One who is held back always fills a goalkeeper's place. The lower teams take them in their turn,
+    and they pass over a team only if that's what it takes to fill the place. Nobody else passes over
+    a team, so the only young goalkeeper can still be a higher team's first pick.
+  - No team has an unpinned extra goalkeeper who is young enough for a lower team that is short of
+    one and has a place that no pin or goalkeeper holds. That comes first in the rare case where
+    filling that place leaves a team further down without one.
 - **A close call** is a place that a child in another column could have had, where the chance that
   the two belong the other way round is at least 1 in 3, or the level that you choose. That chance is
   an estimate, which assumes that every evaluator is equally noisy. A pinned child is never one.

@@ -1,6 +1,7 @@
 // Each team picks in turn from the top: first the goalkeepers that it asks for, and then the
-// strongest children who are left.
+// strongest children who are left. keepers.stet works out where that puts the goalkeepers.
 import ./board { Board }
+import ./keepers { share_keepers }
 
 // A child whom the teams can pick, since they have a rating and no pin holds them.
 pub data Candidate { child: Size, strength: Int }
@@ -20,6 +21,7 @@ pub fn pick_teams(edit board: Board, ranking: [Candidate]) {
     }
   }
 
+  place_keepers(edit board, ranking)
   for team in 0..board.teams.size {
     invariant every candidate in ranking {
       board.is_keeper(candidate.child)
@@ -27,23 +29,26 @@ pub fn pick_teams(edit board: Board, ranking: [Candidate]) {
         or board.places[candidate.child] < team
     }
 
-    pick_keepers(edit board, team, ranking)
     pick_the_rest(edit board, team, ranking)
   }
 }
 
-fn pick_keepers(edit board: Board, team: Size, ranking: [Candidate]) {
-  proved require team < board.teams.size and are_on(board, ranking)
+fn place_keepers(edit board: Board, ranking: [Candidate]) {
+  proved require are_on(board, ranking)
   claim only_adds(old board, board) and moves_only(ranking, old board, board)
   claim every child, place in board.places {
     board.is_keeper(child) or place == (old board).places[child]
   }
 
+  picks = share_keepers(board, ranking.map(candidate => candidate.child))
   for candidate in ranking {
     child = candidate.child
-    if board.is_keeper(child) and board.can_join(child, team) and board.keepers_short(team) > 0 {
-      board.place(child, team)
+    team = picks.get(child) else continue
+    if not (board.is_keeper(child) and team < board.teams.size and board.can_join(child, team)) {
+      panic("goalkeepers are shared out within the teams' limits")
     }
+
+    board.place(child, team)
   }
 }
 
@@ -69,31 +74,8 @@ fn pick_the_rest(edit board: Board, team: Size, ranking: [Candidate]) {
       board.places[ranking[later].child] == (old board).places[ranking[later].child]
     }
 
-    child = candidate.child
-    if board.can_join(child, team) {
-      board.place(child, team_in_need(board, child, team, ranking) else team)
-    }
+    if board.can_join(candidate.child, team) { board.place(candidate.child, team) }
   }
-}
-
-// A team takes an extra goalkeeper on merit only if enough are left for the teams below it.
-// Otherwise this is the one of those that the goalkeeper goes to.
-fn team_in_need(board: Board, child: Size, team: Size, ranking: [Candidate]) -> Size? {
-  claim if result is some(lower) {
-    board.is_keeper(child) and lower < board.teams.size and board.can_join(child, lower)
-  }
-
-  if not board.is_keeper(child) { return none }
-  var spare =
-    ranking.count(other => board.is_keeper(other.child) and not board.is_placed(other.child))
-  for lower in team + 1..board.teams.size { spare -= board.keepers_short(lower) }
-
-  if spare > 0 { return none }
-  for lower in team + 1..board.teams.size {
-    if board.keepers_short(lower) > 0 and board.can_join(child, lower) { return lower }
-  }
-
-  none
 }
 
 // Both are field players, and the rival is on a higher team that the child is young enough for.

@@ -51,7 +51,9 @@ pub const under_11 = Limits { size: 2, max_age: 10 }
 // named in `older` are 11, and the others are 10.
 pub fn six_children(teams: [Limits], older: [Text]) -> Tryout {
   var tryout = agreed_tryout([9.0, 8.0, 7.0, 6.0, 5.0, 3.0], [])
-  for at, limits in teams { tryout.add_team(["Red", "Blue", "Green", "Gold"][at], limits) }
+  for at, limits in teams {
+    tryout.add_team(["Red", "Blue", "Green", "Gold"][at], limits)
+  }
 
   for at, name in ["Ava", "Bea", "Cal", "Dan", "Eli", "Fay"] {
     age: Age = if older.has(name) { 11 } else { 10 }
@@ -66,8 +68,8 @@ pub fn pin_to_team(edit tryout: Tryout, child: Size, team: Size) {
   tryout.set_pin(tryout.players[child].id, :team(tryout.teams[team].id))
 }
 
-// A small tryout that's crowded with goalkeepers and age limits. It has ties, pins and children with
-// no scores, and its limits come in any order.
+// A small tryout that's crowded with goalkeepers and age limits. It has ties, pins and children
+// with no scores, and its limits come in any order.
 pub fn draw_tryout(edit rng: Rng) -> Tryout {
   var tryout = tryout_of(List.filled_by(rng.between(4, 13), _ => {
     score: Score? = if rng.chance(0.05) { none } else { Tenths.units(rng.between(40, 80)) }
@@ -86,7 +88,9 @@ pub fn draw_tryout(edit rng: Rng) -> Tryout {
     (age, is_keeper) = (rng.between(10, 12), rng.chance(0.5))
     tryout.describe_player(id, Child { name: "Child {child}", age, is_keeper })
     if rng.chance(0.03) { tryout.set_pin(id, Pin.not_placed) }
-    if rng.chance(0.08) { pin_to_team(edit tryout, child, rng.below(tryout.teams.size)) }
+    if rng.chance(0.08) {
+      pin_to_team(edit tryout, child, rng.below(tryout.teams.size))
+    }
   }
 
   _ = drop_broken_pins(edit tryout)

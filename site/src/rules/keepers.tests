@@ -1,9 +1,12 @@
 import random
 import ./board { Board }
-import ./helpers { any_age, draw_tryout, pin_to_team, ranking_of, six_children, under_11 }
+import ./helpers {
+  agreed_tryout, change_child, any_age, draw_tryout, pin_to_team, ranking_of, six_children,
+  under_11,
+}
 import ./model
 import ./standings { Standings }
-import ./tryout { Limits, Tryout }
+import ./tryout { Age, Child, Limits, Tenths, Tryout }
 
 fn names(tryout: Tryout) -> List<Text> {
   Standings(tryout).columns().map(column => {
@@ -45,6 +48,51 @@ test "a pinned goalkeeper isn't held back" {
   for child in [0, 1] { pin_to_team(edit tryout, child, 0) }
 
   expect names(tryout) == ["Ava Bea", "Cal Dan", "Eli Fay"]
+}
+
+// The children are listed strongest first, each as an age and whether they keep goal. Returns each
+// one's column.
+fn places(teams: [Limits], children: [(Age, Bool)]) -> List<Size> {
+  var tryout = agreed_tryout(List.filled_by(children.size, at => Tenths.units(90 - at)), teams)
+  for at, (age, is_keeper) in children {
+    change_child(edit tryout, at, child => child = Child { ..child, age, is_keeper })
+  }
+
+  Standings(tryout).board.places
+}
+
+fn keeper(age: Age) -> (Age, Bool) { (age, true) }
+fn field(age: Age) -> (Age, Bool) { (age, false) }
+fn single(max_age: Age?) -> Limits { Limits { size: 1, max_age } }
+
+test "a team takes its strongest goalkeeper, unless they were held for a team below" {
+  children = [keeper(11), field(11), keeper(10), keeper(11)]
+  expect places([any_age, single(none), single(10)], children) == [0, 0, 1, 3]
+}
+
+test "of two goalkeepers who could be held back, it's the weaker" {
+  children = [keeper(10), keeper(10), keeper(10), field(10), keeper(11)]
+  expect places([Limits { size: 3 }, single(none), single(10)], children) == [0, 0, 2, 0, 1]
+}
+
+test "older goalkeepers are held back if that leaves a young one for the last team" {
+  teams = [Limits { size: 3 }, single(none), single(none), single(10)]
+  children = [keeper(11), keeper(11), keeper(11), field(11), field(11), keeper(10), keeper(11)]
+  expect places(teams, children) == [0, 1, 2, 0, 0, 3, 4]
+}
+
+// Holding back the second goalkeeper would bring up the third, who could then pass over a team.
+test "a goalkeeper isn't held back without a place to fill" {
+  children = [keeper(12), keeper(12), keeper(10), field(12), keeper(11)]
+  expect places([any_age, single(11), single(10)], children) == [0, 0, 1, 3, 3]
+}
+
+// The second team's field player drops to the third, so the goalkeeper aged 11 is never held back
+// from there, and can't pass over the fourth to reach the fifth.
+test "no extra goalkeeper is kept from a team in need, even if another team then goes without" {
+  teams = [any_age, single(10), Limits { ..single(11), keepers: 0 }, single(none), single(11)]
+  children = [keeper(10), keeper(10), field(12), field(10), keeper(11), keeper(12)]
+  expect places(teams, children) == [0, 1, 0, 2, 3, 5]
 }
 
 // The team's places for goalkeepers that no pin or goalkeeper holds.

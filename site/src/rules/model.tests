@@ -8,7 +8,8 @@ pub data Outcome {
   // The first team that held each child back.
   held_from: List<Size?>,
   extras: List<Size> = [],
-  // The goalkeepers' places that stayed unfilled, and those of them that an extra could have filled.
+  // The goalkeepers' places that stayed unfilled, and those of them that an extra could have
+  // filled.
   unfilled: Int = 0,
   unfilled_needlessly: Int = 0,
   // Goalkeepers who were held back, and then passed over an unfilled place or never got one.

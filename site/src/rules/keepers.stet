@@ -1,0 +1,201 @@
+// Decides which team each goalkeeper goes to.
+//
+// Counting the goalkeepers who are left can't tell whether one can be spared. The lower teams take
+// the strongest, who may be the only one young enough for a team below them, and they hold back
+// goalkeepers of their own. So this plays the draft out, with each team taking whoever is next, and
+// goes back to hold a goalkeeper only when that leaves too many places unfilled.
+import ./board { Board }
+import ./tryout { Age }
+
+// What's left of a team. `wanted` is how much of its room is for goalkeepers.
+data Opening { team: Size, max_age: Age, room: Int, wanted: Int }
+
+type Role = field_player | keeper | held_keeper
+
+// The age is rounded up to the next limit, since no team tells the ages in between apart.
+data Waiting { child: Size, age: Age, role: Role }
+
+type Draft {
+  // The first of these is the team that's picking.
+  openings: List<Opening>,
+  // The strongest child comes first.
+  waiting: List<Waiting>,
+  // The team of each goalkeeper who has been picked.
+  picks: Map<Size, Size> = Map(),
+  youngest_extra: Age? = none,
+  // How many more goalkeepers' places may go unfilled.
+  allowance: Int = 0,
+  // What a place counts for if an extra goalkeeper could have filled it: more than all the others.
+  needless_cost: Int,
+}
+
+const oldest: Age = 19
+
+// The board has just the pins, and the ranking has the other children, strongest first. Returns the
+// team of each goalkeeper who gets a place.
+pub fn share_keepers(board: Board, ranking: [Size]) -> Map<Size, Size> {
+  openings = List.filled_by(board.teams.size, team => {
+    limits = board.teams[team].limits
+    room = limits.size - board.head_count(team)
+    wanted = min(board.keepers_short(team), room)
+    Opening { team, max_age: limits.max_age else oldest, room, wanted }
+  })
+
+  limits = openings.map(opening => opening.max_age).sorted()
+  waiting = ranking.filter_map(child => Waiting {
+    child,
+    age: try limits.first_where(limit => limit >= board.players[child].child.age),
+    role: if board.is_keeper(child) { :keeper } else { :field_player },
+  })
+
+  needless_cost = openings.sum(opening => opening.wanted) + 1
+  var start = Draft { openings, waiting, needless_cost }, dead_ends = Set<Situation>()
+  loop {
+    if finish(start, edit dead_ends) is some(done) { return done.picks }
+    start.allowance += 1
+  }
+}
+
+// Of the ways to finish the draft within its allowance, returns the one that holds back last.
+fn finish(take draft: Draft, edit dead_ends: Set<Situation>) -> Draft? {
+  draft.skip_to_keeper()
+  if draft.is_hopeless() { return none }
+  if draft.openings.is_empty() { return draft }
+
+  situation = draft.situation()
+  if dead_ends.has(situation) { return none }
+  for choice in draft.choices() {
+    if finish((copy draft).after(choice), edit dead_ends) is some(done) { return done }
+  }
+
+  dead_ends.add(situation)
+  none
+}
+
+// Goes on until there's a goalkeeper for a team to pick, or every team is done.
+fn Draft.skip_to_keeper(edit self) {
+  while not @openings.is_empty() and @choices().is_empty() {
+    opening = copy @openings[0]
+    if opening.wanted > 0 {
+      is_needless = @youngest_extra is some(age) and age <= opening.max_age
+      @allowance -= opening.wanted * if is_needless { @needless_cost } else { 1 }
+      @openings[0].wanted = 0
+    } else if @next_by_rating() is some(at) {
+      @waiting.remove(at)
+      @openings[0].room -= 1
+    } else {
+      @openings.remove(0)
+    }
+  }
+}
+
+fn Draft.next_by_rating(self) -> Size? {
+  opening = @openings[0]
+  if opening.room == 0 { return none }
+  @waiting.find_where(next => next.role != :held_keeper and next.age <= opening.max_age)
+}
+
+// Each holds a position in `waiting`.
+type Choice = put_in_goal(Size) | take_extra(Size) | hold_back(Size)
+
+// What the team that's picking may do about a goalkeeper, in the order that it prefers.
+fn Draft.choices(self) -> List<Choice> {
+  opening = @openings[0]
+  if opening.wanted == 0 {
+    at = @next_by_rating() else return []
+    return if @waiting[at].role == :keeper { [:take_extra(at), :hold_back(at)] } else { [] }
+  }
+
+  // Only a goalkeeper who was held back may pass over a team.
+  var choices = List<Choice>()
+  for at, next in @waiting {
+    if next.role == :field_player or next.age > opening.max_age { continue }
+    choices.push(:put_in_goal(at))
+    if next.role == :keeper { break }
+  }
+
+  choices
+}
+
+fn Draft.after(take self, choice: Choice) -> Draft {
+  match choice {
+    :put_in_goal(at) => {
+      @openings[0].wanted -= 1
+      @pick(at)
+    }
+    :take_extra(at) => {
+      @youngest_extra = min(@waiting[at].age, @youngest_extra else oldest)
+      @pick(at)
+    }
+    :hold_back(at) => @waiting[at].role = :held_keeper
+  }
+
+  self
+}
+
+fn Draft.pick(edit self, at: Size) {
+  @picks[@waiting.remove(at).child] = @openings[0].team
+  @openings[0].room -= 1
+}
+
+// Whether there are too few goalkeepers of some age, or some who are held have no place to fill.
+fn Draft.is_hopeless(self) -> Bool {
+  keepers = @waiting.filter(next => next.role != :field_player)
+  if least_unfilled(@openings, keepers.map(keeper => keeper.age)) > @allowance { return true }
+
+  held = keepers.filter(keeper => keeper.role == :held_keeper)
+  least_unfilled(@openings, held.map(keeper => keeper.age))
+    > @openings.sum(opening => opening.wanted) - held.size
+}
+
+// How many places stay unfilled when goalkeepers of these ages are shared out as well as can be.
+// Whoever fits one limit fits every higher one, so it's the worst shortage at any limit.
+fn least_unfilled(openings: [Opening], ages: [Age]) -> Int {
+  var shortages = [0; oldest + 1]
+  for opening in openings { shortages[opening.max_age] += opening.wanted }
+  for age in ages { shortages[age] -= 1 }
+
+  var shortage = 0, worst = 0
+  for more in shortages {
+    shortage += more
+    worst = max(worst, shortage)
+  }
+
+  worst
+}
+
+// All that decides whether a draft can be finished. It names no child, so many drafts share one.
+data Situation {
+  opening: Opening,
+  allowance: Int,
+  youngest_extra: Age?,
+  // How many of each age are waiting, which says who they are, since the strongest go first.
+  field_players: List<Int>,
+  keepers: List<Int>,
+  // For each goalkeeper who is held, how many of `keepers` are stronger, and their age.
+  held: List<(Int, Age)>,
+}
+
+fn Draft.situation(self) -> Situation {
+  var field_players = List.filled(oldest + 1, 0), keepers = List.filled(oldest + 1, 0)
+  var held = List<(Int, Age)>()
+  max_age = @openings.map(opening => opening.max_age).max() else oldest
+  for next in @waiting {
+    if next.age > max_age { continue }
+    match next.role {
+      :field_player => field_players[next.age] += 1
+      :keeper => keepers[next.age] += 1
+      :held_keeper => held.push((keepers.sum(), next.age))
+    }
+  }
+
+  held.sort()
+  Situation {
+    opening: @openings[0],
+    allowance: @allowance,
+    youngest_extra: @youngest_extra,
+    field_players,
+    keepers,
+    held,
+  }
+}
