@@ -7,6 +7,8 @@
 import ./board { Board }
 import ./tryout { Age }
 
+const oldest: Age = 19
+
 // What's left of a team. `wanted` is how much of its room is for goalkeepers.
 data Opening { team: Size, max_age: Age, room: Int, wanted: Int }
 
@@ -29,7 +31,8 @@ type Draft {
   needless_cost: Int,
 }
 
-const oldest: Age = 19
+// What has been learned about the situations that came up so far.
+type Search { dead_ends: Set<Situation> = Set(), prospects: Map<Situation, Bool> = Map() }
 
 // The board has just the pins, and the ranking has the other children, strongest first. Returns the
 // team of each goalkeeper who gets a place.
@@ -49,27 +52,42 @@ pub fn share_keepers(board: Board, ranking: [Size]) -> Map<Size, Size> {
   })
 
   needless_cost = openings.sum(opening => opening.wanted) + 1
-  var start = Draft { openings, waiting, needless_cost }, dead_ends = Set<Situation>()
+  var start = Draft { openings, waiting, needless_cost }, search = Search {}
   loop {
-    if finish(start, edit dead_ends) is some(done) { return done.picks }
+    if search.finish(copy start) is some(done) { return done.picks }
     start.allowance += 1
   }
 }
 
 // Of the ways to finish the draft within its allowance, returns the one that holds back last.
-fn finish(take draft: Draft, edit dead_ends: Set<Situation>) -> Draft? {
+fn Search.finish(edit self, take draft: Draft) -> Draft? {
   draft.skip_to_keeper()
-  if draft.is_hopeless() { return none }
+  if draft.is_short() or draft.holds_too_many() { return none }
   if draft.openings.is_empty() { return draft }
 
   situation = draft.situation()
-  if dead_ends.has(situation) { return none }
-  for choice in draft.choices() {
-    if finish((copy draft).after(choice), edit dead_ends) is some(done) { return done }
+  if @dead_ends.has(situation) { return none }
+  for tried, choice in draft.choices() {
+    if tried > 0 and not @has_prospects(copy draft) { break }
+    if @finish((copy draft).after(choice)) is some(done) { return done }
   }
 
-  dead_ends.add(situation)
+  @dead_ends.add(situation)
   none
+}
+
+// Whether the draft could stay within its allowance if every extra goalkeeper were held back,
+// needed or not. That leaves few choices, so it's a quick way to rule out a great many drafts.
+fn Search.has_prospects(edit self, take draft: Draft) -> Bool {
+  draft.skip_to_keeper()
+  if draft.is_short() { return false }
+  if draft.openings.is_empty() { return true }
+
+  situation = draft.situation()
+  if @prospects.get(situation) is some(known) { return known }
+  found = draft.thrifty_choices().any(choice => @has_prospects((copy draft).after(choice)))
+  @prospects[situation] = found
+  found
 }
 
 // Goes on until there's a goalkeeper for a team to pick, or every team is done.
@@ -95,57 +113,63 @@ fn Draft.next_by_rating(self) -> Size? {
   @waiting.find_where(next => next.role != :held_keeper and next.age <= opening.max_age)
 }
 
-// Each holds a position in `waiting`.
-type Choice = put_in_goal(Size) | take_extra(Size) | hold_back(Size)
+type Step = put_in_goal | take_extra | hold_back
+
+// `at` is a position in `waiting`.
+data Choice { step: Step, at: Size }
 
 // What the team that's picking may do about a goalkeeper, in the order that it prefers.
 fn Draft.choices(self) -> List<Choice> {
   opening = @openings[0]
   if opening.wanted == 0 {
     at = @next_by_rating() else return []
-    return if @waiting[at].role == :keeper { [:take_extra(at), :hold_back(at)] } else { [] }
+    if @waiting[at].role == :field_player { return [] }
+    return [Choice { step: :take_extra, at }, Choice { step: :hold_back, at }]
   }
 
   // Only a goalkeeper who was held back may pass over a team.
   var choices = List<Choice>()
   for at, next in @waiting {
     if next.role == :field_player or next.age > opening.max_age { continue }
-    choices.push(:put_in_goal(at))
+    choices.push(Choice { step: :put_in_goal, at })
     if next.role == :keeper { break }
   }
 
   choices
 }
 
+// Leaves out taking an extra, and using a held goalkeeper where an older one would do.
+fn Draft.thrifty_choices(self) -> List<Choice> {
+  choices = @choices().filter(choice => choice.step != :take_extra)
+  held = choices.filter(choice => @waiting[choice.at].role == :held_keeper)
+  held.sorted_by(choice => -@waiting[choice.at].age).first_items(1).list() + choices[held.size..]
+}
+
 fn Draft.after(take self, choice: Choice) -> Draft {
-  match choice {
-    :put_in_goal(at) => {
-      @openings[0].wanted -= 1
-      @pick(at)
+  match choice.step {
+    :put_in_goal => @openings[0].wanted -= 1
+    :take_extra => @youngest_extra = min(@waiting[choice.at].age, @youngest_extra else oldest)
+    :hold_back => {
+      @waiting[choice.at].role = :held_keeper
+      return self
     }
-    :take_extra(at) => {
-      @youngest_extra = min(@waiting[at].age, @youngest_extra else oldest)
-      @pick(at)
-    }
-    :hold_back(at) => @waiting[at].role = :held_keeper
   }
 
+  @picks[@waiting.remove(choice.at).child] = @openings[0].team
+  @openings[0].room -= 1
   self
 }
 
-fn Draft.pick(edit self, at: Size) {
-  @picks[@waiting.remove(at).child] = @openings[0].team
-  @openings[0].room -= 1
+// Whether there are too few goalkeepers of some age to stay within the allowance.
+fn Draft.is_short(self) -> Bool {
+  ages = @waiting.filter(next => next.role != :field_player).map(keeper => keeper.age)
+  least_unfilled(@openings, ages) > @allowance
 }
 
-// Whether there are too few goalkeepers of some age, or some who are held have no place to fill.
-fn Draft.is_hopeless(self) -> Bool {
-  keepers = @waiting.filter(next => next.role != :field_player)
-  if least_unfilled(@openings, keepers.map(keeper => keeper.age)) > @allowance { return true }
-
-  held = keepers.filter(keeper => keeper.role == :held_keeper)
-  least_unfilled(@openings, held.map(keeper => keeper.age))
-    > @openings.sum(opening => opening.wanted) - held.size
+// Whether a goalkeeper who is held would be left with no place to fill.
+fn Draft.holds_too_many(self) -> Bool {
+  ages = @waiting.filter(next => next.role == :held_keeper).map(keeper => keeper.age)
+  @openings.sum(opening => opening.wanted) - least_unfilled(@openings, ages) < ages.size
 }
 
 // How many places stay unfilled when goalkeepers of these ages are shared out as well as can be.

@@ -1,4 +1,4 @@
-import random
+import random { Rng }
 import ./board { Board }
 import ./helpers {
   agreed_tryout, change_child, any_age, draw_tryout, pin_to_team, ranking_of, six_children,
@@ -168,5 +168,39 @@ test "the proposal agrees with a model that tries every way" (seed: u32) {
   for _ in 0..20 {
     tryout = draw_tryout(edit rng)
     expect Standings(tryout).board.places == model.draft(tryout).places
+  }
+}
+
+// The ages run from 10 up, and the first children are the goalkeepers.
+fn draw_club(edit rng: Rng, teams: [Limits], children: Size, keepers: Int, oldest: Age) -> Tryout {
+  var tryout =
+    agreed_tryout(List.filled_by(children, _ => Tenths.units(rng.between(10, 100))), teams)
+  for at in 0..children {
+    age = rng.between(10, oldest)
+    change_child(edit tryout, at, child => child = Child { ..child, age, is_keeper: at < keepers })
+  }
+
+  tryout
+}
+
+test "both rules hold for 60 children, with the last teams limited to age 10" {
+  (open, limited) = (Limits { size: 14 }, Limits { size: 14, max_age: 10 })
+  var rng = random.new(1)
+  for third in [open, limited] {
+    for _ in 0..100 {
+      tryout = draw_club(edit rng, [open, open, third, limited], 60, 6, 11)
+      expect_no_keeper_to_spare(tryout)
+      expect_none_held_for_nothing(tryout)
+    }
+  }
+}
+
+// Without ruling drafts out early, this runs out of time.
+test "a large club's goalkeepers are shared out, with many of them and many age limits" {
+  set_time_limit(2m)
+  teams = List.filled_by(25, at => Limits { size: 12, max_age: 15 - at * 6 / 25, keepers: 3 })
+  var rng = random.new(1)
+  for _ in 0..20 {
+    expect_no_keeper_to_spare(draw_club(edit rng, teams, 300, 100, 15))
   }
 }
