@@ -1,4 +1,5 @@
 import test_tabs { css, open_tab }
+import ../rules/helpers { any_age, six_children, under_11 }
 import ../rules/tryout { Limits }
 import ./pages { columns, enter, open_with, small_tryout }
 
@@ -22,6 +23,12 @@ test "each column shows its size, its age limit and its goalkeepers" {
   tab = open_with(small_tryout())
   expect tab.texts(css(".tier .count")) == ["2 of 2", "3 of 3", "2"]
   expect tab.texts(css(".limits span")) == ["Age 11 and under", "0 GK", "Any age", "1 GK"]
+}
+
+test "a team that no goalkeeper is young enough for says so, and holds nobody back" {
+  tab = open_with(six_children([any_age, any_age, under_11], ["Ava", "Bea", "Fay"]))
+  expect columns(tab) == ["Ava Bea", "Cal Fay", "Dan Eli", ""]
+  expect tab.texts(css(".keepers")) == ["2 GK", "1 GK", "0 of 1 GK"]
 }
 
 test "cards mark the doubts, and the children whom the correction moved" {

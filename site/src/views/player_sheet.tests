@@ -1,4 +1,5 @@
 import test_tabs { css }
+import ../rules/helpers { any_age, six_children, under_11 }
 import ./pages { card, columns, last_toast, open_with, small_tryout }
 
 with test_tabs
@@ -62,6 +63,26 @@ test "a place that isn't in doubt has its reason too" {
   ] {
     tab.click(card(name))
     expect tab.texts(css(".reason"))[0].starts_with(reason)
+    tab.click("Close")
+  }
+}
+
+test "the reason says that a goalkeeper was held back, and who got a place by it" {
+  tab = open_with(six_children([any_age, any_age, under_11], ["Fay"]))
+  expect columns(tab) == ["Ava Cal", "Dan Fay", "Bea Eli", ""]
+  for (name, reason) in [
+    ("Ava", "Red needs a goalkeeper, and this is the strongest one left for that place."),
+    (
+      "Bea",
+      "Green needs a goalkeeper. This one earned a place on Red, but a lower team would then have gone without.",
+    ),
+    (
+      "Fay",
+      "Blue needs a goalkeeper, and this is the strongest one left, with Bea held back for a lower team.",
+    ),
+  ] {
+    tab.click(card(name))
+    expect tab.texts(css(".reason")) == [reason]
     tab.click("Close")
   }
 }
