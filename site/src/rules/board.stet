@@ -76,6 +76,11 @@ pub fn Board.keepers_short(self, team: Size) -> Int {
   max(0, @teams[team].limits.keepers - @keeper_count(team))
 }
 
+// How many goalkeepers the team has beyond those that it asks for.
+pub fn Board.keepers_spare(self, team: Size) -> Int {
+  max(0, @keeper_count(team) - @teams[team].limits.keepers)
+}
+
 // A team with an empty place that this child, who isn't placed, is too old to take.
 pub fn Board.barred_from(self, child: Size) -> Size? {
   if @is_placed(child) { return none }

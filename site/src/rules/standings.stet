@@ -1,6 +1,7 @@
 // All that's worked out from a tryout. Each list here is in the order of the tryout's players.
 import ./board { Board }
 import ./doubts { Doubt, find_doubts }
+import ./grounds { Grounds, find_grounds }
 import ./proposal { propose }
 import ./ratings { Ratings }
 import ./second_look { pair_up }
@@ -12,6 +13,7 @@ pub type Standings {
   pub readonly board: Board,
   // The board that the plain averages would have given.
   pub readonly uncorrected: Board,
+  pub readonly grounds: List<Grounds>,
   pub readonly doubts: List<Doubt?>,
   // The id of the evaluator who's to take a second look at the child.
   pub readonly pairing: List<Int?>,
@@ -38,9 +40,10 @@ pub fn Standings.new(tryout: Tryout) -> Standings {
   strengths = ratings.by_child.map(rating => strength(rating?.value))
   board = propose(tryout, strengths)
   uncorrected = propose(tryout, tryout.players.map(player => strength(player.average())))
+  grounds = find_grounds(board, strengths)
   doubts = find_doubts(board, ratings, tryout.caution)
   pairing = pair_up(tryout, doubts, ratings.circles.first()?.evaluators else [])
-  Standings { ratings, strengths, board, uncorrected, doubts, pairing }
+  Standings { ratings, strengths, board, uncorrected, grounds, doubts, pairing }
 }
 
 // Children are ranked by whole millionths of a point, since the prover can reason about those.

@@ -10,7 +10,7 @@ pub view Method() {
     <div>
       <h3>"2. Fill from the top"</h3>
       <p>
-        "Pinned children stay put. Each team then takes its goalkeepers, and the strongest children left who are young enough."
+        "Pinned children stay put. Each team then takes its goalkeepers, and the strongest children left who are young enough. A spare goalkeeper is held back if a lower team would go without."
       </p>
     </div>
     <div>

@@ -38,7 +38,7 @@ pub view PlayerSheet(child: Size, on.close) {
         if state.standings.doubts[child] is some(doubt) {
           <DoubtTag doubt={doubt}/>" {words.doubt_reason(state.standings, child, doubt)}"
         } else {
-          {words.settled_reason(@board, child)}
+          {words.settled_reason(state.standings, child)}
         }
       </p>
       <Placement board={@board} child={child}/>

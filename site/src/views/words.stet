@@ -81,15 +81,25 @@ pub fn doubt_reason(standings: Standings, child: Size, doubt: Doubt) -> Text {
 }
 
 // Why a child who isn't in doubt is where they are.
-pub fn settled_reason(board: Board, child: Size) -> Text {
-  column = board.places[child]
-  if board.players[child].pin is not none { return "A coach pinned this child here." }
-  team = board.teams.get(column) else return "No team that this child is young enough for has room."
-  if board.is_keeper(child) and board.keeper_count(column) <= team.limits.keepers {
-    return "{team.name} needs a goalkeeper, and this is the strongest one left for that place."
-  }
+pub fn settled_reason(standings: Standings, child: Size) -> Text {
+  (board, column) = (standings.board, standings.board.places[child])
+  need = "{board.column_name(column)} needs a goalkeeper"
+  match standings.grounds[child] {
+    :pinned => "A coach pinned this child here."
+    :unscored => doubt_reason(standings, child, :unseen)
+    :no_room => "No team that this child is young enough for has room."
+    :held_back(from) => "{need}. This one earned a place on {board.column_name(from)}, but a lower team would then have gone without."
+    :in_goal(stronger) if board.keepers_spare(column) == 0 => {
+      if stronger.is_empty() {
+        return "{need}, and this is the strongest one left for that place."
+      }
 
-  "Placed by rating, on the highest team that had room and is open at this age."
+      names = stronger.map(other => board.players[other].child.name)
+      "{need}, and this is the strongest one left, with {listed(names)} held back for a lower team."
+    }
+    :in_goal(_) | :by_rating =>
+      "Placed by rating, on the highest team that had room and is open at this age."
+  }
 }
 
 // Names the teams that the child is too old for.

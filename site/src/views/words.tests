@@ -10,7 +10,7 @@ fn expect_true_reasons(tryout: Tryout) {
   keepers = ranking_of(tryout).filter(child => board.is_keeper(child))
   for at, keeper in keepers {
     if not board.is_placed(keeper) { continue }
-    (team, reason) = (board.places[keeper], settled_reason(board, keeper))
+    (team, reason) = (board.places[keeper], settled_reason(standings, keeper))
     if outcome.held_from[keeper] is some(earned) {
       expect reason.starts_with("Team {team} needs a goalkeeper.")
       expect reason.contains("earned a place on Team {earned},")

@@ -1,0 +1,62 @@
+// Why each child is where they are, read from the finished board.
+import ./board { Board }
+
+pub type Grounds =
+  | pinned
+  | unscored
+  | no_room
+  | by_rating
+  // One of the goalkeepers that the team asks for. `stronger` has any who passed over the team.
+  | in_goal(stronger: List<Size>)
+  // The same, but after their rating had earned a place on this higher team.
+  | held_back(from: Size)
+
+pub fn find_grounds(board: Board, strengths: [Int?]) -> List<Grounds> {
+  require strengths.size == board.players.size
+
+  var grounds = List.filled(board.players.size, Grounds.unscored)
+  var ranking = List<Size>()
+  for child, player in board.players {
+    if player.pin is not none {
+      grounds[child] = :pinned
+    } else if strengths[child] is not none {
+      ranking.push(child)
+    }
+  }
+
+  ranking.sort_by(child => -(strengths[child] else panic("only those with scores are ranked")))
+
+  // Going from the weakest up, a team's extra goalkeepers come before those that it asks for. A
+  // team reaches a child if it has room left, or took a weaker one by rating.
+  var extras = List.filled_by(board.teams.size, team => board.keepers_spare(team))
+  var reaches = List.filled_by(board.teams.size, team => board.has_room(team))
+  for at, child in reverse ranking {
+    team = board.places[child]
+    grounds[child] = if not board.is_placed(child) {
+      :no_room
+    } else if not board.is_keeper(child) or extras[team] > 0 {
+      if board.is_keeper(child) { extras[team] -= 1 }
+      reaches[team] = true
+      :by_rating
+    } else if earned_team(board, child, reaches) is some(higher) {
+      :held_back(higher)
+    } else {
+      :in_goal(ranking[..at].filter(other => passes_over(board, other, team)))
+    }
+  }
+
+  grounds
+}
+
+// The highest team above the child's own that reaches them, and that they're young enough for.
+fn earned_team(board: Board, child: Size, reaches: [Bool]) -> Size? {
+  for team in 0..board.places[child] {
+    if reaches[team] and board.is_young_enough(child, team) { return team }
+  }
+
+  none
+}
+
+fn passes_over(board: Board, child: Size, team: Size) -> Bool {
+  board.is_keeper(child) and board.places[child] > team and board.is_young_enough(child, team)
+}
