@@ -1,4 +1,4 @@
-import ./helpers { agreed_tryout, change_child, tryout_of }
+import ./helpers { agreed_tryout, any_age, change_child, six_children, tryout_of, under_11 }
 import ./standings { Standings }
 import ./tryout { Child, Limits, Tryout }
 
@@ -70,6 +70,29 @@ test "a goalkeeper who's saved for a lower team isn't a close call with a far we
 
   tryout.add_player(Child { name: "Absent", age: 11, is_keeper: true })
   expect doubts(tryout) == ["sure", "sure", "sure", "sure", "unseen"]
+}
+
+// Bea is put just behind Cal, who has Red's last place.
+fn with_bea_behind(take tryout: Tryout) -> Tryout {
+  for evaluator in [1, 2] { tryout.set_score(tryout.players[1].id, evaluator, 6.9) }
+
+  tryout
+}
+
+test "a goalkeeper can't be spared by one who's too old to take over" {
+  tryout = with_bea_behind(six_children([any_age, under_11], ["Fay"]))
+  expect doubts(tryout).all(doubt => doubt == "sure")
+}
+
+test "a goalkeeper can't be spared by one who's pinned" {
+  var tryout = with_bea_behind(six_children([any_age, any_age], []))
+  tryout.set_pin(tryout.players[5].id, :not_placed)
+  expect doubts(tryout).all(doubt => doubt == "sure")
+}
+
+test "a place that no goalkeeper is young enough for doesn't hide a close call" {
+  tryout = with_bea_behind(six_children([any_age, any_age, under_11], ["Ava", "Bea", "Fay"]))
+  expect doubts(tryout) == ["sure", "2 at 0.43", "1 at 0.43", "sure", "sure", "sure"]
 }
 
 test "a child outside the main circle is flagged as that, and is nobody's rival" {
