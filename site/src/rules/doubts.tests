@@ -1,6 +1,9 @@
-import ./helpers { agreed_tryout, any_age, change_child, six_children, tryout_of, under_11 }
+import random
+import ./helpers {
+  agreed_tryout, any_age, change_child, draw_tryout, ranking_of, six_children, tryout_of, under_11,
+}
 import ./standings { Standings }
-import ./tryout { Child, Limits, Tryout }
+import ./tryout { Child, Limits, Score, Tenths, Tryout }
 
 const pair = Limits { size: 2 }
 
@@ -72,12 +75,14 @@ test "a goalkeeper who's saved for a lower team isn't a close call with a far we
   expect doubts(tryout) == ["sure", "sure", "sure", "sure", "unseen"]
 }
 
-// Bea is put just behind Cal, who has Red's last place.
-fn with_bea_behind(take tryout: Tryout) -> Tryout {
-  for evaluator in [1, 2] { tryout.set_score(tryout.players[1].id, evaluator, 6.9) }
+fn with_score(take tryout: Tryout, child: Size, score: Score) -> Tryout {
+  for evaluator in [1, 2] { tryout.set_score(tryout.players[child].id, evaluator, score) }
 
   tryout
 }
+
+// Bea is put just behind Cal, who has Red's last place.
+fn with_bea_behind(tryout: Tryout) -> Tryout { with_score(tryout, 1, 6.9) }
 
 test "a goalkeeper can't be spared by one who's too old to take over" {
   tryout = with_bea_behind(six_children([any_age, under_11], ["Fay"]))
@@ -93,6 +98,53 @@ test "a goalkeeper can't be spared by one who's pinned" {
 test "a place that no goalkeeper is young enough for doesn't hide a close call" {
   tryout = with_bea_behind(six_children([any_age, any_age, under_11], ["Ava", "Bea", "Fay"]))
   expect doubts(tryout) == ["sure", "2 at 0.43", "1 at 0.43", "sure", "sure", "sure"]
+}
+
+test "a goalkeeper who's needed below isn't weighed against an extra who's too old to swap" {
+  tryout = with_score(six_children([any_age, under_11], ["Bea"]), 5, 7.9)
+  expect doubts(tryout).all(doubt => doubt == "sure")
+}
+
+// Blue would take Eli if Bea were on Red, and then Green would have nobody young enough.
+test "a goalkeeper who was held back isn't a toss-up with a field player who's level" {
+  var tryout = with_score(six_children([any_age, any_age, under_11], ["Bea", "Fay"]), 1, 7.0)
+  change_child(edit tryout, 4, child => child.is_keeper = true)
+  expect Standings(tryout).board.places == [0, 1, 0, 1, 2, 3]
+  expect doubts(tryout).all(doubt => doubt == "sure")
+}
+
+// Spreads the children out, and puts each goalkeeper in turn just behind the child above them, and
+// then just ahead, to see whether it changes who has the place.
+fn expect_calls_match_swaps(take tryout: Tryout) {
+  ranking = ranking_of(tryout)
+  for at, child in ranking {
+    tryout = with_score(tryout, child, Tenths.units(98 - 7 * at))
+  }
+
+  for at in 1..ranking.size {
+    (holder, keeper, tenths) = (ranking[at - 1], ranking[at], 98 - 7 * (at - 1))
+    behind = Standings(with_score(tryout, keeper, Tenths.units(tenths - 1)))
+    team = behind.board.places[holder]
+    if not behind.board.is_keeper(keeper) or behind.board.places[keeper] <= team { continue }
+
+    ahead = Standings(with_score(tryout, keeper, Tenths.units(tenths + 1)))
+    swaps = ahead.board.places[keeper] == team and ahead.board.places[holder] != team
+    is_close = behind.doubts[keeper] is some(:close(_))
+    if swaps { expect is_close }
+
+    // Where the teams that vie for the goalkeepers have different limits, the flag errs toward a
+    // second look.
+    first_vying = if behind.board.is_keeper(holder) { team } else { team + 1 }
+    vying = tryout.teams[first_vying..].filter(other => other.limits.keepers > 0)
+    if is_close and vying.all(other => other.limits.max_age == vying[0].limits.max_age) {
+      expect ahead.board.places[keeper] <= team
+    }
+  }
+}
+
+test "a goalkeeper is a close call when a better score would win the place" (seed: u32) {
+  var rng = random.new(seed)
+  for _ in 0..10 { expect_calls_match_swaps(draw_tryout(edit rng)) }
 }
 
 test "a child outside the main circle is flagged as that, and is nobody's rival" {
