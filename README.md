@@ -63,6 +63,8 @@ draws and prints their answers faithfully is only tested.
 - **A close call** is a place that a child in another column could have had, where the chance that
   the two belong the other way round is at least 1 in 3, or the level that you choose. That chance is
   an estimate, which assumes that every evaluator is equally noisy. A pinned child is never one.
+  Nor is a goalkeeper who'd be held back anyway. That's judged by whether the others are young enough
+  to take over, so where age limits differ it can ask for a look that wouldn't change the place.
 - **A pin** is refused if the child is too old or every place is pinned. It's dropped, with a notice,
   if a later change makes it impossible.
 

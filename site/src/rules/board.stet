@@ -71,11 +71,6 @@ pub fn Board.keeper_count(self, column: Size) -> Int {
   count
 }
 
-// How many more goalkeepers the team asks for.
-pub fn Board.keepers_short(self, team: Size) -> Int {
-  max(0, @teams[team].limits.keepers - @keeper_count(team))
-}
-
 // How many goalkeepers the team has beyond those that it asks for.
 pub fn Board.keepers_spare(self, team: Size) -> Int {
   max(0, @keeper_count(team) - @teams[team].limits.keepers)

@@ -1,5 +1,7 @@
 // Finds the children whose placement the scores don't settle.
 import ./board { Board }
+import ./grounds { Grounds }
+import ./keepers { most_filled_below }
 import ./ratings { Rating, Ratings }
 import ./tryout { Caution }
 
@@ -12,7 +14,12 @@ pub type Doubt =
 pub data CloseCall { rival: Size, chance: F64 }
 
 // Returns the doubt about each child, if there is one.
-pub fn find_doubts(board: Board, ratings: Ratings, caution: Caution) -> List<Doubt?> {
+pub fn find_doubts(
+  board: Board,
+  grounds: [Grounds],
+  ratings: Ratings,
+  caution: Caution,
+) -> List<Doubt?> {
   require ratings.by_child.size == board.players.size
   claim result.size == board.players.size
   claim every child, rating in ratings.by_child {
@@ -22,14 +29,11 @@ pub fn find_doubts(board: Board, ratings: Ratings, caution: Caution) -> List<Dou
     }
   }
 
-  spare_keepers = List.filled_by(board.teams.size, team => {
-    board.keeper_count(team) - board.teams[team].limits.keepers
-  })
-
+  spare_keepers = List.filled_by(board.teams.size, team => board.keepers_spare(team))
   List.filled_by(board.players.size, child => match ratings.by_child[child] {
     none => some(Doubt.unseen)
     some(rating) if rating.circle != 0 => some(Doubt.unlinked)
-    some(rating) => match closest_call(board, ratings, spare_keepers, child, rating) {
+    some(rating) => match closest_call(board, grounds, ratings, spare_keepers, child, rating) {
       some(call) if call.chance >= caution.chance => some(Doubt.close(call))
       else => none
     }
@@ -38,6 +42,7 @@ pub fn find_doubts(board: Board, ratings: Ratings, caution: Caution) -> List<Dou
 
 fn closest_call(
   board: Board,
+  grounds: [Grounds],
   ratings: Ratings,
   spare_keepers: [Int],
   child: Size,
@@ -46,17 +51,19 @@ fn closest_call(
   var closest: CloseCall? = none
   for rival, other in ratings.by_child {
     rival_rating = other else continue
-    chance = if could_take_place(board, spare_keepers, rival, child) {
+    is_above = board.places[child] < board.places[rival]
+    (holder, challenger) = if is_above { (child, rival) } else { (rival, child) }
+    if not could_take_place(board, spare_keepers, challenger, holder) { continue }
+    chance = if is_above {
       ratings.chance_of_upset(rating, rival_rating) else continue
-    } else if could_take_place(board, spare_keepers, child, rival) {
-      ratings.chance_of_upset(rival_rating, rating) else continue
     } else {
-      continue
+      ratings.chance_of_upset(rival_rating, rating) else continue
     }
 
     // If the stronger child is the lower one, it wasn't their ratings that decided it.
     if chance > 0.5 { continue }
     if closest is some(best) and best.chance >= chance { continue }
+    if is_needed_below(board, grounds, ratings, challenger, holder) { continue }
     closest = CloseCall { rival, chance }
   }
 
@@ -64,7 +71,7 @@ fn closest_call(
 }
 
 // Whether the challenger would have a claim to the holder's place if they were the stronger. A
-// place that's decided by age, by a pin or by the need for a goalkeeper isn't a close call.
+// place that's decided by age, by a pin or by the team's need for a goalkeeper isn't a close call.
 fn could_take_place(board: Board, spare_keepers: [Int], challenger: Size, holder: Size) -> Bool {
   (upper, lower) = (board.places[holder], board.places[challenger])
   if upper >= lower or not board.is_young_enough(challenger, upper) { return false }
@@ -72,9 +79,46 @@ fn could_take_place(board: Board, spare_keepers: [Int], challenger: Size, holder
     return false
   }
 
-  match (board.is_keeper(challenger), board.is_keeper(holder)) {
-    (false, true) => spare_keepers[upper] > 0
-    (true, false) => board.keeper_count(board.teams.size) + spare_keepers[upper + 1..].sum() > 0
-    else => true
+  board.is_keeper(challenger) or not board.is_keeper(holder) or spare_keepers[upper] > 0
+}
+
+// Whether the challenger is a goalkeeper who'd be held back from the holder's place, even if they
+// were the stronger, since the others are too few or too old to take over.
+fn is_needed_below(
+  board: Board,
+  grounds: [Grounds],
+  ratings: Ratings,
+  challenger: Size,
+  holder: Size,
+) -> Bool {
+  upper = board.places[holder]
+  if not grounds[challenger].is_in_goal() { return false }
+
+  // A better rating is no use to one who has already been held back from a field player's place.
+  held_from = if grounds[challenger] is :held_back(from) { from } else { board.teams.size }
+  if held_from <= upper and not board.is_keeper(holder) { return true }
+
+  // A team's own goalkeepers are the strongest, unless one has been held back by then.
+  if held_from >= upper and grounds[holder].is_in_goal() { return false }
+
+  var filled = 0, others = List<Size>()
+  for child, place in board.places {
+    if not board.is_keeper(child) or grounds[child] is :pinned | :unscored { continue }
+    if place > upper and grounds[child].is_in_goal() { filled += 1 }
+
+    // An extra whose turn came after the holder's could be held back instead.
+    is_later_extra =
+      place == upper and grounds[child] is :by_rating and not is_higher(ratings, child, holder)
+    if child != challenger and (place > upper or child == holder or is_later_extra) {
+      others.push(child)
+    }
   }
+
+  most_filled_below(board, upper, others) < filled
+}
+
+fn is_higher(ratings: Ratings, child: Size, other: Size) -> Bool {
+  ratings.by_child[child] is some(first)
+    and ratings.by_child[other] is some(second)
+    and first.value > second.value
 }

@@ -11,6 +11,8 @@ pub type Grounds =
   // The same, but after their rating had earned a place on this higher team.
   | held_back(from: Size)
 
+pub fn Grounds.is_in_goal(self) -> Bool { self is :in_goal(_) | :held_back(_) }
+
 pub fn find_grounds(board: Board, strengths: [Int?]) -> List<Grounds> {
   require strengths.size == board.players.size
 

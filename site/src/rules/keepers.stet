@@ -37,13 +37,7 @@ type Search { dead_ends: Set<Situation> = Set(), prospects: Map<Situation, Bool>
 // The board has just the pins, and the ranking has the other children, strongest first. Returns the
 // team of each goalkeeper who gets a place.
 pub fn share_keepers(board: Board, ranking: [Size]) -> Map<Size, Size> {
-  openings = List.filled_by(board.teams.size, team => {
-    limits = board.teams[team].limits
-    room = limits.size - board.head_count(team)
-    wanted = min(board.keepers_short(team), room)
-    Opening { team, max_age: limits.max_age else oldest, room, wanted }
-  })
-
+  openings = left_by_pins(board)
   limits = openings.map(opening => opening.max_age).sorted()
   waiting = ranking.filter_map(child => Waiting {
     child,
@@ -57,6 +51,29 @@ pub fn share_keepers(board: Board, ranking: [Size]) -> Map<Size, Size> {
     if search.finish(copy start) is some(done) { return done.picks }
     start.allowance += 1
   }
+}
+
+// How many places these goalkeepers could fill on the teams below this one, going by age alone.
+pub fn most_filled_below(board: Board, team: Size, keepers: [Size]) -> Int {
+  most_filled(left_by_pins(board)[team + 1..], keepers.map(child => board.players[child].child.age))
+}
+
+fn left_by_pins(board: Board) -> List<Opening> {
+  var openings = List.filled_by(board.teams.size, team => {
+    limits = board.teams[team].limits
+    Opening { team, max_age: limits.max_age else oldest, room: limits.size, wanted: limits.keepers }
+  })
+
+  for child, player in board.players {
+    if player.pin is none or not board.is_placed(child) { continue }
+    edit opening = openings[board.places[child]]
+    opening.room -= 1
+    if board.is_keeper(child) and opening.wanted > 0 { opening.wanted -= 1 }
+  }
+
+  for edit opening in openings { opening.wanted = min(opening.wanted, opening.room) }
+
+  openings
 }
 
 // Of the ways to finish the draft within its allowance, returns the one that holds back last.
@@ -169,7 +186,11 @@ fn Draft.is_short(self) -> Bool {
 // Whether a goalkeeper who is held would be left with no place to fill.
 fn Draft.holds_too_many(self) -> Bool {
   ages = @waiting.filter(next => next.role == :held_keeper).map(keeper => keeper.age)
-  @openings.sum(opening => opening.wanted) - least_unfilled(@openings, ages) < ages.size
+  most_filled(@openings, ages) < ages.size
+}
+
+fn most_filled(openings: [Opening], ages: [Age]) -> Int {
+  openings.sum(opening => opening.wanted) - least_unfilled(openings, ages)
 }
 
 // How many places stay unfilled when goalkeepers of these ages are shared out as well as can be.

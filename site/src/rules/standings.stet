@@ -41,7 +41,7 @@ pub fn Standings.new(tryout: Tryout) -> Standings {
   board = propose(tryout, strengths)
   uncorrected = propose(tryout, tryout.players.map(player => strength(player.average())))
   grounds = find_grounds(board, strengths)
-  doubts = find_doubts(board, ratings, tryout.caution)
+  doubts = find_doubts(board, grounds, ratings, tryout.caution)
   pairing = pair_up(tryout, doubts, ratings.circles.first()?.evaluators else [])
   Standings { ratings, strengths, board, uncorrected, grounds, doubts, pairing }
 }
