@@ -34,8 +34,9 @@ draws and prints their answers faithfully is only tested.
 | Each child is in exactly one column | The columns list each child once. | |
 | A missing score never counts as zero | A score can't be zero. A child has a rating if and only if they have a score. One with none is flagged, and only a pin can put them on a team. | That a rating averages just the scores that were given, and that an import reads blanks as missing. |
 | Evaluators are compared only through a chain of shared children | The evaluators who are fitted together are always joined by such a chain. Every evaluator is in a circle, and no two circles share a child. | The fit itself, and that one circle's scores don't change another's ratings. |
-| No team is over its size or age limit | It holds of every board, whatever is pinned. | |
-| Nobody is passed over | Among unpinned children with scores, none is left out while a team that they're young enough for has room, and no such team takes a lower-ranked field player in place of a higher-ranked one. | That the ranking follows the ratings, how goalkeepers are shared out, and that an accepted pin is followed. |
+| No team is over its size or age limit | It holds of every board, whatever is pinned. The goalkeepers' places come from a search, and are checked against the limits on every call. | |
+| Nobody is passed over | Among unpinned children with scores, none is left out while a team that they're young enough for has room, and no such team takes a lower-ranked field player in place of a higher-ranked one. | That the ranking follows the ratings, and that an accepted pin is followed. |
+| Goalkeepers are held back when, and only when, it fills a place | | All of it, and the reason that's shown, on drawn tryouts and against a slow model that tries every way. |
 | A second look is fresh | Each child in doubt is paired with an available evaluator who hasn't scored them, unless there is none. | Which calls are close, and how the work is shared. |
 
 ## What was decided where the brief is silent
@@ -60,6 +61,10 @@ draws and prints their answers faithfully is only tested.
   - No team has an unpinned extra goalkeeper who is young enough for a lower team that is short of
     one and has a place that no pin or goalkeeper holds. That comes first in the rare case where
     filling that place leaves a team further down without one.
+  - Goalkeepers are judged one at a time. So once one has had to be held back, a weaker one who comes
+    up next can get the team's last place.
+  - With 300 children and 25 goalkeepers, the board is worked out in about 40 ms. With 100
+    goalkeepers and six age limits, it takes a second or more.
 - **A close call** is a place that a child in another column could have had, where the chance that
   the two belong the other way round is at least 1 in 3, or the level that you choose. That chance is
   an estimate, which assumes that every evaluator is equally noisy. A pinned child is never one.

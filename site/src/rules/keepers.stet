@@ -7,7 +7,10 @@
 import ./board { Board }
 import ./tryout { Age }
 
+// This stands for the limit of a team that has none.
 const oldest: Age = 19
+
+claim every age: Age { age <= oldest }
 
 // What's left of a team. `wanted` is how much of its room is for goalkeepers.
 data Opening { team: Size, max_age: Age, room: Int, wanted: Int }

@@ -70,9 +70,15 @@ test "a team takes its strongest goalkeeper, unless they were held for a team be
   expect places([any_age, single(none), single(10)], children) == [0, 0, 1, 3]
 }
 
-test "of two goalkeepers who could be held back, it's the weaker" {
+test "of two goalkeepers whom a team has room for, the weaker is held back" {
   children = [keeper(10), keeper(10), keeper(10), field(10), keeper(11)]
   expect places([Limits { size: 3 }, single(none), single(10)], children) == [0, 0, 2, 0, 1]
+}
+
+// Had the second been taken, the third would never have come up, and so couldn't pass over a team.
+test "a weaker goalkeeper can get the last place, once a stronger one has had to be held back" {
+  children = [keeper(10), keeper(10), keeper(10), field(10), keeper(11)]
+  expect places([any_age, single(none), single(10)], children) == [0, 2, 0, 3, 1]
 }
 
 test "older goalkeepers are held back if that leaves a young one for the last team" {
