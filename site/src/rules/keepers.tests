@@ -93,6 +93,13 @@ test "a goalkeeper isn't held back without a place to fill" {
   expect places([any_age, single(11), single(10)], children) == [0, 0, 1, 3, 3]
 }
 
+// The same, but the last team could use the second goalkeeper, though it has another.
+test "a goalkeeper isn't held back only so that a younger one's turn comes" {
+  teams = [any_age, single(11), single(10), single(none)]
+  children = [keeper(12), keeper(12), keeper(10), field(12), keeper(11), keeper(12)]
+  expect places(teams, children) == [0, 0, 1, 4, 4, 3]
+}
+
 // The second team's field player drops to the third, so the goalkeeper aged 11 is never held back
 // from there, and can't pass over the fourth to reach the fifth.
 test "no extra goalkeeper is kept from a team in need, even if another team then goes without" {

@@ -14,6 +14,9 @@ pub data Outcome {
   unfilled_needlessly: Int = 0,
   // Goalkeepers who were held back, and then passed over an unfilled place or never got one.
   wasted: Int = 0,
+  // These are for trying a draft without some children, or without a place on some teams.
+  gone: List<Size> = [],
+  closed: List<Size> = [],
 }
 
 type Model { tryout: Tryout, ranking: List<Size> }
@@ -61,8 +64,18 @@ fn Model.pick_the_rest(self, take so_far: Outcome, team: Size, from: Size) -> Ou
     var taken = with_place(so_far, child, team)
     if not @is_keeper(child) { return @pick_the_rest(taken, team, at + 1) }
     taken.extras.push(child)
-    so_far.held_from[child] = team
-    return better(@pick_the_rest(taken, team, at + 1), @pick_the_rest(so_far, team, at + 1))
+    taken = @pick_the_rest(taken, team, at + 1)
+    var holding = copy so_far
+    holding.held_from[child] = team
+    held = @pick_the_rest(holding, team, at + 1)
+    if faults(held) >= faults(taken) { return taken }
+
+    // The gain has to come from the goalkeeper, and not just from the place that they leave.
+    so_far.gone.push(child)
+    holding.closed.push(team)
+    is_needed = faults(held) < faults(@pick_the_rest(so_far, team, at + 1))
+    is_useful = faults(@pick_the_rest(holding, team, at + 1)) < faults(taken)
+    return if is_needed or is_useful { held } else { taken }
   }
 
   @pick_keepers(so_far, team + 1, 0)
@@ -96,9 +109,9 @@ fn Model.fits(self, child: Size, team: Size) -> Bool {
 }
 
 fn Model.can_have(self, outcome: Outcome, child: Size, team: Size) -> Bool {
-  @is_waiting(outcome, child) and @fits(child, team)
+  @is_waiting(outcome, child) and @fits(child, team) and not outcome.gone.has(child)
 }
 
 fn Model.room(self, outcome: Outcome, team: Size) -> Int {
-  @tryout.teams[team].limits.size - outcome.places.count(place => place == team)
+  @tryout.teams[team].limits.size - (outcome.places + outcome.closed).count(place => place == team)
 }
