@@ -35,7 +35,7 @@ type Draft {
 }
 
 // What has been learned about the situations that came up so far.
-type Search { dead_ends: Set<Situation> = Set(), prospects: Map<Situation, Bool> = Map() }
+type Search { finishes: Map<Situation, Bool> = Map(), prospects: Map<Situation, Bool> = Map() }
 
 // The board has just the pins, and the ranking has the other children, strongest first. Returns the
 // team of each goalkeeper who gets a place.
@@ -49,10 +49,14 @@ pub fn share_keepers(board: Board, ranking: [Size]) -> Map<Size, Size> {
   })
 
   needless_cost = openings.sum(opening => opening.wanted) + 1
-  var start = Draft { openings, waiting, needless_cost }, search = Search {}
+  var draft = Draft { openings, waiting, needless_cost }, search = Search {}
+  while not search.can_finish(copy draft) { draft.allowance += 1 }
+
   loop {
-    if search.finish(copy start) is some(done) { return done.picks }
-    start.allowance += 1
+    draft.skip_to_keeper()
+    if draft.openings.is_empty() { return draft.picks }
+    choice = search.choose(draft) else panic("a draft that can be finished has a next step")
+    draft = draft.after(choice)
   }
 }
 
@@ -79,21 +83,50 @@ fn left_by_pins(board: Board) -> List<Opening> {
   openings
 }
 
-// Of the ways to finish the draft within its allowance, returns the one that holds back last.
-fn Search.finish(edit self, take draft: Draft) -> Draft? {
+// Whether there's a way to go on that stays within the allowance.
+fn Search.can_finish(edit self, take draft: Draft) -> Bool {
   draft.skip_to_keeper()
-  if draft.is_short() or draft.holds_too_many() { return none }
-  if draft.openings.is_empty() { return draft }
+  if draft.is_short() or draft.holds_too_many() { return false }
+  if draft.openings.is_empty() { return true }
 
   situation = draft.situation()
-  if @dead_ends.has(situation) { return none }
+  if @finishes.get(situation) is some(known) { return known }
+  found = @choose(draft) is not none
+  @finishes[situation] = found
+  found
+}
+
+// The first choice after which the draft can still be finished.
+fn Search.choose(edit self, draft: Draft) -> Choice? {
   for tried, choice in draft.choices() {
     if tried > 0 and not @has_prospects(copy draft) { break }
-    if @finish((copy draft).after(choice)) is some(done) { return done }
+    if not @can_finish((copy draft).after(choice)) { continue }
+    if choice.step != :hold_back or @is_of_use(draft, choice) { return choice }
   }
 
-  @dead_ends.add(situation)
   none
+}
+
+// Holding a goalkeeper back also leaves a place free, which may bring up the turn of a younger one.
+// That alone is no reason to, so the lower teams have to need them, or gain without the free place.
+fn Search.is_of_use(edit self, draft: Draft, hold: Choice) -> Bool {
+  var without_keeper = copy draft
+  without_keeper.waiting.remove(hold.at)
+  if not @can_finish(without_keeper) { return true }
+
+  // Whichever of these needs the smaller allowance leaves fewer places unfilled.
+  var taken = (copy draft).after(Choice { ..hold, step: :take_extra })
+  var without_place = (copy draft).after(hold)
+  without_place.openings[0].room -= 1
+  highest_cost = draft.openings.sum(opening => opening.wanted) * draft.needless_cost
+  for _ in draft.allowance..=highest_cost {
+    if @can_finish(copy taken) { break }
+    if @can_finish(copy without_place) { return true }
+    taken.allowance += 1
+    without_place.allowance += 1
+  }
+
+  false
 }
 
 // Whether the draft could stay within its allowance if every extra goalkeeper were held back,

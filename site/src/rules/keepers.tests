@@ -97,7 +97,20 @@ test "a goalkeeper isn't held back without a place to fill" {
 test "a goalkeeper isn't held back only so that a younger one's turn comes" {
   teams = [any_age, single(11), single(10), single(none)]
   children = [keeper(12), keeper(12), keeper(10), field(12), keeper(11), keeper(12)]
-  expect places(teams, children) == [0, 0, 1, 4, 4, 3]
+  expect places(teams, children) == [0, 0, 1, 4, 3, 4]
+}
+
+// A weaker goalkeeper could do the second one's job, but only comes up once that one is held back.
+test "a goalkeeper who's of use is held back, though the place that they leave helps too" {
+  teams = [Limits { size: 3 }, single(none), any_age, Limits { size: 3, max_age: 11 }, single(10)]
+  children = [keeper(10), field(12), keeper(10), keeper(10), keeper(11), keeper(12), keeper(12)]
+  expect places(teams, children) == [0, 0, 3, 4, 0, 1, 2]
+}
+
+test "a team keeps a young extra if two weaker goalkeepers can be held back instead" {
+  teams = [Limits { size: 2, max_age: 11, keepers: 0 }, Limits { size: 2, keepers: 2 }]
+  children = [keeper(10), keeper(11), keeper(10), keeper(10), keeper(12), keeper(12)]
+  expect places(teams + [single(10), single(11)], children) == [0, 3, 2, 0, 1, 1]
 }
 
 // The second team's field player drops to the third, so the goalkeeper aged 11 is never held back
