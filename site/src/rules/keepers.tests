@@ -113,6 +113,13 @@ test "a team keeps a young extra if two weaker goalkeepers can be held back inst
   expect places(teams + [single(10), single(11)], children) == [0, 3, 2, 0, 1, 1]
 }
 
+// The second is held for the third team, but by then the younger two can pass over it.
+test "a goalkeeper who was held back joins a lower team by rating, if no longer needed" {
+  teams = [Limits { size: 2, max_age: 11 }, Limits { size: 1, keepers: 0 }, single(none)]
+  children = [keeper(10), keeper(11), field(12), keeper(10), keeper(10), keeper(12)]
+  expect places(teams + [single(10), single(10)], children) == [0, 1, 5, 3, 4, 2]
+}
+
 // The second team's field player drops to the third, so the goalkeeper aged 11 is never held back
 // from there, and can't pass over the fourth to reach the fifth.
 test "no extra goalkeeper is kept from a team in need, even if another team then goes without" {

@@ -59,16 +59,17 @@ fn Model.pick_the_rest(self, take so_far: Outcome, team: Size, from: Size) -> Ou
   for at in from..@ranking.size {
     child = @ranking[at]
     if @room(so_far, team) == 0 { break }
-    if is_held(so_far, child) or not @can_have(so_far, child, team) { continue }
+    if not @can_have(so_far, child, team) { continue }
 
     var taken = with_place(so_far, child, team)
     if not @is_keeper(child) { return @pick_the_rest(taken, team, at + 1) }
     taken.extras.push(child)
     taken = @pick_the_rest(taken, team, at + 1)
     var holding = copy so_far
-    holding.held_from[child] = team
+    holding.held_from[child] = so_far.held_from[child] else team
     held = @pick_the_rest(holding, team, at + 1)
     if faults(held) >= faults(taken) { return taken }
+    if is_held(so_far, child) { return held }
 
     // The gain has to come from the goalkeeper, and not just from the place that they leave.
     so_far.gone.push(child)

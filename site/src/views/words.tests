@@ -12,7 +12,7 @@ fn expect_true_reasons(tryout: Tryout) {
     if not board.is_placed(keeper) { continue }
     (team, reason) = (board.places[keeper], settled_reason(standings, keeper))
     if outcome.held_from[keeper] is some(earned) {
-      expect reason.starts_with("Team {team} needs a goalkeeper.")
+      expect reason.starts_with("Team {team} needs a goalkeeper.") != outcome.extras.has(keeper)
       expect reason.contains("earned a place on Team {earned},")
     } else if outcome.extras.any(extra => board.places[extra] == team) {
       expect reason.starts_with("Placed by rating")
