@@ -55,16 +55,16 @@ draws and prints their answers faithfully is only tested.
   otherwise go without. That's judged by picking the rest of the teams both ways.
   - Only an unpinned goalkeeper with a score, who is young enough, can fill a team's need. A team
     whose places are all pinned needs nobody.
-  - One who is held back always fills a goalkeeper's place, and is never held just so that a younger
-    one's turn comes. The lower teams take them in their turn, and they pass over a team only if that's
-    what it takes to fill the place. Nobody else passes over a team, so the only young goalkeeper can
-    still be a higher team's first pick.
+  - One is held back only if they can fill a goalkeeper's place, and never just so that a younger
+    one's turn comes. The lower teams take them in their turn, and they pass over a team only if
+    that's what it takes to fill the place. Nobody else passes over a team, so the only young
+    goalkeeper can still be a higher team's first pick.
   - No team has an unpinned extra goalkeeper who is young enough for a lower team that is short of
     one and has a place that no pin or goalkeeper holds. That comes first in the rare case where
     filling that place leaves a team further down without one.
   - Goalkeepers are judged one at a time. So once one has had to be held back, a weaker one who comes
     up next can get the team's last place.
-  - With 300 children and 25 goalkeepers, the board is worked out in about 40 ms. With 100
+  - With 300 children and 25 goalkeepers, the board is worked out in about 50 ms. With 100
     goalkeepers and six age limits, it takes a second or more.
 - **A close call** is a place that a child in another column could have had, where the chance that
   the two belong the other way round is at least 1 in 3, or the level that you choose. That chance is

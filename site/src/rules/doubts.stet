@@ -108,7 +108,7 @@ fn is_needed_below(
 
     // An extra whose turn came after the holder's could be held back instead.
     is_later_extra =
-      place == upper and grounds[child] is :by_rating and not is_higher(ratings, child, holder)
+      place == upper and grounds[child] is :by_rating(_) and not is_higher(ratings, child, holder)
     if child != challenger and (place > upper or child == holder or is_later_extra) {
       others.push(child)
     }

@@ -5,7 +5,8 @@ pub type Grounds =
   | pinned
   | unscored
   | no_room
-  | by_rating
+  // Only a goalkeeper can have been held back from a higher team.
+  | by_rating(held_from: Size?)
   // One of the goalkeepers that the team asks for. `stronger` has any who passed over the team.
   | in_goal(stronger: List<Size>)
   // The same, but after their rating had earned a place on this higher team.
@@ -39,7 +40,7 @@ pub fn find_grounds(board: Board, strengths: [Int?]) -> List<Grounds> {
     } else if not board.is_keeper(child) or extras[team] > 0 {
       if board.is_keeper(child) { extras[team] -= 1 }
       reaches[team] = true
-      :by_rating
+      :by_rating(earned_team(board, child, reaches))
     } else if earned_team(board, child, reaches) is some(higher) {
       :held_back(higher)
     } else {

@@ -18,7 +18,7 @@ data Opening { team: Size, max_age: Age, room: Int, wanted: Int }
 type Role = field_player | keeper | held_keeper
 
 // The age is rounded up to the next limit, since no team tells the ages in between apart.
-data Waiting { child: Size, age: Age, role: Role }
+data Waiting { child: Size, age: Age, role: Role, held_by: Size? = none }
 
 type Draft {
   // The first of these is the team that's picking.
@@ -52,12 +52,19 @@ pub fn share_keepers(board: Board, ranking: [Size]) -> Map<Size, Size> {
   var draft = Draft { openings, waiting, needless_cost }, search = Search {}
   while not search.can_finish(copy draft) { draft.allowance += 1 }
 
-  loop {
-    draft.skip_to_keeper()
-    if draft.openings.is_empty() { return draft.picks }
-    choice = search.choose(draft) else panic("a draft that can be finished has a next step")
-    draft = draft.after(choice)
+  while not draft.openings.is_empty() {
+    if draft.held_next_by_rating() is some(at) {
+      taken = (copy draft).after(Choice { step: :take_extra, at })
+      draft = if search.can_finish(copy taken) { taken } else { draft.after(Choice { step: :hold_back, at }) }
+    } else if draft.choices().is_empty() {
+      draft.advance()
+    } else {
+      choice = search.choose(draft) else panic("a draft that can be finished has a next step")
+      draft = draft.after(choice)
+    }
   }
+
+  draft.picks
 }
 
 // How many places these goalkeepers could fill on the teams below this one, going by age alone.
@@ -145,25 +152,37 @@ fn Search.has_prospects(edit self, take draft: Draft) -> Bool {
 
 // Goes on until there's a goalkeeper for a team to pick, or every team is done.
 fn Draft.skip_to_keeper(edit self) {
-  while not @openings.is_empty() and @choices().is_empty() {
-    opening = copy @openings[0]
-    if opening.wanted > 0 {
-      is_needless = @youngest_extra is some(age) and age <= opening.max_age
-      @allowance -= opening.wanted * if is_needless { @needless_cost } else { 1 }
-      @openings[0].wanted = 0
-    } else if @next_by_rating() is some(at) {
-      @waiting.remove(at)
-      @openings[0].room -= 1
-    } else {
-      @openings.remove(0)
-    }
+  while not @openings.is_empty() and @choices().is_empty() { @advance() }
+}
+
+// Takes a step in which the team has no choice.
+fn Draft.advance(edit self) {
+  opening = copy @openings[0]
+  if opening.wanted > 0 {
+    is_needless = @youngest_extra is some(age) and age <= opening.max_age
+    @allowance -= opening.wanted * if is_needless { @needless_cost } else { 1 }
+    @openings[0].wanted = 0
+  } else if @next_by_rating() is some(at) {
+    @waiting.remove(at)
+    @openings[0].room -= 1
+  } else {
+    @openings.remove(0)
   }
 }
 
+// This leaves out the goalkeepers who are held, since taking one as an extra never fills a place.
 fn Draft.next_by_rating(self) -> Size? {
   opening = @openings[0]
   if opening.room == 0 { return none }
   @waiting.find_where(next => next.role != :held_keeper and next.age <= opening.max_age)
+}
+
+// One who was held back from a higher team may no longer be needed when their turn comes again.
+fn Draft.held_next_by_rating(self) -> Size? {
+  opening = @openings[0]
+  if opening.room == 0 or opening.wanted > 0 { return none }
+  at = try @waiting.find_where(next => next.held_by != opening.team and next.age <= opening.max_age)
+  if @waiting[at].role == :held_keeper { at } else { none }
 }
 
 type Step = put_in_goal | take_extra | hold_back
@@ -204,6 +223,7 @@ fn Draft.after(take self, choice: Choice) -> Draft {
     :take_extra => @youngest_extra = min(@waiting[choice.at].age, @youngest_extra else oldest)
     :hold_back => {
       @waiting[choice.at].role = :held_keeper
+      @waiting[choice.at].held_by = @openings[0].team
       return self
     }
   }

@@ -88,7 +88,8 @@ pub fn settled_reason(standings: Standings, child: Size) -> Text {
     :pinned => "A coach pinned this child here."
     :unscored => doubt_reason(standings, child, :unseen)
     :no_room => "No team that this child is young enough for has room."
-    :held_back(from) => "{need}. This one earned a place on {board.column_name(from)}, but a lower team would then have gone without."
+    :held_back(from) => "{need}. This one {earned(board, from)}"
+    :by_rating(some(from)) => "This goalkeeper {earned(board, from)}"
     :in_goal(stronger) if board.keepers_spare(column) == 0 => {
       if stronger.is_empty() {
         return "{need}, and this is the strongest one left for that place."
@@ -97,9 +98,13 @@ pub fn settled_reason(standings: Standings, child: Size) -> Text {
       names = stronger.map(other => board.players[other].child.name)
       "{need}, and this is the strongest one left, with {listed(names)} held back for a lower team."
     }
-    :in_goal(_) | :by_rating =>
+    :in_goal(_) | :by_rating(none) =>
       "Placed by rating, on the highest team that had room and is open at this age."
   }
+}
+
+fn earned(board: Board, team: Size) -> Text {
+  "earned a place on {board.column_name(team)}, but a lower team would then have gone without."
 }
 
 // Names the teams that the child is too old for.
