@@ -95,11 +95,14 @@ fn is_needed_below(
   if not grounds[challenger].is_in_goal() { return false }
 
   // A better rating is no use to one who has already been held back from a field player's place.
-  held_from = if grounds[challenger] is :held_back(from) { from } else { board.teams.size }
-  if held_from <= upper and not board.is_keeper(holder) { return true }
+  if grounds[challenger] is :held_back(from) and from <= upper and not board.is_keeper(holder) {
+    return true
+  }
 
-  // A team's own goalkeepers are the strongest, unless one has been held back by then.
-  if held_from >= upper and grounds[holder].is_in_goal() { return false }
+  // A team's own goalkeepers are the strongest, apart from any who passed over it.
+  if grounds[holder].is_in_goal() {
+    return grounds[holder] is :in_goal(stronger) and stronger.has(challenger)
+  }
 
   var filled = 0, others = List<Size>()
   for child, place in board.places {

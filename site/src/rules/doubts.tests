@@ -3,7 +3,7 @@ import ./helpers {
   agreed_tryout, any_age, change_child, draw_tryout, ranking_of, six_children, tryout_of, under_11,
 }
 import ./standings { Standings }
-import ./tryout { Child, Limits, Score, Tenths, Tryout }
+import ./tryout { Child, Limits, Score, Team, Tenths, Tryout }
 
 const pair = Limits { size: 2 }
 
@@ -111,6 +111,25 @@ test "a goalkeeper who was held back isn't a toss-up with a field player who's l
   change_child(edit tryout, 4, child => child.is_keeper = true)
   expect Standings(tryout).board.places == [0, 1, 0, 1, 2, 3]
   expect doubts(tryout).all(doubt => doubt == "sure")
+}
+
+test "a goalkeeper who passed over a team isn't a toss-up with its goalkeeper" {
+  var tryout = with_score(six_children([any_age, any_age, under_11], ["Fay"]), 5, 8.0)
+  change_child(edit tryout, 5, child => child.age = 12)
+  tryout.update_team(Team { ..tryout.teams[0], limits: Limits { size: 2, max_age: 11 } })
+  expect Standings(tryout).board.places == [0, 2, 0, 1, 2, 1]
+  expect doubts(tryout).all(doubt => doubt == "sure")
+}
+
+// If the young goalkeeper were the stronger, holding back the oldest would be of no use.
+test "two goalkeepers who were both held back can be a close call" {
+  teams = [Limits { size: 2, keepers: 0 }, Limits { size: 1, max_age: 11 }, any_age, under_11]
+  var tryout = agreed_tryout([9.0, 8.0, 7.0, 6.9, 5.0, 4.0], teams)
+  for at, age in [12, 12, 11, 10, 11, 11] {
+    change_child(edit tryout, at, child => child = Child { ..child, age, is_keeper: at != 1 })
+  }
+
+  expect doubts(tryout) == ["sure", "sure", "3 at 0.43", "2 at 0.43", "sure", "sure"]
 }
 
 // Spreads the children out, and puts each goalkeeper in turn just behind the child above them, and
