@@ -55,7 +55,11 @@ pub fn share_keepers(board: Board, ranking: [Size]) -> Map<Size, Size> {
   while not draft.openings.is_empty() {
     if draft.held_next_by_rating() is some(at) {
       taken = (copy draft).after(Choice { step: :take_extra, at })
-      draft = if search.can_finish(copy taken) { taken } else { draft.after(Choice { step: :hold_back, at }) }
+      draft = if search.can_finish(copy taken) {
+        taken
+      } else {
+        draft.after(Choice { step: :hold_back, at })
+      }
     } else if draft.choices().is_empty() {
       draft.advance()
     } else {
