@@ -1,6 +1,7 @@
 // All that's worked out from a tryout. Each list here is in the order of the tryout's players.
 import ./board { Board }
 import ./doubts { Doubt, find_doubts }
+import ./draft { is_passed_over }
 import ./grounds { Grounds, find_grounds }
 import ./proposal { propose }
 import ./ratings { Ratings }
@@ -18,6 +19,8 @@ pub type Standings {
   // The id of the evaluator who's to take a second look at the child.
   pub readonly pairing: List<Int?>,
 }
+  claim @strengths.size == @board.players.size
+  claim @doubts.size == @board.players.size and @pairing.size == @board.players.size
 
 pub fn Standings.new(tryout: Tryout) -> Standings {
   claim identical(result.board.players, tryout.players) and result.board.teams == tryout.teams
@@ -36,8 +39,63 @@ pub fn Standings.new(tryout: Tryout) -> Standings {
     player.scores.is_empty() or result.strengths[child] is not none
   }
 
+  // Children are ranked by their corrected ratings.
+  claim identical(result.ratings, Ratings(tryout))
+  claim every child, rating in result.ratings.by_child {
+    result.strengths[child] == strength(rating?.value)
+  }
+
+  // Nobody with scores is left out while a team that could have them has room.
+  claim every child, player in tryout.players {
+    if player.pin is none and not player.scores.is_empty() {
+      every team in 0..tryout.teams.size { not result.board.can_join(child, team) }
+    }
+  }
+
+  // A field player is never passed over for one with a lower rating.
+  claim every child, player in tryout.players {
+    every rival, other in tryout.players {
+      if player.pin is none
+          and other.pin is none
+          and result.ratings.by_child[child] is some(higher)
+          and result.ratings.by_child[rival] is some(lower)
+          and is_clearly_above(higher.value, lower.value) {
+        not is_passed_over(result.board, child, rival)
+      }
+    }
+  }
+
+  claim every child, player in tryout.players {
+    match result.pairing[child] {
+      // A second look is for a child in doubt, by someone who's available and hasn't scored them.
+      some(id) => result.doubts[child] is not none
+        and not player.scores.has(id)
+        and tryout.evaluators.any(evaluator => evaluator.id == id and evaluator.is_available)
+      // A child in doubt goes without only if there's no such evaluator.
+      none => result.doubts[child] is none
+        or tryout.evaluators.all(
+          evaluator => not evaluator.is_available or player.scores.has(evaluator.id)
+        )
+    }
+  }
+
+  // Every child who's rated on another circle's scale is flagged.
+  claim every child, rating in result.ratings.by_child {
+    if rating is some(known) and known.circle != 0 { result.doubts[child] is some(:unlinked) }
+  }
+
   ratings = Ratings(tryout)
   strengths = ratings.by_child.map(rating => strength(rating?.value))
+  prove every child, first in ratings.by_child {
+    every rival, second in ratings.by_child {
+      if first is some(higher)
+          and second is some(lower)
+          and is_clearly_above(higher.value, lower.value) {
+        strengths[child] is some(more) and strengths[rival] is some(less) and more > less
+      }
+    }
+  }
+
   board = propose(tryout, strengths)
   uncorrected = propose(tryout, tryout.players.map(player => strength(player.average())))
   grounds = find_grounds(board, strengths)
@@ -48,10 +106,51 @@ pub fn Standings.new(tryout: Tryout) -> Standings {
 
 // Children are ranked by whole millionths of a point, since the prover can reason about those.
 fn strength(points: F64?) -> Int? {
+  claim if points is some(value) { result is some(millionths) and is_nearest(millionths, value) }
+
   ((try points) * 1e6).round().to_int() else panic("a rating is a small number")
 }
 
-pub fn Standings.columns(self) -> List<List<Size>> { @board.columns(@strengths) }
+spec fn is_nearest(millionths: Int, points: F64) -> Bool {
+  opaque
+
+  if points.abs() <= 1e6 {
+    millionths.abs() <= 2_000_000_000_000 and (F64(millionths) - points * 1e6).abs() <= 0.51
+  } else {
+    true
+  }
+}
+
+proof fn order_is_kept(higher: F64, more: Int, lower: F64, less: Int) {
+  about is_nearest(more, higher), is_nearest(less, lower)
+  claim if is_nearest(more, higher)
+      and is_nearest(less, lower)
+      and is_clearly_above(higher, lower) {
+    more > less
+  }
+
+  if is_nearest(more, higher) and is_nearest(less, lower) and is_clearly_above(higher, lower) {
+    prove F64(more) - F64(less) >= 0.5
+  }
+}
+
+// Ratings that are closer than this may count as a tie.
+spec fn is_clearly_above(higher: F64, lower: F64) -> Bool {
+  higher.abs() <= 1e6 and lower.abs() <= 1e6 and higher - lower >= 2e-6
+}
+
+pub fn Standings.columns(self) -> List<List<Size>> {
+  claim result.size == @board.teams.size + 1
+
+  // Each child appears once in their own column, and in no other.
+  claim every column, listed in result {
+    every child, place in @board.places {
+      listed.count(other => other == child) == if place == column { 1 } else { 0 }
+    }
+  }
+
+  @board.columns(@strengths)
+}
 
 // How many children would be in another column without the correction.
 pub fn Standings.corrected_count(self) -> Int {
@@ -68,6 +167,11 @@ pub fn Standings.doubt_count(self) -> Int { @doubts.count(doubt => doubt is not 
 // The children who are paired with this evaluator, in order of bib. With none, it's those in doubt
 // who have no evaluator.
 pub fn Standings.to_watch(self, evaluator_id: Int?) -> List<Size> {
+  claim every child: Size {
+    result.has(child)
+      == (child < @doubts.size and @doubts[child] is not none and @pairing[child] == evaluator_id)
+  }
+
   var watched = List<Size>()
   for child, doubt in @doubts {
     if doubt is not none and @pairing[child] == evaluator_id { watched.push(child) }
