@@ -1,18 +1,33 @@
 // A coach moves a child by pinning them to a column. The teams are then proposed again around the
 // pin, so a full team makes room by letting its last pick go.
 import ./board { Board }
-import ./proposal { propose }
-import ./tryout { Pin, Tryout }
+import ./proposal { follows_pins, is_fitting_pin, pinned_to, propose }
+import ./standings { Standings }
+import ./tryout { Pin, Player, Team, Tryout }
+
+part proofs/pins
 
 pub type Refusal = too_old | all_pinned
 
 // Why a child can't be pinned to a column, if they can't.
 pub fn refusal(board: Board, child: Size, column: Size) -> Refusal? {
+  // Nothing but age and the other children's pins can stand in the way.
+  claim match result {
+    some(:too_old) => column < board.teams.size and not board.is_young_enough(child, column)
+    some(:all_pinned) => board.teams.get(column) is some(team)
+      and others_pinned(board.players, child, team) >= team.limits.size
+    none => true
+  }
+
   team = try board.teams.get(column)
   if not board.is_young_enough(child, column) { return Refusal.too_old }
   id = board.players[child].id
   pinned = board.players.count(other => other.id != id and other.pin == Pin.team(team.id))
   if pinned >= team.limits.size { Refusal.all_pinned } else { none }
+}
+
+spec fn others_pinned(players: [Player], child: Size, team: Team) -> Int {
+  players.count(other => other.id != players[child].id and other.pin == Pin.team(team.id))
 }
 
 pub fn pin_for(board: Board, column: Size) -> Pin {
@@ -22,16 +37,76 @@ pub fn pin_for(board: Board, column: Size) -> Pin {
 // Takes out the pins that can't be followed now that a team or an age has changed, so that they
 // don't come back to life later. Returns the names of those children.
 pub fn drop_broken_pins(edit tryout: Tryout) -> List<Text> {
+  claim all_pins_fit(tryout)
+  claim tryout.teams == old tryout.teams and tryout.players.size == old tryout.players.size
+  claim if all_pins_fit(old tryout) { identical(tryout.players, old tryout.players) }
+
+  // Nothing else about a child changes, and a pin that fits is never taken out.
+  claim every child, player in old tryout.players {
+    identical(tryout.players[child], player)
+      or (identical(tryout.players[child], Player { ..player, pin: none })
+        and not has_good_pin(old tryout, player))
+  }
+
   only_pins = propose(tryout, List<Int?>.filled(tryout.players.size, none))
   var names = List<Text>()
   for child, player in only_pins.players {
+    invariant tryout.teams == old tryout.teams and tryout.players.size == old tryout.players.size
+    invariant every other, was in old tryout.players {
+      is_dropped = other < child and was.pin is some(:team(_)) and not only_pins.is_placed(other)
+      identical(tryout.players[other], if is_dropped { Player { ..was, pin: none } } else { was })
+    }
+
     if player.pin is some(:team(_)) and not only_pins.is_placed(child) {
       tryout.set_pin(player.id, none)
       names.push(player.child.name)
     }
   }
 
+  prove every column, team in tryout.teams {
+    pinned_to(tryout.players, team) <= team.limits.size
+  } by {
+    pins_are_counted(tryout.players, team, only_pins.places, column)
+  }
+
   names
+}
+
+spec fn all_pins_fit(tryout: Tryout) -> Bool {
+  every player in tryout.players { has_good_pin(tryout, player) }
+}
+
+// The child has no pin to a team, or has one that can be followed.
+spec fn has_good_pin(tryout: Tryout, player: Player) -> Bool {
+  player.pin is not some(:team(_))
+    or any team in tryout.teams { is_fitting_pin(tryout.players, player, team) }
+}
+
+// Takes the page's steps when a coach drops a child on a column, to prove that the child ends up
+// there, and that nobody else who's pinned moves.
+pub fn accepted_pin_is_followed(take tryout: Tryout, child: Size, column: Size) -> ProofOnly<Bool> {
+  require child < tryout.players.size and column <= tryout.teams.size
+
+  // The page drops the broken pins after every change.
+  proved require all_pins_fit(tryout)
+  claim result
+
+  before = Standings(tryout).board
+  if refusal(before, child, column) is not none { return proof_only(true) }
+  tryout.set_pin(before.players[child].id, pin_for(before, column))
+  proof accepted_pin_fits(old tryout, tryout, child, column)
+  spec pinned = tryout
+  _ = drop_broken_pins(edit tryout)
+  after = Standings(tryout).board
+  proof pins_name_columns(old tryout, before)
+  proof pins_name_columns(pinned, after)
+  proof_only(after.places[child] == column and other_pins_hold(before, after, child))
+}
+
+spec fn other_pins_hold(before: Board, after: Board, child: Size) -> Bool {
+  after.places.size == before.places.size and every other, player in before.players {
+    other == child or player.pin is none or after.places[other] == before.places[other]
+  }
 }
 
 pub data Move { player_id: Int, name: Text, to: Text }

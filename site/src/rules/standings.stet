@@ -3,7 +3,7 @@ import ./board { Board }
 import ./doubts { Doubt, find_doubts }
 import ./draft { is_passed_over }
 import ./grounds { Grounds, find_grounds }
-import ./proposal { propose }
+import ./proposal { follows_pins, propose }
 import ./ratings { Ratings }
 import ./second_look { pair_up }
 import ./tryout { Tryout }
@@ -24,6 +24,7 @@ pub type Standings {
 
 pub fn Standings.new(tryout: Tryout) -> Standings {
   claim identical(result.board.players, tryout.players) and result.board.teams == tryout.teams
+  claim follows_pins(result.board)
 
   // A child with no scores is never ranked. They're flagged, and wait for a look or a coach's pin.
   claim every child, player in tryout.players {

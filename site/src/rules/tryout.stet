@@ -102,6 +102,12 @@ pub fn Tryout.remove_player(edit self, id: Int) {
 }
 
 pub fn Tryout.set_pin(edit self, id: Int, pin: Pin?) {
+  claim identical(self, Tryout { ..old self, players: @players })
+    and @players.size == old @players.size
+  claim every at, player in old @players {
+    identical(@players[at], if player.id == id { Player { ..player, pin } } else { player })
+  }
+
   at = @players.find_where(player => player.id == id) else return
   @players[at].pin = pin
 }
