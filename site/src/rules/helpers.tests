@@ -84,17 +84,46 @@ pub fn draw_tryout(edit rng: Rng) -> Tryout {
   }
 
   for child in 0..tryout.players.size {
-    id = tryout.players[child].id
     (age, is_keeper) = (rng.between(10, 12), rng.chance(0.5))
-    tryout.describe_player(id, Child { name: "Child {child}", age, is_keeper })
-    if rng.chance(0.03) { tryout.set_pin(id, Pin.not_placed) }
-    if rng.chance(0.08) {
-      pin_to_team(edit tryout, child, rng.below(tryout.teams.size))
-    }
+    describe_and_pin(edit rng, edit tryout, child, age, is_keeper)
   }
 
   _ = drop_broken_pins(edit tryout)
   tryout
+}
+
+// The same with up to 40 children, 10 teams and five ages, where a team may ask for more
+// goalkeepers than it has places. The model's time grows steeply with the number of goalkeepers.
+pub fn draw_larger_tryout(edit rng: Rng, most_keepers: Int) -> Tryout {
+  var tryout = tryout_of(List.filled_by(rng.between(8, 40), _ => {
+    score: Score? = if rng.chance(0.03) { none } else { Tenths.units(rng.between(10, 100)) }
+    [score, score]
+  }))
+
+  (oldest, largest, open_share) = (rng.between(11, 14), rng.between(1, 5), rng.float() / 2.0)
+  for number in 0..rng.between(4, 10) {
+    size = rng.between(1, largest)
+    max_age: Age? = if rng.chance(open_share) { none } else { rng.between(10, oldest) }
+    keepers = if rng.chance(0.6) { 1 } else { rng.between(0, 3) }
+    tryout.add_team("Team {number}", Limits { size, max_age, keepers })
+  }
+
+  keepers = rng.between(4, most_keepers)
+  for child in 0..tryout.players.size {
+    age = rng.between(10, oldest)
+    describe_and_pin(edit rng, edit tryout, child, age, child < keepers)
+  }
+
+  _ = drop_broken_pins(edit tryout)
+  tryout
+}
+
+// Only a few children get a pin.
+fn describe_and_pin(edit rng: Rng, edit tryout: Tryout, child: Size, age: Age, is_keeper: Bool) {
+  id = tryout.players[child].id
+  tryout.describe_player(id, Child { name: "Child {child}", age, is_keeper })
+  if rng.chance(0.03) { tryout.set_pin(id, Pin.not_placed) }
+  if rng.chance(0.08) { pin_to_team(edit tryout, child, rng.below(tryout.teams.size)) }
 }
 
 // The children whom the teams can pick, strongest first. It suits a tryout whose evaluators agree.

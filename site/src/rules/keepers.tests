@@ -1,8 +1,8 @@
 import random { Rng }
 import ./board { Board }
 import ./helpers {
-  agreed_tryout, change_child, any_age, draw_tryout, pin_to_team, ranking_of, six_children,
-  under_11,
+  agreed_tryout, change_child, any_age, draw_larger_tryout, draw_tryout, pin_to_team, ranking_of,
+  six_children, under_11,
 }
 import ./model
 import ./standings { Standings }
@@ -50,15 +50,19 @@ test "a pinned goalkeeper isn't held back" {
   expect names(tryout) == ["Ava Bea", "Cal Dan", "Eli Fay"]
 }
 
-// The children are listed strongest first, each as an age and whether they keep goal. Returns each
-// one's column.
-fn places(teams: [Limits], children: [(Age, Bool)]) -> List<Size> {
+// The children are listed strongest first, each as an age and whether they keep goal.
+fn tryout_with(teams: [Limits], children: [(Age, Bool)]) -> Tryout {
   var tryout = agreed_tryout(List.filled_by(children.size, at => Tenths.units(90 - at)), teams)
   for at, (age, is_keeper) in children {
     change_child(edit tryout, at, child => child = Child { ..child, age, is_keeper })
   }
 
-  Standings(tryout).board.places
+  tryout
+}
+
+// Returns each child's column.
+fn places(teams: [Limits], children: [(Age, Bool)]) -> List<Size> {
+  Standings(tryout_with(teams, children)).board.places
 }
 
 fn keeper(age: Age) -> (Age, Bool) { (age, true) }
@@ -128,6 +132,24 @@ test "no extra goalkeeper is kept from a team in need, even if another team then
   expect places(teams, children) == [0, 1, 0, 2, 3, 5]
 }
 
+// Were the third taken, the second would already be held, and so holding back the first would only
+// bring up the turn of the fourth. With a pin nobody is held yet, so holding the first is of use.
+// README.md asks the owner about this.
+test "a pin can fill every place, where the team taking that goalkeeper wouldn't have" {
+  teams = [
+    Limits { ..single(11), keepers: 0 },
+    Limits { size: 1, keepers: 0 },
+    Limits { size: 2, keepers: 2 },
+    single(10),
+    single(10),
+  ]
+  var tryout = tryout_with(teams, [12, 10, 11, 10, 12, 12].map(keeper))
+  expect Standings(tryout).board.places == [1, 3, 2, 4, 2, 5]
+  expect model.draft(tryout).places == [1, 3, 2, 4, 2, 5]
+  pin_to_team(edit tryout, 2, 0)
+  expect Standings(tryout).board.places == [2, 3, 0, 4, 1, 2]
+}
+
 // The team's places for goalkeepers that no pin or goalkeeper holds.
 fn unfilled(tryout: Tryout, board: Board, team: Size) -> Int {
   limits = tryout.teams[team].limits
@@ -162,11 +184,12 @@ fn expect_no_keeper_to_spare(tryout: Tryout) {
 
 // Pins each goalkeeper to each team that passed them by, along with everyone who was picked before
 // their turn came, and looks for the team that then goes without.
-fn expect_none_held_for_nothing(tryout: Tryout) {
+fn expect_none_held_for_nothing(tryout: Tryout, excuses_forgotten_holds: Bool = false) {
   (board, ranking) = (Standings(tryout).board, ranking_of(tryout))
-  for at, keeper in ranking {
-    if not board.is_keeper(keeper) { continue }
-    for team in 0..board.places[keeper] {
+  var held = List<Size>()
+  for team in 0..tryout.teams.size {
+    for at, keeper in ranking {
+      if not board.is_keeper(keeper) or board.places[keeper] <= team { continue }
       if not board.is_young_enough(keeper, team) { continue }
       later = picked_by_rating(tryout, board, team).filter(child => ranking[at..].has(child))
       if later.is_empty() and not board.has_room(team) { continue }
@@ -179,9 +202,18 @@ fn expect_none_held_for_nothing(tryout: Tryout) {
 
       pin_to_team(edit pinned, keeper, team)
       otherwise = Standings(pinned).board
-      expect any lower in team + 1..tryout.teams.size {
+
+      // The pins forget who was held, which can get a stronger goalkeeper held back with them.
+      stronger = ranking[..held.max() else 0].filter(child => board.is_keeper(child))
+      is_excused = excuses_forgotten_holds
+        and stronger.any(
+          child => board.places[child] > team and otherwise.places[child] > board.places[child]
+        )
+      expect is_excused or any lower in team + 1..tryout.teams.size {
         unfilled(tryout, otherwise, lower) > unfilled(tryout, board, lower)
       }
+
+      held.push(at)
     }
   }
 }
@@ -202,6 +234,29 @@ test "the proposal agrees with a model that tries every way" (seed: u32) {
     tryout = draw_tryout(edit rng)
     expect Standings(tryout).board.places == model.draft(tryout).places
   }
+}
+
+test "both rules hold for larger tryouts, with up to 24 goalkeepers" (seed: u32) {
+  set_time_limit(3m)
+  var rng = random.new(seed)
+  for _ in 0..50 {
+    tryout = draw_larger_tryout(edit rng, 24)
+    expect_no_keeper_to_spare(tryout)
+    expect_none_held_for_nothing(tryout, excuses_forgotten_holds: true)
+  }
+}
+
+test "the model agrees on larger tryouts too" {
+  set_time_limit(3m)
+  var rng = random.new(1), with_holds = 0
+  for _ in 0..400 {
+    tryout = draw_larger_tryout(edit rng, 7)
+    outcome = model.draft(tryout)
+    expect Standings(tryout).board.places == outcome.places
+    if outcome.held_from.any(team => team is not none) { with_holds += 1 }
+  }
+
+  expect with_holds >= 50
 }
 
 // The ages run from 10 up, and the first children are the goalkeepers.

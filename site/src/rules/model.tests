@@ -65,6 +65,7 @@ fn Model.pick_the_rest(self, take so_far: Outcome, team: Size, from: Size) -> Ou
     if not @is_keeper(child) { return @pick_the_rest(taken, team, at + 1) }
     taken.extras.push(child)
     taken = @pick_the_rest(taken, team, at + 1)
+    if faults(taken) == faults(so_far) { return taken }  // No other way could be better.
     var holding = copy so_far
     holding.held_from[child] = so_far.held_from[child] else team
     held = @pick_the_rest(holding, team, at + 1)
