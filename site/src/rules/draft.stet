@@ -1,112 +1,144 @@
 // Each team picks in turn from the top: first the goalkeepers that it asks for, and then the
-// strongest children who are left. keepers.stet works out where that puts the goalkeepers.
+// strongest children who are left. keepers.stet works out which goalkeepers to hold back.
 import ./board { Board }
-import ./keepers { share_keepers }
+import ./keepers { Choice, Draft, Search, Waiting, are_teams_of }
+import ./promises {
+  follows_pins, has_only_pins, is_ranked, keeps_field_order, leaves_nobody_out, outranks,
+  places_unscored_by_pin,
+}
+import ./tryout { Pin }
 
-// A child whom the teams can pick, since they have a rating and no pin holds them.
-pub data Candidate { child: Size, strength: Int }
+part proofs/draft
 
-// The ranking has the strongest child first.
-pub fn pick_teams(edit board: Board, ranking: [Candidate]) {
-  proved require are_on(board, ranking)
-  proved require every candidate in ranking { not board.is_placed(candidate.child) }
-  claim only_adds(old board, board) and moves_only(ranking, old board, board)
-  claim every candidate in ranking {
-    every team in 0..board.teams.size { not board.can_join(candidate.child, team) }
+// A draft that's being carried out on a board.
+type Picking { board: Board, draft: Draft, strengths: ProofOnly<List<Int?>> }
+  claim follows_pins(@board) and places_unscored_by_pin(@board, @strengths)
+  claim are_teams_of(@board, @draft.openings)
+  claim are_waiting_on(@board, @strengths, @draft.waiting)
+  claim are_in_order(@strengths, @draft.waiting)
+  claim misses_nobody(@board, @strengths, @draft.waiting)
+  claim has_taken_turns(@board, @strengths, @draft)
+  claim keeps_field_order(@board, @strengths)
+
+// The board has just the pins.
+pub fn pick_teams(pinned: Board, strengths: [Int?]) -> Board {
+  require strengths.size == pinned.players.size
+  proved require follows_pins(pinned) and has_only_pins(pinned)
+  claim identical(result.players, pinned.players) and result.teams == pinned.teams
+  claim follows_pins(result) and places_unscored_by_pin(result, strengths)
+  claim leaves_nobody_out(result, strengths)
+  claim keeps_field_order(result, strengths)
+
+  start = Picking(pinned, strengths)
+  var straight = copy start
+  straight.pick_straight()
+
+  // Holding goalkeepers back has to do better than that. The best way needs the least allowance.
+  var search = Search()
+  for allowance in 0..-straight.draft.allowance {
+    draft = start.draft.with_allowance(allowance)
+    if not search.can_finish(copy draft) { continue }
+    var guided = Picking { ..start, draft }
+    if guided.follow(edit search) { return guided.board }
   }
 
-  claim every later in 0..ranking.size {
-    every earlier in 0..later {
-      not is_passed_over(board, ranking[earlier].child, ranking[later].child)
+  straight.board
+}
+
+fn Picking.new(board: Board, strengths: [Int?]) -> Picking {
+  require strengths.size == board.players.size
+  proved require follows_pins(board) and has_only_pins(board)
+  claim identical(result.board, board) and result.strengths == strengths
+  claim not result.draft.holds_anyone()
+
+  Picking { board, draft: Draft(board, rank(board, strengths)), strengths: proof_only(strengths) }
+}
+
+// The children whom the teams can pick, strongest first.
+fn rank(board: Board, strengths: [Int?]) -> List<Size> {
+  require strengths.size == board.players.size
+  claim every child in result { is_free(board, strengths, child) }
+  claim every child in 0..board.players.size {
+    if is_free(board, strengths, child) { result.has(child) }
+  }
+
+  claim every later in 0..result.size {
+    every earlier in 0..later { outranks(strengths, result[earlier], result[later]) }
+  }
+
+  var ranking = List<Size>()
+  for child, player in board.players {
+    invariant every later, other in ranking {
+      other < child and every earlier in 0..later { ranking[earlier] < other }
+    }
+
+    if strengths[child] is none or board.is_placed(child) or player.pin == Pin.not_placed {
+      continue
+    }
+
+    ranking.push(child)
+  }
+
+  ranking.sort_with((child, other) => strength_of(strengths, child) > strength_of(strengths, other))
+  ranking
+}
+
+fn strength_of(strengths: [Int?], child: Size) -> Int {
+  strengths[child] else panic("only those with scores are ranked")
+}
+
+// Picks every team with nobody held back.
+fn Picking.pick_straight(edit self) {
+  proved require not @draft.holds_anyone()
+  claim is_same_tryout(self, old self)
+  claim @draft.is_done() and not @draft.holds_anyone()
+
+  while not @draft.is_done() {
+    invariant is_same_tryout(self, old self) and not @draft.holds_anyone()
+
+    if @draft.choices().first() is some(choice) { @make(choice) } else { @advance() }
+  }
+}
+
+// Picks every team as the search advises. Returns whether that stayed within the allowance, and
+// placed everyone who was held back. So no promise depends on the search being right.
+fn Picking.follow(edit self, edit search: Search) -> Bool {
+  claim is_same_tryout(self, old self)
+  claim if result { @draft.is_done() and not @draft.holds_anyone() }
+
+  while not @draft.is_done() {
+    invariant is_same_tryout(self, old self)
+
+    if @draft.held_next_by_rating() is some(at) {
+      extra = Choice { step: :take_extra, at }
+      is_spare = search.can_finish((copy @draft).after(extra))
+      @make(if is_spare { extra } else { Choice { step: :hold_back, at } })
+    } else if @draft.choices().is_empty() {
+      @advance()
+    } else {
+      @make(search.choose(@draft) else return false)
     }
   }
 
-  place_keepers(edit board, ranking)
-  for team in 0..board.teams.size {
-    invariant every candidate in ranking {
-      board.is_keeper(candidate.child)
-        or not board.is_placed(candidate.child)
-        or board.places[candidate.child] < team
-    }
-
-    pick_the_rest(edit board, team, ranking)
-  }
+  @draft.allowance >= 0 and not @draft.holds_anyone()
 }
 
-fn place_keepers(edit board: Board, ranking: [Candidate]) {
-  proved require are_on(board, ranking)
-  claim only_adds(old board, board) and moves_only(ranking, old board, board)
-  claim every child, place in board.places {
-    board.is_keeper(child) or place == (old board).places[child]
+fn Picking.make(edit self, choice: Choice) {
+  proved require @draft.allows(choice)
+  claim is_same_tryout(self, old self) and identical(@draft, (old @draft).after(choice))
+
+  if choice.step != :hold_back {
+    @board.place(@draft.waiting[choice.at].child, @draft.openings[0].team)
   }
 
-  picks = share_keepers(board, ranking.map(candidate => candidate.child))
-  for candidate in ranking {
-    child = candidate.child
-    team = picks.get(child) else continue
-    if not (board.is_keeper(child) and team < board.teams.size and board.can_join(child, team)) {
-      panic("goalkeepers are shared out within the teams' limits")
-    }
-
-    board.place(child, team)
-  }
+  @draft = @draft.after(choice)
 }
 
-fn pick_the_rest(edit board: Board, team: Size, ranking: [Candidate]) {
-  proved require team < board.teams.size and are_on(board, ranking)
-  claim only_adds(old board, board) and moves_only(ranking, old board, board)
-  claim every child, place in board.places {
-    board.is_keeper(child) or place == (old board).places[child] or place == team
-  }
+fn Picking.advance(edit self) {
+  proved require @draft.has_no_choice()
+  claim is_same_tryout(self, old self)
+  claim if not (old @draft).holds_anyone() { not @draft.holds_anyone() }
 
-  claim every candidate in ranking { not board.can_join(candidate.child, team) }
-  claim every later in 0..ranking.size {
-    every earlier in 0..later {
-      if board.places[ranking[later].child] != (old board).places[ranking[later].child]
-          and board.is_young_enough(ranking[earlier].child, team) {
-        board.is_placed(ranking[earlier].child)
-      }
-    }
-  }
-
-  for at, candidate in ranking {
-    invariant every later in at..ranking.size {
-      board.places[ranking[later].child] == (old board).places[ranking[later].child]
-    }
-
-    if board.can_join(candidate.child, team) { board.place(candidate.child, team) }
-  }
-}
-
-// Both are field players, and the rival is on a higher team that the child is young enough for.
-pub spec fn is_passed_over(board: Board, child: Size, rival: Size) -> Bool {
-  not board.is_keeper(child)
-    and not board.is_keeper(rival)
-    and board.places[rival] < board.places[child]
-    and board.is_young_enough(child, board.places[rival])
-}
-
-// The only change is that some children who weren't placed now are.
-pub spec fn only_adds(before: Board, after: Board) -> Bool {
-  identical(after.players, before.players)
-    and after.teams == before.teams
-    and (every child, place in before.places {
-      if before.is_placed(child) { after.places[child] == place }
-    })
-    and every team in 0..before.teams.size { after.head_count(team) >= before.head_count(team) }
-}
-
-// Each candidate is on the board, and is listed once.
-pub spec fn are_on(board: Board, ranking: [Candidate]) -> Bool {
-  every at, candidate in ranking {
-    candidate.child < board.players.size
-      and every earlier in 0..at { ranking[earlier].child != candidate.child }
-  }
-}
-
-// Nobody outside the ranking has moved.
-spec fn moves_only(ranking: [Candidate], before: Board, after: Board) -> Bool {
-  every child, place in before.places {
-    after.places[child] == place or ranking.any(candidate => candidate.child == child)
-  }
+  team = @draft.openings[0].team
+  if @draft.advance() is some(child) { @board.place(child, team) }
 }

@@ -123,7 +123,9 @@ fn describe_and_pin(edit rng: Rng, edit tryout: Tryout, child: Size, age: Age, i
   id = tryout.players[child].id
   tryout.describe_player(id, Child { name: "Child {child}", age, is_keeper })
   if rng.chance(0.03) { tryout.set_pin(id, Pin.not_placed) }
-  if rng.chance(0.08) { pin_to_team(edit tryout, child, rng.below(tryout.teams.size)) }
+  if rng.chance(0.08) {
+    pin_to_team(edit tryout, child, rng.below(tryout.teams.size))
+  }
 }
 
 // The children whom the teams can pick, strongest first. It suits a tryout whose evaluators agree.

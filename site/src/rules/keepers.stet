@@ -5,71 +5,97 @@
 // goalkeepers of their own. So this plays the draft out, with each team taking whoever is next, and
 // goes back to hold a goalkeeper only when that leaves too many places unfilled.
 import ./board { Board }
+import ./promises { has_only_pins }
 import ./tryout { Age }
 
 // This stands for the limit of a team that has none.
-const oldest: Age = 19
+pub const oldest: Age = 19
 
 claim every age: Age { age <= oldest }
 
 // What's left of a team. `wanted` is how much of its room is for goalkeepers.
-data Opening { team: Size, max_age: Age, room: Int, wanted: Int }
+pub data Opening { team: Size, max_age: Age, room: Int, wanted: Int }
 
-type Role = field_player | keeper | held_keeper
+pub type Role = field_player | keeper | held_keeper
 
 // The age is rounded up to the next limit, since no team tells the ages in between apart.
-data Waiting { child: Size, age: Age, role: Role, held_by: Size? = none }
+pub data Waiting { child: Size, age: Age, role: Role, held_by: Size? = none }
 
-type Draft {
+pub type Draft {
   // The first of these is the team that's picking.
-  openings: List<Opening>,
+  pub readonly openings: List<Opening>,
   // The strongest child comes first.
-  waiting: List<Waiting>,
-  // The team of each goalkeeper who has been picked.
-  picks: Map<Size, Size> = Map(),
+  pub readonly waiting: List<Waiting>,
   youngest_extra: Age? = none,
   // How many more goalkeepers' places may go unfilled.
-  allowance: Int = 0,
+  pub readonly allowance: Int = 0,
   // What a place counts for if an extra goalkeeper could have filled it: more than all the others.
   needless_cost: Int,
 }
+  claim every opening in @openings { 0 <= opening.wanted <= opening.room }
+  claim every next in @waiting { next.held_by is none or next.role == :held_keeper }
 
 // What has been learned about the situations that came up so far.
-type Search { finishes: Map<Situation, Bool> = Map(), prospects: Map<Situation, Bool> = Map() }
+pub type Search { finishes: Map<Situation, Bool> = Map(), prospects: Map<Situation, Bool> = Map() }
 
-// The board has just the pins, and the ranking has the other children, strongest first. Returns the
-// team of each goalkeeper who gets a place.
-pub fn share_keepers(board: Board, ranking: [Size]) -> Map<Size, Size> {
+pub fn Search.new() -> Search { Search {} }
+
+// The board has just the pins, and the ranking has the other children, strongest first.
+pub fn Draft.new(board: Board, ranking: [Size]) -> Draft {
+  proved require has_only_pins(board) and every child in ranking { child < board.players.size }
+  claim are_teams_of(board, result.openings) and result.openings.size == board.teams.size
+  claim result.waiting.map(next => next.child) == ranking.filter(child => fits_a_team(board, child))
+  claim every next in result.waiting { next.describes(board) and next.role != :held_keeper }
+
   openings = left_by_pins(board)
   limits = openings.map(opening => opening.max_age).sorted()
-  waiting = ranking.filter_map(child => Waiting {
-    child,
-    age: try limits.first_where(limit => limit >= board.players[child].child.age),
-    role: if board.is_keeper(child) { :keeper } else { :field_player },
-  })
-
-  needless_cost = openings.sum(opening => opening.wanted) + 1
-  var draft = Draft { openings, waiting, needless_cost }, search = Search {}
-  while not search.can_finish(copy draft) { draft.allowance += 1 }
-
-  while not draft.openings.is_empty() {
-    if draft.held_next_by_rating() is some(at) {
-      taken = (copy draft).after(Choice { step: :take_extra, at })
-      draft = if search.can_finish(copy taken) {
-        taken
-      } else {
-        draft.after(Choice { step: :hold_back, at })
-      }
-    } else if draft.choices().is_empty() {
-      draft.advance()
-    } else {
-      choice = search.choose(draft) else panic("a draft that can be finished has a next step")
-      draft = draft.after(choice)
+  prove every team in board.teams { limits.has(team.limits.max_age else oldest) }
+  var waiting = List<Waiting>()
+  for at, child in ranking {
+    invariant waiting.map(next => next.child)
+      == ranking[..at].filter(other => fits_a_team(board, other))
+    invariant every next in waiting {
+      next.describes(board) and next.role != :held_keeper and next.held_by is none
     }
+
+    age = limits.first_where(limit => limit >= board.players[child].child.age) else continue
+    waiting.push(Waiting {
+      child,
+      age,
+      role: if board.is_keeper(child) { :keeper } else { :field_player },
+    })
   }
 
-  draft.picks
+  Draft { openings, waiting, needless_cost: openings.sum(opening => opening.wanted) + 1 }
 }
+
+// The openings are what's left of the teams that haven't finished picking.
+pub spec fn are_teams_of(board: Board, openings: [Opening]) -> Bool {
+  openings.size <= board.teams.size and every at, opening in openings {
+    opening.team == board.teams.size - openings.size + at
+      and opening.max_age == (board.teams[opening.team].limits.max_age else oldest)
+      and opening.room == board.teams[opening.team].limits.size - board.head_count(opening.team)
+  }
+}
+
+pub spec fn Waiting.describes(self, board: Board) -> Bool {
+  @child < board.players.size
+    and (@role != :field_player) == board.is_keeper(@child)
+    and every column, team in board.teams {
+      (@age <= (team.limits.max_age else oldest)) == board.is_young_enough(@child, column)
+    }
+}
+
+pub spec fn fits_a_team(board: Board, child: Size) -> Bool {
+  child < board.players.size
+    and any team in 0..board.teams.size { board.is_young_enough(child, team) }
+}
+
+pub fn Draft.with_allowance(self, allowance: Int) -> Draft { Draft { ..self, allowance } }
+
+pub fn Draft.is_done(self) -> Bool { @openings.is_empty() }
+
+pub fn Draft.holds_anyone(self) -> Bool { @waiting.any(next => next.role == :held_keeper) }
 
 // How many places these goalkeepers could fill on the teams below this one, going by age alone.
 pub fn most_filled_below(board: Board, team: Size, keepers: [Size]) -> Int {
@@ -77,12 +103,27 @@ pub fn most_filled_below(board: Board, team: Size, keepers: [Size]) -> Int {
 }
 
 fn left_by_pins(board: Board) -> List<Opening> {
+  claim result.size == board.teams.size
+    and every opening in result { 0 <= opening.wanted <= opening.room }
+  claim if has_only_pins(board) { are_teams_of(board, result) }
+
   var openings = List.filled_by(board.teams.size, team => {
     limits = board.teams[team].limits
     Opening { team, max_age: limits.max_age else oldest, room: limits.size, wanted: limits.keepers }
   })
 
   for child, player in board.players {
+    invariant openings.size == board.teams.size
+    invariant every team, opening in openings {
+      limits = board.teams[team].limits
+      on_team = board.places[..child].count(place => place == team)
+      opening.team == team
+        and opening.max_age == (limits.max_age else oldest)
+        and opening.wanted >= 0
+        and opening.room >= limits.size - on_team
+        and if has_only_pins(board) { opening.room == limits.size - on_team }
+    }
+
     if player.pin is none or not board.is_placed(child) { continue }
     edit opening = openings[board.places[child]]
     opening.room -= 1
@@ -95,7 +136,7 @@ fn left_by_pins(board: Board) -> List<Opening> {
 }
 
 // Whether there's a way to go on that stays within the allowance.
-fn Search.can_finish(edit self, take draft: Draft) -> Bool {
+pub fn Search.can_finish(edit self, take draft: Draft) -> Bool {
   draft.skip_to_keeper()
   if draft.is_short() or draft.holds_too_many() { return false }
   if draft.openings.is_empty() { return true }
@@ -108,7 +149,10 @@ fn Search.can_finish(edit self, take draft: Draft) -> Bool {
 }
 
 // The first choice after which the draft can still be finished.
-fn Search.choose(edit self, draft: Draft) -> Choice? {
+pub fn Search.choose(edit self, draft: Draft) -> Choice? {
+  proved require not draft.is_done()
+  claim if result is some(choice) { draft.allows(choice) }
+
   for tried, choice in draft.choices() {
     if tried > 0 and not @has_prospects(copy draft) { break }
     if not @can_finish((copy draft).after(choice)) { continue }
@@ -121,6 +165,8 @@ fn Search.choose(edit self, draft: Draft) -> Choice? {
 // Holding a goalkeeper back also leaves a place free, which may bring up the turn of a younger one.
 // That alone is no reason to, so the lower teams have to need them, or gain without the free place.
 fn Search.is_of_use(edit self, draft: Draft, hold: Choice) -> Bool {
+  proved require draft.allows(hold) and hold.step == :hold_back
+
   var without_keeper = copy draft
   without_keeper.waiting.remove(hold.at)
   if not @can_finish(without_keeper) { return true }
@@ -159,19 +205,23 @@ fn Draft.skip_to_keeper(edit self) {
   while not @openings.is_empty() and @choices().is_empty() { @advance() }
 }
 
-// Takes a step in which the team has no choice.
-fn Draft.advance(edit self) {
+// Takes a step in which the team has no choice. Returns the field player whom it picks, if any.
+pub fn Draft.advance(edit self) -> ignorable Size? {
+  proved require @has_no_choice()
+
   opening = copy @openings[0]
   if opening.wanted > 0 {
     is_needless = @youngest_extra is some(age) and age <= opening.max_age
     @allowance -= opening.wanted * if is_needless { @needless_cost } else { 1 }
     @openings[0].wanted = 0
   } else if @next_by_rating() is some(at) {
-    @waiting.remove(at)
     @openings[0].room -= 1
+    return @waiting.remove(at).child
   } else {
     @openings.remove(0)
   }
+
+  none
 }
 
 // This leaves out the goalkeepers who are held, since taking one as an extra never fills a place.
@@ -182,20 +232,29 @@ fn Draft.next_by_rating(self) -> Size? {
 }
 
 // One who was held back from a higher team may no longer be needed when their turn comes again.
-fn Draft.held_next_by_rating(self) -> Size? {
+pub fn Draft.held_next_by_rating(self) -> Size? {
+  claim if result is some(at) {
+    @allows(Choice { step: :take_extra, at }) and @waiting[at].held_by != @openings[0].team
+  }
+
   opening = @openings[0]
   if opening.room == 0 or opening.wanted > 0 { return none }
   at = try @waiting.find_where(next => next.held_by != opening.team and next.age <= opening.max_age)
   if @waiting[at].role == :held_keeper { at } else { none }
 }
 
-type Step = put_in_goal | take_extra | hold_back
+pub type Step = put_in_goal | take_extra | hold_back
 
 // `at` is a position in `waiting`.
-data Choice { step: Step, at: Size }
+pub data Choice { step: Step, at: Size }
 
 // What the team that's picking may do about a goalkeeper, in the order that it prefers.
-fn Draft.choices(self) -> List<Choice> {
+pub fn Draft.choices(self) -> List<Choice> {
+  proved require not @is_done()
+  claim every choice in result { @allows(choice) }
+  claim result.is_empty() == @has_no_choice()
+  claim if result.first() is some(first) { first.step != :hold_back }
+
   opening = @openings[0]
   if opening.wanted == 0 {
     at = @next_by_rating() else return []
@@ -214,14 +273,45 @@ fn Draft.choices(self) -> List<Choice> {
   choices
 }
 
+// The goalkeeper is young enough, and it's their turn unless someone ahead of them is held.
+pub spec fn Draft.allows(self, choice: Choice) -> Bool {
+  some(opening) = @openings.first() else return false
+  some(keeper) = @waiting.get(choice.at) else return false
+  keeper.role != :field_player
+    and keeper.age <= opening.max_age
+    and opening.room > 0
+    and (choice.step == :put_in_goal) == (opening.wanted > 0)
+    and every at in 0..choice.at { not is_candidate(@waiting[at], opening) }
+}
+
+pub spec fn Draft.has_no_choice(self) -> Bool {
+  some(opening) = @openings.first() else return false
+  if opening.wanted > 0 {
+    every next in @waiting { next.role == :field_player or next.age > opening.max_age }
+  } else {
+    if @next_by_rating() is some(at) { @waiting[at].role == :field_player } else { true }
+  }
+}
+
+// Whether the team may not go past this child.
+spec fn is_candidate(next: Waiting, opening: Opening) -> Bool {
+  next.age <= opening.max_age
+    and (next.role == :keeper or (next.role == :field_player and opening.wanted == 0))
+}
+
 // Leaves out taking an extra, and using a held goalkeeper where an older one would do.
 fn Draft.thrifty_choices(self) -> List<Choice> {
+  proved require not @is_done()
+  claim every choice in result { @allows(choice) }
+
   choices = @choices().filter(choice => choice.step != :take_extra)
   held = choices.filter(choice => @waiting[choice.at].role == :held_keeper)
   held.sorted_by(choice => -@waiting[choice.at].age).first_items(1).list() + choices[held.size..]
 }
 
-fn Draft.after(take self, choice: Choice) -> Draft {
+pub fn Draft.after(take self, choice: Choice) -> Draft {
+  proved require @allows(choice)
+
   match choice.step {
     :put_in_goal => @openings[0].wanted -= 1
     :take_extra => @youngest_extra = min(@waiting[choice.at].age, @youngest_extra else oldest)
@@ -232,7 +322,7 @@ fn Draft.after(take self, choice: Choice) -> Draft {
     }
   }
 
-  @picks[@waiting.remove(choice.at).child] = @openings[0].team
+  @waiting.remove(choice.at)
   @openings[0].room -= 1
   self
 }

@@ -1,7 +1,8 @@
 // A coach moves a child by pinning them to a column. The teams are then proposed again around the
 // pin, so a full team makes room by letting its last pick go.
 import ./board { Board }
-import ./proposal { follows_pins, is_fitting_pin, pinned_to, propose }
+import ./promises { follows_pins, is_fitting_pin, pinned_to }
+import ./proposal { propose }
 import ./standings { Standings }
 import ./tryout { Pin, Player, Team, Tryout }
 

@@ -1,9 +1,9 @@
 // All that's worked out from a tryout. Each list here is in the order of the tryout's players.
 import ./board { Board }
 import ./doubts { Doubt, find_doubts }
-import ./draft { is_passed_over }
 import ./grounds { Grounds, find_grounds }
-import ./proposal { follows_pins, propose }
+import ./promises { follows_pins, is_passed_over, keeps_field_order, leaves_nobody_out }
+import ./proposal { propose }
 import ./ratings { Ratings }
 import ./second_look { pair_up }
 import ./tryout { Tryout }
@@ -46,14 +46,10 @@ pub fn Standings.new(tryout: Tryout) -> Standings {
     result.strengths[child] == strength(rating?.value)
   }
 
-  // Nobody with scores is left out while a team that could have them has room.
-  claim every child, player in tryout.players {
-    if player.pin is none and not player.scores.is_empty() {
-      every team in 0..tryout.teams.size { not result.board.can_join(child, team) }
-    }
-  }
+  claim leaves_nobody_out(result.board, result.strengths)
+  claim keeps_field_order(result.board, result.strengths)
 
-  // A field player is never passed over for one with a lower rating.
+  // So a field player is never passed over for one with a lower rating.
   claim every child, player in tryout.players {
     every rival, other in tryout.players {
       if player.pin is none
