@@ -1,7 +1,7 @@
 // Each team picks in turn from the top: first the goalkeepers that it asks for, and then the
 // strongest children who are left. keepers.stet works out which goalkeepers to hold back.
 import ./board { Board }
-import ./keepers { Choice, Draft, Search, Waiting, are_teams_of }
+import ./keepers { Choice, Draft, Search, Waiting, are_teams_of, too_many_teams }
 import ./promises {
   follows_pins, has_only_pins, is_ranked, keeps_field_order, leaves_nobody_out, outranks,
   places_unscored_by_pin,
@@ -28,6 +28,8 @@ pub fn pick_teams(pinned: Board, strengths: [Int?]) -> Board {
   claim follows_pins(result) and places_unscored_by_pin(result, strengths)
   claim leaves_nobody_out(result, strengths)
   claim keeps_field_order(result, strengths)
+  claim never panics except [too_many_teams, "deep recursion"]
+  claim terminates
 
   start = Picking(pinned, strengths)
   var straight = copy start
@@ -54,6 +56,8 @@ fn Picking.new(board: Board, strengths: [Int?]) -> Picking {
   Picking { board, draft: Draft(board, rank(board, strengths)), strengths: proof_only(strengths) }
 }
 
+data Candidate { child: Size, strength: Int }
+
 // The children whom the teams can pick, strongest first.
 fn rank(board: Board, strengths: [Int?]) -> List<Size> {
   require strengths.size == board.players.size
@@ -66,25 +70,29 @@ fn rank(board: Board, strengths: [Int?]) -> List<Size> {
     every earlier in 0..later { outranks(strengths, result[earlier], result[later]) }
   }
 
-  var ranking = List<Size>()
+  var ranking = List<Candidate>()
   for child, player in board.players {
     invariant every later, other in ranking {
-      other < child and every earlier in 0..later { ranking[earlier] < other }
+      other.child < child and every earlier in 0..later { ranking[earlier].child < other.child }
     }
 
-    if strengths[child] is none or board.is_placed(child) or player.pin == Pin.not_placed {
-      continue
+    invariant every other in ranking {
+      is_free(board, strengths, other.child) and strengths[other.child] == other.strength
     }
 
-    ranking.push(child)
+    invariant every other in 0..child {
+      if is_free(board, strengths, other) and strengths[other] is some(strength) {
+        ranking.has(Candidate { child: other, strength })
+      }
+    }
+
+    strength = strengths[child] else continue
+    if board.is_placed(child) or player.pin == Pin.not_placed { continue }
+    ranking.push(Candidate { child, strength })
   }
 
-  ranking.sort_with((child, other) => strength_of(strengths, child) > strength_of(strengths, other))
-  ranking
-}
-
-fn strength_of(strengths: [Int?], child: Size) -> Int {
-  strengths[child] else panic("only those with scores are ranked")
+  ranking.sort_with((first, second) => first.strength > second.strength)
+  ranking.map(candidate => candidate.child)
 }
 
 // Picks every team with nobody held back.
@@ -95,6 +103,7 @@ fn Picking.pick_straight(edit self) {
 
   while not @draft.is_done() {
     invariant is_same_tryout(self, old self) and not @draft.holds_anyone()
+    decreases @draft.steps_left()
 
     if @draft.choices().first() is some(choice) { @make(choice) } else { @advance() }
   }
@@ -108,6 +117,7 @@ fn Picking.follow(edit self, edit search: Search) -> Bool {
 
   while not @draft.is_done() {
     invariant is_same_tryout(self, old self)
+    decreases (@draft.steps_left(), not_yet_offered(@draft))
 
     if @draft.held_next_by_rating() is some(at) {
       extra = Choice { step: :take_extra, at }
@@ -137,6 +147,7 @@ fn Picking.make(edit self, choice: Choice) {
 fn Picking.advance(edit self) {
   proved require @draft.has_no_choice()
   claim is_same_tryout(self, old self)
+  claim @draft.steps_left() < (old @draft).steps_left()
   claim if not (old @draft).holds_anyone() { not @draft.holds_anyone() }
 
   team = @draft.openings[0].team

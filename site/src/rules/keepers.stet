@@ -6,15 +6,22 @@
 // goes back to hold a goalkeeper only when that leaves too many places unfilled.
 import ./board { Board }
 import ./promises { has_only_pins }
-import ./tryout { Age }
+import ./tryout { Age, KeeperCount }
 
 // This stands for the limit of a team that has none.
 pub const oldest: Age = 19
 
 claim every age: Age { age <= oldest }
 
+// Far more goalkeepers' places than a browser could hold teams for.
+const most_places = 1_000_000_000
+
+type PlaceCount = Int where 1 <= it <= most_places
+
+pub fn too_many_teams() -> never { panic("the teams ask for fewer than a billion goalkeepers") }
+
 // What's left of a team. `wanted` is how much of its room is for goalkeepers.
-pub data Opening { team: Size, max_age: Age, room: Int, wanted: Int }
+pub data Opening { team: Size, max_age: Age, room: Int, wanted: KeeperCount }
 
 pub type Role = field_player | keeper | held_keeper
 
@@ -30,9 +37,14 @@ pub type Draft {
   // How many more goalkeepers' places may go unfilled.
   pub readonly allowance: Int = 0,
   // What a place counts for if an extra goalkeeper could have filled it: more than all the others.
-  needless_cost: Int,
+  needless_cost: PlaceCount,
 }
-  claim every opening in @openings { 0 <= opening.wanted <= opening.room }
+  claim every opening in @openings { 0 <= opening.wanted <= opening.room <= 99 }
+  // The allowance can't overflow, however many places go unfilled.
+  claim @openings.sum(opening => opening.wanted) < most_places
+  claim (@openings.sum(opening => opening.wanted) - most_places) * most_places
+    <= @allowance
+    <= most_places * most_places
   claim every next in @waiting { next.held_by is none or next.role == :held_keeper }
 
 // What has been learned about the situations that came up so far.
@@ -66,7 +78,8 @@ pub fn Draft.new(board: Board, ranking: [Size]) -> Draft {
     })
   }
 
-  Draft { openings, waiting, needless_cost: openings.sum(opening => opening.wanted) + 1 }
+  needless_cost = PlaceCount.of(openings.sum(opening => opening.wanted) + 1) else too_many_teams()
+  Draft { openings, waiting, needless_cost }
 }
 
 // The openings are what's left of the teams that haven't finished picking.
@@ -91,7 +104,21 @@ pub spec fn fits_a_team(board: Board, child: Size) -> Bool {
     and any team in 0..board.teams.size { board.is_young_enough(child, team) }
 }
 
-pub fn Draft.with_allowance(self, allowance: Int) -> Draft { Draft { ..self, allowance } }
+pub fn Draft.with_allowance(self, allowance: Int) -> Draft {
+  proved require 0 <= allowance <= most_places * most_places
+
+  Draft { ..self, allowance }
+}
+
+// Each step that the search tries makes this smaller.
+pub spec fn Draft.steps_left(self) -> Int {
+  claim result >= 0
+
+  @openings.size
+    + @openings.count(opening => opening.wanted > 0)
+    + @waiting.size
+    + @waiting.count(next => next.role == :keeper)
+}
 
 pub fn Draft.is_done(self) -> Bool { @openings.is_empty() }
 
@@ -104,7 +131,7 @@ pub fn most_filled_below(board: Board, team: Size, keepers: [Size]) -> Int {
 
 fn left_by_pins(board: Board) -> List<Opening> {
   claim result.size == board.teams.size
-    and every opening in result { 0 <= opening.wanted <= opening.room }
+    and every opening in result { 0 <= opening.wanted <= opening.room <= 99 }
   claim if has_only_pins(board) { are_teams_of(board, result) }
 
   var openings = List.filled_by(board.teams.size, team => {
@@ -120,7 +147,7 @@ fn left_by_pins(board: Board) -> List<Opening> {
       opening.team == team
         and opening.max_age == (limits.max_age else oldest)
         and opening.wanted >= 0
-        and opening.room >= limits.size - on_team
+        and limits.size - on_team <= opening.room <= limits.size
         and if has_only_pins(board) { opening.room == limits.size - on_team }
     }
 
@@ -137,6 +164,8 @@ fn left_by_pins(board: Board) -> List<Opening> {
 
 // Whether there's a way to go on that stays within the allowance.
 pub fn Search.can_finish(edit self, take draft: Draft) -> Bool {
+  decreases (draft.steps_left(), 2)
+
   draft.skip_to_keeper()
   if draft.is_short() or draft.holds_too_many() { return false }
   if draft.openings.is_empty() { return true }
@@ -151,7 +180,11 @@ pub fn Search.can_finish(edit self, take draft: Draft) -> Bool {
 // The first choice after which the draft can still be finished.
 pub fn Search.choose(edit self, draft: Draft) -> Choice? {
   proved require not draft.is_done()
-  claim if result is some(choice) { draft.allows(choice) }
+  claim if result is some(choice) {
+    draft.allows(choice) and (choice.step != :hold_back or draft.waiting[choice.at].role == :keeper)
+  }
+
+  decreases (draft.steps_left(), 1)
 
   for tried, choice in draft.choices() {
     if tried > 0 and not @has_prospects(copy draft) { break }
@@ -166,6 +199,8 @@ pub fn Search.choose(edit self, draft: Draft) -> Choice? {
 // That alone is no reason to, so the lower teams have to need them, or gain without the free place.
 fn Search.is_of_use(edit self, draft: Draft, hold: Choice) -> Bool {
   proved require draft.allows(hold) and hold.step == :hold_back
+  proved require draft.waiting[hold.at].role == :keeper
+  decreases (draft.steps_left(), 0)
 
   var without_keeper = copy draft
   without_keeper.waiting.remove(hold.at)
@@ -176,11 +211,11 @@ fn Search.is_of_use(edit self, draft: Draft, hold: Choice) -> Bool {
   var without_place = (copy draft).after(hold)
   without_place.openings[0].room -= 1
   highest_cost = draft.openings.sum(opening => opening.wanted) * draft.needless_cost
-  for _ in draft.allowance..=highest_cost {
+  for allowance in draft.allowance..=highest_cost {
+    taken.allowance = allowance
+    without_place.allowance = allowance
     if @can_finish(copy taken) { break }
     if @can_finish(copy without_place) { return true }
-    taken.allowance += 1
-    without_place.allowance += 1
   }
 
   false
@@ -189,6 +224,8 @@ fn Search.is_of_use(edit self, draft: Draft, hold: Choice) -> Bool {
 // Whether the draft could stay within its allowance if every extra goalkeeper were held back,
 // needed or not. That leaves few choices, so it's a quick way to rule out a great many drafts.
 fn Search.has_prospects(edit self, take draft: Draft) -> Bool {
+  decreases draft.steps_left()
+
   draft.skip_to_keeper()
   if draft.is_short() { return false }
   if draft.openings.is_empty() { return true }
@@ -202,12 +239,20 @@ fn Search.has_prospects(edit self, take draft: Draft) -> Bool {
 
 // Goes on until there's a goalkeeper for a team to pick, or every team is done.
 fn Draft.skip_to_keeper(edit self) {
-  while not @openings.is_empty() and @choices().is_empty() { @advance() }
+  claim @steps_left() <= (old self).steps_left()
+
+  while not @is_done() and @choices().is_empty() {
+    invariant @steps_left() <= (old self).steps_left()
+    decreases @steps_left()
+
+    @advance()
+  }
 }
 
 // Takes a step in which the team has no choice. Returns the field player whom it picks, if any.
 pub fn Draft.advance(edit self) -> ignorable Size? {
   proved require @has_no_choice()
+  claim @steps_left() < (old self).steps_left()
 
   opening = copy @openings[0]
   if opening.wanted > 0 {
@@ -233,6 +278,7 @@ fn Draft.next_by_rating(self) -> Size? {
 
 // One who was held back from a higher team may no longer be needed when their turn comes again.
 pub fn Draft.held_next_by_rating(self) -> Size? {
+  proved require not @is_done()
   claim if result is some(at) {
     @allows(Choice { step: :take_extra, at }) and @waiting[at].held_by != @openings[0].team
   }
@@ -251,7 +297,10 @@ pub data Choice { step: Step, at: Size }
 // What the team that's picking may do about a goalkeeper, in the order that it prefers.
 pub fn Draft.choices(self) -> List<Choice> {
   proved require not @is_done()
-  claim every choice in result { @allows(choice) }
+  claim every choice in result {
+    @allows(choice) and (choice.step != :hold_back or @waiting[choice.at].role == :keeper)
+  }
+
   claim result.is_empty() == @has_no_choice()
   claim if result.first() is some(first) { first.step != :hold_back }
 
@@ -302,7 +351,9 @@ spec fn is_candidate(next: Waiting, opening: Opening) -> Bool {
 // Leaves out taking an extra, and using a held goalkeeper where an older one would do.
 fn Draft.thrifty_choices(self) -> List<Choice> {
   proved require not @is_done()
-  claim every choice in result { @allows(choice) }
+  claim every choice in result {
+    @allows(choice) and (choice.step != :hold_back or @waiting[choice.at].role == :keeper)
+  }
 
   choices = @choices().filter(choice => choice.step != :take_extra)
   held = choices.filter(choice => @waiting[choice.at].role == :held_keeper)
@@ -311,6 +362,9 @@ fn Draft.thrifty_choices(self) -> List<Choice> {
 
 pub fn Draft.after(take self, choice: Choice) -> Draft {
   proved require @allows(choice)
+  claim if choice.step != :hold_back or @waiting[choice.at].role == :keeper {
+    result.steps_left() < @steps_left()
+  }
 
   match choice.step {
     :put_in_goal => @openings[0].wanted -= 1
@@ -346,12 +400,27 @@ fn most_filled(openings: [Opening], ages: [Age]) -> Int {
 // How many places stay unfilled when goalkeepers of these ages are shared out as well as can be.
 // Whoever fits one limit fits every higher one, so it's the worst shortage at any limit.
 fn least_unfilled(openings: [Opening], ages: [Age]) -> Int {
+  claim 0 <= result <= 9 * openings.size
+
   var shortages = [0; oldest + 1]
-  for opening in openings { shortages[opening.max_age] += opening.wanted }
-  for age in ages { shortages[age] -= 1 }
+  for at, opening in openings {
+    invariant shortages.sum() <= 9 * at and every more in shortages { 0 <= more <= 9 * at }
+
+    shortages[opening.max_age] += opening.wanted
+  }
+
+  spec places = shortages
+  for at, age in ages {
+    invariant every limit, more in shortages { -at <= more <= places[limit] }
+
+    shortages[age] -= 1
+  }
 
   var shortage = 0, worst = 0
-  for more in shortages {
+  for limit, more in shortages {
+    invariant -limit * ages.size <= shortage <= places[..limit].sum()
+      and 0 <= worst <= places[..limit].sum()
+
     shortage += more
     worst = max(worst, shortage)
   }
@@ -372,10 +441,16 @@ data Situation {
 }
 
 fn Draft.situation(self) -> Situation {
+  proved require not @is_done()
+
   var field_players = List.filled(oldest + 1, 0), keepers = List.filled(oldest + 1, 0)
   var held = List<(Int, Age)>()
   max_age = @openings.map(opening => opening.max_age).max() else oldest
-  for next in @waiting {
+  for at, next in @waiting {
+    invariant keepers.size == oldest + 1 and field_players.size == oldest + 1
+    invariant keepers.sum() <= at and every count in keepers { count >= 0 }
+    invariant every count in field_players { 0 <= count <= at }
+
     if next.age > max_age { continue }
     match next.role {
       :field_player => field_players[next.age] += 1

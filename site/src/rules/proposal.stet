@@ -1,6 +1,7 @@
 // Proposes the teams. The coaches' pins come first, and then the teams pick from the rest.
 import ./board { Board }
 import ./draft { pick_teams }
+import ./keepers { too_many_teams }
 import ./promises {
   follows_pins, has_only_pins, is_fitting_pin, keeps_field_order, leaves_nobody_out, pinned_to,
   places_unscored_by_pin,
@@ -14,6 +15,8 @@ pub fn propose(tryout: Tryout, strengths: [Int?]) -> Board {
   claim follows_pins(result) and places_unscored_by_pin(result, strengths)
   claim leaves_nobody_out(result, strengths)
   claim keeps_field_order(result, strengths)
+  claim never panics except [too_many_teams, "deep recursion"]
+  claim terminates
 
   pick_teams(place_pins(tryout), strengths)
 }

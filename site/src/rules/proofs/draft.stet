@@ -55,3 +55,9 @@ spec fn has_taken_turns(board: Board, strengths: [Int?], draft: Draft) -> Bool {
       }
     }
 }
+
+// How many of the waiting children the team that's picking hasn't held back.
+spec fn not_yet_offered(draft: Draft) -> Int {
+  some(opening) = draft.openings.first() else return 0
+  draft.waiting.count(next => next.held_by != opening.team)
+}
