@@ -2,8 +2,14 @@
 
 // The lower triangle L, where the matrix is L times its transpose.
 pub type Factor { rows: List<List<F64>> }
+  claim every i, row in @rows { row.size == i + 1 }
+
+pub fn Factor.size(self) -> Size { @rows.size }
 
 pub fn Factor.new(matrix: [List<F64>]) -> Factor {
+  proved require every equation in matrix { equation.size == matrix.size }
+  claim result.size() == matrix.size
+
   var factor = Factor { rows: [] }
   for i, equation in matrix {
     var row = factor.half_solve(equation[..i])
@@ -16,6 +22,9 @@ pub fn Factor.new(matrix: [List<F64>]) -> Factor {
 
 // Returns y, where L y = right.
 pub fn Factor.half_solve(self, right: [F64]) -> List<F64> {
+  proved require right.size == @size()
+  claim result.size == @size()
+
   var y = List<F64>()
   for i, row in @rows {
     var rest = right[i]
@@ -29,6 +38,9 @@ pub fn Factor.half_solve(self, right: [F64]) -> List<F64> {
 
 // Returns x, where the matrix times x is `right`.
 pub fn Factor.solve(self, right: [F64]) -> List<F64> {
+  proved require right.size == @size()
+  claim result.size == @size()
+
   var x = @half_solve(right)
   for i in reverse 0..x.size {
     for j in i + 1..x.size { x[i] -= @rows[j][i] * x[j] }

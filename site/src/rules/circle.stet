@@ -14,17 +14,34 @@ pub type Circle {
   leans: List<F64>,
   equations: Factor,
 }
+  claim @leans.size == @evaluators.size and @equations.size() == @evaluators.size and @children >= 0
 
 pub fn Circle.new(players: [Player], evaluators: [Int]) -> Circle {
   // This is the only place where evaluators are compared.
   proved require links.is_chained(players, evaluators)
+  claim result.evaluators == evaluators
+  claim every player in players {
+    every id in evaluators {
+      if player.scores.has(id) { result.children > 0 }
+    }
+  }
 
   // Each equation begins with the mean of the leans, which the solution then makes zero.
   size = evaluators.size
   var matrix = List.filled(size, List.filled(size, 1.0 / F64(size)))
   var surplus = List.filled(size, 0.0)
   var children = 0
-  for player in players {
+  for done, player in players {
+    invariant surplus.size == size
+      and matrix.size == size
+      and every row in matrix { row.size == size }
+    invariant 0 <= children <= done
+    invariant every other in players[..done] {
+      every id in evaluators {
+        if other.scores.has(id) { children > 0 }
+      }
+    }
+
     seen_by = positions(evaluators, player.scores.keys())
     if seen_by.is_empty() { continue }
     average = player.average() else continue
@@ -43,6 +60,11 @@ pub fn Circle.new(players: [Player], evaluators: [Int]) -> Circle {
 }
 
 fn positions(evaluators: [Int], wanted: [Int]) -> List<Int> {
+  claim every at in result { 0 <= at < evaluators.size and wanted.has(evaluators[at]) }
+  claim every id in wanted {
+    if evaluators.has(id) { not result.is_empty() }
+  }
+
   wanted.filter_map(id => evaluators.find(id))
 }
 
@@ -54,6 +76,8 @@ pub fn Circle.lean_of(self, ids: [Int]) -> F64 {
 // The error in `lean_of(ids)`, as amounts of independent errors that are each as large as one
 // score's. Two of these can be subtracted, so that the error which they share cancels.
 pub fn Circle.lean_error(self, ids: [Int]) -> List<F64> {
+  claim result.size == @evaluators.size
+
   var weights = List.filled(@evaluators.size, -1.0 / F64(@evaluators.size))
   for at in positions(@evaluators, ids) { weights[at] += 1.0 / F64(ids.size) }
 

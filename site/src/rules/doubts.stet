@@ -21,7 +21,10 @@ pub fn find_doubts(
   caution: Caution,
 ) -> List<Doubt?> {
   require ratings.by_child.size == board.players.size
+  require grounds.size == board.players.size
   claim result.size == board.players.size
+  claim names_rivals_in_range(result)
+
   claim every child, rating in ratings.by_child {
     match rating {
       none => result[child] is some(:unseen)
@@ -40,6 +43,12 @@ pub fn find_doubts(
   })
 }
 
+pub spec fn names_rivals_in_range(doubts: [Doubt?]) -> Bool {
+  every doubt in doubts {
+    if doubt is some(:close(call)) { call.rival < doubts.size }
+  }
+}
+
 fn closest_call(
   board: Board,
   grounds: [Grounds],
@@ -48,6 +57,11 @@ fn closest_call(
   child: Size,
   rating: Rating,
 ) -> CloseCall? {
+  proved require ratings.by_child.size == board.players.size and grounds.size == board.players.size
+  proved require spare_keepers.size == board.teams.size
+  proved require child < board.players.size and identical(ratings.by_child[child], some(rating))
+  claim if result is some(call) { call.rival < board.players.size }
+
   var closest: CloseCall? = none
   for rival, other in ratings.by_child {
     rival_rating = other else continue
@@ -91,6 +105,11 @@ fn is_needed_below(
   challenger: Size,
   holder: Size,
 ) -> Bool {
+  proved require ratings.by_child.size == board.players.size and grounds.size == board.players.size
+  proved require challenger < board.players.size
+    and holder < board.players.size
+    and board.is_placed(holder)
+
   upper = board.places[holder]
   if not grounds[challenger].is_in_goal() { return false }
 

@@ -16,10 +16,15 @@ pub fn Grounds.is_in_goal(self) -> Bool { self is :in_goal(_) | :held_back(_) }
 
 pub fn find_grounds(board: Board, strengths: [Int?]) -> List<Grounds> {
   require strengths.size == board.players.size
+  proved require every strength in strengths { strength != Int.min_value() }
+  claim result.size == board.players.size
 
   var grounds = List.filled(board.players.size, Grounds.unscored)
   var ranking = List<Size>()
   for child, player in board.players {
+    invariant grounds.size == board.players.size
+    invariant every other in ranking { other < strengths.size and strengths[other] is not none }
+
     if player.pin is not none {
       grounds[child] = :pinned
     } else if strengths[child] is not none {
@@ -29,11 +34,16 @@ pub fn find_grounds(board: Board, strengths: [Int?]) -> List<Grounds> {
 
   ranking.sort_by(child => -(strengths[child] else panic("only those with scores are ranked")))
 
+  prove every child in ranking { child < board.players.size }
+
   // Going from the weakest up, a team's extra goalkeepers come before those that it asks for. A
   // team reaches a child if it has room left, or took a weaker one by rating.
   var extras = List.filled_by(board.teams.size, team => board.keepers_spare(team))
   var reaches = List.filled_by(board.teams.size, team => board.has_room(team))
   for at, child in reverse ranking {
+    invariant grounds.size == board.players.size
+    invariant extras.size == board.teams.size and reaches.size == board.teams.size
+
     team = board.places[child]
     grounds[child] = if not board.is_placed(child) {
       :no_room

@@ -26,6 +26,13 @@ pub type Ratings {
   // How far a single corrected score typically is from the child's ability.
   pub readonly noise: F64,
 }
+  claim every rating in @by_child {
+    if rating is some(known) { is_from(known, @circles) }
+  }
+
+pub spec fn is_from(rating: Rating, circles: [Circle]) -> Bool {
+  circles.get(rating.circle) is some(circle) and rating.lean_error.size == circle.evaluators.size
+}
 
 pub fn Ratings.new(tryout: Tryout) -> Ratings {
   // A child with no scores has no rating, rather than a low one. Every other child has one.
@@ -35,15 +42,28 @@ pub fn Ratings.new(tryout: Tryout) -> Ratings {
   }
 
   var circles = links.circles(tryout).map(evaluators => Circle(tryout.players, evaluators))
+  prove covers_scores(circles, tryout.players)
   circles.retain(circle => circle.children > 0)
   circles.sort_by(circle => -circle.children)
 
+  prove covers_scores(circles, tryout.players)
   by_child = tryout.players.map(player => rate(player, circles))
   Ratings { noise: measure_noise(tryout.players, by_child, circles), circles, by_child }
 }
 
+// Whoever gave a score is in a circle that's kept.
+spec fn covers_scores(circles: [Circle], players: [Player]) -> Bool {
+  every player in players {
+    every id, _ in player.scores {
+      circles.any(circle => circle.children > 0 and circle.evaluators.has(id))
+    }
+  }
+}
+
 fn rate(player: Player, circles: [Circle]) -> Rating? {
+  proved require every id, _ in player.scores { circles.any(circle => circle.evaluators.has(id)) }
   claim (result is none) == player.scores.is_empty()
+  claim if result is some(rating) { is_from(rating, circles) }
 
   average = try player.average()
   seen_by = player.scores.keys()
@@ -56,19 +76,24 @@ fn rate(player: Player, circles: [Circle]) -> Rating? {
 }
 
 fn measure_noise(players: [Player], ratings: [Rating?], circles: [Circle]) -> F64 {
+  proved require ratings.size == players.size
+  proved require every rating in ratings {
+    if rating is some(known) { is_from(known, circles) }
+  }
+
   var squares = 0.0
 
   // These are the scores that are left over once the ratings and leans have been fitted.
-  var spare_scores = -circles.sum(circle => circle.evaluators.size - 1)
+  var spare_scores = -circles.sum(circle => F64(circle.evaluators.size - 1))
   for child, player in players {
     rating = ratings[child] else continue
-    spare_scores += player.scores.size - 1
+    spare_scores += F64(player.scores.size - 1)
     for id, score in player.scores {
       squares += (points(score) - circles[rating.circle].lean_of([id]) - rating.value).powi(2)
     }
   }
 
-  ((squares + assumed_weight * assumed_noise.powi(2)) / (F64(spare_scores) + assumed_weight)).sqrt()
+  ((squares + assumed_weight * assumed_noise.powi(2)) / (spare_scores + assumed_weight)).sqrt()
 }
 
 // A lean is measured against the average of the evaluator's own circle.

@@ -1,5 +1,5 @@
 // Pairs each child in doubt with a fresh evaluator, who hasn't scored them yet.
-import ./doubts { Doubt }
+import ./doubts { Doubt, names_rivals_in_range }
 import ./tryout { Evaluator, Player, Tryout }
 
 // Seeing two rivals side by side is the best way to separate them, so an evaluator who can do that
@@ -9,6 +9,7 @@ const side_by_side_bonus = 2
 // Returns the id of each child's evaluator. `linked` has the ids of those in the main circle.
 pub fn pair_up(tryout: Tryout, doubts: [Doubt?], linked: [Int]) -> List<Int?> {
   require doubts.size == tryout.players.size
+  proved require names_rivals_in_range(doubts)
   claim result.size == tryout.players.size
   claim every child, player in tryout.players {
     match result[child] {
@@ -55,6 +56,10 @@ fn choose(evaluators: [Evaluator], player: Player, cost: fn(Int) -> (Bool, Int, 
 
 // The children who are in a close call with this one, whichever of the two names the other.
 pub fn rivals_of(child: Size, doubts: [Doubt?]) -> List<Size> {
+  claim if names_rivals_in_range(doubts) {
+    every rival in result { rival < doubts.size }
+  }
+
   var rivals = List<Size>()
   for other, doubt in doubts {
     some(:close(call)) = doubt else continue

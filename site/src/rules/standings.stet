@@ -2,6 +2,7 @@
 import ./board { Board }
 import ./doubts { Doubt, find_doubts }
 import ./grounds { Grounds, find_grounds }
+import ./keepers { too_many_teams }
 import ./promises { follows_pins, is_passed_over, keeps_field_order, leaves_nobody_out }
 import ./proposal { propose }
 import ./ratings { Ratings }
@@ -25,6 +26,10 @@ pub type Standings {
 pub fn Standings.new(tryout: Tryout) -> Standings {
   claim identical(result.board.players, tryout.players) and result.board.teams == tryout.teams
   claim follows_pins(result.board)
+
+  // The standings can always be worked out, as long as the fit gives each rating as a number.
+  claim never panics except [strength, too_many_teams, "deep recursion"]
+  claim terminates
 
   // A child with no scores is never ranked. They're flagged, and wait for a look or a coach's pin.
   claim every child, player in tryout.players {
@@ -104,8 +109,10 @@ pub fn Standings.new(tryout: Tryout) -> Standings {
 // Children are ranked by whole millionths of a point, since the prover can reason about those.
 fn strength(points: F64?) -> Int? {
   claim if points is some(value) { result is some(millionths) and is_nearest(millionths, value) }
+  claim result != Int.min_value()
 
-  ((try points) * 1e6).round().to_int() else panic("a rating is a small number")
+  ((try points) * 1e6).round().to_int(low: -Int.max_value())
+    else panic("a rating is a small number")
 }
 
 spec fn is_nearest(millionths: Int, points: F64) -> Bool {
