@@ -3,8 +3,10 @@
 import ./board { Board }
 import ./keepers { Choice, Draft, Search, Waiting, are_teams_of, too_many_teams }
 import ./promises {
-  follows_pins, has_only_pins, is_ranked, keeps_field_order, leaves_nobody_out, outranks,
-  places_unscored_by_pin,
+  fills_goals, follows_pins, has_every_pin, has_no_keeper_below, has_nobody_weaker_placed,
+  has_only_pins, is_field_pick_on, is_keeper_on, is_pinned_to, is_ranked, keepers_on,
+  keeps_field_order, leaves_nobody_out, outranks, places_held_keepers, places_unscored_by_pin,
+  empty_goals,
 }
 import ./tryout { Pin }
 
@@ -12,22 +14,28 @@ part proofs/draft
 
 // A draft that's being carried out on a board.
 type Picking { board: Board, draft: Draft, strengths: ProofOnly<List<Int?>> }
-  claim follows_pins(@board) and places_unscored_by_pin(@board, @strengths)
+  claim follows_pins(@board)
+    and has_every_pin(@board)
+    and places_unscored_by_pin(@board, @strengths)
   claim are_teams_of(@board, @draft.openings)
   claim are_waiting_on(@board, @strengths, @draft.waiting)
   claim are_in_order(@strengths, @draft.waiting)
   claim misses_nobody(@board, @strengths, @draft.waiting)
   claim has_taken_turns(@board, @strengths, @draft)
   claim keeps_field_order(@board, @strengths)
+  claim wants_its_empty_goals(@board, @draft)
+  claim has_filled_goals(@board, @strengths, @draft)
+  claim passes_only_held_keepers(@board, @strengths, @draft.waiting)
 
 // The board has just the pins.
 pub fn pick_teams(pinned: Board, strengths: [Int?]) -> Board {
   require strengths.size == pinned.players.size
-  proved require follows_pins(pinned) and has_only_pins(pinned)
+  proved require follows_pins(pinned) and has_only_pins(pinned) and has_every_pin(pinned)
   claim identical(result.players, pinned.players) and result.teams == pinned.teams
   claim follows_pins(result) and places_unscored_by_pin(result, strengths)
   claim leaves_nobody_out(result, strengths)
   claim keeps_field_order(result, strengths)
+  claim fills_goals(result, strengths) and places_held_keepers(result, strengths)
   claim never panics except [too_many_teams, "deep recursion"]
   claim terminates
 
@@ -49,7 +57,7 @@ pub fn pick_teams(pinned: Board, strengths: [Int?]) -> Board {
 
 fn Picking.new(board: Board, strengths: [Int?]) -> Picking {
   require strengths.size == board.players.size
-  proved require follows_pins(board) and has_only_pins(board)
+  proved require follows_pins(board) and has_only_pins(board) and has_every_pin(board)
   claim identical(result.board, board) and result.strengths == strengths
   claim not result.draft.holds_anyone()
 
@@ -138,7 +146,7 @@ fn Picking.make(edit self, choice: Choice) {
   claim is_same_tryout(self, old self) and identical(@draft, (old @draft).after(choice))
 
   if choice.step != :hold_back {
-    @board.place(@draft.waiting[choice.at].child, @draft.openings[0].team)
+    place(edit @board, @draft.waiting[choice.at].child, @draft.openings[0].team)
   }
 
   @draft = @draft.after(choice)
@@ -151,5 +159,22 @@ fn Picking.advance(edit self) {
   claim if not (old @draft).holds_anyone() { not @draft.holds_anyone() }
 
   team = @draft.openings[0].team
-  if @draft.advance() is some(child) { @board.place(child, team) }
+  if @draft.advance() is some(child) { place(edit @board, child, team) }
+}
+
+fn place(edit board: Board, child: Size, team: Size) {
+  proved require child < board.players.size
+    and team < board.teams.size
+    and board.can_join(child, team)
+  proved require has_every_pin(board)
+  claim identical(board.players, old board.players) and board.teams == old board.teams
+  claim board.places == (old board).places.with_item_at(child, team)
+  claim every other in 0..board.teams.size {
+    gained = Int(other == team and board.is_keeper(child))
+    keepers_on(board, other) == keepers_on(old board, other) + gained
+      and empty_goals(board, other) == max(0, empty_goals(old board, other) - gained)
+  }
+
+  board.place(child, team)
+  proof one_is_placed(old board, board, child, team)
 }

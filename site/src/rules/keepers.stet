@@ -5,7 +5,7 @@
 // goalkeepers of their own. So this plays the draft out, with each team taking whoever is next, and
 // goes back to hold a goalkeeper only when that leaves too many places unfilled.
 import ./board { Board }
-import ./promises { has_only_pins }
+import ./promises { field_picks_on, has_only_pins, is_keeper_on, keepers_on, empty_goals }
 import ./tryout { Age, KeeperCount }
 
 // This stands for the limit of a team that has none.
@@ -56,6 +56,7 @@ pub fn Search.new() -> Search { Search {} }
 pub fn Draft.new(board: Board, ranking: [Size]) -> Draft {
   proved require has_only_pins(board) and every child in ranking { child < board.players.size }
   claim are_teams_of(board, result.openings) and result.openings.size == board.teams.size
+  claim every opening in result.openings { opening.wanted == empty_goals(board, opening.team) }
   claim result.waiting.map(next => next.child) == ranking.filter(child => fits_a_team(board, child))
   claim every next in result.waiting { next.describes(board) and next.role != :held_keeper }
 
@@ -133,6 +134,9 @@ fn left_by_pins(board: Board) -> List<Opening> {
   claim result.size == board.teams.size
     and every opening in result { 0 <= opening.wanted <= opening.room <= 99 }
   claim if has_only_pins(board) { are_teams_of(board, result) }
+  claim if has_only_pins(board) {
+    every team, opening in result { opening.wanted == empty_goals(board, team) }
+  }
 
   var openings = List.filled_by(board.teams.size, team => {
     limits = board.teams[team].limits
@@ -151,10 +155,23 @@ fn left_by_pins(board: Board) -> List<Opening> {
         and if has_only_pins(board) { opening.room == limits.size - on_team }
     }
 
+    invariant if has_only_pins(board) {
+      every team, opening in openings {
+        keepers = range_list(0, child).count(other => is_keeper_on(board, other, team))
+        opening.wanted == max(0, board.teams[team].limits.keepers - keepers)
+      }
+    }
+
     if player.pin is none or not board.is_placed(child) { continue }
     edit opening = openings[board.places[child]]
     opening.room -= 1
     if board.is_keeper(child) and opening.wanted > 0 { opening.wanted -= 1 }
+  }
+
+  prove if has_only_pins(board) {
+    every team, opening in openings {
+      min(opening.wanted, opening.room) == empty_goals(board, team)
+    }
   }
 
   for edit opening in openings { opening.wanted = min(opening.wanted, opening.room) }

@@ -45,6 +45,15 @@ pub spec fn has_only_pins(board: Board) -> Bool {
   }
 }
 
+// Whoever is pinned to a team and isn't on it can't join it.
+pub spec fn has_every_pin(board: Board) -> Bool {
+  every child in 0..board.players.size {
+    every team in 0..board.teams.size {
+      not (is_pinned_to(board, child, team) and board.can_join(child, team))
+    }
+  }
+}
+
 // Only a coach can place a child who has no scores.
 pub spec fn places_unscored_by_pin(board: Board, strengths: [Int?]) -> Bool {
   every child, place in board.places {
@@ -84,4 +93,83 @@ pub spec fn is_passed_over(board: Board, child: Size, rival: Size) -> Bool {
     and not board.is_keeper(rival)
     and board.places[rival] < board.places[child]
     and board.is_young_enough(child, board.places[rival])
+}
+
+// A team goes short of a goalkeeper only if all who are young enough are on it or above it.
+pub spec fn fills_goals(board: Board, strengths: [Int?]) -> Bool {
+  every team in 0..board.teams.size {
+    empty_goals(board, team) == 0 or has_no_keeper_below(board, strengths, team)
+  }
+}
+
+pub spec fn has_no_keeper_below(board: Board, strengths: [Int?], team: Size) -> Bool {
+  require team < board.teams.size
+
+  every child, place in board.places {
+    if is_ranked(board, strengths, child)
+        and board.is_keeper(child)
+        and board.is_young_enough(child, team) {
+      place <= team
+    }
+  }
+}
+
+// The team's places for goalkeepers that no pin or goalkeeper holds.
+pub spec fn empty_goals(board: Board, team: Int) -> Int {
+  opaque
+
+  claim result >= 0
+
+  limits = board.teams.get(team)?.limits else return 0
+  room = limits.size - board.places.count(place => place == team)
+  max(0, min(limits.keepers - keepers_on(board, team), room + field_picks_on(board, team)))
+}
+
+// A goalkeeper who's held back always gets a place. So none is left out in favor of a weaker child.
+pub spec fn places_held_keepers(board: Board, strengths: [Int?]) -> Bool {
+  every child in 0..board.players.size {
+    if is_ranked(board, strengths, child)
+        and board.is_keeper(child)
+        and not board.is_placed(child) {
+      has_nobody_weaker_placed(board, strengths, child)
+    }
+  }
+}
+
+// No team that the child is young enough for has picked a weaker one.
+pub spec fn has_nobody_weaker_placed(board: Board, strengths: [Int?], child: Size) -> Bool {
+  child < board.players.size and every rival, place in board.places {
+    if is_ranked(board, strengths, rival)
+        and board.is_placed(rival)
+        and outranks(strengths, child, rival) {
+      not board.is_young_enough(child, place)
+    }
+  }
+}
+
+pub spec fn keepers_on(board: Board, team: Int) -> Int {
+  opaque
+
+  range_list(0, board.players.size).count(child => is_keeper_on(board, child, team))
+}
+
+pub spec fn is_keeper_on(board: Board, child: Int, team: Int) -> Bool {
+  board.places.get(child) == team and board.players.get(child)?.child.is_keeper == true
+}
+
+pub spec fn is_pinned_to(board: Board, child: Int, team: Int) -> Bool {
+  board.players.get(child) is some(player)
+    and board.teams.get(team) is some(named)
+    and player.pin == Pin.team(named.id)
+}
+
+// The field players whom the team picked for itself.
+pub spec fn field_picks_on(board: Board, team: Int) -> Int {
+  range_list(0, board.players.size).count(child => is_field_pick_on(board, child, team))
+}
+
+pub spec fn is_field_pick_on(board: Board, child: Int, team: Int) -> Bool {
+  board.places.get(child) == team
+    and not is_keeper_on(board, child, team)
+    and not is_pinned_to(board, child, team)
 }

@@ -3,8 +3,8 @@ import ./board { Board }
 import ./draft { pick_teams }
 import ./keepers { too_many_teams }
 import ./promises {
-  follows_pins, has_only_pins, is_fitting_pin, keeps_field_order, leaves_nobody_out, pinned_to,
-  places_unscored_by_pin,
+  fills_goals, follows_pins, has_every_pin, has_only_pins, is_fitting_pin, is_pinned_to,
+  keeps_field_order, leaves_nobody_out, pinned_to, places_held_keepers, places_unscored_by_pin,
 }
 import ./tryout { Tryout }
 
@@ -15,6 +15,7 @@ pub fn propose(tryout: Tryout, strengths: [Int?]) -> Board {
   claim follows_pins(result) and places_unscored_by_pin(result, strengths)
   claim leaves_nobody_out(result, strengths)
   claim keeps_field_order(result, strengths)
+  claim fills_goals(result, strengths) and places_held_keepers(result, strengths)
   claim never panics except [too_many_teams, "deep recursion"]
   claim terminates
 
@@ -24,7 +25,7 @@ pub fn propose(tryout: Tryout, strengths: [Int?]) -> Board {
 // Leaves out a pin that would break a team's limits.
 fn place_pins(tryout: Tryout) -> Board {
   claim identical(result.players, tryout.players) and result.teams == tryout.teams
-  claim follows_pins(result) and has_only_pins(result)
+  claim follows_pins(result) and has_only_pins(result) and has_every_pin(result)
 
   var board = Board(tryout.players, tryout.teams)
   for child, player in tryout.players {
@@ -40,6 +41,12 @@ fn place_pins(tryout: Tryout) -> Board {
         if is_fitting_pin(board.players, board.players[other], team) {
           board.places[other] == column
         }
+      }
+    }
+
+    invariant every other in 0..child {
+      every team in 0..board.teams.size {
+        not (is_pinned_to(board, other, team) and board.can_join(other, team))
       }
     }
 

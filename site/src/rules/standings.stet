@@ -3,7 +3,10 @@ import ./board { Board }
 import ./doubts { Doubt, find_doubts }
 import ./grounds { Grounds, find_grounds }
 import ./keepers { too_many_teams }
-import ./promises { follows_pins, is_passed_over, keeps_field_order, leaves_nobody_out }
+import ./promises {
+  fills_goals, follows_pins, is_passed_over, keeps_field_order, leaves_nobody_out,
+  places_held_keepers,
+}
 import ./proposal { propose }
 import ./ratings { Ratings }
 import ./second_look { pair_up }
@@ -53,6 +56,8 @@ pub fn Standings.new(tryout: Tryout) -> Standings {
 
   claim leaves_nobody_out(result.board, result.strengths)
   claim keeps_field_order(result.board, result.strengths)
+  claim fills_goals(result.board, result.strengths)
+  claim places_held_keepers(result.board, result.strengths)
 
   // So a field player is never passed over for one with a lower rating.
   claim every child, player in tryout.players {

@@ -61,3 +61,52 @@ spec fn not_yet_offered(draft: Draft) -> Int {
   some(opening) = draft.openings.first() else return 0
   draft.waiting.count(next => next.held_by != opening.team)
 }
+
+// A team wants as many goalkeepers as it has unfilled places, until none is left who fits it.
+spec fn wants_its_empty_goals(board: Board, draft: Draft) -> Bool {
+  every at, opening in draft.openings {
+    opening.wanted == empty_goals(board, opening.team)
+      or (at == 0 and opening.wanted == 0 and every next in draft.waiting {
+        next.role == :field_player or next.age > opening.max_age
+      })
+  }
+}
+
+// The teams that have finished keep the promise of fills_goals.
+spec fn has_filled_goals(board: Board, strengths: [Int?], draft: Draft) -> Bool {
+  every team in 0..board.teams.size - draft.openings.size {
+    empty_goals(board, team) == 0 or has_no_keeper_below(board, strengths, team)
+  }
+}
+
+spec fn passes_only_held_keepers(board: Board, strengths: [Int?], waiting: [Waiting]) -> Bool {
+  every next in waiting {
+    next.role != :keeper or has_nobody_weaker_placed(board, strengths, next.child)
+  }
+}
+
+// How each team's numbers change when one more child is placed.
+proof fn one_is_placed(before: Board, after: Board, child: Size, team: Size) {
+  require identical(after.players, before.players) and after.teams == before.teams
+  require child < before.players.size and team < before.teams.size and not before.is_placed(child)
+  require after.places == before.places.with_item_at(child, team)
+    and not is_pinned_to(before, child, team)
+  claim every other in 0..before.teams.size {
+    gained = Int(other == team and before.is_keeper(child))
+    keepers_on(after, other) == keepers_on(before, other) + gained
+      and empty_goals(after, other) == max(0, empty_goals(before, other) - gained)
+  } by {
+    count_differs_at(
+      range_list(0, before.players.size),
+      child,
+      it => is_keeper_on(after, it, other),
+      it => is_keeper_on(before, it, other),
+    )
+    count_differs_at(
+      range_list(0, before.players.size),
+      child,
+      it => is_field_pick_on(after, it, other),
+      it => is_field_pick_on(before, it, other),
+    )
+  }
+}
