@@ -1,19 +1,25 @@
 // Each team picks in turn from the top: first the goalkeepers that it asks for, and then the
 // strongest children who are left. keepers.stet works out which goalkeepers to hold back.
 import ./board { Board }
-import ./keepers { Choice, Draft, Search, Waiting, are_teams_of, too_many_teams }
+import ./keepers { Choice, Draft, Opening, Search, Waiting, are_teams_of, too_many_teams }
 import ./promises {
-  fills_goals, follows_pins, has_every_pin, has_no_keeper_below, has_nobody_weaker_placed,
-  has_only_pins, is_field_pick_on, is_keeper_on, is_pinned_to, is_ranked, keepers_on,
-  keeps_field_order, leaves_nobody_out, outranks, places_held_keepers, places_unscored_by_pin,
-  empty_goals,
+  all_empty_goals, empty_goals, fills_from_the_top, fills_goals, follows_pins, has_every_pin,
+  has_no_keeper_below, has_nobody_weaker_placed, has_only_pins, holds_back_only_for_gain,
+  is_field_pick_on, is_keeper_on, is_no_worse_than, is_pinned_to, is_ranked, is_spare, is_straight,
+  is_wasted_on, keepers_on, keeps_field_order, leaves_nobody_out, outranks, passes_nobody_over,
+  places_held_keepers, places_unscored_by_pin, wastes_a_keeper,
 }
 import ./tryout { Pin }
 
 part proofs/draft
 
 // A draft that's being carried out on a board.
-type Picking { board: Board, draft: Draft, strengths: ProofOnly<List<Int?>> }
+type Picking {
+  board: Board,
+  draft: Draft,
+  strengths: ProofOnly<List<Int?>>,
+  history: ProofOnly<History>,
+}
   claim follows_pins(@board)
     and has_every_pin(@board)
     and places_unscored_by_pin(@board, @strengths)
@@ -26,6 +32,9 @@ type Picking { board: Board, draft: Draft, strengths: ProofOnly<List<Int?>> }
   claim wants_its_empty_goals(@board, @draft)
   claim has_filled_goals(@board, @strengths, @draft)
   claim passes_only_held_keepers(@board, @strengths, @draft.waiting)
+  claim @history.has_held or is_straight_so_far(@board, @strengths, @draft)
+  claim pays_for_empty_goals(@board, @draft, @history)
+  claim knows_youngest_extra(@board, @draft, @history)
 
 // The board has just the pins.
 pub fn pick_teams(pinned: Board, strengths: [Int?]) -> Board {
@@ -36,22 +45,30 @@ pub fn pick_teams(pinned: Board, strengths: [Int?]) -> Board {
   claim leaves_nobody_out(result, strengths)
   claim keeps_field_order(result, strengths)
   claim fills_goals(result, strengths) and places_held_keepers(result, strengths)
+  claim holds_back_only_for_gain(result, strengths)
   claim never panics except [too_many_teams, "deep recursion"]
   claim terminates
 
   start = Picking(pinned, strengths)
   var straight = copy start
   straight.pick_straight()
+  prove is_straight(straight.board, strengths)
+  prove wastes_a_keeper(straight.board)
+    or all_empty_goals(straight.board) == -straight.draft.allowance
 
   // Holding goalkeepers back has to do better than that. The best way needs the least allowance.
   var search = Search()
   for allowance in 0..-straight.draft.allowance {
     draft = start.draft.with_allowance(allowance)
     if not search.can_finish(copy draft) { continue }
-    var guided = Picking { ..start, draft }
-    if guided.follow(edit search) { return guided.board }
+    var guided = Picking { ..start, draft, history: proof_only(History { allowance }) }
+    if guided.follow(edit search) {
+      proof is_witness(guided.board, straight.board, strengths)
+      return guided.board
+    }
   }
 
+  proof is_witness(straight.board, straight.board, strengths)
   straight.board
 }
 
@@ -59,9 +76,11 @@ fn Picking.new(board: Board, strengths: [Int?]) -> Picking {
   require strengths.size == board.players.size
   proved require follows_pins(board) and has_only_pins(board) and has_every_pin(board)
   claim identical(result.board, board) and result.strengths == strengths
-  claim not result.draft.holds_anyone()
+  claim result.history == History {} and result.draft.allowance == 0
 
-  Picking { board, draft: Draft(board, rank(board, strengths)), strengths: proof_only(strengths) }
+  draft = Draft(board, rank(board, strengths))
+  proof all_goals_are_wanted(board, draft.openings)
+  Picking { board, draft, strengths: proof_only(strengths), history: proof_only(History {}) }
 }
 
 data Candidate { child: Size, strength: Int }
@@ -105,12 +124,12 @@ fn rank(board: Board, strengths: [Int?]) -> List<Size> {
 
 // Picks every team with nobody held back.
 fn Picking.pick_straight(edit self) {
-  proved require not @draft.holds_anyone()
+  proved require not @history.has_held
   claim is_same_tryout(self, old self)
-  claim @draft.is_done() and not @draft.holds_anyone()
+  claim @draft.is_done() and not @history.has_held
 
   while not @draft.is_done() {
-    invariant is_same_tryout(self, old self) and not @draft.holds_anyone()
+    invariant is_same_tryout(self, old self) and not @history.has_held
     decreases @draft.steps_left()
 
     if @draft.choices().first() is some(choice) { @make(choice) } else { @advance() }
@@ -121,7 +140,9 @@ fn Picking.pick_straight(edit self) {
 // placed everyone who was held back. So no promise depends on the search being right.
 fn Picking.follow(edit self, edit search: Search) -> Bool {
   claim is_same_tryout(self, old self)
-  claim if result { @draft.is_done() and not @draft.holds_anyone() }
+  claim if result {
+    @draft.is_done() and @draft.allowance >= 0 and not @draft.holds_anyone()
+  }
 
   while not @draft.is_done() {
     invariant is_same_tryout(self, old self)
@@ -144,7 +165,9 @@ fn Picking.follow(edit self, edit search: Search) -> Bool {
 fn Picking.make(edit self, choice: Choice) {
   proved require @draft.allows(choice)
   claim is_same_tryout(self, old self) and identical(@draft, (old @draft).after(choice))
+  claim @history.has_held == (old @history.has_held or choice.step == :hold_back)
 
+  @history = proof_only(@history.after(@draft, choice))
   if choice.step != :hold_back {
     place(edit @board, @draft.waiting[choice.at].child, @draft.openings[0].team)
   }
@@ -156,8 +179,9 @@ fn Picking.advance(edit self) {
   proved require @draft.has_no_choice()
   claim is_same_tryout(self, old self)
   claim @draft.steps_left() < (old @draft).steps_left()
-  claim if not (old @draft).holds_anyone() { not @draft.holds_anyone() }
+  claim @history.has_held == old @history.has_held
 
+  @history = proof_only(@history.after_advance(@draft))
   team = @draft.openings[0].team
   if @draft.advance() is some(child) { place(edit @board, child, team) }
 }
@@ -175,6 +199,10 @@ fn place(edit board: Board, child: Size, team: Size) {
       and empty_goals(board, other) == max(0, empty_goals(old board, other) - gained)
   }
 
+  claim all_empty_goals(board) - empty_goals(board, team)
+    == all_empty_goals(old board) - empty_goals(old board, team)
+
   board.place(child, team)
   proof one_is_placed(old board, board, child, team)
+  proof one_goal_is_filled(old board, board, team)
 }

@@ -33,7 +33,7 @@ pub type Draft {
   pub readonly openings: List<Opening>,
   // The strongest child comes first.
   pub readonly waiting: List<Waiting>,
-  youngest_extra: Age? = none,
+  pub readonly youngest_extra: Age? = none,
   // How many more goalkeepers' places may go unfilled.
   pub readonly allowance: Int = 0,
   // What a place counts for if an extra goalkeeper could have filled it: more than all the others.
@@ -57,6 +57,7 @@ pub fn Draft.new(board: Board, ranking: [Size]) -> Draft {
   proved require has_only_pins(board) and every child in ranking { child < board.players.size }
   claim are_teams_of(board, result.openings) and result.openings.size == board.teams.size
   claim every opening in result.openings { opening.wanted == empty_goals(board, opening.team) }
+  claim result.allowance == 0 and result.youngest_extra is none
   claim result.waiting.map(next => next.child) == ranking.filter(child => fits_a_team(board, child))
   claim every next in result.waiting { next.describes(board) and next.role != :held_keeper }
 

@@ -173,3 +173,93 @@ pub spec fn is_field_pick_on(board: Board, child: Int, team: Int) -> Bool {
     and not is_keeper_on(board, child, team)
     and not is_pinned_to(board, child, team)
 }
+
+// Nobody is held back unless that does better than picking straight down the ranking.
+pub spec fn holds_back_only_for_gain(board: Board, strengths: [Int?]) -> Bool {
+  opaque
+
+  any straight: Board {
+    is_no_worse_than(board, straight) and is_straight(straight, strengths)
+  }
+}
+
+// The boards are the same, or the first has fewer empty goals, or the second wastes a goalkeeper.
+pub spec fn is_no_worse_than(board: Board, straight: Board) -> Bool {
+  identical(straight.players, board.players)
+    and straight.teams == board.teams
+    and (board.places == straight.places
+      or all_empty_goals(board) < all_empty_goals(straight)
+      or wastes_a_keeper(straight))
+}
+
+// Each team took the goalkeepers that it asks for, and then whoever was next.
+pub spec fn is_straight(board: Board, strengths: [Int?]) -> Bool {
+  opaque
+
+  follows_pins(board)
+    and places_unscored_by_pin(board, strengths)
+    and fills_goals(board, strengths)
+    and fills_from_the_top(board, strengths, board.teams.size)
+    and passes_nobody_over(board, strengths)
+}
+
+// None of this many teams has room for a child who's below it.
+pub spec fn fills_from_the_top(board: Board, strengths: [Int?], teams: Int) -> Bool {
+  every child, place in board.places {
+    every team in 0..min(place, teams) {
+      not (is_ranked(board, strengths, child)
+        and board.is_young_enough(child, team)
+        and board.has_room(team))
+    }
+  }
+}
+
+// Only a goalkeeper whom a team asks for goes ahead of a stronger child, and that's a field player.
+pub spec fn passes_nobody_over(board: Board, strengths: [Int?]) -> Bool {
+  every child, place in board.places {
+    every rival, team in board.places {
+      if is_ranked(board, strengths, child)
+          and is_ranked(board, strengths, rival)
+          and outranks(strengths, child, rival)
+          and team < place
+          and board.is_young_enough(child, team) {
+        not board.is_keeper(child) and board.is_keeper(rival) and not has_extra_keeper(board, team)
+      }
+    }
+  }
+}
+
+pub spec fn has_extra_keeper(board: Board, team: Int) -> Bool {
+  board.teams.get(team) is some(named) and keepers_on(board, team) > named.limits.keepers
+}
+
+pub spec fn all_empty_goals(board: Board) -> Int {
+  opaque
+
+  range_list(0, board.teams.size).sum(team => empty_goals(board, team))
+}
+
+pub spec fn wastes_a_keeper(board: Board) -> Bool {
+  opaque
+
+  any child in 0..board.players.size {
+    any team in 0..board.teams.size { is_wasted_on(board, child, team) }
+  }
+}
+
+// A higher team picked this goalkeeper and has more than it asks for, while this team is short.
+pub spec fn is_wasted_on(board: Board, child: Size, team: Size) -> Bool {
+  child < board.players.size
+    and team < board.teams.size
+    and is_spare(board, child)
+    and board.places[child] < team
+    and board.is_young_enough(child, team)
+    and empty_goals(board, team) > 0
+}
+
+pub spec fn is_spare(board: Board, child: Size) -> Bool {
+  child < board.players.size
+    and board.is_keeper(child)
+    and not is_pinned_to(board, child, board.places[child])
+    and has_extra_keeper(board, board.places[child])
+}

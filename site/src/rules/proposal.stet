@@ -3,8 +3,9 @@ import ./board { Board }
 import ./draft { pick_teams }
 import ./keepers { too_many_teams }
 import ./promises {
-  fills_goals, follows_pins, has_every_pin, has_only_pins, is_fitting_pin, is_pinned_to,
-  keeps_field_order, leaves_nobody_out, pinned_to, places_held_keepers, places_unscored_by_pin,
+  fills_goals, follows_pins, has_every_pin, has_only_pins, holds_back_only_for_gain, is_fitting_pin,
+  is_pinned_to, keeps_field_order, leaves_nobody_out, pinned_to, places_held_keepers,
+  places_unscored_by_pin,
 }
 import ./tryout { Tryout }
 
@@ -16,6 +17,7 @@ pub fn propose(tryout: Tryout, strengths: [Int?]) -> Board {
   claim leaves_nobody_out(result, strengths)
   claim keeps_field_order(result, strengths)
   claim fills_goals(result, strengths) and places_held_keepers(result, strengths)
+  claim holds_back_only_for_gain(result, strengths)
   claim never panics except [too_many_teams, "deep recursion"]
   claim terminates
 

@@ -4,8 +4,8 @@ import ./doubts { Doubt, find_doubts }
 import ./grounds { Grounds, find_grounds }
 import ./keepers { too_many_teams }
 import ./promises {
-  fills_goals, follows_pins, is_passed_over, keeps_field_order, leaves_nobody_out,
-  places_held_keepers,
+  fills_goals, follows_pins, holds_back_only_for_gain, is_passed_over, keeps_field_order,
+  leaves_nobody_out, places_held_keepers,
 }
 import ./proposal { propose }
 import ./ratings { Ratings }
@@ -58,6 +58,7 @@ pub fn Standings.new(tryout: Tryout) -> Standings {
   claim keeps_field_order(result.board, result.strengths)
   claim fills_goals(result.board, result.strengths)
   claim places_held_keepers(result.board, result.strengths)
+  claim holds_back_only_for_gain(result.board, result.strengths)
 
   // So a field player is never passed over for one with a lower rating.
   claim every child, player in tryout.players {

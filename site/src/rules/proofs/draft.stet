@@ -6,6 +6,7 @@ spec fn is_same_tryout(picking: Picking, before: Picking) -> Bool {
   identical(picking.board.players, before.board.players)
     and picking.board.teams == before.board.teams
     and picking.strengths == before.strengths
+    and picking.history.allowance == before.history.allowance
 }
 
 // The teams can pick a child whose pin couldn't be followed, too.
@@ -109,4 +110,95 @@ proof fn one_is_placed(before: Board, after: Board, child: Size, team: Size) {
       it => is_field_pick_on(before, it, other),
     )
   }
+}
+
+// What has happened in a draft, beyond what the code keeps.
+spec data History {
+  // The allowance that it began with.
+  allowance: Int = 0,
+  has_held: Bool = false,
+  youngest_extra: Waiting? = none,
+  // An extra goalkeeper, and a team that went short though they'd have fitted it.
+  waste: (Size, Size)? = none,
+}
+
+spec fn is_straight_so_far(board: Board, strengths: [Int?], draft: Draft) -> Bool {
+  not draft.holds_anyone()
+    and fills_from_the_top(board, strengths, board.teams.size - draft.openings.size)
+    and passes_nobody_over(board, strengths)
+}
+
+// Each goal that has been given up on cost 1 of the allowance, or more if a goalkeeper was wasted.
+spec fn pays_for_empty_goals(board: Board, draft: Draft, history: History) -> Bool {
+  given_up = all_empty_goals(board) - draft.openings.sum(opening => opening.wanted)
+  spent = history.allowance - draft.allowance
+  if history.waste is some((child, team)) {
+    spent >= given_up and is_wasted_on(board, child, team) and not is_choosing_keepers(draft, team)
+  } else {
+    spent == given_up
+  }
+}
+
+spec fn knows_youngest_extra(board: Board, draft: Draft, history: History) -> Bool {
+  some(extra) = history.youngest_extra else return draft.youngest_extra is none
+  draft.youngest_extra == extra.age
+    and extra.describes(board)
+    and is_spare(board, extra.child)
+    and not is_choosing_keepers(draft, board.places[extra.child])
+}
+
+// Whether the team has yet to start picking by rating.
+spec fn is_choosing_keepers(draft: Draft, team: Int) -> Bool {
+  some(opening) = draft.openings.first() else return false
+  team > opening.team or (team == opening.team and opening.wanted > 0)
+}
+
+spec fn History.after(self, draft: Draft, choice: Choice) -> History {
+  keeper = draft.waiting.get(choice.at) else return self
+  match choice.step {
+    :put_in_goal => self
+    :take_extra if draft.youngest_extra is some(age) and age <= keeper.age => self
+    :take_extra => History { ..self, youngest_extra: keeper }
+    :hold_back => History { ..self, has_held: true }
+  }
+}
+
+spec fn History.after_advance(self, draft: Draft) -> History {
+  some(opening) = draft.openings.first() else return self
+  some(extra) = @youngest_extra else return self
+  is_needless = opening.wanted > 0 and extra.age <= opening.max_age
+  if is_needless { History { ..self, waste: (extra.child, opening.team) } } else { self }
+}
+
+proof fn one_goal_is_filled(before: Board, after: Board, team: Size) {
+  require after.teams == before.teams and team < before.teams.size
+  require every other in 0..before.teams.size {
+    other == team or empty_goals(after, other) == empty_goals(before, other)
+  }
+
+  claim all_empty_goals(after) - empty_goals(after, team)
+    == all_empty_goals(before) - empty_goals(before, team)
+
+  sum_differs_at(
+    range_list(0, before.teams.size),
+    team,
+    it => empty_goals(after, it),
+    it => empty_goals(before, it),
+  )
+}
+
+proof fn all_goals_are_wanted(board: Board, openings: [Opening]) {
+  require openings.size == board.teams.size
+  require every team, opening in openings { opening.wanted == empty_goals(board, team) }
+  claim all_empty_goals(board) == openings.sum(opening => opening.wanted)
+
+  prove every n in 0..=openings.size {
+    range_list(0, n).sum(team => empty_goals(board, team))
+      == openings[..n].sum(opening => opening.wanted)
+  }
+}
+
+proof fn is_witness(board: Board, straight: Board, strengths: [Int?]) {
+  require is_no_worse_than(board, straight) and is_straight(straight, strengths)
+  claim holds_back_only_for_gain(board, strengths)
 }
