@@ -3,10 +3,11 @@
 import ./board { Board }
 import ./keepers { Choice, Draft, Opening, Search, Waiting, are_teams_of, too_many_teams }
 import ./promises {
-  all_empty_goals, empty_goals, fills_from_the_top, fills_goals, follows_pins, has_every_pin,
-  has_no_keeper_below, has_nobody_weaker_placed, has_only_pins, holds_back_only_for_gain,
-  is_field_pick_on, is_keeper_on, is_no_worse_than, is_pinned_to, is_ranked, is_spare, is_straight,
-  is_wasted_on, keepers_on, keeps_field_order, leaves_nobody_out, outranks, passes_nobody_over,
+  all_empty_goals, empty_goals, fills_from_the_top, fills_goals, follows_pins, goes_ahead_of,
+  has_every_pin, has_no_keeper_below, has_nobody_weaker_placed, has_only_pins,
+  holds_back_only_for_gain, is_field_pick_on, is_keeper_on, is_no_worse_than, is_pinned_to,
+  is_ranked, is_spare, is_straight, is_wasted_on, keepers_ahead_of, keepers_on, keeps_field_order,
+  keeps_field_players_up, leaves_nobody_out, limits_keepers_ahead, outranks, passes_nobody_over,
   places_held_keepers, places_unscored_by_pin, wastes_a_keeper,
 }
 import ./tryout { Pin }
@@ -29,6 +30,8 @@ type Picking {
   claim misses_nobody(@board, @strengths, @draft.waiting)
   claim has_taken_turns(@board, @strengths, @draft)
   claim keeps_field_order(@board, @strengths)
+  claim keeps_field_players_up(@board, @strengths, @board.teams.size - @draft.openings.size)
+  claim limits_keepers_ahead(@board, @strengths)
   claim wants_its_empty_goals(@board, @draft)
   claim has_filled_goals(@board, @strengths, @draft)
   claim passes_only_held_keepers(@board, @strengths, @draft.waiting)
@@ -44,6 +47,8 @@ pub fn pick_teams(pinned: Board, strengths: [Int?]) -> Board {
   claim follows_pins(result) and places_unscored_by_pin(result, strengths)
   claim leaves_nobody_out(result, strengths)
   claim keeps_field_order(result, strengths)
+  claim keeps_field_players_up(result, strengths, result.teams.size)
+  claim limits_keepers_ahead(result, strengths)
   claim fills_goals(result, strengths) and places_held_keepers(result, strengths)
   claim holds_back_only_for_gain(result, strengths)
   claim never panics except [too_many_teams, "deep recursion"]
@@ -169,7 +174,7 @@ fn Picking.make(edit self, choice: Choice) {
 
   @history = proof_only(@history.after(@draft, choice))
   if choice.step != :hold_back {
-    place(edit @board, @draft.waiting[choice.at].child, @draft.openings[0].team)
+    place(edit @board, @strengths, @draft.waiting[choice.at].child, @draft.openings[0].team)
   }
 
   @draft = @draft.after(choice)
@@ -183,26 +188,18 @@ fn Picking.advance(edit self) {
 
   @history = proof_only(@history.after_advance(@draft))
   team = @draft.openings[0].team
-  if @draft.advance() is some(child) { place(edit @board, child, team) }
+  if @draft.advance() is some(child) { place(edit @board, @strengths, child, team) }
 }
 
-fn place(edit board: Board, child: Size, team: Size) {
+fn place(edit board: Board, strengths: ProofOnly<List<Int?>>, child: Size, team: Size) {
   proved require child < board.players.size
     and team < board.teams.size
     and board.can_join(child, team)
   proved require has_every_pin(board)
   claim identical(board.players, old board.players) and board.teams == old board.teams
   claim board.places == (old board).places.with_item_at(child, team)
-  claim every other in 0..board.teams.size {
-    gained = Int(other == team and board.is_keeper(child))
-    keepers_on(board, other) == keepers_on(old board, other) + gained
-      and empty_goals(board, other) == max(0, empty_goals(old board, other) - gained)
-  }
-
-  claim all_empty_goals(board) - empty_goals(board, team)
-    == all_empty_goals(old board) - empty_goals(old board, team)
+  claim counts_one_more(old board, board, strengths, child, team)
 
   board.place(child, team)
-  proof one_is_placed(old board, board, child, team)
-  proof one_goal_is_filled(old board, board, team)
+  proof one_is_placed(old board, board, strengths, child, team)
 }

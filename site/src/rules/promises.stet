@@ -95,6 +95,52 @@ pub spec fn is_passed_over(board: Board, child: Size, rival: Size) -> Bool {
     and board.is_young_enough(child, board.places[rival])
 }
 
+// No team that a field player is young enough for leaves a place empty while they're below it.
+pub spec fn keeps_field_players_up(board: Board, strengths: [Int?], teams: Int) -> Bool {
+  every child, place in board.places {
+    every team in 0..min(place, teams) {
+      if is_ranked(board, strengths, child)
+          and not board.is_keeper(child)
+          and board.is_young_enough(child, team) {
+        not board.has_room(team)
+      }
+    }
+  }
+}
+
+// Nor does it put more goalkeepers ahead of them than it asks for.
+pub spec fn limits_keepers_ahead(board: Board, strengths: [Int?]) -> Bool {
+  every child, place in board.places {
+    every team in 0..place {
+      if is_ranked(board, strengths, child)
+          and not board.is_keeper(child)
+          and board.is_young_enough(child, team) {
+        keepers_ahead_of(board, strengths, child, team) <= board.teams[team].limits.keepers
+      }
+    }
+  }
+}
+
+pub spec fn keepers_ahead_of(board: Board, strengths: [Int?], child: Int, team: Int) -> Int {
+  opaque
+
+  range_list(0, board.players.size)
+    .count(keeper => goes_ahead_of(board, strengths, keeper, child, team))
+}
+
+// The team picked this goalkeeper, who's weaker than the child.
+pub spec fn goes_ahead_of(
+  board: Board,
+  strengths: [Int?],
+  keeper: Int,
+  child: Int,
+  team: Int,
+) -> Bool {
+  is_keeper_on(board, keeper, team)
+    and is_ranked(board, strengths, keeper)
+    and outranks(strengths, child, keeper)
+}
+
 // A team goes short of a goalkeeper only if all who are young enough are on it or above it.
 pub spec fn fills_goals(board: Board, strengths: [Int?]) -> Bool {
   every team in 0..board.teams.size {

@@ -4,8 +4,8 @@ import ./draft { pick_teams }
 import ./keepers { too_many_teams }
 import ./promises {
   fills_goals, follows_pins, has_every_pin, has_only_pins, holds_back_only_for_gain, is_fitting_pin,
-  is_pinned_to, keeps_field_order, leaves_nobody_out, pinned_to, places_held_keepers,
-  places_unscored_by_pin,
+  is_pinned_to, keeps_field_order, keeps_field_players_up, leaves_nobody_out, limits_keepers_ahead,
+  pinned_to, places_held_keepers, places_unscored_by_pin,
 }
 import ./tryout { Tryout }
 
@@ -16,6 +16,8 @@ pub fn propose(tryout: Tryout, strengths: [Int?]) -> Board {
   claim follows_pins(result) and places_unscored_by_pin(result, strengths)
   claim leaves_nobody_out(result, strengths)
   claim keeps_field_order(result, strengths)
+  claim keeps_field_players_up(result, strengths, result.teams.size)
+  claim limits_keepers_ahead(result, strengths)
   claim fills_goals(result, strengths) and places_held_keepers(result, strengths)
   claim holds_back_only_for_gain(result, strengths)
   claim never panics except [too_many_teams, "deep recursion"]

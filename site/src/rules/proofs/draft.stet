@@ -86,32 +86,6 @@ spec fn passes_only_held_keepers(board: Board, strengths: [Int?], waiting: [Wait
   }
 }
 
-// How each team's numbers change when one more child is placed.
-proof fn one_is_placed(before: Board, after: Board, child: Size, team: Size) {
-  require identical(after.players, before.players) and after.teams == before.teams
-  require child < before.players.size and team < before.teams.size and not before.is_placed(child)
-  require after.places == before.places.with_item_at(child, team)
-    and not is_pinned_to(before, child, team)
-  claim every other in 0..before.teams.size {
-    gained = Int(other == team and before.is_keeper(child))
-    keepers_on(after, other) == keepers_on(before, other) + gained
-      and empty_goals(after, other) == max(0, empty_goals(before, other) - gained)
-  } by {
-    count_differs_at(
-      range_list(0, before.players.size),
-      child,
-      it => is_keeper_on(after, it, other),
-      it => is_keeper_on(before, it, other),
-    )
-    count_differs_at(
-      range_list(0, before.players.size),
-      child,
-      it => is_field_pick_on(after, it, other),
-      it => is_field_pick_on(before, it, other),
-    )
-  }
-}
-
 // What has happened in a draft, beyond what the code keeps.
 spec data History {
   // The allowance that it began with.
@@ -170,23 +144,6 @@ spec fn History.after_advance(self, draft: Draft) -> History {
   if is_needless { History { ..self, waste: (extra.child, opening.team) } } else { self }
 }
 
-proof fn one_goal_is_filled(before: Board, after: Board, team: Size) {
-  require after.teams == before.teams and team < before.teams.size
-  require every other in 0..before.teams.size {
-    other == team or empty_goals(after, other) == empty_goals(before, other)
-  }
-
-  claim all_empty_goals(after) - empty_goals(after, team)
-    == all_empty_goals(before) - empty_goals(before, team)
-
-  sum_differs_at(
-    range_list(0, before.teams.size),
-    team,
-    it => empty_goals(after, it),
-    it => empty_goals(before, it),
-  )
-}
-
 proof fn all_goals_are_wanted(board: Board, openings: [Opening]) {
   require openings.size == board.teams.size
   require every team, opening in openings { opening.wanted == empty_goals(board, team) }
@@ -201,4 +158,87 @@ proof fn all_goals_are_wanted(board: Board, openings: [Opening]) {
 proof fn is_witness(board: Board, straight: Board, strengths: [Int?]) {
   require is_no_worse_than(board, straight) and is_straight(straight, strengths)
   claim holds_back_only_for_gain(board, strengths)
+}
+
+// How each team's numbers change when one more child is placed.
+spec fn counts_one_more(
+  before: Board,
+  after: Board,
+  strengths: [Int?],
+  placed: Size,
+  team: Size,
+) -> Bool {
+  require placed < before.players.size
+
+  all_empty_goals(after) - empty_goals(after, team)
+      == all_empty_goals(before) - empty_goals(before, team)
+    and every other in 0..before.teams.size {
+      gained = Int(other == team and before.is_keeper(placed))
+      keepers_on(after, other) == keepers_on(before, other) + gained
+        and empty_goals(after, other) == max(0, empty_goals(before, other) - gained)
+        and every child in 0..before.players.size {
+          counts_one_ahead(before, after, strengths, placed, child, other)
+        }
+    }
+}
+
+spec fn counts_one_ahead(
+  before: Board,
+  after: Board,
+  strengths: [Int?],
+  placed: Int,
+  child: Int,
+  team: Int,
+) -> Bool {
+  ahead = keepers_ahead_of(after, strengths, child, team)
+  gained = Int(goes_ahead_of(after, strengths, placed, child, team))
+  ahead <= keepers_on(after, team)
+    and ahead == keepers_ahead_of(before, strengths, child, team) + gained
+}
+
+proof fn one_is_placed(before: Board, after: Board, strengths: [Int?], placed: Size, team: Size) {
+  require identical(after.players, before.players) and after.teams == before.teams
+  require placed < before.players.size and team < before.teams.size and not before.is_placed(placed)
+  require after.places == before.places.with_item_at(placed, team)
+    and not is_pinned_to(before, placed, team)
+  claim counts_one_more(before, after, strengths, placed, team)
+
+  children = range_list(0, before.players.size)
+  prove every other in 0..before.teams.size {
+    gained = Int(other == team and before.is_keeper(placed))
+    keepers_on(after, other) == keepers_on(before, other) + gained
+      and empty_goals(after, other) == max(0, empty_goals(before, other) - gained)
+  } by {
+    count_differs_at(
+      children,
+      placed,
+      it => is_keeper_on(after, it, other),
+      it => is_keeper_on(before, it, other),
+    )
+    count_differs_at(
+      children,
+      placed,
+      it => is_field_pick_on(after, it, other),
+      it => is_field_pick_on(before, it, other),
+    )
+  }
+
+  sum_differs_at(
+    range_list(0, before.teams.size),
+    team,
+    it => empty_goals(after, it),
+    it => empty_goals(before, it),
+  )
+  prove every other in 0..before.teams.size {
+    every child in 0..before.players.size {
+      counts_one_ahead(before, after, strengths, placed, child, other)
+    }
+  } by {
+    count_differs_at(
+      children,
+      placed,
+      it => goes_ahead_of(after, strengths, it, child, other),
+      it => goes_ahead_of(before, strengths, it, child, other),
+    )
+  }
 }
