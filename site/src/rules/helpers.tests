@@ -1,5 +1,7 @@
 import random { Rng }
+import ./board { Board }
 import ./pins { drop_broken_pins }
+import ./proposal { propose }
 import ./tryout { Age, Child, Limits, Pin, Score, Tenths, Tryout }
 
 // Builds a tryout from a grid, with a row for each child and a column for each evaluator. The
@@ -126,6 +128,11 @@ fn describe_and_pin(edit rng: Rng, edit tryout: Tryout, child: Size, age: Age, i
   if rng.chance(0.08) {
     pin_to_team(edit tryout, child, rng.below(tryout.teams.size))
   }
+}
+
+// The board before any team has picked.
+pub fn pinned_board(tryout: Tryout) -> Board {
+  propose(tryout, List<Int?>.filled(tryout.players.size, none))
 }
 
 // The children whom the teams can pick, strongest first. It suits a tryout whose evaluators agree.

@@ -244,6 +244,8 @@ fn Search.is_of_use(edit self, draft: Draft, hold: Choice) -> Bool {
 fn Search.has_prospects(edit self, take draft: Draft) -> Bool {
   decreases draft.steps_left()
 
+  // Using the oldest goalkeeper first is only best if every unfilled place counts the same.
+  draft.youngest_extra = none
   draft.skip_to_keeper()
   if draft.is_short() { return false }
   if draft.openings.is_empty() { return true }

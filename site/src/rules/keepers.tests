@@ -1,8 +1,8 @@
 import random { Rng }
 import ./board { Board }
 import ./helpers {
-  agreed_tryout, change_child, any_age, draw_larger_tryout, draw_tryout, pin_to_team, ranking_of,
-  six_children, under_11,
+  agreed_tryout, change_child, any_age, draw_larger_tryout, draw_tryout, pin_to_team, pinned_board,
+  ranking_of, six_children, under_11,
 }
 import ./model
 import ./standings { Standings }
@@ -257,6 +257,68 @@ test "the model agrees on larger tryouts too" {
   }
 
   expect with_holds >= 50
+}
+
+// What can_finish should say of a draft, given what it says a step later. This uses none of its
+// shortcuts, so if the two always agree, it's right.
+fn can_finish_by_a_step(edit search: Search, take draft: Draft) -> Bool {
+  draft.skip_to_keeper()
+  if draft.is_done() { return draft.allowance >= 0 and not draft.holds_anyone() }
+  draft.choices().any(choice => {
+    search.can_finish((copy draft).after(choice))
+      and (choice.step != :hold_back or search.is_of_use(draft, choice))
+  })
+}
+
+// Goes through a draft by random choices, with one search that remembers all that it has seen.
+fn expect_shortcuts_exact(edit rng: Rng, edit search: Search, take draft: Draft) {
+  loop {
+    for allowance in [0, 1, 2, 4, Int(draft.needless_cost)] {
+      tried = draft.with_allowance(allowance)
+      answer = search.can_finish(copy tried)
+      expect answer == can_finish_by_a_step(edit search, copy tried)
+      var fresh = Search()
+      expect answer == fresh.can_finish(tried)
+    }
+
+    draft.skip_to_keeper()
+    if draft.is_done() { return }
+    choices = draft.choices()
+    draft = draft.after(choices[rng.below(choices.size)])
+  }
+}
+
+// The younger has to go to the first team, so that the place which an extra could have filled isn't
+// one of those that stay unfilled.
+test "a draft isn't ruled out because the older held goalkeeper is needed further down" {
+  openings = [
+    Opening { team: 1, max_age: 19, room: 1, wanted: 1 },
+    Opening { team: 2, max_age: 10, room: 2, wanted: 2 },
+    Opening { team: 3, max_age: 19, room: 1, wanted: 1 },
+  ]
+
+  waiting = [
+    Waiting { child: 0, age: 19, role: :held_keeper },
+    Waiting { child: 1, age: 10, role: :held_keeper },
+  ]
+  var search = Search()
+  expect search.can_finish(Draft {
+    openings,
+    waiting,
+    youngest_extra: 19,
+    allowance: 2,
+    needless_cost: 5,
+  })
+}
+
+test "no shortcut changes what the search answers" (seed: u32) {
+  set_time_limit(3m)
+  var rng = random.new(seed)
+  tryout = draw_larger_tryout(edit rng, 16)
+  var search = Search()
+  for _ in 0..5 {
+    expect_shortcuts_exact(edit rng, edit search, Draft(pinned_board(tryout), ranking_of(tryout)))
+  }
 }
 
 // The ages run from 10 up, and the first children are the goalkeepers.
