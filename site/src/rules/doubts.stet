@@ -32,6 +32,12 @@ pub fn find_doubts(
     }
   }
 
+  claim every child, doubt in result {
+    if doubt is some(:close(call)) {
+      are_rivals(board, ratings, child, call.rival) and call.chance >= caution.chance
+    }
+  }
+
   spare_keepers = List.filled_by(board.teams.size, team => board.keepers_spare(team))
   List.filled_by(board.players.size, child => match ratings.by_child[child] {
     none => some(Doubt.unseen)
@@ -41,6 +47,18 @@ pub fn find_doubts(
       else => none
     }
   })
+}
+
+// The two are unpinned, in different columns, and rated on the same scale.
+pub spec fn are_rivals(board: Board, ratings: Ratings, child: Size, rival: Size) -> Bool {
+  child < board.players.size
+    and rival < board.players.size
+    and board.places[child] != board.places[rival]
+    and board.players[child].pin is none
+    and board.players[rival].pin is none
+    and ratings.by_child.get(child) is some(some(first))
+    and ratings.by_child.get(rival) is some(some(second))
+    and first.circle == second.circle
 }
 
 pub spec fn names_rivals_in_range(doubts: [Doubt?]) -> Bool {
@@ -60,7 +78,9 @@ fn closest_call(
   proved require ratings.by_child.size == board.players.size and grounds.size == board.players.size
   proved require spare_keepers.size == board.teams.size
   proved require child < board.players.size and identical(ratings.by_child[child], some(rating))
-  claim if result is some(call) { call.rival < board.players.size }
+  claim if result is some(call) {
+    call.rival < board.players.size and are_rivals(board, ratings, child, call.rival)
+  }
 
   var closest: CloseCall? = none
   for rival, other in ratings.by_child {

@@ -25,6 +25,15 @@ pub spec fn is_chained(players: [Player], circle: [Int]) -> Bool {
   }
 }
 
+// The circle has either all of a child's evaluators, or none of them.
+pub spec fn has_all_or_none(circle: [Int], player: Player) -> Bool {
+  opaque
+
+  every id, _ in player.scores {
+    every other, _ in player.scores { circle.has(id) == circle.has(other) }
+  }
+}
+
 // Splits the evaluators into circles. A circle is a list of the ids of those who can be compared.
 pub fn circles(tryout: Tryout) -> List<List<Int>> {
   claim every circle in result { is_chained(tryout.players, circle) }
@@ -35,6 +44,10 @@ pub fn circles(tryout: Tryout) -> List<List<Int>> {
     every earlier in 0..later {
       every id in result[later] { not shares_a_child(tryout.players, id, result[earlier]) }
     }
+  }
+
+  claim every circle in result {
+    every player in tryout.players { has_all_or_none(circle, player) }
   }
 
   var outside = tryout.evaluators.map(evaluator => evaluator.id)

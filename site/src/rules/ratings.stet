@@ -41,12 +41,24 @@ pub fn Ratings.new(tryout: Tryout) -> Ratings {
     (result.by_child[child] is none) == player.scores.is_empty()
   }
 
+  // Each child is rated in one circle, which has all of their evaluators and is joined by a chain.
+  claim every circle in result.circles { links.is_chained(tryout.players, circle.evaluators) }
+  claim every child, player in tryout.players {
+    if result.by_child[child] is some(rating) {
+      every id, _ in player.scores { result.circles[rating.circle].evaluators.has(id) }
+    }
+  }
+
   var circles = links.circles(tryout).map(evaluators => Circle(tryout.players, evaluators))
   prove covers_scores(circles, tryout.players)
   circles.retain(circle => circle.children > 0)
   circles.sort_by(circle => -circle.children)
 
   prove covers_scores(circles, tryout.players)
+  prove every circle in circles {
+    every player in tryout.players { links.has_all_or_none(circle.evaluators, player) }
+  }
+
   by_child = tryout.players.map(player => rate(player, circles))
   Ratings { noise: measure_noise(tryout.players, by_child, circles), circles, by_child }
 }
@@ -61,9 +73,21 @@ spec fn covers_scores(circles: [Circle], players: [Player]) -> Bool {
 }
 
 fn rate(player: Player, circles: [Circle]) -> Rating? {
+  proved require every circle in circles { links.has_all_or_none(circle.evaluators, player) }
   proved require every id, _ in player.scores { circles.any(circle => circle.evaluators.has(id)) }
   claim (result is none) == player.scores.is_empty()
   claim if result is some(rating) { is_from(rating, circles) }
+  claim if result is some(rating) {
+    every id, _ in player.scores { circles[rating.circle].evaluators.has(id) }
+  }
+
+  // A rating comes from just the scores that were given, and the leans of those who gave them.
+  claim if result is some(rating) and player.average() is some(average) {
+    identical(
+      rating.value,
+      (average - circles[rating.circle].lean_of(player.scores.keys())).round_to(9),
+    )
+  }
 
   average = try player.average()
   seen_by = player.scores.keys()

@@ -1,6 +1,6 @@
 // All that's worked out from a tryout. Each list here is in the order of the tryout's players.
 import ./board { Board }
-import ./doubts { Doubt, find_doubts }
+import ./doubts { Doubt, are_rivals, find_doubts }
 import ./grounds { Grounds, find_grounds }
 import ./keepers { too_many_teams }
 import ./promises {
@@ -92,6 +92,10 @@ pub fn Standings.new(tryout: Tryout) -> Standings {
   // Every child who's rated on another circle's scale is flagged.
   claim every child, rating in result.ratings.by_child {
     if rating is some(known) and known.circle != 0 { result.doubts[child] is some(:unlinked) }
+  }
+
+  claim every child, doubt in result.doubts {
+    if doubt is some(:close(call)) { are_rivals(result.board, result.ratings, child, call.rival) }
   }
 
   ratings = Ratings(tryout)
