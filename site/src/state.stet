@@ -19,6 +19,11 @@ pub live is_unreadable = @saved.is_unreadable
 pub live can_undo = @history.can_undo()
 pub live can_redo = @history.can_redo()
 
+// Whatever has been done on the page, each pinned child is in the column that their pin names.
+tested claim every child, player in @standings.board.players {
+  player.pin is none or player.pin == pins.pin_for(@standings.board, @standings.board.places[child])
+}
+
 // The ids of the children who have just changed columns.
 pub var just_moved = List<Int>()
 
