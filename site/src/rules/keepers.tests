@@ -288,6 +288,29 @@ fn expect_shortcuts_exact(edit rng: Rng, edit search: Search, take draft: Draft)
   }
 }
 
+test "drafts that share a situation have the same children waiting" (seed: u32) {
+  var rng = random.new(seed)
+  tryout = draw_larger_tryout(edit rng, 16)
+  start = Draft(pinned_board(tryout), ranking_of(tryout))
+  var seen = Map<Situation, List<Size>>()
+  for _ in 0..40 {
+    var draft = copy start
+    draft.skip_to_keeper()
+    while not draft.is_done() {
+      waiting = draft.waiting
+        .filter(
+          next => next.role != :held_keeper
+            and draft.openings.any(opening => next.age <= opening.max_age)
+        )
+        .map(next => next.child)
+      expect seen.get_or_insert(draft.situation(), waiting) == waiting
+      choices = draft.choices()
+      draft = draft.after(choices[rng.below(choices.size)])
+      draft.skip_to_keeper()
+    }
+  }
+}
+
 // The younger has to go to the first team, so that the place which an extra could have filled isn't
 // one of those that stay unfilled.
 test "a draft isn't ruled out because the older held goalkeeper is needed further down" {
@@ -353,4 +376,22 @@ test "a large club's goalkeepers are shared out, with many of them and many age 
   for _ in 0..20 {
     expect_no_keeper_to_spare(draw_club(edit rng, teams, 300, 100, 15))
   }
+}
+
+// The search goes a level deeper for each goalkeeper, and the proofs leave out running out of
+// stack.
+test "a large club of nothing but goalkeepers is placed" {
+  set_time_limit(2m)
+  teams = List.filled_by(25, at => Limits { size: 12, max_age: if at < 24 { 11 } else { 10 } })
+  var tryout = agreed_tryout(List.filled(300, 5.0), teams)
+  for at in 0..300 {
+    change_child(edit tryout, at, child => child = Child {
+      ..child,
+      age: if at == 280 { 10 } else { 11 },
+      is_keeper: true,
+    })
+  }
+
+  places = Standings(tryout).board.places
+  expect places[280] == 24 and places[288] == 23 and places[289] == 25
 }
