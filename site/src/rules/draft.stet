@@ -14,7 +14,8 @@ import ./tryout { Pin }
 
 part proofs/draft
 
-// A draft that's being carried out on a board.
+// A draft that's being carried out on a board. Its claims say that the two stay in step, and that
+// each promise has been kept so far, whichever of the allowed choices were made.
 type Picking {
   board: Board,
   draft: Draft,
@@ -151,7 +152,7 @@ fn Picking.follow(edit self, edit search: Search) -> Bool {
 
   while not @draft.is_done() {
     invariant is_same_tryout(self, old self)
-    decreases (@draft.steps_left(), not_yet_offered(@draft))
+    decreases (@draft.steps_left(), @draft.not_yet_held())
 
     if @draft.held_next_by_rating() is some(at) {
       extra = Choice { step: :take_extra, at }

@@ -5,7 +5,7 @@
 // goalkeepers of their own. So this plays the draft out, with each team taking whoever is next, and
 // goes back to hold a goalkeeper only when that leaves too many places unfilled.
 import ./board { Board }
-import ./promises { field_picks_on, has_only_pins, is_keeper_on, keepers_on, empty_goals }
+import ./promises { empty_goals, field_picks_on, has_only_pins, is_keeper_on, keepers_on }
 import ./tryout { Age, KeeperCount }
 
 // This stands for the limit of a team that has none.
@@ -114,12 +114,24 @@ pub fn Draft.with_allowance(self, allowance: Int) -> Draft {
 
 // Each step that the search tries makes this smaller.
 pub spec fn Draft.steps_left(self) -> Int {
+  opaque
+
   claim result >= 0
 
   @openings.size
     + @openings.count(opening => opening.wanted > 0)
     + @waiting.size
     + @waiting.count(next => next.role == :keeper)
+}
+
+// Holding back one who's already held takes no step, but makes this smaller.
+pub spec fn Draft.not_yet_held(self) -> Int {
+  opaque
+
+  claim result >= 0
+
+  some(opening) = @openings.first() else return 0
+  @waiting.count(next => next.held_by != opening.team)
 }
 
 pub fn Draft.is_done(self) -> Bool { @openings.is_empty() }
@@ -384,6 +396,10 @@ pub fn Draft.after(take self, choice: Choice) -> Draft {
   proved require @allows(choice)
   claim if choice.step != :hold_back or @waiting[choice.at].role == :keeper {
     result.steps_left() < @steps_left()
+  }
+
+  claim if choice.step == :hold_back and @waiting[choice.at].held_by != @openings[0].team {
+    result.steps_left() <= @steps_left() and result.not_yet_held() < @not_yet_held()
   }
 
   match choice.step {

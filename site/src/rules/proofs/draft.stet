@@ -57,12 +57,6 @@ spec fn has_taken_turns(board: Board, strengths: [Int?], draft: Draft) -> Bool {
     }
 }
 
-// How many of the waiting children the team that's picking hasn't held back.
-spec fn not_yet_offered(draft: Draft) -> Int {
-  some(opening) = draft.openings.first() else return 0
-  draft.waiting.count(next => next.held_by != opening.team)
-}
-
 // A team wants as many goalkeepers as it has unfilled places, until none is left who fits it.
 spec fn wants_its_empty_goals(board: Board, draft: Draft) -> Bool {
   every at, opening in draft.openings {
