@@ -87,3 +87,12 @@ test "one circle's scores never change a rating in another" (marks: List<Mark>, 
   stranger: List<Score?> = List<Score?>.filled(6, none) + [some(score), 1.0]
   expect values(Ratings(tryout_of(grid + [stranger])))[..10] == values(Ratings(tryout_of(grid)))
 }
+
+// The proofs leave out a fit that gives no number, and a long thin chain strains it the most.
+test "a chain of 150 evaluators, who each mark 9 above the next, is fitted" {
+  grid = List.filled_by(149, child => List<Score?>.filled(child, none) + [some(10.0), 1.0])
+  ratings = Ratings(tryout_of(grid))
+  for child, rating in ratings.by_child {
+    expect rating?.value.is_near(10.0 - 9.0 * (74.5 - F64(child)), 1e-6) == true
+  }
+}
