@@ -35,7 +35,6 @@ pub fn Circle.new(players: [Player], evaluators: [Int]) -> Circle {
     invariant surplus.size == size
       and matrix.size == size
       and every row in matrix { row.size == size }
-    invariant 0 <= children <= done
     invariant every other in players[..done] {
       every id in evaluators {
         if other.scores.has(id) { children > 0 }

@@ -59,6 +59,8 @@ pub fn pick_teams(pinned: Board, strengths: [Int?]) -> Board {
   var straight = copy start
   straight.pick_straight()
   prove is_straight(straight.board, strengths)
+
+  // Each empty goal costs at least 1, so a board that costs less than this one has fewer of them.
   prove wastes_a_keeper(straight.board)
     or all_empty_goals(straight.board) == -straight.draft.allowance
 
@@ -68,13 +70,9 @@ pub fn pick_teams(pinned: Board, strengths: [Int?]) -> Board {
     draft = start.draft.with_allowance(allowance)
     if not search.can_finish(copy draft) { continue }
     var guided = Picking { ..start, draft, history: proof_only(History { allowance }) }
-    if guided.follow(edit search) {
-      proof is_witness(guided.board, straight.board, strengths)
-      return guided.board
-    }
+    if guided.follow(edit search) { return guided.board }
   }
 
-  proof is_witness(straight.board, straight.board, strengths)
   straight.board
 }
 
@@ -109,10 +107,6 @@ fn rank(board: Board, strengths: [Int?]) -> List<Size> {
       other.child < child and every earlier in 0..later { ranking[earlier].child < other.child }
     }
 
-    invariant every other in ranking {
-      is_free(board, strengths, other.child) and strengths[other.child] == other.strength
-    }
-
     invariant every other in 0..child {
       if is_free(board, strengths, other) and strengths[other] is some(strength) {
         ranking.has(Candidate { child: other, strength })
@@ -135,7 +129,6 @@ fn Picking.pick_straight(edit self) {
   claim @draft.is_done() and not @history.has_held
 
   while not @draft.is_done() {
-    invariant is_same_tryout(self, old self) and not @history.has_held
     decreases @draft.steps_left()
 
     if @draft.choices().first() is some(choice) { @make(choice) } else { @advance() }
@@ -151,7 +144,6 @@ fn Picking.follow(edit self, edit search: Search) -> Bool {
   }
 
   while not @draft.is_done() {
-    invariant is_same_tryout(self, old self)
     decreases (@draft.steps_left(), @draft.not_yet_held())
 
     if @draft.held_next_by_rating() is some(at) {

@@ -274,7 +274,6 @@ fn Draft.skip_to_keeper(edit self) {
   claim @steps_left() <= (old self).steps_left()
 
   while not @is_done() and @choices().is_empty() {
-    invariant @steps_left() <= (old self).steps_left()
     decreases @steps_left()
 
     @advance()
@@ -482,11 +481,7 @@ fn Draft.situation(self) -> Situation {
   var field_players = List.filled(oldest + 1, 0), keepers = List.filled(oldest + 1, 0)
   var held = List<(Int, Age)>()
   max_age = @openings.map(opening => opening.max_age).max() else oldest
-  for at, next in @waiting {
-    invariant keepers.size == oldest + 1 and field_players.size == oldest + 1
-    invariant keepers.sum() <= at and every count in keepers { count >= 0 }
-    invariant every count in field_players { 0 <= count <= at }
-
+  for next in @waiting {
     if next.age > max_age { continue }
     match next.role {
       :field_player => field_players[next.age] += 1

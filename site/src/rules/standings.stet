@@ -144,10 +144,6 @@ proof fn order_is_kept(higher: F64, more: Int, lower: F64, less: Int) {
       and is_clearly_above(higher, lower) {
     more > less
   }
-
-  if is_nearest(more, higher) and is_nearest(less, lower) and is_clearly_above(higher, lower) {
-    prove F64(more) - F64(less) >= 0.5
-  }
 }
 
 // Ratings that are closer than this may count as a tie.

@@ -181,17 +181,11 @@ pub fn Player.average(self) -> F64? {
   } by {
     if @scores.size > 0 and @scores.all((_, score) => score.units >= lowest) {
       sum_bounds(@scores.values(), score => score.units, lowest, 100)
-      mean_is_at_least(@scores.values().sum(score => score.units), @scores.size, lowest)
     }
   }
 
   if @scores.is_empty() { return none }
   F64(@scores.values().sum(score => score.units)) / F64(10 * @scores.size)
-}
-
-proof fn mean_is_at_least(total: Int, count: Int, lowest: Int) {
-  require 1 <= count <= 1 << 32 and 10 <= lowest <= 100 and lowest * count <= total <= 100 * count
-  claim F64(total) / F64(10 * count) >= F64(lowest) / 10.0 - 1e-9
 }
 
 pub fn points(score: Score) -> F64 { F64(score.units) / 10.0 }

@@ -142,16 +142,6 @@ proof fn all_goals_are_wanted(board: Board, openings: [Opening]) {
   require openings.size == board.teams.size
   require every team, opening in openings { opening.wanted == empty_goals(board, team) }
   claim all_empty_goals(board) == openings.sum(opening => opening.wanted)
-
-  prove every n in 0..=openings.size {
-    range_list(0, n).sum(team => empty_goals(board, team))
-      == openings[..n].sum(opening => opening.wanted)
-  }
-}
-
-proof fn is_witness(board: Board, straight: Board, strengths: [Int?]) {
-  require is_no_worse_than(board, straight) and is_straight(straight, strengths)
-  claim holds_back_only_for_gain(board, strengths)
 }
 
 // How each team's numbers change when one more child is placed.

@@ -45,12 +45,6 @@ proof fn one_pin_changes(before: [Player], after: [Player], child: Size, team: T
   claim others_pinned(before, child, team) <= pinned_to(before, team)
   claim pinned_to(after, team)
     == others_pinned(before, child, team) + Int(after[child].pin == Pin.team(team.id))
-
-  prove every n in 0..=before.size {
-    pinned_to(after[..n], team)
-      == before[..n].count(other => other.id != before[child].id and other.pin == Pin.team(team.id))
-        + Int(child < n and after[child].pin == Pin.team(team.id))
-  }
 }
 
 // Where every pin fits, a pinned child is in the column that the pin names.
