@@ -112,19 +112,16 @@ pub fn Draft.with_allowance(self, allowance: Int) -> Draft {
   Draft { ..self, allowance }
 }
 
-// Each step that the search tries makes this smaller.
+// Every step makes this smaller, apart from holding a goalkeeper back.
 pub spec fn Draft.steps_left(self) -> Int {
   opaque
 
   claim result >= 0
 
-  @openings.size
-    + @openings.count(opening => opening.wanted > 0)
-    + @waiting.size
-    + @waiting.count(next => next.role == :keeper)
+  @openings.size + @openings.sum(opening => opening.room + opening.wanted) + @waiting.size
 }
 
-// Holding back one who's already held takes no step, but makes this smaller.
+// Holding a goalkeeper back makes this smaller.
 pub spec fn Draft.not_yet_held(self) -> Int {
   opaque
 
@@ -194,7 +191,7 @@ fn left_by_pins(board: Board) -> List<Opening> {
 
 // Whether there's a way to go on that stays within the allowance.
 pub fn Search.can_finish(edit self, take draft: Draft) -> Bool {
-  decreases (draft.steps_left(), 2)
+  decreases (draft.steps_left(), draft.not_yet_held(), 3)
 
   draft.skip_to_keeper()
   if draft.is_short() or draft.holds_too_many() { return false }
@@ -214,7 +211,7 @@ pub fn Search.choose(edit self, draft: Draft) -> Choice? {
     draft.allows(choice) and (choice.step != :hold_back or draft.waiting[choice.at].role == :keeper)
   }
 
-  decreases (draft.steps_left(), 1)
+  decreases (draft.steps_left(), draft.not_yet_held(), 2)
 
   for tried, choice in draft.choices() {
     if tried > 0 and not @has_prospects(copy draft) { break }
@@ -225,12 +222,22 @@ pub fn Search.choose(edit self, draft: Draft) -> Choice? {
   none
 }
 
-// Holding a goalkeeper back also leaves a place free, which may bring up the turn of a younger one.
-// That alone is no reason to, so the lower teams have to need them, or gain without the free place.
+// A weaker goalkeeper who's already held can hide the gain. Holding that one would then be what
+// stops this one from being held, so it's also judged as if their turn hadn't come yet.
 fn Search.is_of_use(edit self, draft: Draft, hold: Choice) -> Bool {
   proved require draft.allows(hold) and hold.step == :hold_back
-  proved require draft.waiting[hold.at].role == :keeper
-  decreases (draft.steps_left(), 0)
+  decreases (draft.steps_left(), 0, 1)
+
+  if @brings_gain(draft, hold) { return true }
+  draft.waiting[hold.at + 1..].any(next => next.role == :held_keeper)
+    and @brings_gain(draft.without_holds_after(hold.at), hold)
+}
+
+// Holding a goalkeeper back also leaves a place free, which may bring up the turn of a younger one.
+// That alone is no reason to, so the lower teams have to need them, or gain without the free place.
+fn Search.brings_gain(edit self, draft: Draft, hold: Choice) -> Bool {
+  proved require draft.allows(hold) and hold.step == :hold_back
+  decreases (draft.steps_left(), 0, 0)
 
   var without_keeper = copy draft
   without_keeper.waiting.remove(hold.at)
@@ -254,7 +261,7 @@ fn Search.is_of_use(edit self, draft: Draft, hold: Choice) -> Bool {
 // Whether the draft could stay within its allowance if every extra goalkeeper were held back,
 // needed or not. That leaves few choices, so it's a quick way to rule out a great many drafts.
 fn Search.has_prospects(edit self, take draft: Draft) -> Bool {
-  decreases draft.steps_left()
+  decreases (draft.steps_left(), draft.not_yet_held())
 
   // Using the oldest goalkeeper first is only best if every unfilled place counts the same.
   draft.youngest_extra = none
@@ -271,9 +278,10 @@ fn Search.has_prospects(edit self, take draft: Draft) -> Bool {
 
 // Goes on until there's a goalkeeper for a team to pick, or every team is done.
 fn Draft.skip_to_keeper(edit self) {
-  claim @steps_left() <= (old self).steps_left()
+  claim @steps_left() < (old self).steps_left() or identical(self, old self)
 
   while not @is_done() and @choices().is_empty() {
+    invariant @steps_left() < (old self).steps_left() or identical(self, old self)
     decreases @steps_left()
 
     @advance()
@@ -393,10 +401,7 @@ fn Draft.thrifty_choices(self) -> List<Choice> {
 
 pub fn Draft.after(take self, choice: Choice) -> Draft {
   proved require @allows(choice)
-  claim if choice.step != :hold_back or @waiting[choice.at].role == :keeper {
-    result.steps_left() < @steps_left()
-  }
-
+  claim if choice.step != :hold_back { result.steps_left() < @steps_left() }
   claim if choice.step == :hold_back and @waiting[choice.at].held_by != @openings[0].team {
     result.steps_left() <= @steps_left() and result.not_yet_held() < @not_yet_held()
   }
@@ -414,6 +419,22 @@ pub fn Draft.after(take self, choice: Choice) -> Draft {
   @waiting.remove(choice.at)
   @openings[0].room -= 1
   self
+}
+
+fn Draft.without_holds_after(self, last: Size) -> Draft {
+  claim result.openings == @openings and result.waiting.size == @waiting.size
+  claim every at in 0..min(last + 1, @waiting.size) { result.waiting[at] == @waiting[at] }
+
+  waiting = List.filled_by(@waiting.size, at => {
+    next = @waiting[at]
+    if at > last and next.role == :held_keeper {
+      Waiting { ..next, role: :keeper, held_by: none }
+    } else {
+      next
+    }
+  })
+
+  Draft { ..self, waiting }
 }
 
 // Whether there are too few goalkeepers of some age to stay within the allowance.
@@ -463,14 +484,15 @@ fn least_unfilled(openings: [Opening], ages: [Age]) -> Int {
   worst
 }
 
-// All that decides whether a draft can be finished. It names no child, so many drafts share one.
+// All that decides whether a draft can be finished. Many drafts share one.
 data Situation {
   opening: Opening,
   allowance: Int,
   youngest_extra: Age?,
   // How many of each age are waiting, which says who they are, since the strongest go first.
   field_players: List<Int>,
-  keepers: List<Int>,
+  // The goalkeepers who are waiting and aren't held.
+  keepers: List<Size>,
   // For each goalkeeper who is held, how many of `keepers` are stronger, and their age.
   held: List<(Int, Age)>,
 }
@@ -478,15 +500,15 @@ data Situation {
 fn Draft.situation(self) -> Situation {
   proved require not @is_done()
 
-  var field_players = List.filled(oldest + 1, 0), keepers = List.filled(oldest + 1, 0)
+  var field_players = List.filled(oldest + 1, 0), keepers = List<Size>()
   var held = List<(Int, Age)>()
   max_age = @openings.map(opening => opening.max_age).max() else oldest
   for next in @waiting {
     if next.age > max_age { continue }
     match next.role {
       :field_player => field_players[next.age] += 1
-      :keeper => keepers[next.age] += 1
-      :held_keeper => held.push((keepers.sum(), next.age))
+      :keeper => keepers.push(next.child)
+      :held_keeper => held.push((keepers.size, next.age))
     }
   }
 

@@ -6,7 +6,7 @@ import ./helpers {
 }
 import ./model
 import ./standings { Standings }
-import ./tryout { Age, Child, Limits, Tenths, Tryout }
+import ./tryout { Age, Child, Limits, RosterSize, Tenths, Tryout }
 
 fn names(tryout: Tryout) -> List<Text> {
   Standings(tryout).columns().map(column => {
@@ -67,6 +67,7 @@ fn places(teams: [Limits], children: [(Age, Bool)]) -> List<Size> {
 
 fn keeper(age: Age) -> (Age, Bool) { (age, true) }
 fn field(age: Age) -> (Age, Bool) { (age, false) }
+fn by_rating(size: RosterSize, max_age: Age?) -> Limits { Limits { size, max_age, keepers: 0 } }
 fn single(max_age: Age?) -> Limits { Limits { size: 1, max_age } }
 
 test "a team takes its strongest goalkeeper, unless they were held for a team below" {
@@ -132,22 +133,40 @@ test "no extra goalkeeper is kept from a team in need, even if another team then
   expect places(teams, children) == [0, 1, 0, 2, 3, 5]
 }
 
-// Were the third taken, the second would already be held, and so holding back the first would only
-// bring up the turn of the fourth. With a pin nobody is held yet, so holding the first is of use.
-// README.md asks the owner about this.
-test "a pin can fill every place, where the team taking that goalkeeper wouldn't have" {
+// The second is already held when the first one's turn comes, which hides what holding the first
+// gains. If that stopped it, the third would have to be held back, and the last would be left out.
+test "a goalkeeper isn't sent down because an earlier hold hides a better one" {
   teams = [
-    Limits { ..single(11), keepers: 0 },
-    Limits { size: 1, keepers: 0 },
+    by_rating(1, 11),
+    by_rating(1, none),
     Limits { size: 2, keepers: 2 },
     single(10),
     single(10),
   ]
-  var tryout = tryout_with(teams, [12, 10, 11, 10, 12, 12].map(keeper))
-  expect Standings(tryout).board.places == [1, 3, 2, 4, 2, 5]
-  expect model.draft(tryout).places == [1, 3, 2, 4, 2, 5]
-  pin_to_team(edit tryout, 2, 0)
-  expect Standings(tryout).board.places == [2, 3, 0, 4, 1, 2]
+  expect places(teams, [12, 10, 11, 10, 12, 12].map(keeper)) == [2, 3, 0, 4, 1, 2]
+}
+
+test "of two goalkeepers of one age the weaker is held back, though another is already held" {
+  teams = [
+    by_rating(1, 11),
+    by_rating(2, none),
+    Limits { size: 2, keepers: 2 },
+    Limits { ..under_11, keepers: 2 },
+  ]
+  expect places(teams, [12, 12, 10, 11, 10, 12, 12].map(keeper)) == [1, 2, 3, 0, 3, 1, 2]
+}
+
+// Holding back the third is only of use if the fourth is held back too.
+test "a goalkeeper who's held back fills a place, and doesn't just stop being spare" {
+  teams = [
+    under_11,
+    any_age,
+    single(12),
+    single(none),
+    Limits { size: 2, max_age: 11, keepers: 2 },
+    single(11),
+  ]
+  expect places(teams, [12, 10, 10, 12, 11, 10, 12, 12].map(keeper)) == [1, 0, 4, 2, 4, 5, 1, 3]
 }
 
 // The team's places for goalkeepers that no pin or goalkeeper holds.
@@ -184,9 +203,8 @@ fn expect_no_keeper_to_spare(tryout: Tryout) {
 
 // Pins each goalkeeper to each team that passed them by, along with everyone who was picked before
 // their turn came, and looks for the team that then goes without.
-fn expect_none_held_for_nothing(tryout: Tryout, excuses_forgotten_holds: Bool = false) {
+fn expect_none_held_for_nothing(tryout: Tryout) {
   (board, ranking) = (Standings(tryout).board, ranking_of(tryout))
-  var held = List<Size>()
   for team in 0..tryout.teams.size {
     for at, keeper in ranking {
       if not board.is_keeper(keeper) or board.places[keeper] <= team { continue }
@@ -202,18 +220,9 @@ fn expect_none_held_for_nothing(tryout: Tryout, excuses_forgotten_holds: Bool = 
 
       pin_to_team(edit pinned, keeper, team)
       otherwise = Standings(pinned).board
-
-      // The pins forget who was held, which can get a stronger goalkeeper held back with them.
-      stronger = ranking[..held.max() else 0].filter(child => board.is_keeper(child))
-      is_excused = excuses_forgotten_holds
-        and stronger.any(
-          child => board.places[child] > team and otherwise.places[child] > board.places[child]
-        )
-      expect is_excused or any lower in team + 1..tryout.teams.size {
+      expect any lower in team + 1..tryout.teams.size {
         unfilled(tryout, otherwise, lower) > unfilled(tryout, board, lower)
       }
-
-      held.push(at)
     }
   }
 }
@@ -242,7 +251,39 @@ test "both rules hold for larger tryouts, with up to 24 goalkeepers" (seed: u32)
   for _ in 0..50 {
     tryout = draw_larger_tryout(edit rng, 24)
     expect_no_keeper_to_spare(tryout)
-    expect_none_held_for_nothing(tryout, excuses_forgotten_holds: true)
+    expect_none_held_for_nothing(tryout)
+  }
+}
+
+// Nearly all are goalkeepers, and the last teams are for the youngest. So one hold often bears on
+// another.
+fn draw_crowded_tryout(edit rng: Rng) -> Tryout {
+  (oldest_age, count) = (rng.between(11, 12), rng.between(4, 7))
+  teams = List.filled_by(count, at => {
+    is_young = at >= count - 2 and rng.chance(0.7)
+    max_age: Age = if is_young {
+      rng.between(10, oldest_age - 1)
+    } else {
+      min(rng.between(10, oldest_age + 1), oldest_age)
+    }
+
+    size = rng.between(1, 2)
+    Limits { size, max_age, keepers: if at < 2 { rng.between(0, 1) } else { rng.between(1, size) } }
+  })
+
+  tryout_with(
+    teams,
+    List.filled_by(rng.between(6, 12), _ => (rng.between(10, oldest_age), rng.chance(0.9))),
+  )
+}
+
+test "both rules hold for tryouts that are crowded with goalkeepers" (seed: u32) {
+  set_time_limit(3m)
+  var rng = random.new(seed)
+  for _ in 0..100 {
+    tryout = draw_crowded_tryout(edit rng)
+    expect_no_keeper_to_spare(tryout)
+    expect_none_held_for_nothing(tryout)
   }
 }
 

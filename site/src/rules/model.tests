@@ -72,15 +72,29 @@ fn Model.pick_the_rest(self, take so_far: Outcome, team: Size, from: Size) -> Ou
     if faults(held) >= faults(taken) { return taken }
     if is_held(so_far, child) { return held }
 
-    // The gain has to come from the goalkeeper, and not just from the place that they leave.
-    so_far.gone.push(child)
-    holding.closed.push(team)
-    is_needed = faults(held) < faults(@pick_the_rest(so_far, team, at + 1))
-    is_useful = faults(@pick_the_rest(holding, team, at + 1)) < faults(taken)
-    return if is_needed or is_useful { held } else { taken }
+    if @brings_gain(so_far, team, at, held) { return held }
+
+    // It's also judged as if no weaker goalkeeper had been held back yet.
+    weaker =
+      @ranking[at + 1..].filter(other => is_held(so_far, other) and @is_waiting(so_far, other))
+    for other in weaker { so_far.held_from[other] = none }
+
+    return if not weaker.is_empty() and @brings_gain(so_far, team, at, held) { held } else { taken }
   }
 
   @pick_keepers(so_far, team + 1, 0)
+}
+
+// The gain has to come from the goalkeeper, and not just from the place that they leave.
+fn Model.brings_gain(self, so_far: Outcome, team: Size, at: Size, held: Outcome) -> Bool {
+  child = @ranking[at]
+  without_keeper = Outcome { ..so_far, gone: so_far.gone + [child] }
+  if faults(held) < faults(@pick_the_rest(without_keeper, team, at + 1)) { return true }
+
+  taken = with_place(Outcome { ..so_far, extras: so_far.extras + [child] }, child, team)
+  var without_place = Outcome { ..so_far, closed: so_far.closed + [team] }
+  without_place.held_from[child] = team
+  faults(@pick_the_rest(without_place, team, at + 1)) < faults(@pick_the_rest(taken, team, at + 1))
 }
 
 fn better(taken: Outcome, passed: Outcome) -> Outcome {
