@@ -222,15 +222,15 @@ pub fn Search.choose(edit self, draft: Draft) -> Choice? {
   none
 }
 
-// A weaker goalkeeper who's already held can hide the gain. Holding that one would then be what
-// stops this one from being held, so it's also judged as if their turn hadn't come yet.
+// Earlier choices can hide the gain, and so get the wrong goalkeeper held back. So it's also judged
+// afresh, as if the picks so far were pins and no weaker goalkeeper's turn had come.
 fn Search.is_of_use(edit self, draft: Draft, hold: Choice) -> Bool {
   proved require draft.allows(hold) and hold.step == :hold_back
   decreases (draft.steps_left(), 0, 1)
 
   if @brings_gain(draft, hold) { return true }
-  draft.waiting[hold.at + 1..].any(next => next.role == :held_keeper)
-    and @brings_gain(draft.without_holds_after(hold.at), hold)
+  fresh = draft.afresh_from(hold.at)
+  fresh != draft and @brings_gain(fresh, hold)
 }
 
 // Holding a goalkeeper back also leaves a place free, which may bring up the turn of a younger one.
@@ -421,7 +421,8 @@ pub fn Draft.after(take self, choice: Choice) -> Draft {
   self
 }
 
-fn Draft.without_holds_after(self, last: Size) -> Draft {
+// Forgets the extras, and the holds of those who are weaker than this child.
+fn Draft.afresh_from(self, last: Size) -> Draft {
   claim result.openings == @openings and result.waiting.size == @waiting.size
   claim every at in 0..min(last + 1, @waiting.size) { result.waiting[at] == @waiting[at] }
 
@@ -434,7 +435,7 @@ fn Draft.without_holds_after(self, last: Size) -> Draft {
     }
   })
 
-  Draft { ..self, waiting }
+  Draft { ..self, waiting, youngest_extra: none }
 }
 
 // Whether there are too few goalkeepers of some age to stay within the allowance.

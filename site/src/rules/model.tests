@@ -74,12 +74,11 @@ fn Model.pick_the_rest(self, take so_far: Outcome, team: Size, from: Size) -> Ou
 
     if @brings_gain(so_far, team, at, held) { return held }
 
-    // It's also judged as if no weaker goalkeeper had been held back yet.
-    weaker =
-      @ranking[at + 1..].filter(other => is_held(so_far, other) and @is_waiting(so_far, other))
-    for other in weaker { so_far.held_from[other] = none }
+    // It's also judged as if the picks so far were pins, and no weaker goalkeeper had been held.
+    so_far.extras = []
+    for other in @ranking[at + 1..] { so_far.held_from[other] = none }
 
-    return if not weaker.is_empty() and @brings_gain(so_far, team, at, held) { held } else { taken }
+    return if @brings_gain(so_far, team, at, held) { held } else { taken }
   }
 
   @pick_keepers(so_far, team + 1, 0)
