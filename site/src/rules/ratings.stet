@@ -49,6 +49,12 @@ pub fn Ratings.new(tryout: Tryout) -> Ratings {
     }
   }
 
+  claim every child, player in tryout.players {
+    if result.by_child[child] is some(rating) {
+      is_corrected_average(rating, player, result.circles)
+    }
+  }
+
   var circles = links.circles(tryout).map(evaluators => Circle(tryout.players, evaluators))
   prove covers_scores(circles, tryout.players)
   circles.retain(circle => circle.children > 0)
@@ -61,6 +67,15 @@ pub fn Ratings.new(tryout: Tryout) -> Ratings {
 
   by_child = tryout.players.map(player => rate(player, circles))
   Ratings { noise: measure_noise(tryout.players, by_child, circles), circles, by_child }
+}
+
+// A rating comes from just the scores that were given, and the leans of those who gave them.
+pub spec fn is_corrected_average(rating: Rating, player: Player, circles: [Circle]) -> Bool {
+  opaque
+
+  player.average() is some(average)
+    and circles.get(rating.circle) is some(circle)
+    and identical(rating.value, (average - circle.lean_of(player.scores.keys())).round_to(9))
 }
 
 // Whoever gave a score is in a circle that's kept.
@@ -81,13 +96,7 @@ fn rate(player: Player, circles: [Circle]) -> Rating? {
     every id, _ in player.scores { circles[rating.circle].evaluators.has(id) }
   }
 
-  // A rating comes from just the scores that were given, and the leans of those who gave them.
-  claim if result is some(rating) and player.average() is some(average) {
-    identical(
-      rating.value,
-      (average - circles[rating.circle].lean_of(player.scores.keys())).round_to(9),
-    )
-  }
+  claim if result is some(rating) { is_corrected_average(rating, player, circles) }
 
   average = try player.average()
   seen_by = player.scores.keys()
