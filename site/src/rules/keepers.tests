@@ -60,9 +60,12 @@ fn tryout_with(teams: [Limits], children: [(Age, Bool)]) -> Tryout {
   tryout
 }
 
-// Returns each child's column.
+// Returns each child's column. These cases are too rare to draw, so the model is held to them here.
 fn places(teams: [Limits], children: [(Age, Bool)]) -> List<Size> {
-  Standings(tryout_with(teams, children)).board.places
+  tryout = tryout_with(teams, children)
+  found = Standings(tryout).board.places
+  expect found == model.draft(tryout).places
+  found
 }
 
 fn keeper(age: Age) -> (Age, Bool) { (age, true) }
