@@ -9,6 +9,18 @@ It's written in Stet, whose pages are experimental, and it has only been tried i
     stet prove
     stet release        # writes the site to site/dist
 
+## An open question
+
+Two of the goalkeepers' rules below very rarely conflict. No team may keep an extra whom a short
+team could use, and nobody is held back just so that a younger one's turn comes. If only such a hold
+would get the extra to that team, the extra is still held back, and the team still goes without. So
+that hold fills no place. It showed in 1 of 4 million drawn tryouts that were nearly all
+goalkeepers, and keepers.tests has the case.
+
+**May a goalkeeper be held back just to bring up a younger one's turn, if that fills a place?** With
+that allowed, the same 4 million showed no such case, and the search would be simpler. But a child
+could then be sent down though no lower team needs that child. For now it isn't allowed.
+
 ## Using it
 
 1. **Import a sheet,** or type into **Scores**. A sheet has `Name` and `Age` columns, perhaps `Bib`
@@ -26,18 +38,37 @@ the rosters, or a copy for another coach.
 
 ## The rules that it keeps
 
-The rules are in site/src/rules. The proofs are about what those files work out. That the page
-draws and prints their answers faithfully is only tested.
+The rules are in site/src/rules. Most of the claims are on `Standings.new`, which works out what
+the page shows, and promises.stet defines their words. That the page draws and prints those answers
+faithfully is only tested. Below, a *ranked* child is one who has a score and no pin.
 
 | Rule | Proved | Only tested |
 |-|-|-|
 | Each child is in exactly one column | The columns list each child once. | |
-| A missing score never counts as zero | A score can't be zero. A child has a rating if and only if they have a score. One with none is flagged, and only a pin can put them on a team. | That a rating averages just the scores that were given, and that an import reads blanks as missing. |
-| Evaluators are compared only through a chain of shared children | The evaluators who are fitted together are always joined by such a chain. Every evaluator is in a circle, and no two circles share a child. | The fit itself, and that one circle's scores don't change another's ratings. |
-| No team is over its size or age limit | It holds of every board, whatever is pinned. The goalkeepers' places come from a search, and are checked against the limits on every call. | |
-| Nobody is passed over | Among unpinned children with scores, none is left out while a team that they're young enough for has room, and no such team takes a lower-ranked field player in place of a higher-ranked one. | That the ranking follows the ratings, and that an accepted pin is followed. |
-| Goalkeepers are held back when, and only when, it fills a place | | All of it, and the reason that's shown, on drawn tryouts and against a slow model that tries every way. |
-| A second look is fresh | Each child in doubt is paired with an available evaluator who hasn't scored them, unless there is none. | Which calls are close, and how the work is shared. |
+| A missing score never counts as zero | A score can't be zero. A child has a rating if and only if they have a score. It's their average, which is never below their lowest score, less the lean of those who scored them. One with none is flagged, and only a pin can put them on a team. | The average's exact value, and that an import reads blanks as missing. |
+| Evaluators are compared only through a chain of shared children | The evaluators who are fitted together are always joined by such a chain. No two circles share a child, and a child is rated in the circle that has all of their evaluators. One outside the main circle is flagged, and no close call crosses circles. | The fit itself, which circle is the main one, and that one circle's scores don't change another's ratings. |
+| No team is over its size or age limit | It holds of every board, whatever is pinned, and for goalkeepers too. | |
+| Nobody is passed over | Children are ranked by their corrected ratings, in millionths of a point, and a tie goes to whoever was entered first. No ranked child is left out while a team that they're young enough for has room. No such team above a ranked field player has room, or picks a weaker field player, or picks more weaker goalkeepers than it asks for. | |
+| An accepted pin is followed | The child ends up in that column, and nobody else who's pinned moves. A pin is refused only for age or a team that's all pins. One is dropped only if its team has gone, the child is too old, or the team has more pins than places. | That the page takes those steps, and which pins go when there are too many. Page tests check every pin after each event. |
+| A team gets its goalkeepers | A team is short of one, with a place that no pin or goalkeeper holds, only if every ranked goalkeeper who's young enough is on it or above it. | That no team is short while one above has an extra who'd fit it. |
+| Goalkeepers are held back when, and only when, it fills a place | One who's held back always gets a place, so none is left out for a weaker child. The board is the one that picking with nobody held back gives, unless it has fewer unfilled goalkeepers' places than that one, or that one leaves a team short below a team with an extra and an unpinned goalkeeper who'd fit. | That each single hold fills a place, that no hold is missed, which goalkeeper it is, and the reason that's shown. See the open question. |
+| A second look is fresh | Each child in doubt is paired with an available evaluator who hasn't scored them, unless there is none. A close call is between two unpinned children in different columns. | Which calls are close, and how the work is shared. |
+| The board can always be worked out | Working out the ratings, teams, reasons, flags and pairings always ends, and never panics, with the three exceptions below. | How long it takes. |
+
+**Where the proofs stop.**
+
+- The three exceptions are running out of stack, teams that ask for a billion goalkeepers, and a
+  fit that gives no finite rating, which is checked on every call. The first is tested on 300
+  goalkeepers, and the last on a chain of 150 evaluators.
+- The search for whom to hold back only advises, and its answers aren't proved. Each step that it
+  advises is proved to be allowed. Whether the result did better, and placed everyone who was held,
+  is checked on every call. If not, the search goes on, and in the end nobody is held back. Tests
+  check that its advice never fails in that way, and that its cache and shortcuts change no answer.
+- The goalkeepers' rules are tested on drawn tryouts of up to 40 children, 10 teams and 24
+  goalkeepers, on 100,000 small ones that are crowded with goalkeepers, and on clubs of 60. A slow
+  model that tries every way checks those with up to 13 children, and 400 larger ones with up to 7
+  goalkeepers. Some mistakes show once in a million, so after a change to keepers.stet, run
+  `stet test site/src/rules/keepers.tests --for 10m`.
 
 ## What was decided where the brief is silent
 
@@ -56,9 +87,11 @@ draws and prints their answers faithfully is only tested.
   - Only an unpinned goalkeeper with a score, who is young enough, can fill a team's need. A team
     whose places are all pinned needs nobody.
   - One is held back only if they can fill a goalkeeper's place, and never just so that a younger
-    one's turn comes. The lower teams take them in their turn, and they pass over a team only if
-    that's what it takes to fill the place. Nobody else passes over a team, so the only young
-    goalkeeper can still be a higher team's first pick.
+    one's turn comes. That's judged both as the draft stands, and as if the picks so far were pins
+    and no weaker goalkeeper had been held back yet. Either is enough.
+  - The lower teams take a held goalkeeper in their turn, who passes over a team only if that's what
+    it takes to fill the place. Nobody else passes over a team, so the only young goalkeeper can
+    still be a higher team's first pick.
   - No team has an unpinned extra goalkeeper who is young enough for a lower team that is short of
     one and has a place that no pin or goalkeeper holds. That comes first in the rare case where
     filling that place leaves a team further down without one.
