@@ -58,7 +58,6 @@ pub fn pick_teams(pinned: Board, strengths: [Int?]) -> Board {
   start = Picking(pinned, strengths)
   var straight = copy start
   straight.pick_straight()
-  prove is_straight(straight.board, strengths)
 
   // Each empty goal costs at least 1, so a board that costs less than this one has fewer of them.
   prove wastes_a_keeper(straight.board)

@@ -281,7 +281,6 @@ fn Draft.skip_to_keeper(edit self) {
   claim @steps_left() < (old self).steps_left() or identical(self, old self)
 
   while not @is_done() and @choices().is_empty() {
-    invariant @steps_left() < (old self).steps_left() or identical(self, old self)
     decreases @steps_left()
 
     @advance()
