@@ -1,4 +1,5 @@
 import random { Rng }
+import tasks
 import ./board { Board }
 import ./helpers {
   agreed_tryout, change_child, any_age, draw_larger_tryout, draw_tryout, pin_to_team, pinned_board,
@@ -459,4 +460,19 @@ test "a large club of nothing but goalkeepers is placed" {
 
   places = Standings(tryout).board.places
   expect places[280] == 24 and places[288] == 23 and places[289] == 25
+}
+
+// The search's memory grows with its work, and doesn't depend on the machine as its time does.
+fn standings_with_little_work(tryout: Tryout) -> Standings {
+  tasks.isolated(limits: tasks.Limits { memory: 64 << 20 }, () => Standings(tryout))
+}
+
+test "a club of 200 with 40 goalkeepers is placed without a long search" {
+  set_time_limit(2m)
+  teams = List.filled_by(17, at => Limits { size: 12, max_age: 13 - at * 4 / 17, keepers: 2 })
+  var rng = random.new(218)
+  tryout = draw_club(edit rng, teams, 200, 40, 13)
+  _ = standings_with_little_work(tryout)
+  expect_no_keeper_to_spare(tryout)
+  expect_none_held_for_nothing(tryout)
 }
