@@ -463,8 +463,8 @@ test "a large club of nothing but goalkeepers is placed" {
 }
 
 // The search's memory grows with its work, and doesn't depend on the machine as its time does.
-fn standings_with_little_work(tryout: Tryout) -> Standings {
-  tasks.isolated(limits: tasks.Limits { memory: 64 << 20 }, () => Standings(tryout))
+fn standings_within(megabytes: Int, tryout: Tryout) -> Standings {
+  tasks.isolated(limits: tasks.Limits { memory: megabytes << 20 }, () => Standings(tryout))
 }
 
 test "a club of 200 with 40 goalkeepers is placed without a long search" {
@@ -472,7 +472,26 @@ test "a club of 200 with 40 goalkeepers is placed without a long search" {
   teams = List.filled_by(17, at => Limits { size: 12, max_age: 13 - at * 4 / 17, keepers: 2 })
   var rng = random.new(218)
   tryout = draw_club(edit rng, teams, 200, 40, 13)
-  _ = standings_with_little_work(tryout)
+  _ = standings_within(64, tryout)
   expect_no_keeper_to_spare(tryout)
   expect_none_held_for_nothing(tryout)
+}
+
+// Up to 400 children, of whom up to half keep goal, with up to ten age limits in any order.
+fn draw_any_club(edit rng: Rng) -> Tryout {
+  (children, size, ages) = (rng.between(100, 400), rng.between(4, 16), rng.between(2, 10))
+  (count, keepers, is_in_order) = (children.ceil_div(size), rng.between(1, 3), rng.chance(0.5))
+  teams = List.filled_by(count, at => {
+    max_age: Age = 9 + ages - if is_in_order { at * ages / count } else { rng.below(ages) }
+    Limits { size, max_age, keepers }
+  })
+
+  draw_club(edit rng, teams, children, rng.between(children / 10, children / 2), 9 + ages)
+}
+
+test "no club takes a long search, whatever its goalkeepers and age limits" {
+  set_time_limit(3m)
+  var rng = random.new(each(0..40))
+  tryout = draw_any_club(edit rng)
+  expect standings_within(256, tryout).board.places.size == tryout.players.size
 }
