@@ -53,7 +53,7 @@ faithfully is only tested. Below, a *ranked* child is one who has a score and no
 | A team gets its goalkeepers | A team is short of one, with a place that no pin or goalkeeper holds, only if every ranked goalkeeper who's young enough is on it or above it. | That no team is short while one above has an extra who'd fit it. |
 | Goalkeepers are held back when, and only when, it fills a place | One who's held back always gets a place, so none is left out for a weaker child. The board is the one that picking with nobody held back gives, unless it has fewer unfilled goalkeepers' places than that one, or that one leaves a team short below a team with an extra and an unpinned goalkeeper who'd fit. | That each single hold fills a place, that no hold is missed, which goalkeeper it is, and the reason that's shown. See the open question. |
 | A second look is fresh | Each child in doubt is paired with an available evaluator who hasn't scored them, unless there is none. A close call is between two unpinned children in different columns. | Which calls are close, and how the work is shared. |
-| The board can always be worked out | Working out the ratings, teams, reasons, flags and pairings always ends, and never panics, with the three exceptions below. | How long it takes. |
+| The board can always be worked out | Working out the ratings, teams, reasons, flags and pairings always ends, and never panics, with the three exceptions below. | That the search stops at its limit. |
 
 **Where the proofs stop.**
 
@@ -99,6 +99,12 @@ faithfully is only tested. Below, a *ranked* child is one who has a score and no
     up next can get the team's last place.
   - With 300 children and 25 goalkeepers, the board is worked out in about 50 ms. With 100
     goalkeepers and six age limits, it takes a second or more.
+  - The search has a limit, which is counted in work and so is the same on every machine. After about
+    a second it starts again, and allows a hold that only brings up a younger one's turn. That
+    happens to about 1 in 400 clubs with 200 children and 40 goalkeepers. After four seconds more,
+    nobody is held back, and the board says so. Then a team may be short below one with an extra.
+    That has only been seen with 80 goalkeepers or more. The plain averages' board has a search of
+    its own, so a change can take about ten seconds at worst.
 - **A close call** is a place that a child in another column could have had, where the chance that
   the two belong the other way round is at least 1 in 3, or the level that you choose. That chance is
   an estimate, which assumes that every evaluator is equally noisy. A pinned child is never one.

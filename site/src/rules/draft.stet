@@ -1,7 +1,7 @@
 // Each team picks in turn from the top: first the goalkeepers that it asks for, and then the
 // strongest children who are left. keepers.stet works out which goalkeepers to hold back.
 import ./board { Board }
-import ./keepers { Choice, Draft, Opening, Search, Waiting, are_teams_of, too_many_teams }
+import ./keepers { Choice, Draft, Opening, Rule, Search, Waiting, are_teams_of, too_many_teams }
 import ./promises {
   all_empty_goals, empty_goals, fills_from_the_top, fills_goals, follows_pins, goes_ahead_of,
   has_every_pin, has_no_keeper_below, has_nobody_weaker_placed, has_only_pins,
@@ -40,18 +40,21 @@ type Picking {
   claim pays_for_empty_goals(@board, @draft, @history)
   claim knows_youngest_extra(@board, @draft, @history)
 
-// The board has just the pins.
-pub fn pick_teams(pinned: Board, strengths: [Int?]) -> Board {
+// `is_cut_short` says that it took too long to work out whom to hold back, so nobody is.
+pub data Proposal { board: Board, is_cut_short: Bool = false }
+
+// The board has just the pins. A later rule is only used if those before it take too long.
+pub fn pick_teams(pinned: Board, strengths: [Int?], rules: [Rule] = Rule.all) -> Proposal {
   require strengths.size == pinned.players.size
   proved require follows_pins(pinned) and has_only_pins(pinned) and has_every_pin(pinned)
-  claim identical(result.players, pinned.players) and result.teams == pinned.teams
-  claim follows_pins(result) and places_unscored_by_pin(result, strengths)
-  claim leaves_nobody_out(result, strengths)
-  claim keeps_field_order(result, strengths)
-  claim keeps_field_players_up(result, strengths, result.teams.size)
-  claim limits_keepers_ahead(result, strengths)
-  claim fills_goals(result, strengths) and places_held_keepers(result, strengths)
-  claim holds_back_only_for_gain(result, strengths)
+  claim identical(result.board.players, pinned.players) and result.board.teams == pinned.teams
+  claim follows_pins(result.board) and places_unscored_by_pin(result.board, strengths)
+  claim leaves_nobody_out(result.board, strengths)
+  claim keeps_field_order(result.board, strengths)
+  claim keeps_field_players_up(result.board, strengths, result.board.teams.size)
+  claim limits_keepers_ahead(result.board, strengths)
+  claim fills_goals(result.board, strengths) and places_held_keepers(result.board, strengths)
+  claim holds_back_only_for_gain(result.board, strengths)
   claim never panics except [too_many_teams, "deep recursion"]
   claim terminates
 
@@ -64,15 +67,22 @@ pub fn pick_teams(pinned: Board, strengths: [Int?]) -> Board {
     or all_empty_goals(straight.board) == -straight.draft.allowance
 
   // Holding goalkeepers back has to do better than that. The best way needs the least allowance.
-  var search = Search()
-  for allowance in 0..-straight.draft.allowance {
-    draft = start.draft.with_allowance(allowance)
-    if not search.can_finish(copy draft) { continue }
-    var guided = Picking { ..start, draft, history: proof_only(History { allowance }) }
-    if guided.follow(edit search) { return guided.board }
+  for rule in rules {
+    var search = Search(rule)
+    for allowance in 0..-straight.draft.allowance {
+      if search.has_given_up() { break }
+      draft = start.draft.with_allowance(allowance)
+      if not search.can_finish(copy draft) { continue }
+      var guided = Picking { ..start, draft, history: proof_only(History { allowance }) }
+      if guided.follow(edit search) and not search.has_given_up() {
+        return Proposal { board: guided.board }
+      }
+    }
+
+    if not search.has_given_up() { return Proposal { board: straight.board } }
   }
 
-  straight.board
+  Proposal { board: straight.board, is_cut_short: true }
 }
 
 fn Picking.new(board: Board, strengths: [Int?]) -> Picking {

@@ -132,7 +132,7 @@ fn describe_and_pin(edit rng: Rng, edit tryout: Tryout, child: Size, age: Age, i
 
 // The board before any team has picked.
 pub fn pinned_board(tryout: Tryout) -> Board {
-  propose(tryout, List<Int?>.filled(tryout.players.size, none))
+  propose(tryout, List<Int?>.filled(tryout.players.size, none)).board
 }
 
 // The children whom the teams can pick, strongest first. It suits a tryout whose evaluators agree.
@@ -143,4 +143,22 @@ pub fn ranking_of(tryout: Tryout) -> List<Size> {
   }
 
   ranking.sorted_by(child => -tryout.players[child].scores.values()[0].units)
+}
+
+// The ages run from 10 up, and the first children are the goalkeepers.
+pub fn draw_club(
+  edit rng: Rng,
+  teams: [Limits],
+  children: Size,
+  keepers: Int,
+  oldest: Age,
+) -> Tryout {
+  var tryout =
+    agreed_tryout(List.filled_by(children, _ => Tenths.units(rng.between(10, 100))), teams)
+  for at in 0..children {
+    age = rng.between(10, oldest)
+    change_child(edit tryout, at, child => child = Child { ..child, age, is_keeper: at < keepers })
+  }
+
+  tryout
 }

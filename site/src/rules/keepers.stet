@@ -47,10 +47,36 @@ pub type Draft {
     <= most_places * most_places
   claim every next in @waiting { next.held_by is none or next.role == :held_keeper }
 
-// What has been learned about the situations that came up so far.
-pub type Search { finishes: Map<Situation, Bool> = Map(), prospects: Map<Situation, Bool> = Map() }
+// Any hold has to fill a place. The strict rule also refuses one that does so only by bringing up a
+// younger goalkeeper's turn, which can take far longer to work out. A browser gets through about 20
+// million of work in a second.
+pub table Rule | most_work: Int {
+  strict       | 15_000_000
+  lenient      | 75_000_000
+}
 
-pub fn Search.new() -> Search { Search {} }
+// Looking at a draft costs this much work, and 1 more for each child and team that's left in it.
+const work_per_draft = 50
+
+pub type Search {
+  rule: Rule,
+  work: Int = 0,
+  // What has been learned about the situations that came up so far.
+  finishes: Map<Situation, Bool> = Map(),
+  prospects: Map<Situation, Bool> = Map(),
+}
+
+pub fn Search.new(rule: Rule = :strict) -> Search { Search { rule } }
+
+// From then on it rules out every draft, so nothing that it has advised can be trusted.
+pub fn Search.has_given_up(self) -> Bool { @work > @rule.most_work }
+
+// Counts the work of looking at a draft. Returns false if that's too much.
+fn Search.can_afford(edit self, draft: Draft) -> Bool {
+  if @has_given_up() { return false }
+  @work += work_per_draft + draft.waiting.size + draft.openings.size
+  not @has_given_up()
+}
 
 // The board has just the pins, and the ranking has the other children, strongest first.
 pub fn Draft.new(board: Board, ranking: [Size]) -> Draft {
@@ -193,6 +219,7 @@ fn left_by_pins(board: Board) -> List<Opening> {
 pub fn Search.can_finish(edit self, take draft: Draft) -> Bool {
   decreases (draft.steps_left(), draft.not_yet_held(), 3)
 
+  if not @can_afford(draft) { return false }
   draft.skip_to_keeper()
   if draft.is_short() or draft.holds_too_many() { return false }
   if draft.openings.is_empty() { return true }
@@ -216,7 +243,7 @@ pub fn Search.choose(edit self, draft: Draft) -> Choice? {
   for tried, choice in draft.choices() {
     if tried > 0 and not @has_prospects(copy draft) { break }
     if not @can_finish((copy draft).after(choice)) { continue }
-    if choice.step != :hold_back or @is_of_use(draft, choice) { return choice }
+    if choice.step != :hold_back or @rule == :lenient or @is_of_use(draft, choice) { return choice }
   }
 
   none
@@ -251,7 +278,7 @@ fn Search.brings_gain(edit self, draft: Draft, hold: Choice) -> Bool {
   for allowance in draft.allowance..=highest_cost {
     taken.allowance = allowance
     without_place.allowance = allowance
-    if @can_finish(copy taken) { break }
+    if @can_finish(copy taken) or @has_given_up() { break }
     if @can_finish(copy without_place) { return true }
   }
 
@@ -262,6 +289,8 @@ fn Search.brings_gain(edit self, draft: Draft, hold: Choice) -> Bool {
 // needed or not. That leaves few choices, so it's a quick way to rule out a great many drafts.
 fn Search.has_prospects(edit self, take draft: Draft) -> Bool {
   decreases (draft.steps_left(), draft.not_yet_held())
+
+  if not @can_afford(draft) { return false }
 
   // Using the oldest goalkeeper first is only best if every unfilled place counts the same.
   draft.youngest_extra = none

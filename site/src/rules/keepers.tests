@@ -2,9 +2,10 @@ import random { Rng }
 import tasks
 import ./board { Board }
 import ./helpers {
-  agreed_tryout, change_child, any_age, draw_larger_tryout, draw_tryout, pin_to_team, pinned_board,
-  ranking_of, six_children, under_11,
+  agreed_tryout, change_child, any_age, draw_club, draw_larger_tryout, draw_tryout, pin_to_team,
+  pinned_board, ranking_of, six_children, under_11,
 }
+import ./draft { pick_teams }
 import ./model
 import ./standings { Standings }
 import ./tryout { Age, Child, Limits, RosterSize, Tenths, Tryout }
@@ -214,8 +215,15 @@ fn picked_by_rating(tryout: Tryout, board: Board, team: Size) -> List<Size> {
   picks.filter(child => not board.is_keeper(child) or keepers.last_items(spare).has(child))
 }
 
-fn expect_no_keeper_to_spare(tryout: Tryout) {
-  board = Standings(tryout).board
+fn shown_board(tryout: Tryout) -> Board { Standings(tryout).board }
+
+// The board that a tryout gets if the strict rule takes too long.
+fn lenient_board(tryout: Tryout) -> Board {
+  pick_teams(pinned_board(tryout), Standings(tryout).strengths, rules: [:lenient]).board
+}
+
+fn expect_no_keeper_to_spare(tryout: Tryout, board_of: fn(Tryout) -> Board = shown_board) {
+  board = board_of(tryout)
   for team in 0..tryout.teams.size {
     for extra in picked_by_rating(tryout, board, team).filter(child => board.is_keeper(child)) {
       for lower in team + 1..tryout.teams.size {
@@ -227,8 +235,8 @@ fn expect_no_keeper_to_spare(tryout: Tryout) {
 
 // Pins each goalkeeper to each team that passed them by, along with everyone who was picked before
 // their turn came, and looks for the team that then goes without.
-fn expect_none_held_for_nothing(tryout: Tryout) {
-  (board, ranking) = (Standings(tryout).board, ranking_of(tryout))
+fn expect_none_held_for_nothing(tryout: Tryout, board_of: fn(Tryout) -> Board = shown_board) {
+  (board, ranking) = (board_of(tryout), ranking_of(tryout))
   for team in 0..tryout.teams.size {
     for at, keeper in ranking {
       if not board.is_keeper(keeper) or board.places[keeper] <= team { continue }
@@ -243,7 +251,7 @@ fn expect_none_held_for_nothing(tryout: Tryout) {
       }
 
       pin_to_team(edit pinned, keeper, team)
-      otherwise = Standings(pinned).board
+      otherwise = board_of(pinned)
       expect any lower in team + 1..tryout.teams.size {
         unfilled(tryout, otherwise, lower) > unfilled(tryout, board, lower)
       }
@@ -309,6 +317,16 @@ test "both rules hold for tryouts that are crowded with goalkeepers" {
     tryout = draw_crowded_tryout(edit rng)
     expect_no_keeper_to_spare(tryout)
     expect_none_held_for_nothing(tryout)
+  }
+}
+
+test "both rules hold if the search is lenient" (seed: u32) {
+  var rng = random.new(seed)
+  for _ in 0..10 {
+    for tryout in [draw_crowded_tryout(edit rng), draw_larger_tryout(edit rng, 24)] {
+      expect_no_keeper_to_spare(tryout, board_of: lenient_board)
+      expect_none_held_for_nothing(tryout, board_of: lenient_board)
+    }
   }
 }
 
@@ -410,18 +428,6 @@ test "no shortcut changes what the search answers" (seed: u32) {
   }
 }
 
-// The ages run from 10 up, and the first children are the goalkeepers.
-fn draw_club(edit rng: Rng, teams: [Limits], children: Size, keepers: Int, oldest: Age) -> Tryout {
-  var tryout =
-    agreed_tryout(List.filled_by(children, _ => Tenths.units(rng.between(10, 100))), teams)
-  for at in 0..children {
-    age = rng.between(10, oldest)
-    change_child(edit tryout, at, child => child = Child { ..child, age, is_keeper: at < keepers })
-  }
-
-  tryout
-}
-
 test "both rules hold for 60 children, with the last teams limited to age 10" {
   (open, limited) = (Limits { size: 14 }, Limits { size: 14, max_age: 10 })
   var rng = random.new(1)
@@ -472,7 +478,7 @@ test "a club of 200 with 40 goalkeepers is placed without a long search" {
   teams = List.filled_by(17, at => Limits { size: 12, max_age: 13 - at * 4 / 17, keepers: 2 })
   var rng = random.new(218)
   tryout = draw_club(edit rng, teams, 200, 40, 13)
-  _ = standings_within(64, tryout)
+  expect not standings_within(64, tryout).is_cut_short
   expect_no_keeper_to_spare(tryout)
   expect_none_held_for_nothing(tryout)
 }
@@ -493,5 +499,8 @@ test "no club takes a long search, whatever its goalkeepers and age limits" {
   set_time_limit(3m)
   var rng = random.new(each(0..40))
   tryout = draw_any_club(edit rng)
-  expect standings_within(256, tryout).board.places.size == tryout.players.size
+  standings = standings_within(256, tryout)
+  if not standings.is_cut_short {
+    expect_no_keeper_to_spare(tryout, board_of: _ => standings.board)
+  }
 }

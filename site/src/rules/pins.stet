@@ -49,7 +49,7 @@ pub fn drop_broken_pins(edit tryout: Tryout) -> List<Text> {
         and not has_good_pin(old tryout, player))
   }
 
-  only_pins = propose(tryout, List<Int?>.filled(tryout.players.size, none))
+  only_pins = propose(tryout, List<Int?>.filled(tryout.players.size, none)).board
   var names = List<Text>()
   for child, player in only_pins.players {
     invariant tryout.teams == old tryout.teams and tryout.players.size == old tryout.players.size

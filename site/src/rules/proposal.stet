@@ -1,6 +1,6 @@
 // Proposes the teams. The coaches' pins come first, and then the teams pick from the rest.
 import ./board { Board }
-import ./draft { pick_teams }
+import ./draft { Proposal, pick_teams }
 import ./keepers { too_many_teams }
 import ./promises {
   fills_goals, follows_pins, has_every_pin, has_only_pins, holds_back_only_for_gain, is_fitting_pin,
@@ -10,16 +10,16 @@ import ./promises {
 import ./tryout { Tryout }
 
 // `strengths` has a number for each of the tryout's players, or none for one who has no scores.
-pub fn propose(tryout: Tryout, strengths: [Int?]) -> Board {
+pub fn propose(tryout: Tryout, strengths: [Int?]) -> Proposal {
   require strengths.size == tryout.players.size
-  claim identical(result.players, tryout.players) and result.teams == tryout.teams
-  claim follows_pins(result) and places_unscored_by_pin(result, strengths)
-  claim leaves_nobody_out(result, strengths)
-  claim keeps_field_order(result, strengths)
-  claim keeps_field_players_up(result, strengths, result.teams.size)
-  claim limits_keepers_ahead(result, strengths)
-  claim fills_goals(result, strengths) and places_held_keepers(result, strengths)
-  claim holds_back_only_for_gain(result, strengths)
+  claim identical(result.board.players, tryout.players) and result.board.teams == tryout.teams
+  claim follows_pins(result.board) and places_unscored_by_pin(result.board, strengths)
+  claim leaves_nobody_out(result.board, strengths)
+  claim keeps_field_order(result.board, strengths)
+  claim keeps_field_players_up(result.board, strengths, result.board.teams.size)
+  claim limits_keepers_ahead(result.board, strengths)
+  claim fills_goals(result.board, strengths) and places_held_keepers(result.board, strengths)
+  claim holds_back_only_for_gain(result.board, strengths)
   claim never panics except [too_many_teams, "deep recursion"]
   claim terminates
 

@@ -13,7 +13,7 @@ fn columns(teams: [Limits], entrants: [Entrant]) -> List<List<Size>> {
   }
 
   strengths = entrants.map(entrant => entrant.strength)
-  propose(tryout, strengths).columns(strengths)
+  propose(tryout, strengths).board.columns(strengths)
 }
 
 fn field(strength: Int) -> Entrant { Entrant { strength } }

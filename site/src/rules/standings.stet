@@ -1,6 +1,7 @@
 // All that's worked out from a tryout. Each list here is in the order of the tryout's players.
 import ./board { Board }
 import ./doubts { Doubt, are_rivals, find_doubts }
+import ./draft { Proposal }
 import ./grounds { Grounds, find_grounds }
 import ./keepers { too_many_teams }
 import ./promises {
@@ -16,6 +17,8 @@ pub type Standings {
   pub readonly ratings: Ratings,
   pub readonly strengths: List<Int?>,
   pub readonly board: Board,
+  // It took too long to work out which goalkeepers to hold back, so none is.
+  pub readonly is_cut_short: Bool,
   // The board that the plain averages would have given.
   pub readonly uncorrected: Board,
   pub readonly grounds: List<Grounds>,
@@ -110,12 +113,12 @@ pub fn Standings.new(tryout: Tryout) -> Standings {
     }
   }
 
-  board = propose(tryout, strengths)
-  uncorrected = propose(tryout, tryout.players.map(player => strength(player.average())))
+  Proposal { board, is_cut_short } = propose(tryout, strengths)
+  uncorrected = propose(tryout, tryout.players.map(player => strength(player.average()))).board
   grounds = find_grounds(board, strengths)
   doubts = find_doubts(board, grounds, ratings, tryout.caution)
   pairing = pair_up(tryout, doubts, ratings.circles.first()?.evaluators else [])
-  Standings { ratings, strengths, board, uncorrected, grounds, doubts, pairing }
+  Standings { ratings, strengths, board, is_cut_short, uncorrected, grounds, doubts, pairing }
 }
 
 // Children are ranked by whole millionths of a point, since the prover can reason about those.

@@ -83,7 +83,7 @@ fn preview_drop(tryout: Tryout, standings: Standings, player_id: Int, column: Si
 
   var pinned = copy tryout
   pinned.set_pin(player_id, pins.pin_for(now, column))
-  board = propose(pinned, standings.strengths)
+  board = propose(pinned, standings.strengths).board
   others = pins.moves_between(now, board).filter(move => move.player_id != player_id)
   Preview {
     board,

@@ -1,5 +1,6 @@
+import random
 import test_tabs { css, open_tab }
-import ../rules/helpers { any_age, six_children, under_11 }
+import ../rules/helpers { any_age, draw_club, six_children, under_11 }
 import ../rules/tryout { Limits }
 import ./pages { columns, enter, open_with, small_tryout }
 
@@ -46,4 +47,19 @@ test "a card says so if age keeps a child from an empty place" {
   tab = open_with(tryout)
   expect columns(tab)[2..] == ["Eve", "Gus Hal"]
   expect tab.texts(css("[data-tier=none] .age")) == ["Age 11", "Age 11, over for Minis"]
+}
+
+test "the board says so if it took too long to share out the goalkeepers" {
+  set_time_limit(3m)
+
+  // Asking for the layout moves the test to Chromium, which is many times faster at this.
+  small = open_with(small_tryout())
+  expect not small.overflows_horizontally(css("html")) and small.count(css(".alert")) == 0
+  small.close()
+
+  teams = List.filled_by(38, at => Limits { size: 8, max_age: 19 - at * 10 / 38, keepers: 3 })
+  var rng = random.new(1)
+  tab = open_with(draw_club(edit rng, teams, 300, 150, 19))
+  expect tab.has_text(css(".alert"), "none is held back for a lower team")
+  expect tab.count(css(".player")) == 300
 }

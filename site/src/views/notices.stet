@@ -8,6 +8,11 @@ pub view Notices() {
       "The tryout that was saved in this browser can’t be read, so this is the sample. If you saved a copy, open that."
     </p>
   }
+  if state.standings.is_cut_short {
+    <p class="alert warning" role="alert">
+      "There are too many ways to share out these goalkeepers, so none is held back for a lower team. Check each team’s goalkeepers, and pin some to the teams that are short."
+    </p>
+  }
   if state.tryout.is_sample {
     <aside class="welcome screen-only">
       <p>
