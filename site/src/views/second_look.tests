@@ -35,6 +35,26 @@ test "new scores wait to be saved together, and then settle the call" {
   expect tab.texts(css(".assignment .name")) == ["Gus"]
 }
 
+test "a typed score is saved even if the list has changed since" {
+  tab = open_list()
+  tab.type("New score for Ben from Gail", "6")
+  tab.type("New score for Gus from Gail", "2")
+  go_to(tab, "Scores")
+  tab.type("Stan’s score for Cy", "3")
+  go_to(tab, "Second look")
+  tab.click("Save new scores")
+  expect last_toast(tab).starts_with("Saved 2 scores.")
+}
+
+test "a typed score is still there after a reload" {
+  tab = open_list()
+  tab.type("New score for Ben from Gail", "6")
+  tab.press("tab")
+  tab.reload()
+  go_to(tab, "Second look")
+  expect tab.value("New score for Ben from Gail") == "6.0"
+}
+
 test "a score that's typed for one child is never offered for another with the same id" {
   tab = open_list()
   tab.type("New score for Gus from Gail", "6")
