@@ -31,7 +31,8 @@ could then be sent down though no lower team needs that child. For now it isn't 
    card, the page says who else would move. Click a name for the scores and the reason.
 3. **Evaluators** shows who marks high or low, and who is linked to whom.
 4. **Second look** pairs each child in doubt with a fresh evaluator. Print the slips, which show no
-   ratings or teams, and type in the scores that come back.
+   ratings or teams, and type in the scores that come back. They're kept as you type, even if the
+   list changes, and count once you save them.
 
 Changes can be undone until the page is reloaded or another tab saves. The **Tryout** menu downloads
 the rosters, or a copy for another coach.

@@ -22,6 +22,9 @@ pub data Player {
   // The keys are evaluators' ids. One who didn't see the child has no entry.
   scores: Map<Int, Score> = Map(),
   pin: Pin? = none,
+  // Second-look scores that are typed but don't count yet, by evaluator. They're saved together,
+  // since each one can change the list while someone is still copying from the slips.
+  drafts: Map<Int, Score> = Map(),
 }
 
 pub data Evaluator { key id: Int, name: Text, is_available: Bool = true }
@@ -54,6 +57,10 @@ pub type Tryout {
   // allow(slow-guard): A child has only a few scores, and a tryout has a few dozen evaluators.
   claim every player in @players {
     every id, _ in player.scores { @evaluators.any(evaluator => evaluator.id == id) }
+  }
+  // allow(slow-guard): The same goes for drafts.
+  claim every player in @players {
+    every id, _ in player.drafts { @evaluators.any(evaluator => evaluator.id == id) }
   }
 
 fn are_distinct(ids: [Int], next_id: Int) -> Bool {
@@ -112,15 +119,46 @@ pub fn Tryout.set_pin(edit self, id: Int, pin: Pin?) {
   @players[at].pin = pin
 }
 
-// A score of none takes back the one that was there.
+// A score of none takes back the one that was there. Any other also takes the place of a draft.
 pub fn Tryout.set_score(edit self, player_id: Int, evaluator_id: Int, score: Score?) {
   at = @players.find_where(player => player.id == player_id) else return
   if @evaluator(evaluator_id) is none { return }
   if score is some(given) {
     @players[at].scores[evaluator_id] = given
+    @players[at].drafts.swap_remove(evaluator_id)
   } else {
     @players[at].scores.swap_remove(evaluator_id)
   }
+}
+
+pub fn Tryout.set_draft(edit self, player_id: Int, evaluator_id: Int, score: Score?) {
+  at = @players.find_where(player => player.id == player_id) else return
+  if @evaluator(evaluator_id) is none { return }
+  if score is some(given) {
+    @players[at].drafts[evaluator_id] = given
+  } else {
+    @players[at].drafts.swap_remove(evaluator_id)
+  }
+}
+
+pub fn Tryout.draft_count(self) -> Int { @players.sum(player => player.drafts.size) }
+
+pub fn Tryout.save_drafts(edit self) {
+  // Every draft becomes a score, and no other score changes.
+  claim @players.size == old @players.size and every at, player in old @players {
+    @players[at].drafts.is_empty() and every id: Int {
+      @players[at].scores.get(id)
+        == if player.drafts.has(id) { player.drafts.get(id) } else { player.scores.get(id) }
+    }
+  }
+
+  for edit player in @players { player.save_drafts() }
+}
+
+fn Player.save_drafts(edit self) {
+  for id, score in @drafts { @scores[id] = score }
+
+  @drafts.clear()
 }
 
 pub fn Tryout.add_evaluator(edit self, name: Str) -> ignorable Int {
@@ -138,7 +176,10 @@ pub fn Tryout.update_evaluator(edit self, evaluator: Evaluator) {
 pub fn Tryout.remove_evaluator(edit self, id: Int) {
   at = @evaluators.find_where(evaluator => evaluator.id == id) else return
   @evaluators.remove(at)
-  for edit player in @players { player.scores.swap_remove(id) }
+  for edit player in @players {
+    player.scores.swap_remove(id)
+    player.drafts.swap_remove(id)
+  }
 }
 
 // The new team is the least competitive.

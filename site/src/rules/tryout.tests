@@ -50,3 +50,19 @@ test "a saved tryout reads back, unless it lists a child twice" {
   expect json.try_decode<Tryout>(saved.replace("PLAYERS", mia)) is not none
   expect json.try_decode<Tryout>(saved.replace("PLAYERS", "{mia},{mia}")) is none
 }
+
+test "a draft doesn't count until it's saved, and gives way to a later score" {
+  (start, mia, _) = two_scores()
+  var tryout = start
+  lee = tryout.evaluators[2].id
+  tryout.set_draft(mia, lee, 3.0)
+  expect tryout.players[0].average() == 7.5
+
+  var saved = copy tryout
+  saved.save_drafts()
+  expect saved.players[0].average() == 6.0
+
+  tryout.set_score(mia, lee, 9.0)
+  tryout.save_drafts()
+  expect tryout.players[0].average() == 8.0
+}

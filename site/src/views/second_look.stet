@@ -2,46 +2,25 @@
 import icons { Icon }
 import widgets/toasts
 import ../rules/standings { Standings }
-import ../rules/tryout { Caution, Child, Evaluator, Score }
+import ../rules/tryout { Caution, Evaluator, Player, Score, Tryout }
 import ../state
 import ./cards { DoubtTag, Shirt }
 import ./dialogs
 import ./slips { Slips }
 import ./words
 
-// One field on the list. Another tryout may use the same ids, so it has the child's details too.
-data Entry { player_id: Int, child: Child, evaluator_id: Int }
-
-// Scores that are typed but not saved. They're saved together, since each one can change the list
-// while someone is still copying from the slips.
-var drafts = Map<Entry, Score>()
-
-live ready = @drafts.filter((entry, _) => is_listed(state.standings, entry))
-
-fn is_listed(standings: Standings, entry: Entry) -> Bool {
-  at = standings.board.position_of(entry.player_id) else return false
-  standings.board.players[at].child == entry.child and standings.pairing[at] == entry.evaluator_id
-}
-
-fn set_draft(entry: Entry, score: Score?) {
-  if score is some(given) { @drafts[entry] = given } else { @drafts.swap_remove(entry) }
-}
-
 fn save_drafts() {
-  scores = copy @ready
-  if scores.is_empty() {
+  count = state.tryout.draft_count()
+  if count == 0 {
     return toasts.show("Type the new scores beside the names first.")
   }
 
-  @drafts.clear()
-  news = "Saved {scores.size.with_noun("score", "scores")}."
-  state.change(tryout => {
-    for entry, score in scores { tryout.set_score(entry.player_id, entry.evaluator_id, score) }
-  }, news: news)
+  state.change(tryout => tryout.save_drafts(), news: "Saved {count.with_noun("score", "scores")}.")
 }
 
 pub view SecondLookScreen() {
   live unpaired = state.standings.to_watch(none)
+  live typed = state.tryout.draft_count()
 
   <div class="stack screen-only">
     <header class="intro">
@@ -60,7 +39,7 @@ pub view SecondLookScreen() {
         <Icon name={icons.printer}/>"Print slips"
       </button>
     </header>
-    if state.standings.doubt_count() == 0 {
+    if state.standings.doubt_count() == 0 and @typed == 0 {
       <p class="empty">"Nobody needs a second look."</p>
     } else {
       <div class="assignments">
@@ -69,13 +48,12 @@ pub view SecondLookScreen() {
           watched = state.standings.to_watch(evaluator.id)
           if not watched.is_empty() { <Assignment evaluator={evaluator} watched={watched}/> }
         }
+        <EarlierDrafts/>
       </div>
       <footer class="row">
-        <button class.primary={not @ready.is_empty()} on.click={save_drafts()}>
-          "Save new scores"
-        </button>
+        <button class.primary={@typed > 0} on.click={save_drafts()}>"Save new scores"</button>
         <span class="muted">
-          if not @ready.is_empty() { "{@ready.size} typed and not saved yet. " }
+          if @typed > 0 { "{@typed} typed and not saved yet. " }
           "Saving works out the teams and this list again."
         </span>
       </footer>
@@ -127,18 +105,58 @@ view Look(child: Size, evaluator: Evaluator?) {
       <small>{board.column_name(board.places[child])}" · "<DoubtTag doubt={doubt}/></small>
       <p>{words.doubt_reason(state.standings, child, doubt)}</p>
     </div>
-    if evaluator is some(fresh) {
-      entry = Entry { player_id: player.id, child: player.child, evaluator_id: fresh.id }
-      draft: Score? = @drafts.get(entry)
-      <input
-        class="score"
-        inputmode="decimal"
-        autocomplete="off"
-        placeholder="–"
-        aria-label="New score for {player.child.name} from {fresh.name}"
-        value={draft}
-        on.change={set_draft(entry, value)}
-      />
-    }
+    if evaluator is some(fresh) { <DraftField player={player} evaluator={fresh}/> }
   </li>
+}
+
+data Draft { player: Player, evaluator: Evaluator }
+
+// The drafts whose child has since been paired with someone else, or is no longer in doubt.
+fn off_the_list(tryout: Tryout, standings: Standings) -> List<Draft> {
+  var drafts = List<Draft>()
+  for child, player in tryout.players {
+    for evaluator in tryout.evaluators {
+      if player.drafts.has(evaluator.id) and standings.pairing[child] != evaluator.id {
+        drafts.push(Draft { player, evaluator })
+      }
+    }
+  }
+
+  drafts
+}
+
+view EarlierDrafts() {
+  live drafts = off_the_list(state.tryout, state.standings)
+
+  if @drafts.is_empty() { return }
+
+  <section class="card assignment">
+    <h3>"Typed before the list changed"</h3>
+    <ul>
+      for draft in @drafts key (draft.player.id, draft.evaluator.id) {
+        <li>
+          <div>{draft.player.child.name}" "<small>"from {draft.evaluator.name}"</small></div>
+          <DraftField player={draft.player} evaluator={draft.evaluator}/>
+        </li>
+      }
+    </ul>
+  </section>
+}
+
+view DraftField(player: Player, evaluator: Evaluator) {
+  live draft: Score? = player.drafts.get(evaluator.id)
+
+  <input
+    class="score"
+    inputmode="decimal"
+    autocomplete="off"
+    placeholder="–"
+    aria-label="New score for {player.child.name} from {evaluator.name}"
+    value={@draft}
+    on.change={set_draft(player.id, evaluator.id, value)}
+  />
+}
+
+fn set_draft(player_id: Int, evaluator_id: Int, score: Score?) {
+  state.change(tryout => tryout.set_draft(player_id, evaluator_id, score))
 }

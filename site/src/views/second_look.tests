@@ -103,8 +103,8 @@ test "every typed score stays in sight and is saved, whatever happens in between
   typed = [("Ben from Gail", "6.1"), ("Gus from Gail", "2.2"), ("Cy from Stan", "7.3")]
   for (who, score) in typed { tab.type("New score for {who}", score) }
 
-  for _ in 0..2 {
-    interrupt(tab, each(Interruption.all))
+  for interruption in [each(Interruption.all), :reload] {
+    interrupt(tab, interruption)
     go_to(tab, "Second look")
     for (who, score) in typed { expect tab.value("New score for {who}") == score }
   }
