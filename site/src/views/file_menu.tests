@@ -68,6 +68,16 @@ test "the sample replaces someone's own work only if they agree" {
   expect tab.count(css(".player")) == 54
 }
 
+test "children who were added to the sample aren't replaced without a warning" {
+  tab = open_tab("/")
+  tab.click("Import a sheet")
+  tab.type("Paste the cells here", "Name,Age,Gail\nMine,10,7")
+  tab.click("Start a new tryout in place of this one")
+  tab.click("Import")
+  choose(tab, "Load the sample")
+  expect tab.is_visible("Replace") and tab.count(css(".player")) == 55
+}
+
 test "the page says so if what was saved can't be read" {
   tab = open_blank_tab()
   tab.store(:local, "tryout", "damaged")
