@@ -1,4 +1,6 @@
 import test_tabs { BrowserTab, css, open_blank_tab, open_tab, role, wait }
+import ../rules/sample { sample }
+import ../rules/tryout { Child, Limits, Team, Tryout }
 import ./pages { card, columns, go_to, open_with, small_tryout }
 
 with test_tabs
@@ -76,6 +78,45 @@ test "children who were added to the sample aren't replaced without a warning" {
   tab.click("Import")
   choose(tab, "Load the sample")
   expect tab.is_visible("Replace") and tab.count(css(".player")) == 55
+}
+
+type Work = nothing | child | score | draft | pin | limits | evaluator | only_teams
+
+fn sample_with(work: Work) -> Tryout {
+  var tryout = sample()
+  (unseen, dana) = (tryout.players[53].id, tryout.evaluators[0].id)
+  match work {
+    :nothing => {}
+    :child => tryout.add_player(Child { name: "Mine", age: 10 })
+    :score => tryout.set_score(unseen, dana, 5.0)
+    :draft => tryout.set_draft(unseen, dana, 5.0)
+    :pin => tryout.set_pin(unseen, :not_placed)
+    :limits => tryout.update_team(Team { ..tryout.teams[0], limits: Limits { size: 9 } })
+    :evaluator => tryout.add_evaluator("Vic")
+    :only_teams => {
+      tryout = Tryout("Fall")
+      tryout.add_team("Reds", Limits { size: 9, max_age: 10 })
+    }
+  }
+
+  tryout
+}
+
+test "each way to replace the tryout warns first, unless it's the untouched sample" {
+  work = each(Work.all)
+  tab = open_with(sample_with(work))
+  for option in ["Start a new tryout", "Open a saved copy", "Import a sheet", "Load the sample"] {
+    if option == "Import a sheet" {
+      tab.click(option)
+      afresh = "Start a new tryout in place of this one"
+      if not tab.is_checked(afresh) { tab.click(afresh) }
+    } else {
+      choose(tab, option)
+    }
+
+    expect tab.screen().contains("This takes the place of") == (work != :nothing)
+    if tab.is_visible("Cancel") { tab.click("Cancel") }
+  }
 }
 
 test "the page says so if what was saved can't be read" {
