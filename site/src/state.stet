@@ -14,7 +14,7 @@ var history = undo.History<Tryout>.new(max_steps: 100)
 
 pub live tryout = @saved.value
 pub live standings = Standings(@tryout)
-pub live has_own_work = not @tryout.is_sample and not @tryout.players.is_empty()
+pub live has_own_work = @tryout != sample()
 pub live is_unreadable = @saved.is_unreadable
 pub live can_undo = @history.can_undo()
 pub live can_redo = @history.can_redo()
