@@ -60,6 +60,16 @@ test "a saved copy opens in another browser, with its name and its pins" {
   expect other.texts(css("h1")) == ["Final"] and columns(other)[0] == "Ava Eve"
 }
 
+test "another program's file doesn't open as an empty tryout" {
+  tab = open_with(small_tryout())
+  choose(tab, "Open a saved copy")
+  tab.add_file("fixtures.json", "application/json", `{"title":"Fixtures","games":[]}`.bytes)
+  tab.drop_files(css("dialog h2"), ["fixtures.json"])
+  wait(1s)
+  expect tab.texts(css("h1")) == ["Spring"]
+  expect tab.has_text(css("dialog .alert.danger"), "That isn’t a saved tryout.")
+}
+
 test "the sample replaces someone's own work only if they agree" {
   tab = open_with(small_tryout())
   choose(tab, "Load the sample")
