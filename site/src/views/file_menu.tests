@@ -1,3 +1,4 @@
+import json
 import test_tabs { BrowserTab, css, open_blank_tab, open_tab, role, wait }
 import ../rules/sample { sample }
 import ../rules/tryout { Child, Limits, Team, Tryout }
@@ -68,6 +69,21 @@ test "another program's file doesn't open as an empty tryout" {
   wait(1s)
   expect tab.texts(css("h1")) == ["Spring"]
   expect tab.has_text(css("dialog .alert.danger"), "That isn’t a saved tryout.")
+}
+
+test "a copy opens only if it has all three of its lists" {
+  missing = each("nothing", "players", "evaluators", "teams")
+  var tryout = Tryout("Fall")
+  tryout.add_player(Child { name: "Mine", age: 10 })
+  tryout.add_team("Reds", Limits { size: 9 })
+  saved = json.encode(tryout).replace("\"{missing}\":", "\"other\":")
+
+  tab = open_with(small_tryout())
+  choose(tab, "Open a saved copy")
+  tab.add_file("copy.json", "application/json", saved.bytes)
+  tab.drop_files(css("dialog h2"), ["copy.json"])
+  wait(1s)
+  expect tab.texts(css("h1"))[0] == if missing == "nothing" { "Fall" } else { "Spring" }
 }
 
 test "the sample replaces someone's own work only if they agree" {
