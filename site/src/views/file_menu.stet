@@ -1,7 +1,7 @@
 // Starting, saving and opening whole tryouts.
 import browser
 import icons { Icon }
-import json
+import json { Json, RawJson }
 import uploads
 import widgets/dialog
 import widgets/menus
@@ -58,6 +58,15 @@ pub fn replacement_warning() -> Text {
   "This takes the place of “{state.tryout.title}”. To keep that, choose “Save a copy” first."
 }
 
+// A Tryout's lists have defaults, so by itself it would read any JSON that has a title.
+data Outline { players: List<RawJson>, evaluators: List<RawJson>, teams: List<RawJson> }
+Outline is Json
+
+fn read_copy(text: Str) -> Tryout? {
+  _ = try json.try_decode<Outline>(text)
+  json.try_decode<Tryout>(text)
+}
+
 pub view OpenCopy(on.close) {
   var is_unreadable = false
 
@@ -65,7 +74,7 @@ pub view OpenCopy(on.close) {
     restart if running
 
     text = await Files.read_text(files.first() else return)
-    tryout = json.try_decode<Tryout>(text else "") else {
+    tryout = read_copy(text else "") else {
       @is_unreadable = true
       return
     }
