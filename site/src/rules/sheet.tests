@@ -44,6 +44,23 @@ test "columns that aren't an evaluator's scores are skipped" {
   ]
 }
 
+test "a plain heading is preferred to one that could mean something else" {
+  sheet = read_sheet("No.,Name,Bib,Position,Goalkeeper\n1,Ava,7,Defender,yes")
+  expect sheet.entries[0].bib == 7 and sheet.entries[0].is_keeper == true
+  expect sheet.skipped == ["No.", "Position"]
+}
+
+test "a sheet is refused if two columns could hold the same thing" {
+  expect problem("Name,Goalkeeper,GK\nAva,,7")
+    == "“Goalkeeper” and “GK” seem to hold the same thing. Rename or remove one."
+  expect problem("Name,Surname\nSam,Lee")
+    == "Use either a “Name” column, or “First name” and “Last name”."
+}
+
+test "scores that have no heading are said to be skipped" {
+  expect read_sheet("Name,Gail,,\nAva,6,7,").skipped == ["column 3"]
+}
+
 test "a mistake is reported with its row" {
   expect problem("Name,Gail\nAva,6\n\nBen,11") == "Row 4: “11” isn’t a score from 1 to 10."
   expect problem("Name,Gail\nAva,6\nBen,nan") == "Row 3: “nan” isn’t a score from 1 to 10."
