@@ -61,6 +61,48 @@ test "scores that have no heading are said to be skipped" {
   expect read_sheet("Name,Gail,,\nAva,6,7,").skipped == ["column 3"]
 }
 
+table Column | heading: Str | usual: Str | other: Str {
+  whole_name | "Name"       | "Ava"      | "Bea"
+  player     | "Player"     | "Cy"       | "Di"
+  first_name | "First name" | "Eli"      | "Flo"
+  surname    | "Surname"    | "Lee"      | "Ode"
+  bib        | "Bib"        | "1"        | "2"
+  pinnie     | "Pinnie"     | "3"        | "4"
+  number     | "No."        | "5"        | "6"
+  age        | "Age"        | "9"        | "10"
+  keeper     | "Goalkeeper" | "yes"      | "no"
+  gk         | "GK"         | "no"       | "yes"
+  position   | "Position"   | "GK"       | "Defender"
+  evaluator  | "Evaluator"  | "Gail"     | "Stan"
+  score      | "Score"      | "5"        | "6"
+  marks      | "Gail"       | "7"        | "8"
+  notes      | "Notes"      | "Fast"     | "Tall"
+  unheaded   | ""           | "7"        | "8"
+}
+
+// A sheet with one child, whose cell in the `changed` column isn't the usual one.
+fn sheet_of(columns: [Column], changed: Int) -> Text {
+  cells = List.filled_by(columns.size, at => {
+    Text(if at == changed { columns[at].other } else { columns[at].usual })
+  })
+
+  "{columns.map(column => Text(column.heading)).join(",")}\n{cells.join(",")}"
+}
+
+test "each column of a sheet that's accepted is either read, or said to be skipped" (
+  first: Column,
+  second: Column,
+  more: List<Column>,
+) {
+  columns =
+    [first, second].list() + more.first_items(3) + [each(Column.whole_name, :first_name, :bib)]
+  sheet = read_sheet(sheet_of(columns, -1)) catch _ { return }
+  for at, column in columns {
+    is_read = read_sheet(sheet_of(columns, at)).entries != sheet.entries
+    expect is_read or sheet.skipped.has(column.heading) or sheet.skipped.has("column {at + 1}")
+  }
+}
+
 test "a mistake is reported with its row" {
   expect problem("Name,Gail\nAva,6\n\nBen,11") == "Row 4: “11” isn’t a score from 1 to 10."
   expect problem("Name,Gail\nAva,6\nBen,nan") == "Row 3: “nan” isn’t a score from 1 to 10."
