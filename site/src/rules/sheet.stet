@@ -36,6 +36,11 @@ table role_of(heading: Str) -> Role? {
   else                     => none
 }
 
+// These can mean something else, such as a row's number, so they give way to a plainer heading.
+fn is_vague(heading: Str) -> Bool {
+  heading is "player" | "child" | "#" | "no" | "no." | "number" | "position"
+}
+
 data Row { number: Int, cells: List<Text> }
 
 fn Row.cell(self, column: Int?) -> Str { @cells.get(column else return "") else "" }
@@ -53,7 +58,12 @@ pub fn read_sheet(text: Str) -> Sheet fails Problem {
 
   var sheet = Sheet { has_row_per_score: roles.has(:score) }
   for column, role in roles {
-    if role == :skipped and not headings[column].is_empty() { sheet.skipped.push(headings[column]) }
+    if role != :skipped { continue }
+    if not headings[column].is_empty() {
+      sheet.skipped.push(headings[column])
+    } else if body.any(row => not row.cell(column).is_empty()) {
+      sheet.skipped.push("column {column + 1}")
+    }
   }
 
   for row in body {
@@ -95,7 +105,7 @@ fn split_rows(text: Str) -> List<Row> {
 }
 
 fn find_roles(headings: [Text], body: [Row]) -> List<Role> {
-  named = headings.map(heading => role_of(unicode.name_key(heading)))
+  named = read_headings(headings)
   if not named.any(role => role is some(:name | :first_name | :bib)) {
     fail Problem { message: "The first row needs a “Name” or a “Bib” heading." }
   }
@@ -109,6 +119,36 @@ fn find_roles(headings: [Text], body: [Row]) -> List<Role> {
   List.filled_by(headings.size, column => named[column] else {
     if not named.has(Role.score) and could_be_scores(body, column) { :marks } else { :skipped }
   })
+}
+
+// The role that each heading names, if any. Only one column is read for each role.
+fn read_headings(headings: [Text]) -> List<Role?> {
+  keys = headings.map(heading => unicode.name_key(heading))
+  plain = keys.filter(key => not is_vague(key)).filter_map(key => role_of(key))
+  var roles = List<Role?>()
+  for column, key in keys {
+    role: Role? = match role_of(key) {
+      some(named) if is_vague(key) and plain.has(named) => :skipped
+      named => named
+    }
+
+    if role is not none and role != Role.skipped and roles.find(role) is some(earlier) {
+      fail Problem {
+        message: "“{headings[earlier]}” and “{headings[column]}” seem to hold the same thing. Rename or remove one.",
+      }
+    }
+
+    roles.push(role)
+  }
+
+  if not roles.has(Role.name) { return roles }
+
+  // Beside just one part of the name, "Name" may well be the other part.
+  if roles.has(Role.first_name) != roles.has(Role.last_name) {
+    fail Problem { message: "Use either a “Name” column, or “First name” and “Last name”." }
+  }
+
+  roles.map(role => if role is some(:first_name | :last_name) { Role.skipped } else { role })
 }
 
 // A column of words, or of large numbers such as birth years, isn't an evaluator's.

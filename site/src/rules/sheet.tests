@@ -48,6 +48,7 @@ test "a plain heading is preferred to one that could mean something else" {
   sheet = read_sheet("No.,Name,Bib,Position,Goalkeeper\n1,Ava,7,Defender,yes")
   expect sheet.entries[0].bib == 7 and sheet.entries[0].is_keeper == true
   expect sheet.skipped == ["No.", "Position"]
+  expect read_sheet("First name,Surname,Name\nAva,Li,Ava Li").entries[0].name == "Ava Li"
 }
 
 test "a sheet is refused if two columns could hold the same thing" {
