@@ -44,6 +44,15 @@ test "columns that aren't an evaluator's scores are skipped" {
   ]
 }
 
+fn is_keeper(heading: Str, cell: Str) -> Bool? {
+  read_sheet("Name,{heading}\nAva,{cell}").entries[0].is_keeper
+}
+
+test "a tick, or a position that names a keeper among others, makes a goalkeeper" {
+  expect is_keeper("Goalkeeper", "✓") == true
+  expect is_keeper("Position", "Keeper/Defender") == true
+}
+
 test "a plain heading is preferred to one that could mean something else" {
   sheet = read_sheet("No.,Name,Bib,Position,Goalkeeper\n1,Ava,7,Defender,yes")
   expect sheet.entries[0].bib == 7 and sheet.entries[0].is_keeper == true
