@@ -53,6 +53,29 @@ test "a tick, or a position that names a keeper among others, makes a goalkeeper
   expect is_keeper("Position", "Keeper/Defender") == true
 }
 
+const yeses: List<Text> = ["Yes", "Y", "x", "TRUE", "1", "✓", "✔", "GK", "Goalie", "Keeper"]
+const noes: List<Text> = ["No", "N", "FALSE", "0", "-", "n/a"]
+
+test "the usual ways to say yes and no are understood" {
+  for cell in yeses { expect is_keeper("Goalkeeper", cell) == true }
+
+  for cell in noes { expect is_keeper("Goalkeeper", cell) == false }
+}
+
+test "an answer that's neither is refused, and never guessed at" (more: Text) {
+  cell = "{each("sí", "not GK", "maybe", "yes and no")}{more.replace("\"", "")}"
+  expect is_keeper("Goalkeeper", "\"{cell}\"") fails Problem { .. }
+}
+
+test "a position makes a goalkeeper wherever it names one" {
+  (keeper, field) = (each("GK", "Goalie", "Goalkeeper", "Keeper"), each("DF", "Left wing"))
+  for cell in [keeper, "{keeper}/{field}", "{field} or {keeper}"] {
+    expect is_keeper("Position", cell) == true
+  }
+
+  expect is_keeper("Position", field) == false
+}
+
 test "a plain heading is preferred to one that could mean something else" {
   sheet = read_sheet("No.,Name,Bib,Position,Goalkeeper\n1,Ava,7,Defender,yes")
   expect sheet.entries[0].bib == 7 and sheet.entries[0].is_keeper == true
