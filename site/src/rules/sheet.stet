@@ -20,25 +20,37 @@ pub data Sheet {
   zeros: Int = 0,
 }
 
-type Role = name | first_name | last_name | bib | age | keeper | evaluator | score | marks | skipped
+type Role =
+  | name
+  | first_name
+  | last_name
+  | bib
+  | age
+  | keeper
+  | position
+  | evaluator
+  | score
+  | marks
+  | skipped
 
 table role_of(heading: Str) -> Role? {
   "name" or "player" or "child" or "player name" or "full name" => :name
-  "first name"             => :first_name
-  "last name" or "surname" => :last_name
+  "first name"                     => :first_name
+  "last name" or "surname"         => :last_name
   "bib" or "#" or "no" or "no." or "number" or "pinnie" => :bib
-  "age"                    => :age
-  "goalkeeper" or "keeper" or "gk" or "position" => :keeper
-  "evaluator"              => :evaluator
-  "score"                  => :score
+  "age"                            => :age
+  "goalkeeper" or "keeper" or "gk" => :keeper
+  "position"                       => :position
+  "evaluator"                      => :evaluator
+  "score"                          => :score
   "" or "id" or "grade" or "notes" or "comments" or "team" => :skipped
   "average" or "avg" or "plain average" or "total" or "rank" or "rating" => :skipped
-  else                     => none
+  else                             => none
 }
 
 // These can mean something else, such as a row's number, so they give way to a plainer heading.
 fn is_vague(heading: Str) -> Bool {
-  heading is "player" | "child" | "#" | "no" | "no." | "number" | "position"
+  heading is "player" | "child" | "#" | "no" | "no." | "number"
 }
 
 data Row { number: Int, cells: List<Text> }
@@ -129,6 +141,7 @@ fn read_headings(headings: [Text]) -> List<Role?> {
   for column, key in keys {
     role: Role? = match role_of(key) {
       some(named) if is_vague(key) and plain.has(named) => :skipped
+      some(:position) if plain.has(:keeper) => :skipped
       named => named
     }
 
@@ -161,7 +174,6 @@ fn read_child(row: Row, roles: [Role]) -> Entry {
   parts = [Role.name, :first_name, :last_name].map(role => Text(row.cell(roles.find(role))))
   name = if parts[0].is_empty() { unicode.trim(parts[1..].join(" ")) } else { parts[0] }
   (bib, age) = (row.cell(roles.find(:bib)), row.cell(roles.find(:age)))
-  keeper = row.cell(roles.find(:keeper)).lower_ascii()
   Entry {
     row: row.number,
     name,
@@ -175,7 +187,7 @@ fn read_child(row: Row, roles: [Role]) -> Entry {
     } else {
       to_age(age) else fail row.problem("“{age}” isn’t an age from 3 to 19.")
     },
-    is_keeper: if keeper.is_empty() { none } else { means_keeper(keeper) },
+    is_keeper: read_keeper(row, roles),
     marks: [],
   }
 }
@@ -184,10 +196,26 @@ fn to_bib(cell: Str) -> Bib? { Bib.of(try (cell.strip_prefix("#") else cell).to_
 
 fn to_age(cell: Str) -> Age? { Age.of(try cell.to_int()) }
 
-fn means_keeper(cell: Str) -> Bool {
-  cell is "yes" | "y" | "x" | "true" | "1" | "g" | "keeper"
-    or cell.contains("gk")
-    or cell.contains("goal")
+fn read_keeper(row: Row, roles: [Role]) -> Bool? {
+  position = row.cell(roles.find(:position)).lower_ascii()
+  if not position.is_empty() {
+    return to_answer(position) == true
+      or ["gk", "goal", "keeper"].any(word => position.contains(word))
+  }
+
+  cell = row.cell(roles.find(:keeper))
+  if cell.is_empty() { return none }
+  to_answer(cell.lower_ascii())
+    else fail row.problem("write yes or no for a goalkeeper, not “{cell}”.")
+}
+
+fn to_answer(cell: Str) -> Bool? {
+  match cell {
+    "yes" | "y" | "x" | "true" | "1" | "✓" | "✔" | "✅" => true
+    "g" | "gk" | "keeper" | "goalie" | "goalkeeper" => true
+    "no" | "n" | "false" | "0" => false
+    else => if is_blank(cell) { false } else { none }
+  }
 }
 
 // People often write a zero for a child whom they didn't see, so it's read as a blank.
