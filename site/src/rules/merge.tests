@@ -38,6 +38,16 @@ test "two children of one name are kept apart by their bibs" {
   expect refusal(["Name,Age\nSam,10\nSam,11"]).starts_with("Row 3: this child is listed twice")
 }
 
+test "two children of one name and different ages aren't taken for one" {
+  expect refusal(["Name,Age,Evaluator,Score\nSam,12,Gail,9\nSam,10,Stan,3"])
+    .starts_with("Row 2: a later row gives Sam")
+}
+
+test "a child's scores don't go to whichever namesake the sheet lists first" {
+  expect refusal(["Name,Age,Gail\nSam,12,9", "Name,Bib,Age\nSam,1,10\nSam,2,12"])
+    .starts_with("Row 2: more than one child is called Sam")
+}
+
 test "a row that might be another child's is refused" {
   expect refusal([roster, "Name,Bib,Gail\nBen,1,5"])
     == "Row 2: bib 1 belongs to Ava, and not to Ben."
