@@ -1,3 +1,4 @@
+import random { Rng }
 import ./export { scores_csv }
 import ./helpers { Mark, grid_of, tryout_of }
 import ./sheet { read_sheet }
@@ -46,6 +47,45 @@ test "two children of one name and different ages aren't taken for one" {
 test "a child's scores don't go to whichever namesake the sheet lists first" {
   expect refusal(["Name,Age,Gail\nSam,12,9", "Name,Bib,Age\nSam,1,10\nSam,2,12"])
     .starts_with("Row 2: more than one child is called Sam")
+}
+
+// A row with a score from an evaluator of its own, so that the score shows whom the row went to.
+fn draw_row(edit rng: Rng, number: Int) -> Text {
+  name = ["Sam", "Sam", "Ava"][rng.below(3)]
+  (bib, age) = (["", "1", "2"][rng.below(3)], ["10", "10", "12"][rng.below(3)])
+  keeper = ["", "", "yes", "no"][rng.below(4)]
+  "{name},{bib},{age},{keeper},Coach {number},5"
+}
+
+// Says which child has each evaluator's score, or is none if a sheet is refused.
+fn owners(earlier: Str, rows: [Text]) -> Map<Text, Child>? {
+  headings = "Name,Bib,Age,GK,Evaluator,Score"
+  merged = merge_all(["{headings}\n{earlier}", "{headings}\n{rows.join("\n")}"]) catch _ {
+    return none
+  }
+
+  var found = Map<Text, Child>()
+  for evaluator in merged.tryout.evaluators {
+    for player in merged.tryout.players {
+      if player.scores.has(evaluator.id) { found[evaluator.name] = player.child }
+    }
+  }
+
+  found
+}
+
+test "who gets a score never depends on the order of the rows" {
+  var rng = random.new(1), accepted = 0
+  for _ in 0..3000 {
+    earlier = draw_row(edit rng, 0)
+    var rows = List.filled_by(rng.between(2, 4), at => draw_row(edit rng, at + 1))
+    before = owners(earlier, rows) else continue
+    rng.shuffle(edit rows)
+    expect (owners(earlier, rows) else continue) == before
+    accepted += 1
+  }
+
+  expect accepted >= 300
 }
 
 test "a row that might be another child's is refused" {
