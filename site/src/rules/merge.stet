@@ -1,7 +1,8 @@
 // Adds what a spreadsheet holds to a tryout, so that volunteers' sheets can come in one at a time.
+import unicode
 import ./names { are_same }
 import ./sheet { Entry, Problem, Sheet }
-import ./tryout { Child, Player, Tryout }
+import ./tryout { Bib, Child, Player, Tryout }
 
 pub data Merged {
   tryout: Tryout,
@@ -14,8 +15,11 @@ pub data Merged {
 pub fn merge(tryout: Tryout, sheet: Sheet) -> Merged fails Problem {
   var merged = Merged { tryout }
   var listed = Set<Int>(), scored = Set<(Int, Int)>()
+  var player_ids = List<Int>()
+  shared = shared_names(tryout.players, sheet.entries)
   for entry in sheet.entries {
-    player_id = enter_child(edit merged.tryout, entry)
+    player_id = enter_child(edit merged.tryout, entry, shared)
+    player_ids.push(player_id)
     if not listed.add(player_id) and not sheet.has_row_per_score {
       fail problem(entry, "this child is listed twice. If there are two, give each a bib.")
     }
@@ -33,8 +37,39 @@ pub fn merge(tryout: Tryout, sheet: Sheet) -> Merged fails Problem {
     }
   }
 
+  for at, entry in sheet.entries {
+    player = merged.tryout.player(player_ids[at]) else panic("each row's child was entered")
+    check_details(player.child, entry)
+  }
+
   merged.scores = scored.size
   merged
+}
+
+// Rows that disagree about a child may well be about two children.
+fn check_details(child: Child, entry: Entry) {
+  if (entry.age else child.age) != child.age {
+    fail problem(
+      entry,
+      "a later row gives {child.name} another age. If there are two, give each a bib.",
+    )
+  }
+
+  if (entry.is_keeper else child.is_keeper) != child.is_keeper {
+    fail problem(entry, "a later row disagrees about whether {child.name} is a goalkeeper.")
+  }
+}
+
+// The keys of the names that go with more than one bib, in the tryout or anywhere in the sheet.
+fn shared_names(players: [Player], entries: [Entry]) -> Set<Text> {
+  known = players.map(player => (player.child.name, player.child.bib))
+  var bibs = Map<Text, Bib>(), shared = Set<Text>()
+  for (name, given) in known + entries.map(entry => (entry.name, entry.bib)) {
+    (key, bib) = (unicode.name_key(name), given else continue)
+    if bibs.get_or_insert(key, bib) != bib { shared.add(key) }
+  }
+
+  shared
 }
 
 fn problem(entry: Entry, message: Str) -> Problem {
@@ -47,8 +82,8 @@ fn enter_evaluator(edit tryout: Tryout, name: Str) -> Int {
 }
 
 // Adds the child or updates their details, and returns their id.
-fn enter_child(edit tryout: Tryout, entry: Entry) -> Int {
-  if find_child(tryout.players, entry) is some(at) {
+fn enter_child(edit tryout: Tryout, entry: Entry, shared: Set<Text>) -> Int {
+  if find_child(tryout.players, entry, shared) is some(at) {
     (id, known) = (tryout.players[at].id, copy tryout.players[at].child)
     tryout.describe_player(id, Child {
       ..known,
@@ -74,7 +109,7 @@ fn enter_child(edit tryout: Tryout, entry: Entry) -> Int {
 }
 
 // A child is found by bib, or else by name. It fails rather than give a score to the wrong child.
-fn find_child(players: [Player], entry: Entry) -> Int? {
+fn find_child(players: [Player], entry: Entry, shared: Set<Text>) -> Int? {
   if entry.bib is some(bib) and players.find_where(player => player.child.bib == bib) is some(at) {
     owner = players[at].child.name
     if entry.name.is_empty() or are_same(owner, entry.name) { return at }
@@ -82,8 +117,10 @@ fn find_child(players: [Player], entry: Entry) -> Int? {
   }
 
   first = try players.find_where(player => is_namesake(player.child, entry))
-  if players[first + 1..].any(player => is_namesake(player.child, entry)) {
-    fail problem(entry, "more than one child is called {entry.name}, so the row needs a bib.")
+  if shared.has(unicode.name_key(entry.name))
+      or players[first + 1..].any(player => is_namesake(player.child, entry)) {
+    needy = if entry.bib is none { "the row" } else { "the one who’s already entered" }
+    fail problem(entry, "more than one child is called {entry.name}, so {needy} needs a bib.")
   }
 
   first
