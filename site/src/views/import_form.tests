@@ -38,6 +38,13 @@ test "a volunteer's file joins the tryout that's open, in one step that can be u
   expect columns(tab) == ["Ava Ben", "Cy Dee Flo", "Gus Eve"]
 }
 
+test "the preview says that a child's age will change" {
+  tab = open_with(small_tryout())
+  paste(tab, "Name,Age,Stan\nDee,10,4")
+  expect tab.texts(css(".findings li"))
+    == ["0 new children and 1 score.", "Changed details: Dee (age 12 to 10)."]
+}
+
 test "a sheet with a mistake changes nothing, even in the rows before it" {
   tab = open_with(small_tryout())
   paste(tab, "Name,Stan\nGus,9\nBen,55")
