@@ -1,4 +1,5 @@
 import test_tabs { BrowserTab, css, open_tab, wait }
+import ../rules/tryout { Age, Bib, Child }
 import ./pages { columns, open_with, small_tryout }
 
 with test_tabs
@@ -43,6 +44,18 @@ test "the preview says that a child's age will change" {
   paste(tab, "Name,Age,Stan\nDee,10,4")
   expect tab.texts(css(".findings li"))
     == ["0 new children and 1 score.", "Changed details: Dee (age 12 to 10)."]
+}
+
+test "the preview names a child who's already entered if and only if a detail changes" {
+  bib: Bib? = each(some(7), none)
+  known = Child { name: "Zed", age: 10, bib, is_keeper: each(true, false) }
+  var tryout = small_tryout()
+  tryout.remove_player(tryout.players[6].id)
+  id = tryout.add_player(known)
+
+  cells = "Name,Bib,Age,GK\nZed,{each("", "7")},{each("", "10", "11")},{each("", "yes", "no")}"
+  :ready(merged, findings) = try_import(cells, tryout, false) else panic("the sheet is sound")
+  expect findings.any(line => line.contains("Zed")) == (merged.tryout.player(id)?.child != known)
 }
 
 test "a sheet with a mistake changes nothing, even in the rows before it" {
