@@ -25,7 +25,9 @@ could then be sent down though no lower team needs that child. For now it isn't 
 
 1. **Import a sheet,** or type into **Scores**. A sheet has `Name` and `Age` columns, perhaps `Bib`
    and `Goalkeeper`, and then a column for each evaluator, or else `Evaluator` and `Score` columns.
-   Later sheets are merged in by bib or name.
+   Later sheets are merged in by bib or name. The preview names the columns that are skipped and
+   the children whose details would change. A sheet is refused if it's unclear which column to read,
+   which of two namesakes a row is about, or whether someone is a goalkeeper.
 2. On the **Board**, set each team's size, oldest age and goalkeepers from its menu. Drag a card to
    pin that child to a column, and the teams are proposed again around the pin. While you hold the
    card, the page says who else would move. Click a name for the scores and the reason.

@@ -3,7 +3,7 @@ import icons { Icon }
 import uploads
 import ../rules/merge { Merged, merge }
 import ../rules/sheet { Sheet, read_sheet }
-import ../rules/tryout { Tryout }
+import ../rules/tryout { Child, Tryout }
 import ../state
 import ./file_menu { replacement_warning }
 import ./form_dialog { FormDialog }
@@ -34,6 +34,16 @@ fn describe(start: Tryout, sheet: Sheet, merged: Merged) -> List<Text> {
     "{added.with_noun("new child", "new children")} and {merged.scores.with_noun("score", "scores")}.",
   ]
   if not newcomers.is_empty() { lines.push("New evaluators: {words.listed(newcomers)}.") }
+
+  var changed = List<Text>()
+  for at, player in start.players {
+    (was, now) = (player.child, merged.tryout.players[at].child)
+    if now != was {
+      changed.push("{was.name} ({differences(was, now).join(", ")})")
+    }
+  }
+
+  if not changed.is_empty() { lines.push("Changed details: {words.listed(changed)}.") }
   if merged.replaced > 0 {
     lines.push("{merged.replaced.with_noun("earlier score", "earlier scores")} will be replaced.")
   }
@@ -47,6 +57,17 @@ fn describe(start: Tryout, sheet: Sheet, merged: Merged) -> List<Text> {
   }
 
   lines
+}
+
+fn differences(was: Child, now: Child) -> List<Text> {
+  var parts = List<Text>()
+  if now.age != was.age { parts.push("age {was.age} to {now.age}") }
+  if now.bib != was.bib { parts.push("bib {words.bib(now)}") }
+  if now.is_keeper != was.is_keeper {
+    parts.push(if now.is_keeper { "now a goalkeeper" } else { "no longer a goalkeeper" })
+  }
+
+  parts
 }
 
 pub view ImportForm(on.close) {
