@@ -28,6 +28,36 @@ test "a tie for the last place is a toss-up" {
   expect doubts(agreed_tryout([9.0, 6.0, 6.0], [pair])) == ["sure", "2 at 0.50", "1 at 0.50"]
 }
 
+// Child 12 is half a millionth of a point above child 8, who was entered first and gets the place.
+test "ratings that are so close that they count as a tie are a toss-up too" {
+  var tryout = tryout_of([
+    [none, 5.0, none, 6.5, none, none],
+    [1.5, 9.5, none, 5.5, 7.5, none],
+    [9.5, none, none, none, none, 1.0],
+    [none, none, 5.0, none, 1.5, none],
+    [1.5, none, 4.0, 7.5, 3.0, 5.5],
+    [7.0, none, none, none, 5.5, none],
+    [none, 2.0, 3.0, none, none, 3.0],
+    [none, 6.5, none, 4.5, 9.0, none],
+    [2.5, none, none, 2.0, none, 4.5],
+    [5.5, none, none, none, none, none],
+    [2.5, none, 3.0, none, none, 9.5],
+    [6.0, none, none, 10.0, 5.5, none],
+    [none, none, none, none, 2.5, none],
+    [none, none, none, 6.5, none, 6.0],
+  ])
+
+  tryout.add_team("Red", Limits { size: 12, keepers: 0 })
+  if each(false, true) {
+    for keeper in [8, 12] {
+      change_child(edit tryout, keeper, child => child.is_keeper = true)
+    }
+  }
+
+  found = doubts(tryout)
+  expect (found[8], found[12]) == ("12 at 0.50", "8 at 0.50")
+}
+
 test "more caution flags a wider gap" {
   var tryout = agreed_tryout([9.0, 6.4, 6.0, 3.0], [pair, pair])
   expect doubts(tryout)[1] == "sure"
