@@ -2,6 +2,7 @@
 import ./board { Board }
 import ./grounds { Grounds }
 import ./keepers { most_filled_below }
+import ./promises { is_passed_over }
 import ./ratings { Rating, Ratings }
 import ./tryout { Caution }
 
@@ -59,6 +60,40 @@ pub spec fn are_rivals(board: Board, ratings: Ratings, child: Size, rival: Size)
     and ratings.by_child.get(child) is some(some(first))
     and ratings.by_child.get(rival) is some(some(second))
     and first.circle == second.circle
+}
+
+// No close call between two field players of the main circle is missed, for either of them.
+pub spec fn flags_field_players(
+  board: Board,
+  ratings: Ratings,
+  caution: Caution,
+  doubts: [Doubt?],
+) -> Bool {
+  every holder in 0..board.players.size {
+    every challenger in 0..board.players.size {
+      if is_too_close(board, ratings, caution, holder, challenger) {
+        doubts.get(holder) is some(some(:close(_)))
+          and doubts.get(challenger) is some(some(:close(_)))
+      }
+    }
+  }
+}
+
+// The challenger is young enough for the holder's higher team, and may well be the stronger.
+spec fn is_too_close(
+  board: Board,
+  ratings: Ratings,
+  caution: Caution,
+  holder: Size,
+  challenger: Size,
+) -> Bool {
+  are_rivals(board, ratings, holder, challenger)
+    and is_passed_over(board, challenger, holder)
+    and ratings.by_child.get(holder) is some(some(upper))
+    and ratings.by_child.get(challenger) is some(some(lower))
+    and upper.circle == 0
+    and ratings.chance_of_upset(upper, lower) is some(chance)
+    and chance >= caution.chance
 }
 
 pub spec fn names_rivals_in_range(doubts: [Doubt?]) -> Bool {

@@ -1,6 +1,6 @@
 // All that's worked out from a tryout. Each list here is in the order of the tryout's players.
 import ./board { Board }
-import ./doubts { Doubt, are_rivals, find_doubts }
+import ./doubts { Doubt, are_rivals, find_doubts, flags_field_players }
 import ./draft { Proposal }
 import ./grounds { Grounds, find_grounds }
 import ./keepers { too_many_teams }
@@ -100,6 +100,8 @@ pub fn Standings.new(tryout: Tryout) -> Standings {
   claim every child, doubt in result.doubts {
     if doubt is some(:close(call)) { are_rivals(result.board, result.ratings, child, call.rival) }
   }
+
+  claim flags_field_players(result.board, result.ratings, tryout.caution, result.doubts)
 
   ratings = Ratings(tryout)
   strengths = ratings.by_child.map(rating => strength(rating?.value))
