@@ -55,7 +55,7 @@ faithfully is only tested. Below, a *ranked* child is one who has a score and no
 | An accepted pin is followed | The child ends up in that column, and nobody else who's pinned moves. A pin is refused only for age or a team that's all pins. One is dropped only if its team has gone, the child is too old, or the team has more pins than places. | That the page takes those steps, and which pins go when there are too many. Page tests check every pin after each event. |
 | A team gets its goalkeepers | A team is short of one, with a place that no pin or goalkeeper holds, only if every ranked goalkeeper who's young enough is on it or above it. | That no team is short while one above has an extra who'd fit it. |
 | Goalkeepers are held back when, and only when, it fills a place | One who's held back always gets a place, so none is left out for a weaker child. The board is the one that picking with nobody held back gives, unless it has fewer unfilled goalkeepers' places than that one, or that one leaves a team short below a team with an extra and an unpinned goalkeeper who'd fit. | That each single hold fills a place, that no hold is missed, which goalkeeper it is, and the reason that's shown. See the open question. |
-| A second look is fresh | Each child in doubt is paired with an available evaluator who hasn't scored them, unless there is none. A close call is between two unpinned children in different columns. | Which calls are close, and how the work is shared. |
+| A second look is fresh | Each child in doubt is paired with an available evaluator who hasn't scored them, unless there is none. A close call is between two unpinned children in different columns. Two such field players of the main circle are both flagged whenever the lower is young enough for the higher team, and the estimated chance reaches the level of caution. | That estimate, close calls that involve a goalkeeper, which rival is named, and how the work is shared. |
 | The board can always be worked out | Working out the ratings, teams, reasons, flags and pairings always ends, and never panics, with the three exceptions below. | That the search stops at its limit. |
 
 **Where the proofs stop.**

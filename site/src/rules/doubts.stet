@@ -1,8 +1,8 @@
 // Finds the children whose placement the scores don't settle.
 import ./board { Board }
-import ./grounds { Grounds }
+import ./grounds { Grounds, has_only_keepers_in_goal }
 import ./keepers { most_filled_below }
-import ./promises { is_passed_over }
+import ./promises { is_passed_over, keeps_field_order }
 import ./ratings { Rating, Ratings }
 import ./tryout { Caution }
 
@@ -19,12 +19,15 @@ pub fn find_doubts(
   board: Board,
   grounds: [Grounds],
   ratings: Ratings,
+  strengths: [Int?],
   caution: Caution,
 ) -> List<Doubt?> {
   require ratings.by_child.size == board.players.size
-  require grounds.size == board.players.size
+  require grounds.size == board.players.size and strengths.size == board.players.size
+  proved require keeps_field_order(board, strengths) and has_only_keepers_in_goal(board, grounds)
   claim result.size == board.players.size
   claim names_rivals_in_range(result)
+  claim flags_field_players(board, ratings, caution, result)
 
   claim every child, rating in ratings.by_child {
     match rating {
@@ -43,10 +46,9 @@ pub fn find_doubts(
   List.filled_by(board.players.size, child => match ratings.by_child[child] {
     none => some(Doubt.unseen)
     some(rating) if rating.circle != 0 => some(Doubt.unlinked)
-    some(rating) => match closest_call(board, grounds, ratings, spare_keepers, child, rating) {
-      some(call) if call.chance >= caution.chance => some(Doubt.close(call))
-      else => none
-    }
+    some(rating) => closest_call(
+      board, grounds, ratings, strengths, caution, spare_keepers, child, rating,
+    ).map(call => Doubt.close(call))
   })
 }
 
@@ -102,19 +104,30 @@ pub spec fn names_rivals_in_range(doubts: [Doubt?]) -> Bool {
   }
 }
 
+// The closest of the child's calls that are too close, if any is.
 fn closest_call(
   board: Board,
   grounds: [Grounds],
   ratings: Ratings,
+  strengths: [Int?],
+  caution: Caution,
   spare_keepers: [Int],
   child: Size,
   rating: Rating,
 ) -> CloseCall? {
   proved require ratings.by_child.size == board.players.size and grounds.size == board.players.size
-  proved require spare_keepers.size == board.teams.size
+  proved require strengths.size == board.players.size and spare_keepers.size == board.teams.size
   proved require child < board.players.size and identical(ratings.by_child[child], some(rating))
+  proved require keeps_field_order(board, strengths) and has_only_keepers_in_goal(board, grounds)
   claim if result is some(call) {
-    call.rival < board.players.size and are_rivals(board, ratings, child, call.rival)
+    call.rival < board.players.size
+      and are_rivals(board, ratings, child, call.rival)
+      and call.chance >= caution.chance
+  }
+
+  claim result is not none or every rival in 0..board.players.size {
+    not is_too_close(board, ratings, caution, child, rival)
+      and not is_too_close(board, ratings, caution, rival, child)
   }
 
   var closest: CloseCall? = none
@@ -123,17 +136,22 @@ fn closest_call(
     is_above = board.places[child] < board.places[rival]
     (holder, challenger) = if is_above { (child, rival) } else { (rival, child) }
     if not could_take_place(board, spare_keepers, challenger, holder) { continue }
+
+    // If the stronger child is the lower one, it wasn't their ratings that decided it.
+    if is_stronger(strengths, challenger, holder) { continue }
     chance = if is_above {
       ratings.chance_of_upset(rating, rival_rating) else continue
     } else {
       ratings.chance_of_upset(rival_rating, rating) else continue
     }
 
-    // If the stronger child is the lower one, it wasn't their ratings that decided it.
-    if chance > 0.5 { continue }
+    if not (chance >= caution.chance) { continue }
     if closest is some(best) and best.chance >= chance { continue }
-    if is_needed_below(board, grounds, ratings, challenger, holder) { continue }
-    closest = CloseCall { rival, chance }
+    if is_needed_below(board, grounds, strengths, challenger, holder) { continue }
+
+    // The ratings of two who are ranked as a tie may still differ by a hair.
+    is_tie = strengths[child] == strengths[rival]
+    closest = CloseCall { rival, chance: if is_tie { 0.5 } else { chance } }
   }
 
   closest
@@ -156,11 +174,11 @@ fn could_take_place(board: Board, spare_keepers: [Int], challenger: Size, holder
 fn is_needed_below(
   board: Board,
   grounds: [Grounds],
-  ratings: Ratings,
+  strengths: [Int?],
   challenger: Size,
   holder: Size,
 ) -> Bool {
-  proved require ratings.by_child.size == board.players.size and grounds.size == board.players.size
+  proved require strengths.size == board.players.size and grounds.size == board.players.size
   proved require challenger < board.players.size
     and holder < board.players.size
     and board.is_placed(holder)
@@ -184,8 +202,9 @@ fn is_needed_below(
     if place > upper and grounds[child].is_in_goal() { filled += 1 }
 
     // An extra whose turn came after the holder's could be held back instead.
-    is_later_extra =
-      place == upper and grounds[child] is :by_rating(_) and not is_higher(ratings, child, holder)
+    is_later_extra = place == upper
+      and grounds[child] is :by_rating(_)
+      and not is_stronger(strengths, child, holder)
     if child != challenger and (place > upper or child == holder or is_later_extra) {
       others.push(child)
     }
@@ -194,8 +213,6 @@ fn is_needed_below(
   most_filled_below(board, upper, others) < filled
 }
 
-fn is_higher(ratings: Ratings, child: Size, other: Size) -> Bool {
-  ratings.by_child[child] is some(first)
-    and ratings.by_child[other] is some(second)
-    and first.value > second.value
+fn is_stronger(strengths: [Int?], child: Size, other: Size) -> Bool {
+  strengths[child] is some(first) and strengths[other] is some(second) and first > second
 }

@@ -14,10 +14,17 @@ pub type Grounds =
 
 pub fn Grounds.is_in_goal(self) -> Bool { self is :in_goal(_) | :held_back(_) }
 
+pub spec fn has_only_keepers_in_goal(board: Board, grounds: [Grounds]) -> Bool {
+  every child, reason in grounds {
+    if reason.is_in_goal() { board.players.get(child)?.child.is_keeper == true }
+  }
+}
+
 pub fn find_grounds(board: Board, strengths: [Int?]) -> List<Grounds> {
   require strengths.size == board.players.size
   proved require every strength in strengths { strength != Int.min_value() }
   claim result.size == board.players.size
+  claim has_only_keepers_in_goal(board, result)
 
   var grounds = List.filled(board.players.size, Grounds.unscored)
   var ranking = List<Size>()

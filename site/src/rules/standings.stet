@@ -118,7 +118,7 @@ pub fn Standings.new(tryout: Tryout) -> Standings {
   Proposal { board, is_cut_short } = propose(tryout, strengths)
   uncorrected = propose(tryout, tryout.players.map(player => strength(player.average()))).board
   grounds = find_grounds(board, strengths)
-  doubts = find_doubts(board, grounds, ratings, tryout.caution)
+  doubts = find_doubts(board, grounds, ratings, strengths, tryout.caution)
   pairing = pair_up(tryout, doubts, ratings.circles.first()?.evaluators else [])
   Standings { ratings, strengths, board, is_cut_short, uncorrected, grounds, doubts, pairing }
 }
