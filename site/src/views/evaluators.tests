@@ -83,3 +83,9 @@ test "a line is thicker where more children are shared" {
   expect tab.attribute(css("line[data-tip*='share 4']"), "stroke-width")?.to_float() == 7.0
   expect tab.attribute(css("line[data-tip*='share 1']"), "stroke-width")?.to_float() == 2.5
 }
+
+test "the keyboard can find out how many children two evaluators share" {
+  tab = open_evaluators()
+  tab.press_in(css("summary"), "enter")
+  expect tab.texts(css("details li")) == ["Gail and Stan share 4 children"]
+}

@@ -104,3 +104,12 @@ test "a score that's still being typed is kept when the sheet is closed" {
   tab.click("Close")
   expect columns(tab)[0] == "Gus Ava"
 }
+
+test "the sheet says where a child would be without the correction" {
+  tab = open_with(small_tryout())
+  tab.press_in(card("Ben"), "enter")
+  expect tab.has_text(css("dialog"), "Without the correction: Blues")
+  tab.click("Close")
+  tab.press_in(card("Ava"), "enter")
+  expect tab.has_text(css("dialog"), "Without the correction: Reds")
+}
