@@ -1,7 +1,7 @@
 import json
-import test_tabs { BrowserTab, css, open_tab }
+import test_tabs { BrowserTab, css, in_row, open_tab }
 import ./rules/tryout { Tryout }
-import ./views/pages { go_to, open_with, small_tryout }
+import ./views/pages { card, go_to, open_with, small_tryout }
 
 with test_tabs
 
@@ -12,6 +12,31 @@ test "every screen fits a phone" {
     go_to(tab, screen.label)
     expect not tab.overflows_horizontally(css("html"))
   }
+}
+
+// A tooltip shows for the keyboard only if it's on something that takes the focus.
+test "the keyboard can find out all that the other tooltips say" {
+  tab = open_tab("/")
+  for screen in Screen.all {
+    go_to(tab, screen.label)
+
+    // A dot's figures are on the child's sheet. Any new kind of tooltip needs checking here.
+    expect tab.count(css("[data-tip]:not(button, .dot, .shift, line)")) == 0
+  }
+
+  go_to(tab, "Board")
+  for name in tab.texts(css(".player:has(.shift) .name")) {
+    tip = tab.attribute(in_row(name, css(".shift")), "data-tip") else panic("it has a tip")
+    tab.press_in(card(name), "enter")
+    expect tab.has_text(css("dialog"), tip)
+    tab.press("escape")
+  }
+
+  go_to(tab, "Evaluators")
+  tab.press_in(css("summary"), "enter")
+  listed = tab.texts(css("details li"))
+  expect listed.size == tab.count(css("line[data-tip]"))
+  for link in listed { expect tab.count(css("line[data-tip='{link}']")) == 1 }
 }
 
 // Reads the board back, and holds it to the rules as its own headers state them.
