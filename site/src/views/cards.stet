@@ -74,7 +74,7 @@ view Unpin(card: Card) {
 }
 
 view Shift(column: Str, has_risen: Bool) {
-  live tip = "Without the correction: {column}"
+  live tip = words.without_correction(column)
 
   <span class="shift" class.risen={has_risen} role="img" aria-label={@tip} data-tip={@tip}>
     <Icon name={if has_risen { icons.arrow_up } else { icons.arrow_down }}/>

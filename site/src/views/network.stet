@@ -40,6 +40,10 @@ fn links_of(tryout: Tryout, nodes: [Node]) -> List<Link> {
 fn Node.x(self, radius: F64 = ring_radius) -> F64 { (radius * @angle.cos()).round_to(1) }
 fn Node.y(self, radius: F64 = ring_radius) -> F64 { (radius * @angle.sin()).round_to(1) }
 
+fn Link.description(self) -> Text {
+  "{@from.name} and {@to.name} share {words.children(@shared)}"
+}
+
 pub view Network(tryout: Tryout, ratings: Ratings) {
   live nodes = nodes_of(tryout, ratings)
   live links = links_of(tryout, @nodes)
@@ -60,11 +64,19 @@ pub view Network(tryout: Tryout, ratings: Ratings) {
           x2={link.to.x()}
           y2={link.to.y()}
           stroke-width={1.0 + 6.0 * F64(link.shared) / F64(@most)}
-          data-tip="{link.from.name} and {link.to.name} share {words.children(link.shared)}"
+          data-tip={link.description()}
         />
       }
       for node in @nodes { <Dot node={node}/> }
     </svg>
+    if not @links.is_empty() {
+      <details>
+        <summary>"List the links"</summary>
+        <ul>
+          for link in @links key (link.from.id, link.to.id) { <li>{link.description()}</li> }
+        </ul>
+      </details>
+    }
   </figure>
 }
 

@@ -34,6 +34,9 @@ pub view PlayerSheet(child: Size, on.close) {
         </button>
       </header>
       <Figures player={@player} child={child}/>
+      <p class="muted">
+        {words.without_correction(@board.column_name(state.standings.uncorrected.places[child]))}
+      </p>
       <p class="reason">
         if state.standings.doubts[child] is some(doubt) {
           <DoubtTag doubt={doubt}/>" {words.doubt_reason(state.standings, child, doubt)}"

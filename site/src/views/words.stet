@@ -53,6 +53,8 @@ pub fn refusal(board: Board, child: Size, column: Size, reason: Refusal) -> Text
   }
 }
 
+pub fn without_correction(column: Str) -> Text { "Without the correction: {column}" }
+
 pub fn about(child: Child) -> Text {
   if child.is_keeper { "Age {child.age}, goalkeeper" } else { "Age {child.age}" }
 }
