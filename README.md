@@ -9,7 +9,7 @@ It's written in Stet, whose pages are experimental, and it has only been tried i
     stet prove
     stet release        # writes the site to site/dist
 
-## An open question
+## Open questions
 
 Two of the goalkeepers' rules below very rarely conflict. No team may keep an extra whom a short
 team could use, and nobody is held back just so that a younger one's turn comes. If only such a hold
@@ -18,8 +18,22 @@ that hold fills no place. It showed in 1 of 4 million drawn tryouts that were ne
 goalkeepers, and keepers.tests has the case.
 
 **May a goalkeeper be held back just to bring up a younger one's turn, if that fills a place?** With
-that allowed, the same 4 million showed no such case, and the search would be simpler. But a child
-could then be sent down though no lower team needs that child. For now it isn't allowed.
+that allowed, the same 4 million showed no such case, the search would be simpler, and none of 3,000
+drawn clubs of 200 children met its limit. But a child could then be sent down though no lower team
+needs that child. It would change none of 6,000 drawn boards for 60 children, about 1 in 350 for
+120, and about 1 in 60 for 200 children with 40 goalkeepers. For now it's allowed only when the
+search meets its limit.
+
+**Should a child who loses a place to an unlinked one be flagged too?** Only the unlinked child is.
+The other's sheet may just say "Placed by rating", though the two ratings may be on different
+scales.
+
+**Should the second-look list stay as it was printed?** It's worked out again after every change. So
+if one slip's scores are saved first, another's children may be gone, or under another evaluator.
+Their scores then have to be typed into **Scores**.
+
+**Should an import ask before it takes a column for an evaluator?** Any unknown heading over small
+numbers or blanks is one, such as "Years played". The preview names it under "New evaluators".
 
 ## Using it
 
@@ -37,7 +51,8 @@ could then be sent down though no lower team needs that child. For now it isn't 
    list changes, and count once you save them.
 
 Changes can be undone until the page is reloaded or another tab saves. The **Tryout** menu downloads
-the rosters, or a copy for another coach.
+the rosters, or a copy for another coach. The page warns before anything but the untouched sample is
+replaced.
 
 ## The rules that it keeps
 
@@ -51,10 +66,10 @@ faithfully is only tested. Below, a *ranked* child is one who has a score and no
 | A missing score never counts as zero | A score can't be zero. A child has a rating if and only if they have a score. It's their average, which is never below their lowest score, less the lean of those who scored them. One with none is flagged, and only a pin can put them on a team. | The average's exact value, and that an import reads blanks as missing. |
 | Evaluators are compared only through a chain of shared children | The evaluators who are fitted together are always joined by such a chain. No two circles share a child, and a child is rated in the circle that has all of their evaluators. One outside the main circle is flagged, and no close call crosses circles. | The fit itself, which circle is the main one, and that one circle's scores don't change another's ratings. |
 | No team is over its size or age limit | It holds of every board, whatever is pinned, and for goalkeepers too. | |
-| Nobody is passed over | Children are ranked by their corrected ratings, in millionths of a point, and a tie goes to whoever was entered first. No ranked child is left out while a team that they're young enough for has room. No such team above a ranked field player has room, or picks a weaker field player, or picks more weaker goalkeepers than it asks for. | |
+| Nobody is passed over | Children are ranked by their corrected ratings, in millionths of a point, and a tie goes to whoever was entered first. No ranked child is left out while a team that they're young enough for has room. No such team above a ranked field player has room, or picks a weaker field player, or picks more weaker goalkeepers than it asks for. | That a team puts a weaker goalkeeper ahead only if it would otherwise be short. |
 | An accepted pin is followed | The child ends up in that column, and nobody else who's pinned moves. A pin is refused only for age or a team that's all pins. One is dropped only if its team has gone, the child is too old, or the team has more pins than places. | That the page takes those steps, and which pins go when there are too many. Page tests check every pin after each event. |
 | A team gets its goalkeepers | A team is short of one, with a place that no pin or goalkeeper holds, only if every ranked goalkeeper who's young enough is on it or above it. | That no team is short while one above has an extra who'd fit it. |
-| Goalkeepers are held back when, and only when, it fills a place | One who's held back always gets a place, so none is left out for a weaker child. The board is the one that picking with nobody held back gives, unless it has fewer unfilled goalkeepers' places than that one, or that one leaves a team short below a team with an extra and an unpinned goalkeeper who'd fit. | That each single hold fills a place, that no hold is missed, which goalkeeper it is, and the reason that's shown. See the open question. |
+| Goalkeepers are held back when, and only when, it fills a place | One who's held back always gets a place, so none is left out for a weaker child. The board is the one that picking with nobody held back gives, unless it has fewer unfilled goalkeepers' places than that one, or that one leaves a team short below a team with an extra and an unpinned goalkeeper who'd fit. | That each single hold fills a place, that no hold is missed, which goalkeeper it is, and the reason that's shown. See the first open question. |
 | A second look is fresh | Each child in doubt is paired with an available evaluator who hasn't scored them, unless there is none. A close call is between two unpinned children in different columns. Two such field players of the main circle are both flagged whenever the lower is young enough for the higher team, and the estimated chance reaches the level of caution. | That estimate, close calls that involve a goalkeeper, which rival is named, and how the work is shared. |
 | The board can always be worked out | Working out the ratings, teams, reasons, flags and pairings always ends, and never panics, with the three exceptions below. | That the search stops at its limit. |
 
@@ -67,10 +82,12 @@ faithfully is only tested. Below, a *ranked* child is one who has a score and no
   advises is proved to be allowed. Whether the result did better, and placed everyone who was held,
   is checked on every call. If not, the search goes on, and in the end nobody is held back. Tests
   check that its advice never fails in that way, and that its cache and shortcuts change no answer.
+  A search that never held anyone back would meet every claim.
 - The goalkeepers' rules are tested on drawn tryouts of up to 40 children, 10 teams and 24
   goalkeepers, on 100,000 small ones that are crowded with goalkeepers, and on clubs of 60. A slow
   model that tries every way checks those with up to 13 children, and 400 larger ones with up to 7
-  goalkeepers. Some mistakes show once in a million, so after a change to keepers.stet, run
+  goalkeepers. The limit on the search is tested on 40 clubs of up to 400 children, by the memory
+  that it takes. Some mistakes show once in a million, so after a change to keepers.stet, run
   `stet test site/src/rules/keepers.tests --for 10m`.
 
 ## What was decided where the brief is silent
@@ -102,8 +119,8 @@ faithfully is only tested. Below, a *ranked* child is one who has a score and no
     up next can get the team's last place.
   - With 300 children and 25 goalkeepers, the board is worked out in about 50 ms. With 100
     goalkeepers and six age limits, it takes a second or more.
-  - The search has a limit, which is counted in work and so is the same on every machine. After about
-    a second it starts again, and allows a hold that only brings up a younger one's turn. That
+  - The search has a limit, which is counted in work and so is the same on every machine. After
+    about a second it starts again, and allows a hold that only brings up a younger one's turn. That
     happens to about 1 in 400 clubs with 200 children and 40 goalkeepers. After four seconds more,
     nobody is held back, and the board says so. Then a team may be short below one with an extra.
     That has only been seen with 80 goalkeepers or more. The plain averages' board has a search of

@@ -145,6 +145,7 @@ fn closest_call(
       ratings.chance_of_upset(rival_rating, rating) else continue
     }
 
+    // Written this way, it also leaves out a chance that isn't a number.
     if not (chance >= caution.chance) { continue }
     if closest is some(best) and best.chance >= chance { continue }
     if is_needed_below(board, grounds, strengths, challenger, holder) { continue }

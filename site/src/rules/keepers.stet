@@ -48,8 +48,8 @@ pub type Draft {
   claim every next in @waiting { next.held_by is none or next.role == :held_keeper }
 
 // Any hold has to fill a place. The strict rule also refuses one that does so only by bringing up a
-// younger goalkeeper's turn, which can take far longer to work out. A browser gets through about 20
-// million of work in a second.
+// younger goalkeeper's turn, which can take far longer to work out. A browser does about 20 million
+// units of work in a second.
 pub table Rule | most_work: Int {
   strict       | 15_000_000
   lenient      | 75_000_000

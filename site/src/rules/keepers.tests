@@ -179,9 +179,9 @@ test "of two goalkeepers of one age the weaker is held back, though the stronger
   expect places(teams, [11, 11, 10, 12, 11, 12, 12].map(keeper)) == [0, 3, 2, 0, 1, 1, 4]
 }
 
-// This is README.md's open question. The fifth can't be the first team's extra, since the last team
-// is short. Only holding the first would get the fifth there, and that just brings up others'
-// turns.
+// This is README.md's first open question. The fifth can't be the first team's extra, since the
+// last team is short. Only holding the first would get the fifth there, and that just brings up
+// others' turns.
 test "a goalkeeper can still be held back without filling a place, where two rules conflict" {
   teams = [
     by_rating(1, 10),
@@ -309,7 +309,7 @@ fn draw_crowded_tryout(edit rng: Rng) -> Tryout {
   )
 }
 
-// The seed is fixed, since about one of these in 4 million is README.md's open question.
+// The seed is fixed, since about one of these in 4 million is README.md's first open question.
 test "both rules hold for tryouts that are crowded with goalkeepers" {
   set_time_limit(5m)
   var rng = random.new(1)
