@@ -179,6 +179,11 @@ test "of two goalkeepers of one age the weaker is held back, though the stronger
   expect places(teams, [11, 11, 10, 12, 11, 12, 12].map(keeper)) == [0, 3, 2, 0, 1, 1, 4]
 }
 
+test "a stronger goalkeeper isn't sent down in place of a weaker one of the same age" {
+  children = [keeper(11), keeper(10), keeper(10), keeper(11), field(10), field(10)]
+  expect places([any_age, any_age, under_11], children) == [0, 0, 2, 1, 1, 2]
+}
+
 // This is README.md's first open question. The fifth can't be the first team's extra, since the
 // last team is short. Only holding the first would get the fifth there, and that just brings up
 // others' turns.
