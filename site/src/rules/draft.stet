@@ -7,7 +7,7 @@ import ./promises {
   has_every_pin, has_no_keeper_below, has_nobody_weaker_placed, has_only_pins,
   holds_back_only_for_gain, is_field_pick_on, is_keeper_on, is_no_worse_than, is_pinned_to,
   is_ranked, is_spare, is_straight, is_wasted_on, keepers_ahead_of, keepers_on, keeps_field_order,
-  keeps_field_players_up, leaves_nobody_out, limits_keepers_ahead, outranks, passes_nobody_over,
+  keeps_field_players_up, keeps_keeper_order, leaves_nobody_out, limits_keepers_ahead, outranks, passes_nobody_over,
   places_held_keepers, places_unscored_by_pin, wastes_a_keeper,
 }
 import ./tryout { Pin }
@@ -50,7 +50,7 @@ pub fn pick_teams(pinned: Board, strengths: [Int?], rules: [Rule] = Rule.all) ->
   claim identical(result.board.players, pinned.players) and result.board.teams == pinned.teams
   claim follows_pins(result.board) and places_unscored_by_pin(result.board, strengths)
   claim leaves_nobody_out(result.board, strengths)
-  claim keeps_field_order(result.board, strengths)
+  claim keeps_field_order(result.board, strengths) and keeps_keeper_order(result.board, strengths)
   claim keeps_field_players_up(result.board, strengths, result.board.teams.size)
   claim limits_keepers_ahead(result.board, strengths)
   claim fills_goals(result.board, strengths) and places_held_keepers(result.board, strengths)

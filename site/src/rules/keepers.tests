@@ -325,6 +325,26 @@ test "both rules hold for tryouts that are crowded with goalkeepers" {
   }
 }
 
+fn expect_keepers_in_order(tryout: Tryout) {
+  board = shown_board(tryout)
+  keepers = ranking_of(tryout).filter(child => board.is_keeper(child) and board.is_placed(child))
+  for at, stronger in keepers {
+    for weaker in keepers[at + 1..] {
+      expect board.places[stronger] <= board.places[weaker]
+        or not board.is_young_enough(stronger, board.places[weaker])
+        or not board.is_young_enough(weaker, board.places[stronger])
+    }
+  }
+}
+
+test "of two goalkeepers who could swap, the stronger is never on the lower team" (seed: u32) {
+  var rng = random.new(seed)
+  for _ in 0..20 {
+    expect_keepers_in_order(draw_crowded_tryout(edit rng))
+    expect_keepers_in_order(draw_larger_tryout(edit rng, 24))
+  }
+}
+
 test "both rules hold if the search is lenient" (seed: u32) {
   var rng = random.new(seed)
   for _ in 0..10 {

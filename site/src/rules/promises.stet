@@ -95,6 +95,30 @@ pub spec fn is_passed_over(board: Board, child: Size, rival: Size) -> Bool {
     and board.is_young_enough(child, board.places[rival])
 }
 
+// Of two goalkeepers who could swap teams, the stronger is never on the lower one.
+pub spec fn keeps_keeper_order(board: Board, strengths: [Int?]) -> Bool {
+  every child in 0..board.players.size {
+    every rival in 0..board.players.size {
+      if is_ranked(board, strengths, child)
+          and is_ranked(board, strengths, rival)
+          and outranks(strengths, child, rival) {
+        not could_swap_up(board, child, rival)
+      }
+    }
+  }
+}
+
+// Both are goalkeepers, the rival is on a higher team, and each is young enough for the other's.
+pub spec fn could_swap_up(board: Board, child: Size, rival: Size) -> Bool {
+  require child < board.players.size and rival < board.players.size
+
+  board.is_keeper(child)
+    and board.is_keeper(rival)
+    and board.places[rival] < board.places[child] < board.teams.size
+    and board.is_young_enough(child, board.places[rival])
+    and board.is_young_enough(rival, board.places[child])
+}
+
 // No team that a field player is young enough for leaves a place empty while they're below it.
 pub spec fn keeps_field_players_up(board: Board, strengths: [Int?], teams: Int) -> Bool {
   every child, place in board.places {

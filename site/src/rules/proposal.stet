@@ -4,7 +4,7 @@ import ./draft { Proposal, pick_teams }
 import ./keepers { too_many_teams }
 import ./promises {
   fills_goals, follows_pins, has_every_pin, has_only_pins, holds_back_only_for_gain, is_fitting_pin,
-  is_pinned_to, keeps_field_order, keeps_field_players_up, leaves_nobody_out, limits_keepers_ahead,
+  is_pinned_to, keeps_field_order, keeps_field_players_up, keeps_keeper_order, leaves_nobody_out, limits_keepers_ahead,
   pinned_to, places_held_keepers, places_unscored_by_pin,
 }
 import ./tryout { Tryout }
@@ -15,7 +15,7 @@ pub fn propose(tryout: Tryout, strengths: [Int?]) -> Proposal {
   claim identical(result.board.players, tryout.players) and result.board.teams == tryout.teams
   claim follows_pins(result.board) and places_unscored_by_pin(result.board, strengths)
   claim leaves_nobody_out(result.board, strengths)
-  claim keeps_field_order(result.board, strengths)
+  claim keeps_field_order(result.board, strengths) and keeps_keeper_order(result.board, strengths)
   claim keeps_field_players_up(result.board, strengths, result.board.teams.size)
   claim limits_keepers_ahead(result.board, strengths)
   claim fills_goals(result.board, strengths) and places_held_keepers(result.board, strengths)

@@ -6,7 +6,7 @@ import ./grounds { Grounds, find_grounds }
 import ./keepers { too_many_teams }
 import ./promises {
   fills_goals, follows_pins, holds_back_only_for_gain, is_passed_over, keeps_field_order,
-  keeps_field_players_up, leaves_nobody_out, limits_keepers_ahead, places_held_keepers,
+  keeps_field_players_up, keeps_keeper_order, leaves_nobody_out, limits_keepers_ahead, places_held_keepers,
 }
 import ./proposal { propose }
 import ./ratings { Ratings }
@@ -59,6 +59,7 @@ pub fn Standings.new(tryout: Tryout) -> Standings {
 
   claim leaves_nobody_out(result.board, result.strengths)
   claim keeps_field_order(result.board, result.strengths)
+  claim keeps_keeper_order(result.board, result.strengths)
   claim keeps_field_players_up(result.board, result.strengths, tryout.teams.size)
   claim limits_keepers_ahead(result.board, result.strengths)
   claim fills_goals(result.board, result.strengths)
