@@ -70,6 +70,7 @@ faithfully is only tested. Below, a *ranked* child is one who has a score and no
 | An accepted pin is followed | The child ends up in that column, and nobody else who's pinned moves. A pin is refused only for age or a team that's all pins. One is dropped only if its team has gone, the child is too old, or the team has more pins than places. | That the page takes those steps, and which pins go when there are too many. Page tests check every pin after each event. |
 | A team gets its goalkeepers | A team is short of one, with a place that no pin or goalkeeper holds, only if every ranked goalkeeper who's young enough is on it or above it. | That no team is short while one above has an extra who'd fit it. |
 | Goalkeepers are held back when, and only when, it fills a place | One who's held back always gets a place, so none is left out for a weaker child. The board is the one that picking with nobody held back gives, unless it has fewer unfilled goalkeepers' places than that one, or that one leaves a team short below a team with an extra and an unpinned goalkeeper who'd fit. | That each single hold fills a place, that no hold is missed, which goalkeeper it is, and the reason that's shown. See the first open question. |
+| A stronger goalkeeper is never below a weaker one | Of two ranked goalkeepers who are each young enough for the other's team, the stronger isn't on the lower team. Where anyone was held back, that's checked on every call. | That putting them in order always works, and leaves no more places unfilled. |
 | A second look is fresh | Each child in doubt is paired with an available evaluator who hasn't scored them, unless there is none. A close call is between two unpinned children in different columns. Two such field players of the main circle are both flagged whenever the lower is young enough for the higher team, and the estimated chance reaches the level of caution. | That estimate, close calls that involve a goalkeeper, which rival is named, and how the work is shared. |
 | The board can always be worked out | Working out the ratings, teams, reasons, flags and pairings always ends, and never panics, with the three exceptions below. | That the search stops at its limit. |
 
@@ -110,13 +111,16 @@ faithfully is only tested. Below, a *ranked* child is one who has a score and no
     one's turn comes. That's judged both as the draft stands, and as if the picks so far were pins
     and no weaker goalkeeper had been held back yet. Either is enough.
   - The lower teams take a held goalkeeper in their turn, who passes over a team only if that's what
-    it takes to fill the place. Nobody else passes over a team, so the only young goalkeeper can
-    still be a higher team's first pick.
+    it takes to fill the place. Nobody else passes over a team in this draft, so the only young
+    goalkeeper can still be a higher team's first pick.
   - No team has an unpinned extra goalkeeper who is young enough for a lower team that is short of
     one and has a place that no pin or goalkeeper holds. That comes first in the rare case where
     filling that place leaves a team further down without one.
-  - Goalkeepers are judged one at a time. So once one has had to be held back, a weaker one who comes
-    up next can get the team's last place.
+  - Of two unpinned goalkeepers who could swap teams, the stronger is never on the lower one. If the
+    draft leaves two the wrong way round, the teams pick again to fill the same goalkeepers' places.
+    This time any goalkeeper is held back or passes over a team, if and only if the others are too
+    few or too old for those places. If that would leave an extra whom a short team could use, they
+    fill every place that they can. It usually comes to just swapping the two, but others can move.
   - With 300 children and 25 goalkeepers, the board is worked out in about 50 ms. With 100
     goalkeepers and six age limits, it takes a second or more.
   - The search has a limit, which is counted in work and so is the same on every machine. After

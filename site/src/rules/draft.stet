@@ -7,8 +7,8 @@ import ./promises {
   has_every_pin, has_no_keeper_below, has_nobody_weaker_placed, has_only_pins,
   holds_back_only_for_gain, is_field_pick_on, is_keeper_on, is_no_worse_than, is_pinned_to,
   is_ranked, is_spare, is_straight, is_wasted_on, keepers_ahead_of, keepers_on, keeps_field_order,
-  keeps_field_players_up, keeps_keeper_order, leaves_nobody_out, limits_keepers_ahead, outranks, passes_nobody_over,
-  places_held_keepers, places_unscored_by_pin, wastes_a_keeper,
+  keeps_field_players_up, keeps_keeper_order, leaves_nobody_out, limits_keepers_ahead, outranks,
+  passes_nobody_over, places_held_keepers, places_unscored_by_pin, wastes_a_keeper,
 }
 import ./tryout { Pin }
 
@@ -73,10 +73,10 @@ pub fn pick_teams(pinned: Board, strengths: [Int?], rules: [Rule] = Rule.all) ->
       if search.has_given_up() { break }
       draft = start.draft.with_allowance(allowance)
       if not search.can_finish(copy draft) { continue }
-      var guided = Picking { ..start, draft, history: proof_only(History { allowance }) }
-      if guided.follow(edit search) and not search.has_given_up() {
-        return Proposal { board: guided.board }
-      }
+      fresh = Picking { ..(copy start), draft, history: proof_only(History { allowance }) }
+      var guided = copy fresh
+      if not guided.follow(edit search) or search.has_given_up() { continue }
+      if guided.put_in_order(fresh, strengths) { return Proposal { board: guided.board } }
     }
 
     if not search.has_given_up() { return Proposal { board: straight.board } }
@@ -144,13 +144,11 @@ fn Picking.pick_straight(edit self) {
   }
 }
 
-// Picks every team as the search advises. Returns whether that stayed within the allowance, and
-// placed everyone who was held back. So no promise depends on the search being right.
+// Picks every team as the search advises. Returns whether the draft is then complete, so no promise
+// depends on the search being right.
 fn Picking.follow(edit self, edit search: Search) -> Bool {
   claim is_same_tryout(self, old self)
-  claim if result {
-    @draft.is_done() and @draft.allowance >= 0 and not @draft.holds_anyone()
-  }
+  claim if result { @draft.is_complete() }
 
   while not @draft.is_done() {
     decreases (@draft.steps_left(), @draft.not_yet_held())
@@ -166,7 +164,70 @@ fn Picking.follow(edit self, edit search: Search) -> Bool {
     }
   }
 
-  @draft.allowance >= 0 and not @draft.holds_anyone()
+  @draft.is_complete()
+}
+
+// The search can hold back a stronger goalkeeper and then take a weaker one. Just swapping the two
+// could put the weaker ahead of others, so the teams pick again from the start. They fill the same
+// goalkeepers' places, or else all that they can, if that would leave an extra whom a team needs.
+fn Picking.put_in_order(edit self, start: Picking, strengths: [Int?]) -> Bool {
+  require strengths.size == @board.players.size
+  proved require @draft.is_complete() and is_same_tryout(self, start)
+  claim is_same_tryout(self, old self) and @draft.is_complete()
+  claim if result { keeps_keeper_order(@board, strengths) }
+
+  if are_keepers_in_order(@board, strengths) { return true }
+  for goals in [start.draft.filled_on(@board), start.draft.openings] {
+    var again = copy start
+    if again.pick_to_fill(goals) and are_keepers_in_order(again.board, strengths) {
+      self = again
+      return true
+    }
+  }
+
+  false
+}
+
+// Picks every team, and lets a goalkeeper go by only if these places need them. That doesn't depend
+// on whose turn has come, so nobody gives way to a weaker goalkeeper who could do the same job.
+fn Picking.pick_to_fill(edit self, goals: [Opening]) -> Bool {
+  claim is_same_tryout(self, old self)
+  claim if result { @draft.is_complete() }
+
+  while not @draft.is_done() {
+    decreases (@draft.steps_left(), @draft.not_yet_held())
+
+    if @draft.next_keeper() is some(pick) {
+      @make(if @draft.can_spare(pick, goals) { pick } else { Choice { ..pick, step: :hold_back } })
+    } else if @draft.choices().is_empty() {
+      @advance()
+    } else {
+      return false
+    }
+  }
+
+  @draft.is_complete()
+}
+
+fn are_keepers_in_order(board: Board, strengths: [Int?]) -> Bool {
+  require strengths.size == board.players.size
+  claim result == keeps_keeper_order(board, strengths)
+
+  for child, place in board.places {
+    if not board.is_keeper(child) or not board.is_placed(child) { continue }
+    for rival, team in board.places {
+      if team >= place or not board.is_keeper(rival) { continue }
+      if board.players[child].pin is not none or board.players[rival].pin is not none { continue }
+      if not board.is_young_enough(child, team) or not board.is_young_enough(rival, place) {
+        continue
+      }
+
+      (some(lower), some(upper)) = (strengths[child], strengths[rival]) else continue
+      if lower > upper or (lower == upper and child < rival) { return false }
+    }
+  }
+
+  true
 }
 
 fn Picking.make(edit self, choice: Choice) {

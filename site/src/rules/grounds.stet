@@ -44,7 +44,7 @@ pub fn find_grounds(board: Board, strengths: [Int?]) -> List<Grounds> {
   prove every child in ranking { child < board.players.size }
 
   // Going from the weakest up, a team's extra goalkeepers come before those that it asks for. A
-  // team reaches a child if it has room left, or took a weaker one by rating.
+  // team reaches a goalkeeper if it has room left, or picked a weaker child.
   var extras = List.filled_by(board.teams.size, team => board.keepers_spare(team))
   var reaches = List.filled_by(board.teams.size, team => board.has_room(team))
   for at, child in reverse ranking {
@@ -54,15 +54,18 @@ pub fn find_grounds(board: Board, strengths: [Int?]) -> List<Grounds> {
     team = board.places[child]
     grounds[child] = if not board.is_placed(child) {
       :no_room
-    } else if not board.is_keeper(child) or extras[team] > 0 {
-      if board.is_keeper(child) { extras[team] -= 1 }
-      reaches[team] = true
+    } else if not board.is_keeper(child) {
+      :by_rating(none)
+    } else if extras[team] > 0 {
+      extras[team] -= 1
       :by_rating(earned_team(board, child, reaches))
     } else if earned_team(board, child, reaches) is some(higher) {
       :held_back(higher)
     } else {
       :in_goal(ranking[..at].filter(other => passes_over(board, other, team)))
     }
+
+    if board.is_placed(child) { reaches[team] = true }
   }
 
   grounds

@@ -46,6 +46,16 @@ pub fn change_child(edit tryout: Tryout, child: Size, change: fn(edit Child)) {
   tryout.describe_player(tryout.players[child].id, changed)
 }
 
+// The children are listed strongest first, each as an age and whether they keep goal.
+pub fn tryout_with(teams: [Limits], children: [(Age, Bool)]) -> Tryout {
+  var tryout = agreed_tryout(List.filled_by(children.size, at => Tenths.units(90 - at)), teams)
+  for at, (age, is_keeper) in children {
+    change_child(edit tryout, at, child => child = Child { ..child, age, is_keeper })
+  }
+
+  tryout
+}
+
 pub const any_age = Limits { size: 2 }
 pub const under_11 = Limits { size: 2, max_age: 10 }
 
@@ -118,6 +128,31 @@ pub fn draw_larger_tryout(edit rng: Rng, most_keepers: Int) -> Tryout {
 
   _ = drop_broken_pins(edit tryout)
   tryout
+}
+
+// Nearly all are goalkeepers, and the last teams are for the youngest. So one hold often bears on
+// another.
+pub fn draw_crowded_tryout(edit rng: Rng, most_children: Int = 12) -> Tryout {
+  (oldest_age, count) = (rng.between(11, 12), rng.between(4, 7))
+  teams = List.filled_by(count, at => {
+    is_young = at >= count - 2 and rng.chance(0.7)
+    max_age: Age = if is_young {
+      rng.between(10, oldest_age - 1)
+    } else {
+      min(rng.between(10, oldest_age + 1), oldest_age)
+    }
+
+    size = rng.between(1, 2)
+    Limits { size, max_age, keepers: if at < 2 { rng.between(0, 1) } else { rng.between(1, size) } }
+  })
+
+  tryout_with(
+    teams,
+    List.filled_by(
+      rng.between(6, most_children),
+      _ => (rng.between(10, oldest_age), rng.chance(0.9)),
+    ),
+  )
 }
 
 // Only a few children get a pin.

@@ -161,6 +161,9 @@ pub fn Draft.is_done(self) -> Bool { @openings.is_empty() }
 
 pub fn Draft.holds_anyone(self) -> Bool { @waiting.any(next => next.role == :held_keeper) }
 
+// Every team has picked, within the allowance, and everyone who was held back has a place.
+pub fn Draft.is_complete(self) -> Bool { @is_done() and @allowance >= 0 and not @holds_anyone() }
+
 // How many places these goalkeepers could fill on the teams below this one, going by age alone.
 pub fn most_filled_below(board: Board, team: Size, keepers: [Size]) -> Int {
   most_filled(left_by_pins(board)[team + 1..], keepers.map(child => board.players[child].child.age))
@@ -356,6 +359,45 @@ pub fn Draft.held_next_by_rating(self) -> Size? {
   if @waiting[at].role == :held_keeper { at } else { none }
 }
 
+// The team's next pick, if that's a goalkeeper, leaving out only those whom it has itself let go
+// by.
+pub fn Draft.next_keeper(self) -> Choice? {
+  proved require not @is_done()
+  claim if result is some(pick) {
+    @allows(pick) and pick.step != :hold_back and @waiting[pick.at].held_by != @openings[0].team
+  }
+
+  opening = @openings[0]
+  if opening.room == 0 { return none }
+  at = try @waiting.find_where(next => {
+    next.held_by != opening.team
+      and next.age <= opening.max_age
+      and (next.role != :field_player or opening.wanted == 0)
+  })
+
+  if @waiting[at].role == :field_player { return none }
+  Choice { step: if opening.wanted > 0 { :put_in_goal } else { :take_extra }, at }
+}
+
+// The openings, with just the goalkeepers' places that this board fills.
+pub fn Draft.filled_on(self, board: Board) -> List<Opening> {
+  keepers = @waiting.filter(next => next.role != :field_player)
+  @openings.map(opening => {
+    filled = keepers.count(keeper => board.places.get(keeper.child) == opening.team)
+    Opening { ..opening, wanted: min(opening.wanted, filled) }
+  })
+}
+
+// Whether as many of the lower teams' goals can be filled after this pick, going by age alone.
+pub fn Draft.can_spare(self, pick: Choice, goals: [Opening]) -> Bool {
+  proved require @allows(pick) and pick.step != :hold_back
+
+  below = goals.filter(goal => goal.team > @openings[0].team)
+  taken = (copy self).after(pick)
+  least_unfilled([taken.openings[0]] + below, taken.keeper_ages())
+    <= least_unfilled([@openings[0]] + below, @keeper_ages())
+}
+
 pub type Step = put_in_goal | take_extra | hold_back
 
 // `at` is a position in `waiting`.
@@ -396,7 +438,7 @@ pub spec fn Draft.allows(self, choice: Choice) -> Bool {
   keeper.role != :field_player
     and keeper.age <= opening.max_age
     and opening.room > 0
-    and (choice.step == :put_in_goal) == (opening.wanted > 0)
+    and (choice.step == :hold_back or (choice.step == :put_in_goal) == (opening.wanted > 0))
     and every at in 0..choice.at { not is_candidate(@waiting[at], opening) }
 }
 
@@ -467,9 +509,10 @@ fn Draft.afresh_from(self, last: Size) -> Draft {
 }
 
 // Whether there are too few goalkeepers of some age to stay within the allowance.
-fn Draft.is_short(self) -> Bool {
-  ages = @waiting.filter(next => next.role != :field_player).map(keeper => keeper.age)
-  least_unfilled(@openings, ages) > @allowance
+fn Draft.is_short(self) -> Bool { least_unfilled(@openings, @keeper_ages()) > @allowance }
+
+fn Draft.keeper_ages(self) -> List<Age> {
+  @waiting.filter(next => next.role != :field_player).map(keeper => keeper.age)
 }
 
 // Whether a goalkeeper who is held would be left with no place to fill.

@@ -2,10 +2,10 @@ import random { Rng }
 import tasks
 import ./board { Board }
 import ./helpers {
-  agreed_tryout, change_child, any_age, draw_club, draw_larger_tryout, draw_tryout, pin_to_team,
-  pinned_board, ranking_of, six_children, under_11,
+  agreed_tryout, change_child, any_age, draw_club, draw_crowded_tryout, draw_larger_tryout,
+  draw_tryout, pin_to_team, pinned_board, ranking_of, six_children, tryout_with, under_11,
 }
-import ./draft { pick_teams }
+import ./draft { first_board, pick_teams }
 import ./model
 import ./standings { Standings }
 import ./tryout { Age, Child, Limits, RosterSize, Tenths, Tryout }
@@ -52,16 +52,6 @@ test "a pinned goalkeeper isn't held back" {
   expect names(tryout) == ["Ava Bea", "Cal Dan", "Eli Fay"]
 }
 
-// The children are listed strongest first, each as an age and whether they keep goal.
-fn tryout_with(teams: [Limits], children: [(Age, Bool)]) -> Tryout {
-  var tryout = agreed_tryout(List.filled_by(children.size, at => Tenths.units(90 - at)), teams)
-  for at, (age, is_keeper) in children {
-    change_child(edit tryout, at, child => child = Child { ..child, age, is_keeper })
-  }
-
-  tryout
-}
-
 // Returns each child's column. These cases are too rare to draw, so the model is held to them here.
 fn places(teams: [Limits], children: [(Age, Bool)]) -> List<Size> {
   tryout = tryout_with(teams, children)
@@ -85,10 +75,10 @@ test "of two goalkeepers whom a team has room for, the weaker is held back" {
   expect places([Limits { size: 3 }, single(none), single(10)], children) == [0, 0, 2, 0, 1]
 }
 
-// Had the second been taken, the third would never have come up, and so couldn't pass over a team.
-test "a weaker goalkeeper can get the last place, once a stronger one has had to be held back" {
+// With the second taken, the third's turn doesn't come until they have to pass over a team.
+test "a weaker goalkeeper doesn't get the last place, though the stronger was held back first" {
   children = [keeper(10), keeper(10), keeper(10), field(10), keeper(11)]
-  expect places([any_age, single(none), single(10)], children) == [0, 2, 0, 3, 1]
+  expect places([any_age, single(none), single(10)], children) == [0, 0, 2, 3, 1]
 }
 
 test "older goalkeepers are held back if that leaves a young one for the last team" {
@@ -110,17 +100,17 @@ test "a goalkeeper isn't held back only so that a younger one's turn comes" {
   expect places(teams, children) == [0, 0, 1, 4, 3, 4]
 }
 
-// A weaker goalkeeper could do the second one's job, but only comes up once that one is held back.
-test "a goalkeeper who's of use is held back, though the place that they leave helps too" {
+// A weaker goalkeeper can do the second one's job, but only comes up once that one is held back.
+test "a weaker goalkeeper is held back in place of a younger one, if both fit the lower team" {
   teams = [Limits { size: 3 }, single(none), any_age, Limits { size: 3, max_age: 11 }, single(10)]
   children = [keeper(10), field(12), keeper(10), keeper(10), keeper(11), keeper(12), keeper(12)]
-  expect places(teams, children) == [0, 0, 3, 4, 0, 1, 2]
+  expect places(teams, children) == [0, 0, 0, 4, 3, 1, 2]
 }
 
 test "a team keeps a young extra if two weaker goalkeepers can be held back instead" {
   teams = [Limits { size: 2, max_age: 11, keepers: 0 }, Limits { size: 2, keepers: 2 }]
   children = [keeper(10), keeper(11), keeper(10), keeper(10), keeper(12), keeper(12)]
-  expect places(teams + [single(10), single(11)], children) == [0, 3, 2, 0, 1, 1]
+  expect places(teams + [single(10), single(11)], children) == [0, 0, 2, 3, 1, 1]
 }
 
 // The second is held for the third team, but by then the younger two can pass over it.
@@ -148,7 +138,7 @@ test "a goalkeeper isn't sent down because an earlier hold hides a better one" {
     single(10),
     single(10),
   ]
-  expect places(teams, [12, 10, 11, 10, 12, 12].map(keeper)) == [2, 3, 0, 4, 1, 2]
+  expect places(teams, [12, 10, 11, 10, 12, 12].map(keeper)) == [1, 3, 0, 4, 2, 2]
 }
 
 test "of two goalkeepers of one age the weaker is held back, though another is already held" {
@@ -158,7 +148,7 @@ test "of two goalkeepers of one age the weaker is held back, though another is a
     Limits { size: 2, keepers: 2 },
     Limits { ..under_11, keepers: 2 },
   ]
-  expect places(teams, [12, 12, 10, 11, 10, 12, 12].map(keeper)) == [1, 2, 3, 0, 3, 1, 2]
+  expect places(teams, [12, 12, 10, 11, 10, 12, 12].map(keeper)) == [1, 1, 3, 0, 3, 2, 2]
 }
 
 // Holding back the third is only of use if the fourth is held back too.
@@ -171,17 +161,39 @@ test "a goalkeeper who's held back fills a place, and doesn't just stop being sp
     Limits { size: 2, max_age: 11, keepers: 2 },
     single(11),
   ]
-  expect places(teams, [12, 10, 10, 12, 11, 10, 12, 12].map(keeper)) == [1, 0, 4, 2, 4, 5, 1, 3]
+  expect places(teams, [12, 10, 10, 12, 11, 10, 12, 12].map(keeper)) == [1, 0, 4, 1, 4, 5, 2, 3]
 }
 
 test "of two goalkeepers of one age the weaker is held back, though the stronger is then an extra" {
   teams = [by_rating(2, none), Limits { size: 2, keepers: 2 }, single(10), single(11)]
-  expect places(teams, [11, 11, 10, 12, 11, 12, 12].map(keeper)) == [0, 3, 2, 0, 1, 1, 4]
+  expect places(teams, [11, 11, 10, 12, 11, 12, 12].map(keeper)) == [0, 0, 2, 1, 3, 1, 4]
 }
 
 test "a stronger goalkeeper isn't sent down in place of a weaker one of the same age" {
   children = [keeper(11), keeper(10), keeper(10), keeper(11), field(10), field(10)]
   expect places([any_age, any_age, under_11], children) == [0, 0, 2, 1, 1, 2]
+}
+
+// In each of the next three, just swapping the two who are out of order would break another rule.
+test "putting goalkeepers in order takes none past a team that's short" {
+  teams = [by_rating(1, none), any_age, single(none), single(none)]
+  young = [Limits { ..under_11, keepers: 2 }, single(11)]
+  children = [keeper(10), field(12), keeper(11), field(12), keeper(10), keeper(12)]
+  expect places(teams[..] + young, children) == [1, 0, 2, 1, 4, 3]
+}
+
+test "putting goalkeepers in order puts no extra ahead of a stronger field player" {
+  teams = [by_rating(2, 11), by_rating(1, none), Limits { size: 2, max_age: 11, keepers: 2 }]
+  children =
+    [keeper(11), field(11), field(12)].list() + [11, 12, 10, 12, 12, 11, 11, 12].map(keeper)
+  expect places(teams + [Limits { ..under_11, keepers: 2 }], children)
+    == [0, 0, 1, 2, 4, 3, 4, 4, 2, 4, 4]
+}
+
+test "putting goalkeepers in order leaves no extra whom a short team could use" {
+  teams = [any_age, single(none), single(none), Limits { ..under_11, keepers: 2 }]
+  children = [keeper(11), keeper(10), keeper(11), field(11), keeper(10), keeper(11)]
+  expect places(teams, children) == [0, 3, 1, 0, 3, 2]
 }
 
 // This is README.md's first open question. The fifth can't be the first team's extra, since the
@@ -239,9 +251,10 @@ fn expect_no_keeper_to_spare(tryout: Tryout, board_of: fn(Tryout) -> Board = sho
 }
 
 // Pins each goalkeeper to each team that passed them by, along with everyone who was picked before
-// their turn came, and looks for the team that then goes without.
-fn expect_none_held_for_nothing(tryout: Tryout, board_of: fn(Tryout) -> Board = shown_board) {
-  (board, ranking) = (board_of(tryout), ranking_of(tryout))
+// their turn came, and looks for the team that goes without when the draft goes on from there.
+fn expect_none_held_for_nothing(tryout: Tryout, rule: Rule = :strict) {
+  board = if rule == :strict { shown_board(tryout) } else { lenient_board(tryout) }
+  ranking = ranking_of(tryout)
   for team in 0..tryout.teams.size {
     for at, keeper in ranking {
       if not board.is_keeper(keeper) or board.places[keeper] <= team { continue }
@@ -256,7 +269,7 @@ fn expect_none_held_for_nothing(tryout: Tryout, board_of: fn(Tryout) -> Board = 
       }
 
       pin_to_team(edit pinned, keeper, team)
-      otherwise = board_of(pinned)
+      otherwise = first_board(pinned, rule: rule)
       expect any lower in team + 1..tryout.teams.size {
         unfilled(tryout, otherwise, lower) > unfilled(tryout, board, lower)
       }
@@ -277,8 +290,9 @@ test "no goalkeeper is sent down for nothing" (seed: u32) {
 test "the proposal agrees with a model that tries every way" (seed: u32) {
   var rng = random.new(seed)
   for _ in 0..20 {
-    tryout = draw_tryout(edit rng)
-    expect Standings(tryout).board.places == model.draft(tryout).places
+    for tryout in [draw_tryout(edit rng), draw_crowded_tryout(edit rng, most_children: 7)] {
+      expect Standings(tryout).board.places == model.draft(tryout).places
+    }
   }
 }
 
@@ -290,28 +304,6 @@ test "both rules hold for larger tryouts, with up to 24 goalkeepers" (seed: u32)
     expect_no_keeper_to_spare(tryout)
     expect_none_held_for_nothing(tryout)
   }
-}
-
-// Nearly all are goalkeepers, and the last teams are for the youngest. So one hold often bears on
-// another.
-fn draw_crowded_tryout(edit rng: Rng) -> Tryout {
-  (oldest_age, count) = (rng.between(11, 12), rng.between(4, 7))
-  teams = List.filled_by(count, at => {
-    is_young = at >= count - 2 and rng.chance(0.7)
-    max_age: Age = if is_young {
-      rng.between(10, oldest_age - 1)
-    } else {
-      min(rng.between(10, oldest_age + 1), oldest_age)
-    }
-
-    size = rng.between(1, 2)
-    Limits { size, max_age, keepers: if at < 2 { rng.between(0, 1) } else { rng.between(1, size) } }
-  })
-
-  tryout_with(
-    teams,
-    List.filled_by(rng.between(6, 12), _ => (rng.between(10, oldest_age), rng.chance(0.9))),
-  )
 }
 
 // The seed is fixed, since about one of these in 4 million is README.md's first open question.
@@ -335,9 +327,13 @@ fn expect_keepers_in_order(tryout: Tryout) {
         or not board.is_young_enough(weaker, board.places[stronger])
     }
   }
+
+  first = first_board(tryout)
+  expect List.filled_by(board.teams.size, team => unfilled(tryout, board, team)).sum()
+    <= List.filled_by(board.teams.size, team => unfilled(tryout, first, team)).sum()
 }
 
-test "of two goalkeepers who could swap, the stronger is never on the lower team" (seed: u32) {
+test "goalkeepers who could swap are in order, and no fewer places are filled" (seed: u32) {
   var rng = random.new(seed)
   for _ in 0..20 {
     expect_keepers_in_order(draw_crowded_tryout(edit rng))
@@ -350,7 +346,7 @@ test "both rules hold if the search is lenient" (seed: u32) {
   for _ in 0..10 {
     for tryout in [draw_crowded_tryout(edit rng), draw_larger_tryout(edit rng, 24)] {
       expect_no_keeper_to_spare(tryout, board_of: lenient_board)
-      expect_none_held_for_nothing(tryout, board_of: lenient_board)
+      expect_none_held_for_nothing(tryout, rule: :lenient)
     }
   }
 }

@@ -4,8 +4,8 @@ import ./draft { Proposal, pick_teams }
 import ./keepers { too_many_teams }
 import ./promises {
   fills_goals, follows_pins, has_every_pin, has_only_pins, holds_back_only_for_gain, is_fitting_pin,
-  is_pinned_to, keeps_field_order, keeps_field_players_up, keeps_keeper_order, leaves_nobody_out, limits_keepers_ahead,
-  pinned_to, places_held_keepers, places_unscored_by_pin,
+  is_pinned_to, keeps_field_order, keeps_field_players_up, keeps_keeper_order, leaves_nobody_out,
+  limits_keepers_ahead, pinned_to, places_held_keepers, places_unscored_by_pin,
 }
 import ./tryout { Tryout }
 

@@ -6,7 +6,8 @@ import ./grounds { Grounds, find_grounds }
 import ./keepers { too_many_teams }
 import ./promises {
   fills_goals, follows_pins, holds_back_only_for_gain, is_passed_over, keeps_field_order,
-  keeps_field_players_up, keeps_keeper_order, leaves_nobody_out, limits_keepers_ahead, places_held_keepers,
+  keeps_field_players_up, keeps_keeper_order, leaves_nobody_out, limits_keepers_ahead,
+  places_held_keepers,
 }
 import ./proposal { propose }
 import ./ratings { Ratings }

@@ -1,5 +1,6 @@
 import test_tabs { css }
-import ../rules/helpers { any_age, six_children, under_11 }
+import ../rules/helpers { any_age, change_child, six_children, under_11 }
+import ../rules/tryout { Child }
 import ./pages { card, columns, last_toast, open_with, small_tryout }
 
 with test_tabs
@@ -79,6 +80,31 @@ test "the reason says that a goalkeeper was held back, and who got a place by it
     (
       "Fay",
       "Blue needs a goalkeeper, and this is the strongest one left, with Bea held back for a lower team.",
+    ),
+  ] {
+    tab.click(card(name))
+    expect tab.texts(css(".reason")) == [reason]
+    tab.click("Close")
+  }
+}
+
+test "the reasons follow two goalkeepers who were put in order" {
+  var tryout = six_children([any_age, any_age, under_11], [])
+  for at, age in [11, 10, 10, 11, 10, 10] {
+    change_child(edit tryout, at, child => child = Child { ..child, age, is_keeper: at < 4 })
+  }
+
+  tab = open_with(tryout)
+  expect columns(tab) == ["Ava Bea", "Dan Eli", "Cal Fay", ""]
+  for (name, reason) in [
+    ("Bea", "Placed by rating, on the highest team that had room and is open at this age."),
+    (
+      "Cal",
+      "Green needs a goalkeeper. This one earned a place on Blue, but a lower team would then have gone without.",
+    ),
+    (
+      "Dan",
+      "Blue needs a goalkeeper, and this is the strongest one left, with Cal held back for a lower team.",
     ),
   ] {
     tab.click(card(name))

@@ -1,5 +1,5 @@
 import random
-import ../rules/helpers { draw_tryout, ranking_of }
+import ../rules/helpers { draw_crowded_tryout, draw_tryout, ranking_of }
 import ../rules/model
 import ../rules/tryout { Tryout }
 
@@ -29,5 +29,8 @@ fn expect_true_reasons(tryout: Tryout) {
 
 test "the reason for a goalkeeper's place is true of it" (seed: u32) {
   var rng = random.new(seed)
-  for _ in 0..20 { expect_true_reasons(draw_tryout(edit rng)) }
+  for _ in 0..20 {
+    expect_true_reasons(draw_tryout(edit rng))
+    expect_true_reasons(draw_crowded_tryout(edit rng, most_children: 7))
+  }
 }
