@@ -93,13 +93,6 @@ test "a goalkeeper isn't held back without a place to fill" {
   expect places([any_age, single(11), single(10)], children) == [0, 0, 1, 3, 3]
 }
 
-// The same, but the last team could use the second goalkeeper, though it has another.
-test "a goalkeeper isn't held back only so that a younger one's turn comes" {
-  teams = [any_age, single(11), single(10), single(none)]
-  children = [keeper(12), keeper(12), keeper(10), field(12), keeper(11), keeper(12)]
-  expect places(teams, children) == [0, 0, 1, 4, 3, 4]
-}
-
 // A weaker goalkeeper can do the second one's job, but only comes up once that one is held back.
 test "a weaker goalkeeper is held back in place of a younger one, if both fit the lower team" {
   teams = [Limits { size: 3 }, single(none), any_age, Limits { size: 3, max_age: 11 }, single(10)]
@@ -196,19 +189,26 @@ test "putting goalkeepers in order leaves no extra whom a short team could use" 
   expect places(teams, children) == [0, 3, 1, 0, 3, 2]
 }
 
-// This is README.md's first open question. The fifth can't be the first team's extra, since the
-// last team is short. Only holding the first would get the fifth there, and that just brings up
-// others' turns.
-test "a goalkeeper can still be held back without filling a place, where two rules conflict" {
-  teams = [
-    by_rating(1, 10),
-    by_rating(1, none),
-    single(none),
-    single(none),
-    Limits { size: 2, max_age: 11, keepers: 2 },
-    single(10),
-  ]
-  expect places(teams, [12, 11, 12, 11, 10, 12, 12].map(keeper)) == [1, 2, 3, 4, 4, 6, 6]
+const six_small_teams: List<Limits> = [
+  by_rating(1, 10),
+  by_rating(1, none),
+  single(none),
+  single(none),
+  Limits { size: 2, max_age: 11, keepers: 2 },
+  single(10),
+]
+
+// The fifth can't be the first team's extra, since the last team is short. Only holding the first
+// gets the fifth there, by bringing up the others' turns.
+test "a goalkeeper who's held back from the first team fills the last team's place" {
+  children = [12, 11, 12, 11, 10, 12, 12].map(keeper)
+  expect places(six_small_teams, children) == [1, 4, 2, 4, 5, 3, 6]
+}
+
+test "a goalkeeper is held back to bring up a younger one's turn, if that fills a place" {
+  teams = [any_age, single(11), single(10), single(none)]
+  children = [keeper(12), keeper(12), keeper(10), field(12), keeper(11), keeper(12)]
+  expect places(teams, children) == [0, 3, 2, 0, 1, 4]
 }
 
 // The team's places for goalkeepers that no pin or goalkeeper holds.
