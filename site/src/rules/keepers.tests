@@ -306,8 +306,26 @@ test "both rules hold for larger tryouts, with up to 24 goalkeepers" (seed: u32)
   }
 }
 
-// The seed is fixed, since about one of these in 4 million is README.md's first open question.
-test "both rules hold for tryouts that are crowded with goalkeepers" {
+test "both rules hold for seven goalkeepers of any ages" {
+  set_time_limit(3m)
+  for code in 0..3.pow(7) {
+    tryout =
+      tryout_with(six_small_teams, List.filled_by(7, at => keeper(10 + code / 3.pow(at) % 3)))
+    expect_no_keeper_to_spare(tryout)
+    expect_none_held_for_nothing(tryout)
+  }
+}
+
+test "both rules hold for any tryout that's crowded with goalkeepers" (seed: u32) {
+  var rng = random.new(seed)
+  for _ in 0..50 {
+    tryout = draw_crowded_tryout(edit rng)
+    expect_no_keeper_to_spare(tryout)
+    expect_none_held_for_nothing(tryout)
+  }
+}
+
+test "both rules hold for 100,000 tryouts that are crowded with goalkeepers" {
   set_time_limit(5m)
   var rng = random.new(1)
   for _ in 0..100_000 {

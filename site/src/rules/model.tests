@@ -15,9 +15,6 @@ pub data Outcome {
   unfilled_needlessly: Int = 0,
   // Goalkeepers who were held back, and then passed over an unfilled place or never got one.
   wasted: Int = 0,
-  // These are for trying a draft without some children, or without a place on some teams.
-  gone: List<Size> = [],
-  closed: List<Size> = [],
 }
 
 type Model { tryout: Tryout, ranking: List<Size> }
@@ -78,32 +75,10 @@ fn Model.pick_the_rest(self, take so_far: Outcome, team: Size, from: Size) -> Ou
     if faults(taken) == faults(so_far) { return taken }  // No other way could be better.
     var holding = copy so_far
     holding.held_from[child] = so_far.held_from[child] else team
-    held = @pick_the_rest(holding, team, at + 1)
-    if faults(held) >= faults(taken) { return taken }
-    if is_held(so_far, child) { return held }
-
-    if @brings_gain(so_far, team, at, held) { return held }
-
-    // It's also judged as if the picks so far were pins, and no weaker goalkeeper had been held.
-    so_far.extras = []
-    for other in @ranking[at + 1..] { so_far.held_from[other] = none }
-
-    return if @brings_gain(so_far, team, at, held) { held } else { taken }
+    return better(taken, @pick_the_rest(holding, team, at + 1))
   }
 
   @pick_keepers(so_far, team + 1, 0)
-}
-
-// The gain has to come from the goalkeeper, and not just from the place that they leave.
-fn Model.brings_gain(self, so_far: Outcome, team: Size, at: Size, held: Outcome) -> Bool {
-  child = @ranking[at]
-  without_keeper = Outcome { ..so_far, gone: so_far.gone + [child] }
-  if faults(held) < faults(@pick_the_rest(without_keeper, team, at + 1)) { return true }
-
-  taken = with_place(Outcome { ..so_far, extras: so_far.extras + [child] }, child, team)
-  var without_place = Outcome { ..so_far, closed: so_far.closed + [team] }
-  without_place.held_from[child] = team
-  faults(@pick_the_rest(without_place, team, at + 1)) < faults(@pick_the_rest(taken, team, at + 1))
 }
 
 fn Model.has_swap(self, outcome: Outcome) -> Bool {
@@ -195,9 +170,9 @@ fn Model.fits(self, child: Size, team: Size) -> Bool {
 }
 
 fn Model.can_have(self, outcome: Outcome, child: Size, team: Size) -> Bool {
-  @is_waiting(outcome, child) and @fits(child, team) and not outcome.gone.has(child)
+  @is_waiting(outcome, child) and @fits(child, team)
 }
 
 fn Model.room(self, outcome: Outcome, team: Size) -> Int {
-  @tryout.teams[team].limits.size - (outcome.places + outcome.closed).count(place => place == team)
+  @tryout.teams[team].limits.size - outcome.places.count(place => place == team)
 }
