@@ -11,19 +11,6 @@ It's written in Stet, whose pages are experimental, and it has only been tried i
 
 ## Open questions
 
-Two of the goalkeepers' rules below very rarely conflict. No team may keep an extra whom a short
-team could use, and nobody is held back just so that a younger one's turn comes. If only such a hold
-would get the extra to that team, the extra is still held back, and the team still goes without. So
-that hold fills no place. It showed in 1 of 4 million drawn tryouts that were nearly all
-goalkeepers, and keepers.tests has the case.
-
-**May a goalkeeper be held back just to bring up a younger one's turn, if that fills a place?** With
-that allowed, the same 4 million showed no such case, the search would be simpler, and none of 3,000
-drawn clubs of 200 children met its limit. But a child could then be sent down though no lower team
-needs that child. It would change none of 6,000 drawn boards for 60 children, about 1 in 350 for
-120, and about 1 in 60 for 200 children with 40 goalkeepers. For now it's allowed only when the
-search meets its limit.
-
 **Should a child who loses a place to an unlinked one be flagged too?** Only the unlinked child is.
 The other's sheet may just say "Placed by rating", though the two ratings may be on different
 scales.
@@ -69,7 +56,7 @@ faithfully is only tested. Below, a *ranked* child is one who has a score and no
 | Nobody is passed over | Children are ranked by their corrected ratings, in millionths of a point, and a tie goes to whoever was entered first. No ranked child is left out while a team that they're young enough for has room. No such team above a ranked field player has room, or picks a weaker field player, or picks more weaker goalkeepers than it asks for. | That a team puts a weaker goalkeeper ahead only if it would otherwise be short. |
 | An accepted pin is followed | The child ends up in that column, and nobody else who's pinned moves. A pin is refused only for age or a team that's all pins. One is dropped only if its team has gone, the child is too old, or the team has more pins than places. | That the page takes those steps, and which pins go when there are too many. Page tests check every pin after each event. |
 | A team gets its goalkeepers | A team is short of one, with a place that no pin or goalkeeper holds, only if every ranked goalkeeper who's young enough is on it or above it. | That no team is short while one above has an extra who'd fit it. |
-| Goalkeepers are held back when, and only when, it fills a place | One who's held back always gets a place, so none is left out for a weaker child. The board is the one that picking with nobody held back gives, unless it has fewer unfilled goalkeepers' places than that one, or that one leaves a team short below a team with an extra and an unpinned goalkeeper who'd fit. | That each single hold fills a place, that no hold is missed, which goalkeeper it is, and the reason that's shown. See the first open question. |
+| Goalkeepers are held back when, and only when, it fills a place | One who's held back always gets a place, so none is left out for a weaker child. The board is the one that picking with nobody held back gives, unless it has fewer unfilled goalkeepers' places than that one, or that one leaves a team short below a team with an extra and an unpinned goalkeeper who'd fit. | That each single hold fills a place, that no hold is missed, which goalkeeper it is, and the reason that's shown. |
 | A stronger goalkeeper is never below a weaker one | Of two ranked goalkeepers who are each young enough for the other's team, the stronger isn't on the lower team. Where anyone was held back, that's checked on every call. | That putting them in order always works, and leaves no more places unfilled. |
 | A second look is fresh | Each child in doubt is paired with an available evaluator who hasn't scored them, unless there is none. A close call is between two unpinned children in different columns. Two such field players of the main circle are both flagged whenever the lower is young enough for the higher team, and the estimated chance reaches the level of caution. | That estimate, close calls that involve a goalkeeper, which rival is named, and how the work is shared. |
 | The board can always be worked out | Working out the ratings, teams, reasons, flags and pairings always ends, and never panics, with the three exceptions below. | That the search stops at its limit. |
@@ -107,9 +94,8 @@ faithfully is only tested. Below, a *ranked* child is one who has a score and no
   otherwise go without. That's judged by picking the rest of the teams both ways.
   - Only an unpinned goalkeeper with a score, who is young enough, can fill a team's need. A team
     whose places are all pinned needs nobody.
-  - One is held back only if they can fill a goalkeeper's place, and never just so that a younger
-    one's turn comes. That's judged both as the draft stands, and as if the picks so far were pins
-    and no weaker goalkeeper had been held back yet. Either is enough.
+  - One may be held back just to bring up a younger one's turn, if that fills a place. Whoever is
+    held back gets a place on a lower team.
   - The lower teams take a held goalkeeper in their turn, who passes over a team only if that's what
     it takes to fill the place. Nobody else passes over a team in this draft, so the only young
     goalkeeper can still be a higher team's first pick.
@@ -124,11 +110,9 @@ faithfully is only tested. Below, a *ranked* child is one who has a score and no
   - With 300 children and 25 goalkeepers, the board is worked out in about 50 ms. With 100
     goalkeepers and six age limits, it takes a second or more.
   - The search has a limit, which is counted in work and so is the same on every machine. After
-    about a second it starts again, and allows a hold that only brings up a younger one's turn. That
-    happens to about 1 in 400 clubs with 200 children and 40 goalkeepers. After four seconds more,
-    nobody is held back, and the board says so. Then a team may be short below one with an extra.
-    That has only been seen with 80 goalkeepers or more. The plain averages' board has a search of
-    its own, so a change can take about ten seconds at worst.
+    about four seconds nobody is held back, and the board says so. Then a team may be short below
+    one with an extra. That has only been seen with 80 goalkeepers or more. The plain averages'
+    board has a search of its own, so a change can take about eight seconds at worst.
 - **A close call** is a place that a child in another column could have had, where the chance that
   the two belong the other way round is at least 1 in 3, or the level that you choose. That chance is
   an estimate, which assumes that every evaluator is equally noisy. A pinned child is never one.

@@ -1,7 +1,7 @@
 // Each team picks in turn from the top: first the goalkeepers that it asks for, and then the
 // strongest children who are left. keepers.stet works out which goalkeepers to hold back.
 import ./board { Board }
-import ./keepers { Choice, Draft, Opening, Rule, Search, Waiting, are_teams_of, too_many_teams }
+import ./keepers { Choice, Draft, Opening, Search, Waiting, are_teams_of, too_many_teams }
 import ./promises {
   all_empty_goals, empty_goals, fills_from_the_top, fills_goals, follows_pins, goes_ahead_of,
   has_every_pin, has_no_keeper_below, has_nobody_weaker_placed, has_only_pins,
@@ -43,8 +43,8 @@ type Picking {
 // `is_cut_short` says that it took too long to work out whom to hold back, so nobody is.
 pub data Proposal { board: Board, is_cut_short: Bool = false }
 
-// The board has just the pins. A later rule is only used if those before it take too long.
-pub fn pick_teams(pinned: Board, strengths: [Int?], rules: [Rule] = Rule.all) -> Proposal {
+// The board has just the pins.
+pub fn pick_teams(pinned: Board, strengths: [Int?]) -> Proposal {
   require strengths.size == pinned.players.size
   proved require follows_pins(pinned) and has_only_pins(pinned) and has_every_pin(pinned)
   claim identical(result.board.players, pinned.players) and result.board.teams == pinned.teams
@@ -67,22 +67,18 @@ pub fn pick_teams(pinned: Board, strengths: [Int?], rules: [Rule] = Rule.all) ->
     or all_empty_goals(straight.board) == -straight.draft.allowance
 
   // Holding goalkeepers back has to do better than that. The best way needs the least allowance.
-  for rule in rules {
-    var search = Search(rule)
-    for allowance in 0..-straight.draft.allowance {
-      if search.has_given_up() { break }
-      draft = start.draft.with_allowance(allowance)
-      if not search.can_finish(copy draft) { continue }
-      fresh = Picking { ..(copy start), draft, history: proof_only(History { allowance }) }
-      var guided = copy fresh
-      if not guided.follow(edit search) or search.has_given_up() { continue }
-      if guided.put_in_order(fresh, strengths) { return Proposal { board: guided.board } }
-    }
-
-    if not search.has_given_up() { return Proposal { board: straight.board } }
+  var search = Search()
+  for allowance in 0..-straight.draft.allowance {
+    if search.has_given_up() { break }
+    draft = start.draft.with_allowance(allowance)
+    if not search.can_finish(copy draft) { continue }
+    fresh = Picking { ..(copy start), draft, history: proof_only(History { allowance }) }
+    var guided = copy fresh
+    if not guided.follow(edit search) or search.has_given_up() { continue }
+    if guided.put_in_order(fresh, strengths) { return Proposal { board: guided.board } }
   }
 
-  Proposal { board: straight.board, is_cut_short: true }
+  Proposal { board: straight.board, is_cut_short: search.has_given_up() }
 }
 
 fn Picking.new(board: Board, strengths: [Int?]) -> Picking {

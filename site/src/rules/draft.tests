@@ -5,9 +5,9 @@ import ./tryout { Tryout }
 
 // The teams as the search first picks them, from the least allowance that it accepts. pick_teams
 // would get past advice that leads nowhere, so only this would notice it.
-pub fn first_board(tryout: Tryout, rule: Rule = :strict) -> Board {
+pub fn first_board(tryout: Tryout) -> Board {
   strengths = tryout.players.map(player => player.scores.values().first().map(it => Int(it.units)))
-  var guided = Picking(pinned_board(tryout), strengths), search = Search(rule)
+  var guided = Picking(pinned_board(tryout), strengths), search = Search()
   while not search.can_finish(copy guided.draft) {
     guided.draft = guided.draft.with_allowance(guided.draft.allowance + 1)
   }

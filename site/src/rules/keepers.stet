@@ -47,29 +47,23 @@ pub type Draft {
     <= most_places * most_places
   claim every next in @waiting { next.held_by is none or next.role == :held_keeper }
 
-// Any hold has to fill a place. The strict rule also refuses one that does so only by bringing up a
-// younger goalkeeper's turn, which can take far longer to work out. A browser does about 20 million
-// units of work in a second.
-pub table Rule | most_work: Int {
-  strict       | 15_000_000
-  lenient      | 75_000_000
-}
+// A browser does about 20 million units of work in a second.
+const most_work = 75_000_000
 
 // Looking at a draft costs this much work, and 1 more for each child and team that's left in it.
 const work_per_draft = 50
 
 pub type Search {
-  rule: Rule,
   work: Int = 0,
   // What has been learned about the situations that came up so far.
   finishes: Map<Situation, Bool> = Map(),
   prospects: Map<Situation, Bool> = Map(),
 }
 
-pub fn Search.new(rule: Rule = :strict) -> Search { Search { rule } }
+pub fn Search.new() -> Search { Search {} }
 
 // From then on it rules out every draft, so nothing that it has advised can be trusted.
-pub fn Search.has_given_up(self) -> Bool { @work > @rule.most_work }
+pub fn Search.has_given_up(self) -> Bool { @work > most_work }
 
 // Counts the work of looking at a draft. Returns false if that's too much.
 fn Search.can_afford(edit self, draft: Draft) -> Bool {
@@ -220,7 +214,7 @@ fn left_by_pins(board: Board) -> List<Opening> {
 
 // Whether there's a way to go on that stays within the allowance.
 pub fn Search.can_finish(edit self, take draft: Draft) -> Bool {
-  decreases (draft.steps_left(), draft.not_yet_held(), 3)
+  decreases (draft.steps_left(), draft.not_yet_held(), 1)
 
   if not @can_afford(draft) { return false }
   draft.skip_to_keeper()
@@ -241,51 +235,14 @@ pub fn Search.choose(edit self, draft: Draft) -> Choice? {
     draft.allows(choice) and (choice.step != :hold_back or draft.waiting[choice.at].role == :keeper)
   }
 
-  decreases (draft.steps_left(), draft.not_yet_held(), 2)
+  decreases (draft.steps_left(), draft.not_yet_held(), 0)
 
   for tried, choice in draft.choices() {
     if tried > 0 and not @has_prospects(copy draft) { break }
-    if not @can_finish((copy draft).after(choice)) { continue }
-    if choice.step != :hold_back or @rule == :lenient or @is_of_use(draft, choice) { return choice }
+    if @can_finish((copy draft).after(choice)) { return choice }
   }
 
   none
-}
-
-// Earlier choices can hide the gain, and so get the wrong goalkeeper held back. So it's also judged
-// afresh, as if the picks so far were pins and no weaker goalkeeper's turn had come.
-fn Search.is_of_use(edit self, draft: Draft, hold: Choice) -> Bool {
-  proved require draft.allows(hold) and hold.step == :hold_back
-  decreases (draft.steps_left(), 0, 1)
-
-  if @brings_gain(draft, hold) { return true }
-  fresh = draft.afresh_from(hold.at)
-  fresh != draft and @brings_gain(fresh, hold)
-}
-
-// Holding a goalkeeper back also leaves a place free, which may bring up the turn of a younger one.
-// That alone is no reason to, so the lower teams have to need them, or gain without the free place.
-fn Search.brings_gain(edit self, draft: Draft, hold: Choice) -> Bool {
-  proved require draft.allows(hold) and hold.step == :hold_back
-  decreases (draft.steps_left(), 0, 0)
-
-  var without_keeper = copy draft
-  without_keeper.waiting.remove(hold.at)
-  if not @can_finish(without_keeper) { return true }
-
-  // Whichever of these needs the smaller allowance leaves fewer places unfilled.
-  var taken = (copy draft).after(Choice { ..hold, step: :take_extra })
-  var without_place = (copy draft).after(hold)
-  without_place.openings[0].room -= 1
-  highest_cost = draft.openings.sum(opening => opening.wanted) * draft.needless_cost
-  for allowance in draft.allowance..=highest_cost {
-    taken.allowance = allowance
-    without_place.allowance = allowance
-    if @can_finish(copy taken) or @has_given_up() { break }
-    if @can_finish(copy without_place) { return true }
-  }
-
-  false
 }
 
 // Whether the draft could stay within its allowance if every extra goalkeeper were held back,
@@ -489,23 +446,6 @@ pub fn Draft.after(take self, choice: Choice) -> Draft {
   @waiting.remove(choice.at)
   @openings[0].room -= 1
   self
-}
-
-// Forgets the extras, and the holds of those who are weaker than this child.
-fn Draft.afresh_from(self, last: Size) -> Draft {
-  claim result.openings == @openings and result.waiting.size == @waiting.size
-  claim every at in 0..min(last + 1, @waiting.size) { result.waiting[at] == @waiting[at] }
-
-  waiting = List.filled_by(@waiting.size, at => {
-    next = @waiting[at]
-    if at > last and next.role == :held_keeper {
-      Waiting { ..next, role: :keeper, held_by: none }
-    } else {
-      next
-    }
-  })
-
-  Draft { ..self, waiting, youngest_extra: none }
 }
 
 // Whether there are too few goalkeepers of some age to stay within the allowance.

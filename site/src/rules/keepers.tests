@@ -5,7 +5,7 @@ import ./helpers {
   agreed_tryout, change_child, any_age, draw_club, draw_crowded_tryout, draw_larger_tryout,
   draw_tryout, pin_to_team, pinned_board, ranking_of, six_children, tryout_with, under_11,
 }
-import ./draft { first_board, pick_teams }
+import ./draft { first_board }
 import ./model
 import ./standings { Standings }
 import ./tryout { Age, Child, Limits, RosterSize, Tenths, Tryout }
@@ -121,9 +121,7 @@ test "no extra goalkeeper is kept from a team in need, even if another team then
   expect places(teams, children) == [0, 1, 0, 2, 3, 5]
 }
 
-// The second is already held when the first one's turn comes, which hides what holding the first
-// gains. If that stopped it, the third would have to be held back, and the last would be left out.
-test "a goalkeeper isn't sent down because an earlier hold hides a better one" {
+test "of two older goalkeepers the stronger is the extra, once two young ones are held back" {
   teams = [
     by_rating(1, 11),
     by_rating(1, none),
@@ -144,7 +142,7 @@ test "of two goalkeepers of one age the weaker is held back, though another is a
   expect places(teams, [12, 12, 10, 11, 10, 12, 12].map(keeper)) == [1, 1, 3, 0, 3, 2, 2]
 }
 
-// Holding back the third is only of use if the fourth is held back too.
+// Holding back the third is only of use if an older goalkeeper is held back too.
 test "a goalkeeper who's held back fills a place, and doesn't just stop being spare" {
   teams = [
     under_11,
@@ -167,7 +165,12 @@ test "a stronger goalkeeper isn't sent down in place of a weaker one of the same
   expect places([any_age, any_age, under_11], children) == [0, 0, 2, 1, 1, 2]
 }
 
-// In each of the next three, just swapping the two who are out of order would break another rule.
+// In each of the next four, just swapping the two who are out of order would break another rule.
+test "putting goalkeepers in order leaves none out for a weaker one" {
+  teams = [any_age, Limits { size: 2, max_age: 11 }, single(none), under_11]
+  expect places(teams, [10, 12, 10, 11, 12, 11].map(keeper)) == [0, 0, 3, 1, 2, 1]
+}
+
 test "putting goalkeepers in order takes none past a team that's short" {
   teams = [by_rating(1, none), any_age, single(none), single(none)]
   young = [Limits { ..under_11, keepers: 2 }, single(11)]
@@ -234,11 +237,6 @@ fn picked_by_rating(tryout: Tryout, board: Board, team: Size) -> List<Size> {
 
 fn shown_board(tryout: Tryout) -> Board { Standings(tryout).board }
 
-// The board that a tryout gets if the strict rule takes too long.
-fn lenient_board(tryout: Tryout) -> Board {
-  pick_teams(pinned_board(tryout), Standings(tryout).strengths, rules: [:lenient]).board
-}
-
 fn expect_no_keeper_to_spare(tryout: Tryout, board_of: fn(Tryout) -> Board = shown_board) {
   board = board_of(tryout)
   for team in 0..tryout.teams.size {
@@ -252,9 +250,8 @@ fn expect_no_keeper_to_spare(tryout: Tryout, board_of: fn(Tryout) -> Board = sho
 
 // Pins each goalkeeper to each team that passed them by, along with everyone who was picked before
 // their turn came, and looks for the team that goes without when the draft goes on from there.
-fn expect_none_held_for_nothing(tryout: Tryout, rule: Rule = :strict) {
-  board = if rule == :strict { shown_board(tryout) } else { lenient_board(tryout) }
-  ranking = ranking_of(tryout)
+fn expect_none_held_for_nothing(tryout: Tryout) {
+  (board, ranking) = (shown_board(tryout), ranking_of(tryout))
   for team in 0..tryout.teams.size {
     for at, keeper in ranking {
       if not board.is_keeper(keeper) or board.places[keeper] <= team { continue }
@@ -269,7 +266,7 @@ fn expect_none_held_for_nothing(tryout: Tryout, rule: Rule = :strict) {
       }
 
       pin_to_team(edit pinned, keeper, team)
-      otherwise = first_board(pinned, rule: rule)
+      otherwise = first_board(pinned)
       expect any lower in team + 1..tryout.teams.size {
         unfilled(tryout, otherwise, lower) > unfilled(tryout, board, lower)
       }
@@ -359,16 +356,6 @@ test "goalkeepers who could swap are in order, and no fewer places are filled" (
   }
 }
 
-test "both rules hold if the search is lenient" (seed: u32) {
-  var rng = random.new(seed)
-  for _ in 0..10 {
-    for tryout in [draw_crowded_tryout(edit rng), draw_larger_tryout(edit rng, 24)] {
-      expect_no_keeper_to_spare(tryout, board_of: lenient_board)
-      expect_none_held_for_nothing(tryout, rule: :lenient)
-    }
-  }
-}
-
 test "the model agrees on larger tryouts too" {
   set_time_limit(3m)
   var rng = random.new(1), with_holds = 0
@@ -387,10 +374,7 @@ test "the model agrees on larger tryouts too" {
 fn can_finish_by_a_step(edit search: Search, take draft: Draft) -> Bool {
   draft.skip_to_keeper()
   if draft.is_done() { return draft.allowance >= 0 and not draft.holds_anyone() }
-  draft.choices().any(choice => {
-    search.can_finish((copy draft).after(choice))
-      and (choice.step != :hold_back or search.is_of_use(draft, choice))
-  })
+  draft.choices().any(choice => search.can_finish((copy draft).after(choice)))
 }
 
 // Goes through a draft by random choices, with one search that remembers all that it has seen.
