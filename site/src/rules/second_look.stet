@@ -1,4 +1,5 @@
-// Pairs each child in doubt with a fresh evaluator, who hasn't scored them yet.
+// Pairs each child in doubt with a fresh evaluator, who hasn't scored them yet. A pairing that has
+// been printed stays as it is.
 import ./doubts { Doubt, names_rivals_in_range }
 import ./tryout { Evaluator, Player, Tryout }
 
@@ -12,9 +13,13 @@ pub fn pair_up(tryout: Tryout, doubts: [Doubt?], linked: [Int]) -> List<Int?> {
   proved require names_rivals_in_range(doubts)
   claim result.size == tryout.players.size
   claim every child, player in tryout.players {
+    player.printed_for is none or result[child] == player.printed_for
+  }
+
+  claim every child, player in tryout.players {
     match result[child] {
       // The evaluator is available, and has never scored the child.
-      some(id) => doubts[child] is not none
+      some(id) => (doubts[child] is not none or player.printed_for == id)
         and not player.scores.has(id)
         and tryout.evaluators.any(evaluator => evaluator.id == id and evaluator.is_available)
       // A child in doubt goes without only if there's no such evaluator.
@@ -25,23 +30,20 @@ pub fn pair_up(tryout: Tryout, doubts: [Doubt?], linked: [Int]) -> List<Int?> {
     }
   }
 
-  var pairing = List<Int?>()
+  var pairing = tryout.players.map(player => player.printed_for)
   for child, player in tryout.players {
+    if doubts[child] is none or player.printed_for is not none { continue }
     rivals = rivals_of(child, doubts)
-    chosen = if doubts[child] is none {
-      none
-    } else {
-      choose(tryout.evaluators, player, id => {
-        sees_rival = rivals.any(rival => pairing.get(rival) is some(some(other)) and other == id)
-        load = pairing.count(other => other == id) - if sees_rival { side_by_side_bonus } else { 0 }
+    chosen = choose(tryout.evaluators, player, id => {
+      sees_rival = rivals.any(rival => pairing.get(rival) is some(some(other)) and other == id)
+      load = pairing.count(other => other == id) - if sees_rival { side_by_side_bonus } else { 0 }
 
-        // A score from outside the main circle can't be set beside the others, so that's a last
-        // resort.
-        (not linked.has(id), load, rivals.count(rival => tryout.players[rival].scores.has(id)))
-      })
-    }
+      // A score from outside the main circle can't be set beside the others, so that's a last
+      // resort.
+      (not linked.has(id), load, rivals.count(rival => tryout.players[rival].scores.has(id)))
+    })
 
-    pairing.push(chosen)
+    pairing[child] = chosen
   }
 
   pairing

@@ -24,3 +24,10 @@ test "a child goes without if every available evaluator has seen them" {
   tryout.update_evaluator(Evaluator { ..tryout.evaluators[1], is_available: false })
   expect pair_up(tryout, [:unlinked], [1]) == [none]
 }
+
+test "a printed pairing stays, and counts in its evaluator's load" {
+  var tryout = tryout_of([[none, none], [], [], []])
+  for child in [2, 3] { tryout.mark_printed(tryout.players[child].id, 1) }
+
+  expect pair_up(tryout, [:unseen, :unseen, :unseen, none], [1, 2]) == [2, 2, 1, 1]
+}

@@ -80,10 +80,15 @@ pub fn Standings.new(tryout: Tryout) -> Standings {
     }
   }
 
+  // A printed pairing stays, whatever the ratings and the board now are.
+  claim every child, player in tryout.players {
+    player.printed_for is none or result.pairing[child] == player.printed_for
+  }
+
   claim every child, player in tryout.players {
     match result.pairing[child] {
-      // A second look is for a child in doubt, by someone who's available and hasn't scored them.
-      some(id) => result.doubts[child] is not none
+      // Any other is for a child in doubt. The evaluator is available and hasn't scored them.
+      some(id) => (result.doubts[child] is not none or player.printed_for == id)
         and not player.scores.has(id)
         and tryout.evaluators.any(evaluator => evaluator.id == id and evaluator.is_available)
       // A child in doubt goes without only if there's no such evaluator.
@@ -181,19 +186,26 @@ pub fn Standings.corrected_count(self) -> Int {
   count
 }
 
-pub fn Standings.doubt_count(self) -> Int { @doubts.count(doubt => doubt is not none) }
+// How many children are on the second-look list.
+pub fn Standings.listed_count(self) -> Int {
+  @pairing.count(id => id is not none) + @to_watch(none).size
+}
 
 // The children who are paired with this evaluator, in order of bib. With none, it's those in doubt
 // who have no evaluator.
 pub fn Standings.to_watch(self, evaluator_id: Int?) -> List<Size> {
+  // So a child is listed once at most, and under one heading.
   claim every child: Size {
-    result.has(child)
-      == (child < @doubts.size and @doubts[child] is not none and @pairing[child] == evaluator_id)
+    is_listed = child < @doubts.size
+      and @pairing[child] == evaluator_id
+      and (evaluator_id is not none or @doubts[child] is not none)
+    result.count(other => other == child) == Int(is_listed)
   }
 
   var watched = List<Size>()
   for child, doubt in @doubts {
-    if doubt is not none and @pairing[child] == evaluator_id { watched.push(child) }
+    if doubt is none and evaluator_id is none { continue }
+    if @pairing[child] == evaluator_id { watched.push(child) }
   }
 
   watched.sorted_by(child => @board.players[child].child.bib else Int.max_value())

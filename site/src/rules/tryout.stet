@@ -25,6 +25,8 @@ pub data Player {
   // Second-look scores that are typed but don't count yet, by evaluator. They're saved together,
   // since each one can change the list while someone is still copying from the slips.
   drafts: Map<Int, Score> = Map(),
+  // The id of the evaluator whose printed slip has this child on it, until that pairing ends.
+  printed_for: Int? = none,
 }
 
 pub data Evaluator { key id: Int, name: Text, is_available: Bool = true }
@@ -62,6 +64,28 @@ pub type Tryout {
   claim every player in @players {
     every id, _ in player.drafts { @evaluators.any(evaluator => evaluator.id == id) }
   }
+  // A printed pairing is with an evaluator who's available, and hasn't scored the child.
+  // allow(slow-guard): The same goes for these.
+  claim every player in @players {
+    if player.printed_for is some(id) { is_fresh(@evaluators, player, id) }
+  }
+
+fn is_fresh(evaluators: [Evaluator], player: Player, id: Int) -> Bool {
+  not player.scores.has(id)
+    and evaluators.any(evaluator => evaluator.id == id and evaluator.is_available)
+}
+
+// Each printed pairing is still there, unless its score has come in, or its evaluator is
+// unavailable or has gone.
+spec fn keeps_printed(before: Tryout, after: Tryout) -> Bool {
+  before.players.size <= after.players.size and every at, player in before.players {
+    if player.printed_for is some(id) {
+      after.players[at].printed_for == id
+        or after.players[at].scores.has(id)
+        or every evaluator in after.evaluators { evaluator.id != id or not evaluator.is_available }
+    }
+  }
+}
 
 fn are_distinct(ids: [Int], next_id: Int) -> Bool {
   every i in 0..ids.size { ids[i] < next_id and not ids[..i].has(ids[i]) }
@@ -99,6 +123,8 @@ pub fn Tryout.add_player(edit self, child: Child) -> ignorable Int {
 }
 
 pub fn Tryout.describe_player(edit self, id: Int, child: Child) {
+  claim keeps_printed(old self, self)
+
   at = @players.find_where(player => player.id == id) else return
   @players[at].child = child
 }
@@ -121,17 +147,22 @@ pub fn Tryout.set_pin(edit self, id: Int, pin: Pin?) {
 
 // A score of none takes back the one that was there. Any other also takes the place of a draft.
 pub fn Tryout.set_score(edit self, player_id: Int, evaluator_id: Int, score: Score?) {
+  claim keeps_printed(old self, self)
+
   at = @players.find_where(player => player.id == player_id) else return
   if @evaluator(evaluator_id) is none { return }
   if score is some(given) {
     @players[at].scores[evaluator_id] = given
     @players[at].drafts.swap_remove(evaluator_id)
+    @players[at].end_printed(evaluator_id)
   } else {
     @players[at].scores.swap_remove(evaluator_id)
   }
 }
 
 pub fn Tryout.set_draft(edit self, player_id: Int, evaluator_id: Int, score: Score?) {
+  claim keeps_printed(old self, self)
+
   at = @players.find_where(player => player.id == player_id) else return
   if @evaluator(evaluator_id) is none { return }
   if score is some(given) {
@@ -152,13 +183,48 @@ pub fn Tryout.save_drafts(edit self) {
     }
   }
 
+  claim keeps_printed(old self, self)
+
   for edit player in @players { player.save_drafts() }
 }
 
 fn Player.save_drafts(edit self) {
   for id, score in @drafts { @scores[id] = score }
 
+  if @printed_for is some(id) and @drafts.has(id) { @printed_for = none }
   @drafts.clear()
+}
+
+// A child who's already on a printed slip stays on that one.
+pub fn Tryout.mark_printed(edit self, player_id: Int, evaluator_id: Int) {
+  claim @players.size == old @players.size and every at, player in old @players {
+    is_marked = player.id == player_id
+      and player.printed_for is none
+      and is_fresh(@evaluators, player, evaluator_id)
+    identical(
+      @players[at],
+      if is_marked { Player { ..player, printed_for: evaluator_id } } else { player },
+    )
+  }
+
+  at = @players.find_where(player => player.id == player_id) else return
+  if @players[at].printed_for is none and is_fresh(@evaluators, @players[at], evaluator_id) {
+    @players[at].printed_for = evaluator_id
+  }
+}
+
+pub fn Tryout.has_printed(self) -> Bool { @players.any(player => player.printed_for is not none) }
+
+pub fn Tryout.start_new_list(edit self) {
+  claim @players.size == old @players.size and every at, player in old @players {
+    identical(@players[at], Player { ..player, printed_for: none })
+  }
+
+  for edit player in @players { player.printed_for = none }
+}
+
+fn Player.end_printed(edit self, evaluator_id: Int) {
+  if @printed_for == evaluator_id { @printed_for = none }
 }
 
 pub fn Tryout.add_evaluator(edit self, name: Str) -> ignorable Int {
@@ -168,17 +234,24 @@ pub fn Tryout.add_evaluator(edit self, name: Str) -> ignorable Int {
 }
 
 pub fn Tryout.update_evaluator(edit self, evaluator: Evaluator) {
+  claim keeps_printed(old self, self)
+
   at = @evaluators.find_where(other => other.id == evaluator.id) else return
   @evaluators[at] = evaluator
+  if evaluator.is_available { return }
+  for edit player in @players { player.end_printed(evaluator.id) }
 }
 
 // Their scores go with them.
 pub fn Tryout.remove_evaluator(edit self, id: Int) {
+  claim keeps_printed(old self, self)
+
   at = @evaluators.find_where(evaluator => evaluator.id == id) else return
   @evaluators.remove(at)
   for edit player in @players {
     player.scores.swap_remove(id)
     player.drafts.swap_remove(id)
+    player.end_printed(id)
   }
 }
 

@@ -66,3 +66,35 @@ test "a draft doesn't count until it's saved, and gives way to a later score" {
   tryout.save_drafts()
   expect tryout.players[0].average() == 8.0
 }
+
+type Ending = scored | draft_saved | unavailable | removed | new_list
+
+test "a printed pairing ends with its score, its evaluator or the list, and doesn't come back" {
+  (start, mia, _) = two_scores()
+  var tryout = start
+  lee = copy tryout.evaluators[2]
+  tryout.mark_printed(mia, lee.id)
+  tryout.set_draft(mia, lee.id, 3.0)
+  tryout.update_evaluator(Evaluator { ..lee, name: "Leigh" })
+  expect tryout.players[0].printed_for == lee.id
+  expect json.try_decode<Tryout>(json.encode(tryout)) == tryout
+
+  match each(Ending.all) {
+    :scored => tryout.set_score(mia, lee.id, 5.0)
+    :draft_saved => tryout.save_drafts()
+    :unavailable => tryout.update_evaluator(Evaluator { ..lee, is_available: false })
+    :removed => tryout.remove_evaluator(lee.id)
+    :new_list => tryout.start_new_list()
+  }
+
+  tryout.set_score(mia, lee.id, none)
+  tryout.update_evaluator(lee)
+  expect not tryout.has_printed()
+}
+
+test "a child isn't printed for someone who has scored them" {
+  (start, mia, dana) = two_scores()
+  var tryout = start
+  tryout.mark_printed(mia, dana)
+  expect not tryout.has_printed()
+}

@@ -27,8 +27,8 @@ pub view Masthead(edit screen: Screen) {
     >
       view label(tab) {
         {tab.label}
-        if tab == :second_look and state.standings.doubt_count() > 0 {
-          <span class="tally">"{state.standings.doubt_count()}"</span>
+        if tab == :second_look and state.standings.listed_count() > 0 {
+          <span class="tally">"{state.standings.listed_count()}"</span>
         }
       }
     </tabs.Tabs>

@@ -39,7 +39,7 @@ pub view SecondLookScreen() {
         <Icon name={icons.printer}/>"Print slips"
       </button>
     </header>
-    if state.standings.doubt_count() == 0 and @typed == 0 {
+    if state.standings.listed_count() == 0 and @typed == 0 {
       <p class="empty">"Nobody needs a second look."</p>
     } else {
       <div class="assignments">
