@@ -15,10 +15,6 @@ It's written in Stet, whose pages are experimental, and it has only been tried i
 The other's sheet may just say "Placed by rating", though the two ratings may be on different
 scales.
 
-**Should the second-look list stay as it was printed?** It's worked out again after every change. So
-if one slip's scores are saved first, another's children may be gone, or under another evaluator.
-Their scores then have to be typed into **Scores**.
-
 **Should an import ask before it takes a column for an evaluator?** Any unknown heading over small
 numbers or blanks is one, such as "Years played". The preview names it under "New evaluators".
 
@@ -35,7 +31,7 @@ numbers or blanks is one, such as "Years played". The preview names it under "Ne
 3. **Evaluators** shows who marks high or low, and who is linked to whom.
 4. **Second look** pairs each child in doubt with a fresh evaluator. Print the slips, which show no
    ratings or teams, and type in the scores that come back. They're kept as you type, even if the
-   list changes, and count once you save them.
+   list changes, and count once you save them. What's printed stays listed until its score is in.
 
 Changes can be undone until the page is reloaded or another tab saves. The **Tryout** menu downloads
 the rosters, or a copy for another coach. The page warns before anything but the untouched sample is
@@ -118,6 +114,11 @@ faithfully is only tested. Below, a *ranked* child is one who has a score and no
   an estimate, which assumes that every evaluator is equally noisy. A pinned child is never one.
   Nor is a goalkeeper who'd be held back anyway. That's judged by whether the others are young enough
   to take over, so where age limits differ it can ask for a look that wouldn't change the place.
+- **Printed slips.** **Print slips** fixes each pairing that it prints, which the browser's own
+  Print doesn't. A fixed pairing ends only when that evaluator's score for that child is saved,
+  either of them is removed, the evaluator is marked unavailable, or you press **Start a new list**.
+  Until then the child is listed and counted, if need be as "No longer in doubt". Any other child in
+  doubt is marked "Not printed yet", and is paired with the fixed ones counted in each load.
 - **A pin** is refused if the child is too old or every place is pinned. It's dropped, with a notice,
   if a later change makes it impossible.
 

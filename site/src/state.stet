@@ -92,3 +92,17 @@ pub fn pin(player_id: Int, column: Size) {
 }
 
 pub fn unpin(player_id: Int) { change(tryout => tryout.set_pin(player_id, none)) }
+
+// Fixes each pairing on the list. That isn't a step to undo, since the paper can't be taken back.
+pub fn mark_printed() {
+  (players, pairing) = (copy @tryout.players, copy @standings.pairing)
+  @saved.change(tryout => {
+    for child, player in players {
+      if pairing[child] is some(id) { tryout.mark_printed(player.id, id) }
+    }
+  })
+}
+
+pub fn start_new_list() {
+  change(tryout => tryout.start_new_list(), news: "The list is worked out afresh.")
+}

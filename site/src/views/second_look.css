@@ -57,6 +57,12 @@ li p {
   font-weight: 600;
 }
 
+.mark {
+  color: var(--foreground);
+  font-weight: 600;
+  white-space: nowrap;
+}
+
 footer {
   position: sticky;
   bottom: 0;

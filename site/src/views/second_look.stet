@@ -18,6 +18,11 @@ fn save_drafts() {
   state.change(tryout => tryout.save_drafts(), news: "Saved {count.with_noun("score", "scores")}.")
 }
 
+fn print_slips() {
+  state.mark_printed()
+  Window.print()
+}
+
 pub view SecondLookScreen() {
   live unpaired = state.standings.to_watch(none)
   live typed = state.tryout.draft_count()
@@ -31,10 +36,13 @@ pub view SecondLookScreen() {
         </p>
       </hgroup>
       <CautionPicker/>
+      if state.tryout.has_printed() {
+        <button on.click={state.start_new_list()}>"Start a new list"</button>
+      }
       <button
         class="primary"
         disabled={state.standings.pairing.all(id => id is none)}
-        on.click={Window.print()}
+        on.click={print_slips()}
       >
         <Icon name={icons.printer}/>"Print slips"
       </button>
@@ -54,7 +62,7 @@ pub view SecondLookScreen() {
         <button class.primary={@typed > 0} on.click={save_drafts()}>"Save new scores"</button>
         <span class="muted">
           if @typed > 0 { "{@typed} typed and not saved yet. " }
-          "Saving works out the teams and this list again."
+          "Saving works out the teams again, and whatever isn’t on a printed slip."
         </span>
       </footer>
     }
@@ -94,7 +102,7 @@ view Assignment(evaluator: Evaluator?, watched: [Size]) {
 view Look(child: Size, evaluator: Evaluator?) {
   board = state.standings.board
   player = board.players[child]
-  doubt = state.standings.doubts[child] else return
+  doubt = state.standings.doubts[child]
 
   <li data-tier={words.tier(board, board.places[child])}>
     <Shirt child={player.child}/>
@@ -102,8 +110,14 @@ view Look(child: Size, evaluator: Evaluator?) {
       <button class="plain name" on.click={dialogs.open(:player(player.id))}>
         {player.child.name}
       </button>
-      <small>{board.column_name(board.places[child])}" · "<DoubtTag doubt={doubt}/></small>
-      <p>{words.doubt_reason(state.standings, child, doubt)}</p>
+      <small>
+        {board.column_name(board.places[child])}" · "
+        if doubt is some(open) { <DoubtTag doubt={open}/> } else { <b class="mark">"No longer in doubt"</b> }
+        if player.printed_for is none and state.tryout.has_printed() {
+          " · "<b class="mark">"Not printed yet"</b>
+        }
+      </small>
+      if doubt is some(open) { <p>{words.doubt_reason(state.standings, child, open)}</p> }
     </div>
     if evaluator is some(fresh) { <DraftField player={player} evaluator={fresh}/> }
   </li>

@@ -1,0 +1,176 @@
+// Printed slips stay valid while the list changes around them.
+import test_tabs { BrowserTab, css, open_tab, role, wait }
+import ./pages { card, go_to, open_with, small_tryout }
+
+with test_tabs
+
+// Each row that has a box, as in "Ben from Gail".
+fn pairings(tab: BrowserTab) -> List<Text> {
+  var found = List<Text>()
+  for at, heading in tab.texts(css(".assignment h3")) {
+    evaluator = heading.cut(' ').0
+    for name in tab.texts(css(".assignment:nth-child({at + 1}) .name")) {
+      expect tab.is_visible("New score for {name} from {evaluator}")
+      found.push("{name} from {evaluator}")
+    }
+  }
+
+  found
+}
+
+fn marked(tab: BrowserTab, mark: Str) -> List<Text> {
+  names = tab.texts(css(".assignment .name"))
+  rows = tab.texts(css(".assignment li:has(.name)"))
+  List
+    .filled_by(names.size, at => at)
+    .filter(at => rows[at].contains(mark))
+    .map(at => names[at])
+    .sorted()
+}
+
+fn print_slips(tab: BrowserTab) -> List<Text> {
+  go_to(tab, "Second look")
+  tab.click("Print slips")
+  pairings(tab)
+}
+
+fn toggle_available(tab: BrowserTab, evaluator: Str) {
+  go_to(tab, "Evaluators")
+  tab.click("Options for {evaluator}")
+  tab.click(role(:menuitemcheckbox))
+  tab.press("escape")
+  go_to(tab, "Second look")
+}
+
+// Prints the sample's slips, and saves Dana's. Returns the pairings that are still on paper.
+fn save_danas_slip(tab: BrowserTab) -> List<Text> {
+  printed = print_slips(tab)
+  tab.type("New score for Amara Diallo from Dana", "7")
+  tab.type("New score for Greta Vogel from Dana", "4")
+  tab.click("Save new scores")
+  tab.reload()
+  go_to(tab, "Second look")
+  printed.filter(pairing => not pairing.ends_with("from Dana"))
+}
+
+test "saving one slip leaves the others as they were printed" {
+  tab = open_tab("/")
+  on_paper = save_danas_slip(tab)
+  expect pairings(tab) == on_paper and on_paper.size == 12
+  expect on_paper.has("Andre Lewis from Marcus") and on_paper.has("Imani Brooks from Walt")
+  expect marked(tab, "No longer in doubt") == ["Isla Murray", "Kofi Mensah", "Max Keller"]
+  expect marked(tab, "Not printed yet").is_empty()
+  expect tab.texts(css(".tally")) == ["12"]
+}
+
+test "an evaluator who's unavailable gives up their slip, and a new list ends them all" {
+  tab = open_tab("/")
+  on_paper = save_danas_slip(tab)
+  toggle_available(tab, "Ingrid")
+  expect marked(tab, "Not printed yet") == ["Luca Moretti", "Priya Nair", "Sam Whitaker"]
+  expect pairings(tab).size == 12 and not pairings(tab).any(pairing => pairing.ends_with("Ingrid"))
+  expect pairings(tab).count(pairing => on_paper.has(pairing)) == 9
+
+  tab.click("Undo")
+  expect pairings(tab) == on_paper and marked(tab, "Not printed yet").is_empty()
+
+  tab.click("Start a new list")
+  expect pairings(tab).size == 9 and pairings(tab).has("Andre Lewis from Dana")
+  expect tab.count(css(".mark")) == 0 and not tab.is_visible("Start a new list")
+  tab.click("Undo")
+  expect pairings(tab) == on_paper
+}
+
+const small_slips: List<Text> = ["Ben from Gail", "Gus from Gail", "Cy from Stan"]
+
+type Event = pin | other_score | sheet | caution | new_evaluator | reload | saved_copy | other_tab
+
+fn go_through(tab: BrowserTab, event: Event) {
+  go_to(tab, "Board")
+  match event {
+    :pin => {
+      tab.click(card("Ben"))
+      tab.type("Placement", "Pin to Blues")
+      tab.click("Close")
+    }
+    :other_score => {
+      tab.click(card("Gus"))
+      tab.type("Stan’s score for Gus", "1")
+      tab.click("Close")
+    }
+    :sheet => import_sheet(tab, "Name,Gail,Vic\nCy,4,4\nAva,9,8")
+    :caution => {
+      go_to(tab, "Second look")
+      tab.type("Flag a chance of error from", "2 in 5")
+    }
+    :new_evaluator => import_sheet(tab, "Name,Uma\nEve,3")
+    :reload => tab.reload()
+    :saved_copy => {
+      tab.click("Tryout menu")
+      tab.click("Save a copy")
+      copied = tab.downloads().last() else panic("a copy is saved")
+      tab.add_file("copy.json", "application/json", copied.body)
+      go_to(tab, "Second look")
+      tab.click("Start a new list")
+      tab.click("Tryout menu")
+      tab.click("Open a saved copy")
+      tab.type(css("input[type=file]"), "copy.json")
+      wait(1s)
+    }
+    :other_tab => {
+      other = open_tab("/")
+      other.click(card("Cy"))
+      other.type("Placement", "Pin to Not placed")
+      other.close()
+      wait(1s)
+    }
+  }
+
+  go_to(tab, "Second look")
+}
+
+fn import_sheet(tab: BrowserTab, cells: Str) {
+  tab.click("Import a sheet")
+  tab.type("Paste the cells here", cells)
+  tab.click("Import")
+}
+
+test "a printed pairing keeps its box through every other change, and a reprint" {
+  set_time_limit(3m)
+  tab = open_with(small_tryout())
+  expect print_slips(tab) == small_slips
+  for event in each(Event.all.list(), Event.all.reversed()) {
+    go_through(tab, event)
+    expect small_slips.all(pairing => pairings(tab).has(pairing))
+    expect marked(tab, "Not printed yet").all(name => name is not "Ben" | "Gus" | "Cy")
+  }
+
+  listed = pairings(tab)
+  expect print_slips(tab) == listed and marked(tab, "Not printed yet").is_empty()
+}
+
+test "a score ends its pairing by any route, and Undo brings that back" {
+  tab = open_with(small_tryout())
+  _ = print_slips(tab)
+  if each(true, false) {
+    import_sheet(tab, "Name,Gail\nGus,1")
+  } else {
+    go_to(tab, "Scores")
+    tab.type("Gail’s score for Gus", "1")
+    go_to(tab, "Second look")
+  }
+
+  expect pairings(tab) == ["Ben from Gail", "Cy from Stan"]
+  tab.click("Undo")
+  expect pairings(tab) == small_slips and tab.count(css(".mark")) == 0
+}
+
+test "a reprint has a child who's no longer in doubt, and doesn't give that away" {
+  tab = open_with(small_tryout())
+  _ = print_slips(tab)
+  go_through(tab, :pin)
+  expect marked(tab, "No longer in doubt").has("Ben")
+  tab.set_printing(true)
+  expect tab.texts(css(".slip .child")) == ["Ben Age 11", "Gus Age 11", "Cy Age 11"]
+  expect not tab.screen().contains("doubt")
+}
