@@ -119,6 +119,8 @@ faithfully is only tested. Below, a *ranked* child is one who has a score and no
   either of them is removed, the evaluator is marked unavailable, or you press **Start a new list**.
   Until then the child is listed and counted, if need be as "No longer in doubt". Any other child in
   doubt is marked "Not printed yet", and is paired with the fixed ones counted in each load.
+  - Undoing the change that ended a pairing brings it back, even over one that was printed since.
+  - Printing isn't a step to undo, and the slips stay valid when an earlier change is undone.
 - **A pin** is refused if the child is too old or every place is pinned. It's dropped, with a notice,
   if a later change makes it impossible.
 

@@ -1,4 +1,5 @@
-// The tryout that's open, which is saved in the browser. Every change to it can be undone.
+// The tryout that's open, which is saved in the browser. Every change to it can be undone, apart
+// from printing the slips.
 import storage
 import extra/undo
 import widgets/toasts
@@ -10,7 +11,13 @@ import ./views/words
 
 // Once another tab has saved, Undo here would erase its work.
 live saved = storage.slot("tryout", sample(), on.outside_change: @history.clear())
-var history = undo.History<Tryout>.new(max_steps: 100)
+var history = undo.History<Version>.new(max_steps: 100)
+
+// How many times a whole tryout has been opened, and a new second-look list started.
+data Restarts { tryouts: Int = 0, lists: Int = 0 }
+data Version { tryout: Tryout, restarts: Restarts }
+
+var restarts = Restarts {}
 
 pub live tryout = @saved.value
 pub live standings = Standings(@tryout)
@@ -38,7 +45,7 @@ pub fn change(make_change: pure fn(edit Tryout), news: Str = "", subject: Int? =
   })
 
   if before == @tryout { return }
-  @history.record(before)
+  @history.record(Version { tryout: before, restarts: @restarts })
   moves = pins.moves_between(board, @standings.board)
   highlight(moves)
 
@@ -47,24 +54,35 @@ pub fn change(make_change: pure fn(edit Tryout), news: Str = "", subject: Int? =
   if not message.is_empty() { toasts.show(message) }
 }
 
-// Puts a whole tryout in place of the open one, as a step that can be undone.
-pub fn replace(next: Tryout, news: Str) {
+// Puts a whole tryout in place of the open one, as a step that can be undone. `is_same` says that
+// it's the open one with more in it.
+pub fn replace(next: Tryout, news: Str, is_same: Bool = false) {
   var checked = copy next
   unpinned = pins.drop_broken_pins(edit checked)
-  @history.record(@tryout)
+  @history.record(Version { tryout: @tryout, restarts: @restarts })
+  if not is_same { @restarts.tryouts += 1 }
   @saved.set(checked)
   toasts.show(words.sentences([news, words.unpinned(unpinned)]))
 }
 
-pub fn undo() { travel(tryout => @history.undo(edit tryout)) }
-pub fn redo() { travel(tryout => @history.redo(edit tryout)) }
+pub fn undo() { travel(version => @history.undo(edit version)) }
+pub fn redo() { travel(version => @history.redo(edit version)) }
 
-fn travel(step: fn(edit Tryout) -> Bool) {
+fn travel(step: fn(edit Version) -> Bool) {
   @saved.read_again()
   board = copy @standings.board
-  var version = copy @tryout
+  var version = Version { tryout: @tryout, restarts: @restarts }
   if not step(edit version) { return }
-  @saved.set(version)
+
+  // The slips that are out stay valid, unless this goes to another tryout or redoes a new list.
+  if version.restarts.tryouts == @restarts.tryouts and version.restarts.lists <= @restarts.lists {
+    for player in @tryout.players {
+      if player.printed_for is some(id) { version.tryout.mark_printed(player.id, id) }
+    }
+  }
+
+  @restarts = version.restarts
+  @saved.set(version.tryout)
   highlight(pins.moves_between(board, @standings.board))
 }
 
@@ -105,4 +123,5 @@ pub fn mark_printed() {
 
 pub fn start_new_list() {
   change(tryout => tryout.start_new_list(), news: "The list is worked out afresh.")
+  @restarts.lists += 1
 }

@@ -95,7 +95,7 @@ pub view ImportForm(on.close) {
       :nothing => @notice = "Paste some cells or choose a file first."
       :problem(_) => {}
       :ready(merged, _) => {
-        state.replace(merged.tryout, news: "The sheet is imported.")
+        state.replace(merged.tryout, news: "The sheet is imported.", is_same: not @starts_afresh)
         on.close()
       }
     }

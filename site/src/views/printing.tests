@@ -8,6 +8,7 @@ with test_tabs
 fn pairings(tab: BrowserTab) -> List<Text> {
   var found = List<Text>()
   for at, heading in tab.texts(css(".assignment h3")) {
+    if heading.starts_with("No fresh evaluator") { continue }
     evaluator = heading.cut(' ').0
     for name in tab.texts(css(".assignment:nth-child({at + 1}) .name")) {
       expect tab.is_visible("New score for {name} from {evaluator}")
@@ -98,7 +99,7 @@ fn go_through(tab: BrowserTab, event: Event) {
       tab.type("Stan’s score for Gus", "1")
       tab.click("Close")
     }
-    :sheet => import_sheet(tab, "Name,Gail,Vic\nCy,4,4\nAva,9,8")
+    :sheet => import_sheet(tab, "Name,Gail\nCy,4\nAva,8")
     :caution => {
       go_to(tab, "Second look")
       tab.type("Flag a chance of error from", "2 in 5")
@@ -173,4 +174,53 @@ test "a reprint has a child who's no longer in doubt, and doesn't give that away
   tab.set_printing(true)
   expect tab.texts(css(".slip .child")) == ["Ben Age 11", "Gus Age 11", "Cy Age 11"]
   expect not tab.screen().contains("doubt")
+}
+
+test "undoing or redoing an earlier change doesn't end a printed pairing" {
+  tab = open_with(small_tryout())
+  go_through(tab, each(Event.pin, :sheet))
+  is_redone = each(false, true)
+  if is_redone { tab.click("Undo") }
+  printed = print_slips(tab)
+
+  tab.click(if is_redone { "Redo" } else { "Undo" })
+  expect printed.all(pairing => pairings(tab).has(pairing))
+  expect tab.is_visible("Start a new list")
+}
+
+test "a new list can be undone and redone" {
+  tab = open_with(small_tryout())
+  _ = print_slips(tab)
+  go_through(tab, :pin)
+  tab.click("Start a new list")
+  fresh = pairings(tab)
+  expect not fresh.has("Ben from Gail")
+  tab.click("Undo")
+  expect pairings(tab).has("Ben from Gail")
+  tab.click("Redo")
+  expect pairings(tab) == fresh and not tab.is_visible("Start a new list")
+}
+
+test "Undo puts a child back on the earlier of two slips" {
+  tab = open_with(small_tryout())
+  _ = print_slips(tab)
+  toggle_available(tab, "Gail")
+  tab.click("Print slips")
+  expect tab.is_visible("New score for Gus from Stan")
+  tab.click("Undo")
+  expect pairings(tab) == small_slips
+}
+
+test "one tryout's slips don't follow Undo into another" {
+  tab = open_with(small_tryout())
+  tab.click("Import a sheet")
+  tab.click("Start a new tryout in place of this one")
+  tab.type(
+    "Paste the cells here",
+    "Name,Age,A,B,C\nAnn,9,5,5,5\nBo,9,,,\nCal,9,,,\nDi,9,,,\nEd,9,,,",
+  )
+  tab.click("Import")
+  expect print_slips(tab).size == 4
+  tab.click("Undo")
+  expect pairings(tab) == small_slips and not tab.is_visible("Start a new list")
 }

@@ -112,7 +112,11 @@ view Look(child: Size, evaluator: Evaluator?) {
       </button>
       <small>
         {board.column_name(board.places[child])}" · "
-        if doubt is some(open) { <DoubtTag doubt={open}/> } else { <b class="mark">"No longer in doubt"</b> }
+        if doubt is some(open) {
+          <DoubtTag doubt={open}/>
+        } else {
+          <b class="mark">"No longer in doubt"</b>
+        }
         if player.printed_for is none and state.tryout.has_printed() {
           " · "<b class="mark">"Not printed yet"</b>
         }
