@@ -11,10 +11,6 @@ It's written in Stet, whose pages are experimental, and it has only been tried i
 
 ## Open questions
 
-**Should a child who loses a place to an unlinked one be flagged too?** Only the unlinked child is.
-The other's sheet may just say "Placed by rating", though the two ratings may be on different
-scales.
-
 **Should an import ask before it takes a column for an evaluator?** Any unknown heading over small
 numbers or blanks is one, such as "Years played". The preview names it under "New evaluators".
 
@@ -83,6 +79,9 @@ faithfully is only tested. Below, a *ranked* child is one who has a score and no
 - **Unlinked evaluators** are corrected only among themselves. The main circle is the one that saw
   the most children. Children outside it are still ranked with everyone else, on ratings that may be
   on a different scale, so each is flagged "Not linked" and goes on the second-look list.
+  A linked, unpinned child who'd be in a higher column if every unpinned one of those were pinned to
+  Not placed is marked "May move up", unless they're a close call. Either way their sheet names the
+  team. That alone doesn't put them on the list.
 - **Each team in turn** takes the goalkeepers that it asks for, and then the strongest children left
   who are young enough. A tie goes to the child who was entered first.
 - **Goalkeepers.** A team takes the strongest who are young enough. When a further one is next by
@@ -108,7 +107,8 @@ faithfully is only tested. Below, a *ranked* child is one who has a score and no
   - The search has a limit, which is counted in work and so is the same on every machine. After
     about four seconds nobody is held back, and the board says so. Then a team may be short below
     one with an extra. That has only been seen with 80 goalkeepers or more. The plain averages'
-    board has a search of its own, so a change can take about eight seconds at worst.
+    board has a search of its own, and so does the one without any unlinked children. So a change
+    can take about twelve seconds at worst.
 - **A close call** is a place that a child in another column could have had, where the chance that
   the two belong the other way round is at least 1 in 3, or the level that you choose. That chance is
   an estimate, which assumes that every evaluator is equally noisy. A pinned child is never one.

@@ -24,6 +24,8 @@ pub type Standings {
   pub readonly uncorrected: Board,
   pub readonly grounds: List<Grounds>,
   pub readonly doubts: List<Doubt?>,
+  // The higher team that the child would be on, but for the children who aren't linked.
+  pub readonly may_rise_to: List<Size?>,
   // The id of the evaluator who's to take a second look at the child.
   pub readonly pairing: List<Int?>,
 }
@@ -110,6 +112,16 @@ pub fn Standings.new(tryout: Tryout) -> Standings {
 
   claim flags_field_players(result.board, result.ratings, tryout.caution, result.doubts)
 
+  // Only a linked child with no pin may move up, and only to a team that they're young enough for.
+  claim result.may_rise_to.size == tryout.players.size and every child, rise in result.may_rise_to {
+    if rise is some(team) {
+      team < result.board.places[child]
+        and result.board.is_young_enough(child, team)
+        and tryout.players[child].pin is none
+        and result.ratings.by_child[child]?.circle == 0
+    }
+  }
+
   ratings = Ratings(tryout)
   strengths = ratings.by_child.map(rating => strength(rating?.value))
   prove every child, first in ratings.by_child {
@@ -127,7 +139,38 @@ pub fn Standings.new(tryout: Tryout) -> Standings {
   grounds = find_grounds(board, strengths)
   doubts = find_doubts(board, grounds, ratings, strengths, tryout.caution)
   pairing = pair_up(tryout, doubts, ratings.circles.first()?.evaluators else [])
-  Standings { ratings, strengths, board, is_cut_short, uncorrected, grounds, doubts, pairing }
+  may_rise_to = find_rises(tryout, board, ratings, strengths)
+  Standings {
+    ratings,
+    strengths,
+    board,
+    is_cut_short,
+    uncorrected,
+    grounds,
+    doubts,
+    may_rise_to,
+    pairing,
+  }
+}
+
+// Proposes the teams again without the unpinned children who aren't linked, to see who goes up.
+fn find_rises(tryout: Tryout, board: Board, ratings: Ratings, strengths: [Int?]) -> List<Size?> {
+  proved require identical(board.players, tryout.players) and board.teams == tryout.teams
+  proved require ratings.by_child.size == board.players.size
+    and strengths.size == board.players.size
+
+  // No team picks a child who has no strength, so that's the same as a pin to Not placed.
+  kept = List.filled_by(strengths.size, child => {
+    is_linked = ratings.by_child[child]?.circle == 0
+    if is_linked or board.players[child].pin is not none { strengths[child] } else { none }
+  })
+
+  if kept == strengths { return List<Size?>.filled(kept.size, none) }
+  without = propose(tryout, kept).board
+  List.filled_by(kept.size, child => {
+    team = without.places[child]
+    if board.players[child].pin is none and team < board.places[child] { team } else { none }
+  })
 }
 
 // Children are ranked by whole millionths of a point, since the prover can reason about those.

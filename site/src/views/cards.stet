@@ -12,6 +12,7 @@ pub data Card {
   child: Child,
   rating: F64?,
   doubt: Doubt?,
+  may_rise: Bool,
   is_pinned: Bool,
   // The column that plain averages would have put the child in, if that's a different one.
   uncorrected: Text?,
@@ -29,6 +30,7 @@ pub fn card_of(standings: Standings, child: Size) -> Card {
     child: player.child,
     rating: standings.ratings.by_child[child]?.value,
     doubt: standings.doubts[child],
+    may_rise: standings.may_rise_to[child] is not none,
     is_pinned: player.pin is not none,
     uncorrected: if place == plain_place { none } else { standings.board.column_name(plain_place) },
     has_risen: place < plain_place,
@@ -57,7 +59,11 @@ pub view PlayerCard(card: Card) {
         if card.too_old_for is some(team) { ", over for {team}" }
       </span>
       if card.child.is_keeper { <abbr class="keeper" title="Goalkeeper">"GK"</abbr> }
-      if card.doubt is some(doubt) { <DoubtTag doubt={doubt}/> }
+      if card.doubt is some(doubt) {
+        <DoubtTag doubt={doubt}/>
+      } else if card.may_rise {
+        <RiseTag/>
+      }
     </small>
   </div>
 }
@@ -88,3 +94,5 @@ pub view Shirt(child: Child) {
 pub view DoubtTag(doubt: Doubt) {
   <span class="doubt" class.close={doubt is :close(_)}>{words.doubt_label(doubt)}</span>
 }
+
+pub view RiseTag() { <span class="doubt">"May move up"</span> }

@@ -5,7 +5,7 @@ import ../rules/board { Board }
 import ../rules/pins
 import ../rules/tryout { Player, points }
 import ../state
-import ./cards { DoubtTag, Shirt }
+import ./cards { DoubtTag, RiseTag, Shirt }
 import ./dialogs
 import ./score_field { ScoreField }
 import ./words
@@ -42,6 +42,11 @@ pub view PlayerSheet(child: Size, on.close) {
           <DoubtTag doubt={doubt}/>" {words.doubt_reason(state.standings, child, doubt)}"
         } else {
           {words.settled_reason(state.standings, child)}
+        }
+        if state.standings.may_rise_to[child] is some(team) {
+          " "
+          if state.standings.doubts[child] is none { <RiseTag/>" " }
+          {words.rise_reason(@board, team)}
         }
       </p>
       <Placement board={@board} child={child}/>

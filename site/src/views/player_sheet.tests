@@ -1,7 +1,7 @@
-import test_tabs { css }
+import test_tabs { BrowserTab, css }
 import ../rules/helpers { any_age, change_child, six_children, under_11 }
-import ../rules/tryout { Child }
-import ./pages { card, columns, last_toast, open_with, small_tryout }
+import ../rules/tryout { Child, Limits, Tryout }
+import ./pages { card, columns, enter, go_to, last_toast, open_with, small_tryout }
 
 with test_tabs
 
@@ -138,4 +138,62 @@ test "the sheet says where a child would be without the correction" {
   tab.click("Close")
   tab.press_in(card("Ava"), "enter")
   expect tab.has_text(css("dialog"), "Without the correction: Reds")
+}
+
+// Dee takes the second place, on a score from Walt, who saw nobody else.
+fn with_unlinked_child() -> Tryout {
+  var tryout = Tryout("Spring")
+  tryout.add_team("Reds", Limits { size: 2, keepers: 0 })
+  for name in ["Gail", "Stan", "Walt"] { tryout.add_evaluator(name) }
+
+  enter(edit tryout, "Ann", 10, [8.0, 8.0])
+  enter(edit tryout, "Bo", 10, [7.0, 7.0])
+  enter(edit tryout, "Cy", 10, [3.0, 3.0])
+  enter(edit tryout, "Dee", 10, [none, none, 7.1])
+  tryout
+}
+
+fn flags(tab: BrowserTab) -> List<Text> {
+  (names, tags) = (tab.texts(css(".player:has(.doubt) .name")), tab.texts(css(".player .doubt")))
+  List.filled_by(names.size, at => "{names[at]}: {tags[at]}")
+}
+
+const waits =
+  "This place waits on children who aren’t linked. Without them, this child would be on Reds."
+
+test "a child who loses a place to an unlinked one may move up, but needs no second look" {
+  tab = open_with(with_unlinked_child())
+  expect columns(tab) == ["Ann Dee", "Bo Cy"]
+  expect flags(tab) == ["Dee: Not linked", "Bo: May move up"]
+  tab.click(card("Bo"))
+  expect tab.texts(css(".reason"))
+    == ["No team that this child is young enough for has room. May move up {waits}"]
+  tab.click("Close")
+  go_to(tab, "Second look")
+  expect tab.texts(css(".assignment .name")) == ["Dee"] and tab.texts(css(".tally")) == ["1"]
+}
+
+test "the warning goes once the unlinked child is pinned, or linked" {
+  tab = open_with(with_unlinked_child())
+  tab.click(card("Dee"))
+  tab.type("Placement", "Pin to Reds")
+  expect flags(tab) == ["Dee: Not linked"]
+
+  tab.type("Placement", "Let the ratings decide")
+  tab.type("Gail’s score for Dee", "6")
+  tab.click("Close")
+  expect columns(tab) == ["Ann Bo", "Dee Cy"] and flags(tab).is_empty()
+}
+
+test "a close call's card stays as it is, and the sheet gives both reasons" {
+  var tryout = with_unlinked_child()
+  for evaluator in tryout.evaluators[..2].list() {
+    tryout.set_score(tryout.players[0].id, evaluator.id, 7.1)
+  }
+
+  tab = open_with(tryout)
+  expect flags(tab) == ["Ann: Close call", "Dee: Not linked", "Bo: Close call"]
+  tab.click(card("Bo"))
+  reason = tab.texts(css(".reason"))[0]
+  expect reason.starts_with("Close call Just behind Ann (Reds)") and reason.ends_with(waits)
 }

@@ -82,6 +82,10 @@ pub fn doubt_reason(standings: Standings, child: Size, doubt: Doubt) -> Text {
   }
 }
 
+pub fn rise_reason(board: Board, team: Size) -> Text {
+  "This place waits on children who aren’t linked. Without them, this child would be on {board.column_name(team)}."
+}
+
 // Why a child who isn't in doubt is where they are.
 pub fn settled_reason(standings: Standings, child: Size) -> Text {
   (board, column) = (standings.board, standings.board.places[child])
