@@ -9,18 +9,15 @@ It's written in Stet, whose pages are experimental, and it has only been tried i
     stet prove
     stet release        # writes the site to site/dist
 
-## Open questions
-
-**Should an import ask before it takes a column for an evaluator?** Any unknown heading over small
-numbers or blanks is one, such as "Years played". The preview names it under "New evaluators".
-
 ## Using it
 
 1. **Import a sheet,** or type into **Scores**. A sheet has `Name` and `Age` columns, perhaps `Bib`
    and `Goalkeeper`, and then a column for each evaluator, or else `Evaluator` and `Score` columns.
    Later sheets are merged in by bib or name. The preview names the columns that are skipped and
    the children whose details would change. A sheet is refused if it's unclear which column to read,
-   which of two namesakes a row is about, or whether someone is a goalkeeper.
+   which of two namesakes a row is about, or whether someone is a goalkeeper. A column that would
+   become a new evaluator has a tick box, which starts ticked unless it has only blanks or dashes.
+   An unticked column is skipped, whatever is in it.
 2. On the **Board**, set each team's size, oldest age and goalkeepers from its menu. Drag a card to
    pin that child to a column, and the teams are proposed again around the pin. While you hold the
    card, the page says who else would move. Click a name for the scores and the reason.

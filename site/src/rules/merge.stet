@@ -1,7 +1,7 @@
 // Adds what a spreadsheet holds to a tryout, so that volunteers' sheets can come in one at a time.
 import unicode
 import ./names { are_same }
-import ./sheet { Entry, Problem, Sheet }
+import ./sheet { Entry, Problem, ScoreColumn, Sheet }
 import ./tryout { Bib, Child, Player, Tryout }
 
 pub data Merged {
@@ -76,9 +76,16 @@ fn problem(entry: Entry, message: Str) -> Problem {
   Problem { message: "Row {entry.row}: {message}" }
 }
 
-fn enter_evaluator(edit tryout: Tryout, name: Str) -> Int {
+pub fn adds_evaluator(tryout: Tryout, column: ScoreColumn) -> Bool {
+  find_evaluator(tryout, column.heading) is none
+}
+
+fn find_evaluator(tryout: Tryout, name: Str) -> Int? {
   tryout.evaluators.first_where(evaluator => are_same(evaluator.name, name))?.id
-    else tryout.add_evaluator(name)
+}
+
+fn enter_evaluator(edit tryout: Tryout, name: Str) -> Int {
+  find_evaluator(tryout, name) else tryout.add_evaluator(name)
 }
 
 // Adds the child or updates their details, and returns their id.

@@ -1,7 +1,7 @@
 import random { Rng }
 import ./export { scores_csv }
 import ./helpers { Mark, grid_of, tryout_of }
-import ./sheet { read_sheet }
+import ./sheet { read_sheet, score_columns }
 
 fn merge_all(texts: [Str]) -> Merged {
   var merged = Merged { tryout: Tryout("Test") }
@@ -105,4 +105,39 @@ test "exported scores import as they were" (marks: List<Mark>) {
   expect imported.players.map(player => player.average())
     == tryout.players.map(player => player.average())
   expect scores_csv(imported) == scores_csv(tryout)
+}
+
+table Stray | cell: Str {
+  blank     | ""
+  zero      | "0"
+  score     | "3"
+  too_high  | "23"
+  negative  | "-1"
+  word      | "tall"
+}
+
+// The last row has nothing but the stray cell.
+test "a sheet with a column left out is read as if it didn't have it" (
+  a: Stray,
+  b: Stray,
+  c: Stray,
+) {
+  plain: List<List<Text>> = [
+    ["Name", "Age", "Gail"],
+    ["Ann", "10", "8"],
+    ["Bo", "11", "0"],
+    ["Cy", "9", "5"],
+    ["", "", ""],
+  ]
+
+  (at, heading) = (each(0..=3), each("Jersey", "Gail"))
+  strays: List<Text> = [heading, a.cell, "7", b.cell, c.cell]
+  var rows = copy plain
+  for number, cell in strays { rows[number].insert(at, cell) }
+
+  text = rows.map(row => row.join(",")).join("\n")
+  expect score_columns(text).any(column => column.at == at)
+  sheet = read_sheet(text, left_out: [at])
+  expect sheet.skipped == [heading] and sheet.zeros == 1
+  expect merge(Tryout("Test"), sheet) == merge_all([plain.map(row => row.join(",")).join("\n")])
 }

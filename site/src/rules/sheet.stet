@@ -59,14 +59,31 @@ fn Row.cell(self, column: Int?) -> Str { @cells.get(column else return "") else 
 
 fn Row.problem(self, message: Str) -> Problem { Problem { message: "Row {@number}: {message}" } }
 
-pub fn read_sheet(text: Str) -> Sheet fails Problem {
-  rows = split_rows(text)
-  if rows.size < 2 {
-    fail Problem { message: "The sheet needs a row of headings, and then the children." }
+// A column that's headed by an evaluator's name. `repeat` is how many before it have that heading.
+pub data ScoreColumn { at: Int, heading: Text, repeat: Int, is_blank: Bool }
+
+// This doesn't read the scores, so a mistake in one doesn't stop it.
+pub fn score_columns(text: Str) -> List<ScoreColumn> fails Problem {
+  (headings, body) = split_sheet(text)
+  var columns = List<ScoreColumn>()
+  for at, role in find_roles(headings, body) {
+    if role != :marks { continue }
+    columns.push(ScoreColumn {
+      at,
+      heading: headings[at],
+      repeat: headings[..at].count(heading => heading == headings[at]),
+      is_blank: body.all(row => is_blank(row.cell(at))),
+    })
   }
 
-  (headings, body) = (rows[0].cells, rows[1..])
-  roles = find_roles(headings, body)
+  columns
+}
+
+// `left_out` has the positions of any score columns to skip.
+pub fn read_sheet(text: Str, left_out: [Int] = []) -> Sheet fails Problem {
+  (headings, body) = split_sheet(text)
+  var roles = find_roles(headings, body)
+  for column in left_out { roles[column] = :skipped }
 
   var sheet = Sheet { has_row_per_score: roles.has(:score) }
   for column, role in roles {
@@ -79,6 +96,8 @@ pub fn read_sheet(text: Str) -> Sheet fails Problem {
   }
 
   for row in body {
+    // A row with nothing else in it, such as a total, isn't a child's.
+    if every column, cell in row.cells { cell.is_empty() or left_out.has(column) } { continue }
     if row.cells.size > headings.size
         and row.cells[headings.size..].any(cell => not cell.is_empty()) {
       fail row.problem("there are more cells than headings.")
@@ -97,6 +116,17 @@ pub fn read_sheet(text: Str) -> Sheet fails Problem {
   }
 
   sheet
+}
+
+// Returns the headings, and the rows below them.
+fn split_sheet(text: Str) -> (List<Text>, List<Row>) {
+  var rows = split_rows(text)
+  if rows.size < 2 {
+    fail Problem { message: "The sheet needs a row of headings, and then the children." }
+  }
+
+  headings = rows.remove(0).cells
+  (headings, rows)
 }
 
 // Returns the rows that have anything in them, numbered as a spreadsheet would.

@@ -6,6 +6,17 @@ textarea {
   font-size: 0.8rem;
 }
 
+fieldset {
+  display: flex;
+  flex-flow: row wrap;
+  gap: 0.3rem 1.2rem;
+}
+
+fieldset label {
+  margin: 0;
+  overflow-wrap: anywhere;
+}
+
 .findings {
   margin: 0;
   padding: 0.6rem 1rem 0.6rem 1.8rem;

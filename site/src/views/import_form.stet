@@ -1,8 +1,8 @@
 // Brings in a spreadsheet, after showing what it would change.
 import icons { Icon }
 import uploads
-import ../rules/merge { Merged, merge }
-import ../rules/sheet { Sheet, read_sheet }
+import ../rules/merge { Merged, adds_evaluator, merge }
+import ../rules/sheet { ScoreColumn, Sheet, read_sheet, score_columns }
 import ../rules/tryout { Child, Tryout }
 import ../state
 import ./file_menu { replacement_warning }
@@ -14,10 +14,24 @@ const usual_roster = 12
 
 type Outcome = nothing | problem(Text) | ready(Merged, List<Text>)
 
-fn try_import(text: Str, current: Tryout, starts_afresh: Bool) -> Outcome {
+// The columns that would each become a new evaluator.
+fn new_columns(text: Str, current: Tryout, starts_afresh: Bool) -> List<ScoreColumn> {
+  // try_import reports a sheet whose headings can't be read.
+  columns = score_columns(text) catch _ { return [] }
+  columns.filter(column => starts_afresh or adds_evaluator(current, column))
+}
+
+// The coach's choices go by heading, so that they stay with their columns if the sheet is edited.
+type Ticks = Map<(Text, Int), Bool>
+
+fn is_ticked(ticks: Ticks, column: ScoreColumn) -> Bool {
+  ticks.get((column.heading, column.repeat)) else (not column.is_blank)
+}
+
+fn try_import(text: Str, current: Tryout, starts_afresh: Bool, left_out: [Int] = []) -> Outcome {
   if text.is_blank() { return :nothing }
   start = if starts_afresh { Tryout("My tryout") } else { current }
-  sheet = read_sheet(text) catch problem { return :problem(problem.message) }
+  sheet = read_sheet(text, left_out: left_out) catch problem { return :problem(problem.message) }
   var merged = merge(start, sheet) catch problem { return :problem(problem.message) }
   if starts_afresh {
     merged.tryout.add_plain_teams(merged.tryout.players.size.ceil_div(usual_roster), usual_roster)
@@ -74,7 +88,10 @@ pub view ImportForm(on.close) {
   var text = ""
   var starts_afresh = state.tryout.is_sample
   var notice: Text? = none
-  live outcome = try_import(@text, state.tryout, @starts_afresh)
+  var ticks: Ticks = Map()
+  live columns = new_columns(@text, state.tryout, @starts_afresh)
+  live left_out = @columns.filter(column => not is_ticked(@ticks, column)).map(column => column.at)
+  live outcome = try_import(@text, state.tryout, @starts_afresh, left_out: @left_out)
   live problem: Text? = if @outcome is :problem(message) { message } else { @notice }
 
   action read_file(files: List<File>) {
@@ -88,6 +105,7 @@ pub view ImportForm(on.close) {
     }
 
     @text = contents else ""
+    @ticks.clear()
   }
 
   fn accept() {
@@ -132,6 +150,21 @@ pub view ImportForm(on.close) {
     </label>
     if @starts_afresh and state.has_own_work {
       <p class="alert warning">{replacement_warning()}</p>
+    }
+    if not @columns.is_empty() {
+      <fieldset>
+        <legend>"Which of these columns are evaluators?"</legend>
+        for column in @columns key (column.heading, column.repeat) {
+          <label>
+            <input
+              type="checkbox"
+              checked={is_ticked(@ticks, column)}
+              on.change={@ticks[(column.heading, column.repeat)] = checked}
+            />
+            {column.heading}
+          </label>
+        }
+      </fieldset>
     }
     if @outcome is :ready(_, findings) {
       <ul class="findings">

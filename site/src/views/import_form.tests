@@ -1,6 +1,6 @@
 import test_tabs { BrowserTab, css, open_tab, wait }
-import ../rules/tryout { Age, Bib, Child }
-import ./pages { columns, open_with, small_tryout }
+import ../rules/tryout { Age, Bib, Child, Tryout }
+import ./pages { columns, go_to, open_with, small_tryout }
 
 with test_tabs
 
@@ -76,4 +76,67 @@ test "an empty form and a file that isn't text each get an explanation" {
   tab.drop_files(css("textarea"), ["scores.xlsx"])
   wait(1s)
   expect tab.has_text(css("form .alert"), "That file can’t be read.")
+}
+
+const with_jerseys = "Name,Age,Jersey,Years played,Gail,Stan\nAnn,10,7,1,8,\nBo,10,23,6,7,"
+
+fn ticks(tab: BrowserTab) -> List<Text> {
+  List.filled_by(tab.count(css("fieldset label")), at => {
+    box = "fieldset label:nth-of-type({at + 1})"
+    "{tab.texts(css(box))[0]} {if tab.is_checked(css("{box} input")) { "on" } else { "off" }}"
+  })
+}
+
+test "a column that isn't an evaluator's can be left out, even if it gets the sheet refused" {
+  tab = open_with(Tryout("Empty"))
+  paste(tab, with_jerseys)
+  expect tab.is_visible("Row 3: “23” isn’t a score from 1 to 10.")
+  expect ticks(tab) == ["Jersey on", "Years played on", "Gail on", "Stan off"]
+
+  tab.click("Jersey")
+  tab.click("Years played")
+  expect tab.texts(css(".findings li")) == [
+    "2 new children and 2 scores.",
+    "New evaluators: Gail.",
+    "Skipped columns: Jersey, Years played and Stan.",
+  ]
+
+  tab.click("Import")
+  expect columns(tab) == ["Ann Bo"] and tab.texts(css(".tier .rating")) == ["8.0", "7.0"]
+  go_to(tab, "Evaluators")
+  expect tab.texts(css(".who b")) == ["Gail"]
+}
+
+test "a blank column becomes an evaluator if it's ticked" {
+  tab = open_with(small_tryout())
+  paste(tab, "Name,Vic\nAva,-")
+  expect tab.texts(css(".findings li"))[1] == "Skipped columns: Vic."
+  tab.click("Vic")
+  expect tab.texts(css(".findings li"))[1..] == ["New evaluators: Vic."]
+}
+
+test "only a column that would be a new evaluator has a box" {
+  tab = open_with(small_tryout())
+  paste(tab, "Name,Age,gail,Vic,Email\nAva,10,8,7,a@b")
+  expect ticks(tab) == ["Vic on"]
+  tab.click("Start a new tryout in place of this one")
+  expect ticks(tab) == ["gail on", "Vic on"]
+
+  // Once Gail is known again, her column is read.
+  tab.click("gail")
+  tab.click("Start a new tryout in place of this one")
+  expect tab.texts(css(".findings li"))[0] == "0 new children and 2 scores."
+
+  tab.type("Paste the cells here", "Name,Evaluator,Score,Station\nAva,Vic,7,1")
+  expect ticks(tab).is_empty() and tab.texts(css(".findings li"))[1] == "New evaluators: Vic."
+}
+
+test "a box stays with its column when the sheet is edited, even if two have one heading" {
+  tab = open_with(small_tryout())
+  paste(tab, "Name,Vic,Vic\nAva,7,2")
+  expect tab.is_visible("Row 2: Vic has two scores for this child.")
+  tab.click(css("fieldset label:nth-of-type(2) input"))
+  tab.type("Paste the cells here", "Name,Uma,Vic,Vic\nAva,6,7,3")
+  expect ticks(tab) == ["Uma on", "Vic on", "Vic off"]
+  expect tab.texts(css(".findings li"))[0] == "0 new children and 2 scores."
 }
