@@ -40,7 +40,7 @@ dd {
 dd small { font-weight: 400 }
 
 /* A new score can change these words, which mustn't move the next thing that someone clicks. */
-.reason { min-height: 3lh }
+.reason { min-height: 5lh }
 
 .marks {
   margin: 0.4rem 0 0;

@@ -197,3 +197,14 @@ test "a close call's card stays as it is, and the sheet gives both reasons" {
   reason = tab.texts(css(".reason"))[0]
   expect reason.starts_with("Close call Just behind Ann (Reds)") and reason.ends_with(waits)
 }
+
+test "a score that ends the warning doesn't move the buttons under it" {
+  tab = open_with(with_unlinked_child())
+  tab.click(card("Bo"))
+  before = tab.bounding_box("Edit details")
+  tab.type("Gail’s score for Bo", "1")
+  tab.type("Stan’s score for Bo", "1")
+  tab.press("enter")
+  expect not tab.has_text(css(".reason"), waits)
+  expect tab.bounding_box("Edit details").y == before.y
+}
