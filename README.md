@@ -26,9 +26,9 @@ It's written in Stet, whose pages are experimental, and it has only been tried i
    ratings or teams, and type in the scores that come back. They're kept as you type, even if the
    list changes, and count once you save them. What's printed stays listed until its score is in.
 
-Changes can be undone until the page is reloaded or another tab saves. The **Tryout** menu downloads
-the rosters, or a copy for another coach. The page warns before anything but the untouched sample is
-replaced.
+Changes, but not printing, can be undone until the page is reloaded or another tab saves. The
+**Tryout** menu downloads the rosters, or a copy for another coach. The page warns before anything
+but the untouched sample is replaced.
 
 ## The rules that it keeps
 
@@ -48,6 +48,9 @@ faithfully is only tested. Below, a *ranked* child is one who has a score and no
 | Goalkeepers are held back when, and only when, it fills a place | One who's held back always gets a place, so none is left out for a weaker child. The board is the one that picking with nobody held back gives, unless it has fewer unfilled goalkeepers' places than that one, or that one leaves a team short below a team with an extra and an unpinned goalkeeper who'd fit. | That each single hold fills a place, that no hold is missed, which goalkeeper it is, and the reason that's shown. |
 | A stronger goalkeeper is never below a weaker one | Of two ranked goalkeepers who are each young enough for the other's team, the stronger isn't on the lower team. Where anyone was held back, that's checked on every call. | That putting them in order always works, and leaves no more places unfilled. |
 | A second look is fresh | Each child in doubt is paired with an available evaluator who hasn't scored them, unless there is none. A close call is between two unpinned children in different columns. Two such field players of the main circle are both flagged whenever the lower is young enough for the higher team, and the estimated chance reaches the level of caution. | That estimate, close calls that involve a goalkeeper, which rival is named, and how the work is shared. |
+| A printed pairing stays | It's on the list whatever the ratings are, and its evaluator is available and hasn't scored the child. No child is listed twice. Setting a score or a pin, saving typed scores, editing a child, and editing or removing an evaluator each end it only if its score is in, or its evaluator is unavailable or gone. | That printing fixes each one, that imports, reloads, copies and Undo keep them, and the marks. |
+| A place that's lost to an unlinked child is flagged | Only a linked, unpinned child is told that they may move up, and only to a higher team that they're young enough for. | That each such child is, and which team is named. |
+| An unticked column stays out | | That the sheet is read as if it didn't have that column. |
 | The board can always be worked out | Working out the ratings, teams, reasons, flags and pairings always ends, and never panics, with the three exceptions below. | That the search stops at its limit. |
 
 **Where the proofs stop.**
@@ -56,16 +59,17 @@ faithfully is only tested. Below, a *ranked* child is one who has a score and no
   fit that gives no finite rating, which is checked on every call. The first is tested on 300
   goalkeepers, and the last on a chain of 150 evaluators.
 - The search for whom to hold back only advises, and its answers aren't proved. Each step that it
-  advises is proved to be allowed. Whether the result did better, and placed everyone who was held,
-  is checked on every call. If not, the search goes on, and in the end nobody is held back. Tests
-  check that its advice never fails in that way, and that its cache and shortcuts change no answer.
-  A search that never held anyone back would meet every claim.
+  advises is proved to be allowed. Whether the result did better, placed everyone who was held and
+  has the goalkeepers in order is checked on every call. If not, even after picking again, the
+  search goes on, and in the end nobody is held back. Tests check that it never fails in that way,
+  and that its cache and shortcuts change no answer. A search that never held anyone back would meet
+  every claim.
 - The goalkeepers' rules are tested on drawn tryouts of up to 40 children, 10 teams and 24
   goalkeepers, on 100,000 small ones that are crowded with goalkeepers, and on clubs of 60. A slow
   model that tries every way checks those with up to 13 children, and 400 larger ones with up to 7
   goalkeepers. The limit on the search is tested on 40 clubs of up to 400 children, by the memory
-  that it takes. Some mistakes show once in a million, so after a change to keepers.stet, run
-  `stet test site/src/rules/keepers.tests --for 10m`.
+  that it takes. Some mistakes show once in a million, so after a change to keepers.stet or
+  draft.stet, run `stet test site/src/rules/keepers.tests --for 10m`.
 
 ## What was decided where the brief is silent
 
@@ -99,8 +103,13 @@ faithfully is only tested. Below, a *ranked* child is one who has a score and no
     This time any goalkeeper is held back or passes over a team, if and only if the others are too
     few or too old for those places. If that would leave an extra whom a short team could use, they
     fill every place that they can. It usually comes to just swapping the two, but others can move.
+  - Picking again never leaves more places unfilled. Very rarely it's a different place, since no
+    goalkeeper may pass a team that's short.
+  - A hold that only brings up a turn is judged by the first draft. Picking again sometimes fills
+    more, so pinning that goalkeeper to the team that they earned may turn out to cost no place.
+    That showed in about 1 of 8,000 drawn tryouts that were mostly goalkeepers.
   - With 300 children and 25 goalkeepers, the board is worked out in about 50 ms. With 100
-    goalkeepers and six age limits, it takes a second or more.
+    goalkeepers and six age limits, it can take a second or more.
   - The search has a limit, which is counted in work and so is the same on every machine. After
     about four seconds nobody is held back, and the board says so. Then a team may be short below
     one with an extra. That has only been seen with 80 goalkeepers or more. The plain averages'
