@@ -12,11 +12,14 @@ It's written in Stet, whose pages are experimental, and it has only been tried i
 ## Using it
 
 1. **Import a sheet,** or type into **Scores**. A sheet has `Name` and `Age` columns, perhaps `Bib`
-   and `Goalkeeper`, and then a column for each evaluator, or else `Evaluator` and `Score` columns.
-   Later sheets are merged in by bib or name. The preview names the columns that are skipped and
-   the children whose details would change. A sheet is refused if it's unclear which column to read,
-   which of two namesakes a row is about, or whether someone is a goalkeeper. A column that would
-   become a new evaluator has a tick box, which starts ticked unless it has only blanks or dashes.
+   and `Goalkeeper`, and then a column for each evaluator, or `Evaluator` and `Score` columns, or
+   `Evaluator` and a column for each skill. For a volunteer's own sheet, a name in **Marked by** acts
+   as the `Evaluator` column. Any sheet may have a `Day` or `Session` column, and the **Day** box
+   serves the rows that give none. Later sheets are merged in by bib or name. The preview names new
+   evaluators, skills and days, the columns that are skipped and the children whose details would
+   change. A sheet is refused if it's unclear which column to read, which of two namesakes a row is
+   about, or whether someone is a goalkeeper. Each skill's column has a tick box, and so has a column
+   that would become a new evaluator. It starts ticked unless the column has only blanks or dashes.
    An unticked column is skipped, whatever is in it.
 2. On the **Board**, set each team's size, oldest age and goalkeepers from its menu. Drag a card to
    pin that child to a column, and the teams are proposed again around the pin. While you hold the
@@ -29,6 +32,26 @@ It's written in Stet, whose pages are experimental, and it has only been tried i
 Changes, but not printing, can be undone until the page is reloaded or another tab saves. The
 **Tryout** menu downloads the rosters, or a copy for another coach. The page warns before anything
 but the untouched sample is replaced.
+
+## Marks, skills and days
+
+- **A mark** is one evaluator's number for one child and one skill, with a named day or none. It
+  replaces only a mark for the same child, evaluator, skill and day, and a sheet with two such is
+  refused. Skills and days match as names do. A plain score is a mark for Overall, with no day.
+- **One score.** Each skill is averaged over its days. The evaluator's score for the child is the
+  weighted average of the skills that they marked, rounded once, to a tenth, half up. Ratings, links,
+  flags and "Seen by" use that score. Any mark ends that evaluator's printed pairing and unsaved
+  score for the child.
+- **Skills,** in the Tryout menu, adds, renames and removes skills, and sets weights from 1 to 5.
+  Weights act within one evaluator's score, so they do nothing if each evaluator marks one skill.
+  Removing a skill removes its marks. Overall has a weight too, but can't be renamed or removed.
+- **A child's sheet** has each skill's plain, uncorrected average, and every mark, to add, change or
+  clear. A score box sets the Overall mark with no day. Where that evaluator has other marks for the
+  child, it shows their score and leads to the marks.
+- **A sheet is refused** while a ticked column would make a new evaluator with a skill's name.
+- **Download the scores** has a row for each child, evaluator and day, and a column for each skill,
+  once any mark has a day or another skill. Imported as a new tryout, it gives the same children and
+  marks. It has no weights, which only a saved copy carries.
 
 ## The rules that it keeps
 
