@@ -9,8 +9,8 @@ pub data Skill { key id: Int, name: Text, weight: Weight = 1 }
 
 pub const overall = Skill { id: 0, name: "Overall" }
 
-// What a mark is for. `skill` is an id.
-pub data Slot { skill: Int, day: Text? = none }
+// What a mark is for. `skill` is an id, and `day` is a position in the tryout's days.
+pub data Slot { skill: Int, day: Size? = none }
 
 // A score that's given with no skill or day is the mark for this.
 pub const plain_slot = Slot { skill: overall.id }

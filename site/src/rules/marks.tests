@@ -3,7 +3,7 @@ fn score_of(rows: [(Weight, List<Score>)]) -> Score? {
   var marks: Marks = Map(), skills = List<Skill>()
   for id, (weight, given) in rows {
     skills.push(Skill { id, name: "Skill {id}", weight })
-    for day, mark in given { marks[Slot { skill: id, day: "Day {day}" }] = mark }
+    for day, mark in given { marks[Slot { skill: id, day }] = mark }
   }
 
   one_score(marks, skills)

@@ -1,6 +1,8 @@
-// Everything that people enter: the children, the evaluators, their scores and the teams. Ratings
+// Everything that people enter: the children, the evaluators, their marks and the teams. Ratings
 // and placements are always worked out from this, and are never stored.
 import json { Json }
+import ./marks { Marks, Skill, Slot, has_skill, one_score, overall, plain_slot }
+import ./names { are_same }
 
 pub type Tenths = Decimal(1)
 
@@ -21,6 +23,9 @@ pub data Player {
   child: Child,
   // The keys are evaluators' ids. One who didn't see the child has no entry.
   scores: Map<Int, Score> = Map(),
+  // The marks that each score is worked out from. A score with no entry here is itself the only
+  // mark, for Overall with no day.
+  breakdowns: Map<Int, Marks> = Map(),
   pin: Pin? = none,
   // Second-look scores that are typed but don't count yet, by evaluator. They're saved together,
   // since each one can change the list while someone is still copying from the slips.
@@ -49,6 +54,9 @@ pub type Tryout {
   pub readonly evaluators: List<Evaluator> = [],
   // The most competitive team comes first.
   pub readonly teams: List<Team> = [],
+  pub readonly skills: List<Skill> = [overall],
+  // The days that have been named, in that order.
+  pub readonly days: List<Text> = [],
   next_id: Int = 1,
 }
   // No child, evaluator or team is listed twice.
@@ -69,6 +77,31 @@ pub type Tryout {
   claim every player in @players {
     if player.printed_for is some(id) { is_fresh(@evaluators, player, id) }
   }
+  // No skill is listed twice, and Overall is always the first.
+  claim are_distinct(@skills.map(skill => skill.id), @next_id)
+  claim @skills.first() is some(first) and first.id == overall.id and first.name == overall.name
+  // Each score is what its marks come to, by the weights as they now are.
+  // allow(slow-guard): An evaluator has a few marks for a child.
+  claim every player in @players { follows_marks(player, @skills) }
+  // allow(slow-guard): The same goes for their days.
+  claim every player in @players { has_known_days(player, @days.size) }
+
+fn follows_marks(player: Player, skills: [Skill]) -> Bool {
+  every id, given in player.breakdowns {
+    player.scores.has(id)
+      and player.scores.get(id) == one_score(given, skills)
+      and not player.drafts.has(id)
+      and every slot, _ in given { has_skill(skills, slot.skill) }
+  }
+}
+
+fn has_known_days(player: Player, days: Int) -> Bool {
+  every _, given in player.breakdowns {
+    every slot, _ in given { is_known_day(slot, days) }
+  }
+}
+
+fn is_known_day(slot: Slot, days: Int) -> Bool { not (slot.day is some(day) and day >= days) }
 
 fn is_fresh(evaluators: [Evaluator], player: Player, id: Int) -> Bool {
   not player.scores.has(id)
@@ -110,6 +143,8 @@ pub fn Tryout.evaluator(self, id: Int) -> read Evaluator? {
   @evaluators.first_where(evaluator => evaluator.id == id)
 }
 
+pub fn Tryout.skill(self, id: Int) -> read Skill? { @skills.first_where(skill => skill.id == id) }
+
 pub fn Tryout.seen_count(self, evaluator_id: Int) -> Int {
   @players.count(player => player.scores.has(evaluator_id))
 }
@@ -145,26 +180,96 @@ pub fn Tryout.set_pin(edit self, id: Int, pin: Pin?) {
   @players[at].pin = pin
 }
 
-// A score of none takes back the one that was there. Any other also takes the place of a draft.
 pub fn Tryout.set_score(edit self, player_id: Int, evaluator_id: Int, score: Score?) {
+  claim keeps_printed(old self, self)
+
+  @set_mark(player_id, evaluator_id, plain_slot, score)
+}
+
+// A mark of none takes back the one that was there. Any other also takes the place of a draft.
+pub fn Tryout.set_mark(edit self, player_id: Int, evaluator_id: Int, slot: Slot, mark: Score?) {
+  spec is_known = (old @evaluators).any(evaluator => evaluator.id == evaluator_id)
+    and has_skill(old @skills, slot.skill)
+    and is_known_day(slot, old @days.size)
+
+  // That mark is set, and no mark is lost to one for another day or skill.
+  claim @players.size == old @players.size and every at, player in old @players {
+    every id: Int {
+      every other: Slot {
+        is_set = is_known and player.id == player_id and id == evaluator_id and other == slot
+        @players[at].mark(id, other) == if is_set { mark } else { player.mark(id, other) }
+      }
+    }
+  }
+
+  // Any mark means that the evaluator has seen the child.
+  claim every player in @players {
+    if is_known and player.id == player_id and mark is not none {
+      player.scores.has(evaluator_id)
+        and not player.drafts.has(evaluator_id)
+        and player.printed_for != evaluator_id
+    }
+  }
+
   claim keeps_printed(old self, self)
 
   at = @players.find_where(player => player.id == player_id) else return
   if @evaluator(evaluator_id) is none { return }
-  if score is some(given) {
-    @players[at].scores[evaluator_id] = given
+  if not has_skill(@skills, slot.skill) or not is_known_day(slot, @days.size) { return }
+  var given = @players[at].marks_from(evaluator_id)
+  if mark is some(number) {
+    given[slot] = number
     @players[at].drafts.swap_remove(evaluator_id)
     @players[at].end_printed(evaluator_id)
   } else {
-    @players[at].scores.swap_remove(evaluator_id)
+    given.swap_remove(slot)
+  }
+
+  @players[at].set_marks(evaluator_id, given, @skills)
+}
+
+fn Player.set_marks(edit self, evaluator_id: Int, take given: Marks, skills: [Skill]) {
+  if given.any((slot, _) => slot != plain_slot) {
+    @scores[evaluator_id] = one_score(given, skills) else panic("each mark is for a skill")
+    @breakdowns[evaluator_id] = given
+    return
+  }
+
+  @breakdowns.swap_remove(evaluator_id)
+  if given.get(plain_slot) is some(score) {
+    @scores[evaluator_id] = score
+  } else {
+    @scores.swap_remove(evaluator_id)
   }
 }
 
+pub fn Player.mark(self, evaluator_id: Int, slot: Slot) -> Score? {
+  if @breakdowns.get(evaluator_id) is some(given) { return given.get(slot) }
+  if slot == plain_slot { @scores.get(evaluator_id) } else { none }
+}
+
+pub fn Player.marks_from(self, evaluator_id: Int) -> Marks {
+  claim every slot: Slot { result.get(slot) == @mark(evaluator_id, slot) }
+
+  if @breakdowns.get(evaluator_id) is some(given) { return given }
+  var given: Marks = Map()
+  if @scores.get(evaluator_id) is some(score) { given[plain_slot] = score }
+  given
+}
+
+// Returns the day's position, and adds it if it's new.
+pub fn Tryout.enter_day(edit self, name: Str) -> Size {
+  if @days.find_where(day => are_same(day, name)) is some(at) { return at }
+  @days.push(name)
+  @days.size - 1
+}
+
+// Marks that have come in from another tab end a draft, even as it's being typed.
 pub fn Tryout.set_draft(edit self, player_id: Int, evaluator_id: Int, score: Score?) {
   claim keeps_printed(old self, self)
 
   at = @players.find_where(player => player.id == player_id) else return
-  if @evaluator(evaluator_id) is none { return }
+  if @evaluator(evaluator_id) is none or @players[at].breakdowns.has(evaluator_id) { return }
   if score is some(given) {
     @players[at].drafts[evaluator_id] = given
   } else {
@@ -250,8 +355,60 @@ pub fn Tryout.remove_evaluator(edit self, id: Int) {
   @evaluators.remove(at)
   for edit player in @players {
     player.scores.swap_remove(id)
+    player.breakdowns.swap_remove(id)
     player.drafts.swap_remove(id)
     player.end_printed(id)
+  }
+}
+
+pub fn Tryout.add_skill(edit self, name: Str) -> ignorable Int {
+  claim keeps_marks(old self, self, lost: none) and keeps_printed(old self, self)
+
+  @skills.push(Skill { id: @next_id, name })
+  @next_id += 1
+  rescore(edit @players, @skills)
+  @next_id - 1
+}
+
+// Overall keeps its name.
+pub fn Tryout.update_skill(edit self, skill: Skill) {
+  claim keeps_marks(old self, self, lost: none) and keeps_printed(old self, self)
+
+  at = @skills.find_where(other => other.id == skill.id) else return
+  @skills[at].weight = skill.weight
+  if skill.id != overall.id { @skills[at].name = skill.name }
+  rescore(edit @players, @skills)
+}
+
+// Its marks go with it. Overall stays.
+pub fn Tryout.remove_skill(edit self, id: Int) {
+  claim keeps_marks(old self, self, lost: if id == overall.id { none } else { id })
+  claim keeps_printed(old self, self)
+
+  if id == overall.id { return }
+  at = @skills.find_where(skill => skill.id == id) else return
+  @skills.remove(at)
+  rescore(edit @players, @skills)
+}
+
+// Every mark is as it was, except that none is left for a skill that's lost.
+spec fn keeps_marks(before: Tryout, after: Tryout, lost: Int?) -> Bool {
+  before.players.size == after.players.size and every at, player in before.players {
+    every id: Int {
+      every slot: Slot {
+        after.players[at].mark(id, slot)
+          == if slot.skill == lost { none } else { player.mark(id, slot) }
+      }
+    }
+  }
+}
+
+// Works out the scores again, from the marks for these skills.
+fn rescore(edit players: List<Player>, skills: [Skill]) {
+  for edit player in players {
+    for id, given in copy player.breakdowns {
+      player.set_marks(id, given.filter((slot, _) => has_skill(skills, slot.skill)), skills)
+    }
   }
 }
 

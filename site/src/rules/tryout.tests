@@ -1,4 +1,5 @@
 import json
+import ./marks { Weight }
 
 fn two_scores() -> (Tryout, Int, Int) {
   var tryout = Tryout("Spring")
@@ -67,7 +68,7 @@ test "a draft doesn't count until it's saved, and gives way to a later score" {
   expect tryout.players[0].average() == 8.0
 }
 
-type Ending = scored | draft_saved | unavailable | removed | new_list
+type Ending = scored | marked | draft_saved | unavailable | removed | new_list
 
 test "a printed pairing ends with its score, its evaluator or the list, and doesn't come back" {
   (start, mia, _) = two_scores()
@@ -81,6 +82,12 @@ test "a printed pairing ends with its score, its evaluator or the list, and does
 
   match each(Ending.all) {
     :scored => tryout.set_score(mia, lee.id, 5.0)
+    :marked => {
+      slot = Slot { skill: tryout.add_skill("Passing") }
+      tryout.set_mark(mia, lee.id, slot, 5.0)
+      expect tryout.draft_count() == 0
+      tryout.remove_skill(slot.skill)
+    }
     :draft_saved => tryout.save_drafts()
     :unavailable => tryout.update_evaluator(Evaluator { ..lee, is_available: false })
     :removed => tryout.remove_evaluator(lee.id)
@@ -97,4 +104,115 @@ test "a child isn't printed for someone who has scored them" {
   var tryout = start
   tryout.mark_printed(mia, dana)
   expect not tryout.has_printed()
+}
+
+test "a copy from before there were skills opens, and its scores are marks for Overall" {
+  tryout = json.decode<Tryout>(
+    `{"title":"","next_id":3,"evaluators":[{"id":2,"name":"Raj"}],"players":[{"id":1,"child":{"name":"Mia","age":11},"scores":[[2,7.5]]}]}`
+  )
+  expect tryout.skills == [overall]
+  expect tryout.players[0].marks_from(2) == Map.of_pairs([(plain_slot, Score(7.5))])
+}
+
+test "a copy whose score doesn't follow from its marks is refused" {
+  (start, mia, dana) = two_scores()
+  var tryout = start
+  sunday = Slot { skill: overall.id, day: tryout.enter_day("Sun") }
+  tryout.set_mark(mia, dana, sunday, 5.0)
+  saved = json.encode(tryout)
+  expect json.try_decode<Tryout>(saved) == tryout
+  expect json.try_decode<Tryout>(saved.replace("6.5", "6.6")) is none
+}
+
+test "Overall takes a weight, but keeps its name and its place" {
+  var tryout = Tryout("Spring")
+  tryout.update_skill(Skill { ..overall, name: "Gut feeling", weight: 2 })
+  tryout.remove_skill(overall.id)
+  expect tryout.skills == [Skill { ..overall, weight: 2 }]
+}
+
+type Pick = Int where 0 <= it <= 2
+data Entered { evaluator: Pick, skill: Pick, day: Pick, is_in_capitals: Bool, mark: Score? }
+
+type Step =
+  | mark(Entered)
+  | mark_twice(Entered, Entered)
+  | weigh(skill: Pick, weight: Weight)
+  | replace_skill(skill: Pick)
+  | replace_evaluator(evaluator: Pick)
+  | save_draft(evaluator: Pick, score: Score)
+
+// One child's marks, by evaluator, skill and day. The first skill is Overall, and day 0 is no day.
+data Ledger { marks: Map<(Int, Int, Int), Score> = Map(), weights: List<Int> = [1, 1, 1] }
+
+// In sixths of a tenth, the average of up to three marks is a whole number.
+fn Ledger.score(self, evaluator: Int) -> Int? {
+  var total = 0, weights = 0
+  for skill, weight in @weights {
+    given = [0, 1, 2].filter_map(day => @marks.get((evaluator, skill, day)))
+    if given.is_empty() { continue }
+    total += weight * given.sum(mark => mark.units * 6) / given.size
+    weights += weight
+  }
+
+  if weights == 0 { none } else { (total + 3 * weights) / (6 * weights) }
+}
+
+test "the scores agree with a plain ledger of marks, whatever is changed" (steps: List<Step>) {
+  var tryout = Tryout("Spring"), ledger = Ledger {}
+  mia = tryout.add_player(Child { name: "Mia", age: 11 })
+  var evaluators = List.filled_by(3, at => tryout.add_evaluator("Coach {at}"))
+  var skills: List<Int> = [overall.id, tryout.add_skill("Passing"), tryout.add_skill("Pace")]
+  for step in steps {
+    var entries = List<Entered>()
+    match step {
+      :mark(entered) => entries = [entered]
+      :mark_twice(first, second) =>
+        entries = [first, Entered { ..second, evaluator: first.evaluator }]
+      :weigh(skill, weight) => {
+        tryout.update_skill(Skill { id: skills[skill], name: "Skill {skill}", weight })
+        ledger.weights[skill] = weight
+      }
+      :replace_skill(skill) => {
+        tryout.remove_skill(skills[skill])
+        if skill > 0 {
+          skills[skill] = tryout.add_skill("Skill {skill}")
+          ledger.marks.retain((key, _) => key.1 != skill)
+          ledger.weights[skill] = 1
+        }
+      }
+      :replace_evaluator(evaluator) => {
+        tryout.remove_evaluator(evaluators[evaluator])
+        evaluators[evaluator] = tryout.add_evaluator("Coach {evaluator}")
+        ledger.marks.retain((key, _) => key.0 != evaluator)
+      }
+      :save_draft(evaluator, score) => {
+        tryout.set_draft(mia, evaluators[evaluator], score)
+        tryout.save_drafts()
+        if not ledger.marks.any((key, _) => key.0 == evaluator and (key.1, key.2) != (0, 0)) {
+          ledger.marks[(evaluator, 0, 0)] = score
+        }
+      }
+    }
+
+    for entered in entries {
+      name = if entered.is_in_capitals { "DAY {entered.day}" } else { "Day {entered.day}" }
+      day: Size? = if entered.day == 0 { none } else { tryout.enter_day(name) }
+      slot = Slot { skill: skills[entered.skill], day }
+      tryout.set_mark(mia, evaluators[entered.evaluator], slot, entered.mark)
+      key: (Int, Int, Int) = (entered.evaluator, entered.skill, entered.day)
+      if entered.mark is some(mark) {
+        ledger.marks[key] = mark
+      } else {
+        ledger.marks.swap_remove(key)
+      }
+    }
+
+    for at, id in evaluators {
+      expect tryout.players[0].scores.get(id)?.units == ledger.score(at)
+      expect tryout.players[0].marks_from(id).size == ledger.marks.count((key, _) => key.0 == at)
+    }
+  }
+
+  expect json.try_decode<Tryout>(json.encode(tryout)) == tryout
 }
