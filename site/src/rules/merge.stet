@@ -1,39 +1,43 @@
 // Adds what a spreadsheet holds to a tryout, so that volunteers' sheets can come in one at a time.
 import unicode
+import ./marks { Slot, overall }
 import ./names { are_same }
 import ./sheet { Entry, Problem, ScoreColumn, Sheet }
 import ./tryout { Bib, Child, Player, Tryout }
 
 pub data Merged {
   tryout: Tryout,
-  // How many scores the sheet gave, and how many of those replaced a different one.
-  scores: Int = 0,
+  // How many marks the sheet gave, and how many of those replaced a different one.
+  marks: Int = 0,
   replaced: Int = 0,
 }
 
-// A blank cell leaves the score that was already there.
+// A blank cell leaves the mark that was already there.
 pub fn merge(tryout: Tryout, sheet: Sheet) -> Merged fails Problem {
   var merged = Merged { tryout }
-  var listed = Set<Int>(), scored = Set<(Int, Int)>()
+  var listed = Set<(Int, Text?)>(), marked = Set<(Int, Int, Slot)>()
   var player_ids = List<Int>()
   shared = shared_names(tryout.players, sheet.entries)
   for entry in sheet.entries {
     player_id = enter_child(edit merged.tryout, entry, shared)
     player_ids.push(player_id)
-    if not listed.add(player_id) and not sheet.has_row_per_score {
-      fail problem(entry, "this child is listed twice. If there are two, give each a bib.")
+    for_day = entry.day.map(day => " for {day}") else ""
+    if not listed.add((player_id, entry.day.map(day => unicode.name_key(day))))
+        and not sheet.has_row_per_score {
+      fail problem(entry, "this child is listed twice{for_day}. If there are two, give each a bib.")
     }
 
     for mark in entry.marks {
       evaluator_id = enter_evaluator(edit merged.tryout, mark.evaluator)
       score = mark.score else continue
-      if not scored.add((player_id, evaluator_id)) {
-        fail problem(entry, "{mark.evaluator} has two scores for this child.")
+      slot = Slot { skill: overall.id, day: entry.day.map(day => merged.tryout.enter_day(day)) }
+      if not marked.add((player_id, evaluator_id, slot)) {
+        fail problem(entry, "{mark.evaluator} has two scores for this child{for_day}.")
       }
 
-      earlier = merged.tryout.player(player_id)?.scores.get(evaluator_id)
+      earlier = merged.tryout.player(player_id)?.mark(evaluator_id, slot)
       if earlier is not none and earlier != score { merged.replaced += 1 }
-      merged.tryout.set_score(player_id, evaluator_id, score)
+      merged.tryout.set_mark(player_id, evaluator_id, slot, score)
     }
   }
 
@@ -42,7 +46,7 @@ pub fn merge(tryout: Tryout, sheet: Sheet) -> Merged fails Problem {
     check_details(player.child, entry)
   }
 
-  merged.scores = scored.size
+  merged.marks = marked.size
   merged
 }
 

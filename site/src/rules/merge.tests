@@ -1,7 +1,9 @@
 import random { Rng }
 import ./export { scores_csv }
 import ./helpers { Mark, grid_of, tryout_of }
+import ./marks { plain_slot }
 import ./sheet { read_sheet, score_columns }
+import ./tryout { Score }
 
 fn merge_all(texts: [Str]) -> Merged {
   var merged = Merged { tryout: Tryout("Test") }
@@ -24,12 +26,12 @@ const roster = "Name,Bib,Age,GK\nAva,1,10,yes\nBen,,11,"
 test "volunteers' sheets join the roster by bib or by name" {
   merged = merge_all([roster, "Bib,Gail\n1,8", "Name,Bib,Stan,gail\nAVA,,6,\nben,2,5,7"])
   expect lines(merged) == ["Ava,1,10,yes,8.0,6.0", "Ben,2,11,,7.0,5.0"]
-  expect (merged.scores, merged.replaced) == (3, 0)
+  expect (merged.marks, merged.replaced) == (3, 0)
 }
 
 test "a score that's replaced is counted, and one that's repeated isn't" {
   merged = merge_all([roster, "Name,Gail\nAva,8\nBen,5", "Name,Gail\nAva,8\nBen,6"])
-  expect (merged.scores, merged.replaced) == (2, 1)
+  expect (merged.marks, merged.replaced) == (2, 1)
 }
 
 test "two children of one name are kept apart by their bibs" {
@@ -140,4 +142,41 @@ test "a sheet with a column left out is read as if it didn't have it" (
   sheet = read_sheet(text, left_out: [at])
   expect sheet.skipped == [heading] and sheet.zeros == 1
   expect merge(Tryout("Test"), sheet) == merge_all([plain.map(row => row.join(",")).join("\n")])
+}
+
+fn scores_of(merged: Merged) -> List<Score> {
+  merged.tryout.players.flat_map(player => player.scores.values())
+}
+
+test "either of the plain layouts may list a child again for another day" {
+  merged = merge_all([
+    each(
+      "Name,Age,Day,Gail\nAva,10,Mon,4\nAva,10,Tue,6.5\nAva,10,-,9",
+      "Name,Age,Session,Evaluator,Score\nAva,10,1,Gail,4\nAva,10,2,Gail,6.5\nAva,10,,Gail,9",
+    ),
+  ])
+  expect scores_of(merged) == [6.5] and merged.tryout.days.size == 2
+  expect merged.tryout.players[0].mark(merged.tryout.evaluators[0].id, plain_slot) == 9.0
+}
+
+test "two marks for one day are refused, however the day is spelled" {
+  expect refusal([roster, "Name,Day,Gail\nAva,Mon,4\nAva,MON,6"])
+    .starts_with("Row 3: this child is listed twice for MON.")
+  expect refusal([roster, "Name,Day,Evaluator,Score\nAva,Mon,Gail,4\nAva,mon,gail,4"])
+    == "Row 3: gail has two scores for this child for mon."
+}
+
+test "the day that's given for a sheet serves only the rows that have none" {
+  start = merge_all([roster]).tryout
+  merged = merge(start, read_sheet("Name,Day,Gail\nAva,Sat,4\nAva,,6", day: " Sun "))
+  expect merged.tryout.days == ["Sat", "Sun"] and scores_of(merged) == [5.0]
+  expect merge(start, read_sheet("Name,Day,Gail\nAva,Sat,4\nAva,,6", day: "sat")) fails Problem {
+    ..,
+  }
+}
+
+test "a blank or a zero leaves the day's mark" {
+  merged =
+    merge_all([roster, "Name,Day,Gail\nAva,Sat,4\nBen,Sat,5", "Name,Day,Gail\nAva,Sat,0\nBen,Sat,"])
+  expect scores_of(merged) == [4.0, 5.0] and merged.replaced == 0
 }

@@ -10,7 +10,15 @@ pub data Problem { message: Text }
 pub data Mark { evaluator: Text, score: Score? }
 
 // A detail is none, or an empty name, where the sheet doesn't give it.
-pub data Entry { row: Int, name: Text, bib: Bib?, age: Age?, is_keeper: Bool?, marks: List<Mark> }
+pub data Entry {
+  row: Int,
+  name: Text,
+  bib: Bib?,
+  age: Age?,
+  is_keeper: Bool?,
+  day: Text? = none,
+  marks: List<Mark>,
+}
 
 pub data Sheet {
   entries: List<Entry> = [],
@@ -29,6 +37,7 @@ type Role =
   | keeper
   | position
   | evaluator
+  | day
   | score
   | marks
   | skipped
@@ -42,6 +51,7 @@ table role_of(heading: Str) -> Role? {
   "goalkeeper" or "keeper" or "gk" => :keeper
   "position"                       => :position
   "evaluator"                      => :evaluator
+  "day" or "session"               => :day
   "score"                          => :score
   "" or "id" or "grade" or "notes" or "comments" or "team" => :skipped
   "average" or "avg" or "plain average" or "total" or "rank" or "rating" => :skipped
@@ -79,8 +89,8 @@ pub fn score_columns(text: Str) -> List<ScoreColumn> fails Problem {
   columns
 }
 
-// `left_out` has the positions of any score columns to skip.
-pub fn read_sheet(text: Str, left_out: [Int] = []) -> Sheet fails Problem {
+// `left_out` has the positions of any score columns to skip. `day` serves the rows that give none.
+pub fn read_sheet(text: Str, left_out: [Int] = [], day: Str = "") -> Sheet fails Problem {
   (headings, body) = split_sheet(text)
   var roles = find_roles(headings, body)
   for column in left_out { roles[column] = :skipped }
@@ -104,6 +114,8 @@ pub fn read_sheet(text: Str, left_out: [Int] = []) -> Sheet fails Problem {
     }
 
     var entry = read_child(row, roles)
+    entry.day = to_day(row.cell(roles.find(:day)))
+    if entry.day is none { entry.day = to_day(day) }
     for column, role in roles {
       if role is not :marks | :score { continue }
       evaluator = if role == :score { row.cell(roles.find(:evaluator)) } else { headings[column] }
@@ -220,6 +232,12 @@ fn read_child(row: Row, roles: [Role]) -> Entry {
     is_keeper: read_keeper(row, roles),
     marks: [],
   }
+}
+
+// A dash or the like names no day, wherever it's typed.
+pub fn to_day(typed: Str) -> Text? {
+  name = unicode.trim(typed)
+  if is_blank(name) { none } else { name }
 }
 
 fn to_bib(cell: Str) -> Bib? { Bib.of(try (cell.strip_prefix("#") else cell).to_int()) }

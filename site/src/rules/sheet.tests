@@ -108,6 +108,8 @@ table Column | heading: Str | usual: Str | other: Str {
   position   | "Position"   | "GK"       | "Defender"
   evaluator  | "Evaluator"  | "Gail"     | "Stan"
   score      | "Score"      | "5"        | "6"
+  day        | "Day"        | "Sat"      | "Sun"
+  session    | "Session"    | "1"        | "2"
   marks      | "Gail"       | "7"        | "8"
   notes      | "Notes"      | "Fast"     | "Tall"
   unheaded   | ""           | "7"        | "8"

@@ -5,6 +5,7 @@ import ../rules/merge { Merged, adds_evaluator, merge }
 import ../rules/sheet { ScoreColumn, Sheet, read_sheet, score_columns }
 import ../rules/tryout { Child, Tryout }
 import ../state
+import ./day_field { DayField }
 import ./file_menu { replacement_warning }
 import ./form_dialog { FormDialog }
 import ./words
@@ -28,10 +29,19 @@ fn is_ticked(ticks: Ticks, column: ScoreColumn) -> Bool {
   ticks.get((column.heading, column.repeat)) else (not column.is_blank)
 }
 
-fn try_import(text: Str, current: Tryout, starts_afresh: Bool, left_out: [Int] = []) -> Outcome {
+fn try_import(
+  text: Str,
+  current: Tryout,
+  starts_afresh: Bool,
+  left_out: [Int] = [],
+  day: Str = "",
+) -> Outcome {
   if text.is_blank() { return :nothing }
   start = if starts_afresh { Tryout("My tryout") } else { current }
-  sheet = read_sheet(text, left_out: left_out) catch problem { return :problem(problem.message) }
+  sheet = read_sheet(text, left_out: left_out, day: day) catch problem {
+    return :problem(problem.message)
+  }
+
   var merged = merge(start, sheet) catch problem { return :problem(problem.message) }
   if starts_afresh {
     merged.tryout.add_plain_teams(merged.tryout.players.size.ceil_div(usual_roster), usual_roster)
@@ -44,10 +54,14 @@ fn try_import(text: Str, current: Tryout, starts_afresh: Bool, left_out: [Int] =
 fn describe(start: Tryout, sheet: Sheet, merged: Merged) -> List<Text> {
   added = merged.tryout.players.size - start.players.size
   newcomers = merged.tryout.evaluators[start.evaluators.size..].map(evaluator => evaluator.name)
+  days = merged.tryout.days[start.days.size..]
+  has_days = sheet.entries.any(entry => entry.day is not none)
+  noun = if has_days { "mark" } else { "score" }
   var lines: List<Text> = [
-    "{added.with_noun("new child", "new children")} and {merged.scores.with_noun("score", "scores")}.",
+    "{added.with_noun("new child", "new children")} and {merged.marks.with_noun(noun, "{noun}s")}.",
   ]
   if not newcomers.is_empty() { lines.push("New evaluators: {words.listed(newcomers)}.") }
+  if not days.is_empty() { lines.push("New days: {words.listed(days)}.") }
 
   var changed = List<Text>()
   for at, player in start.players {
@@ -59,7 +73,10 @@ fn describe(start: Tryout, sheet: Sheet, merged: Merged) -> List<Text> {
 
   if not changed.is_empty() { lines.push("Changed details: {words.listed(changed)}.") }
   if merged.replaced > 0 {
-    lines.push("{merged.replaced.with_noun("earlier score", "earlier scores")} will be replaced.")
+    replaced = merged.replaced.with_noun("earlier {noun}", "earlier {noun}s")
+    lines.push(
+      "{replaced} will be replaced. Naming {if has_days { "another" } else { "a" }} day keeps both."
+    )
   }
 
   if sheet.zeros > 0 {
@@ -89,9 +106,10 @@ pub view ImportForm(on.close) {
   var starts_afresh = state.tryout.is_sample
   var notice: Text? = none
   var ticks: Ticks = Map()
+  var day = ""
   live columns = new_columns(@text, state.tryout, @starts_afresh)
   live left_out = @columns.filter(column => not is_ticked(@ticks, column)).map(column => column.at)
-  live outcome = try_import(@text, state.tryout, @starts_afresh, left_out: @left_out)
+  live outcome = try_import(@text, state.tryout, @starts_afresh, left_out: @left_out, day: @day)
   live problem: Text? = if @outcome is :problem(message) { message } else { @notice }
 
   action read_file(files: List<File>) {
@@ -150,6 +168,11 @@ pub view ImportForm(on.close) {
     </label>
     if @starts_afresh and state.has_own_work {
       <p class="alert warning">{replacement_warning()}</p>
+    }
+    if not @text.is_blank() {
+      <div class="field-row">
+        <DayField day={edit @day} placeholder="For rows that give none"/>
+      </div>
     }
     if not @columns.is_empty() {
       <fieldset>

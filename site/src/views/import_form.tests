@@ -1,6 +1,6 @@
 import test_tabs { BrowserTab, css, open_tab, wait }
 import ../rules/tryout { Age, Bib, Child, Tryout }
-import ./pages { columns, go_to, open_with, small_tryout }
+import ./pages { columns, enter, go_to, open_with, small_tryout }
 
 with test_tabs
 
@@ -31,8 +31,10 @@ test "a volunteer's file joins the tryout that's open, in one step that can be u
   tab.add_file("stan.csv", "text/csv", "Bib,Stan\n7,9\n2,4.5\n".bytes)
   tab.drop_files(css("textarea"), ["stan.csv"])
   wait(1s)
-  expect tab.texts(css(".findings li"))
-    == ["0 new children and 2 scores.", "1 earlier score will be replaced."]
+  expect tab.texts(css(".findings li")) == [
+    "0 new children and 2 scores.",
+    "1 earlier score will be replaced. Naming a day keeps both.",
+  ]
   tab.click("Import")
   expect columns(tab) == ["Gus Ava", "Cy Ben Flo", "Dee Eve"]
   tab.click("Undo")
@@ -139,4 +141,38 @@ test "a box stays with its column when the sheet is edited, even if two have one
   tab.type("Paste the cells here", "Name,Uma,Vic,Vic\nAva,6,7,3")
   expect ticks(tab) == ["Uma on", "Vic on", "Vic off"]
   expect tab.texts(css(".findings li"))[0] == "0 new children and 2 scores."
+}
+
+fn findings(tab: BrowserTab) -> List<Text> { tab.texts(css(".findings li")) }
+
+fn ratings(tab: BrowserTab) -> List<Text> { tab.texts(css(".tier .rating")) }
+
+test "a second day replaces the first, unless it's named" {
+  var tryout = Tryout("Spring")
+  tryout.add_evaluator("Gail")
+  enter(edit tryout, "Ann", 10, [8.0])
+  tab = open_with(tryout)
+  paste(tab, "Name,Gail\nAnn,5.5")
+  expect tab.value("Day") == ""
+  expect findings(tab)[1..] == ["1 earlier score will be replaced. Naming a day keeps both."]
+  tab.click("Import")
+  expect ratings(tab) == ["5.5"]
+  tab.click("Undo")
+
+  for (day, news) in [("Sun", "New days: Sun."), ("sun", "")] {
+    paste(tab, "Name,Gail\nAnn,5.5")
+    tab.type("Day", day)
+    expect findings(tab)[0] == "0 new children and 1 mark." and findings(tab)[1..].join("") == news
+    tab.click("Import")
+    expect ratings(tab) == ["6.8"]
+  }
+
+  paste(tab, "Name,Day,Gail\nAnn,Mon,4\nAnn,Mon,6.5")
+  expect tab.has_text(css("form .alert"), "Row 3: this child is listed twice for Mon.")
+  tab.type("Paste the cells here", "Name,Day,Gail\nAnn,Sun,4")
+  expect findings(tab)[1..] == ["1 earlier mark will be replaced. Naming another day keeps both."]
+  tab.type("Paste the cells here", "Name,Day,Gail\nAnn,Mon,4\nAnn,Tue,6.5")
+  expect findings(tab)[1..] == ["New days: Mon and Tue."]
+  tab.click("Import")
+  expect ratings(tab) == ["6.0"]
 }
