@@ -23,16 +23,20 @@ pub fn merge(tryout: Tryout, sheet: Sheet) -> Merged fails Problem {
     player_ids.push(player_id)
     for_day = entry.day.map(day => " for {day}") else ""
     if not listed.add((player_id, entry.day.map(day => unicode.name_key(day))))
-        and not sheet.has_row_per_score {
+        and not sheet.has_evaluator_per_row {
       fail problem(entry, "this child is listed twice{for_day}. If there are two, give each a bib.")
     }
 
     for mark in entry.marks {
+      skill = enter_skill(edit merged.tryout, mark.skill)
+      if mark.evaluator.is_empty() { continue }
+      if not sheet.has_evaluator_per_row { check_heading(merged.tryout, mark.evaluator) }
       evaluator_id = enter_evaluator(edit merged.tryout, mark.evaluator)
       score = mark.score else continue
-      slot = Slot { skill: overall.id, day: entry.day.map(day => merged.tryout.enter_day(day)) }
+      slot = Slot { skill, day: entry.day.map(day => merged.tryout.enter_day(day)) }
       if not marked.add((player_id, evaluator_id, slot)) {
-        fail problem(entry, "{mark.evaluator} has two scores for this child{for_day}.")
+        noun = if skill == overall.id { "scores" } else { "{mark.skill} marks" }
+        fail problem(entry, "{mark.evaluator} has two {noun} for this child{for_day}.")
       }
 
       earlier = merged.tryout.player(player_id)?.mark(evaluator_id, slot)
@@ -48,6 +52,15 @@ pub fn merge(tryout: Tryout, sheet: Sheet) -> Merged fails Problem {
 
   merged.marks = marked.size
   merged
+}
+
+// A volunteer's own sheet has skills where the club's has evaluators.
+fn check_heading(tryout: Tryout, heading: Str) {
+  if find_evaluator(tryout, heading) is none and find_skill(tryout, heading) is not none {
+    fail Problem {
+      message: "“{heading}” is a skill. Who marked this sheet? Put their name in “Marked by”.",
+    }
+  }
 }
 
 // Rows that disagree about a child may well be about two children.
@@ -90,6 +103,14 @@ fn find_evaluator(tryout: Tryout, name: Str) -> Int? {
 
 fn enter_evaluator(edit tryout: Tryout, name: Str) -> Int {
   find_evaluator(tryout, name) else tryout.add_evaluator(name)
+}
+
+fn find_skill(tryout: Tryout, name: Str) -> Int? {
+  tryout.skills.first_where(skill => are_same(skill.name, name))?.id
+}
+
+fn enter_skill(edit tryout: Tryout, name: Str) -> Int {
+  find_skill(tryout, name) else tryout.add_skill(name)
 }
 
 // Adds the child or updates their details, and returns their id.

@@ -180,3 +180,40 @@ test "a blank or a zero leaves the day's mark" {
     merge_all([roster, "Name,Day,Gail\nAva,Sat,4\nBen,Sat,5", "Name,Day,Gail\nAva,Sat,0\nBen,Sat,"])
   expect scores_of(merged) == [4.0, 5.0] and merged.replaced == 0
 }
+
+test "with an evaluator on each row, the other columns of scores are skills" {
+  merged = merge_all([
+    "Name,Age,Evaluator,Passing,Notes,overall\nAva,10,Gail,4,Fast,7\nBen,11,,,,",
+    "Name,Evaluator,PASSING,Pace\nAva,Gail,0,10",
+  ])
+  expect merged.tryout.skills.map(skill => skill.name) == ["Overall", "Passing", "Pace"]
+  expect merged.tryout.evaluators.size == 1 and merged.tryout.players.size == 2
+  expect scores_of(merged) == [7.0] and merged.replaced == 0
+}
+
+test "a skill's mark needs an evaluator, and can't be given twice" {
+  expect refusal([roster, "Name,Evaluator,Passing\nAva,,6"])
+    == "Row 2: the evaluator’s name is missing."
+  for twice in ["Passing\nAva,Gail,6\nAva,Gail,7", "Passing,Passing\nBen,Gail,,\nAva,Gail,6,7"] {
+    expect refusal([roster, "Name,Evaluator,{twice}"])
+      == "Row 3: Gail has two Passing marks for this child."
+  }
+}
+
+test "a name for who marked a sheet acts as its Evaluator column, if it has none" {
+  (headings, cells) = each(("Score", "6"), ("Passing,Pace", "6,7"), ("Day,Gail", "Sat,6"))
+  with_column = "Name,{headings},Evaluator\nAva,{cells},Stan"
+  expected = read_sheet(with_column)
+  expect read_sheet("Name,{headings}\nAva,{cells}", marked_by: " Stan ") == expected
+  expect read_sheet(with_column, marked_by: "Vic") == expected
+}
+
+test "a skill's name doesn't become a new evaluator, but may be one already" {
+  with_skill = "Name,Evaluator,Passing\nAva,Gail,6"
+  expect refusal([roster, with_skill, "Name,Stan,passing\nAva,5,5"])
+    == "“passing” is a skill. Who marked this sheet? Put their name in “Marked by”."
+  expect refusal([roster, "Name,Overall\nAva,5"]).starts_with("“Overall” is a skill.")
+
+  as_evaluator = "Name,Passing\nAva,5"
+  expect scores_of(merge_all([roster, as_evaluator, with_skill, as_evaluator])) == [5.0, 6.0]
+}

@@ -1,13 +1,14 @@
 // Reads a spreadsheet, from a CSV file or a paste. It has either a row for each child and a column
-// for each evaluator, or a row for each score with "Evaluator" and "Score" columns.
+// for each evaluator, or else each row has an evaluator, with a "Score" or a column for each skill.
 import csv
 import unicode
+import ./marks { overall }
 import ./tryout { Age, Bib, Score, Tenths }
 
 pub data Problem { message: Text }
 
-// `score` is none if the evaluator didn't see the child.
-pub data Mark { evaluator: Text, score: Score? }
+// `score` is none if the evaluator didn't see the child, and only then may `evaluator` be empty.
+pub data Mark { evaluator: Text, skill: Text = overall.name, score: Score? }
 
 // A detail is none, or an empty name, where the sheet doesn't give it.
 pub data Entry {
@@ -22,7 +23,7 @@ pub data Entry {
 
 pub data Sheet {
   entries: List<Entry> = [],
-  has_row_per_score: Bool,
+  has_evaluator_per_row: Bool,
   // The headings of the columns that hold nothing that we use.
   skipped: List<Text> = [],
   zeros: Int = 0,
@@ -69,35 +70,45 @@ fn Row.cell(self, column: Int?) -> Str { @cells.get(column else return "") else 
 
 fn Row.problem(self, message: Str) -> Problem { Problem { message: "Row {@number}: {message}" } }
 
-// A column that's headed by an evaluator's name. `repeat` is how many before it have that heading.
-pub data ScoreColumn { at: Int, heading: Text, repeat: Int, is_blank: Bool }
+// A column that's headed by an evaluator's name or a skill's. `repeat` is how many before it have
+// that heading.
+pub data ScoreColumn { at: Int, heading: Text, repeat: Int, is_blank: Bool, is_skill: Bool }
+
+pub fn has_evaluator_column(text: Str) -> Bool fails Problem {
+  read_headings(split_sheet(text).0).has(Role.evaluator)
+}
 
 // This doesn't read the scores, so a mistake in one doesn't stop it.
-pub fn score_columns(text: Str) -> List<ScoreColumn> fails Problem {
+pub fn score_columns(text: Str, marked_by: Str = "") -> List<ScoreColumn> fails Problem {
   (headings, body) = split_sheet(text)
+  roles = find_roles(headings, body, marked_by)
   var columns = List<ScoreColumn>()
-  for at, role in find_roles(headings, body) {
+  for at, role in roles {
     if role != :marks { continue }
     columns.push(ScoreColumn {
       at,
       heading: headings[at],
       repeat: headings[..at].count(heading => heading == headings[at]),
       is_blank: body.all(row => is_blank(row.cell(at))),
+      is_skill: has_evaluator(roles.has(:evaluator), marked_by),
     })
   }
 
   columns
 }
 
-// `left_out` has the positions of any score columns to skip. `day` serves the rows that give none.
-pub fn read_sheet(text: Str, left_out: [Int] = [], day: Str = "") -> Sheet fails Problem {
+// `left_out` has the positions of any score columns to skip. `marked_by` stands in for a missing
+// "Evaluator" column, unless it's blank, and `day` serves the rows that give none.
+pub fn read_sheet(text: Str, left_out: [Int] = [], marked_by: Str = "", day: Str = "") -> Sheet
+    fails Problem {
   (headings, body) = split_sheet(text)
-  var roles = find_roles(headings, body)
+  var roles = find_roles(headings, body, marked_by)
   for column in left_out { roles[column] = :skipped }
 
-  var sheet = Sheet { has_row_per_score: roles.has(:score) }
+  var sheet = Sheet { has_evaluator_per_row: has_evaluator(roles.has(:evaluator), marked_by) }
+  has_scores = roles.has(:score) or roles.has(:marks)
   for column, role in roles {
-    if role != :skipped { continue }
+    if role != :skipped and (role != :evaluator or has_scores) { continue }
     if not headings[column].is_empty() {
       sheet.skipped.push(headings[column])
     } else if body.any(row => not row.cell(column).is_empty()) {
@@ -116,18 +127,34 @@ pub fn read_sheet(text: Str, left_out: [Int] = [], day: Str = "") -> Sheet fails
     var entry = read_child(row, roles)
     entry.day = to_day(row.cell(roles.find(:day)))
     if entry.day is none { entry.day = to_day(day) }
+    named = if roles.find(:evaluator) is some(at) { row.cell(at) } else { unicode.trim(marked_by) }
     for column, role in roles {
       if role is not :marks | :score { continue }
-      evaluator = if role == :score { row.cell(roles.find(:evaluator)) } else { headings[column] }
-      if evaluator.is_empty() { fail row.problem("the evaluator’s name is missing.") }
+      (evaluator, skill) = if role == :score {
+        (named, overall.name[..])
+      } else if sheet.has_evaluator_per_row {
+        (named, headings[column][..])
+      } else {
+        (headings[column][..], overall.name[..])
+      }
+
+      score = read_score(row, column)
+      if evaluator.is_empty() and score is not none {
+        fail row.problem("the evaluator’s name is missing.")
+      }
+
       if to_number(row.cell(column)) == 0.0 { sheet.zeros += 1 }
-      entry.marks.push(Mark { evaluator, score: read_score(row, column) })
+      entry.marks.push(Mark { evaluator, skill, score })
     }
 
     sheet.entries.push(entry)
   }
 
   sheet
+}
+
+fn has_evaluator(has_column: Bool, marked_by: Str) -> Bool {
+  has_column or not unicode.trim(marked_by).is_empty()
 }
 
 // Returns the headings, and the rows below them.
@@ -158,15 +185,15 @@ fn split_rows(text: Str) -> List<Row> {
   rows
 }
 
-fn find_roles(headings: [Text], body: [Row]) -> List<Role> {
+fn find_roles(headings: [Text], body: [Row], marked_by: Str) -> List<Role> {
   named = read_headings(headings)
   if not named.any(role => role is some(:name | :first_name | :bib)) {
     fail Problem { message: "The first row needs a “Name” or a “Bib” heading." }
   }
 
-  if named.has(Role.score) != named.has(Role.evaluator) {
+  if named.has(Role.score) and not has_evaluator(named.has(Role.evaluator), marked_by) {
     fail Problem {
-      message: "Head each column of scores with its evaluator’s name, or have both an “Evaluator” and a “Score” column.",
+      message: "Head each column of scores with its evaluator’s name, or say who gave them, in an “Evaluator” column or in “Marked by”.",
     }
   }
 
@@ -206,7 +233,7 @@ fn read_headings(headings: [Text]) -> List<Role?> {
   roles.map(role => if role is some(:first_name | :last_name) { Role.skipped } else { role })
 }
 
-// A column of words, or of large numbers such as birth years, isn't an evaluator's.
+// A column of words, or of large numbers such as birth years, isn't an evaluator's or a skill's.
 fn could_be_scores(body: [Row], column: Int) -> Bool {
   body.all(row => is_blank(row.cell(column)))
     or body.any(row => to_number(row.cell(column)) is some(number) and number <= 10.0)

@@ -94,6 +94,10 @@ test "scores that have no heading are said to be skipped" {
   expect read_sheet("Name,Gail,,\nAva,6,7,").skipped == ["column 3"]
 }
 
+test "an Evaluator column with no scores beside it is said to be skipped" {
+  expect read_sheet("Name,Evaluator,Rating\nAva,Gail,6").skipped == ["Evaluator", "Rating"]
+}
+
 table Column | heading: Str | usual: Str | other: Str {
   whole_name | "Name"       | "Ava"      | "Bea"
   player     | "Player"     | "Cy"       | "Di"

@@ -1,8 +1,9 @@
 // Brings in a spreadsheet, after showing what it would change.
 import icons { Icon }
 import uploads
+import ../rules/marks { overall }
 import ../rules/merge { Merged, adds_evaluator, merge }
-import ../rules/sheet { ScoreColumn, Sheet, read_sheet, score_columns }
+import ../rules/sheet { ScoreColumn, Sheet, has_evaluator_column, read_sheet, score_columns }
 import ../rules/tryout { Child, Tryout }
 import ../state
 import ./day_field { DayField }
@@ -15,11 +16,16 @@ const usual_roster = 12
 
 type Outcome = nothing | problem(Text) | ready(Merged, List<Text>)
 
-// The columns that would each become a new evaluator.
-fn new_columns(text: Str, current: Tryout, starts_afresh: Bool) -> List<ScoreColumn> {
+// The columns that are skills, or would each become a new evaluator.
+fn columns_to_tick(
+  text: Str,
+  current: Tryout,
+  starts_afresh: Bool,
+  marked_by: Str,
+) -> List<ScoreColumn> {
   // try_import reports a sheet whose headings can't be read.
-  columns = score_columns(text) catch _ { return [] }
-  columns.filter(column => starts_afresh or adds_evaluator(current, column))
+  columns = score_columns(text, marked_by: marked_by) catch _ { return [] }
+  columns.filter(column => column.is_skill or starts_afresh or adds_evaluator(current, column))
 }
 
 // The coach's choices go by heading, so that they stay with their columns if the sheet is edited.
@@ -34,11 +40,12 @@ fn try_import(
   current: Tryout,
   starts_afresh: Bool,
   left_out: [Int] = [],
+  marked_by: Str = "",
   day: Str = "",
 ) -> Outcome {
   if text.is_blank() { return :nothing }
   start = if starts_afresh { Tryout("My tryout") } else { current }
-  sheet = read_sheet(text, left_out: left_out, day: day) catch problem {
+  sheet = read_sheet(text, left_out: left_out, marked_by: marked_by, day: day) catch problem {
     return :problem(problem.message)
   }
 
@@ -54,13 +61,16 @@ fn try_import(
 fn describe(start: Tryout, sheet: Sheet, merged: Merged) -> List<Text> {
   added = merged.tryout.players.size - start.players.size
   newcomers = merged.tryout.evaluators[start.evaluators.size..].map(evaluator => evaluator.name)
+  skills = merged.tryout.skills[start.skills.size..].map(skill => skill.name)
   days = merged.tryout.days[start.days.size..]
   has_days = sheet.entries.any(entry => entry.day is not none)
-  noun = if has_days { "mark" } else { "score" }
+  has_skills = sheet.entries.any(entry => entry.marks.any(mark => mark.skill != overall.name))
+  noun = if has_days or has_skills { "mark" } else { "score" }
   var lines: List<Text> = [
     "{added.with_noun("new child", "new children")} and {merged.marks.with_noun(noun, "{noun}s")}.",
   ]
   if not newcomers.is_empty() { lines.push("New evaluators: {words.listed(newcomers)}.") }
+  if not skills.is_empty() { lines.push("New skills: {words.listed(skills)}.") }
   if not days.is_empty() { lines.push("New days: {words.listed(days)}.") }
 
   var changed = List<Text>()
@@ -106,10 +116,19 @@ pub view ImportForm(on.close) {
   var starts_afresh = state.tryout.is_sample
   var notice: Text? = none
   var ticks: Ticks = Map()
+  var marked_by = ""
   var day = ""
-  live columns = new_columns(@text, state.tryout, @starts_afresh)
+  live asks_who = not (has_evaluator_column(@text) catch _ { true })
+  live columns = columns_to_tick(@text, state.tryout, @starts_afresh, @marked_by)
   live left_out = @columns.filter(column => not is_ticked(@ticks, column)).map(column => column.at)
-  live outcome = try_import(@text, state.tryout, @starts_afresh, left_out: @left_out, day: @day)
+  live outcome = try_import(
+    @text,
+    state.tryout,
+    @starts_afresh,
+    left_out: @left_out,
+    marked_by: @marked_by,
+    day: @day,
+  )
   live problem: Text? = if @outcome is :problem(message) { message } else { @notice }
 
   action read_file(files: List<File>) {
@@ -145,7 +164,7 @@ pub view ImportForm(on.close) {
     on.close={on.close()}
   >
     <p class="muted">
-      "Give each child a row, and each evaluator a column of scores from 1 to 10. A row for each score works too, with “Evaluator” and “Score” columns. Nothing leaves this browser."
+      "Give each child a row, and each evaluator a column of scores from 1 to 10. Or have an “Evaluator” column, with a “Score” or a column for each skill. Any sheet may have a “Day” column. Nothing leaves this browser."
     </p>
     <uploads.DropZone class="stack" on.files={read_file(value)}>
       <label>
@@ -171,12 +190,24 @@ pub view ImportForm(on.close) {
     }
     if not @text.is_blank() {
       <div class="field-row">
+        if @asks_who {
+          <label>
+            "Marked by"
+            <input
+              autocomplete="off"
+              placeholder="If the columns are skills"
+              value={edit @marked_by}
+            />
+          </label>
+        }
         <DayField day={edit @day} placeholder="For rows that give none"/>
       </div>
     }
-    if not @columns.is_empty() {
+    if @columns.first() is some(first) {
       <fieldset>
-        <legend>"Which of these columns are evaluators?"</legend>
+        <legend>
+          "Which of these columns are {if first.is_skill { "skills" } else { "evaluators" }}?"
+        </legend>
         for column in @columns key (column.heading, column.repeat) {
           <label>
             <input

@@ -1,6 +1,6 @@
 import test_tabs { BrowserTab, css, open_tab, wait }
 import ../rules/tryout { Age, Bib, Child, Tryout }
-import ./pages { columns, enter, go_to, open_with, small_tryout }
+import ./pages { columns, enter, go_to, open_with, rated, skills_tryout, small_tryout, two_days }
 
 with test_tabs
 
@@ -145,8 +145,6 @@ test "a box stays with its column when the sheet is edited, even if two have one
 
 fn findings(tab: BrowserTab) -> List<Text> { tab.texts(css(".findings li")) }
 
-fn ratings(tab: BrowserTab) -> List<Text> { tab.texts(css(".tier .rating")) }
-
 test "a second day replaces the first, unless it's named" {
   var tryout = Tryout("Spring")
   tryout.add_evaluator("Gail")
@@ -156,7 +154,7 @@ test "a second day replaces the first, unless it's named" {
   expect tab.value("Day") == ""
   expect findings(tab)[1..] == ["1 earlier score will be replaced. Naming a day keeps both."]
   tab.click("Import")
-  expect ratings(tab) == ["5.5"]
+  expect rated(tab) == ["Ann 5.5"]
   tab.click("Undo")
 
   for (day, news) in [("Sun", "New days: Sun."), ("sun", "")] {
@@ -164,7 +162,7 @@ test "a second day replaces the first, unless it's named" {
     tab.type("Day", day)
     expect findings(tab)[0] == "0 new children and 1 mark." and findings(tab)[1..].join("") == news
     tab.click("Import")
-    expect ratings(tab) == ["6.8"]
+    expect rated(tab) == ["Ann 6.8"]
   }
 
   paste(tab, "Name,Day,Gail\nAnn,Mon,4\nAnn,Mon,6.5")
@@ -174,5 +172,49 @@ test "a second day replaces the first, unless it's named" {
   tab.type("Paste the cells here", "Name,Day,Gail\nAnn,Mon,4\nAnn,Tue,6.5")
   expect findings(tab)[1..] == ["New days: Mon and Tue."]
   tab.click("Import")
-  expect ratings(tab) == ["6.0"]
+  expect rated(tab) == ["Ann 6.0"]
+}
+
+test "a sheet of skills over two days gives each child one score" {
+  tab = open_tab("/")
+  paste(tab, two_days)
+  expect ticks(tab) == ["Dribbling on", "Passing on", "Shooting on"]
+  expect tab.is_visible("Which of these columns are skills?") and not tab.is_visible("Marked by")
+  expect findings(tab) == [
+    "4 new children and 8 marks.",
+    "New evaluators: Gail.",
+    "New skills: Dribbling, Passing and Shooting.",
+    "New days: Sat and Sun.",
+    "1 zero is read as not seen.",
+  ]
+  tab.click("Import")
+  expect rated(tab) == ["Bo 7.0", "Ann 6.7", "Cy 4.0", "Di –"]
+  expect tab.texts(css(".player .doubt")).last() == "No scores"
+}
+
+test "a skill's column can be left out, whether it's new or not" {
+  tab = open_with(each(Tryout("Empty"), skills_tryout()))
+  paste(tab, two_days.replace("0,4", "0,11"))
+  expect tab.is_visible("Row 5: “11” isn’t a score from 1 to 10.")
+  tab.click("Shooting")
+  expect findings(tab)[0].ends_with("5 marks.")
+    and findings(tab).last() == "Skipped columns: Shooting."
+}
+
+test "a volunteer's own sheet is refused until it's said who marked it" {
+  tab = open_with(skills_tryout())
+  paste(tab, "Name,Dribbling,Passing\nAnn,5,4.4\nBo,4,6")
+  tab.click("Import")
+  expect tab.has_text(css("form .alert"), "Who marked this sheet?")
+  tab.click("Dribbling")
+  expect tab.has_text(css("form .alert"), "“Passing” is a skill.")
+  tab.click("Dribbling")
+
+  tab.type("Marked by", "Stan")
+  expect findings(tab) == ["0 new children and 4 marks.", "New evaluators: Stan."]
+  tab.click("Import")
+  expect rated(tab) == ["Bo 6.0", "Di –", "Ann 5.7", "Cy 3.0"]
+  go_to(tab, "Evaluators")
+  expect tab.texts(css(".who b")) == ["Gail", "Stan"]
+  expect tab.texts(css(".verdict")) == ["marks 1.0 high", "marks 1.0 low"]
 }

@@ -1,6 +1,8 @@
 // What the page tests share.
 import json
 import test_tabs { BrowserTab, css, open_blank_tab }
+import ../rules/merge { merge }
+import ../rules/sheet { read_sheet }
 import ../rules/tryout { Age, Child, Limits, Score, Tryout }
 
 // Gail marks a point high, and Stan a point low. So the ratings are Ava 8.0, Ben 6.5, Cy 6.4,
@@ -31,6 +33,22 @@ pub fn enter(edit tryout: Tryout, name: Str, age: Age, scores: [Score?], is_keep
   }
 }
 
+pub const two_days = """
+  Name,Age,Evaluator,Day,Dribbling,Passing,Shooting
+  Ann,10,Gail,Sat,9,6,6
+  Ann,10,Gail,Sun,7,,
+  Bo,10,Gail,Sat,5,8,8
+  Cy,10,Gail,Sat,,0,4
+  Di,10,,,,,
+  """
+
+// Bo is rated 7.0 and has the only place. Ann is rated 6.7 and Cy 4.0.
+pub fn skills_tryout() -> Tryout {
+  var tryout = merge(Tryout("Spring"), read_sheet(two_days)).tryout
+  tryout.add_team("Reds", Limits { size: 1, keepers: 0 })
+  tryout
+}
+
 pub fn open_with(tryout: Tryout) -> BrowserTab {
   tab = open_blank_tab()
   tab.store(:local, "tryout", json.encode(tryout))
@@ -43,6 +61,12 @@ pub fn columns(tab: BrowserTab) -> List<Text> {
   List.filled_by(tab.count(css(".tier")), at => {
     tab.texts(css(".tier:nth-child({at + 1}) .name")).join(" ")
   })
+}
+
+// Each card's name and rating, in the board's order, such as "Ava 8.0".
+pub fn rated(tab: BrowserTab) -> List<Text> {
+  (names, ratings) = (tab.texts(css(".tier .name")), tab.texts(css(".tier .rating")))
+  List.filled_by(names.size, at => "{names[at]} {ratings[at]}")
 }
 
 pub fn card(name: Str) -> Text { css(".tier .name", text: name) }
