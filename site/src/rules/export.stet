@@ -1,7 +1,10 @@
 // Writes the rosters and the scores as CSV files for a spreadsheet.
 import csv
+import ./marks { Slot, days_of, overall }
+import ./names { are_same }
+import ./sheet { is_reserved }
 import ./standings { Standings }
-import ./tryout { Child, Tryout }
+import ./tryout { Child, Score, Tryout }
 
 // Excel needs this mark to read accents rightly.
 const byte_order_mark = "\u{feff}"
@@ -34,15 +37,47 @@ pub fn rosters_csv(standings: Standings) -> Text {
   "{byte_order_mark}{writer.take_text()}"
 }
 
-// This is the layout that an import reads, so it also serves as a blank sheet to fill in.
+// An import reads either layout, so this also serves as a blank sheet to fill in.
 pub fn scores_csv(tryout: Tryout) -> Text {
+  // A column for an evaluator called Day or Overall wouldn't be read back as theirs.
+  is_misread = tryout.evaluators.any(
+    evaluator => is_reserved(evaluator.name) or are_same(evaluator.name, overall.name)
+  )
+  has_breakdowns = tryout.players.any(player => not player.breakdowns.is_empty())
+  if has_breakdowns or is_misread { by_skill(tryout) } else { by_evaluator(tryout) }
+}
+
+fn score_cell(score: Score?) -> Text { score.map(given => "{given}") else "" }
+
+fn by_evaluator(tryout: Tryout) -> Text {
   var writer = csv.Writer.for_people(',')
   writer.write_row(child_headings + tryout.evaluators.map(evaluator => evaluator.name))
   for player in tryout.players {
-    scores = tryout.evaluators.map(
-      evaluator => player.scores.get(evaluator.id).map(score => "{score}") else ""
-    )
+    scores = tryout.evaluators.map(evaluator => score_cell(player.scores.get(evaluator.id)))
     writer.write_row(child_cells(player.child) + scores)
+  }
+
+  "{byte_order_mark}{writer.take_text()}"
+}
+
+// There's a row for each child, evaluator and day.
+fn by_skill(tryout: Tryout) -> Text {
+  var writer = csv.Writer.for_people(',')
+  writer.write_row(child_headings + ["Evaluator", "Day"] + tryout.skills.map(skill => skill.name))
+  for player in tryout.players {
+    if player.scores.is_empty() {
+      writer.write_row(child_cells(player.child) + ["", ""] + tryout.skills.map(_ => Text("")))
+    }
+
+    for evaluator in tryout.evaluators {
+      given = player.marks_from(evaluator.id)
+      for day in days_of(given) {
+        cells = tryout.skills.map(skill => score_cell(given.get(Slot { skill: skill.id, day })))
+        writer.write_row(
+          child_cells(player.child) + [evaluator.name, tryout.day_name(day) else ""] + cells
+        )
+      }
+    }
   }
 
   "{byte_order_mark}{writer.take_text()}"

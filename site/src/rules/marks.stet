@@ -49,6 +49,14 @@ pub fn one_score(marks: Marks, skills: [Skill]) -> Score? {
 
 pub fn has_skill(skills: [Skill], id: Int) -> Bool { skills.any(skill => skill.id == id) }
 
+// The days that have a mark, in the tryout's order. None comes first.
+pub fn days_of(marks: Marks) -> List<Size?> {
+  var days = List<Size?>()
+  for slot, _ in marks { days.push_unique(slot.day) }
+
+  days.sorted_by(day => day else -1)
+}
+
 // There's one for each day.
 fn marks_for(marks: Marks, skill_id: Int) -> List<Score> {
   marks.filter_map((slot, mark) => if slot.skill == skill_id { mark } else { none })

@@ -1,7 +1,7 @@
 import random { Rng }
 import ./export { scores_csv }
 import ./helpers { Mark, grid_of, tryout_of }
-import ./marks { plain_slot }
+import ./marks { Slot, plain_slot }
 import ./sheet { read_sheet, score_columns }
 import ./tryout { Score }
 
@@ -216,4 +216,57 @@ test "a skill's name doesn't become a new evaluator, but may be one already" {
 
   as_evaluator = "Name,Passing\nAva,5"
   expect scores_of(merge_all([roster, as_evaluator, with_skill, as_evaluator])) == [5.0, 6.0]
+}
+
+// Every mark by its names, which don't depend on the ids.
+fn all_marks(tryout: Tryout) -> Set<(Text, Text, Text?, Text?, Int)> {
+  var found = Set<(Text, Text, Text?, Text?, Int)>()
+  for player in tryout.players {
+    for evaluator in tryout.evaluators {
+      for slot, mark in player.marks_from(evaluator.id) {
+        found.add(
+          (
+            player.child.name,
+            evaluator.name,
+            tryout.skill(slot.skill)?.name,
+            tryout.day_name(slot.day),
+            mark.units,
+          )
+        )
+      }
+    }
+  }
+
+  found
+}
+
+const odd_skills: List<Text> = ["Passing", "=1 v 1", "Left; right, \"both\"", "A"]
+const odd_days: List<Text> = ["Sat", "1", "3/4", "+2, late", "0"]
+
+data Placed { mark: Mark, skill: Int, day: Int } where 0 <= skill <= 4 and 0 <= day <= 5
+
+test "exported marks import as they were" (marks: List<Placed>) {
+  var tryout = tryout_of(grid_of([]))
+  tryout.add_player(Child { name: "=Zoë \"Z\", Jr.", age: 9, bib: 0, is_keeper: true })
+  for name in odd_skills { tryout.add_skill(name) }
+
+  for placed in marks {
+    slot = Slot {
+      skill: tryout.skills[placed.skill].id,
+      day: odd_days.get(placed.day).map(day => tryout.enter_day(day)),
+    }
+
+    id = tryout.players[placed.mark.child].id
+    tryout.set_mark(id, placed.mark.evaluator + 1, slot, placed.mark.score)
+  }
+
+  imported = merge_all([scores_csv(tryout)]).tryout
+  expect imported.players.map(player => player.child) == tryout.players.map(player => player.child)
+  expect all_marks(imported) == all_marks(tryout)
+}
+
+test "an evaluator whose name means something else in a heading keeps their scores" {
+  tryout =
+    merge_all([roster, "Name,Evaluator,Score\nAva,{each("Day", "session", "Overall")},6"]).tryout
+  expect all_marks(merge_all([scores_csv(tryout)]).tryout) == all_marks(tryout)
 }

@@ -59,6 +59,9 @@ table role_of(heading: Str) -> Role? {
   else                             => none
 }
 
+// A column with this heading isn't read as an evaluator's or a skill's.
+pub fn is_reserved(heading: Str) -> Bool { role_of(unicode.name_key(heading)) is not none }
+
 // These can mean something else, such as a row's number, so they give way to a plainer heading.
 fn is_vague(heading: Str) -> Bool {
   heading is "player" | "child" | "#" | "no" | "no." | "number"
@@ -170,8 +173,10 @@ fn split_sheet(text: Str) -> (List<Text>, List<Row>) {
 
 // Returns the rows that have anything in them, numbered as a spreadsheet would.
 fn split_rows(text: Str) -> List<Row> {
-  separator = csv.guess_separator(text)
-  repaired = csv.repair(text, separator, csv.Leniency { quotes: :allow_bare })
+  // Behind a byte-order mark, the repair would take a heading's opening quote for part of it.
+  unmarked = text.strip_prefix("\u{feff}") else text
+  separator = csv.guess_separator(unmarked)
+  repaired = csv.repair(unmarked, separator, csv.Leniency { quotes: :allow_bare })
   var reader = csv.reader_with_blank_lines(repaired, separator)
   var rows = List<Row>(), number = 0
   while (reader.next() catch error {

@@ -22,6 +22,10 @@ test "a paste has tabs, and a European file has semicolons and decimal commas" {
   expect marks(read_sheet("\u{feff}Name;Gail\r\nAva;6,5\r\n")) == ["Gail=6.5"]
 }
 
+test "a file may have quoted headings after a byte-order mark" {
+  expect marks(read_sheet("\u{feff}\"Name\",\"Gail\"\r\nAva,6\r\n")) == ["Gail=6.0"]
+}
+
 test "a sheet may have a row for each score" {
   sheet = read_sheet("Bib,Evaluator,Score,Station\n7,Gail,6,1\n7,Stan,4,2")
   expect marks(sheet) == ["Gail=6.0", "Stan=4.0"] and sheet.skipped == ["Station"]

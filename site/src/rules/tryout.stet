@@ -145,6 +145,8 @@ pub fn Tryout.evaluator(self, id: Int) -> read Evaluator? {
 
 pub fn Tryout.skill(self, id: Int) -> read Skill? { @skills.first_where(skill => skill.id == id) }
 
+pub fn Tryout.day_name(self, day: Size?) -> Text? { @days.get(try day) }
+
 pub fn Tryout.seen_count(self, evaluator_id: Int) -> Int {
   @players.count(player => player.scores.has(evaluator_id))
 }

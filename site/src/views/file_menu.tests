@@ -1,8 +1,10 @@
 import json
 import test_tabs { BrowserTab, css, open_blank_tab, open_tab, role, wait }
+import ../rules/merge { merge }
 import ../rules/sample { sample }
+import ../rules/sheet { read_sheet }
 import ../rules/tryout { Child, Limits, Team, Tryout }
-import ./pages { card, columns, go_to, open_with, small_tryout }
+import ./pages { card, columns, go_to, open_with, rated, skills_tryout, small_tryout }
 
 with test_tabs
 
@@ -156,4 +158,32 @@ test "the scores download with blanks for those that are missing" {
   tab = open_with(small_tryout())
   choose(tab, "Download the scores")
   expect tab.downloads()[0].text().lines()[1..3] == ["Dee,1,12,,6.0,4.0", "Ben,2,11,,,5.5"]
+}
+
+test "marks download with a row for each evaluator and day, and import as a new tryout" {
+  stans = read_sheet("Name,Dribbling,Passing\nAnn,5,4.4\nBo,4,6", marked_by: "Stan")
+  tab = open_with(merge(skills_tryout(), stans).tryout)
+  choose(tab, "Download the scores")
+  file = tab.downloads()[0]
+  expect file.text()
+    .lines()[0]
+    .ends_with("Name,Bib,Age,Goalkeeper,Evaluator,Day,Overall,Dribbling,Passing,Shooting")
+  expect file.text().lines()[1..] == [
+    "Ann,,10,,Gail,Sat,,9.0,6.0,6.0",
+    "Ann,,10,,Gail,Sun,,7.0,,",
+    "Ann,,10,,Stan,,,5.0,4.4,",
+    "Bo,,10,,Gail,Sat,,5.0,8.0,8.0",
+    "Bo,,10,,Stan,,,4.0,6.0,",
+    "Cy,,10,,Gail,Sat,,,,4.0",
+    "Di,,10,,,,,,,",
+  ]
+
+  tab.click("Import a sheet")
+  tab.click("Start a new tryout in place of this one")
+  tab.add_file("scores.csv", "text/csv", file.body)
+  tab.type(css("input[type=file]"), "scores.csv")
+  wait(1s)
+  expect tab.texts(css(".findings li"))[0] == "4 new children and 12 marks."
+  tab.click("Import")
+  expect rated(tab) == ["Bo 6.0", "Ann 5.7", "Cy 3.0", "Di –"]
 }
