@@ -1,5 +1,7 @@
-// When two entries are the same child, evaluator or team.
+// When two entries are the same child, evaluator, skill or team.
 import unicode
+import ./marks { Skill }
+import ./sheet { is_reserved }
 import ./tryout { Child, Evaluator, Player, Team }
 
 pub fn are_same(first: Str, second: Str) -> Bool {
@@ -30,6 +32,18 @@ pub fn evaluator_problem(evaluators: [Evaluator], name: Str, id: Int?) -> Text? 
   other =
     try evaluators.first_where(evaluator => evaluator.id != id and are_same(evaluator.name, name))
   "{other.name} is already an evaluator."
+}
+
+pub fn skill_problem(skills: [Skill], name: Str, id: Int?) -> Text? {
+  if name.is_blank() { return "Enter the skill’s name." }
+
+  // Its marks would be lost between a download and an import.
+  if is_reserved(name) {
+    return "In a sheet, “{name}” means something else. Choose another name."
+  }
+
+  other = try skills.first_where(skill => skill.id != id and are_same(skill.name, name))
+  "{other.name} is already a skill."
 }
 
 pub fn team_problem(teams: [Team], name: Str, id: Int?) -> Text? {

@@ -5,6 +5,7 @@ import ./evaluator_form { EvaluatorForm }
 import ./file_menu { OpenCopy }
 import ./import_form { ImportForm }
 import ./player_sheet { PlayerSheet }
+import ./skills { SkillsDialog }
 import ./team_form { TeamForm }
 import ./tryout_forms { NewTryoutForm, RenameForm }
 
@@ -16,6 +17,7 @@ pub type Dialog =
   | edit_team(id: Int)
   | new_evaluator
   | edit_evaluator(id: Int)
+  | skills
   | import_sheet
   | new_tryout
   | rename_tryout
@@ -42,6 +44,7 @@ pub view OpenDialog() {
     :edit_evaluator(id) => if state.tryout.evaluator(id) is some(evaluator) {
       <EvaluatorForm key={id} evaluator={evaluator} on.close={close()}/>
     }
+    :skills => <SkillsDialog on.close={close()}/>
     :import_sheet => <ImportForm on.close={close()}/>
     :new_tryout => <NewTryoutForm on.close={close()}/>
     :rename_tryout => <RenameForm on.close={close()}/>

@@ -18,6 +18,7 @@ pub view FileMenu() {
     }
     <menus.MenuItem on.click={dialogs.open(:new_tryout)}>"Start a new tryout"</menus.MenuItem>
     <menus.MenuItem on.click={dialogs.open(:rename_tryout)}>"Rename this tryout"</menus.MenuItem>
+    <menus.MenuItem on.click={dialogs.open(:skills)}>"Skills"</menus.MenuItem>
     <menus.MenuItem on.click={load_sample()}>"Load the sample"</menus.MenuItem>
     <hr/>
     <menus.MenuItem on.click={download(" rosters.csv", export.rosters_csv(state.standings))}>

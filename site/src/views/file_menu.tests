@@ -1,17 +1,12 @@
 import json
-import test_tabs { BrowserTab, css, open_blank_tab, open_tab, role, wait }
+import test_tabs { css, open_blank_tab, open_tab, wait }
 import ../rules/merge { merge }
 import ../rules/sample { sample }
 import ../rules/sheet { read_sheet }
 import ../rules/tryout { Child, Limits, Team, Tryout }
-import ./pages { card, columns, go_to, open_with, rated, skills_tryout, small_tryout }
+import ./pages { card, choose, columns, go_to, open_with, rated, skills_tryout, small_tryout }
 
 with test_tabs
-
-fn choose(tab: BrowserTab, option: Str) {
-  tab.click("Tryout menu")
-  tab.click(role(:menuitem, option))
-}
 
 test "a new tryout starts with empty teams, and every screen says what's missing" {
   tab = open_tab("/")

@@ -1,6 +1,6 @@
 // What the page tests share.
 import json
-import test_tabs { BrowserTab, css, open_blank_tab }
+import test_tabs { BrowserTab, css, open_blank_tab, role }
 import ../rules/merge { merge }
 import ../rules/sheet { read_sheet }
 import ../rules/tryout { Age, Child, Limits, Score, Tryout }
@@ -75,5 +75,10 @@ pub fn card(name: Str) -> Text { css(".tier .name", text: name) }
 pub fn drag(tab: BrowserTab, name: Str, beside: Str) { tab.drag(card(name), card(beside)) }
 
 pub fn last_toast(tab: BrowserTab) -> Text { tab.texts(css(".toast")).first() else "" }
+
+pub fn choose(tab: BrowserTab, option: Str) {
+  tab.click("Tryout menu")
+  tab.click(role(:menuitem, option))
+}
 
 pub fn go_to(tab: BrowserTab, screen: Str) { tab.click(css("[role=tab]", showing: screen)) }

@@ -1,6 +1,6 @@
 // Printed slips stay valid while the list changes around them.
 import test_tabs { BrowserTab, css, open_tab, role, wait }
-import ./pages { card, go_to, open_with, small_tryout }
+import ./pages { card, choose, columns, go_to, open_with, rated, small_tryout }
 
 with test_tabs
 
@@ -223,4 +223,31 @@ test "one tryout's slips don't follow Undo into another" {
   expect print_slips(tab).size == 4
   tab.click("Undo")
   expect pairings(tab) == small_slips and not tab.is_visible("Start a new list")
+}
+
+test "a mark for a skill ends its pairing, which removing the skill doesn't bring back" {
+  tab = open_tab("/")
+  (sample_columns, sample_ratings) = (columns(tab), rated(tab))
+  _ = print_slips(tab)
+  tab.click("Import a sheet")
+  tab.click("Start a new tryout in place of this one")
+  tab.type("Paste the cells here", "Name,Evaluator,Passing\nAmara Diallo,Dana,7\nGreta Vogel,Dana,")
+  tab.click("Import")
+  expect not tab.texts(css(".assignment .name")).has("Amara Diallo")
+  expect pairings(tab).has("Greta Vogel from Dana")
+  expect marked(tab, "No longer in doubt").has("Greta Vogel")
+
+  go_to(tab, "Board")
+  expect rated(tab).has("Amara Diallo 4.9")
+  tab.click(card("Amara Diallo"))
+  expect tab.texts(css(".figures dd"))[2] == "4" and tab.has_text(css("dialog hgroup"), "United")
+  tab.click("Close")
+
+  choose(tab, "Skills")
+  tab.click("Remove Passing")
+  tab.click("Done")
+  expect columns(tab) == sample_columns and rated(tab) == sample_ratings
+  go_to(tab, "Second look")
+  expect pairings(tab).has("Amara Diallo from Dana")
+  expect marked(tab, "Not printed yet") == ["Amara Diallo"]
 }

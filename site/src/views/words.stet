@@ -41,6 +41,14 @@ pub fn moves(made: [Move]) -> Text {
   sentences(made.map(move => "{move.name} moves to {move.to}."))
 }
 
+// Names them all, by the column that they go to.
+pub fn every_move(made: [Move]) -> Text {
+  var arrivals = Map<Text, List<Text>>()
+  for move in made { arrivals.get_or_insert(move.to, []).push(move.name) }
+
+  sentences(arrivals.map((to, names) => "To {to}: {listed(names)}."))
+}
+
 pub fn unpinned(names: [Text]) -> Text {
   if names.is_empty() { "" } else { "The pin no longer fits for {listed(names)}." }
 }
