@@ -24,12 +24,19 @@
 
 main { padding: 0.9rem var(--gutter) 2rem }
 
-input.score {
+input.score, button.score {
   width: 3.6rem;
   min-width: 0;
   padding-inline: 0.2rem;
   font-variant-numeric: tabular-nums;
   text-align: center;
+}
+
+/* A score that's worked out from marks, and leads to them. */
+button.score {
+  flex: none;
+  color: var(--primary);
+  text-decoration: underline;
 }
 
 .field-row {

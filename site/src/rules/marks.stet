@@ -49,6 +49,13 @@ pub fn one_score(marks: Marks, skills: [Skill]) -> Score? {
 
 pub fn has_skill(skills: [Skill], id: Int) -> Bool { skills.any(skill => skill.id == id) }
 
+// The plain average of a skill's marks, whoever gave them and on whatever day.
+pub fn skill_average(by_evaluator: [Marks], skill_id: Int) -> Score? {
+  given = by_evaluator.flat_map(marks => marks_for(marks, skill_id))
+  if given.is_empty() { return none }
+  round_half_up(nat(given.sum(mark => mark.units)), nat(given.size))
+}
+
 // The days that have a mark, in the tryout's order. None comes first.
 pub fn days_of(marks: Marks) -> List<Size?> {
   var days = List<Size?>()

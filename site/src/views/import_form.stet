@@ -193,15 +193,17 @@ pub view ImportForm(on.close) {
         if @asks_who {
           <label>
             "Marked by"
-            <input
-              autocomplete="off"
-              placeholder="If the columns are skills"
-              value={edit @marked_by}
-            />
+            <input autocomplete="off" placeholder="Optional" value={edit @marked_by}/>
           </label>
         }
-        <DayField day={edit @day} placeholder="For rows that give none"/>
+        <DayField day={edit @day}/>
       </div>
+      <small class="muted">
+        if @asks_who {
+          "If you say who marked this sheet, its columns are read as skills. "
+        }
+        "The day is for rows that give none."
+      </small>
     }
     if @columns.first() is some(first) {
       <fieldset>

@@ -48,11 +48,12 @@ dd small { font-weight: 400 }
   list-style: none;
 }
 
-.marks li {
+.marks li { margin: 0 }
+
+.marks li > div {
   display: flex;
   align-items: center;
   gap: 0.7rem;
-  margin: 0;
   padding-block: 0.2rem;
 }
 

@@ -6,6 +6,7 @@ import ../rules/pins
 import ../rules/tryout { Player, points }
 import ../state
 import ./cards { DoubtTag, RiseTag, Shirt }
+import ./child_marks { AddMark, MarkGrid, SkillAverages }
 import ./dialogs
 import ./score_field { ScoreField }
 import ./words
@@ -50,6 +51,7 @@ pub view PlayerSheet(child: Size, on.close) {
         }
       </p>
       <Placement board={@board} child={child}/>
+      <SkillAverages player={@player}/>
       <Scores player={@player}/>
       <footer class="row">
         <button on.click={dialogs.open(:edit_child(@player.id))}>"Edit details"</button>
@@ -109,20 +111,26 @@ view Scores(player: Player) {
   <section>
     <h3>"Scores"</h3>
     <p class="muted">"From 1 to 10. A blank means not seen, and doesn’t count."</p>
+    if not state.tryout.evaluators.is_empty() { <AddMark player={player}/> }
     <ul class="marks">
       for evaluator in state.tryout.evaluators {
         <li>
-          <span>{evaluator.name}</span>
-          if player.scores.get(evaluator.id) is some(score) {
-            <small class="correction">
-              if state.standings.ratings.lean(evaluator.id) is some(lean) {
-                "{words.lean(lean.value)}, so counts as {words.points(points(score) - lean.value)}"
-              } else {
-                "can’t be corrected yet"
-              }
-            </small>
+          <div>
+            <span>{evaluator.name}</span>
+            if player.scores.get(evaluator.id) is some(score) {
+              <small class="correction">
+                if state.standings.ratings.lean(evaluator.id) is some(lean) {
+                  "{words.lean(lean.value)}, so counts as {words.points(points(score) - lean.value)}"
+                } else {
+                  "can’t be corrected yet"
+                }
+              </small>
+            }
+            <ScoreField player={player} evaluator={evaluator}/>
+          </div>
+          if player.breakdowns.has(evaluator.id) {
+            <MarkGrid player={player} evaluator={evaluator}/>
           }
-          <ScoreField player={player} evaluator={evaluator}/>
         </li>
       }
     </ul>
