@@ -1,7 +1,7 @@
 import json
 import test_tabs { BrowserTab, css, in_row, open_tab }
 import ./rules/tryout { Tryout }
-import ./views/pages { card, go_to, open_with, small_tryout }
+import ./views/pages { card, choose, go_to, open_with, small_tryout }
 
 with test_tabs
 
@@ -96,4 +96,30 @@ test "a large club's tryout is imported and placed" {
   go_to(tab, "Evaluators")
   most_generous_first = tab.texts(css(".circle .who b"))
   expect most_generous_first == List.filled_by(30, at => "Coach {29 - at}")
+}
+
+// The same club, with six skills on each of three days. Each score averages out as it was.
+fn large_sheet_of_skills() -> Text {
+  var sheet = "Name,Bib,Age,GK,Evaluator,Day,A,B,C,D,E,F\n"
+  for line in large_sheet().lines()[1..] {
+    (row, score) = line.cut_last(',')
+    for day in 1..=3 { sheet.add("{row},Day {day}{",{score else ""}".repeat(6)}\n") }
+  }
+
+  sheet
+}
+
+test "a large club's marks are imported, weighed and kept" {
+  set_time_limit(5m)
+  tab = open_tab("/")
+  tab.click("Import a sheet")
+  tab.paste("Paste the cells here", large_sheet_of_skills())
+  expect tab.texts(css(".findings li"))[0] == "300 new children and 16,200 marks."
+  tab.click("Import")
+  choose(tab, "Skills")
+  tab.type("Weight of A", "Weight 5")
+  tab.reload()
+  expect_rules_kept(tab, 300)
+  go_to(tab, "Evaluators")
+  expect tab.texts(css(".circle .who b")) == List.filled_by(30, at => "Coach {29 - at}")
 }
