@@ -4,6 +4,8 @@ import json { Json }
 import ./marks { Marks, Skill, Slot, has_skill, one_score, overall, plain_slot }
 import ./names { are_same }
 
+part proofs/tryout
+
 pub type Tenths = Decimal(1)
 
 // The scale starts at 1, so a zero can't be stored in place of a score that's missing.
@@ -218,19 +220,46 @@ pub fn Tryout.set_mark(edit self, player_id: Int, evaluator_id: Int, slot: Slot,
   at = @players.find_where(player => player.id == player_id) else return
   if @evaluator(evaluator_id) is none { return }
   if not has_skill(@skills, slot.skill) or not is_known_day(slot, @days.size) { return }
-  var given = @players[at].marks_from(evaluator_id)
+  @players[at].set_mark(evaluator_id, slot, mark, @skills)
+}
+
+fn Player.set_mark(edit self, evaluator_id: Int, slot: Slot, mark: Score?, skills: [Skill]) {
+  proved require follows_marks(self, skills)
+    and has_skill(skills, overall.id)
+    and has_skill(skills, slot.skill)
+  claim follows_marks(self, skills)
+  claim every days: Size {
+    if has_known_days(old self, days) and is_known_day(slot, days) { has_known_days(self, days) }
+  }
+
+  claim every id: Int {
+    every other: Slot {
+      @mark(id, other)
+        == if id == evaluator_id and other == slot { mark } else { (old self).mark(id, other) }
+    }
+  }
+
+  var given = @marks_from(evaluator_id)
   if mark is some(number) {
     given[slot] = number
-    @players[at].drafts.swap_remove(evaluator_id)
-    @players[at].end_printed(evaluator_id)
+    @drafts.swap_remove(evaluator_id)
+    @end_printed(evaluator_id)
   } else {
     given.swap_remove(slot)
   }
 
-  @players[at].set_marks(evaluator_id, given, @skills)
+  @set_marks(evaluator_id, given, skills)
 }
 
 fn Player.set_marks(edit self, evaluator_id: Int, take given: Marks, skills: [Skill]) {
+  proved require every slot, _ in given { has_skill(skills, slot.skill) }
+  claim has_marks(self, evaluator_id, old given, skills)
+  claim every other: Int {
+    other == evaluator_id or has_same_marks(old self, self, other)
+  }
+
+  claim identical(self, Player { ..old self, scores: @scores, breakdowns: @breakdowns })
+
   if given.any((slot, _) => slot != plain_slot) {
     @scores[evaluator_id] = one_score(given, skills) else panic("each mark is for a skill")
     @breakdowns[evaluator_id] = given
@@ -257,6 +286,19 @@ pub fn Player.marks_from(self, evaluator_id: Int) -> Marks {
   var given: Marks = Map()
   if @scores.get(evaluator_id) is some(score) { given[plain_slot] = score }
   given
+}
+
+// In every tryout, an evaluator's marks for a child count as one score, which is between the lowest
+// of them and the highest. No marks means no score.
+pub proof fn marks_count_as_one_score(tryout: Tryout, child: Size, evaluator_id: Int) {
+  require child < tryout.players.size
+
+  spec player = tryout.players[child]
+  spec given = player.marks_from(evaluator_id)
+  claim match player.scores.get(evaluator_id) {
+    none => given.is_empty()
+    some(score) => given.any((_, mark) => mark <= score) and given.any((_, mark) => mark >= score)
+  }
 }
 
 // Returns the day's position, and adds it if it's new.
@@ -366,6 +408,7 @@ pub fn Tryout.remove_evaluator(edit self, id: Int) {
 pub fn Tryout.add_skill(edit self, name: Str) -> ignorable Int {
   claim keeps_marks(old self, self, lost: none) and keeps_printed(old self, self)
 
+  proof marks_have_skills(@players, @skills)
   @skills.push(Skill { id: @next_id, name })
   @next_id += 1
   rescore(edit @players, @skills)
@@ -377,6 +420,7 @@ pub fn Tryout.update_skill(edit self, skill: Skill) {
   claim keeps_marks(old self, self, lost: none) and keeps_printed(old self, self)
 
   at = @skills.find_where(other => other.id == skill.id) else return
+  proof marks_have_skills(@players, @skills)
   @skills[at].weight = skill.weight
   if skill.id != overall.id { @skills[at].name = skill.name }
   rescore(edit @players, @skills)
@@ -389,6 +433,7 @@ pub fn Tryout.remove_skill(edit self, id: Int) {
 
   if id == overall.id { return }
   at = @skills.find_where(skill => skill.id == id) else return
+  proof marks_have_skills(@players, @skills)
   @skills.remove(at)
   rescore(edit @players, @skills)
 }
@@ -407,10 +452,30 @@ spec fn keeps_marks(before: Tryout, after: Tryout, lost: Int?) -> Bool {
 
 // Works out the scores again, from the marks for these skills.
 fn rescore(edit players: List<Player>, skills: [Skill]) {
-  for edit player in players {
-    for id, given in copy player.breakdowns {
-      player.set_marks(id, given.filter((slot, _) => has_skill(skills, slot.skill)), skills)
+  proved require has_skill(skills, overall.id)
+    and every player in players { has_scores_for_marks(player) }
+  claim players.size == old players.size
+    and every at, player in old players { is_rescored(player, players[at], skills) }
+
+  for edit player in players { player.rescore(skills) }
+}
+
+fn Player.rescore(edit self, skills: [Skill]) {
+  proved require has_skill(skills, overall.id) and has_scores_for_marks(self)
+  claim is_rescored(old self, self, skills)
+
+  earlier = copy @breakdowns
+  for id, given in earlier {
+    invariant identical(self, Player { ..old self, scores: @scores, breakdowns: @breakdowns })
+    invariant every other: Int {
+      if earlier.has(other) and not _rest.has(other) {
+        has_marks(self, other, earlier[other], skills)
+      } else {
+        has_same_marks(old self, self, other)
+      }
     }
+
+    @set_marks(id, given.filter((slot, _) => has_skill(skills, slot.skill)), skills)
   }
 }
 
