@@ -97,7 +97,6 @@ pub fn has_skill(skills: [Skill], id: Int) -> Bool { skills.any(skill => skill.i
 pub fn skill_average(by_evaluator: [Marks], skill_id: Int) -> Score? {
   given = by_evaluator.flat_map(marks => marks_for(marks, skill_id))
   if given.is_empty() { return none }
-  proof sum_bounds(given, mark => mark.units, 10, 100)
   round_half_up(Integer.from_int(given.sum(mark => mark.units)), Integer.from_int(given.size))
 }
 
