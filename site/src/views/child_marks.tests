@@ -133,3 +133,13 @@ test "six skills on three days fit a phone" {
     expect not tab.overflows_horizontally(css(part))
   }
 }
+
+test "a day that the tryout has can be picked" {
+  tab = open_with(skills_tryout())
+  tab.click(card("Di"))
+  tab.click(css("dialog summary"))
+  tab.type("Day", "su")
+  expect tab.texts(css("[role=option]")) == ["Sun"]
+  tab.click(css("[role=option]"))
+  expect tab.value("Day") == "Sun"
+}

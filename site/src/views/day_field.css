@@ -1,0 +1,1 @@
+div > :global(input) { width: 100% }
