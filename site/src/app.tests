@@ -1,7 +1,7 @@
 import json
 import test_tabs { BrowserTab, css, in_row, open_tab }
 import ./rules/tryout { Tryout }
-import ./views/pages { card, choose, go_to, open_with, small_tryout }
+import ./views/pages { card, choose, go_to, open_with, skills_tryout, small_tryout }
 
 with test_tabs
 
@@ -59,7 +59,7 @@ fn number_in(text: Str) -> Int {
 
 test "the board keeps its rules, whatever someone clicks and types" {
   set_time_limit(3m)
-  tab = open_with(small_tryout())
+  tab = open_with(each(small_tryout(), skills_tryout()))
   for _ in 0..5 {
     tab.run_random_steps(30)
     tab.reload()
