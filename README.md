@@ -63,6 +63,9 @@ faithfully is only tested. Below, a *ranked* child is one who has a score and no
 |-|-|-|
 | Each child is in exactly one column | The columns list each child once. | |
 | A missing score never counts as zero | A score can't be zero. A child has a rating if and only if they have a score. It's their average, which is never below their lowest score, less the lean of those who scored them. One with none is flagged, and only a pin can put them on a team. | The average's exact value, and that an import reads blanks as missing. |
+| An evaluator's marks for a child count as one score | In every tryout, an evaluator has a score for a child if and only if they have a mark. It's between their lowest and highest marks, so a missing skill never counts as zero. It always follows from the marks and weights as they now are. | The weighted average's exact value and its rounding, and each skill's average on a child's sheet. |
+| No mark is lost to one for another day or skill | Setting a mark changes that one alone, and ends that evaluator's printed pairing and unsaved score for the child. Adding, renaming or weighing a skill changes no mark, and removing one removes only its own. | That an import gives each mark its child, skill and day, that days match as names do, and that reloads, copies and downloads keep the marks. |
+| Plain scores give the board that they did before there were skills | A lone Overall mark is its own score. | That old copies open. The tests of the board, flags and pairings are those from before. |
 | Evaluators are compared only through a chain of shared children | The evaluators who are fitted together are always joined by such a chain. No two circles share a child, and a child is rated in the circle that has all of their evaluators. One outside the main circle is flagged, and no close call crosses circles. | The fit itself, which circle is the main one, and that one circle's scores don't change another's ratings. |
 | No team is over its size or age limit | It holds of every board, whatever is pinned, and for goalkeepers too. | |
 | Nobody is passed over | Children are ranked by their corrected ratings, in millionths of a point, and a tie goes to whoever was entered first. No ranked child is left out while a team that they're young enough for has room. No such team above a ranked field player has room, or picks a weaker field player, or picks more weaker goalkeepers than it asks for. | That a team puts a weaker goalkeeper ahead only if it would otherwise be short. |
@@ -71,7 +74,7 @@ faithfully is only tested. Below, a *ranked* child is one who has a score and no
 | Goalkeepers are held back when, and only when, it fills a place | One who's held back always gets a place, so none is left out for a weaker child. The board is the one that picking with nobody held back gives, unless it has fewer unfilled goalkeepers' places than that one, or that one leaves a team short below a team with an extra and an unpinned goalkeeper who'd fit. | That each single hold fills a place, that no hold is missed, which goalkeeper it is, and the reason that's shown. |
 | A stronger goalkeeper is never below a weaker one | Of two ranked goalkeepers who are each young enough for the other's team, the stronger isn't on the lower team. Where anyone was held back, that's checked on every call. | That putting them in order always works, and leaves no more places unfilled. |
 | A second look is fresh | Each child in doubt is paired with an available evaluator who hasn't scored them, unless there is none. A close call is between two unpinned children in different columns. Two such field players of the main circle are both flagged whenever the lower is young enough for the higher team, and the estimated chance reaches the level of caution. | That estimate, close calls that involve a goalkeeper, which rival is named, and how the work is shared. |
-| A printed pairing stays | It's on the list whatever the ratings are, and its evaluator is available and hasn't scored the child. No child is listed twice. Setting a score or a pin, saving typed scores, editing a child, and editing or removing an evaluator each end it only if its score is in, or its evaluator is unavailable or gone. | That printing fixes each one, that imports, reloads, copies and Undo keep them, and the marks. |
+| A printed pairing stays | It's on the list whatever the ratings are, and its evaluator is available and hasn't scored the child. No child is listed twice. Setting a mark or a pin, saving typed scores, editing a child, changing the skills, and editing or removing an evaluator each end it only if its score is in, or its evaluator is unavailable or gone. | That printing fixes each one, that imports, reloads, copies and Undo keep them, and the labels on the list. |
 | A place that's lost to an unlinked child is flagged | Only a linked, unpinned child is told that they may move up, and only to a higher team that they're young enough for. | That each such child is, and which team is named. |
 | An unticked column stays out | | That the sheet is read as if it didn't have that column. |
 | The board can always be worked out | Working out the ratings, teams, reasons, flags and pairings always ends, and never panics, with the three exceptions below. | That the search stops at its limit. |
@@ -98,6 +101,13 @@ faithfully is only tested. Below, a *ranked* child is one who has a score and no
 
 - **Scores** run from 1 to 10, in tenths. A zero in a sheet is read as not seen, and the preview says
   so. An age is a whole number, as the association counts it for the season.
+- **A skill** can't be given a name that means something else in a sheet, such as Age, Position or
+  Total, since its marks wouldn't survive a download and an import. For the same reason, the scores
+  download with a column for each skill if an evaluator has such a name, or is called Overall.
+- **A day** keeps the spelling that it was first given, and days are listed in that order. A dash or
+  "n/a" names no day. A sheet with both a `Day` and a `Session` column is refused.
+- **A row with no evaluator** is accepted in any layout, as long as it has no marks. A mark that's
+  given again with the same number isn't counted as replaced.
 - **The correction** is a least-squares fit of score = ability + the evaluator's lean. It corrects
   for marking high or low, but not for using more or less of the scale.
 - **Unlinked evaluators** are corrected only among themselves. The main circle is the one that saw
@@ -155,7 +165,8 @@ faithfully is only tested. Below, a *ranked* child is one who has a score and no
 
 ## Stet's parts
 
-It uses the look, sortable, data_table, undo, uploads, icons, dialog, menus, tabs, toasts, tooltips
-and shortcuts. It leaves data_table's grid, which edits only the fixed fields of a record, while the
-score columns come and go with the evaluators. It leaves combobox, since every choice is from a
-short list, and panes, since the board has any number of equal columns.
+It uses the look, sortable, data_table, undo, uploads, icons, dialog, menus, tabs, toasts, tooltips,
+combobox and shortcuts. It leaves data_table's grid, which edits only the fixed fields of a record,
+while the score columns come and go with the evaluators. An evaluator's marks on a child's sheet are
+a plain table, since data_table's columns were too wide for three days on a phone. It leaves panes,
+since the board has any number of equal columns.
