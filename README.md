@@ -53,6 +53,18 @@ but the untouched sample is replaced.
   once any mark has a day or another skill. Imported as a new tryout, it gives the same children and
   marks. It has no weights, which only a saved copy carries.
 
+## Pairs
+
+- **Goes with,** on a child's sheet, names one other child, or nobody, and shows on both sheets. A
+  child who's in another pair isn't offered. Making or ending a pair moves nobody and changes no pin.
+  Removing a child ends their pair.
+- **Each card** says "With Bo" if the two are in the same column, and "Apart from Bo" if not. That
+  isn't a doubt, and the ratings propose the teams without regard to pairs.
+- **Pinning either child** pins both to that column, as one step, even if the other was pinned
+  elsewhere. Unpinning either unpins both.
+- **Reloads, saved copies and imports** into the open tryout keep the pairs. Spreadsheets and slips
+  don't carry them.
+
 ## The rules that it keeps
 
 The rules are in site/src/rules. Most of the claims are on `Standings.new`, which works out what
@@ -162,6 +174,11 @@ faithfully is only tested. Below, a *ranked* child is one who has a score and no
   - Printing isn't a step to undo, and the slips stay valid when an earlier change is undone.
 - **A pin** is refused if the child is too old or every place is pinned. It's dropped, with a notice,
   if a later change makes it impossible.
+- **A pair's pin** is refused for both if either child is too old, or if the other children's pins
+  leave fewer than two places. If a later change to an age or a team makes just one of their pins
+  impossible, only that one is dropped, since a pin that fits is never taken out. The notice names
+  the child, and the cards say if the two are then apart.
+- **Choosing another child** in Goes with ends the pair that was there.
 
 ## Stet's parts
 
