@@ -34,6 +34,8 @@ pub data Player {
   drafts: Map<Int, Score> = Map(),
   // The id of the evaluator whose printed slip has this child on it, until that pairing ends.
   printed_for: Int? = none,
+  // The id of this child's partner, such as a sibling, who's to be on the same team.
+  goes_with: Int? = none,
 }
 
 pub data Evaluator { key id: Int, name: Text, is_available: Bool = true }
@@ -87,6 +89,13 @@ pub type Tryout {
   claim every player in @players { follows_marks(player, @skills) }
   // allow(slow-guard): The same goes for their days.
   claim every player in @players { has_known_days(player, @days.size) }
+  // If Bo goes with Ed, then Ed is another of the children, and goes with Bo.
+  // allow(slow-guard): A tryout has a few hundred children.
+  claim every player in @players {
+    if player.goes_with is some(id) {
+      id != player.id and @players.any(other => other.id == id and other.goes_with == player.id)
+    }
+  }
 
 fn follows_marks(player: Player, skills: [Skill]) -> Bool {
   every id, given in player.breakdowns {
@@ -169,9 +178,33 @@ pub fn Tryout.describe_player(edit self, id: Int, child: Child) {
 }
 
 pub fn Tryout.remove_player(edit self, id: Int) {
+  @end_pair(id)
   at = @players.find_where(player => player.id == id) else return
   @players.remove(at)
 }
+
+// Nobody can be taken from another pair.
+pub fn Player.can_go_with(self, id: Int) -> Bool {
+  @id != id and (@goes_with is none or @goes_with == id)
+}
+
+// A new pair takes the place of the child's old one. Nothing changes if the partner isn't free.
+pub fn Tryout.pair(edit self, id: Int, partner_id: Int) {
+  at = @players.find_where(player => player.id == id) else return
+  partner_at = @players.find_where(player => player.id == partner_id) else return
+  if not @players[partner_at].can_go_with(id) { return }
+  @end_pair(id)
+  @players[at].goes_with = partner_id
+  @players[partner_at].goes_with = id
+}
+
+pub fn Tryout.end_pair(edit self, id: Int) {
+  for edit player in @players {
+    if player.is_or_goes_with(id) { player.goes_with = none }
+  }
+}
+
+pub fn Player.is_or_goes_with(self, id: Int) -> Bool { @id == id or @goes_with == id }
 
 pub fn Tryout.set_pin(edit self, id: Int, pin: Pin?) {
   claim identical(self, Tryout { ..old self, players: @players })

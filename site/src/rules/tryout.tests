@@ -216,3 +216,58 @@ test "the scores agree with a plain ledger of marks, whatever is changed" (steps
 
   expect json.try_decode<Tryout>(json.encode(tryout)) == tryout
 }
+
+type Seat = Int where 0 <= it <= 4
+type PairStep = pair(Seat, Seat) | end_pair(Seat) | replace_child(Seat)
+
+test "the pairs agree with a plain list of them, whatever is changed" (steps: List<PairStep>) {
+  var tryout = Tryout("Spring"), pairs = List<List<Int>>()
+  var ids = List.filled_by(5, at => tryout.add_player(Child { name: "Child {at}", age: 10 }))
+  for step in steps {
+    match step {
+      :pair(first, second) => {
+        tryout.pair(ids[first], ids[second])
+        if first != second and not pairs.any(pair => pair.has(second)) {
+          pairs.retain(pair => not pair.has(first))
+          pairs.push([first, second])
+        }
+      }
+      :end_pair(seat) => {
+        tryout.end_pair(ids[seat])
+        pairs.retain(pair => not pair.has(seat))
+      }
+      :replace_child(seat) => {
+        tryout.remove_player(ids[seat])
+        ids[seat] = tryout.add_player(Child { name: "Child {seat}", age: 10 })
+        pairs.retain(pair => not pair.has(seat))
+      }
+    }
+
+    for seat, id in ids {
+      partner = pairs.first_where(pair => pair.has(seat))?.first_where(other => other != seat)
+      expect tryout.player(id)?.goes_with == partner.map(other => ids[other])
+    }
+  }
+
+  expect json.try_decode<Tryout>(json.encode(tryout)) == tryout
+}
+
+// A copy whose children have the ids 1, 2 and 3, and each of these after their details.
+fn copy_with(endings: [Str]) -> Tryout? {
+  players = List.filled_by(3, at => {
+    `{"id":ID,"child":{"name":"Mia","age":11}END}`
+      .replace("ID", "{at + 1}")
+      .replace("END", endings[at])
+  })
+
+  json.try_decode<Tryout>(
+    `{"title":"","next_id":5,"players":[ALL]}`.replace("ALL", players.join(","))
+  )
+}
+
+test "a copy from before there were pairs opens, and one with half a pair is refused" {
+  expect copy_with(["", "", ""])?.players.all(player => player.goes_with is none) == true
+  expect copy_with([`,"goes_with":2`, `,"goes_with":1`, ""]) is not none
+  expect copy_with([`,"goes_with":2`, `,"goes_with":1`, `,"goes_with":1`]) is none
+  for id in [1, 2, 4] { expect copy_with([",\"goes_with\":{id}", "", ""]) is none }
+}
