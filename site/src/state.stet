@@ -34,9 +34,9 @@ tested claim every child, player in @standings.board.players {
 // The ids of the children who have just changed columns.
 pub var just_moved = List<Int>()
 
-// Makes one step that can be undone, and says whom it moved. `news` is said first, and `subject` is
-// the id of a child whose move it already tells of.
-pub fn change(make_change: pure fn(edit Tryout), news: Str = "", subject: Int? = none) {
+// Makes one step that can be undone, and says whom it moved. `news` is said first, and `subjects`
+// has the ids of the children whose moves it already tells of.
+pub fn change(make_change: pure fn(edit Tryout), news: Str = "", subjects: [Int] = []) {
   board = copy @standings.board
   (before, unpinned) = @saved.change(tryout => {
     earlier = copy tryout
@@ -49,7 +49,7 @@ pub fn change(make_change: pure fn(edit Tryout), news: Str = "", subject: Int? =
   moves = pins.moves_between(board, @standings.board)
   highlight(moves)
 
-  others = moves.filter(move => move.player_id != subject)
+  others = moves.filter(move => not subjects.has(move.player_id))
   message = words.sentences([news, words.unpinned(unpinned), words.moves(others)])
   if not message.is_empty() { toasts.show(message) }
 }
@@ -94,22 +94,26 @@ action highlight(moves: List<Move>) {
   @just_moved = []
 }
 
-// Pins a child to a column, or says why not.
+// Pins a child and any partner to a column, or says why not.
 pub fn pin(player_id: Int, column: Size) {
   board = copy @standings.board
   child = board.position_of(player_id) else return
-  name = board.players[child].child.name
   if pins.refusal(board, child, column) is some(refusal) {
     toasts.show(words.refusal(board, child, column, refusal), kind: :warning)
     return
   }
 
   target = pins.pin_for(board, column)
-  news = "{name} is pinned to {board.column_name(column)}."
-  change(tryout => tryout.set_pin(player_id, target), news: news, subject: player_id)
+  pinned = board.players.filter(player => player.is_or_goes_with(player_id))
+  news = words.pinned(pinned.map(player => player.child.name), board.column_name(column))
+  change(tryout => tryout.set_pin(player_id, target), news: news, subjects: pinned.map(player => player.id))
 }
 
-pub fn unpin(player_id: Int) { change(tryout => tryout.set_pin(player_id, none)) }
+pub fn unpin(player_id: Int) {
+  partner = @tryout.players.first_where(other => other.goes_with == player_id and other.pin is not none)
+  news = partner.map(other => "{other.child.name} is unpinned too.") else ""
+  change(tryout => tryout.set_pin(player_id, none), news: news)
+}
 
 // Fixes each pairing on the list. That isn't a step to undo, since the paper can't be taken back.
 pub fn mark_printed() {

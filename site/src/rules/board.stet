@@ -29,6 +29,8 @@ pub fn Board.position_of(self, player_id: Int) -> Size? {
   @players.find_where(player => player.id == player_id)
 }
 
+pub fn Board.partner_of(self, child: Size) -> Size? { @position_of(try @players[child].goes_with) }
+
 pub fn Board.is_placed(self, child: Size) -> Bool { @places[child] < @teams.size }
 
 pub fn Board.is_keeper(self, child: Size) -> Bool { @players[child].child.is_keeper }

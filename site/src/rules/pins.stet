@@ -1,5 +1,5 @@
-// A coach moves a child by pinning them to a column. The teams are then proposed again around the
-// pin, so a full team makes room by letting its last pick go.
+// A coach moves a child, and any partner, by pinning them to a column. The teams are then proposed
+// again around the pin, so a full team makes room by letting its last pick go.
 import ./board { Board }
 import ./promises { follows_pins, is_fitting_pin, pinned_to }
 import ./proposal { propose }
@@ -8,27 +8,41 @@ import ./tryout { Pin, Player, Team, Tryout }
 
 part proofs/pins
 
-pub type Refusal = too_old | all_pinned
+pub type Refusal = too_old | all_pinned | partner_too_old(partner: Size) | one_place(partner: Size)
 
-// Why a child can't be pinned to a column, if they can't.
+// Why a child can't be pinned to a column, if they can't. A pair is pinned whole or not at all.
 pub fn refusal(board: Board, child: Size, column: Size) -> Refusal? {
   // Nothing but age and the other children's pins can stand in the way.
   claim match result {
     some(:too_old) => column < board.teams.size and not board.is_young_enough(child, column)
     some(:all_pinned) => board.teams.get(column) is some(team)
       and others_pinned(board.players, child, team) >= team.limits.size
+    some(:partner_too_old(partner)) => board.players[child].goes_with == board.players[partner].id
+      and column < board.teams.size
+      and not board.is_young_enough(partner, column)
+    some(:one_place(partner)) => board.players[child].goes_with == board.players[partner].id
+      and board.teams.get(column) is some(team)
+      and others_pinned(board.players, child, team) + 1 == team.limits.size
     none => true
   }
 
   team = try board.teams.get(column)
   if not board.is_young_enough(child, column) { return Refusal.too_old }
   id = board.players[child].id
-  pinned = board.players.count(other => other.id != id and other.pin == Pin.team(team.id))
-  if pinned >= team.limits.size { Refusal.all_pinned } else { none }
+  pinned =
+    board.players.count(other => not other.is_or_goes_with(id) and other.pin == Pin.team(team.id))
+  if pinned >= team.limits.size { return Refusal.all_pinned }
+  partner = try board.partner_of(child)
+  if not board.is_young_enough(partner, column) { return Refusal.partner_too_old(partner) }
+  if pinned + 2 > team.limits.size { Refusal.one_place(partner) } else { none }
 }
 
+// How many are pinned to the team, apart from the child and their partner.
 spec fn others_pinned(players: [Player], child: Size, team: Team) -> Int {
-  players.count(other => other.id != players[child].id and other.pin == Pin.team(team.id))
+  id = players[child].id
+  players.count(
+    other => other.id != id and other.goes_with != id and other.pin == Pin.team(team.id)
+  )
 }
 
 pub fn pin_for(board: Board, column: Size) -> Pin {
@@ -59,7 +73,7 @@ pub fn drop_broken_pins(edit tryout: Tryout) -> List<Text> {
     }
 
     if player.pin is some(:team(_)) and not only_pins.is_placed(child) {
-      tryout.set_pin(player.id, none)
+      tryout.drop_pin(player.id)
       names.push(player.child.name)
     }
   }

@@ -206,15 +206,30 @@ pub fn Tryout.end_pair(edit self, id: Int) {
 
 pub fn Player.is_or_goes_with(self, id: Int) -> Bool { @id == id or @goes_with == id }
 
+// Pins or unpins a child, along with their partner.
 pub fn Tryout.set_pin(edit self, id: Int, pin: Pin?) {
   claim identical(self, Tryout { ..old self, players: @players })
     and @players.size == old @players.size
   claim every at, player in old @players {
-    identical(@players[at], if player.id == id { Player { ..player, pin } } else { player })
+    is_set = player.id == id or player.goes_with == id
+    identical(@players[at], if is_set { Player { ..player, pin } } else { player })
+  }
+
+  for edit player in @players {
+    if player.is_or_goes_with(id) { player.pin = pin }
+  }
+}
+
+// Takes out a pin that can't be followed. Their partner's may still fit, so it stays.
+pub fn Tryout.drop_pin(edit self, id: Int) {
+  claim identical(self, Tryout { ..old self, players: @players })
+    and @players.size == old @players.size
+  claim every at, player in old @players {
+    identical(@players[at], if player.id == id { Player { ..player, pin: none } } else { player })
   }
 
   at = @players.find_where(player => player.id == id) else return
-  @players[at].pin = pin
+  @players[at].pin = none
 }
 
 pub fn Tryout.set_score(edit self, player_id: Int, evaluator_id: Int, score: Score?) {

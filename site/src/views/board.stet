@@ -84,7 +84,9 @@ fn preview_drop(tryout: Tryout, standings: Standings, player_id: Int, column: Si
   var pinned = copy tryout
   pinned.set_pin(player_id, pins.pin_for(now, column))
   board = propose(pinned, standings.strengths).board
-  others = pins.moves_between(now, board).filter(move => move.player_id != player_id)
+
+  // The child's partner is named first.
+  others = pins.moves_between(now, board).filter(move => move.player_id != player_id).sorted_by(move => move.player_id != now.players[child].goes_with)
   Preview {
     board,
     outcome: if others.is_empty() { "Nobody else moves." } else { words.moves(others) },

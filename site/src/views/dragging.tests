@@ -1,17 +1,9 @@
-import test_tabs { BrowserTab, css, open_tab, wait }
-import ./pages { card, columns, drag, last_toast, open_with, small_tryout }
+import test_tabs { css, open_tab, wait }
+import ./pages { card, columns, drag, hold_over, last_toast, open_with, small_tryout }
 
 with test_tabs
 
 const proposed: List<Text> = ["Ava Ben", "Cy Dee Flo", "Gus Eve"]
-
-fn hold_over(tab: BrowserTab, name: Str, over: Str) {
-  tab.point_at(card(name), 5.0, 5.0)
-  tab.pointer_down()
-  tab.point_at(card(name), 15.0, 5.0)
-  tab.point_at(card(over), 5.0, 5.0)
-  wait(300ms)
-}
 
 test "dragging into a full team pins the child, and the last pick makes room" {
   tab = open_with(small_tryout())

@@ -1,6 +1,6 @@
 // What the page tests share.
 import json
-import test_tabs { BrowserTab, css, open_blank_tab, role }
+import test_tabs { BrowserTab, css, open_blank_tab, role, wait }
 import ../rules/merge { merge }
 import ../rules/sheet { read_sheet }
 import ../rules/tryout { Age, Child, Limits, Score, Tryout }
@@ -73,6 +73,14 @@ pub fn card(name: Str) -> Text { css(".tier .name", text: name) }
 
 // Drags a child's card to the column that another child is in.
 pub fn drag(tab: BrowserTab, name: Str, beside: Str) { tab.drag(card(name), card(beside)) }
+
+pub fn hold_over(tab: BrowserTab, name: Str, over: Str) {
+  tab.point_at(card(name), 5.0, 5.0)
+  tab.pointer_down()
+  tab.point_at(card(name), 15.0, 5.0)
+  tab.point_at(card(over), 5.0, 5.0)
+  wait(300ms)
+}
 
 pub fn last_toast(tab: BrowserTab) -> Text { tab.texts(css(".toast")).first() else "" }
 

@@ -94,6 +94,8 @@ view Placement(board: Board, child: Size) {
           match refusal {
             some(:too_old) => " (too old)"
             some(:all_pinned) => " (every place is pinned)"
+            some(:partner_too_old(partner)) => " ({board.players[partner].child.name} is too old)"
+            some(:one_place(_)) => " (no room for both)"
             none => ""
           }
         </option>

@@ -49,6 +49,10 @@ pub fn every_move(made: [Move]) -> Text {
   sentences(arrivals.map((to, names) => "To {to}: {listed(names)}."))
 }
 
+pub fn pinned(names: [Text], column: Str) -> Text {
+  "{listed(names)} {if names.size == 1 { "is" } else { "are" }} pinned to {column}."
+}
+
 pub fn unpinned(names: [Text]) -> Text {
   if names.is_empty() { "" } else { "The pin no longer fits for {listed(names)}." }
 }
@@ -58,6 +62,12 @@ pub fn refusal(board: Board, child: Size, column: Size, reason: Refusal) -> Text
   match reason {
     :too_old => "{who.name} is {who.age}, which is too old for {team}."
     :all_pinned => "Every place on {team} is pinned. Unpin someone first."
+    :partner_too_old(partner) => {
+      other = board.players[partner].child
+      "{who.name} goes with {other.name}, who is {other.age}, which is too old for {team}."
+    }
+    :one_place(partner) =>
+      "{who.name} goes with {board.players[partner].child.name}, and {team} has only one place that isn’t pinned to someone else."
   }
 }
 
