@@ -82,6 +82,17 @@ small {
 
 .doubt.close { color: var(--close) }
 
+.partner { overflow-wrap: anywhere }
+
+/* It's filled in, so that it doesn't rely on color alone, and isn't taken for a doubt. */
+.partner.apart {
+  padding-inline: 0.35rem;
+  border-radius: 0.3rem;
+  background: var(--strict);
+  color: var(--on-tier);
+  font-weight: 700;
+}
+
 .pin {
   display: flex;
   flex: none;

@@ -7,6 +7,8 @@ import ../state
 import ./dialogs
 import ./words
 
+pub data Partner { name: Text, is_apart: Bool }
+
 pub data Card {
   id: Int,
   child: Child,
@@ -19,6 +21,7 @@ pub data Card {
   has_risen: Bool,
   // A team that has room, if only the child's age keeps them from it.
   too_old_for: Text?,
+  partner: Partner?,
 }
 
 pub fn card_of(standings: Standings, child: Size) -> Card {
@@ -39,6 +42,10 @@ pub fn card_of(standings: Standings, child: Size) -> Card {
     } else {
       none
     },
+    partner: standings.board.partner_of(child).map(other => Partner {
+      name: standings.board.players[other].child.name,
+      is_apart: standings.board.places[other] != place,
+    }),
   }
 }
 
@@ -64,8 +71,15 @@ pub view PlayerCard(card: Card) {
       } else if card.may_rise {
         <RiseTag/>
       }
+      if card.partner is some(partner) { <PartnerTag partner={partner}/> }
     </small>
   </div>
+}
+
+view PartnerTag(partner: Partner) {
+  <span class="partner" class.apart={partner.is_apart}>
+    if partner.is_apart { "Apart from {partner.name}" } else { "With {partner.name}" }
+  </span>
 }
 
 view Unpin(card: Card) {

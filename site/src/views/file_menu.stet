@@ -88,7 +88,7 @@ pub view OpenCopy(on.close) {
     <uploads.DropZone class="stack" on.files={open(value)}>
       <h2>"Open a saved copy"</h2>
       <p>
-        "A copy has the children, scores, teams and pins, so another coach can carry on from it."
+        "A copy has the children, scores, teams, pins and pairs, so another coach can carry on from it."
       </p>
       if state.has_own_work { <p class="alert warning">{replacement_warning()}</p> }
       if @is_unreadable {

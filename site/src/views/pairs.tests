@@ -1,11 +1,13 @@
-import test_tabs { BrowserTab, css, open_tab }
+import test_tabs { BrowserTab, css, open_tab, wait }
 import ../rules/helpers { change_child }
 import ../rules/tryout { Limits, Team, Tenths, Tryout }
-import ./pages { card, columns, drag, enter, hold_over, last_toast, open_with }
+import ./pages { card, choose, columns, drag, enter, go_to, hold_over, last_toast, open_with }
 
 with test_tabs
 
 const proposed: List<Text> = ["Ann Bo Cy", "Di Ed Flo", "Gus"]
+const apart: List<Text> = ["Bo: Apart from Ed", "Ed: Apart from Bo"]
+const together: List<Text> = ["Bo: With Ed", "Ed: With Bo"]
 
 // Gail alone has scored them, from Ann's 9 down to Gus's 3.
 fn seven_children() -> Tryout {
@@ -27,7 +29,23 @@ fn bo_with_ed() -> Tryout {
   tryout
 }
 
+fn with_young_reds() -> Tryout {
+  var tryout = bo_with_ed()
+  tryout.update_team(Team {
+    ..tryout.teams[0],
+    limits: Limits { size: 3, max_age: 10, keepers: 0 },
+  })
+
+  tryout
+}
+
 fn pinned(tab: BrowserTab) -> Text { tab.texts(css(".player:has(.pin) .name")).join(" ") }
+
+// What the cards say of pairs, in the board's order, such as "Bo: With Ed".
+fn tags(tab: BrowserTab) -> List<Text> {
+  (names, said) = (tab.texts(css(".player:has(.partner) .name")), tab.texts(css(".partner")))
+  List.filled_by(names.size, at => "{names[at]}: {said[at]}")
+}
 
 fn place(tab: BrowserTab, name: Str, placement: Str) {
   tab.click(card(name))
@@ -42,27 +60,25 @@ test "dragging one of a pair pins both, as one step" {
   tab.pointer_up()
   expect columns(tab) == ["Ann Bo Ed", "Cy Di Flo", "Gus"] and pinned(tab) == "Bo Ed"
   expect last_toast(tab).contains("Bo and Ed are pinned to Reds. Cy moves to Blues.")
+  expect tags(tab) == together and tab.count(css(".apart")) == 0
 
   tab.click("Undo")
   expect columns(tab) == proposed and pinned(tab) == "" and tab.is_disabled("Undo")
+  expect tags(tab) == apart and tab.count(css(".apart")) == 2
 }
 
 test "either child's sheet pins and unpins both" {
   tab = open_with(bo_with_ed())
   place(tab, "Ed", "Pin to Not placed")
   expect columns(tab) == ["Ann Cy Di", "Flo Gus", "Bo Ed"] and pinned(tab) == "Bo Ed"
+  expect tags(tab) == together
   place(tab, "Bo", "Let the ratings decide")
   expect columns(tab) == proposed and pinned(tab) == ""
   expect last_toast(tab).contains("Ed is unpinned too.")
 }
 
 test "a pair is refused whole if one is too old, or there's only one place" {
-  var tryout = bo_with_ed()
-  tryout.update_team(Team {
-    ..tryout.teams[0],
-    limits: Limits { size: 3, max_age: 10, keepers: 0 },
-  })
-
+  var tryout = with_young_reds()
   change_child(edit tryout, 4, child => child.age = 11)
   tab = open_with(tryout)
   for name in ["Di", "Flo"] { place(tab, name, "Pin to Blues") }
@@ -83,4 +99,66 @@ test "a pair is refused whole if one is too old, or there's only one place" {
   drag(tab, "Bo", "Ann")
   expect columns(tab) == ["Ann Cy Gus", "Di Flo", "Bo Ed"]
   expect last_toast(tab).contains("Bo goes with Ed, who is 11, which is too old for Reds.")
+}
+
+test "removing a child ends their pair, and Undo brings it back" {
+  tab = open_with(bo_with_ed())
+  drag(tab, "Ed", "Ann")
+  tab.click(card("Ed"))
+  tab.click("Remove child")
+  expect columns(tab) == ["Ann Bo Cy", "Di Flo Gus", ""]
+  expect pinned(tab) == "Bo" and tags(tab).is_empty()
+
+  tab.click("Undo")
+  expect columns(tab)[0] == "Ann Bo Ed" and pinned(tab) == "Bo Ed" and tags(tab) == together
+}
+
+test "an import, a reload and a saved copy each keep a pair" {
+  tab = open_with(bo_with_ed())
+  tab.click("Import a sheet")
+  tab.type("Paste the cells here", "Name,Gail\nEd,8.5")
+  tab.click("Import")
+  expect columns(tab) == ["Ann Ed Bo", "Cy Di Flo", "Gus"] and pinned(tab) == ""
+  expect tags(tab) == ["Ed: With Bo", "Bo: With Ed"]
+  tab.reload()
+  expect tags(tab) == ["Ed: With Bo", "Bo: With Ed"]
+
+  choose(tab, "Save a copy")
+  other = open_tab("/", browser: "laptop")
+  choose(other, "Open a saved copy")
+  other.add_file("copy.json", "application/json", tab.downloads()[0].body)
+  other.drop_files(css("dialog h2"), ["copy.json"])
+  wait(1s)
+  expect tags(other) == ["Ed: With Bo", "Bo: With Ed"]
+}
+
+test "the downloads and the second look are the same with a pair as without" {
+  var seen = List<List<Text>>()
+  for start in [seven_children(), bo_with_ed()] {
+    var tryout = copy start
+    tryout.add_evaluator("Stan")
+    (ed, gail) = (tryout.players[4].id, tryout.evaluators[0].id)
+    tryout.set_score(ed, gail, none)
+    tab = open_with(tryout)
+    for file in ["rosters", "scores"] { choose(tab, "Download the {file}") }
+
+    go_to(tab, "Second look")
+    expect tab.has_text(css("main"), "Ed")
+    latest = tab.downloads()[2 * seen.size..]
+    seen.push(latest.map(file => file.text()) + tab.texts(css("main")))
+    tab.close()
+  }
+
+  expect seen[0] == seen[1]
+}
+
+test "a pair that a corrected age splits is told of, and shown as apart" {
+  tab = open_with(with_young_reds())
+  place(tab, "Ed", "Pin to Reds")
+  tab.click(card("Ed"))
+  tab.click("Edit details")
+  tab.type("Age this season", "11")
+  tab.click("Save")
+  expect last_toast(tab).starts_with("The pin no longer fits for Ed.")
+  expect columns(tab) == proposed and pinned(tab) == "Bo" and tags(tab) == apart
 }
