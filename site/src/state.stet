@@ -6,7 +6,7 @@ import widgets/toasts
 import ./rules/pins { Move }
 import ./rules/sample { sample }
 import ./rules/standings { Standings }
-import ./rules/tryout { Tryout }
+import ./rules/tryout { Player, Tryout }
 import ./views/words
 
 // Once another tab has saved, Undo here would erase its work.
@@ -106,14 +106,25 @@ pub fn pin(player_id: Int, column: Size) {
   target = pins.pin_for(board, column)
   pinned = board.players.filter(player => player.is_or_goes_with(player_id))
   news = words.pinned(pinned.map(player => player.child.name), board.column_name(column))
-  change(tryout => tryout.set_pin(player_id, target), news: news, subjects: pinned.map(player => player.id))
+  change(
+    tryout => tryout.set_pin(player_id, target),
+    news: news,
+    subjects: pinned.map(player => player.id),
+  )
 }
 
 pub fn unpin(player_id: Int) {
-  partner = @tryout.players.first_where(other => other.goes_with == player_id and other.pin is not none)
+  partner: read Player? =
+    @tryout.players.first_where(other => other.goes_with == player_id and other.pin is not none)
   news = partner.map(other => "{other.child.name} is unpinned too.") else ""
   change(tryout => tryout.set_pin(player_id, none), news: news)
 }
+
+pub fn pair(player_id: Int, partner_id: Int) {
+  change(tryout => tryout.pair(player_id, partner_id))
+}
+
+pub fn end_pair(player_id: Int) { change(tryout => tryout.end_pair(player_id)) }
 
 // Fixes each pairing on the list. That isn't a step to undo, since the paper can't be taken back.
 pub fn mark_printed() {

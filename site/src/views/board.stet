@@ -86,7 +86,9 @@ fn preview_drop(tryout: Tryout, standings: Standings, player_id: Int, column: Si
   board = propose(pinned, standings.strengths).board
 
   // The child's partner is named first.
-  others = pins.moves_between(now, board).filter(move => move.player_id != player_id).sorted_by(move => move.player_id != now.players[child].goes_with)
+  others = pins.moves_between(now, board)
+    .filter(move => move.player_id != player_id)
+    .sorted_by(move => move.player_id != now.players[child].goes_with)
   Preview {
     board,
     outcome: if others.is_empty() { "Nobody else moves." } else { words.moves(others) },

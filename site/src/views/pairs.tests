@@ -53,6 +53,130 @@ fn place(tab: BrowserTab, name: Str, placement: Str) {
   tab.click("Close")
 }
 
+fn set_partner(tab: BrowserTab, name: Str, partner: Str) {
+  tab.click(card(name))
+  tab.click("Goes with")
+  tab.click(css("[role=option]", text: partner))
+  tab.click("Close")
+}
+
+// What's in the child's "Goes with", and what it offers.
+fn partner_field(tab: BrowserTab, name: Str) -> (Text, Text) {
+  tab.click(card(name))
+  tab.click("Goes with")
+  shown = (tab.value("Goes with"), tab.texts(css("[role=option]")).join(", "))
+  tab.press("escape")
+  tab.click("Close")
+  shown
+}
+
+test "a pair is made on one sheet, shows on both, and moves nobody" {
+  tab = open_with(seven_children())
+  set_partner(tab, "Bo", "Ed")
+  expect columns(tab) == proposed and pinned(tab) == "" and tags(tab) == apart
+  expect partner_field(tab, "Ed") == ("Bo", "Nobody, Ann, Bo, Cy, Di, Flo, Gus")
+  expect partner_field(tab, "Ann") == ("", "Nobody, Cy, Di, Flo, Gus")
+  go_to(tab, "Second look")
+  expect tab.is_visible("Nobody needs a second look.")
+
+  go_to(tab, "Board")
+  tab.click("Undo")
+  expect tags(tab).is_empty() and tab.is_disabled("Undo")
+}
+
+test "a held card counts the partner, who's brought from another pin" {
+  tab = open_with(seven_children())
+  place(tab, "Ann", "Pin to Blues")
+  place(tab, "Gus", "Pin to Not placed")
+  set_partner(tab, "Ann", "Gus")
+  expect columns(tab) == ["Bo Cy Di", "Ann Ed Flo", "Gus"] and pinned(tab) == "Ann Gus"
+
+  hold_over(tab, "Ann", "Bo")
+  expect tab.texts(css(".forecast"))
+    == ["Gus moves to Reds. Cy moves to Blues. Di moves to Blues. Flo moves to Not placed."]
+  tab.pointer_up()
+  expect columns(tab) == ["Ann Bo Gus", "Cy Di Ed", "Flo"]
+}
+
+test "ending a pair leaves the pins, and each then moves alone" {
+  tab = open_with(bo_with_ed())
+  drag(tab, "Ed", "Ann")
+  set_partner(tab, "Ed", "Nobody")
+  expect columns(tab)[0] == "Ann Bo Ed" and pinned(tab) == "Bo Ed" and tags(tab).is_empty()
+  drag(tab, "Ed", "Di")
+  expect columns(tab) == proposed and pinned(tab) == "Bo Ed"
+}
+
+test "a partner can be typed, and other words change nothing" {
+  var tryout = bo_with_ed()
+  for name in ["Alfred", "Eddie", "Ann"] { enter(edit tryout, name, 10, [1.0]) }
+
+  tab = open_with(tryout)
+  tab.click(card("Bo"))
+  for (typed, key, partner) in [
+    ("Zed", "tab", "Ed"),
+    ("fre", "tab", "Ed"),
+    ("fre", "enter", "Alfred"),
+    ("ed", "enter", "Ed"),
+    (" eddie ", "tab", "Eddie"),
+    ("Ann", "tab", "Eddie"),
+    ("bib 10", "enter", "Ann (bib 10)"),
+    ("", "tab", ""),
+  ] {
+    tab.type("Goes with", typed)
+    tab.press(key)
+    expect tab.value("Goes with") == partner
+    expect tags(tab).size == if partner.is_empty() { 0 } else { 2 }
+  }
+
+  tab.type("Goes with", "Ed")
+  tab.click("Close")
+  expect tags(tab) == apart
+}
+
+test "two tabs can't put one child in two pairs" {
+  tab = open_with(seven_children())
+  other = open_tab("/")
+  other.click(card("Ann"))
+  other.type("Goes with", "Ed")
+  set_partner(tab, "Bo", "Ed")
+  other.press("enter")
+  wait(1s)
+  expect tags(tab) == apart and tags(other) == apart
+}
+
+test "an open sheet stops offering a pin once another tab's pair rules it out" {
+  var tryout = with_young_reds()
+  change_child(edit tryout, 6, child => child.age = 11)
+  tab = open_with(tryout)
+  other = open_tab("/")
+  tab.click(card("Di"))
+  expect tab.count(css("option[disabled]")) == 0
+  set_partner(other, "Di", "Gus")
+  expect tab.texts(css("option[disabled]")) == ["Pin to Reds (Gus is too old)"]
+  expect tab.value("Goes with") == "Gus"
+}
+
+test "a long list covers neither its box nor the child's name, on a phone" {
+  tab = open_tab("/")
+  tab.resize(375, 720)
+  tab.click(card("Leo Brandt"))
+  tab.click("Goes with")
+  (list, field) = (tab.bounding_box(css("[role=listbox]")), tab.bounding_box("Goes with"))
+  heading = tab.bounding_box(css("dialog h2"))
+  expect list.y >= heading.y + heading.height
+  expect list.y + list.height <= field.y or list.y >= field.y + field.height
+}
+
+test "a partner's long name stays on the card, on a phone" {
+  var tryout = bo_with_ed()
+  change_child(edit tryout, 4, child => child.name = "Ed {"Featherstonehaugh".repeat(3)}")
+  tab = open_with(tryout)
+  tab.resize(375, 720)
+  expect not tab.overflows_horizontally(css(".tier:first-child"))
+  expect not tab.overflows_horizontally(css(".tier:first-child .apart"))
+}
+
 test "dragging one of a pair pins both, as one step" {
   tab = open_with(bo_with_ed())
   hold_over(tab, "Ed", "Ann")

@@ -8,6 +8,7 @@ import ../state
 import ./cards { DoubtTag, RiseTag, Shirt }
 import ./child_marks { AddMark, MarkGrid, SkillAverages }
 import ./dialogs
+import ./partner_field { PartnerField }
 import ./score_field { ScoreField }
 import ./words
 
@@ -51,6 +52,7 @@ pub view PlayerSheet(child: Size, on.close) {
         }
       </p>
       <Placement board={@board} child={child}/>
+      <PartnerField player={@player}/>
       <SkillAverages player={@player}/>
       <Scores player={@player}/>
       <footer class="row">

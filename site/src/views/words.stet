@@ -66,8 +66,7 @@ pub fn refusal(board: Board, child: Size, column: Size, reason: Refusal) -> Text
       other = board.players[partner].child
       "{who.name} goes with {other.name}, who is {other.age}, which is too old for {team}."
     }
-    :one_place(partner) =>
-      "{who.name} goes with {board.players[partner].child.name}, and {team} has only one place that isn’t pinned to someone else."
+    :one_place(partner) => "{who.name} goes with {board.players[partner].child.name}, and {team} has only one place that isn’t pinned to someone else."
   }
 }
 
