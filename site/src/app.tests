@@ -1,5 +1,7 @@
 import json
 import test_tabs { BrowserTab, css, in_row, open_tab }
+import ./rules/merge { merge }
+import ./rules/sheet { read_sheet }
 import ./rules/tryout { Tryout }
 import ./views/pages { card, choose, go_to, open_with, skills_tryout, small_tryout }
 
@@ -57,9 +59,18 @@ fn number_in(text: Str) -> Int {
   text.words().list().filter_map(word => word.to_int()).first() else panic("it has a number")
 }
 
+// Dee is too old for Reds, so she and Ben can't be pinned there.
+fn paired_tryout() -> Tryout {
+  var tryout = small_tryout()
+  ids = tryout.players.map(player => player.id)
+  for at in [0, 2, 4] { tryout.pair(ids[at], ids[at + 1]) }
+
+  tryout
+}
+
 test "the board keeps its rules, whatever someone clicks and types" {
   set_time_limit(3m)
-  tab = open_with(each(small_tryout(), skills_tryout()))
+  tab = open_with(each(small_tryout(), skills_tryout(), paired_tryout()))
   for _ in 0..5 {
     tab.run_random_steps(30)
     tab.reload()
@@ -96,6 +107,25 @@ test "a large club's tryout is imported and placed" {
   go_to(tab, "Evaluators")
   most_generous_first = tab.texts(css(".circle .who b"))
   expect most_generous_first == List.filled_by(30, at => "Coach {29 - at}")
+}
+
+test "a large club with every child in a pair is moved two at a time" {
+  set_time_limit(2m)
+  var tryout = merge(Tryout("Spring"), read_sheet(large_sheet())).tryout
+  tryout.add_plain_teams(25, 12)
+  ids = tryout.players.map(player => player.id)
+  for at in 0..149 { tryout.pair(ids[at], ids[299 - at]) }
+
+  tab = open_with(tryout)
+  tab.click(card("Child 149"))
+  tab.type("Goes with", "150")
+  tab.press("enter")
+  tab.type("Placement", "Pin to Team 1")
+  tab.reload()
+  expect tab.count(css(".partner")) == 300
+  expect tab.texts(css(".tier:first-child .player:has(.pin) .partner")).sorted()
+    == ["With Child 149", "With Child 150"]
+  expect_rules_kept(tab, 300)
 }
 
 // The same club, with six skills on each of three days. Each score averages out as it was.
