@@ -23,7 +23,7 @@ pub fn refusal(board: Board, child: Size, column: Size) -> Refusal? {
     some(:one_place(partner)) => board.players[child].goes_with == board.players[partner].id
       and board.teams.get(column) is some(team)
       and others_pinned(board.players, child, team) + 1 == team.limits.size
-    none => true
+    none => column >= board.teams.size or can_take(board, child, column)
   }
 
   team = try board.teams.get(column)
@@ -35,6 +35,15 @@ pub fn refusal(board: Board, child: Size, column: Size) -> Refusal? {
   partner = try board.partner_of(child)
   if not board.is_young_enough(partner, column) { return Refusal.partner_too_old(partner) }
   if pinned + 2 > team.limits.size { Refusal.one_place(partner) } else { none }
+}
+
+// The child and any partner are young enough, and the other pins leave a place for each.
+spec fn can_take(board: Board, child: Size, team: Size) -> Bool {
+  free = board.teams[team].limits.size - others_pinned(board.players, child, board.teams[team])
+  board.is_young_enough(child, team) and match board.partner_of(child) {
+    some(partner) => board.is_young_enough(partner, team) and free >= 2
+    none => free >= 1
+  }
 }
 
 // How many are pinned to the team, apart from the child and their partner.
@@ -98,7 +107,7 @@ spec fn has_good_pin(tryout: Tryout, player: Player) -> Bool {
 }
 
 // Takes the page's steps when a coach drops a child on a column, to prove that the child ends up
-// there, and that nobody else who's pinned moves.
+// there, that their partner isn't left behind, and that nobody else who's pinned moves.
 pub fn accepted_pin_is_followed(take tryout: Tryout, child: Size, column: Size) -> ProofOnly<Bool> {
   require child < tryout.players.size and column <= tryout.teams.size
 
@@ -108,19 +117,35 @@ pub fn accepted_pin_is_followed(take tryout: Tryout, child: Size, column: Size) 
 
   before = Standings(tryout).board
   if refusal(before, child, column) is not none { return proof_only(true) }
+  proof pair_has_places(tryout, before, child, column)
   tryout.set_pin(before.players[child].id, pin_for(before, column))
-  proof accepted_pin_fits(old tryout, tryout, child, column)
+  proof accepted_pin_fits(old tryout, tryout, child, column, pin_for(before, column))
   spec pinned = tryout
   _ = drop_broken_pins(edit tryout)
   after = Standings(tryout).board
   proof pins_name_columns(old tryout, before)
   proof pins_name_columns(pinned, after)
-  proof_only(after.places[child] == column and other_pins_hold(before, after, child))
+  proof_only(
+    after.places[child] == column
+      and has_partner_too(before, after, child)
+      and other_pins_hold(before, after, child)
+  )
+}
+
+spec fn has_partner_too(before: Board, after: Board, child: Size) -> Bool {
+  every other, player in before.players {
+    if before.players[child].goes_with == player.id {
+      after.places[other] == after.places[child] and after.players[other].pin is not none
+    }
+  }
 }
 
 spec fn other_pins_hold(before: Board, after: Board, child: Size) -> Bool {
   after.places.size == before.places.size and every other, player in before.players {
-    other == child or player.pin is none or after.places[other] == before.places[other]
+    other == child
+      or before.players[child].goes_with == player.id
+      or player.pin is none
+      or after.places[other] == before.places[other]
   }
 }
 

@@ -190,6 +190,28 @@ pub fn Player.can_go_with(self, id: Int) -> Bool {
 
 // A new pair takes the place of the child's old one. Nothing changes if the partner isn't free.
 pub fn Tryout.pair(edit self, id: Int, partner_id: Int) {
+  spec is_made = id != partner_id
+    and (old @players).any(player => player.id == id)
+    and (old @players).any(other => other.id == partner_id and (other.goes_with else id) == id)
+
+  // No pin changes, and nor does anyone else's pair.
+  claim identical(self, Tryout { ..old self, players: @players })
+  claim if not is_made { identical(self, old self) }
+  claim @players.size == old @players.size and every at, player in old @players {
+    if is_made {
+      identical(
+        @players[at],
+        if player.id == id {
+          Player { ..player, goes_with: partner_id }
+        } else if player.id == partner_id {
+          Player { ..player, goes_with: id }
+        } else {
+          without_pair(player, id)
+        },
+      )
+    }
+  }
+
   at = @players.find_where(player => player.id == id) else return
   partner_at = @players.find_where(player => player.id == partner_id) else return
   if not @players[partner_at].can_go_with(id) { return }
@@ -199,8 +221,20 @@ pub fn Tryout.pair(edit self, id: Int, partner_id: Int) {
 }
 
 pub fn Tryout.end_pair(edit self, id: Int) {
+  claim identical(self, Tryout { ..old self, players: @players })
+  claim @players.size == old @players.size
+    and every at, player in old @players { identical(@players[at], without_pair(player, id)) }
+
   for edit player in @players {
     if player.is_or_goes_with(id) { player.goes_with = none }
+  }
+}
+
+spec fn without_pair(player: Player, id: Int) -> Player {
+  if player.id == id or player.goes_with == id {
+    Player { ..player, goes_with: none }
+  } else {
+    player
   }
 }
 

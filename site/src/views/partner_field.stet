@@ -66,5 +66,7 @@ fn choices_for(players: [Player], id: Int) -> List<Choice> {
 
 // Enter picks the first, so the names that begin with what was typed lead.
 fn matching(choices: [Choice], typed: Str) -> List<Choice> {
-  choices.filter(choice => text_search.contains(choice.label, typed)).sorted_by(choice => not unicode.name_key(choice.label).starts_with(typed))
+  choices
+    .filter(choice => text_search.contains(choice.label, typed))
+    .sorted_by(choice => not unicode.name_key(choice.label).starts_with(typed))
 }
