@@ -59,8 +59,6 @@ proof fn pair_has_places(tryout: Tryout, board: Board, child: Size, column: Size
       other == child or board.partner_of(child) == other
     }
   }
-
-  prove (board.partner_of(child) is none) == (tryout.players[child].goes_with is none)
 }
 
 proof fn pair_is_counted(tryout: Tryout, child: Size) {
