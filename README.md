@@ -55,9 +55,9 @@ but the untouched sample is replaced.
 
 ## Pairs
 
-- **Goes with,** on a child's sheet, names one other child, or nobody, and shows on both sheets. A
-  child who's in another pair isn't offered. Making or ending a pair moves nobody and changes no pin.
-  Removing a child ends their pair.
+- **Goes with,** on a child's sheet, names one other child, their *partner*, or nobody, and shows on
+  both sheets. A child who's in another pair isn't offered. Making or ending a pair moves nobody and
+  changes no pin. Removing a child ends their pair.
 - **Each card** says "With Bo" if the two are in the same column, and "Apart from Bo" if not. That
   isn't a doubt, and the ratings propose the teams without regard to pairs.
 - **Pinning either child** pins both to that column, as one step, even if the other was pinned
@@ -81,7 +81,10 @@ faithfully is only tested. Below, a *ranked* child is one who has a score and no
 | Evaluators are compared only through a chain of shared children | The evaluators who are fitted together are always joined by such a chain. No two circles share a child, and a child is rated in the circle that has all of their evaluators. One outside the main circle is flagged, and no close call crosses circles. | The fit itself, which circle is the main one, and that one circle's scores don't change another's ratings. |
 | No team is over its size or age limit | It holds of every board, whatever is pinned, and for goalkeepers too. | |
 | Nobody is passed over | Children are ranked by their corrected ratings, in millionths of a point, and a tie goes to whoever was entered first. No ranked child is left out while a team that they're young enough for has room. No such team above a ranked field player has room, or picks a weaker field player, or picks more weaker goalkeepers than it asks for. | That a team puts a weaker goalkeeper ahead only if it would otherwise be short. |
-| An accepted pin is followed | The child ends up in that column, and nobody else who's pinned moves. A pin is refused only for age or a team that's all pins. One is dropped only if its team has gone, the child is too old, or the team has more pins than places. | That the page takes those steps, and which pins go when there are too many. Page tests check every pin after each event. |
+| An accepted pin is followed | The child ends up in that column, and nobody else who's pinned moves, apart from the child's partner. A pin is refused only if the child or their partner is too old, or other children's pins leave too few places. One is dropped only if its team has gone, the child is too old, or the team has more pins than places. | That the page takes those steps, and which pins go when there are too many. Page tests check every pin after each event. |
+| Pinning one child of a pair never leaves the other behind | After an accepted pin, both are pinned and in that column. Unpinning either unpins both, and nobody else. | That the page takes those steps, what it says while a card is held, and the words on the cards. |
+| A pair goes both ways | In every tryout, a child goes with at most one other, who is in the tryout and goes with them. Making or ending a pair changes no pin or score, and takes nobody from a pair but the child's own old partner. | Who is offered, that a pair changes no place or flag, and that imports, reloads, copies and Undo keep the pairs. |
+| A tryout with no pairs behaves as it did | | That old copies open. The tests of the board, pins and downloads are those from before. |
 | A team gets its goalkeepers | A team is short of one, with a place that no pin or goalkeeper holds, only if every ranked goalkeeper who's young enough is on it or above it. | That no team is short while one above has an extra who'd fit it. |
 | Goalkeepers are held back when, and only when, it fills a place | One who's held back always gets a place, so none is left out for a weaker child. The board is the one that picking with nobody held back gives, unless it has fewer unfilled goalkeepers' places than that one, or that one leaves a team short below a team with an extra and an unpinned goalkeeper who'd fit. | That each single hold fills a place, that no hold is missed, which goalkeeper it is, and the reason that's shown. |
 | A stronger goalkeeper is never below a weaker one | Of two ranked goalkeepers who are each young enough for the other's team, the stronger isn't on the lower team. Where anyone was held back, that's checked on every call. | That putting them in order always works, and leaves no more places unfilled. |
@@ -125,7 +128,7 @@ faithfully is only tested. Below, a *ranked* child is one who has a score and no
 - **Unlinked evaluators** are corrected only among themselves. The main circle is the one that saw
   the most children. Children outside it are still ranked with everyone else, on ratings that may be
   on a different scale, so each is flagged "Not linked" and goes on the second-look list.
-  A linked, unpinned child who'd be in a higher column if every unpinned one of those were pinned to
+  A linked, unpinned child who'd be in a higher column if every unpinned one of those were left in
   Not placed is marked "May move up", unless they're a close call. Either way their sheet names the
   team. That alone doesn't put them on the list.
 - **Each team in turn** takes the goalkeepers that it asks for, and then the strongest children left
@@ -178,7 +181,9 @@ faithfully is only tested. Below, a *ranked* child is one who has a score and no
   leave fewer than two places. If a later change to an age or a team makes just one of their pins
   impossible, only that one is dropped, since a pin that fits is never taken out. The notice names
   the child, and the cards say if the two are then apart.
-- **Choosing another child** in Goes with ends the pair that was there.
+- **Goes with** is searched by typing, and adds the bib where two children have one name. Choosing
+  another child ends the pair that was there. Leaving the box accepts a whole name, takes an empty
+  box as nobody, and takes back any other words.
 
 ## Stet's parts
 
