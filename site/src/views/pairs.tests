@@ -115,6 +115,7 @@ test "a partner can be typed, and other words change nothing" {
   tab.click(card("Bo"))
   for (typed, key, partner) in [
     ("Zed", "tab", "Ed"),
+    ("Bo", "enter", "Ed"),
     ("fre", "tab", "Ed"),
     ("fre", "enter", "Alfred"),
     ("ed", "enter", "Ed"),
@@ -125,6 +126,7 @@ test "a partner can be typed, and other words change nothing" {
   ] {
     tab.type("Goes with", typed)
     tab.press(key)
+    tab.focus("Placement")
     expect tab.value("Goes with") == partner
     expect tags(tab).size == if partner.is_empty() { 0 } else { 2 }
   }

@@ -67,6 +67,11 @@ fn choices_for(players: [Player], id: Int) -> List<Choice> {
 // Enter picks the first, so the names that begin with what was typed lead.
 fn matching(choices: [Choice], typed: Str) -> List<Choice> {
   choices
-    .filter(choice => text_search.contains(choice.label, typed))
+    .filter(choice => {
+      key = unicode.name_key(choice.label)
+
+      // A search for Bo mustn't end a pair.
+      if choice == nobody { key.starts_with(typed) } else { text_search.contains(key, typed) }
+    })
     .sorted_by(choice => not unicode.name_key(choice.label).starts_with(typed))
 }
