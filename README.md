@@ -67,44 +67,51 @@ but the untouched sample is replaced.
 
 ## The rules that it keeps
 
-The rules are in site/src/rules. Most of the claims are on `Standings.new`, which works out what
-the page shows, and promises.stet defines their words. That the page draws and prints those answers
-faithfully is only tested. Below, a *ranked* child is one who has a score and no pin.
+The proofs are about the rules in site/src/rules, which work out the board from a tryout. Most of
+the claims are on `Standings.new`, and promises.stet defines their words.
+
+**What comes before and after those rules is only tested.** That's reading a sheet and matching its
+rows to children, the forms and dragging, reloads, saved copies, Undo, and all that the page draws,
+prints or downloads. So if a sheet is misread, the board follows the wrong ages, goalkeepers or
+scores. REVIEWS.md has some cases.
+
+Below, a *ranked* child has a score and no pin. A *circle* is a group of evaluators who are linked
+by shared children, and the *main* one saw the most children.
 
 | Rule | Proved | Only tested |
 |-|-|-|
-| Each child is in exactly one column | The columns list each child once. | |
-| A missing score never counts as zero | A score can't be zero. A child has a rating if and only if they have a score. It's their average, which is never below their lowest score, less the lean of those who scored them. One with none is flagged, and only a pin can put them on a team. | The average's exact value, and that an import reads blanks as missing. |
-| An evaluator's marks for a child count as one score | In every tryout, an evaluator has a score for a child if and only if they have a mark. It's between their lowest and highest marks, so a missing skill never counts as zero. It always follows from the marks and weights as they now are. | The weighted average's exact value and its rounding, and each skill's average on a child's sheet. |
-| No mark is lost to one for another day or skill | Setting a mark changes that one alone, and ends that evaluator's printed pairing and unsaved score for the child. Adding, renaming or weighing a skill changes no mark, and removing one removes only its own. | That an import gives each mark its child, skill and day, that days match as names do, and that reloads, copies and downloads keep the marks. |
-| Plain scores give the board that they did before there were skills | A lone Overall mark is its own score. | That old copies open. The tests of the board, flags and pairings are those from before. |
-| Evaluators are compared only through a chain of shared children | The evaluators who are fitted together are always joined by such a chain. No two circles share a child, and a child is rated in the circle that has all of their evaluators. One outside the main circle is flagged, and no close call crosses circles. | The fit itself, which circle is the main one, and that one circle's scores don't change another's ratings. |
+| Each child is in exactly one column | The columns list each child of the tryout once. | |
+| A missing score never counts as zero | A score can't be zero. A child has a rating if and only if they have a score. Their average is never below their lowest score, and their rating is that average, corrected for those who scored them. A child with no score is flagged, and only a pin can put them on a team. | The exact average, and the size of the correction. |
+| An evaluator's marks for a child count as one score | An evaluator has a score for a child if and only if they gave a mark. It's between their lowest and highest marks, and is worked out again when a mark or a weight changes. | That it's the weighted average of just the skills that were marked, its rounding, and each skill's average. |
+| No mark is lost to one for another day or skill | Setting a mark changes no other mark. Adding, renaming or weighing a skill changes none, and removing a skill removes only its own. | That days match as names do. |
+| Plain scores give the board that they did before there were skills | A lone Overall mark is its own score. | The rest, by the tests from before. |
+| Evaluators are compared only through a chain of shared children | Evaluators are corrected together only if such a chain joins them. All of a child's evaluators are in one circle. A child outside the main circle is flagged, though still ranked with the others. No close call crosses circles. | Who marks high or low and by how much, which circle is the main one, and that one circle's scores don't change another's ratings. |
 | No team is over its size or age limit | It holds of every board, whatever is pinned, and for goalkeepers too. | |
-| Nobody is passed over | Children are ranked by their corrected ratings, in millionths of a point, and a tie goes to whoever was entered first. No ranked child is left out while a team that they're young enough for has room. No such team above a ranked field player has room, or picks a weaker field player, or picks more weaker goalkeepers than it asks for. | That a team puts a weaker goalkeeper ahead only if it would otherwise be short. |
-| An accepted pin is followed | The child ends up in that column, and nobody else who's pinned moves, apart from the child's partner. A pin is refused only if the child or their partner is too old, or other children's pins leave too few places. One is dropped only if its team has gone, the child is too old, or the team has more pins than places. | That the page takes those steps, and which pins go when there are too many. Page tests check every pin after each event. |
-| Pinning one child of a pair never leaves the other behind | After an accepted pin, both are pinned and in that column. Unpinning either unpins both, and nobody else. | That the page takes those steps, what it says while a card is held, and the words on the cards. |
-| A pair goes both ways | In every tryout, a child goes with at most one other, who is in the tryout and goes with them. Making or ending a pair changes no pin or score, and takes nobody from a pair but the child's own old partner. | Who is offered, that a pair changes no place or flag, and that imports, reloads, copies and Undo keep the pairs. |
-| A tryout with no pairs behaves as it did | | That old copies open. The tests of the board, pins and downloads are those from before. |
-| A team gets its goalkeepers | A team is short of one, with a place that no pin or goalkeeper holds, only if every ranked goalkeeper who's young enough is on it or above it. | That no team is short while one above has an extra who'd fit it. |
-| Goalkeepers are held back when, and only when, it fills a place | One who's held back always gets a place, so none is left out for a weaker child. The board is the one that picking with nobody held back gives, unless it has fewer unfilled goalkeepers' places than that one, or that one leaves a team short below a team with an extra and an unpinned goalkeeper who'd fit. | That each single hold fills a place, that no hold is missed, which goalkeeper it is, and the reason that's shown. |
-| A stronger goalkeeper is never below a weaker one | Of two ranked goalkeepers who are each young enough for the other's team, the stronger isn't on the lower team. Where anyone was held back, that's checked on every call. | That putting them in order always works, and leaves no more places unfilled. |
-| A second look is fresh | Each child in doubt is paired with an available evaluator who hasn't scored them, unless there is none. A close call is between two unpinned children in different columns. Two such field players of the main circle are both flagged whenever the lower is young enough for the higher team, and the estimated chance reaches the level of caution. | That estimate, close calls that involve a goalkeeper, which rival is named, and how the work is shared. |
-| A printed pairing stays | It's on the list whatever the ratings are, and its evaluator is available and hasn't scored the child. No child is listed twice. Setting a mark or a pin, saving typed scores, editing a child, changing the skills, and editing or removing an evaluator each end it only if its score is in, or its evaluator is unavailable or gone. | That printing fixes each one, that imports, reloads, copies and Undo keep them, and the labels on the list. |
-| A place that's lost to an unlinked child is flagged | Only a linked, unpinned child is told that they may move up, and only to a higher team that they're young enough for. | That each such child is, and which team is named. |
+| Nobody is passed over | Children are ranked by corrected rating, and a tie goes to whoever was entered first. No ranked child is left out while a team that they're young enough for has room. If a ranked field player is below such a team, it's full, and the only weaker children it picked are goalkeepers, no more than it asks for. | That a team puts a weaker goalkeeper ahead only if it would otherwise be short. |
+| An accepted pin is followed | The child ends up in that column, and no other pinned child moves, apart from their partner. A pin is refused only if the child or their partner is too old, or other pins leave too few places. It's dropped only if its team has gone, the child is too old, or the team has more pins than places. | Which pins are dropped, and how many, when a team has too many. |
+| Pinning one child of a pair never leaves the other behind | After an accepted pin, both are pinned and in that column. Unpinning either unpins both, and nobody else. A later change to an age or a team can still drop one of the two pins. | |
+| A pair goes both ways | A child goes with at most one other, who is in the tryout and goes with them. Making or ending a pair changes no pin or score, and ends no pair but that child's own. | That a pair changes no place or flag. |
+| A tryout with no pairs behaves as it did | | All of it, by the tests from before. |
+| A team gets its goalkeepers | A team goes short only if pins and goalkeepers hold all its places, or every ranked goalkeeper who's young enough is on it or above it. | That no team is short while one above has an extra who'd fit it. |
+| Goalkeepers are held back when, and only when, it fills a place | A ranked goalkeeper is never left out while a weaker child is picked for a team that they're young enough for. Holding back changes the board only if that fills more goalkeepers' places, or if a team would otherwise be short while one above has an extra who'd fit it. | That it helps in that second case, which is the usual one. Also that each hold fills a place, that none is missed, who is held, and the reason that's given. |
+| A stronger goalkeeper is never below a weaker one | It holds of any two ranked goalkeepers who are each young enough for the other's team. Where anyone was held back, it's checked on every call. | That putting them in order always works, and leaves no more places unfilled. |
+| A second look is fresh | Each child in doubt is paired with an available evaluator who hasn't scored them, if there is one. | How the work is shared. |
+| Close calls are flagged | A close call is always between two unpinned children in different columns. Two such field players of the main circle are both flagged if the lower one is young enough for the higher team, and the chance of error reaches the level that you chose. | The estimate of that chance, which rival is named, and close calls that involve a goalkeeper. Some of those are missed (REVIEWS.md). |
+| A printed pairing stays | It's on the list whatever the ratings are, and no child is listed twice. Its evaluator is available and hasn't scored the child. Changes to marks, pins, pairs, skills, evaluators or a child's details end it only if its score is in, or its evaluator is unavailable or gone. | That printing fixes every pairing on the list. |
+| A place that's lost to an unlinked child is flagged | Only a linked, unpinned child is told that they may move up, and only to a higher team that they're young enough for. | That every child who could move up is told, and which team is named. |
 | An unticked column stays out | | That the sheet is read as if it didn't have that column. |
-| The board can always be worked out | Working out the ratings, teams, reasons, flags and pairings always ends, and never panics, with the three exceptions below. | That the search stops at its limit. |
+| The board can always be worked out | Working out the ratings, teams, reasons, flags and pairings always ends, and never crashes, with the three exceptions below. | That it ends in good time. |
 
 **Where the proofs stop.**
 
-- The three exceptions are running out of stack, teams that ask for a billion goalkeepers, and a
-  fit that gives no finite rating, which is checked on every call. The first is tested on 300
-  goalkeepers, and the last on a chain of 150 evaluators.
-- The search for whom to hold back only advises, and its answers aren't proved. Each step that it
-  advises is proved to be allowed. Whether the result did better, placed everyone who was held and
-  has the goalkeepers in order is checked on every call. If not, even after picking again, the
-  search goes on, and in the end nobody is held back. Tests check that it never fails in that way,
-  and that its cache and shortcuts change no answer. A search that never held anyone back would meet
-  every claim.
+- Working out the board could crash if it runs out of stack, if the teams ask for a billion
+  goalkeepers, or if a rating doesn't come out as a number, which is checked on every call. The
+  first is tested on 300 goalkeepers, and the last on a chain of 150 evaluators.
+- The search for which goalkeepers to hold back isn't proved, so its answer is checked on every
+  call. The answer must do better than holding nobody, place everyone who was held, and keep the
+  goalkeepers in order. If no answer passes, nobody is held back. So a search that never held anyone
+  would meet every claim. Tests check that it finds the holds, and that its cache and shortcuts
+  change no answer.
 - The goalkeepers' rules are tested on drawn tryouts of up to 40 children, 10 teams and 24
   goalkeepers, on 100,000 small ones that are crowded with goalkeepers, and on clubs of 60. A slow
   model that tries every way checks those with up to 13 children, and 400 larger ones with up to 7
