@@ -113,3 +113,90 @@ These look deliberate, or could fairly be wanted, but each could hurt someone.
   the ranking would waste a goalkeeper, which is the usual reason for a hold, the claim allows a
   board that's no better. I saw no such board, but didn't search for one. The search's limit wasn't
   reached in 500 drawn clubs of up to 300 children and 60 goalkeepers.
+
+## 2027-01-09, of 3166ff0
+
+The code is the same as in the review above, so its six bugs stand, and the numbers go on from there.
+
+**Tried,** in Chromium unless it says otherwise:
+
+- Dragging by keyboard and by touch, Escape and Undo in mid-drag, double clicks, bad numbers in a
+  team's form and a mark's, a German browser's commas, and a tryout with no teams.
+- Typing in a sorted or scrolled grid of 150 children, and printing that grid, the board, and the
+  slips in dark mode to PDF. No score went to the wrong child, and no notice was printed.
+- About 25 more sheets and files, with other separators, line ends and encodings, odd numbers, and
+  dashes for blanks. That found bug 8. Odd skills and days survived a download and an import.
+- Editing a tryout of 400 children and 40 evaluators. Each step took about a second at most, as does
+  each letter typed in the import's Day box. Its downloaded scores gave the same board.
+- On the rules alone, raising each child past the next rating, in 214,000 drawn tryouts. That found
+  bug 7.
+- On the rules alone, the last question above. Holding goalkeepers back changed 18,466 of 60,000
+  drawn boards, and each time it left fewer goalkeepers' places unfilled.
+
+### Bugs, worst first
+
+Each was seen in Chromium. A board is written as its teams, from the top down.
+
+**7. A better score moves a field player down a team.** Reds, Blues, Greens and Golds each have 2
+places and ask for 1 goalkeeper. Golds is for 10 and under, and the others for any age. Import:
+
+    Name,Age,Goalkeeper,Gail
+    Ava,11,yes,9
+    Bea,11,yes,8
+    Cal,10,,7
+    Dee,10,yes,5
+    Eli,10,,4
+    Fay,11,yes,2
+
+The board is Ava Cal / Bea Eli / Fay / Dee, and each team has its goalkeeper. Change Eli's 4 to 6.
+
+- *Right:* Eli is on Blues or higher, since nothing changed but that he did better. SPEC.md places
+  children by ability, and the first board still keeps every limit.
+- *Seen:* Ava Bea / Cal Dee / Eli Fay / nobody. Eli drops to Greens, and Cal to Blues. Reds has two
+  goalkeepers, and Golds has none. Nobody is flagged, and Eli's sheet says "Placed by rating".
+- README.md's draft allows both boards, and no claim compares them. I count it because no coach could
+  explain it to a parent. It's rare: it showed twice in 4,000 drawn clubs, each with three to five
+  teams of 12, of which the last was for the younger children.
+
+**8. A dash in the Evaluator column becomes an evaluator, who is given second looks.** Reds and Blues
+each have 2 places and ask for no goalkeeper. Di didn't come, so import:
+
+    Name,Age,Evaluator,Score
+    Ann,10,Gail,9
+    Bo,10,Gail,7
+    Cy,10,Gail,6.9
+    Di,10,-,-
+
+- *Right:* Bo and Cy are listed under "No fresh evaluator", with its warning, as they are if Di's
+  cells are empty. README.md accepts a row with no evaluator, and a dash means nothing in a score or
+  a day.
+- *Seen:* there's no warning, and both are on a slip headed "Second look: -", which is nobody's. The
+  preview does say "New evaluators: Gail and -.", but has no box to untick.
+- "n/a" and "absent" become evaluators too. Scores beside "n/a" are accepted as one person's, and
+  link their children to the main circle, while scores beside an empty cell are refused.
+
+### For the owner to decide
+
+- **Should a goalkeeper drop a team by winning a second look?** Reds, Blues and Greens each have 2
+  places and ask for 1 goalkeeper, and Greens is for 10 and under. The goalkeepers are Ava 9, Bea 6.9
+  and Dee 5, and the field players Cal 7 and Eli 3. Only Dee is over 10. Bea is on Blues, "Just behind
+  Cal (Reds)". If she then outscores Cal, she's held back for Greens, which had no goalkeeper. That's
+  README.md's rule, but nothing warns of it. Such a drop showed 39 times in bug 7's 4,000 clubs.
+- **Should holding a goalkeeper back cost another child their place?** Reds has 2 places for 10 and
+  under, and asks for no goalkeeper. Blues has 2 for any age, and asks for 1. Ava 9, the goalkeeper,
+  and Bo 8 are 10, while Cy 6 and Di 4 are 11. The board is Bo / Ava Cy, so Di is left out and Reds
+  has an empty place. Without the hold all four would play.
+- **Should a new evaluator be sent to watch just one child?** Bo and Cy are a close call. Gail has
+  scored both, and Stan has scored Bo. Add Walt, and he gets Bo while Stan gets Cy. Walt's lone score
+  can only be taken for his own lean, so it settles nothing. A 1 left the chance at 46%, took 1.8 off
+  every child's rating, and left Bo with no fresh evaluator.
+- **Should a zero or a blank in a corrected sheet take back a score?** Ann's 9 was meant for Cy, so
+  the sheet is imported again with 0 for Ann and 9 for Cy. The preview says "1 zero is read as not
+  seen", but Ann keeps her 9. README.md doesn't say that an import never clears a mark.
+- **Should dropping several files say that only one is read?** Drop two volunteers' sheets on the
+  import together. The preview shows the first, and nothing mentions the second.
+- **Should a child who's pinned to Not placed be on a slip?** One with no scores still is, so the
+  only way to take a child who has withdrawn off the list is to remove them.
+- **Should a child's sheet keep what's being typed?** Escape closes it and drops the score in the box,
+  while a click outside keeps it. Clearing a skill's only mark, to type it under the next day, removes
+  that row from under the cursor, so the new mark goes nowhere.
