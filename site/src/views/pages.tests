@@ -23,6 +23,14 @@ pub fn small_tryout() -> Tryout {
   tryout
 }
 
+// Reds and then Blues, each with two places, for any age and with no goalkeeper.
+pub fn two_teams() -> Tryout {
+  var tryout = Tryout("Spring")
+  for name in ["Reds", "Blues"] { tryout.add_team(name, Limits { size: 2, keepers: 0 }) }
+
+  tryout
+}
+
 // Adds a child with the next bib, and a score or none from each evaluator in turn.
 pub fn enter(edit tryout: Tryout, name: Str, age: Age, scores: [Score?], is_keeper: Bool = false) {
   bib = tryout.players.size + 1
