@@ -33,6 +33,15 @@ Changes, but not printing, can be undone until the page is reloaded or another t
 **Tryout** menu downloads the rosters, or a copy for another coach. The page warns before anything
 but the untouched sample is replaced.
 
+## How a sheet is read
+
+- **Names match** whatever their capitals. Straight and curly apostrophes are the same, and so is any
+  run of spaces. That goes for children, evaluators, skills, days, teams and headings, in a sheet or
+  a form, and the first spelling stays. Any other misspelling, even a missing accent, is a new child.
+- **A tryout that was saved with two spellings** of one name keeps both. If they're children, they're
+  namesakes, so a row for either needs a bib. If they're evaluators, skills or days, the one that's
+  spelled exactly alike is used, or else the first.
+
 ## Marks, skills and days
 
 - **A mark** is one evaluator's number for one child and one skill, with a named day or none. It

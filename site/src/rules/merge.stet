@@ -1,7 +1,6 @@
 // Adds what a spreadsheet holds to a tryout, so that volunteers' sheets can come in one at a time.
-import unicode
 import ./marks { Slot, overall }
-import ./names { are_same }
+import ./names { find_name, key_of }
 import ./sheet { Entry, Problem, ScoreColumn, Sheet }
 import ./tryout { Bib, Child, Player, Tryout }
 
@@ -17,12 +16,13 @@ pub fn merge(tryout: Tryout, sheet: Sheet) -> Merged fails Problem {
   var merged = Merged { tryout }
   var listed = Set<(Int, Text?)>(), marked = Set<(Int, Int, Slot)>()
   var player_ids = List<Int>()
+  var named = by_name(tryout.players)
   shared = shared_names(tryout.players, sheet.entries)
   for entry in sheet.entries {
-    player_id = enter_child(edit merged.tryout, entry, shared)
+    player_id = enter_child(edit merged.tryout, edit named, entry, shared)
     player_ids.push(player_id)
     for_day = entry.day.map(day => " for {day}") else ""
-    if not listed.add((player_id, entry.day.map(day => unicode.name_key(day))))
+    if not listed.add((player_id, entry.day.map(day => key_of(day))))
         and not sheet.has_evaluator_per_row {
       fail problem(entry, "this child is listed twice{for_day}. If there are two, give each a bib.")
     }
@@ -77,12 +77,22 @@ fn check_details(child: Child, entry: Entry) {
   }
 }
 
+// The children's positions, under the keys of their names.
+type ByName = Map<Text, List<Size>>
+
+fn by_name(players: [Player]) -> ByName {
+  var named: ByName = Map()
+  for at, player in players { named.get_or_insert(key_of(player.child.name), []).push(at) }
+
+  named
+}
+
 // The keys of the names that go with more than one bib, in the tryout or anywhere in the sheet.
 fn shared_names(players: [Player], entries: [Entry]) -> Set<Text> {
   known = players.map(player => (player.child.name, player.child.bib))
   var bibs = Map<Text, Bib>(), shared = Set<Text>()
   for (name, given) in known + entries.map(entry => (entry.name, entry.bib)) {
-    (key, bib) = (unicode.name_key(name), given else continue)
+    (key, bib) = (key_of(name), given else continue)
     if bibs.get_or_insert(key, bib) != bib { shared.add(key) }
   }
 
@@ -98,7 +108,7 @@ pub fn adds_evaluator(tryout: Tryout, column: ScoreColumn) -> Bool {
 }
 
 fn find_evaluator(tryout: Tryout, name: Str) -> Int? {
-  tryout.evaluators.first_where(evaluator => are_same(evaluator.name, name))?.id
+  tryout.evaluators[try find_name(tryout.evaluators.map(evaluator => evaluator.name), name)].id
 }
 
 fn enter_evaluator(edit tryout: Tryout, name: Str) -> Int {
@@ -106,7 +116,7 @@ fn enter_evaluator(edit tryout: Tryout, name: Str) -> Int {
 }
 
 fn find_skill(tryout: Tryout, name: Str) -> Int? {
-  tryout.skills.first_where(skill => are_same(skill.name, name))?.id
+  tryout.skills[try find_name(tryout.skills.map(skill => skill.name), name)].id
 }
 
 fn enter_skill(edit tryout: Tryout, name: Str) -> Int {
@@ -114,8 +124,10 @@ fn enter_skill(edit tryout: Tryout, name: Str) -> Int {
 }
 
 // Adds the child or updates their details, and returns their id.
-fn enter_child(edit tryout: Tryout, entry: Entry, shared: Set<Text>) -> Int {
-  if find_child(tryout.players, entry, shared) is some(at) {
+fn enter_child(edit tryout: Tryout, edit named: ByName, entry: Entry, shared: Set<Text>) -> Int {
+  key = key_of(entry.name)
+  edit namesakes = named.get_or_insert(key, [])
+  if find_child(tryout.players, entry, namesakes, shared.has(key)) is some(at) {
     (id, known) = (tryout.players[at].id, copy tryout.players[at].child)
     tryout.describe_player(id, Child {
       ..known,
@@ -132,6 +144,7 @@ fn enter_child(edit tryout: Tryout, entry: Entry, shared: Set<Text>) -> Int {
   }
 
   age = entry.age else fail problem(entry, "{entry.name} is new, and needs an age.")
+  namesakes.push(tryout.players.size)
   tryout.add_player(Child {
     name: entry.name,
     age,
@@ -141,23 +154,19 @@ fn enter_child(edit tryout: Tryout, entry: Entry, shared: Set<Text>) -> Int {
 }
 
 // A child is found by bib, or else by name. It fails rather than give a score to the wrong child.
-fn find_child(players: [Player], entry: Entry, shared: Set<Text>) -> Int? {
+// `namesakes` has the positions of those with the row's name.
+fn find_child(players: [Player], entry: Entry, namesakes: [Size], is_shared: Bool) -> Int? {
   if entry.bib is some(bib) and players.find_where(player => player.child.bib == bib) is some(at) {
-    owner = players[at].child.name
-    if entry.name.is_empty() or are_same(owner, entry.name) { return at }
-    fail problem(entry, "bib {bib} belongs to {owner}, and not to {entry.name}.")
+    if entry.name.is_empty() or namesakes.has(at) { return at }
+    fail problem(entry, "bib {bib} belongs to {players[at].child.name}, and not to {entry.name}.")
   }
 
-  first = try players.find_where(player => is_namesake(player.child, entry))
-  if shared.has(unicode.name_key(entry.name))
-      or players[first + 1..].any(player => is_namesake(player.child, entry)) {
+  possible = namesakes.filter(at => players[at].child.bib is none or entry.bib is none)
+  first = try possible.first()
+  if is_shared or possible.size > 1 {
     needy = if entry.bib is none { "the row" } else { "the one who’s already entered" }
     fail problem(entry, "more than one child is called {entry.name}, so {needy} needs a bib.")
   }
 
   first
-}
-
-fn is_namesake(child: Child, entry: Entry) -> Bool {
-  (child.bib is none or entry.bib is none) and are_same(child.name, entry.name)
 }

@@ -270,3 +270,17 @@ test "an evaluator whose name means something else in a heading keeps their scor
     merge_all([roster, "Name,Evaluator,Score\nAva,{each("Day", "session", "Overall")},6"]).tryout
   expect all_marks(merge_all([scores_csv(tryout)]).tryout) == all_marks(tryout)
 }
+
+test "in an older tryout with two spellings, an evaluator's is followed and a child's isn't guessed" {
+  var tryout = merge_all([roster]).tryout
+  for name in ["D'Arcy", "D’Arcy"] {
+    tryout.add_evaluator(name)
+    tryout.add_player(Child { name, age: 10 })
+  }
+
+  expect lines(merge(tryout, read_sheet("Name,D’Arcy,d'arcy\nAva,4,7")))[0]
+    == "Ava,1,10,yes,7.0,4.0"
+  expect merge(tryout, read_sheet("Name,Gail\nD’Arcy,4")) fails Problem {
+    message: "Row 2: more than one child is called D’Arcy, so the row needs a bib.",
+  }
+}

@@ -4,8 +4,23 @@ import ./marks { Skill }
 import ./sheet { is_reserved }
 import ./tryout { Child, Evaluator, Player, Team }
 
-pub fn are_same(first: Str, second: Str) -> Bool {
-  unicode.name_key(first) == unicode.name_key(second)
+// Capitals, the shape of an apostrophe and the length of a space don't make another name.
+pub fn key_of(name: Str) -> Text {
+  var key = unicode.words(unicode.name_key(name)).join(" ")
+  for curly in ["’", "‘", "ʼ"] {
+    if key.contains(curly) { key = key.replace(curly, "'") }
+  }
+
+  key
+}
+
+pub fn are_same(first: Str, second: Str) -> Bool { key_of(first) == key_of(second) }
+
+// An older tryout may have two spellings of one name, so the one that's spelled alike comes first.
+pub fn find_name(names: [Text], name: Str) -> Size? {
+  if names.find_where(other => other == name) is some(at) { return at }
+  key = key_of(name)
+  names.find_where(other => key_of(other) == key)
 }
 
 // Two children can have the same name, as long as their bibs tell them apart.
@@ -18,13 +33,23 @@ pub fn could_be_confused(first: Child, second: Child) -> Bool {
 
 pub fn child_problem(players: [Player], child: Child, id: Int?) -> Text? {
   if child.name.is_blank() { return "Enter the child’s name." }
-  other =
-    try players.first_where(player => player.id != id and could_be_confused(player.child, child))
+  was = players.first_where(player => player.id == id)?.child
+  other = try players.first_where(player => {
+    player.id != id
+      and could_be_confused(player.child, child)
+      and not (was is some(earlier) and is_old_clash(player.child, earlier, child))
+  })
+
   if child.bib is some(bib) and other.child.bib == bib {
     return "{other.child.name} already has bib {bib}."
   }
 
   "{other.child.name} is already entered. If there are two, give each a bib."
+}
+
+// An older tryout may have two spellings of one name, and no bibs. One has to get a bib first.
+fn is_old_clash(other: Child, was: Child, now: Child) -> Bool {
+  now.name == was.name and could_be_confused(other, was) and (now.bib is none or other.bib is none)
 }
 
 pub fn evaluator_problem(evaluators: [Evaluator], name: Str, id: Int?) -> Text? {
@@ -48,6 +73,7 @@ pub fn skill_problem(skills: [Skill], name: Str, id: Int?) -> Text? {
 
 pub fn team_problem(teams: [Team], name: Str, id: Int?) -> Text? {
   if name.is_blank() { return "Enter the team’s name." }
+  if teams.any(team => team.id == id and team.name == name) { return none }
   other = try teams.first_where(team => team.id != id and are_same(team.name, name))
   "There’s already a team called {other.name}."
 }

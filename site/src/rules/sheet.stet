@@ -3,6 +3,7 @@
 import csv
 import unicode
 import ./marks { overall }
+import ./names { key_of }
 import ./tryout { Age, Bib, Score, Tenths }
 
 pub data Problem { message: Text }
@@ -60,7 +61,7 @@ table role_of(heading: Str) -> Role? {
 }
 
 // A column with this heading isn't read as an evaluator's or a skill's.
-pub fn is_reserved(heading: Str) -> Bool { role_of(unicode.name_key(heading)) is not none }
+pub fn is_reserved(heading: Str) -> Bool { role_of(key_of(heading)) is not none }
 
 // These can mean something else, such as a row's number, so they give way to a plainer heading.
 fn is_vague(heading: Str) -> Bool {
@@ -209,7 +210,7 @@ fn find_roles(headings: [Text], body: [Row], marked_by: Str) -> List<Role> {
 
 // The role that each heading names, if any. Only one column is read for each role.
 fn read_headings(headings: [Text]) -> List<Role?> {
-  keys = headings.map(heading => unicode.name_key(heading))
+  keys = headings.map(heading => key_of(heading))
   plain = keys.filter(key => not is_vague(key)).filter_map(key => role_of(key))
   var roles = List<Role?>()
   for column, key in keys {

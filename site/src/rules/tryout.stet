@@ -2,7 +2,7 @@
 // and placements are always worked out from this, and are never stored.
 import json { Json }
 import ./marks { Marks, Skill, Slot, has_skill, one_score, overall, plain_slot }
-import ./names { are_same }
+import ./names { find_name }
 
 part proofs/tryout
 
@@ -385,7 +385,7 @@ pub proof fn marks_count_as_one_score(tryout: Tryout, child: Size, evaluator_id:
 
 // Returns the day's position, and adds it if it's new.
 pub fn Tryout.enter_day(edit self, name: Str) -> Size {
-  if @days.find_where(day => are_same(day, name)) is some(at) { return at }
+  if find_name(@days, name) is some(at) { return at }
   @days.push(name)
   @days.size - 1
 }

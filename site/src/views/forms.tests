@@ -1,4 +1,5 @@
 import test_tabs { BrowserTab, css, role }
+import ../rules/tryout { Child, Limits, Tryout }
 import ./pages { card, columns, last_toast, open_with, small_tryout }
 
 with test_tabs
@@ -82,4 +83,30 @@ test "teams can be added, reordered and removed" {
   expect tab.texts(css(".tier h2")) == ["Blues", "Golds", "Reds", "Not placed"]
   choose(tab, "Golds", "Remove team")
   expect columns(tab) == ["Ava Ben Flo", "Cy Eve", "Gus Dee"]
+}
+
+test "a tryout that was saved with two spellings of a name opens with both, and each can be edited" {
+  var tryout = Tryout("Spring")
+  for name in ["St Mary's", "St Mary’s"] { tryout.add_team(name, Limits { size: 2 }) }
+
+  for name in ["Bo O'Neil", "Bo O’Neil"] { tryout.add_player(Child { name, age: 10 }) }
+
+  tab = open_with(tryout)
+  expect columns(tab) == ["", "", "Bo O'Neil Bo O’Neil"]
+  choose(tab, "St Mary’s", "Edit name and limits")
+  save(tab, [("Roster size", "3")])
+  expect tab.texts(css(".tier .count")) == ["0 of 2", "0 of 3", "2"]
+
+  tab.click(card("Bo O'Neil"))
+  tab.click("Edit details")
+  save(tab, [("Bib", "1")])
+  tab.click("Close")
+  tab.click(card("Bo O’Neil"))
+  tab.click("Edit details")
+  save(tab, [("Name", "Bo O'Neil")])
+  expect problem(tab) == "Bo O'Neil is already entered. If there are two, give each a bib."
+  save(tab, [("Name", "Bo O’Neil"), ("Bib", "1")])
+  expect problem(tab) == "Bo O'Neil already has bib 1."
+  save(tab, [("Bib", "2")])
+  expect tab.count(css("form .alert")) == 0 and not tab.is_visible("Save")
 }

@@ -288,3 +288,13 @@ test "a pair that a corrected age splits is told of, and shown as apart" {
   expect last_toast(tab).starts_with("The pin no longer fits for Ed.")
   expect columns(tab) == proposed and pinned(tab) == "Bo" and tags(tab) == apart
 }
+
+test "a partner is found however their apostrophes and spaces are typed" {
+  var tryout = seven_children()
+  enter(edit tryout, "Jo O'Neil", 10, [1.0])
+  tab = open_with(tryout)
+  tab.click(card("Bo"))
+  tab.type("Goes with", "jo  o’neil")
+  tab.press(each("tab", "enter"))
+  expect tags(tab) == ["Bo: Apart from Jo O'Neil", "Jo O'Neil: Apart from Bo"]
+}

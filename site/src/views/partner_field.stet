@@ -1,7 +1,6 @@
 import text_search
-import unicode
 import widgets/combobox
-import ../rules/names { are_same }
+import ../rules/names { find_name, key_of }
 import ../rules/tryout { Player }
 import ../state
 
@@ -15,7 +14,7 @@ pub view PartnerField(player: Player) {
 
   live offered = choices_for(state.tryout.players, player.id)
   live chosen = @offered.first_where(choice => choice.id == player.goes_with) else nobody
-  live matches = matching(@offered, unicode.name_key(@typed else ""))
+  live matches = matching(@offered, key_of(@typed else ""))
 
   fn choose(choice: Choice) {
     @typed = none
@@ -27,7 +26,7 @@ pub view PartnerField(player: Player) {
     text = copy (@typed else return)
     @typed = none
     if text.is_blank() { return choose(nobody) }
-    choose(copy (@offered.first_where(choice => are_same(choice.label, text)) else return))
+    choose(copy @offered[find_name(@offered.map(choice => choice.label), text) else return])
   }
 
   <label>
@@ -52,26 +51,26 @@ pub view PartnerField(player: Player) {
 fn choices_for(players: [Player], id: Int) -> List<Choice> {
   var counts = Map<Text, Int>()
   for player in players {
-    counts.get_or_insert(unicode.name_key(player.child.name), 0) += 1
+    counts.get_or_insert(key_of(player.child.name), 0) += 1
   }
 
   free = players.filter(other => other.can_go_with(id)).map(other => {
     name = other.child.name
-    bib = if counts[unicode.name_key(name)] > 1 { other.child.bib } else { none }
+    bib = if counts[key_of(name)] > 1 { other.child.bib } else { none }
     Choice { id: other.id, label: bib.map(number => "{name} (bib {number})") else name }
   })
 
-  [nobody] + free.sorted_by(choice => unicode.name_key(choice.label))
+  [nobody] + free.sorted_by(choice => key_of(choice.label))
 }
 
 // Enter picks the first, so the names that begin with what was typed lead.
 fn matching(choices: [Choice], typed: Str) -> List<Choice> {
   choices
     .filter(choice => {
-      key = unicode.name_key(choice.label)
+      key = key_of(choice.label)
 
       // A search for Bo mustn't end a pair.
       if choice == nobody { key.starts_with(typed) } else { text_search.contains(key, typed) }
     })
-    .sorted_by(choice => not unicode.name_key(choice.label).starts_with(typed))
+    .sorted_by(choice => not key_of(choice.label).starts_with(typed))
 }
