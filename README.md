@@ -41,6 +41,9 @@ but the untouched sample is replaced.
 - **A tryout that was saved with two spellings** of one name keeps both. If they're children, they're
   namesakes, so a row for either needs a bib. If they're evaluators, skills or days, the one that's
   spelled exactly alike is used, or else the first.
+- **Exact names.** Such a tryout's scores download with an empty `Exact names` column, so that they
+  import as they were. In a sheet with that heading, apostrophes and spaces count, and the preview
+  says so.
 
 ## Marks, skills and days
 

@@ -1,7 +1,7 @@
 // Writes the rosters and the scores as CSV files for a spreadsheet.
 import csv
 import ./marks { Slot, days_of, overall }
-import ./names { are_same }
+import ./names { are_same, could_be_confused, key_of }
 import ./sheet { is_reserved }
 import ./standings { Standings }
 import ./tryout { Child, Score, Tryout }
@@ -39,12 +39,27 @@ pub fn rosters_csv(standings: Standings) -> Text {
 
 // An import reads either layout, so this also serves as a blank sheet to fill in.
 pub fn scores_csv(tryout: Tryout) -> Text {
+  if needs_exact_names(tryout) { return by_skill(tryout, ["Exact names"]) }
+
   // A column for an evaluator called Day or Overall wouldn't be read back as theirs.
   is_misread = tryout.evaluators.any(
     evaluator => is_reserved(evaluator.name) or are_same(evaluator.name, overall.name)
   )
   has_breakdowns = tryout.players.any(player => not player.breakdowns.is_empty())
   if has_breakdowns or is_misread { by_skill(tryout) } else { by_evaluator(tryout) }
+}
+
+// An older tryout may have two spellings of one name, which an import would take for one.
+fn needs_exact_names(tryout: Tryout) -> Bool {
+  children = tryout.players.map(player => player.child)
+  lists = [
+    tryout.evaluators.map(evaluator => evaluator.name),
+    tryout.skills.map(skill => skill.name),
+    tryout.days,
+  ]
+
+  lists.any(names => Set.of(names.map(name => key_of(name))).size < names.size)
+    or any at, child in children { children[..at].any(other => could_be_confused(other, child)) }
 }
 
 fn score_cell(score: Score?) -> Text { score.map(given => "{given}") else "" }
@@ -60,10 +75,11 @@ fn by_evaluator(tryout: Tryout) -> Text {
   "{byte_order_mark}{writer.take_text()}"
 }
 
-// There's a row for each child, evaluator and day.
-fn by_skill(tryout: Tryout) -> Text {
+// There's a row for each child, evaluator and day. The `extra` headings have no cells below them.
+fn by_skill(tryout: Tryout, extra: [Text] = []) -> Text {
   var writer = csv.Writer.for_people(',')
-  writer.write_row(child_headings + ["Evaluator", "Day"] + tryout.skills.map(skill => skill.name))
+  skills = tryout.skills.map(skill => skill.name)
+  writer.write_row(child_headings + ["Evaluator", "Day"] + skills + extra)
   for player in tryout.players {
     if player.scores.is_empty() {
       writer.write_row(child_cells(player.child) + ["", ""] + tryout.skills.map(_ => Text("")))

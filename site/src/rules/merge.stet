@@ -16,24 +16,27 @@ pub fn merge(tryout: Tryout, sheet: Sheet) -> Merged fails Problem {
   var merged = Merged { tryout }
   var listed = Set<(Int, Text?)>(), marked = Set<(Int, Int, Slot)>()
   var player_ids = List<Int>()
-  var named = by_name(tryout.players)
-  shared = shared_names(tryout.players, sheet.entries)
+  is_exact = sheet.is_exact
+  var named = by_name(tryout.players, is_exact)
+  shared = shared_names(tryout.players, sheet)
   for entry in sheet.entries {
-    player_id = enter_child(edit merged.tryout, edit named, entry, shared)
+    key = key_of(entry.name, is_exact)
+    player_id =
+      enter_child(edit merged.tryout, entry, edit named.get_or_insert(key, []), shared.has(key))
     player_ids.push(player_id)
     for_day = entry.day.map(day => " for {day}") else ""
-    if not listed.add((player_id, entry.day.map(day => key_of(day))))
+    if not listed.add((player_id, entry.day.map(day => key_of(day, is_exact))))
         and not sheet.has_evaluator_per_row {
       fail problem(entry, "this child is listed twice{for_day}. If there are two, give each a bib.")
     }
 
     for mark in entry.marks {
-      skill = enter_skill(edit merged.tryout, mark.skill)
+      skill = enter_skill(edit merged.tryout, mark.skill, is_exact)
       if mark.evaluator.is_empty() { continue }
       if not sheet.has_evaluator_per_row { check_heading(merged.tryout, mark.evaluator) }
-      evaluator_id = enter_evaluator(edit merged.tryout, mark.evaluator)
+      evaluator_id = enter_evaluator(edit merged.tryout, mark.evaluator, is_exact)
       score = mark.score else continue
-      slot = Slot { skill, day: entry.day.map(day => merged.tryout.enter_day(day)) }
+      slot = Slot { skill, day: entry.day.map(day => merged.tryout.enter_day(day, is_exact)) }
       if not marked.add((player_id, evaluator_id, slot)) {
         noun = if skill == overall.id { "scores" } else { "{mark.skill} marks" }
         fail problem(entry, "{mark.evaluator} has two {noun} for this child{for_day}.")
@@ -78,21 +81,21 @@ fn check_details(child: Child, entry: Entry) {
 }
 
 // The children's positions, under the keys of their names.
-type ByName = Map<Text, List<Size>>
-
-fn by_name(players: [Player]) -> ByName {
-  var named: ByName = Map()
-  for at, player in players { named.get_or_insert(key_of(player.child.name), []).push(at) }
+fn by_name(players: [Player], is_exact: Bool) -> Map<Text, List<Size>> {
+  var named = Map<Text, List<Size>>()
+  for at, player in players {
+    named.get_or_insert(key_of(player.child.name, is_exact), []).push(at)
+  }
 
   named
 }
 
 // The keys of the names that go with more than one bib, in the tryout or anywhere in the sheet.
-fn shared_names(players: [Player], entries: [Entry]) -> Set<Text> {
+fn shared_names(players: [Player], sheet: Sheet) -> Set<Text> {
   known = players.map(player => (player.child.name, player.child.bib))
   var bibs = Map<Text, Bib>(), shared = Set<Text>()
-  for (name, given) in known + entries.map(entry => (entry.name, entry.bib)) {
-    (key, bib) = (key_of(name), given else continue)
+  for (name, given) in known + sheet.entries.map(entry => (entry.name, entry.bib)) {
+    (key, bib) = (key_of(name, sheet.is_exact), given else continue)
     if bibs.get_or_insert(key, bib) != bib { shared.add(key) }
   }
 
@@ -107,27 +110,33 @@ pub fn adds_evaluator(tryout: Tryout, column: ScoreColumn) -> Bool {
   find_evaluator(tryout, column.heading) is none
 }
 
-fn find_evaluator(tryout: Tryout, name: Str) -> Int? {
-  tryout.evaluators[try find_name(tryout.evaluators.map(evaluator => evaluator.name), name)].id
+fn find_evaluator(tryout: Tryout, name: Str, is_exact: Bool = false) -> Int? {
+  tryout.evaluators[
+    try find_name(tryout.evaluators.map(evaluator => evaluator.name), name, is_exact)
+  ].id
 }
 
-fn enter_evaluator(edit tryout: Tryout, name: Str) -> Int {
-  find_evaluator(tryout, name) else tryout.add_evaluator(name)
+fn enter_evaluator(edit tryout: Tryout, name: Str, is_exact: Bool) -> Int {
+  find_evaluator(tryout, name, is_exact) else tryout.add_evaluator(name)
 }
 
-fn find_skill(tryout: Tryout, name: Str) -> Int? {
-  tryout.skills[try find_name(tryout.skills.map(skill => skill.name), name)].id
+fn find_skill(tryout: Tryout, name: Str, is_exact: Bool = false) -> Int? {
+  tryout.skills[try find_name(tryout.skills.map(skill => skill.name), name, is_exact)].id
 }
 
-fn enter_skill(edit tryout: Tryout, name: Str) -> Int {
-  find_skill(tryout, name) else tryout.add_skill(name)
+fn enter_skill(edit tryout: Tryout, name: Str, is_exact: Bool) -> Int {
+  find_skill(tryout, name, is_exact) else tryout.add_skill(name)
 }
 
-// Adds the child or updates their details, and returns their id.
-fn enter_child(edit tryout: Tryout, edit named: ByName, entry: Entry, shared: Set<Text>) -> Int {
-  key = key_of(entry.name)
-  edit namesakes = named.get_or_insert(key, [])
-  if find_child(tryout.players, entry, namesakes, shared.has(key)) is some(at) {
+// Adds the child or updates their details, and returns their id. `namesakes` has the positions of
+// those with the row's name.
+fn enter_child(
+  edit tryout: Tryout,
+  entry: Entry,
+  edit namesakes: List<Size>,
+  is_shared: Bool,
+) -> Int {
+  if find_child(tryout.players, entry, namesakes, is_shared) is some(at) {
     (id, known) = (tryout.players[at].id, copy tryout.players[at].child)
     tryout.describe_player(id, Child {
       ..known,
@@ -154,7 +163,6 @@ fn enter_child(edit tryout: Tryout, edit named: ByName, entry: Entry, shared: Se
 }
 
 // A child is found by bib, or else by name. It fails rather than give a score to the wrong child.
-// `namesakes` has the positions of those with the row's name.
 fn find_child(players: [Player], entry: Entry, namesakes: [Size], is_shared: Bool) -> Int? {
   if entry.bib is some(bib) and players.find_where(player => player.child.bib == bib) is some(at) {
     if entry.name.is_empty() or namesakes.has(at) { return at }

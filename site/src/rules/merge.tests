@@ -3,7 +3,7 @@ import ./export { scores_csv }
 import ./helpers { Mark, grid_of, tryout_of }
 import ./marks { Slot, plain_slot }
 import ./sheet { read_sheet, score_columns }
-import ./tryout { Score }
+import ./tryout { Score, Tenths }
 
 fn merge_all(texts: [Str]) -> Merged {
   var merged = Merged { tryout: Tryout("Test") }
@@ -278,9 +278,51 @@ test "in an older tryout with two spellings, an evaluator's is followed and a ch
     tryout.add_player(Child { name, age: 10 })
   }
 
-  expect lines(merge(tryout, read_sheet("Name,D’Arcy,d'arcy\nAva,4,7")))[0]
-    == "Ava,1,10,yes,7.0,4.0"
+  expect lines(merge(tryout, read_sheet("Name,D’Arcy,d'arcy\nAva,4,7")))[..2]
+    == ["Ava,1,10,yes,D'Arcy,,7.0", "Ava,1,10,yes,D’Arcy,,4.0"]
   expect merge(tryout, read_sheet("Name,Gail\nD’Arcy,4")) fails Problem {
     message: "Row 2: more than one child is called D’Arcy, so the row needs a bib.",
   }
+}
+
+type Kind = child | evaluator | skill | day
+
+// One kind has these two names, which a form or a sheet may not allow today. Each mark is
+// different.
+fn with_names(kind: Kind, odd: [Text]) -> Tryout {
+  var tryout = Tryout("Test"), units = 10
+  names = Map.of(Kind.all, other => (other, if other == kind { odd.list() } else { ["A", "B"] }))
+  for name in names[Kind.child] { tryout.add_player(Child { name, age: 10 }) }
+
+  evaluators = names[Kind.evaluator].map(name => tryout.add_evaluator(name))
+  skills = names[Kind.skill].map(name => tryout.add_skill(name))
+  days = names[Kind.day].map(name => tryout.enter_day(name, is_exact: true))
+  for id in tryout.players.map(player => player.id) {
+    for evaluator in evaluators {
+      for slot in skills.flat_map(skill => days.map(day => Slot { skill, day })) {
+        tryout.set_mark(id, evaluator, slot, Tenths.units(units))
+        units += 1
+      }
+    }
+  }
+
+  tryout
+}
+
+fn expect_download_imports(tryout: Tryout) {
+  sheet = read_sheet(scores_csv(tryout))
+  imported = merge(Tryout("Test"), sheet).tryout
+  expect imported.players.map(player => player.child) == tryout.players.map(player => player.child)
+  expect all_marks(imported) == all_marks(tryout) and all_marks(tryout).size == 16
+  expect merge(tryout, sheet).tryout == tryout
+}
+
+test "the scores of an older tryout with two spellings of a name import as they were" {
+  spellings: List<Text> = each(["D'Arcy", "D’Arcy"], ["Ann Li", "Ann  Li"])
+  expect_download_imports(with_names(each(Kind.all), spellings))
+}
+
+test "only a download that needs it asks for exact names" {
+  expect not read_sheet(scores_csv(with_names(each(Kind.all), ["D'Arcy", "Ann Li"]))).is_exact
+  expect not read_sheet(scores_csv(merge_all(["Name,Bib,Age\nSam,1,10\nSam,2,10"]).tryout)).is_exact
 }

@@ -4,8 +4,10 @@ import ./marks { Skill }
 import ./sheet { is_reserved }
 import ./tryout { Child, Evaluator, Player, Team }
 
-// Capitals, the shape of an apostrophe and the length of a space don't make another name.
-pub fn key_of(name: Str) -> Text {
+// Capitals, the shape of an apostrophe and the length of a space don't make another name. With
+// `is_exact`, only capitals are overlooked.
+pub fn key_of(name: Str, is_exact: Bool = false) -> Text {
+  if is_exact { return unicode.name_key(name) }
   var key = unicode.words(unicode.name_key(name)).join(" ")
   for curly in ["’", "‘", "ʼ"] {
     if key.contains(curly) { key = key.replace(curly, "'") }
@@ -17,10 +19,10 @@ pub fn key_of(name: Str) -> Text {
 pub fn are_same(first: Str, second: Str) -> Bool { key_of(first) == key_of(second) }
 
 // An older tryout may have two spellings of one name, so the one that's spelled alike comes first.
-pub fn find_name(names: [Text], name: Str) -> Size? {
+pub fn find_name(names: [Text], name: Str, is_exact: Bool = false) -> Size? {
   if names.find_where(other => other == name) is some(at) { return at }
-  key = key_of(name)
-  names.find_where(other => key_of(other) == key)
+  key = key_of(name, is_exact)
+  names.find_where(other => key_of(other, is_exact) == key)
 }
 
 // Two children can have the same name, as long as their bibs tell them apart.

@@ -25,6 +25,8 @@ pub data Entry {
 pub data Sheet {
   entries: List<Entry> = [],
   has_evaluator_per_row: Bool,
+  // It has an "Exact names" column, as a download does if its names would be misread without one.
+  is_exact: Bool,
   // The headings of the columns that hold nothing that we use.
   skipped: List<Text> = [],
   zeros: Int = 0,
@@ -42,6 +44,7 @@ type Role =
   | day
   | score
   | marks
+  | exact_names
   | skipped
 
 table role_of(heading: Str) -> Role? {
@@ -55,6 +58,7 @@ table role_of(heading: Str) -> Role? {
   "evaluator"                      => :evaluator
   "day" or "session"               => :day
   "score"                          => :score
+  "exact names"                    => :exact_names
   "" or "id" or "grade" or "notes" or "comments" or "team" => :skipped
   "average" or "avg" or "plain average" or "total" or "rank" or "rating" => :skipped
   else                             => none
@@ -109,7 +113,11 @@ pub fn read_sheet(text: Str, left_out: [Int] = [], marked_by: Str = "", day: Str
   var roles = find_roles(headings, body, marked_by)
   for column in left_out { roles[column] = :skipped }
 
-  var sheet = Sheet { has_evaluator_per_row: has_evaluator(roles.has(:evaluator), marked_by) }
+  var sheet = Sheet {
+    has_evaluator_per_row: has_evaluator(roles.has(:evaluator), marked_by),
+    is_exact: roles.has(:exact_names),
+  }
+
   has_scores = roles.has(:score) or roles.has(:marks)
   for column, role in roles {
     if role != :skipped and (role != :evaluator or has_scores) { continue }

@@ -384,8 +384,8 @@ pub proof fn marks_count_as_one_score(tryout: Tryout, child: Size, evaluator_id:
 }
 
 // Returns the day's position, and adds it if it's new.
-pub fn Tryout.enter_day(edit self, name: Str) -> Size {
-  if find_name(@days, name) is some(at) { return at }
+pub fn Tryout.enter_day(edit self, name: Str, is_exact: Bool = false) -> Size {
+  if find_name(@days, name, is_exact) is some(at) { return at }
   @days.push(name)
   @days.size - 1
 }

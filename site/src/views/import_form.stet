@@ -93,6 +93,10 @@ fn describe(start: Tryout, sheet: Sheet, merged: Merged) -> List<Text> {
     lines.push("{sheet.zeros.with_noun("zero is", "zeros are")} read as not seen.")
   }
 
+  if sheet.is_exact {
+    lines.push("Names are taken as they’re spelled, since there’s an “Exact names” column.")
+  }
+
   if not sheet.skipped.is_empty() {
     lines.push("Skipped columns: {words.listed(sheet.skipped)}.")
   }
