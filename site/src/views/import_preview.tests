@@ -27,3 +27,26 @@ test "a curly apostrophe or a doubled space doesn't make a second child" {
   tab.click("Import")
   expect columns(tab) == ["Bo O'Neil Cy", "Ann Li", ""]
 }
+
+fn warnings(tab: BrowserTab) -> List<Text> { tab.texts(css("form .alert.warning li")) }
+
+const two_anns = "There would be two children called Ann Li, with bibs 1 and 11."
+
+test "a known name with a new bib is a new child, and the preview warns of it" {
+  tab = open_with(two_teams())
+  import_sheet(tab, ["Name,Bib,Age,Gail", "Ann Li,1,10,9"])
+  paste(tab, ["Name,Bib,Age,Gail", "Ann Li,11,10,7"])
+  expect warnings(tab) == [two_anns]
+  tab.click("Import")
+  expect columns(tab) == ["Ann Li Ann Li", "", ""]
+}
+
+test "namesakes in one sheet are warned of only while they're new" {
+  tab = open_with(two_teams())
+  for count in [1, 0] {
+    paste(tab, ["Name,Bib,Age,Gail", "Ann Li,1,10,9", "Ann Li,11,10,7"])
+    expect warnings(tab) == List.filled(count, Text(two_anns))
+    tab.click("Import")
+    expect columns(tab) == ["Ann Li Ann Li", "", ""]
+  }
+}
