@@ -1,3 +1,4 @@
+import random { Rng }
 import test_tabs { BrowserTab, css, open_tab, wait }
 import ../rules/tryout { Age, Bib, Child, Tryout }
 import ./pages { columns, enter, go_to, open_with, rated, skills_tryout, small_tryout, two_days }
@@ -217,4 +218,42 @@ test "a volunteer's own sheet is refused until it's said who marked it" {
   go_to(tab, "Evaluators")
   expect tab.texts(css(".who b")) == ["Gail", "Stan"]
   expect tab.texts(css(".verdict")) == ["marks 1.0 high", "marks 1.0 low"]
+}
+
+// The first three are one name.
+const spellings: List<Text> = ["Bo O'Neil", "Bo O’Neil", "bo  o'neil", "Ann Li"]
+
+fn draw_sheet(edit rng: Rng) -> Text {
+  rows = List.filled_by(rng.between(1, 3), at => {
+    bib = if rng.chance(0.3) { "" } else { "{rng.between(71, 76)}" }
+    "{spellings[rng.below(4)]},{bib},10,Coach {at},5"
+  })
+
+  "Name,Bib,Age,Evaluator,Score{if rng.chance(0.2) { ",Exact names" } else { "" }}\n{rows.join("\n")}"
+}
+
+test "an import adds a child with another's name only if the preview gives the name and the bibs" {
+  var rng = random.new(1), doubled = 0
+  for _ in 0..500 {
+    var tryout = Tryout("Test")
+    for _ in 0..3 {
+      :ready(merged, lines) = try_import(draw_sheet(edit rng), tryout, false) else continue
+      children = merged.tryout.players.map(player => player.child)
+      for is_ann in [true, false] {
+        namesakes = children.filter(child => (child.name == "Ann Li") == is_ann)
+        were = tryout.players.count(player => (player.child.name == "Ann Li") == is_ann)
+        first = namesakes.first() else continue
+        told = lines.filter(line => line.contains("called {first.name}"))
+        expect told.size == if namesakes.size > max(were, 1) { 1 } else { 0 }
+        for line in told {
+          expect namesakes.all(child => line.contains(child.bib.map(bib => "{bib}") else "none"))
+          doubled += 1
+        }
+      }
+
+      tryout = merged.tryout
+    }
+  }
+
+  expect doubled >= 200
 }
