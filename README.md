@@ -38,6 +38,8 @@ but the untouched sample is replaced.
 - **Names match** whatever their capitals. Straight and curly apostrophes are the same, and so is any
   run of spaces. That goes for children, evaluators, skills, days, teams and headings, in a sheet or
   a form, and the first spelling stays. Any other misspelling, even a missing accent, is a new child.
+- **A known name with a new bib** is a new child, since namesakes exist. The preview warns of each new
+  child who shares a name, and gives the bibs. If the one who's entered has no bib, it becomes theirs.
 - **A tryout that was saved with two spellings** of one name keeps both. If they're children, they're
   namesakes, so a row for either needs a bib. If they're evaluators, skills or days, the one that's
   spelled exactly alike is used, or else the first.

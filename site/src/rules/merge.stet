@@ -80,6 +80,14 @@ fn check_details(child: Child, entry: Entry) {
   }
 }
 
+// Each set of children with one name, if any of them is after the first `known`.
+pub fn new_namesakes(players: [Player], known: Size) -> List<List<Child>> {
+  by_name(players, false)
+    .values()
+    .filter(positions => positions.size > 1 and positions.any(at => at >= known))
+    .map(positions => positions.map(at => players[at].child))
+}
+
 // The children's positions, under the keys of their names.
 fn by_name(players: [Player], is_exact: Bool) -> Map<Text, List<Size>> {
   var named = Map<Text, List<Size>>()

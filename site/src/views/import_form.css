@@ -23,3 +23,9 @@ fieldset label {
   border-radius: var(--radius);
   background: color-mix(in oklab, var(--primary) 10%, transparent);
 }
+
+.warnings {
+  margin: 0;
+  padding: 0;
+  list-style: none;
+}

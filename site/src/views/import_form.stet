@@ -2,7 +2,7 @@
 import icons { Icon }
 import uploads
 import ../rules/marks { overall }
-import ../rules/merge { Merged, adds_evaluator, merge }
+import ../rules/merge { Merged, adds_evaluator, merge, new_namesakes }
 import ../rules/sheet { ScoreColumn, Sheet, has_evaluator_column, read_sheet, score_columns }
 import ../rules/tryout { Child, Tryout }
 import ../state
@@ -14,7 +14,7 @@ import ./words
 const example = "Name, Bib, Age, Goalkeeper, Dana, Walt\nMaya Okafor, 1, 11, , 8, 6.5\nLeo Brandt, 2, 10, yes, , 7"
 const usual_roster = 12
 
-type Outcome = nothing | problem(Text) | ready(Merged, List<Text>)
+type Outcome = nothing | problem(Text) | ready(Merged, findings: List<Text>, warnings: List<Text>)
 
 // The columns that are skills, or would each become a new evaluator.
 fn columns_to_tick(
@@ -55,7 +55,14 @@ fn try_import(
   }
 
   findings = describe(start, sheet, merged)
-  :ready(merged, findings)
+  warnings = new_namesakes(merged.tryout.players, start.players.size).map(namesake_warning)
+  :ready(merged, findings, warnings)
+}
+
+fn namesake_warning(namesakes: List<Child>) -> Text {
+  count = if namesakes.size == 2 { "two" } else { "{namesakes.size}" }
+  bibs = namesakes.map(child => child.bib.map(bib => "{bib}") else "none")
+  "There would be {count} children called {namesakes[0].name}, with bibs {words.listed(bibs)}."
 }
 
 fn describe(start: Tryout, sheet: Sheet, merged: Merged) -> List<Text> {
@@ -153,7 +160,7 @@ pub view ImportForm(on.close) {
     match @outcome {
       :nothing => @notice = "Paste some cells or choose a file first."
       :problem(_) => {}
-      :ready(merged, _) => {
+      :ready(merged, _, _) => {
         state.replace(merged.tryout, news: "The sheet is imported.", is_same: not @starts_afresh)
         on.close()
       }
@@ -226,7 +233,14 @@ pub view ImportForm(on.close) {
         }
       </fieldset>
     }
-    if @outcome is :ready(_, findings) {
+    if @outcome is :ready(_, findings, warnings) {
+      if not warnings.is_empty() {
+        <div class="alert warning">
+          <ul class="warnings">
+            for line in warnings { <li>{line}</li> }
+          </ul>
+        </div>
+      }
       <ul class="findings">
         for line in findings { <li>{line}</li> }
       </ul>

@@ -57,7 +57,7 @@ test "the preview names a child who's already entered if and only if a detail ch
   id = tryout.add_player(known)
 
   cells = "Name,Bib,Age,GK\nZed,{each("", "7")},{each("", "10", "11")},{each("", "yes", "no")}"
-  :ready(merged, findings) = try_import(cells, tryout, false) else panic("the sheet is sound")
+  :ready(merged, findings, _) = try_import(cells, tryout, false) else panic("the sheet is sound")
   expect findings.any(line => line.contains("Zed")) == (merged.tryout.player(id)?.child != known)
 }
 
@@ -237,7 +237,7 @@ test "an import adds a child with another's name only if the preview gives the n
   for _ in 0..500 {
     var tryout = Tryout("Test")
     for _ in 0..3 {
-      :ready(merged, lines) = try_import(draw_sheet(edit rng), tryout, false) else continue
+      :ready(merged, _, lines) = try_import(draw_sheet(edit rng), tryout, false) else continue
       children = merged.tryout.players.map(player => player.child)
       for is_ann in [true, false] {
         namesakes = children.filter(child => (child.name == "Ann Li") == is_ann)
