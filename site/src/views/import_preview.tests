@@ -4,12 +4,12 @@ import ./pages { columns, open_with, two_teams }
 
 with test_tabs
 
-fn paste(tab: BrowserTab, lines: [Str]) {
+fn paste(tab: BrowserTab, lines: [Text]) {
   tab.click("Import a sheet")
   tab.paste("Paste the cells here", lines.join("\n"))
 }
 
-fn import_sheet(tab: BrowserTab, lines: [Str]) {
+fn import_sheet(tab: BrowserTab, lines: [Text]) {
   paste(tab, lines)
   tab.click("Import")
 }
@@ -49,4 +49,40 @@ test "namesakes in one sheet are warned of only while they're new" {
     tab.click("Import")
     expect columns(tab) == ["Ann Li Ann Li", "", ""]
   }
+}
+
+fn with_notes(notes: [Str], separator: Str) -> List<Text> {
+  rows = List.filled_by(4, at => "{["Ann,10,9", "Bo,10,7", "Cy,10,8", "Di,10,4"][at]},{notes[at]}")
+  (["Name,Age,Gail,Notes"] + rows).map(row => row.replace(",", separator))
+}
+
+const dittos = ["fast", `"`, `"`, "slow"]
+
+test "between tabs, quotation marks in the notes lose no child" {
+  notes = each(dittos, [`"fast`, "ok", `tall 5'2"`, "slow"], ["\"fast\nand tall\"", "", "", ""])
+  tab = open_with(two_teams())
+  paste(tab, with_notes(notes, "\t"))
+  expect findings(tab)[0] == "4 new children and 4 scores." and warnings(tab).is_empty()
+  tab.click("Import")
+  expect columns(tab) == ["Ann Cy", "Bo Di", ""]
+}
+
+test "between commas, the preview names a row where a cell runs over several lines" {
+  tab = open_with(two_teams())
+  paste(tab, with_notes(dittos, ","))
+  expect warnings(tab) == [
+    "A cell in row 3 runs over several lines. If that’s from a ditto mark or a stray quotation mark, take it out, or the rows inside the cell are lost.",
+  ]
+}
+
+fn refusal(tab: BrowserTab) -> Text { tab.texts(css("form .alert.danger")).join("") }
+
+test "ditto marks for an evaluator and a day are refused" {
+  separator = each("\t", ",")
+  lines = ["Name,Age,Evaluator,Day,Score", "Ann,10,Gail,Sat,9", `Bo,10,",",7`]
+  tab = open_with(two_teams())
+  import_sheet(tab, lines.map(line => line.replace(",", separator)))
+  expect refusal(tab)
+    == "Row 3: there’s a ditto mark under “Evaluator”. Write out what it stands for."
+  expect columns(tab) == ["", "", ""]
 }
