@@ -162,3 +162,24 @@ test "a sheet needs headings" {
 }
 
 test "no text makes the reader panic" (rows: Text) { _ = problem("Name,Age,Bib,Gail\n{rows}") }
+
+test "a ditto mark in any column that's read is refused with its row, and changes nothing in another" {
+  (separator, ditto) = each(("\t", `"`), ("\t", "”"), (",", "“"), (",", `""""`), (";", "\u{3003}"))
+  headings = each(
+    "Name,Bib,Age,Position,Evaluator,Day,Score,Notes",
+    "Surname,First name,Age,GK,Session,Team,Gail,Notes",
+  )
+    .split(',')
+    .list()
+  cells: List<Text> = ["Ava", "1", "10", "no", "Stan", "Sat", "7", "fast"]
+  (first, second) = (each(0..8), each(0..8))
+  dittoed =
+    List.filled_by(8, at => if at == first or at == second { Text(ditto) } else { cells[at] })
+  top = "{headings.join(separator)}\n{cells.join(separator)}"
+  text = "{top}\n{dittoed.join(separator)}"
+  if [first, second].all(at => headings[at] is "Notes" | "Team") {
+    expect read_sheet(text) == read_sheet("{top}\n{cells.join(separator)}")
+  } else {
+    expect problem(text).starts_with("Row 3: there’s a ditto mark")
+  }
+}

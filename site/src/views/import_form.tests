@@ -257,3 +257,54 @@ test "an import adds a child with another's name only if the preview gives the n
 
   expect doubled >= 200
 }
+
+// What a volunteer might write, and then what a spreadsheet would make of some of it.
+const notes: List<Text> = [
+  "", "ok", `"`, `" `, `"fast`, `tall 5'2"`, `"Speedy" again`, `""`, "fast, tall", `"fast, tall`,
+  "\"fast\nand tall\"", `""""`, `"said ""no"""`,
+]
+
+// Each row has a note before the score, and two after it.
+fn draw_noted_rows(edit rng: Rng, separator: Str) -> List<Text> {
+  List.filled_by(rng.between(1, 5), at => {
+    [a, b, c] = [0; 3].map(_ => if rng.chance(0.6) { "" } else { notes[rng.below(notes.size)] })
+      else panic("there are three")
+    ["Child {at}", "10", a, "{at + 1}", b, c].join(separator)
+  })
+}
+
+fn import_noted(rows: [Text], separator: Str, ending: Str) -> Outcome {
+  headings = "Name,Age,Notes,Gail,Comments,Team".replace(",", separator)
+  try_import("{headings}{ending}{rows.join(ending)}", Tryout("Test"), false)
+}
+
+test "between tabs, every child and score is read, whatever is in the notes" {
+  var rng = random.new(1)
+  ending = each("\n", "\r\n", "\r")
+  for _ in 0..1000 {
+    rows = draw_noted_rows(edit rng, "\t")
+    :ready(merged, _, warnings) = import_noted(rows, "\t", ending) else panic("refused: {rows}")
+    found = merged.tryout.players.map(player => "{player.child.name}: {player.average() else 0.0}")
+    expect found == List.filled_by(rows.size, at => "Child {at}: {at + 1}") and warnings.is_empty()
+  }
+}
+
+test "between other separators, a row is lost only if the preview names the row that took it in" {
+  var rng = random.new(1), lost = 0
+  separator = each(",", ";", "|")
+  for _ in 0..3000 {
+    rows = draw_noted_rows(edit rng, separator)
+    :ready(merged, _, warnings) = import_noted(rows, separator, "\n") else continue
+    var read = 0
+    for at in 0..rows.size {
+      if merged.tryout.players.any(player => player.child.name == "Child {at}") {
+        read += 1
+      } else {
+        expect warnings.any(line => line.replace(",", "").contains(" {read + 1} "))
+        lost += 1
+      }
+    }
+  }
+
+  expect lost >= 20
+}
