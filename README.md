@@ -43,9 +43,15 @@ but the untouched sample is replaced.
 - **A tryout that was saved with two spellings** of one name keeps both. If they're children, they're
   namesakes, so a row for either needs a bib. If they're evaluators, skills or days, the one that's
   spelled exactly alike is used, or else the first.
-- **Exact names.** Such a tryout's scores download with an empty `Exact names` column, so that they
-  import as they were. In a sheet with that heading, apostrophes and spaces count, and the preview
-  says so.
+- **Where tabs separate the cells,** a quoted cell never takes in a tab. Those quotation marks are just
+  text. Lines between two marks with no tab among them are still one cell.
+- **With other separators** nobody can tell, so the preview names each row where a cell runs over
+  several lines. Importing anyway loses any rows inside that cell. A mark that's never closed gets the
+  sheet refused.
+- **A lone ditto mark,** straight or curly, is refused in a column that's read, naming the row.
+- **Exact names.** If a tryout has two spellings of a name, or a name that's a ditto mark, its scores
+  download with an empty `Exact names` column, so that they import as they were. In a sheet with that
+  heading, names are taken as they're spelled, apart from capitals, and the preview says so.
 
 ## Marks, skills and days
 

@@ -2,6 +2,7 @@
 import csv
 import ./marks { Slot, days_of, overall }
 import ./names { are_same, could_be_confused, key_of }
+import ./quotes { is_ditto }
 import ./sheet { is_reserved }
 import ./standings { Standings }
 import ./tryout { Child, Score, Tryout }
@@ -49,7 +50,8 @@ pub fn scores_csv(tryout: Tryout) -> Text {
   if has_breakdowns or is_misread { by_skill(tryout) } else { by_evaluator(tryout) }
 }
 
-// An older tryout may have two spellings of one name, which an import would take for one.
+// An older tryout may have two spellings of one name, which an import would take for one. And a
+// form takes a name that an import would refuse as a ditto mark.
 fn needs_exact_names(tryout: Tryout) -> Bool {
   children = tryout.players.map(player => player.child)
   lists = [
@@ -58,7 +60,9 @@ fn needs_exact_names(tryout: Tryout) -> Bool {
     tryout.days,
   ]
 
-  lists.any(names => Set.of(names.map(name => key_of(name))).size < names.size)
+  lists.any(names => names.any(name => is_ditto(name)))
+    or children.any(child => is_ditto(child.name))
+    or lists.any(names => Set.of(names.map(name => key_of(name))).size < names.size)
     or any at, child in children { children[..at].any(other => could_be_confused(other, child)) }
 }
 

@@ -322,6 +322,10 @@ test "the scores of an older tryout with two spellings of a name import as they 
   expect_download_imports(with_names(each(Kind.all), spellings))
 }
 
+test "the scores import as they were if a name is a ditto mark" {
+  expect_download_imports(with_names(each(Kind.all), [each(`"`, "”"), "Ann Li"]))
+}
+
 test "only a download that needs it asks for exact names" {
   expect not read_sheet(scores_csv(with_names(each(Kind.all), ["D'Arcy", "Ann Li"]))).is_exact
   expect not read_sheet(scores_csv(merge_all(["Name,Bib,Age\nSam,1,10\nSam,2,10"]).tryout)).is_exact

@@ -4,6 +4,7 @@ import csv
 import unicode
 import ./marks { overall }
 import ./names { key_of }
+import ./quotes { has_line_end, is_ditto, keep_between_tabs, part_dittos }
 import ./tryout { Age, Bib, Score, Tenths }
 
 pub data Problem { message: Text }
@@ -30,6 +31,8 @@ pub data Sheet {
   // The headings of the columns that hold nothing that we use.
   skipped: List<Text> = [],
   zeros: Int = 0,
+  // The numbers of the rows that may have taken in others, since a cell runs over several lines.
+  run_on_rows: List<Int>,
 }
 
 type Role =
@@ -72,7 +75,7 @@ fn is_vague(heading: Str) -> Bool {
   heading is "player" | "child" | "#" | "no" | "no." | "number"
 }
 
-data Row { number: Int, cells: List<Text> }
+data Row { number: Int, cells: List<Text>, runs_on: Bool }
 
 fn Row.cell(self, column: Int?) -> Str { @cells.get(column else return "") else "" }
 
@@ -83,12 +86,13 @@ fn Row.problem(self, message: Str) -> Problem { Problem { message: "Row {@number
 pub data ScoreColumn { at: Int, heading: Text, repeat: Int, is_blank: Bool, is_skill: Bool }
 
 pub fn has_evaluator_column(text: Str) -> Bool fails Problem {
-  read_headings(split_sheet(text).0).has(Role.evaluator)
+  read_headings(split_sheet(text).0.cells).has(Role.evaluator)
 }
 
 // This doesn't read the scores, so a mistake in one doesn't stop it.
 pub fn score_columns(text: Str, marked_by: Str = "") -> List<ScoreColumn> fails Problem {
-  (headings, body) = split_sheet(text)
+  (top, body) = split_sheet(text)
+  headings = top.cells
   roles = find_roles(headings, body, marked_by)
   var columns = List<ScoreColumn>()
   for at, role in roles {
@@ -109,18 +113,21 @@ pub fn score_columns(text: Str, marked_by: Str = "") -> List<ScoreColumn> fails 
 // "Evaluator" column, unless it's blank, and `day` serves the rows that give none.
 pub fn read_sheet(text: Str, left_out: [Int] = [], marked_by: Str = "", day: Str = "") -> Sheet
     fails Problem {
-  (headings, body) = split_sheet(text)
+  (top, body) = split_sheet(text)
+  headings = top.cells
   var roles = find_roles(headings, body, marked_by)
   for column in left_out { roles[column] = :skipped }
 
   var sheet = Sheet {
     has_evaluator_per_row: has_evaluator(roles.has(:evaluator), marked_by),
     is_exact: roles.has(:exact_names),
+    run_on_rows: ([top].list() + body).filter(row => row.runs_on).map(row => row.number),
   }
 
   has_scores = roles.has(:score) or roles.has(:marks)
-  for column, role in roles {
-    if role != :skipped and (role != :evaluator or has_scores) { continue }
+  is_read = roles.map(role => role != :skipped and (role != :evaluator or has_scores))
+  for column in 0..roles.size {
+    if is_read[column] { continue }
     if not headings[column].is_empty() {
       sheet.skipped.push(headings[column])
     } else if body.any(row => not row.cell(column).is_empty()) {
@@ -134,6 +141,12 @@ pub fn read_sheet(text: Str, left_out: [Int] = [], marked_by: Str = "", day: Str
     if row.cells.size > headings.size
         and row.cells[headings.size..].any(cell => not cell.is_empty()) {
       fail row.problem("there are more cells than headings.")
+    }
+
+    for column, heading in headings {
+      if is_read[column] and not sheet.is_exact and is_ditto(row.cell(column)) {
+        fail row.problem("there’s a ditto mark under “{heading}”. Write out what it stands for.")
+      }
     }
 
     var entry = read_child(row, roles)
@@ -170,30 +183,37 @@ fn has_evaluator(has_column: Bool, marked_by: Str) -> Bool {
 }
 
 // Returns the headings, and the rows below them.
-fn split_sheet(text: Str) -> (List<Text>, List<Row>) {
+fn split_sheet(text: Str) -> (Row, List<Row>) {
   var rows = split_rows(text)
   if rows.size < 2 {
     fail Problem { message: "The sheet needs a row of headings, and then the children." }
   }
 
-  headings = rows.remove(0).cells
-  (headings, rows)
+  top = rows.remove(0)
+  (top, rows)
 }
 
 // Returns the rows that have anything in them, numbered as a spreadsheet would.
 fn split_rows(text: Str) -> List<Row> {
   // Behind a byte-order mark, the repair would take a heading's opening quote for part of it.
   unmarked = text.strip_prefix("\u{feff}") else text
-  separator = csv.guess_separator(unmarked)
-  repaired = csv.repair(unmarked, separator, csv.Leniency { quotes: :allow_bare })
+
+  // A stray quote can hide the tabs from the guess too.
+  for_tabs = keep_between_tabs(unmarked)
+  is_tab_in_headings = unmarked.trim().cut('\n').0.has('\t')
+  separator = csv.guess_separator(if is_tab_in_headings { for_tabs } else { unmarked })
+  quoted = if separator == '\t' { for_tabs[..] } else { unmarked }
+  repaired = csv.repair(quoted, separator, csv.Leniency { quotes: :allow_bare })
   var reader = csv.reader_with_blank_lines(repaired, separator)
   var rows = List<Row>(), number = 0
   while (reader.next() catch error {
     fail Problem { message: "That can’t be read as a sheet: {error}" }
   }) {
     number += 1
-    cells = reader.row.map(cell => csv.unescape_formula(unicode.trim(cell)))
-    if cells.any(cell => not cell.is_empty()) { rows.push(Row { number, cells }) }
+    typed = part_dittos(reader.row, separator, rows.first()?.cells.size else 0)
+    cells = typed.map(cell => csv.unescape_formula(unicode.trim(cell)))
+    runs_on = separator != '\t' and typed.any(cell => has_line_end(cell))
+    if cells.any(cell => not cell.is_empty()) { rows.push(Row { number, cells, runs_on }) }
   }
 
   rows

@@ -183,3 +183,27 @@ test "a ditto mark in any column that's read is refused with its row, and change
     expect problem(text).starts_with("Row 3: there’s a ditto mark")
   }
 }
+
+test "a ditto mark that ends a row doesn't pair with one that starts the next" {
+  expect problem("Name\tGail\tNotes\nAva\t6\t\"\n\"\t7\tok").starts_with("Row 3: there’s a ditto")
+}
+
+test "between tabs, a quoted cell with no tab in it loses its quotes" {
+  sheet = read_sheet("Name\tGail\n\"Ava \"\"Ace\"\" Li\"\t\"6\"\n\"Bo\" Li\t7")
+  expect sheet.entries.map(entry => entry.name) == [`Ava "Ace" Li`, `"Bo" Li`]
+  expect marks(sheet) == ["Gail=6.0", "Gail=7.0"]
+}
+
+test "between commas, a quoted cell may hold a tab, or just a comma" {
+  sheet = read_sheet("Name,Notes,Gail\nAva,\"a\tb\",6\nBo,\"a\tb\",7\nCy,\",\",8")
+  expect marks(sheet) == ["Gail=6.0", "Gail=7.0", "Gail=8.0"]
+}
+
+test "each row with a cell of several lines is noted, even the headings" {
+  sheet = read_sheet("Name,\"Notes\nAva,\"\nBo,ok\nCy,\"\nDi,\"\nEd,\"a\r\nb\"")
+  expect sheet.run_on_rows == [1, 3, 4]
+}
+
+test "no text between tabs makes the reader panic" (cells: List<Text>) {
+  _ = problem("Name\tAge\tGail\n{cells.join(each("\t", "\"", "\t\"", "\"\n", "\r\""))}")
+}

@@ -55,8 +55,14 @@ fn try_import(
   }
 
   findings = describe(start, sheet, merged)
-  warnings = new_namesakes(merged.tryout.players, start.players.size).map(namesake_warning)
+  var warnings = new_namesakes(merged.tryout.players, start.players.size).map(namesake_warning)
+  if not sheet.run_on_rows.is_empty() { warnings.push(run_on_warning(sheet.run_on_rows)) }
   :ready(merged, findings, warnings)
+}
+
+fn run_on_warning(rows: [Int]) -> Text {
+  numbers = words.listed(rows.map(row => "{row}"))
+  "A cell in {if rows.size == 1 { "row" } else { "each of rows" }} {numbers} runs over several lines. If that’s from a ditto mark or a stray quotation mark, take it out, or the rows inside the cell are lost."
 }
 
 fn namesake_warning(namesakes: List<Child>) -> Text {
