@@ -1,5 +1,6 @@
 // Sheets that are easy to misread: what the preview says of each, and the board that it gives.
 import test_tabs { BrowserTab, css }
+import ../rules/tryout { Limits, Tryout }
 import ./pages { columns, open_with, two_teams }
 
 with test_tabs
@@ -85,4 +86,50 @@ test "ditto marks for an evaluator and a day are refused" {
   expect refusal(tab)
     == "Row 3: there’s a ditto mark under “Evaluator”. Write out what it stands for."
   expect columns(tab) == ["", "", ""]
+}
+
+// Reds has two places and asks for a goalkeeper, and Blues has one place.
+fn paste_position(position: Str) -> BrowserTab {
+  var tryout = Tryout("Spring")
+  tryout.add_team("Reds", Limits { size: 2, keepers: 1 })
+  tryout.add_team("Blues", Limits { size: 1, keepers: 0 })
+  tab = open_with(tryout)
+  paste(tab, [
+    "Name,Age,Position,Gail",
+    "Ann,10,Defender,9",
+    "Bo,10,Midfield,7",
+    "Cy,10,Wing,5",
+    "Di,10,{position},3",
+  ])
+  tab
+}
+
+test "a position that only mentions goal is refused" {
+  position = each("Anywhere but goal", "Goalscorer", "Defender (not GK)")
+  tab = paste_position(position)
+  tab.click("Import")
+  expect refusal(tab)
+    == "Row 5: it’s unclear whether “{position}” is a goalkeeper. If so, write “GK” or “GK/Defender”. If not, leave out goal, keeper and GK."
+  expect columns(tab) == ["", "", ""]
+}
+
+test "a number under Position is refused" {
+  expect refusal(paste_position("1"))
+    == "Row 5: “1” under “Position” might be a mark. Write the position in words, or rename the column if it’s a skill."
+}
+
+test "a position with a goalkeeper's part makes one, whom the preview names" {
+  tab = paste_position(each("G/D", "Defender or keeper"))
+  expect findings(tab)
+    == ["4 new children and 4 scores.", "New goalkeepers: Di.", "New evaluators: Gail."]
+  tab.click("Import")
+  expect columns(tab) == ["Ann Di", "Bo", "Cy"]
+}
+
+test "any other position makes a field player" {
+  tab = paste_position("Left back")
+  expect findings(tab) == ["4 new children and 4 scores.", "New evaluators: Gail."]
+  tab.click("Import")
+  expect columns(tab) == ["Ann Bo", "Cy", "Di"]
+  expect tab.texts(css(".keepers.short")) == ["0 of 1 GK"]
 }
