@@ -207,3 +207,56 @@ test "each row with a cell of several lines is noted, even the headings" {
 test "no text between tabs makes the reader panic" (cells: List<Text>) {
   _ = problem("Name\tAge\tGail\n{cells.join(each("\t", "\"", "\t\"", "\"\n", "\r\""))}")
 }
+
+type Meaning = keeper | field | unclear
+
+table Part   | typed: Str          | meaning: Meaning {
+  g          | "G"                 | :keeper
+  gk         | "GK"                | :keeper
+  goal       | "Goal"              | :keeper
+  goalie     | "goalie"            | :keeper
+  keeper     | "Keeper"            | :keeper
+  goalkeeper | "Goalkeeper"        | :keeper
+  two_words  | "Goal  keeper"      | :keeper
+  d          | "D"                 | :field
+  forward    | "Forward"           | :field
+  wing       | "Left wing"         | :field
+  has_g      | "Group G"           | :field
+  has_or     | "Gor"               | :field
+  has_and    | "Gand"              | :field
+  anywhere   | "Anywhere but goal" | :unclear
+  scorer     | "Goalscorer"        | :unclear
+  not_gk     | "Defender (not GK)" | :unclear
+  no_goalie  | "no goalie please"  | :unclear
+  sweeper    | "Sweeper-keeper"    | :unclear
+}
+
+test "a position makes a goalkeeper just if a whole part does, and any other mention is refused" (
+  first: Part,
+  more: List<Part>,
+  is_upper: Bool,
+) {
+  parts = [first].list() + more.first_items(2)
+  joined = parts
+    .map(part => Text(part.typed))
+    .join(each("/", " / ", ",", ", ", " or ", " and ", " and/or ", ", or "))
+  cell = "\"{if is_upper { joined.upper_ascii() } else { joined }}\""
+  if parts.any(part => part.meaning == :keeper) {
+    expect is_keeper("Position", cell) == true
+  } else if parts.any(part => part.meaning == :unclear) {
+    expect problem("Name,Position\nAva,{cell}").starts_with("Row 2: it’s unclear")
+  } else {
+    expect is_keeper("Position", cell) == false
+  }
+}
+
+test "no number is taken for a position" (whole: u8, tenths: u8) {
+  cell = each("{whole}", "{whole}.{tenths}", "{whole},{tenths}")
+  expect problem("Name;Position\nAva;{cell}").contains("might be a mark")
+}
+
+test "a tick or a dash under Position is an answer" {
+  expect is_keeper("Position", each("Yes", "x", "✓")) == true
+  expect is_keeper("Position", each("No", "-", "?")) == false
+  expect is_keeper("Position", "") is none
+}
