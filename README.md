@@ -49,6 +49,11 @@ but the untouched sample is replaced.
   several lines. Importing anyway loses any rows inside that cell. A mark that's never closed gets the
   sheet refused.
 - **A lone ditto mark,** straight or curly, is refused in a column that's read, naming the row.
+- **A position's parts** are separated by slashes, commas, "or" or "and". It makes a goalkeeper if a
+  whole part is G, GK, Goal, Goalie, Keeper, Goalkeeper or Goal keeper, in any capitals. Any other
+  position that mentions goal, keeper or GK is refused, and so is a number, which might be a mark.
+  A yes or a tick makes a goalkeeper too, and all else a field player, even "G.K." or "Portero".
+  "Not wing or goal" has a goalkeeper's part, so check the preview, which names the new goalkeepers.
 - **Exact names.** If a tryout has two spellings of a name, or a name that's a ditto mark, its scores
   download with an empty `Exact names` column, so that they import as they were. In a sheet with that
   heading, names are taken as they're spelled, apart from capitals, and the preview says so.

@@ -306,16 +306,43 @@ fn to_bib(cell: Str) -> Bib? { Bib.of(try (cell.strip_prefix("#") else cell).to_
 fn to_age(cell: Str) -> Age? { Age.of(try cell.to_int()) }
 
 fn read_keeper(row: Row, roles: [Role]) -> Bool? {
-  position = row.cell(roles.find(:position)).lower_ascii()
-  if not position.is_empty() {
-    return to_answer(position) == true
-      or ["gk", "goal", "keeper"].any(word => position.contains(word))
-  }
+  position = row.cell(roles.find(:position))
+  if not position.is_empty() { return read_position(row, position) }
 
   cell = row.cell(roles.find(:keeper))
   if cell.is_empty() { return none }
   to_answer(cell.lower_ascii())
     else fail row.problem("write yes or no for a goalkeeper, not “{cell}”.")
+}
+
+// Says whether the position is a goalkeeper's.
+fn read_position(row: Row, position: Str) -> Bool {
+  key = key_of(position)
+  if parts_of(key).any(part => is_keeper_part(part)) { return true }
+  if ["goal", "keeper", "gk"].any(word => key.contains(word)) {
+    fail row.problem(
+      "it’s unclear whether “{position}” is a goalkeeper. If so, write “GK” or “GK/Defender”. If not, leave out goal, keeper and GK."
+    )
+  }
+
+  if to_number(position) is not none {
+    fail row.problem(
+      "“{position}” under “Position” might be a mark. Write the position in words, or rename the column if it’s a skill."
+    )
+  }
+
+  to_answer(key) == true
+}
+
+// Slashes, commas, "or" and "and" separate the parts.
+fn parts_of(position: Str) -> List<Text> {
+  spaced = position.replace("/", " / ").replace(",", " / ")
+  slashed = spaced.words().list().map(word => Text(if word is "or" | "and" { "/" } else { word }))
+  slashed.join(" ").split('/').list().map(part => Text(part.trim()))
+}
+
+fn is_keeper_part(part: Str) -> Bool {
+  part is "g" | "gk" | "goal" | "goalie" | "keeper" | "goalkeeper" | "goal keeper"
 }
 
 fn to_answer(cell: Str) -> Bool? {

@@ -73,6 +73,9 @@ fn namesake_warning(namesakes: List<Child>) -> Text {
 
 fn describe(start: Tryout, sheet: Sheet, merged: Merged) -> List<Text> {
   added = merged.tryout.players.size - start.players.size
+  keepers = merged.tryout.players[start.players.size..]
+    .filter(player => player.child.is_keeper)
+    .map(player => player.child.name)
   newcomers = merged.tryout.evaluators[start.evaluators.size..].map(evaluator => evaluator.name)
   skills = merged.tryout.skills[start.skills.size..].map(skill => skill.name)
   days = merged.tryout.days[start.days.size..]
@@ -82,6 +85,7 @@ fn describe(start: Tryout, sheet: Sheet, merged: Merged) -> List<Text> {
   var lines: List<Text> = [
     "{added.with_noun("new child", "new children")} and {merged.marks.with_noun(noun, "{noun}s")}.",
   ]
+  if not keepers.is_empty() { lines.push("New goalkeepers: {words.listed(keepers)}.") }
   if not newcomers.is_empty() { lines.push("New evaluators: {words.listed(newcomers)}.") }
   if not skills.is_empty() { lines.push("New skills: {words.listed(skills)}.") }
   if not days.is_empty() { lines.push("New days: {words.listed(days)}.") }

@@ -133,3 +133,10 @@ test "any other position makes a field player" {
   expect columns(tab) == ["Ann Bo", "Cy", "Di"]
   expect tab.texts(css(".keepers.short")) == ["0 of 1 GK"]
 }
+
+test "a child who's already a goalkeeper isn't named as a new one" {
+  tab = paste_position("GK")
+  tab.click("Import")
+  paste(tab, ["Name,Age,Goalkeeper", "Di,10,yes", "Ed,10,yes", "Flo,10,no", "Gus,10,yes"])
+  expect findings(tab) == ["3 new children and 0 scores.", "New goalkeepers: Ed and Gus."]
+}
