@@ -1,7 +1,7 @@
 // Sheets that are easy to misread: what the preview says of each, and the board that it gives.
 import test_tabs { BrowserTab, css }
 import ../rules/tryout { Limits, Tryout }
-import ./pages { columns, open_with, two_teams }
+import ./pages { columns, go_to, open_with, rated, two_teams }
 
 with test_tabs
 
@@ -139,4 +139,37 @@ test "a child who's already a goalkeeper isn't named as a new one" {
   tab.click("Import")
   paste(tab, ["Name,Age,Goalkeeper", "Di,10,yes", "Ed,10,yes", "Flo,10,no", "Gus,10,yes"])
   expect findings(tab) == ["3 new children and 0 scores.", "New goalkeepers: Ed and Gus."]
+}
+
+fn with_absent(row: Str) -> List<Text> {
+  ["Name,Age,Evaluator,Score", "Ann,10,Gail,9", "Bo,10,Gail,7", "Cy,10,Gail,6.9", row]
+}
+
+test "a dash under Evaluator is nobody, and gets no second looks" {
+  tab = open_with(two_teams())
+  import_sheet(tab, with_absent(each("Di,10,-,-", "Di,10,absent,")))
+  go_to(tab, "Evaluators")
+  expect tab.texts(css(".who b")) == ["Gail"]
+  go_to(tab, "Second look")
+  expect tab.texts(css(".assignment h3")) == ["No fresh evaluator 2 children", "Gail 1 child"]
+  expect tab.texts(css(".assignment .name")) == ["Bo", "Cy", "Di"]
+}
+
+test "a score from n/a has no evaluator" {
+  tab = open_with(two_teams())
+  paste(tab, with_absent("Di,10,n/a,5"))
+  expect refusal(tab) == "Row 5: the evaluator’s name is missing."
+}
+
+test "an evaluator's own column doesn't become a skill" {
+  tab = open_with(two_teams())
+  import_sheet(tab, ["Name,Age,Gail", "Ann,10,9"])
+  paste(tab, ["Name,Gail", "Ann,5"])
+  tab.type("Marked by", "Gail")
+  tab.click("Import")
+  expect refusal(tab)
+    == "“Gail” is an evaluator, and can’t be a new skill. Clear “Marked by”, or rename the column."
+  tab.type("Marked by", "")
+  tab.click("Import")
+  expect rated(tab) == ["Ann 5.0"]
 }
