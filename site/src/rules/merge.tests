@@ -330,3 +330,44 @@ test "only a download that needs it asks for exact names" {
   expect not read_sheet(scores_csv(with_names(each(Kind.all), ["D'Arcy", "Ann Li"]))).is_exact
   expect not read_sheet(scores_csv(merge_all(["Name,Bib,Age\nSam,1,10\nSam,2,10"]).tryout)).is_exact
 }
+
+// What comes of a sheet, or the reason that it's refused.
+fn outcome(text: Str, marked_by: Str = "") -> Text {
+  merged = merge(merge_all([roster]).tryout, read_sheet(text, marked_by: marked_by)) catch refused {
+    return refused.message
+  }
+
+  scores_csv(merged.tryout)
+}
+
+test "a word for nobody does just what an empty cell does, wherever an evaluator is named" (
+  cell: Stray,
+) {
+  nobody = each("-", "–", "—", "n/a", "N/A", "absent", " Absent ")
+  heading = each("Score", "Passing")
+  with_column = "Name,Evaluator,{heading}\nAva,Gail,6\nBen,@,{cell.cell}"
+  expect outcome(with_column.replace("@", nobody)) == outcome(with_column.replace("@", ""))
+  without = "Name,{heading}\nAva,6\nBen,{cell.cell}"
+  expect outcome(without, marked_by: nobody) == outcome(without)
+}
+
+test "an evaluator may be called Na" {
+  expect merge_all([roster, "Name,Evaluator,Score\nAva,Na,6"]).tryout.evaluators[0].name == "Na"
+}
+
+test "a sheet is refused just if a ticked column would be a new skill with an evaluator's name" {
+  var tryout = merge_all([roster, "Name,Jo D'Arcy,Walt\nAva,5,5"]).tryout
+  tryout.add_skill("Walt")
+  heading = each("jo d’arcy", "Stan", "Walt", "Passing")
+  (by, has_column, is_ticked) =
+    (each("STAN", "Jo D'Arcy", "Walt"), each(true, false), each(true, false))
+  text = if has_column { "Name,{heading},Evaluator\nAva,6,{by}" } else { "Name,{heading}\nAva,6" }
+  left_out: List<Int> = if is_ticked { [] } else { [1] }
+  sheet = read_sheet(text, left_out: left_out, marked_by: by)
+  is_taken = heading == "jo d’arcy" or (heading == "Stan" and by == "STAN" and not has_column)
+  if is_ticked and is_taken {
+    expect merge(tryout, sheet) fails Problem { .. }
+  } else {
+    expect merge(tryout, sheet).marks == if is_ticked { 1 } else { 0 }
+  }
+}
