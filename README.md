@@ -54,9 +54,12 @@ but the untouched sample is replaced.
   position that mentions goal, keeper or GK is refused, and so is a number, which might be a mark.
   A yes or a tick makes a goalkeeper too, and all else a field player, even "G.K." or "Portero".
   "Not wing or goal" has a goalkeeper's part, so check the preview, which names the new goalkeepers.
-- **Exact names.** If a tryout has two spellings of a name, or a name that's a ditto mark, its scores
-  download with an empty `Exact names` column, so that they import as they were. In a sheet with that
-  heading, names are taken as they're spelled, apart from capitals, and the preview says so.
+- **A dash, "n/a" or "absent"** under `Evaluator`, or in **Marked by**, counts as empty. Any other word
+  is an evaluator's name, even "none" or "NA", and the preview names the new ones.
+- **Exact names.** If a tryout has two spellings of a name, a name that's a ditto mark, or an
+  evaluator called "-" or the like, its scores download with an empty `Exact names` column, so that
+  they import as they were. In a sheet with that heading, every name is taken as it's spelled, apart
+  from capitals, and the preview says so.
 
 ## Marks, skills and days
 
@@ -73,7 +76,8 @@ but the untouched sample is replaced.
 - **A child's sheet** has each skill's plain, uncorrected average, and every mark, to add, change or
   clear. A score box sets the Overall mark with no day. Where that evaluator has other marks for the
   child, it shows their score and leads to the marks.
-- **A sheet is refused** while a ticked column would make a new evaluator with a skill's name.
+- **A sheet is refused** while a ticked column would make a new evaluator with a skill's name, or a
+  new skill with the name in **Marked by** or that of an evaluator who's already in the tryout.
 - **Download the scores** has a row for each child, evaluator and day, and a column for each skill,
   once any mark has a day or another skill. Imported as a new tryout, it gives the same children and
   marks. It has no weights, which only a saved copy carries.

@@ -3,7 +3,7 @@ import csv
 import ./marks { Slot, days_of, overall }
 import ./names { are_same, could_be_confused, key_of }
 import ./quotes { is_ditto }
-import ./sheet { is_reserved }
+import ./sheet { is_nobody, is_reserved }
 import ./standings { Standings }
 import ./tryout { Child, Score, Tryout }
 
@@ -40,37 +40,36 @@ pub fn rosters_csv(standings: Standings) -> Text {
 
 // An import reads either layout, so this also serves as a blank sheet to fill in.
 pub fn scores_csv(tryout: Tryout) -> Text {
-  if needs_exact_names(tryout) { return by_skill(tryout, ["Exact names"]) }
+  // This heading has no cells below it.
+  extra: List<Text> = if needs_exact_names(tryout) { ["Exact names"] } else { [] }
 
   // A column for an evaluator called Day or Overall wouldn't be read back as theirs.
   is_misread = tryout.evaluators.any(
     evaluator => is_reserved(evaluator.name) or are_same(evaluator.name, overall.name)
   )
   has_breakdowns = tryout.players.any(player => not player.breakdowns.is_empty())
-  if has_breakdowns or is_misread { by_skill(tryout) } else { by_evaluator(tryout) }
+  if has_breakdowns or is_misread { by_skill(tryout, extra) } else { by_evaluator(tryout, extra) }
 }
 
-// An older tryout may have two spellings of one name, which an import would take for one. And a
-// form takes a name that an import would refuse as a ditto mark.
+// A tryout may have names that an import wouldn't take as they are: a ditto mark, an evaluator called
+// n/a, or, if it's an older one, two spellings of one name.
 fn needs_exact_names(tryout: Tryout) -> Bool {
   children = tryout.players.map(player => player.child)
-  lists = [
-    tryout.evaluators.map(evaluator => evaluator.name),
-    tryout.skills.map(skill => skill.name),
-    tryout.days,
-  ]
+  evaluators = tryout.evaluators.map(evaluator => evaluator.name)
+  lists = [evaluators, tryout.skills.map(skill => skill.name), tryout.days]
 
-  lists.any(names => names.any(name => is_ditto(name)))
-    or children.any(child => is_ditto(child.name))
+  children.any(child => is_ditto(child.name))
+    or lists.any(names => names.any(name => is_ditto(name)))
+    or evaluators.any(name => is_nobody(name))
     or lists.any(names => Set.of(names.map(name => key_of(name))).size < names.size)
     or any at, child in children { children[..at].any(other => could_be_confused(other, child)) }
 }
 
 fn score_cell(score: Score?) -> Text { score.map(given => "{given}") else "" }
 
-fn by_evaluator(tryout: Tryout) -> Text {
+fn by_evaluator(tryout: Tryout, extra: [Text]) -> Text {
   var writer = csv.Writer.for_people(',')
-  writer.write_row(child_headings + tryout.evaluators.map(evaluator => evaluator.name))
+  writer.write_row(child_headings + tryout.evaluators.map(evaluator => evaluator.name) + extra)
   for player in tryout.players {
     scores = tryout.evaluators.map(evaluator => score_cell(player.scores.get(evaluator.id)))
     writer.write_row(child_cells(player.child) + scores)
@@ -79,8 +78,8 @@ fn by_evaluator(tryout: Tryout) -> Text {
   "{byte_order_mark}{writer.take_text()}"
 }
 
-// There's a row for each child, evaluator and day. The `extra` headings have no cells below them.
-fn by_skill(tryout: Tryout, extra: [Text] = []) -> Text {
+// There's a row for each child, evaluator and day.
+fn by_skill(tryout: Tryout, extra: [Text]) -> Text {
   var writer = csv.Writer.for_people(',')
   skills = tryout.skills.map(skill => skill.name)
   writer.write_row(child_headings + ["Evaluator", "Day"] + skills + extra)

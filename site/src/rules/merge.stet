@@ -1,6 +1,6 @@
 // Adds what a spreadsheet holds to a tryout, so that volunteers' sheets can come in one at a time.
 import ./marks { Slot, overall }
-import ./names { find_name, key_of }
+import ./names { are_same, find_name, key_of }
 import ./sheet { Entry, Problem, ScoreColumn, Sheet }
 import ./tryout { Bib, Child, Player, Tryout }
 
@@ -31,7 +31,11 @@ pub fn merge(tryout: Tryout, sheet: Sheet) -> Merged fails Problem {
     }
 
     for mark in entry.marks {
-      skill = enter_skill(edit merged.tryout, mark.skill, is_exact)
+      skill = find_skill(merged.tryout, mark.skill, is_exact) else {
+        check_new_skill(tryout, mark.skill, sheet.marked_by)
+        merged.tryout.add_skill(mark.skill)
+      }
+
       if mark.evaluator.is_empty() { continue }
       if not sheet.has_evaluator_per_row { check_heading(merged.tryout, mark.evaluator) }
       evaluator_id = enter_evaluator(edit merged.tryout, mark.evaluator, is_exact)
@@ -63,6 +67,17 @@ fn check_heading(tryout: Tryout, heading: Str) {
     fail Problem {
       message: "“{heading}” is a skill. Who marked this sheet? Put their name in “Marked by”.",
     }
+  }
+}
+
+// An evaluator's own sheet may have their name as its heading. Those whom an "Evaluator" column
+// brings in don't count, so that a download imports whatever its skills are called.
+fn check_new_skill(before: Tryout, heading: Str, marked_by: Text?) {
+  is_marker = marked_by is some(name) and are_same(name, heading)
+  if not is_marker and find_evaluator(before, heading) is none { return }
+  mend = if marked_by is none { "Untick" } else { "Clear “Marked by”," }
+  fail Problem {
+    message: "“{heading}” is an evaluator, and can’t be a new skill. {mend} or rename the column.",
   }
 }
 
@@ -130,10 +145,6 @@ fn enter_evaluator(edit tryout: Tryout, name: Str, is_exact: Bool) -> Int {
 
 fn find_skill(tryout: Tryout, name: Str, is_exact: Bool = false) -> Int? {
   tryout.skills[try find_name(tryout.skills.map(skill => skill.name), name, is_exact)].id
-}
-
-fn enter_skill(edit tryout: Tryout, name: Str, is_exact: Bool) -> Int {
-  find_skill(tryout, name, is_exact) else tryout.add_skill(name)
 }
 
 // Adds the child or updates their details, and returns their id. `namesakes` has the positions of

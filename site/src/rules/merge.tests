@@ -204,7 +204,8 @@ test "a name for who marked a sheet acts as its Evaluator column, if it has none
   (headings, cells) = each(("Score", "6"), ("Passing,Pace", "6,7"), ("Day,Gail", "Sat,6"))
   with_column = "Name,{headings},Evaluator\nAva,{cells},Stan"
   expected = read_sheet(with_column)
-  expect read_sheet("Name,{headings}\nAva,{cells}", marked_by: " Stan ") == expected
+  expect read_sheet("Name,{headings}\nAva,{cells}", marked_by: " Stan ")
+    == Sheet { ..expected, marked_by: "Stan" }
   expect read_sheet(with_column, marked_by: "Vic") == expected
 }
 
@@ -215,7 +216,10 @@ test "a skill's name doesn't become a new evaluator, but may be one already" {
   expect refusal([roster, "Name,Overall\nAva,5"]).starts_with("“Overall” is a skill.")
 
   as_evaluator = "Name,Passing\nAva,5"
-  expect scores_of(merge_all([roster, as_evaluator, with_skill, as_evaluator])) == [5.0, 6.0]
+  var tryout = merge_all([roster, as_evaluator]).tryout
+  tryout.add_skill("Passing")
+  tryout = merge(tryout, read_sheet(with_skill)).tryout
+  expect scores_of(merge(tryout, read_sheet(as_evaluator))) == [5.0, 6.0]
 }
 
 // Every mark by its names, which don't depend on the ids.
@@ -278,8 +282,8 @@ test "in an older tryout with two spellings, an evaluator's is followed and a ch
     tryout.add_player(Child { name, age: 10 })
   }
 
-  expect lines(merge(tryout, read_sheet("Name,D’Arcy,d'arcy\nAva,4,7")))[..2]
-    == ["Ava,1,10,yes,D'Arcy,,7.0", "Ava,1,10,yes,D’Arcy,,4.0"]
+  expect lines(merge(tryout, read_sheet("Name,D’Arcy,d'arcy\nAva,4,7")))[0]
+    == "Ava,1,10,yes,7.0,4.0"
   expect merge(tryout, read_sheet("Name,Gail\nD’Arcy,4")) fails Problem {
     message: "Row 2: more than one child is called D’Arcy, so the row needs a bib.",
   }
@@ -324,6 +328,23 @@ test "the scores of an older tryout with two spellings of a name import as they 
 
 test "the scores import as they were if a name is a ditto mark" {
   expect_download_imports(with_names(each(Kind.all), [each(`"`, "”"), "Ann Li"]))
+}
+
+// A skill is called A too.
+test "the scores import as they were if an evaluator is called n/a, or has a skill's name" {
+  expect_download_imports(with_names(:evaluator, [each("-", "n/a", "Absent", "Gail"), "A"]))
+}
+
+test "plain scores with such names keep a column for each evaluator, and import as they were" {
+  var tryout = Tryout("Test")
+  ids = ["D'Arcy", "D’Arcy", "-", `"`].map(name => tryout.add_evaluator(name))
+  for row, name in ["D'Arcy", "D’Arcy", `"`, "-"] {
+    child = tryout.add_player(Child { name, age: 10 })
+    for at, id in ids { tryout.set_score(child, id, Tenths.units(10 + 4 * row + at)) }
+  }
+
+  expect not read_sheet(scores_csv(tryout)).has_evaluator_per_row
+  expect_download_imports(tryout)
 }
 
 test "only a download that needs it asks for exact names" {

@@ -26,6 +26,8 @@ pub data Entry {
 pub data Sheet {
   entries: List<Entry> = [],
   has_evaluator_per_row: Bool,
+  // The name that stands in for a missing "Evaluator" column.
+  marked_by: Text?,
   // It has an "Exact names" column, as a download does if its names would be misread without one.
   is_exact: Bool,
   // The headings of the columns that hold nothing that we use.
@@ -120,6 +122,7 @@ pub fn read_sheet(text: Str, left_out: [Int] = [], marked_by: Str = "", day: Str
 
   var sheet = Sheet {
     has_evaluator_per_row: has_evaluator(roles.has(:evaluator), marked_by),
+    marked_by: if roles.has(:evaluator) { none } else { to_evaluator(marked_by) },
     is_exact: roles.has(:exact_names),
     run_on_rows: ([top].list() + body).filter(row => row.runs_on).map(row => row.number),
   }
@@ -152,13 +155,15 @@ pub fn read_sheet(text: Str, left_out: [Int] = [], marked_by: Str = "", day: Str
     var entry = read_child(row, roles)
     entry.day = to_day(row.cell(roles.find(:day)))
     if entry.day is none { entry.day = to_day(day) }
-    named = if roles.find(:evaluator) is some(at) { row.cell(at) } else { unicode.trim(marked_by) }
+    written = row.cell(roles.find(:evaluator))
+    named = sheet.marked_by
+      else if is_nobody(written) and not sheet.is_exact { "" } else { written }
     for column, role in roles {
       if role is not :marks | :score { continue }
       (evaluator, skill) = if role == :score {
-        (named, overall.name[..])
+        (named[..], overall.name[..])
       } else if sheet.has_evaluator_per_row {
-        (named, headings[column][..])
+        (named[..], headings[column][..])
       } else {
         (headings[column][..], overall.name[..])
       }
@@ -179,7 +184,12 @@ pub fn read_sheet(text: Str, left_out: [Int] = [], marked_by: Str = "", day: Str
 }
 
 fn has_evaluator(has_column: Bool, marked_by: Str) -> Bool {
-  has_column or not unicode.trim(marked_by).is_empty()
+  has_column or to_evaluator(marked_by) is not none
+}
+
+fn to_evaluator(typed: Str) -> Text? {
+  name = unicode.trim(typed)
+  if is_nobody(name) { none } else { name }
 }
 
 // Returns the headings, and the rows below them.
@@ -361,8 +371,11 @@ fn read_score(row: Row, column: Int) -> Score? {
   to_score(cell) else fail row.problem("“{cell}” isn’t a score from 1 to 10.")
 }
 
-fn is_blank(cell: Str) -> Bool {
-  cell.lower_ascii() is "" | "-" | "–" | "—" | "n/a" | "na" | "absent"
+fn is_blank(cell: Str) -> Bool { is_nobody(cell) or cell.lower_ascii() == "na" }
+
+// This leaves out "NA", since Na is a name.
+pub fn is_nobody(cell: Str) -> Bool {
+  cell.lower_ascii() is "" | "-" | "–" | "—" | "n/a" | "absent"
 }
 
 fn to_number(cell: Str) -> F64? { cell.replace(",", ".").to_float() }
