@@ -61,6 +61,17 @@ but the untouched sample is replaced.
   they import as they were. In a sheet with that heading, every name is taken as it's spelled, apart
   from capitals, and the preview says so.
 
+## Forms and other tabs
+
+- **Saving a form** changes only what was edited in it, and only for the child, team, evaluator or
+  skill that it was opened for. Anything else that another tab has changed stays, though the form
+  goes on showing what it opened with. If both edit one field, the later save wins.
+- **If that one is gone, or the tryout was replaced,** nothing changes, and the page says why. Opening
+  a saved copy replaces the tryout, even if it's a copy of the same one. A score that's still being
+  typed then is dropped.
+- **An import** goes ahead only on a preview of the tryout as it now is.
+- Browsers have no lock, so if two tabs save within a few milliseconds, one change may be lost.
+
 ## Marks, skills and days
 
 - **A mark** is one evaluator's number for one child and one skill, with a named day or none. It

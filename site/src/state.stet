@@ -13,15 +13,14 @@ import ./views/words
 live saved = storage.slot("tryout", sample(), on.outside_change: @history.clear())
 var history = undo.History<Version>.new(max_steps: 100)
 
-// How many times a whole tryout has been opened, and a new second-look list started.
-data Restarts { tryouts: Int = 0, lists: Int = 0 }
-data Version { tryout: Tryout, restarts: Restarts }
+data Version { tryout: Tryout, new_lists: Int }
 
-var restarts = Restarts {}
+// How many times a new second-look list has been started.
+var new_lists = 0
 
 pub live tryout = @saved.value
 pub live standings = Standings(@tryout)
-pub live has_own_work = @tryout != sample()
+pub live has_own_work = not @tryout.is_like(sample())
 pub live is_unreadable = @saved.is_unreadable
 pub live can_undo = @history.can_undo()
 pub live can_redo = @history.can_redo()
@@ -34,18 +33,32 @@ tested claim every child, player in @standings.board.players {
 // The ids of the children who have just changed columns.
 pub var just_moved = List<Int>()
 
+// Takes in what another tab has saved, and says whether this one had yet to hear of it.
+pub fn catch_up() -> ignorable Bool {
+  shown = copy @tryout
+  @saved.read_again()
+  @tryout != shown
+}
+
 // Makes one step that can be undone, and says whom it moved. `news` is said first, and `subjects`
 // has the ids of the children whose moves it already tells of.
 pub fn change(make_change: pure fn(edit Tryout), news: Str = "", subjects: [Int] = []) {
-  board = copy @standings.board
+  (board, shown_id) = (copy @standings.board, @tryout.id)
   (before, unpinned) = @saved.change(tryout => {
     earlier = copy tryout
-    make_change(edit tryout)
+    if tryout.id == shown_id { make_change(edit tryout) }
     (earlier, pins.drop_broken_pins(edit tryout))
   })
 
+  if before.id != shown_id {
+    return toasts.show(
+      "Another tab has replaced the tryout, so nothing was changed.",
+      kind: :warning,
+    )
+  }
+
   if before == @tryout { return }
-  @history.record(Version { tryout: before, restarts: @restarts })
+  @history.record(Version { tryout: before, new_lists: @new_lists })
   moves = pins.moves_between(board, @standings.board)
   highlight(moves)
 
@@ -57,10 +70,11 @@ pub fn change(make_change: pure fn(edit Tryout), news: Str = "", subjects: [Int]
 // Puts a whole tryout in place of the open one, as a step that can be undone. `is_same` says that
 // it's the open one with more in it.
 pub fn replace(next: Tryout, news: Str, is_same: Bool = false) {
+  @saved.read_again()
   var checked = copy next
   unpinned = pins.drop_broken_pins(edit checked)
-  @history.record(Version { tryout: @tryout, restarts: @restarts })
-  if not is_same { @restarts.tryouts += 1 }
+  @history.record(Version { tryout: @tryout, new_lists: @new_lists })
+  if not is_same { checked.take_place_of(@tryout) }
   @saved.set(checked)
   toasts.show(words.sentences([news, words.unpinned(unpinned)]))
 }
@@ -71,17 +85,18 @@ pub fn redo() { travel(version => @history.redo(edit version)) }
 fn travel(step: fn(edit Version) -> Bool) {
   @saved.read_again()
   board = copy @standings.board
-  var version = Version { tryout: @tryout, restarts: @restarts }
+  var version = Version { tryout: @tryout, new_lists: @new_lists }
   if not step(edit version) { return }
 
   // The slips that are out stay valid, unless this goes to another tryout or redoes a new list.
-  if version.restarts.tryouts == @restarts.tryouts and version.restarts.lists <= @restarts.lists {
+  if version.tryout.id == @tryout.id and version.new_lists <= @new_lists {
     for player in @tryout.players {
       if player.printed_for is some(id) { version.tryout.mark_printed(player.id, id) }
     }
   }
 
-  @restarts = version.restarts
+  @new_lists = version.new_lists
+  version.tryout.retire_ids_of(@tryout)
   @saved.set(version.tryout)
   highlight(pins.moves_between(board, @standings.board))
 }
@@ -138,5 +153,5 @@ pub fn mark_printed() {
 
 pub fn start_new_list() {
   change(tryout => tryout.start_new_list(), news: "The list is worked out afresh.")
-  @restarts.lists += 1
+  @new_lists += 1
 }

@@ -51,8 +51,8 @@ pub fn scores_csv(tryout: Tryout) -> Text {
   if has_breakdowns or is_misread { by_skill(tryout, extra) } else { by_evaluator(tryout, extra) }
 }
 
-// A tryout may have names that an import wouldn't take as they are: a ditto mark, an evaluator called
-// n/a, or, if it's an older one, two spellings of one name.
+// A tryout may have names that an import wouldn't take as they are: a ditto mark, an evaluator
+// called n/a, or, if it's an older one, two spellings of one name.
 fn needs_exact_names(tryout: Tryout) -> Bool {
   children = tryout.players.map(player => player.child)
   evaluators = tryout.evaluators.map(evaluator => evaluator.name)

@@ -19,7 +19,9 @@ fn escape_strays(text: Str) -> Text {
     quoted = quoted_size(rest)
     size = quoted else rest.find_in(line_ends) else rest.size
     cell = rest[..size]
-    escaped.add(if quoted is none and cell.has('"') { `"` + cell.replace(`"`, `""`) + `"` } else { cell })
+    escaped.add(
+      if quoted is none and cell.has('"') { `"` + cell.replace(`"`, `""`) + `"` } else { cell }
+    )
     next = rest.skip(size, line_ends)
     escaped.add(rest[size..next])
     rest = rest[next..]
@@ -43,8 +45,8 @@ fn quoted_size(text: Str) -> Size? {
   }
 }
 
-// Between commas, two ditto marks in one row read as a quoted cell, which leaves the row short. This
-// returns the cells that were typed.
+// Between commas, two ditto marks in one row read as a quoted cell, which leaves the row short.
+// This returns the cells that were typed.
 pub fn part_dittos(cells: [Text], separator: csv.Separator, width: Size) -> List<Text> {
   if cells.size >= width { return cells.list() }
   cells.flat_map(cell => {

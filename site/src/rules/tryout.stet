@@ -51,6 +51,8 @@ pub table Caution | label: Str | chance: F64 {
 }
 
 pub type Tryout {
+  // This tells it from the tryouts that were open before it, whose children may have the same ids.
+  pub readonly id: Int = 0,
   pub title: Text,
   pub is_sample: Bool = false,
   pub caution: Caution = :usual,
@@ -146,6 +148,21 @@ pub Caution is Json
 
 pub fn Tryout.new(title: Str) -> Tryout { Tryout { title } }
 
+pub fn Tryout.take_place_of(edit self, earlier: Tryout) {
+  @retire_ids_of(earlier)
+  @id = @next_id
+  @next_id += 1
+}
+
+// None of the other's ids will be given out again, since a form may still be open for one.
+pub fn Tryout.retire_ids_of(edit self, other: Tryout) { @next_id = max(@next_id, other.next_id) }
+
+// They hold the same, though they may not be one tryout.
+pub fn Tryout.is_like(self, other: Tryout) -> Bool {
+  next_id = max(@next_id, other.next_id)
+  Tryout { ..self, id: other.id, next_id } == Tryout { ..other, next_id }
+}
+
 pub fn Tryout.player(self, id: Int) -> read Player? {
   @players.first_where(player => player.id == id)
 }
@@ -153,6 +170,8 @@ pub fn Tryout.player(self, id: Int) -> read Player? {
 pub fn Tryout.evaluator(self, id: Int) -> read Evaluator? {
   @evaluators.first_where(evaluator => evaluator.id == id)
 }
+
+pub fn Tryout.team(self, id: Int) -> read Team? { @teams.first_where(team => team.id == id) }
 
 pub fn Tryout.skill(self, id: Int) -> read Skill? { @skills.first_where(skill => skill.id == id) }
 

@@ -1,4 +1,5 @@
 import unicode
+import ../rules/edits { edited_child }
 import ../rules/names
 import ../rules/tryout { Age, Bib, Child, Player }
 import ../state
@@ -6,6 +7,7 @@ import ./form_dialog { FormDialog }
 
 // Edits a child's details, or adds a child if `player` is none.
 pub view ChildForm(player: read Player?, on.close) {
+  var opened: Child? = player?.child
   var name = player?.child.name else ""
   var age: Age? = player?.child.age
   var bib: Bib? = player?.child.bib
@@ -18,7 +20,13 @@ pub view ChildForm(player: read Player?, on.close) {
       return
     }
 
-    child = Child { name: unicode.trim(@name), age: known_age, bib: @bib, is_keeper: @is_keeper }
+    typed = Child { name: unicode.trim(@name), age: known_age, bib: @bib, is_keeper: @is_keeper }
+    child = if @opened is some(was) and player?.id is some(id) {
+      edited_child(was, typed, state.tryout.player(id)?.child else panic("FormDialog found them"))
+    } else {
+      typed
+    }
+
     @problem = names.child_problem(state.tryout.players, child, player?.id)
     if @problem is not none { return }
     if player?.id is some(id) {

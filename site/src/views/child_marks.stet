@@ -4,6 +4,7 @@ import ../rules/sheet { to_day }
 import ../rules/tryout { Evaluator, Player, Score }
 import ../state
 import ./day_field { DayField }
+import ./dialogs
 import ./score_field { MarkField }
 
 pub view SkillAverages(player: Player) {
@@ -70,9 +71,18 @@ pub view AddMark(player: Player) {
   var problem: Text? = none
 
   fn add() {
+    if not dialogs.catch_up() { return }
     @problem = "Choose an evaluator and a skill, and enter a mark from 1 to 10."
-    by = state.tryout.evaluator(@evaluator_id else return)?.id else return
-    skill = state.tryout.skill(@skill_id)?.id else return
+    by = state.tryout.evaluator(@evaluator_id else return)?.id else {
+      @problem = "The evaluator was removed. Choose another."
+      return
+    }
+
+    skill = state.tryout.skill(@skill_id)?.id else {
+      @problem = "The skill was removed. Choose another."
+      return
+    }
+
     (child, named, number) = (player.id, to_day(@day), @mark else return)
     state.change(tryout => {
       slot = Slot { skill, day: named.map(name => tryout.enter_day(name)) }

@@ -1,4 +1,7 @@
-// The dialog that's open, if any. Each names its subject by id, so it closes if that's removed.
+// The dialog that's open, if any. Each names its subject by id, and gives way to a notice if that
+// goes.
+import widgets/dialog
+import ../rules/tryout { Tryout }
 import ../state
 import ./child_form { ChildForm }
 import ./evaluator_form { EvaluatorForm }
@@ -25,14 +28,48 @@ pub type Dialog =
 
 var current: Dialog? = none
 
-pub fn open(dialog: Dialog) { @current = dialog }
+// The id of the tryout that it was opened in.
+var opened_in = 0
+
+// Why the open dialog can't be used any more, if it can't.
+pub live lapse: Text? = lapse_of(@current, @opened_in, state.tryout)
+
+fn lapse_of(opened: Dialog?, tryout_id: Int, tryout: Tryout) -> Text? {
+  match try opened {
+    :new_tryout | :open_copy => none
+    _ if tryout.id != tryout_id => "The tryout was replaced"
+    :player(id) | :edit_child(id) if tryout.player(id) is none => "The child was removed"
+    :edit_team(id) if tryout.team(id) is none => "The team was removed"
+    :edit_evaluator(id) if tryout.evaluator(id) is none => "The evaluator was removed"
+    else => none
+  }
+}
+
+pub fn open(next: Dialog) { (@current, @opened_in) = (next, state.tryout.id) }
+
+// Brings the tryout up to date, and says whether the open dialog can still be used.
+pub fn catch_up() -> Bool {
+  state.catch_up()
+  @lapse is none
+}
 
 pub fn close() { @current = none }
 
 pub view OpenDialog() {
-  dialog = @current else return
+  if @lapse is some(reason) {
+    <dialog.AlertDialog aria-label="Nothing was changed" on.close={close()}>
+      <div class="stack">
+        <h2>"Nothing was changed"</h2>
+        <p>"{reason} while this was open. Anything that you hadn’t saved is left out."</p>
+        <footer class="row"><button class="primary end" on.click={close()}>"OK"</button></footer>
+      </div>
+    </dialog.AlertDialog>
+    return
+  }
 
-  match dialog {
+  shown = @current else return
+
+  match shown {
     :player(id) => if state.standings.board.position_of(id) is some(child) {
       <PlayerSheet key={id} child={child} on.close={close()}/>
     }
@@ -50,7 +87,7 @@ pub view OpenDialog() {
     :rename_tryout => <RenameForm on.close={close()}/>
     :open_copy => <OpenCopy on.close={close()}/>
     :new_team => <TeamForm key="new" team={none} on.close={close()}/>
-    :edit_team(id) => if state.tryout.teams.first_where(team => team.id == id) is some(team) {
+    :edit_team(id) => if state.tryout.team(id) is some(team) {
       <TeamForm key={id} team={team} on.close={close()}/>
     }
   }

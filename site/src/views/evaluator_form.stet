@@ -6,15 +6,21 @@ import ./form_dialog { FormDialog }
 
 // Renames an evaluator, or adds one if `evaluator` is none.
 pub view EvaluatorForm(evaluator: Evaluator?, on.close) {
+  var opened: Text? = evaluator?.name
   var typed = evaluator?.name else ""
   var problem: Text? = none
 
   fn save() {
     name: Text = unicode.trim(@typed)
+    if name == @opened { return on.close() }
     @problem = names.evaluator_problem(state.tryout.evaluators, name, evaluator?.id)
     if @problem is not none { return }
-    if evaluator is some(known) {
-      renamed = Evaluator { ..known, name }
+    if evaluator?.id is some(id) {
+      renamed = Evaluator {
+        ..(state.tryout.evaluator(id) else panic("FormDialog found them")),
+        name,
+      }
+
       state.change(tryout => tryout.update_evaluator(renamed))
     } else {
       state.change(tryout => tryout.add_evaluator(name))

@@ -112,8 +112,11 @@ view Bar(lean: Lean, reach: F64) {
 
 view Options(evaluator: Evaluator) {
   fn toggle() {
-    changed = Evaluator { ..evaluator, is_available: not evaluator.is_available }
-    state.change(tryout => tryout.update_evaluator(changed))
+    (id, is_available) = (evaluator.id, not evaluator.is_available)
+    state.change(tryout => {
+      changed = Evaluator { ..(tryout.evaluator(id) else return), is_available }
+      tryout.update_evaluator(changed)
+    })
   }
 
   fn remove() {

@@ -103,6 +103,17 @@ test "children who were added to the sample aren't replaced without a warning" {
   expect tab.is_visible("Replace") and tab.count(css(".player")) == 55
 }
 
+test "the sample is untouched once it's loaded again, or a change to it is undone" {
+  tab = open_tab("/")
+  choose(tab, "Load the sample")
+  tab.click("Add team")
+  tab.type("Name", "Golds")
+  tab.click("Save")
+  tab.click("Undo")
+  choose(tab, "Start a new tryout")
+  expect tab.is_visible("Start") and not tab.screen().contains("This takes the place of")
+}
+
 type Work = nothing | child | score | draft | pin | limits | evaluator | only_teams
 
 fn sample_with(work: Work) -> Tryout {

@@ -166,10 +166,12 @@ pub view ImportForm(on.close) {
     @ticks.clear()
   }
 
-  fn accept() {
+  fn accept(is_preview_stale: Bool) {
     match @outcome {
       :nothing => @notice = "Paste some cells or choose a file first."
       :problem(_) => {}
+      :ready(_, _, _) if is_preview_stale =>
+        @notice = "Another tab has changed the tryout. Check the preview, and press Import again."
       :ready(merged, _, _) => {
         state.replace(merged.tryout, news: "The sheet is imported.", is_same: not @starts_afresh)
         on.close()
@@ -181,7 +183,7 @@ pub view ImportForm(on.close) {
     title="Import a spreadsheet"
     accept="Import"
     problem={@problem}
-    on.submit={accept()}
+    on.submit={accept(value)}
     on.close={on.close()}
   >
     <p class="muted">

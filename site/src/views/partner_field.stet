@@ -50,9 +50,7 @@ pub view PartnerField(player: Player) {
 // Namesakes are told apart by their bibs.
 fn choices_for(players: [Player], id: Int) -> List<Choice> {
   var counts = Map<Text, Int>()
-  for player in players {
-    counts.get_or_insert(key_of(player.child.name), 0) += 1
-  }
+  for player in players { counts.get_or_insert(key_of(player.child.name), 0) += 1 }
 
   free = players.filter(other => other.can_go_with(id)).map(other => {
     name = other.child.name

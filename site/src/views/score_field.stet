@@ -25,7 +25,9 @@ pub view ScoreField(player: Player, evaluator: Evaluator) {
 pub view MarkField(player: Player, evaluator: Evaluator, slot: Slot, label: Str) {
   live mark: Score? = player.mark(evaluator.id, slot)
 
+  // What's being typed isn't for whoever has these ids in another tryout.
   <input
+    key={state.tryout.id}
     class="score"
     inputmode="decimal"
     autocomplete="off"

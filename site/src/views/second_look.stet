@@ -165,6 +165,7 @@ view DraftField(player: Player, evaluator: Evaluator) {
   live draft: Score? = player.drafts.get(evaluator.id)
 
   <input
+    key={state.tryout.id}
     class="score"
     inputmode="decimal"
     autocomplete="off"

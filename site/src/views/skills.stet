@@ -7,11 +7,15 @@ import ../rules/names
 import ../rules/pins { Move }
 import ../rules/tryout { Tryout }
 import ../state
+import ./dialogs
 import ./words
 
 pub view SkillsDialog(on.close) {
   var typed = ""
   var problem: Text? = none
+
+  // The id of the skill that's being edited, which another tab may remove.
+  var subject: Int? = none
 
   // A weight can move more children than a toast names, and the board is behind this dialog.
   var moves = List<Move>()
@@ -21,9 +25,17 @@ pub view SkillsDialog(on.close) {
     state.change(make_change, news: news)
     @moves = pins.moves_between(board, state.standings.board)
     @problem = none
+    @subject = none
+  }
+
+  // The skill as it now is, if it's still there.
+  fn newest(id: Int) -> Skill? {
+    @subject = id
+    if dialogs.catch_up() { state.tryout.skill(id) } else { none }
   }
 
   fn add() {
+    if not dialogs.catch_up() { return }
     name: Text = unicode.trim(@typed)
     @problem = names.skill_problem(state.tryout.skills, name, none)
     if @problem is not none { return }
@@ -31,14 +43,16 @@ pub view SkillsDialog(on.close) {
     @typed = ""
   }
 
-  fn rename(skill: Skill, entered: Str) {
+  fn rename(id: Int, entered: Str) {
+    skill = newest(id) else return
     renamed = Skill { ..skill, name: unicode.trim(entered) }
     @problem = names.skill_problem(state.tryout.skills, renamed.name, skill.id)
     if @problem is not none { return }
     change(tryout => tryout.update_skill(renamed), "{skill.name} is now called {renamed.name}.")
   }
 
-  fn weigh(skill: Skill, weight: Weight) {
+  fn weigh(id: Int, weight: Weight) {
+    skill = newest(id) else return
     weighed = Skill { ..skill, weight }
     change(tryout => tryout.update_skill(weighed), "{skill.name} has a weight of {weight}.")
   }
@@ -64,13 +78,14 @@ pub view SkillsDialog(on.close) {
                 autocomplete="off"
                 aria-label="Name of {skill.name}"
                 value={skill.name}
-                on.change={rename(skill, value)}
+                on.focus={@subject = skill.id}
+                on.change={rename(skill.id, value)}
               />
             }
             <select
               aria-label="Weight of {skill.name}"
               value={skill.weight}
-              on.change={weigh(skill, value)}
+              on.change={weigh(skill.id, value)}
             >
               for weight in 1..=5 { <option value="{weight}">"Weight {weight}"</option> }
             </select>
@@ -96,6 +111,9 @@ pub view SkillsDialog(on.close) {
         <button>"Add skill"</button>
       </form>
       if @problem is some(message) { <p class="alert danger" role="alert">{message}</p> }
+      if @subject is some(id) and state.tryout.skill(id) is none {
+        <p class="alert danger" role="alert">"The skill was removed while you were editing it."</p>
+      }
       if not @moves.is_empty() { <p class="alert moves">{words.every_move(@moves)}</p> }
       <footer class="row"><button class="primary end" on.click={on.close()}>"Done"</button></footer>
     </div>

@@ -1,4 +1,5 @@
 import unicode
+import ../rules/edits { edited_team }
 import ../rules/names
 import ../rules/tryout { Age, KeeperCount, Limits, RosterSize, Team }
 import ../state
@@ -9,6 +10,7 @@ pub view TeamForm(team: Team?, on.close) {
   // A new team starts out like the one above it.
   live start = team?.limits else state.tryout.teams.last()?.limits else Limits { size: 12 }
 
+  var opened = team
   var name = team?.name else ""
   var size: RosterSize? = @start.size
   var max_age: Age? = @start.max_age
@@ -16,17 +18,23 @@ pub view TeamForm(team: Team?, on.close) {
   var problem: Text? = none
 
   fn save() {
-    limits = Limits {
+    var trimmed: Text = unicode.trim(@name)
+    var limits = Limits {
       size: @size else return refuse("Enter the roster size."),
       max_age: @max_age,
       keepers: @keepers else 0,
+    }
+
+    if @opened is some(was) {
+      now = state.tryout.team(was.id) else panic("FormDialog found it")
+      saved = edited_team(was, Team { ..was, name: trimmed, limits }, now)
+      (trimmed, limits) = (saved.name, saved.limits)
     }
 
     if limits.keepers > limits.size {
       return refuse("A team can’t have more goalkeepers than places.")
     }
 
-    trimmed: Text = unicode.trim(@name)
     if names.team_problem(state.tryout.teams, trimmed, team?.id) is some(message) {
       return refuse(message)
     }

@@ -42,11 +42,13 @@ pub view NewTryoutForm(on.close) {
 }
 
 pub view RenameForm(on.close) {
+  var opened = state.tryout.title
   var typed = state.tryout.title
   var problem: Text? = none
 
   fn save() {
     title: Text = unicode.trim(@typed)
+    if title == @opened { return on.close() }
     if title.is_empty() {
       @problem = "Enter a name."
       return

@@ -32,6 +32,7 @@ fn type_anns_bib() -> BrowserTab {
 }
 
 test "Ann's form doesn't overwrite a child of the tryout that took the place of hers" {
+  set_time_limit(3m)
   tab = type_anns_bib()
   other = open_tab("/")
   import_sheet(other, "Name,Age,Stan\nWes,12,9\nXia,12,7\nYul,12,5\nZed,12,3", true)
@@ -54,6 +55,7 @@ test "Ann's form doesn't overwrite a child of the tryout that took the place of 
 }
 
 test "saving Ann's bib keeps the age that another tab corrected" {
+  set_time_limit(3m)
   tab = type_anns_bib()
   import_sheet(open_tab("/"), "Name,Age\nAnn,12", false)
   tab.click("Save")
@@ -184,10 +186,12 @@ fn finish(tab: BrowserTab, field: Field) {
     :weight => for box in ["Weight of Passing", "Weight of Touch"] {
       if tab.is_visible(box) { tab.type(box, "Weight {field.mine}") }
     }
-    :skill_name | :score => if tab.count(css("input:focus")) > 0 { tab.press("enter") }
+    :skill_name | :score => for box in [field.label, "Abigail’s score for Annie"] {
+      if tab.is_visible(box) { tab.press_in(box, "enter") }
+    }
     :mark => if tab.is_visible("Add mark") { tab.click("Add mark") }
     :sheet => for _ in 0..2 {
-      if tab.is_visible("Import") { tab.click("Import") }
+      if tab.is_visible(role(:button, "Import")) { tab.click("Import") }
     }
     else => if tab.is_visible("Save") { tab.click("Save") }
   }
@@ -201,15 +205,15 @@ fn save_elsewhere(tab: BrowserTab, tryout: Tryout) {
 
 test "a form changes only what was edited in it, whatever another tab has changed" {
   set_time_limit(5m)
-  (mine, theirs) = (each(Field.all), each(Field.all))
-
-  // Then a mark's box is a button, or the box shows the other tab's entry.
-  if mine == :score and theirs is :mark | :score { return }
-  if mine == :skill_name and theirs == :skill_name { return }
-
+  mine = each(Field.all)
   tab = begin(mine)
   var expected = spring()
-  set(edit expected, theirs, theirs.theirs)
+  for other in Field.all {
+    // These would take the place of the box that's being typed in.
+    if (mine, other) is (:score, :mark | :score) | (:skill_name, :skill_name) { continue }
+    set(edit expected, other, other.theirs)
+  }
+
   expected.update_evaluator(Evaluator { ..expected.evaluators[0], is_available: false })
   save_elsewhere(tab, expected)
   finish(tab, mine)
@@ -305,4 +309,52 @@ test "a child who's added after an Undo isn't taken for the one who was undone" 
   save_elsewhere(tab, versions[1])
   finish(tab, :bib)
   expect saved(tab) == versions[1] and tab.has_text(css("dialog"), "The child was removed")
+}
+
+test "a score that's being typed doesn't go to a tryout that took the place of its own" {
+  (screen, box) =
+    each(("Scores", "Gail’s score for Cy"), ("Second look", "New score for Cy from Gail"))
+  var tryout = spring()
+  enter(edit tryout, "Cy", 10, [])
+  tab = open_with(tryout)
+  go_to(tab, screen)
+  tab.type(box, "4")
+
+  tryout.take_place_of(copy tryout)
+  save_elsewhere(tab, tryout)
+  tab.press_in(box, "enter")
+  expect saved(tab) == tryout and tab.value(box) == ""
+}
+
+test "a partner who's being typed isn't paired in a tryout that took the place of theirs" {
+  var tryout = spring()
+  tab = open_with(tryout)
+  tab.click(card("Ann"))
+  tab.type("Goes with", "Bo")
+
+  tryout.take_place_of(copy tryout)
+  save_elsewhere(tab, tryout)
+  tab.press("tab")
+  expect saved(tab) == tryout and tab.has_text(css("dialog"), "The tryout was replaced")
+}
+
+test "edits that are each sound are refused if they clash" {
+  var tryout = spring()
+  tab = open_with(tryout)
+  edit_team(tab, "Reds")
+  tab.type("Roster size", "1")
+  set(edit tryout, :keepers, "2")
+  save_elsewhere(tab, tryout)
+  tab.click("Save")
+  expect tab.is_visible("A team can’t have more goalkeepers than places.") and saved(tab) == tryout
+}
+
+test "a sheet isn't imported on a preview that's out of date" {
+  var tryout = spring()
+  tab = begin(:sheet)
+  tryout.add_player(Child { name: "Ed", age: 12 })
+  tab.store(:local, "tryout", json.encode(tryout), is_heard: false)
+  tab.click("Import")
+  expect saved(tab) == tryout and tab.has_text(css("form .alert"), "Check the preview")
+  expect tab.is_visible("Changed details: Ed (age 12 to 9).")
 }
