@@ -366,7 +366,7 @@ test "a word for nobody does just what an empty cell does, wherever an evaluator
 ) {
   nobody = each("-", "–", "—", "n/a", "N/A", "absent", " Absent ")
   heading = each("Score", "Passing")
-  with_column = "Name,Evaluator,{heading}\nAva,Gail,6\nBen,@,{cell.cell}"
+  with_column = "Name,Evaluator,{heading}\nAva,Gail,6\nBen,@,{cell.cell}\n,@,"
   expect outcome(with_column.replace("@", nobody)) == outcome(with_column.replace("@", ""))
   without = "Name,{heading}\nAva,6\nBen,{cell.cell}"
   expect outcome(without, marked_by: nobody) == outcome(without)

@@ -115,7 +115,7 @@ pub fn score_columns(text: Str, marked_by: Str = "") -> List<ScoreColumn> fails 
 // "Evaluator" column, unless it's blank, and `day` serves the rows that give none.
 pub fn read_sheet(text: Str, left_out: [Int] = [], marked_by: Str = "", day: Str = "") -> Sheet
     fails Problem {
-  (top, body) = split_sheet(text)
+  var (top, body) = split_sheet(text)
   headings = top.cells
   var roles = find_roles(headings, body, marked_by)
   for column in left_out { roles[column] = :skipped }
@@ -125,6 +125,12 @@ pub fn read_sheet(text: Str, left_out: [Int] = [], marked_by: Str = "", day: Str
     marked_by: if roles.has(:evaluator) { none } else { to_evaluator(marked_by) },
     is_exact: roles.has(:exact_names),
     run_on_rows: ([top].list() + body).filter(row => row.runs_on).map(row => row.number),
+  }
+
+  if roles.find(:evaluator) is some(at) and not sheet.is_exact {
+    for edit row in body {
+      if at < row.cells.size and is_nobody(row.cells[at]) { row.cells[at] = "" }
+    }
   }
 
   has_scores = roles.has(:score) or roles.has(:marks)
@@ -155,9 +161,7 @@ pub fn read_sheet(text: Str, left_out: [Int] = [], marked_by: Str = "", day: Str
     var entry = read_child(row, roles)
     entry.day = to_day(row.cell(roles.find(:day)))
     if entry.day is none { entry.day = to_day(day) }
-    written = row.cell(roles.find(:evaluator))
-    named = sheet.marked_by
-      else if is_nobody(written) and not sheet.is_exact { "" } else { written }
+    named = sheet.marked_by else row.cell(roles.find(:evaluator))
     for column, role in roles {
       if role is not :marks | :score { continue }
       (evaluator, skill) = if role == :score {
