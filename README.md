@@ -16,11 +16,11 @@ It's written in Stet, whose pages are experimental, and it has only been tried i
    `Evaluator` and a column for each skill. For a volunteer's own sheet, a name in **Marked by** acts
    as the `Evaluator` column. Any sheet may have a `Day` or `Session` column, and the **Day** box
    serves the rows that give none. Later sheets are merged in by bib or name. The preview names new
-   evaluators, skills and days, the columns that are skipped and the children whose details would
-   change. A sheet is refused if it's unclear which column to read, which of two namesakes a row is
-   about, or whether someone is a goalkeeper. Each skill's column has a tick box, and so has a column
-   that would become a new evaluator. It starts ticked unless the column has only blanks or dashes.
-   An unticked column is skipped, whatever is in it.
+   goalkeepers, evaluators, skills and days, the columns that are skipped and the children whose
+   details would change. A sheet is refused if it's unclear which column to read, which of two
+   namesakes a row is about, or whether someone is a goalkeeper. Each skill's column has a tick box,
+   and so has a column that would become a new evaluator. It starts ticked unless the column has only
+   blanks or dashes. An unticked column is skipped, whatever is in it.
 2. On the **Board**, set each team's size, oldest age and goalkeepers from its menu. Drag a card to
    pin that child to a column, and the teams are proposed again around the pin. While you hold the
    card, the page says who else would move. Click a name for the scores and the reason.
@@ -113,7 +113,7 @@ the claims are on `Standings.new`, and promises.stet defines their words.
 **What comes before and after those rules is only tested.** That's reading a sheet and matching its
 rows to children, the forms and dragging, reloads, saved copies, Undo, and all that the page draws,
 prints or downloads. So if a sheet is misread, the board follows the wrong ages, goalkeepers or
-scores. REVIEWS.md has some cases.
+scores. "How a sheet is read" says where that can happen.
 
 Below, a *ranked* child has a score and no pin. A *circle* is a group of evaluators who are linked
 by shared children, and the *main* one saw the most children.
@@ -140,6 +140,9 @@ by shared children, and the *main* one saw the most children.
 | A printed pairing stays | It's on the list whatever the ratings are, and no child is listed twice. Its evaluator is available and hasn't scored the child. Changes to marks, pins, pairs, skills, evaluators or a child's details end it only if its score is in, or its evaluator is unavailable or gone. | That printing fixes every pairing on the list. |
 | A place that's lost to an unlinked child is flagged | Only a linked, unpinned child is told that they may move up, and only to a higher team that they're young enough for. | That every child who could move up is told, and which team is named. |
 | An unticked column stays out | | That the sheet is read as if it didn't have that column. |
+| An import loses no row, and adds no second child with one name, unless the preview says so | | All of it, on drawn spellings, bibs and quotation marks. |
+| Downloaded scores import as the same children and marks | | All of it, on drawn marks and on odd names. |
+| Saving a form changes only what was edited in it | Given what a child's or a team's form opened with, what it holds and what's there now, each edited detail is saved and every other stays. | That the forms pass those three rightly, all the other forms, and that nothing is saved once the subject or the tryout has gone. |
 | The board can always be worked out | Working out the ratings, teams, reasons, flags and pairings always ends, and never crashes, with the three exceptions below. | That it ends in good time. |
 
 **Where the proofs stop.**

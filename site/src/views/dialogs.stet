@@ -60,7 +60,7 @@ pub view OpenDialog() {
     <dialog.AlertDialog aria-label="Nothing was changed" on.close={close()}>
       <div class="stack">
         <h2>"Nothing was changed"</h2>
-        <p>"{reason} while this was open. Anything that you hadn’t saved is left out."</p>
+        <p>"{reason} while this was open. Anything that you hadn’t saved in it is dropped."</p>
         <footer class="row"><button class="primary end" on.click={close()}>"OK"</button></footer>
       </div>
     </dialog.AlertDialog>
