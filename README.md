@@ -41,13 +41,13 @@ but the untouched sample is replaced.
 - **A known name with a new bib** is a new child, since namesakes exist. The preview warns of each new
   child who shares a name, and gives the bibs. If the one who's entered has no bib, it becomes theirs.
 - **A tryout that was saved with two spellings** of one name keeps both. If they're children, they're
-  namesakes, so a row for either needs a bib. If they're evaluators, skills or days, the one that's
-  spelled exactly alike is used, or else the first.
+  namesakes, so each needs a bib, and so do their rows. If they're evaluators, skills or days, the one
+  that's spelled exactly alike is used, or else the first.
 - **Where tabs separate the cells,** a quoted cell never takes in a tab. Those quotation marks are just
-  text. Lines between two marks with no tab among them are still one cell.
+  text. Lines between two quotation marks with no tab among them are still one cell.
 - **With other separators** nobody can tell, so the preview names each row where a cell runs over
-  several lines. Importing anyway loses any rows inside that cell. A mark that's never closed gets the
-  sheet refused.
+  several lines. Importing anyway loses any rows inside that cell. A quotation mark that's never
+  closed gets the sheet refused. Two on one line, as in `"fast,9,5'2"`, make one cell of what's between.
 - **A lone ditto mark,** straight or curly, is refused in a column that's read, naming the row.
 - **A position's parts** are separated by slashes, commas, "or" or "and". It makes a goalkeeper if a
   whole part is G, GK, Goal, Goalie, Keeper, Goalkeeper or Goal keeper, in any capitals. Any other
