@@ -439,6 +439,8 @@ pub fn Tryout.save_drafts(edit self) {
 }
 
 fn Player.save_drafts(edit self) {
+  claim every id, _ in @scores { (old @scores).has(id) or (old @drafts).has(id) }
+
   for id, score in @drafts { @scores[id] = score }
 
   if @printed_for is some(id) and @drafts.has(id) { @printed_for = none }
