@@ -23,13 +23,13 @@ It's written in Stet, whose pages are experimental, and it has only been tried i
    blanks or dashes. An unticked column is skipped, whatever is in it.
 2. On the **Board**, set each team's size, oldest age and goalkeepers from its menu. Drag a card to
    pin that child to a column, and the teams are proposed again around the pin. While you hold the
-   card, the page says who else would move. Click a name for the scores and the reason.
+   card, the page says who else would move, or just how many if that's more than four. Click a name for the scores and the reason.
 3. **Evaluators** shows who marks high or low, and who is linked to whom.
 4. **Second look** pairs each child in doubt with a fresh evaluator. Print the slips, which show no
-   ratings or teams, and type in the scores that come back. They're kept as you type, even if the
-   list changes, and count once you save them. What's printed stays listed until its score is in.
+   ratings or teams, and type in the scores that come back. Each is kept once you press Enter or
+   leave its box, even if the list changes, and they count once you save them. What's printed stays listed until its score is in.
 
-Changes, but not printing, can be undone until the page is reloaded or another tab saves. The
+The last 100 changes, but not printing, can be undone until the page is reloaded or another tab saves. The
 **Tryout** menu downloads the rosters, or a copy for another coach. The page warns before anything
 but the untouched sample is replaced.
 
@@ -136,7 +136,7 @@ by shared children, and the *main* one saw the most children.
 | Goalkeepers are held back when, and only when, it fills a place | A ranked goalkeeper is never left out while a weaker child is picked for a team that they're young enough for. Holding back changes the board only if that fills more goalkeepers' places, or if a team would otherwise be short while one above has an extra who'd fit it. | That it helps in that second case, which is the usual one. Also that each hold fills a place, that none is missed, who is held, and the reason that's given. |
 | A stronger goalkeeper is never below a weaker one | It holds of any two ranked goalkeepers who are each young enough for the other's team. Where anyone was held back, it's checked on every call. | That putting them in order always works, and leaves no more places unfilled. |
 | A second look is fresh | Each child in doubt is paired with an available evaluator who hasn't scored them, if there is one. | How the work is shared. |
-| Close calls are flagged | A close call is always between two unpinned children in different columns. Two such field players of the main circle are both flagged if the lower one is young enough for the higher team, and the chance of error reaches the level that you chose. | The estimate of that chance, which rival is named, and close calls that involve a goalkeeper. Some of those are missed (REVIEWS.md). |
+| Close calls are flagged | A close call is always between two unpinned children in different columns. Two such field players of the main circle are both flagged if the lower one is young enough for the higher team, and the chance of error reaches the level that you chose. | The estimate of that chance, which rival is named, and close calls that involve a goalkeeper. Some of those are missed (see Limits). |
 | A printed pairing stays | It's on the list whatever the ratings are, and no child is listed twice. Its evaluator is available and hasn't scored the child. Changes to marks, pins, pairs, skills, evaluators or a child's details end it only if its score is in, or its evaluator is unavailable or gone. | That printing fixes every pairing on the list. |
 | A place that's lost to an unlinked child is flagged | Only a linked, unpinned child is told that they may move up, and only to a higher team that they're young enough for. | That every child who could move up is told, and which team is named. |
 | An unticked column stays out | | That the sheet is read as if it didn't have that column. |
@@ -234,6 +234,28 @@ by shared children, and the *main* one saw the most children.
 - **Goes with** is searched by typing, and adds the bib where two children have one name. Choosing
   another child ends the pair that was there. Leaving the box accepts a whole name, takes an empty
   box as nobody, and takes back any other words.
+
+## Limits
+
+- A tie between two goalkeepers can decide who is on which team, with nobody flagged.
+- Where age limits differ, a better score can move a child down a team, with no warning. It's rare
+  for a field player. A goalkeeper who wins a second look may then be held back for a lower team.
+- A team may take the only goalkeeper who is young enough for a lower team, which is shown as short.
+- Holding a goalkeeper back can leave another child out, while a younger team has an empty place.
+- A team that shrinks may split a pinned pair, though dropping another pin would have kept it whole.
+- A new evaluator may be sent to watch just one child. That lone score settles nothing, and can
+  shift every rating alike.
+- A child in doubt who is pinned to Not placed still goes on a slip, until they're removed.
+- Two columns with one heading are one evaluator, even if two people filled them in. Their children
+  are then compared with no chain between them.
+- An import never clears a mark, so a zero or a blank in a corrected sheet leaves the old one.
+- If several files are dropped on the import, only the first is read, and nothing says so.
+- The downloaded rosters don't say who isn't linked.
+- A reload loses the second-look score that's still being typed.
+- Escape on a child's sheet drops the score that's being typed, and clearing a skill's only mark
+  takes its row away.
+- Enter in **Goes with** takes the first match, so "Ed" may choose Fred, and "No" ends the pair.
+- Undo stops after 100 steps, so a child who was removed before those can't be brought back.
 
 ## Stet's parts
 
