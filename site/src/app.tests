@@ -1,9 +1,10 @@
-import json
 import test_tabs { BrowserTab, css, in_row, open_tab }
 import ./rules/merge { merge }
 import ./rules/sheet { read_sheet }
 import ./rules/tryout { Tryout }
-import ./views/pages { card, choose, go_to, open_with, skills_tryout, small_tryout }
+import ./views/pages {
+  card, choose, findings, go_to, open_with, saved, skills_tryout, small_tryout,
+}
 
 with test_tabs
 
@@ -74,8 +75,7 @@ test "the board keeps its rules, whatever someone clicks and types" {
   for _ in 0..5 {
     tab.run_random_steps(30)
     tab.reload()
-    saved = json.decode<Tryout>(tab.stored(:local, "tryout") else "")
-    expect_rules_kept(tab, saved.players.size)
+    expect_rules_kept(tab, saved(tab).players.size)
   }
 }
 
@@ -144,7 +144,7 @@ test "a large club's marks are imported, weighed and kept" {
   tab = open_tab("/")
   tab.click("Import a sheet")
   tab.paste("Paste the cells here", large_sheet_of_skills())
-  expect tab.texts(css(".findings li"))[0] == "300 new children and 16,200 marks."
+  expect findings(tab)[0] == "300 new children and 16,200 marks."
   tab.click("Import")
   choose(tab, "Skills")
   tab.type("Weight of A", "Weight 5")

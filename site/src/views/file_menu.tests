@@ -4,7 +4,10 @@ import ../rules/merge { merge }
 import ../rules/sample { sample }
 import ../rules/sheet { read_sheet }
 import ../rules/tryout { Child, Limits, Team, Tryout }
-import ./pages { card, choose, columns, go_to, open_with, rated, skills_tryout, small_tryout }
+import ./pages {
+  choose, columns, findings, go_to, import_sheet, open_with, place, rated, skills_tryout,
+  small_tryout,
+}
 
 with test_tabs
 
@@ -38,9 +41,7 @@ test "the rosters download as the board shows them" {
 
 test "a saved copy opens in another browser, with its name and its pins" {
   tab = open_with(small_tryout())
-  tab.click(card("Eve"))
-  tab.type("Placement", "Pin to Reds")
-  tab.click("Close")
+  place(tab, "Eve", "Pin to Reds")
   choose(tab, "Rename this tryout")
   tab.type("Name", "Final")
   tab.click("Save")
@@ -95,10 +96,7 @@ test "the sample replaces someone's own work only if they agree" {
 
 test "children who were added to the sample aren't replaced without a warning" {
   tab = open_tab("/")
-  tab.click("Import a sheet")
-  tab.type("Paste the cells here", "Name,Age,Gail\nMine,10,7")
-  tab.click("Start a new tryout in place of this one")
-  tab.click("Import")
+  import_sheet(tab, "Name,Age,Gail\nMine,10,7")
   choose(tab, "Load the sample")
   expect tab.is_visible("Replace") and tab.count(css(".player")) == 55
 }
@@ -189,7 +187,7 @@ test "marks download with a row for each evaluator and day, and import as a new 
   tab.add_file("scores.csv", "text/csv", file.body)
   tab.type(css("input[type=file]"), "scores.csv")
   wait(1s)
-  expect tab.texts(css(".findings li"))[0] == "4 new children and 12 marks."
+  expect findings(tab)[0] == "4 new children and 12 marks."
   tab.click("Import")
   expect rated(tab) == ["Bo 6.0", "Ann 5.7", "Cy 3.0", "Di –"]
 }

@@ -1,6 +1,8 @@
-import test_tabs { BrowserTab, css, role }
+import test_tabs { BrowserTab, css }
 import ../rules/tryout { Child, Limits, Tryout }
-import ./pages { card, columns, last_toast, open_with, small_tryout }
+import ./pages {
+  card, choose_for, columns, edit_details, last_toast, open_with, place, refusal, small_tryout,
+}
 
 with test_tabs
 
@@ -10,24 +12,17 @@ fn save(tab: BrowserTab, fields: [(Str, Str)]) {
   tab.click("Save")
 }
 
-fn problem(tab: BrowserTab) -> Text { tab.texts(css("form .alert")).join("") }
-
-fn choose(tab: BrowserTab, team: Str, option: Str) {
-  tab.click("Options for {team}")
-  tab.click(role(:menuitem, option))
-}
-
 test "a new child needs a name, an age and a bib of their own" {
   tab = open_with(small_tryout())
   tab.click("Add child")
   save(tab, [("Name", " ava ")])
-  expect problem(tab).starts_with("Enter the child’s age")
+  expect refusal(tab).starts_with("Enter the child’s age")
   save(tab, [("Age this season", "10")])
-  expect problem(tab) == "Ava is already entered. If there are two, give each a bib."
+  expect refusal(tab) == "Ava is already entered. If there are two, give each a bib."
   save(tab, [("Bib", "2")])
-  expect problem(tab) == "Ben already has bib 2."
+  expect refusal(tab) == "Ben already has bib 2."
   save(tab, [("Bib", "20"), ("Name", " ")])
-  expect problem(tab) == "Enter the child’s name."
+  expect refusal(tab) == "Enter the child’s name."
   save(tab, [("Name", "Ava")])
   expect columns(tab) == ["Ava Ben", "Cy Dee Flo", "Gus Ava Eve"]
 }
@@ -43,9 +38,8 @@ test "a form that's canceled changes nothing, and starts afresh" {
 
 test "a corrected age takes a pinned child off a team that they're too old for" {
   tab = open_with(small_tryout())
-  tab.click(card("Ava"))
-  tab.type("Placement", "Pin to Reds")
-  tab.click("Edit details")
+  place(tab, "Ava", "Pin to Reds")
+  edit_details(tab, "Ava")
   save(tab, [("Age this season", "12")])
   expect columns(tab) == ["Ben Cy", "Ava Dee Flo", "Gus Eve"]
   expect last_toast(tab).starts_with("The pin no longer fits for Ava.")
@@ -62,9 +56,9 @@ test "a child who's removed comes back with their scores" {
 
 test "a team's new limits are kept at once" {
   tab = open_with(small_tryout())
-  choose(tab, "Blues", "Edit name and limits")
+  choose_for(tab, "Blues", "Edit name and limits")
   save(tab, [("Roster size", "1"), ("Goalkeepers", "2")])
-  expect problem(tab) == "A team can’t have more goalkeepers than places."
+  expect refusal(tab) == "A team can’t have more goalkeepers than places."
   save(tab, [("Roster size", "2"), ("Goalkeepers", "0"), ("Oldest age", "11")])
   expect columns(tab) == ["Ava Ben", "Cy Eve", "Gus Dee Flo"]
 }
@@ -73,15 +67,15 @@ test "teams can be added, reordered and removed" {
   tab = open_with(small_tryout())
   tab.click("Add team")
   save(tab, [("Name", "reds")])
-  expect problem(tab) == "There’s already a team called Reds."
+  expect refusal(tab) == "There’s already a team called Reds."
   save(tab, [("Name", "Golds")])
   expect columns(tab) == ["Ava Ben", "Cy Dee Flo", "Eve", "Gus"]
   expect tab.texts(css(".tier .count")) == ["2 of 2", "3 of 3", "1 of 3", "1"]
 
-  choose(tab, "Reds", "Move down a tier")
-  choose(tab, "Golds", "Move up a tier")
+  choose_for(tab, "Reds", "Move down a tier")
+  choose_for(tab, "Golds", "Move up a tier")
   expect tab.texts(css(".tier h2")) == ["Blues", "Golds", "Reds", "Not placed"]
-  choose(tab, "Golds", "Remove team")
+  choose_for(tab, "Golds", "Remove team")
   expect columns(tab) == ["Ava Ben Flo", "Cy Eve", "Gus Dee"]
 }
 
@@ -93,20 +87,18 @@ test "a tryout that was saved with two spellings of a name opens with both, and 
 
   tab = open_with(tryout)
   expect columns(tab) == ["", "", "Bo O'Neil Bo O’Neil"]
-  choose(tab, "St Mary’s", "Edit name and limits")
+  choose_for(tab, "St Mary’s", "Edit name and limits")
   save(tab, [("Roster size", "3")])
   expect tab.texts(css(".tier .count")) == ["0 of 2", "0 of 3", "2"]
 
-  tab.click(card("Bo O'Neil"))
-  tab.click("Edit details")
+  edit_details(tab, "Bo O'Neil")
   save(tab, [("Bib", "1")])
   tab.click("Close")
-  tab.click(card("Bo O’Neil"))
-  tab.click("Edit details")
+  edit_details(tab, "Bo O’Neil")
   save(tab, [("Name", "Bo O'Neil")])
-  expect problem(tab) == "Bo O'Neil is already entered. If there are two, give each a bib."
+  expect refusal(tab) == "Bo O'Neil is already entered. If there are two, give each a bib."
   save(tab, [("Name", "Bo O’Neil"), ("Bib", "1")])
-  expect problem(tab) == "Bo O'Neil already has bib 1."
+  expect refusal(tab) == "Bo O'Neil already has bib 1."
   save(tab, [("Bib", "2")])
   expect tab.count(css("form .alert")) == 0 and not tab.is_visible("Save")
 }

@@ -1,14 +1,11 @@
 import random { Rng }
 import test_tabs { BrowserTab, css, open_tab, wait }
 import ../rules/tryout { Age, Bib, Child, Tryout }
-import ./pages { columns, enter, go_to, open_with, rated, skills_tryout, small_tryout, two_days }
+import ./pages {
+  columns, enter, findings, go_to, open_with, paste, rated, skills_tryout, small_tryout, two_days,
+}
 
 with test_tabs
-
-fn paste(tab: BrowserTab, cells: Str) {
-  tab.click("Import a sheet")
-  tab.type("Paste the cells here", cells)
-}
 
 test "a sheet takes the place of the sample" {
   tab = open_tab("/")
@@ -16,7 +13,7 @@ test "a sheet takes the place of the sample" {
     tab,
     "Name\tAge\tGail\tStan\tEmail\nAnn\t9\t7\t5\ta@b\nBo\t9\t0\t6\tc@d\nCal\t9\t7.5\t\te@f",
   )
-  expect tab.texts(css(".findings li")) == [
+  expect findings(tab) == [
     "3 new children and 4 scores.",
     "New evaluators: Gail and Stan.",
     "1 zero is read as not seen.",
@@ -32,7 +29,7 @@ test "a volunteer's file joins the tryout that's open, in one step that can be u
   tab.add_file("stan.csv", "text/csv", "Bib,Stan\n7,9\n2,4.5\n".bytes)
   tab.drop_files(css("textarea"), ["stan.csv"])
   wait(1s)
-  expect tab.texts(css(".findings li")) == [
+  expect findings(tab) == [
     "0 new children and 2 scores.",
     "1 earlier score will be replaced. Naming a day keeps both.",
   ]
@@ -45,8 +42,7 @@ test "a volunteer's file joins the tryout that's open, in one step that can be u
 test "the preview says that a child's age will change" {
   tab = open_with(small_tryout())
   paste(tab, "Name,Age,Stan\nDee,10,4")
-  expect tab.texts(css(".findings li"))
-    == ["0 new children and 1 score.", "Changed details: Dee (age 12 to 10)."]
+  expect findings(tab) == ["0 new children and 1 score.", "Changed details: Dee (age 12 to 10)."]
 }
 
 test "the preview names a child who's already entered if and only if a detail changes" {
@@ -98,7 +94,7 @@ test "a column that isn't an evaluator's can be left out, even if it gets the sh
 
   tab.click("Jersey")
   tab.click("Years played")
-  expect tab.texts(css(".findings li")) == [
+  expect findings(tab) == [
     "2 new children and 2 scores.",
     "New evaluators: Gail.",
     "Skipped columns: Jersey, Years played and Stan.",
@@ -113,9 +109,9 @@ test "a column that isn't an evaluator's can be left out, even if it gets the sh
 test "a blank column becomes an evaluator if it's ticked" {
   tab = open_with(small_tryout())
   paste(tab, "Name,Vic\nAva,-")
-  expect tab.texts(css(".findings li"))[1] == "Skipped columns: Vic."
+  expect findings(tab)[1] == "Skipped columns: Vic."
   tab.click("Vic")
-  expect tab.texts(css(".findings li"))[1..] == ["New evaluators: Vic."]
+  expect findings(tab)[1..] == ["New evaluators: Vic."]
 }
 
 test "only a column that would be a new evaluator has a box" {
@@ -128,10 +124,10 @@ test "only a column that would be a new evaluator has a box" {
   // Once Gail is known again, her column is read.
   tab.click("gail")
   tab.click("Start a new tryout in place of this one")
-  expect tab.texts(css(".findings li"))[0] == "0 new children and 2 scores."
+  expect findings(tab)[0] == "0 new children and 2 scores."
 
   tab.type("Paste the cells here", "Name,Evaluator,Score,Station\nAva,Vic,7,1")
-  expect ticks(tab).is_empty() and tab.texts(css(".findings li"))[1] == "New evaluators: Vic."
+  expect ticks(tab).is_empty() and findings(tab)[1] == "New evaluators: Vic."
 }
 
 test "a box stays with its column when the sheet is edited, even if two have one heading" {
@@ -141,10 +137,8 @@ test "a box stays with its column when the sheet is edited, even if two have one
   tab.click(css("fieldset label:nth-of-type(2) input"))
   tab.type("Paste the cells here", "Name,Uma,Vic,Vic\nAva,6,7,3")
   expect ticks(tab) == ["Uma on", "Vic on", "Vic off"]
-  expect tab.texts(css(".findings li"))[0] == "0 new children and 2 scores."
+  expect findings(tab)[0] == "0 new children and 2 scores."
 }
-
-fn findings(tab: BrowserTab) -> List<Text> { tab.texts(css(".findings li")) }
 
 test "a second day replaces the first, unless it's named" {
   var tryout = Tryout("Spring")

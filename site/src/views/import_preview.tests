@@ -1,26 +1,16 @@
 // Sheets that are easy to misread: what the preview says of each, and the board that it gives.
 import test_tabs { BrowserTab, css }
 import ../rules/tryout { Limits, Tryout }
-import ./pages { columns, go_to, open_with, rated, two_teams }
+import ./pages {
+  columns, findings, go_to, import_sheet, open_with, paste, rated, refusal, two_teams, warnings,
+}
 
 with test_tabs
 
-fn paste(tab: BrowserTab, lines: [Text]) {
-  tab.click("Import a sheet")
-  tab.paste("Paste the cells here", lines.join("\n"))
-}
-
-fn import_sheet(tab: BrowserTab, lines: [Text]) {
-  paste(tab, lines)
-  tab.click("Import")
-}
-
-fn findings(tab: BrowserTab) -> List<Text> { tab.texts(css(".findings li")) }
-
 test "a curly apostrophe or a doubled space doesn't make a second child" {
   tab = open_with(two_teams())
-  import_sheet(tab, ["Name,Age,Gail", "Ann Li,10,9", "Bo O'Neil,10,7", "Cy,10,5"])
-  paste(tab, ["Name,Age,Gail", "Ann  Li,10,4", "Bo O’Neil,10,8"])
+  import_sheet(tab, "Name,Age,Gail\nAnn Li,10,9\nBo O'Neil,10,7\nCy,10,5")
+  paste(tab, "Name,Age,Gail\nAnn  Li,10,4\nBo O’Neil,10,8")
   expect findings(tab) == [
     "0 new children and 2 scores.",
     "2 earlier scores will be replaced. Naming a day keeps both.",
@@ -29,14 +19,12 @@ test "a curly apostrophe or a doubled space doesn't make a second child" {
   expect columns(tab) == ["Bo O'Neil Cy", "Ann Li", ""]
 }
 
-fn warnings(tab: BrowserTab) -> List<Text> { tab.texts(css("form .alert.warning li")) }
-
 const two_anns = "There would be two children called Ann Li, with bibs 1 and 11."
 
 test "a known name with a new bib is a new child, and the preview warns of it" {
   tab = open_with(two_teams())
-  import_sheet(tab, ["Name,Bib,Age,Gail", "Ann Li,1,10,9"])
-  paste(tab, ["Name,Bib,Age,Gail", "Ann Li,11,10,7"])
+  import_sheet(tab, "Name,Bib,Age,Gail\nAnn Li,1,10,9")
+  paste(tab, "Name,Bib,Age,Gail\nAnn Li,11,10,7")
   expect warnings(tab) == [two_anns]
   tab.click("Import")
   expect columns(tab) == ["Ann Li Ann Li", "", ""]
@@ -45,16 +33,16 @@ test "a known name with a new bib is a new child, and the preview warns of it" {
 test "namesakes in one sheet are warned of only while they're new" {
   tab = open_with(two_teams())
   for count in [1, 0] {
-    paste(tab, ["Name,Bib,Age,Gail", "Ann Li,1,10,9", "Ann Li,11,10,7"])
+    paste(tab, "Name,Bib,Age,Gail\nAnn Li,1,10,9\nAnn Li,11,10,7")
     expect warnings(tab) == List.filled(count, Text(two_anns))
     tab.click("Import")
     expect columns(tab) == ["Ann Li Ann Li", "", ""]
   }
 }
 
-fn with_notes(notes: [Str], separator: Str) -> List<Text> {
+fn with_notes(notes: [Str], separator: Str) -> Text {
   rows = List.filled_by(4, at => "{["Ann,10,9", "Bo,10,7", "Cy,10,8", "Di,10,4"][at]},{notes[at]}")
-  (["Name,Age,Gail,Notes"] + rows).map(row => row.replace(",", separator))
+  (["Name,Age,Gail,Notes"] + rows).join("\n").replace(",", separator)
 }
 
 const dittos = ["fast", `"`, `"`, "slow"]
@@ -76,13 +64,11 @@ test "between commas, the preview names a row where a cell runs over several lin
   ]
 }
 
-fn refusal(tab: BrowserTab) -> Text { tab.texts(css("form .alert.danger")).join("") }
-
 test "ditto marks for an evaluator and a day are refused" {
   separator = each("\t", ",")
   lines = ["Name,Age,Evaluator,Day,Score", "Ann,10,Gail,Sat,9", `Bo,10,",",7`]
   tab = open_with(two_teams())
-  import_sheet(tab, lines.map(line => line.replace(",", separator)))
+  import_sheet(tab, lines.join("\n").replace(",", separator))
   expect refusal(tab)
     == "Row 3: there’s a ditto mark under “Evaluator”. Write out what it stands for."
   expect columns(tab) == ["", "", ""]
@@ -94,13 +80,10 @@ fn paste_position(position: Str) -> BrowserTab {
   tryout.add_team("Reds", Limits { size: 2, keepers: 1 })
   tryout.add_team("Blues", Limits { size: 1, keepers: 0 })
   tab = open_with(tryout)
-  paste(tab, [
-    "Name,Age,Position,Gail",
-    "Ann,10,Defender,9",
-    "Bo,10,Midfield,7",
-    "Cy,10,Wing,5",
-    "Di,10,{position},3",
-  ])
+  paste(
+    tab,
+    "Name,Age,Position,Gail\nAnn,10,Defender,9\nBo,10,Midfield,7\nCy,10,Wing,5\nDi,10,{position},3",
+  )
   tab
 }
 
@@ -137,12 +120,12 @@ test "any other position makes a field player" {
 test "a child who's already a goalkeeper isn't named as a new one" {
   tab = paste_position("GK")
   tab.click("Import")
-  paste(tab, ["Name,Age,Goalkeeper", "Di,10,yes", "Ed,10,yes", "Flo,10,no", "Gus,10,yes"])
+  paste(tab, "Name,Age,Goalkeeper\nDi,10,yes\nEd,10,yes\nFlo,10,no\nGus,10,yes")
   expect findings(tab) == ["3 new children and 0 scores.", "New goalkeepers: Ed and Gus."]
 }
 
-fn with_absent(row: Str) -> List<Text> {
-  ["Name,Age,Evaluator,Score", "Ann,10,Gail,9", "Bo,10,Gail,7", "Cy,10,Gail,6.9", row]
+fn with_absent(row: Str) -> Text {
+  "Name,Age,Evaluator,Score\nAnn,10,Gail,9\nBo,10,Gail,7\nCy,10,Gail,6.9\n{row}"
 }
 
 test "a dash under Evaluator is nobody, and gets no second looks" {
@@ -163,8 +146,8 @@ test "a score from n/a has no evaluator" {
 
 test "an evaluator's own column doesn't become a skill" {
   tab = open_with(two_teams())
-  import_sheet(tab, ["Name,Age,Gail", "Ann,10,9"])
-  paste(tab, ["Name,Gail", "Ann,5"])
+  import_sheet(tab, "Name,Age,Gail\nAnn,10,9")
+  paste(tab, "Name,Gail\nAnn,5")
   tab.type("Marked by", "Gail")
   tab.click("Import")
   expect refusal(tab)

@@ -64,6 +64,10 @@ pub fn open_with(tryout: Tryout) -> BrowserTab {
   tab
 }
 
+pub fn saved(tab: BrowserTab) -> Tryout {
+  json.decode<Tryout>(tab.stored(:local, "tryout") else "")
+}
+
 // The names in each column, such as ["Ava Ben", "Cy"].
 pub fn columns(tab: BrowserTab) -> List<Text> {
   List.filled_by(tab.count(css(".tier")), at => {
@@ -97,4 +101,49 @@ pub fn choose(tab: BrowserTab, option: Str) {
   tab.click(role(:menuitem, option))
 }
 
+// Chooses from the menu of a team or an evaluator.
+pub fn choose_for(tab: BrowserTab, name: Str, option: Str) {
+  tab.click("Options for {name}")
+  tab.click(role(:menuitem, option))
+}
+
 pub fn go_to(tab: BrowserTab, screen: Str) { tab.click(css("[role=tab]", showing: screen)) }
+
+// Pins or unpins a child from their sheet, and closes it.
+pub fn place(tab: BrowserTab, name: Str, placement: Str) {
+  tab.click(card(name))
+  tab.type("Placement", placement)
+  tab.click("Close")
+}
+
+pub fn edit_details(tab: BrowserTab, name: Str) {
+  tab.click(card(name))
+  tab.click("Edit details")
+}
+
+pub fn toggle_available(tab: BrowserTab, evaluator: Str) {
+  go_to(tab, "Evaluators")
+  tab.click("Options for {evaluator}")
+  tab.click(role(:menuitemcheckbox))
+  tab.press("escape")
+}
+
+// Opens the import with this sheet in it, which shows the preview.
+pub fn paste(tab: BrowserTab, cells: Str) {
+  tab.click("Import a sheet")
+  tab.type("Paste the cells here", cells)
+}
+
+pub fn import_sheet(tab: BrowserTab, cells: Str, starts_afresh: Bool = false) {
+  paste(tab, cells)
+  afresh = "Start a new tryout in place of this one"
+  if tab.is_checked(afresh) != starts_afresh { tab.click(afresh) }
+  tab.click("Import")
+}
+
+pub fn findings(tab: BrowserTab) -> List<Text> { tab.texts(css(".findings li")) }
+
+pub fn warnings(tab: BrowserTab) -> List<Text> { tab.texts(css("form .alert.warning li")) }
+
+// Why the open form is refused, or nothing.
+pub fn refusal(tab: BrowserTab) -> Text { tab.texts(css("form .alert.danger")).join("") }

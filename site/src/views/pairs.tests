@@ -1,7 +1,10 @@
 import test_tabs { BrowserTab, css, open_tab, wait }
 import ../rules/helpers { change_child }
 import ../rules/tryout { Limits, Team, Tenths, Tryout }
-import ./pages { card, choose, columns, drag, enter, go_to, hold_over, last_toast, open_with }
+import ./pages {
+  card, choose, columns, drag, edit_details, enter, go_to, hold_over, import_sheet, last_toast,
+  open_with, place,
+}
 
 with test_tabs
 
@@ -45,12 +48,6 @@ fn pinned(tab: BrowserTab) -> Text { tab.texts(css(".player:has(.pin) .name")).j
 fn tags(tab: BrowserTab) -> List<Text> {
   (names, said) = (tab.texts(css(".player:has(.partner) .name")), tab.texts(css(".partner")))
   List.filled_by(names.size, at => "{names[at]}: {said[at]}")
-}
-
-fn place(tab: BrowserTab, name: Str, placement: Str) {
-  tab.click(card(name))
-  tab.type("Placement", placement)
-  tab.click("Close")
 }
 
 fn set_partner(tab: BrowserTab, name: Str, partner: Str) {
@@ -241,9 +238,7 @@ test "removing a child ends their pair, and Undo brings it back" {
 
 test "an import, a reload and a saved copy each keep a pair" {
   tab = open_with(bo_with_ed())
-  tab.click("Import a sheet")
-  tab.type("Paste the cells here", "Name,Gail\nEd,8.5")
-  tab.click("Import")
+  import_sheet(tab, "Name,Gail\nEd,8.5")
   expect columns(tab) == ["Ann Ed Bo", "Cy Di Flo", "Gus"] and pinned(tab) == ""
   expect tags(tab) == ["Ed: With Bo", "Bo: With Ed"]
   tab.reload()
@@ -281,8 +276,7 @@ test "the downloads and the second look are the same with a pair as without" {
 test "a pair that a corrected age splits is told of, and shown as apart" {
   tab = open_with(with_young_reds())
   place(tab, "Ed", "Pin to Reds")
-  tab.click(card("Ed"))
-  tab.click("Edit details")
+  edit_details(tab, "Ed")
   tab.type("Age this season", "11")
   tab.click("Save")
   expect last_toast(tab).starts_with("The pin no longer fits for Ed.")

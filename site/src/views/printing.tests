@@ -1,6 +1,9 @@
 // Printed slips stay valid while the list changes around them.
-import test_tabs { BrowserTab, css, open_tab, role, wait }
-import ./pages { card, choose, columns, go_to, open_with, rated, small_tryout }
+import test_tabs { BrowserTab, css, open_tab }
+import ./interruptions { Interruption, interrupt }
+import ./pages {
+  card, choose, columns, go_to, import_sheet, open_with, rated, small_tryout, toggle_available,
+}
 
 with test_tabs
 
@@ -35,14 +38,6 @@ fn print_slips(tab: BrowserTab) -> List<Text> {
   pairings(tab)
 }
 
-fn toggle_available(tab: BrowserTab, evaluator: Str) {
-  go_to(tab, "Evaluators")
-  tab.click("Options for {evaluator}")
-  tab.click(role(:menuitemcheckbox))
-  tab.press("escape")
-  go_to(tab, "Second look")
-}
-
 // Prints the sample's slips, and saves Dana's. Returns the pairings that are still on paper.
 fn save_danas_slip(tab: BrowserTab) -> List<Text> {
   printed = print_slips(tab)
@@ -68,6 +63,7 @@ test "an evaluator who's unavailable gives up their slip, and a new list ends th
   tab = open_tab("/")
   on_paper = save_danas_slip(tab)
   toggle_available(tab, "Ingrid")
+  go_to(tab, "Second look")
   expect marked(tab, "Not printed yet") == ["Luca Moretti", "Priya Nair", "Sam Whitaker"]
   expect pairings(tab).size == 12 and not pairings(tab).any(pairing => pairing.ends_with("Ingrid"))
   expect pairings(tab).count(pairing => on_paper.has(pairing)) == 9
@@ -84,64 +80,15 @@ test "an evaluator who's unavailable gives up their slip, and a new list ends th
 
 const small_slips: List<Text> = ["Ben from Gail", "Gus from Gail", "Cy from Stan"]
 
-type Event = pin | other_score | sheet | caution | new_evaluator | reload | saved_copy | other_tab
-
-fn go_through(tab: BrowserTab, event: Event) {
-  go_to(tab, "Board")
-  match event {
-    :pin => {
-      tab.click(card("Ben"))
-      tab.type("Placement", "Pin to Blues")
-      tab.click("Close")
-    }
-    :other_score => {
-      tab.click(card("Gus"))
-      tab.type("Stan’s score for Gus", "1")
-      tab.click("Close")
-    }
-    :sheet => import_sheet(tab, "Name,Gail\nCy,4\nAva,8")
-    :caution => {
-      go_to(tab, "Second look")
-      tab.type("Flag a chance of error from", "2 in 5")
-    }
-    :new_evaluator => import_sheet(tab, "Name,Uma\nEve,3")
-    :reload => tab.reload()
-    :saved_copy => {
-      tab.click("Tryout menu")
-      tab.click("Save a copy")
-      copied = tab.downloads().last() else panic("a copy is saved")
-      tab.add_file("copy.json", "application/json", copied.body)
-      go_to(tab, "Second look")
-      tab.click("Start a new list")
-      tab.click("Tryout menu")
-      tab.click("Open a saved copy")
-      tab.type(css("input[type=file]"), "copy.json")
-      wait(1s)
-    }
-    :other_tab => {
-      other = open_tab("/")
-      other.click(card("Cy"))
-      other.type("Placement", "Pin to Not placed")
-      other.close()
-      wait(1s)
-    }
-  }
-
-  go_to(tab, "Second look")
-}
-
-fn import_sheet(tab: BrowserTab, cells: Str) {
-  tab.click("Import a sheet")
-  tab.type("Paste the cells here", cells)
-  tab.click("Import")
-}
-
 test "a printed pairing keeps its box through every other change, and a reprint" {
   set_time_limit(3m)
   tab = open_with(small_tryout())
   expect print_slips(tab) == small_slips
-  for event in each(Event.all.list(), Event.all.reversed()) {
-    go_through(tab, event)
+
+  // An evaluator who stands down gives up their slip.
+  others = Interruption.all.filter(interruption => interruption != :stand_down)
+  for interruption in each(others, others.reversed()) {
+    interrupt(tab, interruption)
     expect small_slips.all(pairing => pairings(tab).has(pairing))
     expect marked(tab, "Not printed yet").all(name => name is not "Ben" | "Gus" | "Cy")
   }
@@ -169,7 +116,7 @@ test "a score ends its pairing by any route, and Undo brings that back" {
 test "a reprint has a child who's no longer in doubt, and doesn't give that away" {
   tab = open_with(small_tryout())
   _ = print_slips(tab)
-  go_through(tab, :pin)
+  interrupt(tab, :pin)
   expect marked(tab, "No longer in doubt").has("Ben")
   tab.set_printing(true)
   expect tab.texts(css(".slip .child")) == ["Ben Age 11", "Gus Age 11", "Cy Age 11"]
@@ -178,7 +125,7 @@ test "a reprint has a child who's no longer in doubt, and doesn't give that away
 
 test "undoing or redoing an earlier change doesn't end a printed pairing" {
   tab = open_with(small_tryout())
-  go_through(tab, each(Event.pin, :sheet))
+  interrupt(tab, each(Interruption.pin, :sheet))
   is_redone = each(false, true)
   if is_redone { tab.click("Undo") }
   printed = print_slips(tab)
@@ -191,7 +138,7 @@ test "undoing or redoing an earlier change doesn't end a printed pairing" {
 test "a new list can be undone and redone" {
   tab = open_with(small_tryout())
   _ = print_slips(tab)
-  go_through(tab, :pin)
+  interrupt(tab, :pin)
   tab.click("Start a new list")
   fresh = pairings(tab)
   expect not fresh.has("Ben from Gail")
@@ -205,6 +152,7 @@ test "Undo puts a child back on the earlier of two slips" {
   tab = open_with(small_tryout())
   _ = print_slips(tab)
   toggle_available(tab, "Gail")
+  go_to(tab, "Second look")
   tab.click("Print slips")
   expect tab.is_visible("New score for Gus from Stan")
   tab.click("Undo")
@@ -213,13 +161,8 @@ test "Undo puts a child back on the earlier of two slips" {
 
 test "one tryout's slips don't follow Undo into another" {
   tab = open_with(small_tryout())
-  tab.click("Import a sheet")
-  tab.click("Start a new tryout in place of this one")
-  tab.type(
-    "Paste the cells here",
-    "Name,Age,A,B,C\nAnn,9,5,5,5\nBo,9,,,\nCal,9,,,\nDi,9,,,\nEd,9,,,",
-  )
-  tab.click("Import")
+  cells = "Name,Age,A,B,C\nAnn,9,5,5,5\nBo,9,,,\nCal,9,,,\nDi,9,,,\nEd,9,,,"
+  import_sheet(tab, cells, starts_afresh: true)
   expect print_slips(tab).size == 4
   tab.click("Undo")
   expect pairings(tab) == small_slips and not tab.is_visible("Start a new list")
@@ -229,10 +172,7 @@ test "a mark for a skill ends its pairing, which removing the skill doesn't brin
   tab = open_tab("/")
   (sample_columns, sample_ratings) = (columns(tab), rated(tab))
   _ = print_slips(tab)
-  tab.click("Import a sheet")
-  tab.click("Start a new tryout in place of this one")
-  tab.type("Paste the cells here", "Name,Evaluator,Passing\nAmara Diallo,Dana,7\nGreta Vogel,Dana,")
-  tab.click("Import")
+  import_sheet(tab, "Name,Evaluator,Passing\nAmara Diallo,Dana,7\nGreta Vogel,Dana,")
   expect not tab.texts(css(".assignment .name")).has("Amara Diallo")
   expect pairings(tab).has("Greta Vogel from Dana")
   expect marked(tab, "No longer in doubt").has("Greta Vogel")

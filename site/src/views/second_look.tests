@@ -1,7 +1,8 @@
 import json
-import test_tabs { BrowserTab, css, open_tab, role, wait }
-import ../rules/tryout { Child, Evaluator, Tryout }
-import ./pages { card, columns, go_to, last_toast, open_with, small_tryout }
+import test_tabs { BrowserTab, css, wait }
+import ../rules/tryout { Child, Evaluator }
+import ./interruptions { Interruption, interrupt }
+import ./pages { columns, go_to, last_toast, open_with, saved, small_tryout }
 
 with test_tabs
 
@@ -55,65 +56,24 @@ test "a typed score is still there after a reload" {
   expect tab.value("New score for Ben from Gail") == "6.0"
 }
 
-type Interruption = reload | pin | new_bib | new_score | less_caution | stand_down | other_tab
-
-fn interrupt(tab: BrowserTab, interruption: Interruption) {
-  go_to(tab, "Board")
-  match interruption {
-    :reload => tab.reload()
-    :pin => {
-      tab.click(card("Ben"))
-      tab.type("Placement", "Pin to Blues")
-      tab.click("Close")
-    }
-    :new_bib => {
-      tab.click(card("Gus"))
-      tab.click("Edit details")
-      tab.type("Bib", "70")
-      tab.click("Save")
-      tab.click("Close")
-    }
-    :new_score => {
-      tab.click(card("Gus"))
-      tab.type("Stan’s score for Gus", "1")
-      tab.click("Close")
-    }
-    :less_caution => {
-      go_to(tab, "Second look")
-      tab.type("Flag a chance of error from", "2 in 5")
-    }
-    :stand_down => {
-      go_to(tab, "Evaluators")
-      tab.click("Options for Gail")
-      tab.click(role(:menuitemcheckbox))
-      tab.press("escape")
-    }
-    :other_tab => {
-      other = open_tab("/")
-      other.click(card("Cy"))
-      other.type("Placement", "Pin to Not placed")
-      other.close()
-      wait(1s)
-    }
-  }
-}
-
 test "every typed score stays in sight and is saved, whatever happens in between" {
+  set_time_limit(3m)
   tab = open_list()
   typed = [("Ben from Gail", "6.1"), ("Gus from Gail", "2.2"), ("Cy from Stan", "7.3")]
   for (who, score) in typed { tab.type("New score for {who}", score) }
 
-  for interruption in [each(Interruption.all), :reload] {
+  // Opening the copy goes by way of "Start a new list", which needs printed slips.
+  first = each(Interruption.all.filter(interruption => interruption != :saved_copy))
+  for interruption in [first, :reload] {
     interrupt(tab, interruption)
-    go_to(tab, "Second look")
     for (who, score) in typed { expect tab.value("New score for {who}") == score }
   }
 
   tab.click("Save new scores")
-  saved = json.decode<Tryout>(tab.stored(:local, "tryout") else "")
-  (gail, stan) = (saved.evaluators[0].id, saved.evaluators[1].id)
-  expect saved.players[1].scores.get(gail) == 6.1 and saved.players[6].scores.get(gail) == 2.2
-  expect saved.players[3].scores.get(stan) == 7.3
+  tryout = saved(tab)
+  (gail, stan) = (tryout.evaluators[0].id, tryout.evaluators[1].id)
+  expect tryout.players[1].scores.get(gail) == 6.1 and tryout.players[6].scores.get(gail) == 2.2
+  expect tryout.players[3].scores.get(stan) == 7.3
 }
 
 test "a score that's typed for one child is never offered for another with the same id" {

@@ -1,5 +1,5 @@
 import test_tabs { BrowserTab, css, open_tab, wait }
-import ./pages { choose, columns, go_to, last_toast, open_with, rated, skills_tryout }
+import ./pages { choose, columns, go_to, last_toast, open_with, paste, rated, skills_tryout }
 
 with test_tabs
 
@@ -87,8 +87,7 @@ test "a name that's blank, taken or a sheet's own heading is refused" {
 test "a weight in one tab reaches a mark that's imported in another" {
   tab = open_skills()
   other = open_tab("/")
-  other.click("Import a sheet")
-  other.type("Paste the cells here", "Name,Evaluator,Dribbling,Passing\nDi,Gail,9,1")
+  paste(other, "Name,Evaluator,Dribbling,Passing\nDi,Gail,9,1")
   tab.type("Weight of Dribbling", "Weight 3")
   wait(1s)
   other.click("Import")

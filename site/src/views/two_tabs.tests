@@ -3,30 +3,20 @@ import json
 import test_tabs { BrowserTab, css, open_tab, role, wait }
 import ../rules/marks { Skill, Slot }
 import ../rules/tryout { Child, Evaluator, Limits, Team, Tenths, Tryout }
-import ./pages { card, choose, columns, enter, go_to, open_with, two_teams }
+import ./pages {
+  card, choose, choose_for, columns, edit_details, enter, go_to, import_sheet, open_with, saved,
+  two_teams,
+}
 
 with test_tabs
 
-fn saved(tab: BrowserTab) -> Tryout { json.decode<Tryout>(tab.stored(:local, "tryout") else "") }
-
-fn import_sheet(tab: BrowserTab, cells: Str, starts_afresh: Bool) {
-  tab.click("Import a sheet")
-  if starts_afresh { tab.click("Start a new tryout in place of this one") }
-  tab.type("Paste the cells here", cells)
-  tab.click("Import")
-  wait(1s)
-}
-
-fn edit_team(tab: BrowserTab, name: Str) {
-  tab.click("Options for {name}")
-  tab.click(role(:menuitem, "Edit name and limits"))
-}
+fn edit_team(tab: BrowserTab, name: Str) { choose_for(tab, name, "Edit name and limits") }
 
 fn type_anns_bib() -> BrowserTab {
   tab = open_with(two_teams())
-  import_sheet(tab, "Name,Age,Gail\nAnn,10,9\nBo,10,7\nCy,10,5", true)
-  tab.click(card("Ann"))
-  tab.click("Edit details")
+  import_sheet(tab, "Name,Age,Gail\nAnn,10,9\nBo,10,7\nCy,10,5", starts_afresh: true)
+  wait(1s)
+  edit_details(tab, "Ann")
   tab.type("Bib", "44")
   tab
 }
@@ -35,7 +25,8 @@ test "Ann's form doesn't overwrite a child of the tryout that took the place of 
   set_time_limit(3m)
   tab = type_anns_bib()
   other = open_tab("/")
-  import_sheet(other, "Name,Age,Stan\nWes,12,9\nXia,12,7\nYul,12,5\nZed,12,3", true)
+  import_sheet(other, "Name,Age,Stan\nWes,12,9\nXia,12,7\nYul,12,5\nZed,12,3", starts_afresh: true)
+  wait(1s)
 
   // A new tryout starts with one team of twelve.
   edit_team(other, "Team 1")
@@ -57,7 +48,8 @@ test "Ann's form doesn't overwrite a child of the tryout that took the place of 
 test "saving Ann's bib keeps the age that another tab corrected" {
   set_time_limit(3m)
   tab = type_anns_bib()
-  import_sheet(open_tab("/"), "Name,Age\nAnn,12", false)
+  import_sheet(open_tab("/"), "Name,Age\nAnn,12")
+  wait(1s)
   tab.click("Save")
   expect saved(tab).players[0].child == Child { name: "Ann", age: 12, bib: 44 }
 }
@@ -85,15 +77,11 @@ type Form =
 
 fn open_form(tab: BrowserTab, form: Form) {
   match form {
-    :child => {
-      tab.click(card("Ann"))
-      tab.click("Edit details")
-    }
+    :child => edit_details(tab, "Ann")
     :team => edit_team(tab, "Reds")
     :evaluator => {
       go_to(tab, "Evaluators")
-      tab.click("Options for Gail")
-      tab.click(role(:menuitem, "Rename"))
+      choose_for(tab, "Gail", "Rename")
     }
     :skill => choose(tab, "Skills")
     :tryout => choose(tab, "Rename this tryout")
@@ -303,8 +291,7 @@ test "a child who's added after an Undo isn't taken for the one who was undone" 
 
   other.close()
   tab = open_with(versions[0])
-  tab.click(card("Cy"))
-  tab.click("Edit details")
+  edit_details(tab, "Cy")
   tab.type("Bib", "44")
   save_elsewhere(tab, versions[1])
   finish(tab, :bib)
