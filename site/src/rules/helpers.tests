@@ -1,7 +1,9 @@
 import random { Rng }
 import ./board { Board }
+import ./merge { Merged, merge }
 import ./pins { drop_broken_pins }
 import ./proposal { propose }
+import ./sheet { read_sheet }
 import ./tryout { Age, Child, Limits, Pin, Score, Tenths, Tryout }
 
 // Builds a tryout from a grid, with a row for each child and a column for each evaluator. The
@@ -197,3 +199,13 @@ pub fn draw_club(
 
   tryout
 }
+
+// Imports each sheet in turn, into a tryout that starts empty.
+pub fn merge_all(texts: [Str]) -> Merged {
+  var merged = Merged { tryout: Tryout("Test") }
+  for text in texts { merged = merge(merged.tryout, read_sheet(text)) }
+
+  merged
+}
+
+pub const roster = "Name,Bib,Age,GK\nAva,1,10,yes\nBen,,11,"

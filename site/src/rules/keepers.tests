@@ -8,7 +8,7 @@ import ./helpers {
 import ./draft { first_board }
 import ./model
 import ./standings { Standings }
-import ./tryout { Age, Child, Limits, RosterSize, Tenths, Tryout }
+import ./tryout { Age, Child, Limits, RosterSize, Tryout }
 
 fn names(tryout: Tryout) -> List<Text> {
   Standings(tryout).columns().map(column => {
@@ -237,6 +237,7 @@ fn picked_by_rating(tryout: Tryout, board: Board, team: Size) -> List<Size> {
 
 fn shown_board(tryout: Tryout) -> Board { Standings(tryout).board }
 
+// A goalkeeper is wasted as an extra, if a lower team that they'd fit goes without.
 fn expect_no_keeper_to_spare(tryout: Tryout, board_of: fn(Tryout) -> Board = shown_board) {
   board = board_of(tryout)
   for team in 0..tryout.teams.size {
@@ -293,7 +294,7 @@ test "the proposal agrees with a model that tries every way" (seed: u32) {
   }
 }
 
-test "both rules hold for larger tryouts, with up to 24 goalkeepers" (seed: u32) {
+test "no goalkeeper is wasted or held for nothing, in larger tryouts with up to 24" (seed: u32) {
   set_time_limit(3m)
   var rng = random.new(seed)
   for _ in 0..50 {
@@ -303,7 +304,7 @@ test "both rules hold for larger tryouts, with up to 24 goalkeepers" (seed: u32)
   }
 }
 
-test "both rules hold for seven goalkeepers of any ages" {
+test "no goalkeeper is wasted or held for nothing, among seven of any ages" {
   set_time_limit(3m)
   for code in 0..3.pow(7) {
     tryout =
@@ -313,7 +314,7 @@ test "both rules hold for seven goalkeepers of any ages" {
   }
 }
 
-test "both rules hold for any tryout that's crowded with goalkeepers" (seed: u32) {
+test "no goalkeeper is wasted or held for nothing, in any tryout that's crowded with them" (seed: u32) {
   var rng = random.new(seed)
   for _ in 0..50 {
     tryout = draw_crowded_tryout(edit rng)
@@ -322,7 +323,7 @@ test "both rules hold for any tryout that's crowded with goalkeepers" (seed: u32
   }
 }
 
-test "both rules hold for 100,000 tryouts that are crowded with goalkeepers" {
+test "no goalkeeper is wasted or held for nothing, in 100,000 crowded tryouts" {
   set_time_limit(5m)
   var rng = random.new(1)
   for _ in 0..100_000 {
@@ -451,7 +452,7 @@ test "no shortcut changes what the search answers" (seed: u32) {
   }
 }
 
-test "both rules hold for 60 children, with the last teams limited to age 10" {
+test "no goalkeeper is wasted or held for nothing, in clubs of 60 whose last teams are young" {
   (open, limited) = (Limits { size: 14 }, Limits { size: 14, max_age: 10 })
   var rng = random.new(1)
   for third in [open, limited] {

@@ -14,7 +14,10 @@ import ./words
 const example = "Name, Bib, Age, Goalkeeper, Dana, Walt\nMaya Okafor, 1, 11, , 8, 6.5\nLeo Brandt, 2, 10, yes, , 7"
 const usual_roster = 12
 
-type Outcome = nothing | problem(Text) | ready(Merged, findings: List<Text>, warnings: List<Text>)
+pub type Outcome =
+  | nothing
+  | problem(Text)
+  | ready(Merged, findings: List<Text>, warnings: List<Text>)
 
 // The columns that are skills, or would each become a new evaluator.
 fn columns_to_tick(
@@ -35,7 +38,7 @@ fn is_ticked(ticks: Ticks, column: ScoreColumn) -> Bool {
   ticks.get((column.heading, column.repeat)) else (not column.is_blank)
 }
 
-fn try_import(
+pub fn try_import(
   text: Str,
   current: Tryout,
   starts_afresh: Bool,

@@ -1,0 +1,79 @@
+// Whom a name in a sheet is taken for.
+import random { Rng }
+import test_tabs
+import ../rules/tryout { Tryout }
+import ./import_form { try_import }
+import ./pages { columns, findings, import_sheet, open_with, paste, two_teams, warnings }
+
+with test_tabs
+
+test "a curly apostrophe or a doubled space doesn't make a second child" {
+  tab = open_with(two_teams())
+  import_sheet(tab, "Name,Age,Gail\nAnn Li,10,9\nBo O'Neil,10,7\nCy,10,5")
+  paste(tab, "Name,Age,Gail\nAnn  Li,10,4\nBo O’Neil,10,8")
+  expect findings(tab) == [
+    "0 new children and 2 scores.",
+    "2 earlier scores will be replaced. Naming a day keeps both.",
+  ]
+  tab.click("Import")
+  expect columns(tab) == ["Bo O'Neil Cy", "Ann Li", ""]
+}
+
+const two_anns = "There would be two children called Ann Li, with bibs 1 and 11."
+
+test "a known name with a new bib is a new child, and the preview warns of it" {
+  tab = open_with(two_teams())
+  import_sheet(tab, "Name,Bib,Age,Gail\nAnn Li,1,10,9")
+  paste(tab, "Name,Bib,Age,Gail\nAnn Li,11,10,7")
+  expect warnings(tab) == [two_anns]
+  tab.click("Import")
+  expect columns(tab) == ["Ann Li Ann Li", "", ""]
+}
+
+test "namesakes in one sheet are warned of only while they're new" {
+  tab = open_with(two_teams())
+  for count in [1, 0] {
+    paste(tab, "Name,Bib,Age,Gail\nAnn Li,1,10,9\nAnn Li,11,10,7")
+    expect warnings(tab) == List.filled(count, Text(two_anns))
+    tab.click("Import")
+    expect columns(tab) == ["Ann Li Ann Li", "", ""]
+  }
+}
+
+// The first three are one name.
+const spellings: List<Text> = ["Bo O'Neil", "Bo O’Neil", "bo  o'neil", "Ann Li"]
+
+fn draw_sheet(edit rng: Rng) -> Text {
+  rows = List.filled_by(rng.between(1, 3), at => {
+    bib = if rng.chance(0.3) { "" } else { "{rng.between(71, 76)}" }
+    "{spellings[rng.below(4)]},{bib},10,Coach {at},5"
+  })
+
+  "Name,Bib,Age,Evaluator,Score{if rng.chance(0.2) { ",Exact names" } else { "" }}\n{rows.join("\n")}"
+}
+
+test "an import adds a child with another's name only if the preview gives the name and the bibs" {
+  var rng = random.new(1), doubled = 0
+  for _ in 0..500 {
+    var tryout = Tryout("Test")
+    for _ in 0..3 {
+      :ready(merged, _, lines) = try_import(draw_sheet(edit rng), tryout, false) else continue
+      children = merged.tryout.players.map(player => player.child)
+      for is_ann in [true, false] {
+        namesakes = children.filter(child => (child.name == "Ann Li") == is_ann)
+        were = tryout.players.count(player => (player.child.name == "Ann Li") == is_ann)
+        first = namesakes.first() else continue
+        told = lines.filter(line => line.contains("called {first.name}"))
+        expect told.size == if namesakes.size > max(were, 1) { 1 } else { 0 }
+        for line in told {
+          expect namesakes.all(child => line.contains(child.bib.map(bib => "{bib}") else "none"))
+          doubled += 1
+        }
+      }
+
+      tryout = merged.tryout
+    }
+  }
+
+  expect doubled >= 200
+}
