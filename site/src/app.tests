@@ -3,7 +3,8 @@ import ./rules/merge { merge }
 import ./rules/sheet { read_sheet }
 import ./rules/tryout { Tryout }
 import ./views/pages {
-  card, choose, findings, go_to, open_with, saved, skills_tryout, small_tryout,
+  card, choose, findings, go_to, open_with, rated, saved, skills_tryout, small_tryout,
+  three_children,
 }
 
 with test_tabs
@@ -77,6 +78,29 @@ test "the board keeps its rules, whatever someone clicks and types" {
     tab.reload()
     expect_rules_kept(tab, saved(tab).players.size)
   }
+}
+
+test "Undo goes back 100 steps, and no further" {
+  set_time_limit(5m)
+  changes = each(99, 100)
+  tab = open_with(three_children())
+  tab.click(card("Cy"))
+  tab.click("Remove child")
+  go_to(tab, "Scores")
+  for number in 0..changes {
+    tab.type("Gail’s score for Bo", if number % 2 == 0 { "6" } else { "7" })
+    tab.press("enter")
+  }
+
+  for _ in 0..100 {
+    expect not tab.is_disabled("Undo")
+    tab.click("Undo")
+  }
+
+  go_to(tab, "Board")
+  expect tab.is_disabled("Undo")
+  expect rated(tab).join(", ")
+    == if changes == 99 { "Ann 9.0, Bo 7.0, Cy 5.0" } else { "Ann 9.0, Bo 7.0" }
 }
 
 // A large club's tryout, with 300 children and 30 evaluators who each mark a little higher.

@@ -314,7 +314,9 @@ test "no goalkeeper is wasted or held for nothing, among seven of any ages" {
   }
 }
 
-test "no goalkeeper is wasted or held for nothing, in any tryout that's crowded with them" (seed: u32) {
+test "no goalkeeper is wasted or held for nothing, in any tryout that's crowded with them" (
+  seed: u32,
+) {
   var rng = random.new(seed)
   for _ in 0..50 {
     tryout = draw_crowded_tryout(edit rng)

@@ -1,5 +1,6 @@
 import test_tabs { css, open_tab, wait }
-import ./pages { card, columns, drag, hold_over, last_toast, open_with, small_tryout }
+import ../rules/tryout { Limits, Tenths, Tryout }
+import ./pages { card, columns, drag, enter, hold_over, last_toast, open_with, small_tryout }
 
 with test_tabs
 
@@ -43,6 +44,25 @@ test "a held card shows what dropping it would do, and Escape puts it back" {
   tab.pointer_up()
   expect columns(tab) == proposed and tab.count(css(".forecast")) == 0
   expect tab.texts(css(".keepers")) == ["0 GK", "1 GK"]
+}
+
+test "a held card names up to four others who would move, and counts any more" {
+  var tryout = Tryout("Spring")
+  for number in 1..=5 { tryout.add_team("T{number}", Limits { size: 1, keepers: 0 }) }
+
+  tryout.add_evaluator("Gail")
+  for at, name in ["Ann", "Bo", "Cy", "Di", "Ed", "Flo"] {
+    enter(edit tryout, name, 10, [Tenths.units(90 - 10 * at)])
+  }
+
+  (over, forecast) = each(
+    ("Ann", "5 children change columns."),
+    ("Bo", "Bo moves to T3. Cy moves to T4. Di moves to T5. Ed moves to Not placed."),
+  )
+  tab = open_with(tryout)
+  tab.resize(1800, 900)
+  hold_over(tab, "Flo", over)
+  expect tab.texts(css(".forecast")) == [forecast]
 }
 
 test "a card that's moved within its column isn't pinned" {

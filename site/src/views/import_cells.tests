@@ -4,7 +4,8 @@ import test_tabs { BrowserTab, css }
 import ../rules/tryout { Limits, Tryout }
 import ./import_form { Outcome, try_import }
 import ./pages {
-  columns, findings, go_to, import_sheet, open_with, paste, refusal, two_teams, warnings,
+  columns, findings, go_to, import_sheet, open_with, paste, paste_over, refusal, three_children,
+  two_teams, warnings,
 }
 
 with test_tabs
@@ -148,6 +149,14 @@ test "a child who's already a goalkeeper isn't named as a new one" {
   expect findings(tab) == ["3 new children and 0 scores.", "New goalkeepers: Ed and Gus."]
 }
 
+test "Goal is a goalkeeper's position, but no answer under Goalkeeper" {
+  tab = open_with(three_children())
+  paste(tab, each("Name,Position\nAnn,Goal", "Name,Goalkeeper\nAnn,1"))
+  expect findings(tab)[1..] == ["Changed details: Ann (now a goalkeeper)."]
+  paste_over(tab, "Name,Goalkeeper\nAnn,Goal")
+  expect refusal(tab) == "Row 2: write yes or no for a goalkeeper, not “Goal”."
+}
+
 fn with_absent(row: Str) -> Text {
   "Name,Age,Evaluator,Score\nAnn,10,Gail,9\nBo,10,Gail,7\nCy,10,Gail,6.9\n{row}"
 }
@@ -166,4 +175,11 @@ test "a score from n/a has no evaluator" {
   tab = open_with(two_teams())
   paste(tab, with_absent("Di,10,n/a,5"))
   expect refusal(tab) == "Row 5: the evaluator’s name is missing."
+}
+
+test "NA is an evaluator's name, but no day and no score" {
+  tab = open_with(three_children())
+  paste(tab, "Name,Evaluator,Day,Score\nAnn,NA,NA,6\nBo,NA,NA,NA")
+  expect findings(tab) == ["0 new children and 1 score.", "New evaluators: NA."]
+  expect warnings(tab).is_empty()
 }

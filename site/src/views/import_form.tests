@@ -2,8 +2,8 @@
 import test_tabs { BrowserTab, css, open_tab, wait }
 import ../rules/tryout { Tryout }
 import ./pages {
-  columns, findings, go_to, import_sheet, open_with, paste, rated, refusal, skills_tryout,
-  small_tryout, two_days, two_teams,
+  columns, findings, go_to, import_sheet, open_with, paste, paste_over, rated, refusal,
+  skills_tryout, small_tryout, three_children, two_days, two_teams,
 }
 
 with test_tabs
@@ -109,7 +109,7 @@ test "only a column that would be a new evaluator has a box" {
   tab.click("Start a new tryout in place of this one")
   expect findings(tab)[0] == "0 new children and 2 scores."
 
-  tab.type("Paste the cells here", "Name,Evaluator,Score,Station\nAva,Vic,7,1")
+  paste_over(tab, "Name,Evaluator,Score,Station\nAva,Vic,7,1")
   expect ticks(tab).is_empty() and findings(tab)[1] == "New evaluators: Vic."
 }
 
@@ -118,7 +118,7 @@ test "a box stays with its column when the sheet is edited, even if two have one
   paste(tab, "Name,Vic,Vic\nAva,7,2")
   expect tab.is_visible("Row 2: Vic has two scores for this child.")
   tab.click(css("fieldset label:nth-of-type(2) input"))
-  tab.type("Paste the cells here", "Name,Uma,Vic,Vic\nAva,6,7,3")
+  paste_over(tab, "Name,Uma,Vic,Vic\nAva,6,7,3")
   expect ticks(tab) == ["Uma on", "Vic on", "Vic off"]
   expect findings(tab)[0] == "0 new children and 2 scores."
 }
@@ -178,4 +178,19 @@ test "an evaluator's own column doesn't become a skill" {
   tab.type("Marked by", "")
   tab.click("Import")
   expect rated(tab) == ["Ann 5.0"]
+}
+
+test "a cell that can't be read is reported before a row that doesn't fit the tryout" {
+  tab = open_with(three_children())
+  paste(tab, "Name,Gail\nDi,5\nAnn,55")
+  expect refusal(tab) == "Row 3: “55” isn’t a score from 1 to 10."
+  paste_over(tab, "Name,Gail\nDi,5\nAnn,5")
+  expect refusal(tab) == "Row 2: Di is new, and needs an age."
+}
+
+test "an evaluator's column doesn't become a skill beside an Evaluator column" {
+  tab = open_with(three_children())
+  paste(tab, "Name,Evaluator,Gail\nAnn,Stan,5")
+  expect refusal(tab)
+    == "“Gail” is an evaluator, and can’t be a new skill. Untick or rename the column."
 }

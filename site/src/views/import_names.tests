@@ -3,7 +3,10 @@ import random { Rng }
 import test_tabs
 import ../rules/tryout { Tryout }
 import ./import_form { try_import }
-import ./pages { columns, findings, import_sheet, open_with, paste, two_teams, warnings }
+import ./pages {
+  choose, columns, findings, import_sheet, open_with, paste, paste_over, rated, refusal, two_teams,
+  warnings,
+}
 
 with test_tabs
 
@@ -38,6 +41,26 @@ test "namesakes in one sheet are warned of only while they're new" {
     tab.click("Import")
     expect columns(tab) == ["Ann Li Ann Li", "", ""]
   }
+}
+
+test "an Exact names column tells two spellings apart, and is then in the download" {
+  tab = open_with(two_teams())
+  import_sheet(tab, "Name,Age,Gail\nBo O'Neil,10,7")
+  rows = "Bo O’Neil,10,8\nBO O'NEIL,10,6"
+  paste(tab, "Name,Age,Gail\n{rows}")
+  expect refusal(tab).starts_with("Row 3: this child is listed twice.")
+
+  paste_over(tab, "Name,Age,Gail,Exact names\n{rows}")
+  expect warnings(tab) == ["There would be two children called Bo O'Neil, with bibs none and none."]
+  expect findings(tab) == [
+    "1 new child and 2 scores.",
+    "1 earlier score will be replaced. Naming a day keeps both.",
+    "Names are taken as they’re spelled, since there’s an “Exact names” column.",
+  ]
+  tab.click("Import")
+  expect rated(tab) == ["Bo O’Neil 8.0", "Bo O'Neil 6.0"]
+  choose(tab, "Download the scores")
+  expect tab.downloads()[0].text().lines()[0].ends_with(",Gail,Exact names")
 }
 
 // The first three are one name.

@@ -31,6 +31,11 @@ pub fn two_teams() -> Tryout {
   tryout
 }
 
+// The same teams, with Ann and Bo on Reds and Cy on Blues.
+pub fn three_children() -> Tryout {
+  merge(two_teams(), read_sheet("Name,Bib,Age,Gail\nAnn,1,10,9\nBo,2,10,7\nCy,3,10,5")).tryout
+}
+
 // Adds a child with the next bib, and a score or none from each evaluator in turn.
 pub fn enter(edit tryout: Tryout, name: Str, age: Age, scores: [Score?], is_keeper: Bool = false) {
   bib = tryout.players.size + 1
@@ -131,7 +136,7 @@ pub fn toggle_available(tab: BrowserTab, evaluator: Str) {
 // Opens the import with this sheet in it, which shows the preview.
 pub fn paste(tab: BrowserTab, cells: Str) {
   tab.click("Import a sheet")
-  tab.type("Paste the cells here", cells)
+  paste_over(tab, cells)
 }
 
 pub fn import_sheet(tab: BrowserTab, cells: Str, starts_afresh: Bool = false) {
@@ -140,6 +145,9 @@ pub fn import_sheet(tab: BrowserTab, cells: Str, starts_afresh: Bool = false) {
   if tab.is_checked(afresh) != starts_afresh { tab.click(afresh) }
   tab.click("Import")
 }
+
+// Puts another sheet in the import that's open.
+pub fn paste_over(tab: BrowserTab, cells: Str) { tab.type("Paste the cells here", cells) }
 
 pub fn findings(tab: BrowserTab) -> List<Text> { tab.texts(css(".findings li")) }
 

@@ -4,8 +4,8 @@ import test_tabs { BrowserTab, css, open_tab, role, wait }
 import ../rules/marks { Skill, Slot }
 import ../rules/tryout { Child, Evaluator, Limits, Team, Tenths, Tryout }
 import ./pages {
-  card, choose, choose_for, columns, edit_details, enter, go_to, import_sheet, open_with, saved,
-  two_teams,
+  card, choose, choose_for, columns, edit_details, enter, go_to, import_sheet, open_with, refusal,
+  saved, three_children, two_teams,
 }
 
 with test_tabs
@@ -52,6 +52,20 @@ test "saving Ann's bib keeps the age that another tab corrected" {
   wait(1s)
   tab.click("Save")
   expect saved(tab).players[0].child == Child { name: "Ann", age: 12, bib: 44 }
+}
+
+test "a bib that another tab has just given out is refused" {
+  set_time_limit(3m)
+  tab = open_with(three_children())
+  edit_details(tab, "Ann")
+  tab.type("Bib", "44")
+  import_sheet(open_tab("/"), "Name,Bib,Age\nDi,44,10")
+  wait(1s)
+  tab.click("Save")
+  expect refusal(tab) == "Di already has bib 44."
+  tab.type("Bib", "45")
+  tab.click("Save")
+  expect saved(tab).players.map(player => player.child.bib) == [45, 2, 3, 44]
 }
 
 fn spring() -> Tryout {
