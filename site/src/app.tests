@@ -1,6 +1,6 @@
 import test_tabs { BrowserTab, css, in_row, open_tab }
-import ./rules/merge { merge }
-import ./rules/sheet { read_sheet }
+import ./rules/sheets/merge { merge }
+import ./rules/sheets/sheet { read_sheet }
 import ./rules/tryout { Tryout }
 import ./views/pages {
   card, choose, findings, go_to, open_with, rated, saved, skills_tryout, small_tryout,

@@ -1,9 +1,9 @@
 import random { Rng }
 import ./board { Board }
-import ./merge { Merged, merge }
+import ./sheets/merge { Merged, merge }
 import ./pins { drop_broken_pins }
 import ./proposal { propose }
-import ./sheet { read_sheet }
+import ./sheets/sheet { read_sheet }
 import ./tryout { Age, Child, Limits, Pin, Score, Tenths, Tryout }
 
 // Builds a tryout from a grid, with a row for each child and a column for each evaluator. The

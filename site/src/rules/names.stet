@@ -1,7 +1,7 @@
 // When two entries are the same child, evaluator, skill or team.
 import unicode
 import ./marks { Skill }
-import ./sheet { is_reserved }
+import ./sheets/sheet { is_reserved }
 import ./tryout { Child, Evaluator, Player, Team }
 
 // Capitals, the shape of an apostrophe and the length of a space don't make another name. With

@@ -1,5 +1,5 @@
-import ./merge { merge }
-import ./sheet { read_sheet }
+import ./sheets/merge { merge }
+import ./sheets/sheet { read_sheet }
 import ./tryout { Limits, Tryout }
 
 table Apostrophe | typed: Str {

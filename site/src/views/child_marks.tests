@@ -1,6 +1,6 @@
 import test_tabs { BrowserTab, css }
-import ../rules/merge { merge }
-import ../rules/sheet { read_sheet }
+import ../rules/sheets/merge { merge }
+import ../rules/sheets/sheet { read_sheet }
 import ../rules/tryout { Tryout }
 import ./pages { card, go_to, open_with, rated, skills_tryout, small_tryout }
 

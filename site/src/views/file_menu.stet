@@ -5,7 +5,7 @@ import json { Json, RawJson }
 import uploads
 import widgets/dialog
 import widgets/menus
-import ../rules/export
+import ../rules/sheets/export
 import ../rules/sample { sample }
 import ../rules/tryout { Tryout }
 import ../state

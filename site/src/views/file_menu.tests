@@ -1,8 +1,8 @@
 import json
 import test_tabs { css, open_blank_tab, open_tab, wait }
-import ../rules/merge { merge }
+import ../rules/sheets/merge { merge }
 import ../rules/sample { sample }
-import ../rules/sheet { read_sheet }
+import ../rules/sheets/sheet { read_sheet }
 import ../rules/tryout { Child, Limits, Team, Tryout }
 import ./pages {
   choose, columns, findings, go_to, import_sheet, open_with, place, rated, skills_tryout,

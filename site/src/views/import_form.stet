@@ -2,8 +2,8 @@
 import icons { Icon }
 import uploads
 import ../rules/marks { overall }
-import ../rules/merge { Merged, adds_evaluator, merge, new_namesakes }
-import ../rules/sheet { ScoreColumn, Sheet, has_evaluator_column, read_sheet, score_columns }
+import ../rules/sheets/merge { Merged, adds_evaluator, merge, new_namesakes }
+import ../rules/sheets/sheet { ScoreColumn, Sheet, has_evaluator_column, read_sheet, score_columns }
 import ../rules/tryout { Child, Tryout }
 import ../state
 import ./day_field { DayField }

@@ -1,8 +1,8 @@
 // What the page tests share.
 import json
 import test_tabs { BrowserTab, css, open_blank_tab, role, wait }
-import ../rules/merge { merge }
-import ../rules/sheet { read_sheet }
+import ../rules/sheets/merge { merge }
+import ../rules/sheets/sheet { read_sheet }
 import ../rules/tryout { Age, Child, Limits, Score, Tryout }
 
 // Gail marks a point high, and Stan a point low. So the ratings are Ava 8.0, Ben 6.5, Cy 6.4,

@@ -1,9 +1,9 @@
 import random { Rng }
 import ./export { scores_csv }
-import ./helpers { merge_all, roster }
-import ./marks { plain_slot }
+import ../helpers { merge_all, roster }
+import ../marks { plain_slot }
 import ./sheet { read_sheet, score_columns }
-import ./tryout { Score }
+import ../tryout { Score }
 
 fn lines(merged: Merged) -> List<Text> {
   scores_csv(merged.tryout).lines()[1..].map(line => Text(line.trim()))

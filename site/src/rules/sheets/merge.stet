@@ -1,8 +1,8 @@
 // Adds what a spreadsheet holds to a tryout, so that volunteers' sheets can come in one at a time.
-import ./marks { Slot, overall }
-import ./names { are_same, find_name, key_of }
+import ../marks { Slot, overall }
+import ../names { are_same, find_name, key_of }
 import ./sheet { Entry, Problem, ScoreColumn, Sheet }
-import ./tryout { Bib, Child, Player, Tryout }
+import ../tryout { Bib, Child, Player, Tryout }
 
 pub data Merged {
   tryout: Tryout,

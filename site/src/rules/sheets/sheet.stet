@@ -2,10 +2,10 @@
 // for each evaluator, or else each row has an evaluator, with a "Score" or a column for each skill.
 import csv
 import unicode
-import ./marks { overall }
-import ./names { key_of }
+import ../marks { overall }
+import ../names { key_of }
 import ./quotes { has_line_end, is_ditto, keep_between_tabs, part_dittos }
-import ./tryout { Age, Bib, Score, Tenths }
+import ../tryout { Age, Bib, Score, Tenths }
 
 pub data Problem { message: Text }
 

@@ -1,8 +1,8 @@
 // Downloaded scores import as the same children and marks.
-import ./helpers { Mark, grid_of, merge_all, roster, tryout_of }
+import ../helpers { Mark, grid_of, merge_all, roster, tryout_of }
 import ./merge { merge }
 import ./sheet { read_sheet }
-import ./tryout { Tenths }
+import ../tryout { Tenths }
 
 test "exported scores import as they were" (marks: List<Mark>) {
   var tryout = tryout_of(grid_of(marks))
