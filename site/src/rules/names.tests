@@ -1,6 +1,7 @@
+import ./refusals { child_problem, evaluator_problem, skill_problem, team_problem }
 import ./sheets/merge { merge }
 import ./sheets/sheet { read_sheet }
-import ./tryout { Limits, Tryout }
+import ./tryout { Child, Limits, Tryout }
 
 table Apostrophe | typed: Str {
   straight       | "'"

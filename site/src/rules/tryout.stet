@@ -2,7 +2,7 @@
 // and placements are always worked out from this, and are never stored.
 import json { Json }
 import ./marks { Marks, Skill, Slot, has_skill, one_score, overall, plain_slot }
-import ./names { find_name }
+import ./names { are_same, find_name }
 
 part proofs/tryout
 
@@ -19,6 +19,12 @@ pub type KeeperCount = Int where 0 <= it <= 9, "A team can ask for up to 9 goalk
 pub type Pin = team(id: Int) | not_placed
 
 pub data Child { name: Text, age: Age, bib: Bib? = none, is_keeper: Bool = false }
+
+// Two children can have the same name, as long as their bibs tell them apart.
+pub fn could_be_confused(first: Child, second: Child) -> Bool {
+  if first.bib is not none and second.bib is not none { return first.bib == second.bib }
+  are_same(first.name, second.name)
+}
 
 pub data Player {
   key id: Int,
@@ -403,8 +409,9 @@ pub proof fn marks_count_as_one_score(tryout: Tryout, child: Size, evaluator_id:
 }
 
 // Returns the day's position, and adds it if it's new.
-pub fn Tryout.enter_day(edit self, name: Str, is_exact: Bool = false) -> Size {
-  if find_name(@days, name, is_exact) is some(at) { return at }
+pub fn Tryout.enter_day(edit self, name: Str) -> Size { find_name(@days, name) else @add_day(name) }
+
+pub fn Tryout.add_day(edit self, name: Str) -> Size {
   @days.push(name)
   @days.size - 1
 }

@@ -1,6 +1,6 @@
 import unicode
 import ../rules/edits { edited_child }
-import ../rules/names
+import ../rules/refusals
 import ../rules/tryout { Age, Bib, Child, Player }
 import ../state
 import ./form_dialog { FormDialog }
@@ -27,7 +27,7 @@ pub view ChildForm(player: read Player?, on.close) {
       typed
     }
 
-    @problem = names.child_problem(state.tryout.players, child, player?.id)
+    @problem = refusals.child_problem(state.tryout.players, child, player?.id)
     if @problem is not none { return }
     if player?.id is some(id) {
       state.change(tryout => tryout.describe_player(id, child))

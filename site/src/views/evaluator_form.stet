@@ -1,5 +1,5 @@
 import unicode
-import ../rules/names
+import ../rules/refusals
 import ../rules/tryout { Evaluator }
 import ../state
 import ./form_dialog { FormDialog }
@@ -13,7 +13,7 @@ pub view EvaluatorForm(evaluator: Evaluator?, on.close) {
   fn save() {
     name: Text = unicode.trim(@typed)
     if name == @opened { return on.close() }
-    @problem = names.evaluator_problem(state.tryout.evaluators, name, evaluator?.id)
+    @problem = refusals.evaluator_problem(state.tryout.evaluators, name, evaluator?.id)
     if @problem is not none { return }
     if evaluator?.id is some(id) {
       renamed = Evaluator {

@@ -2,7 +2,7 @@
 import icons { Icon }
 import uploads
 import ../rules/marks { overall }
-import ../rules/sheets/merge { Merged, adds_evaluator, merge, new_namesakes }
+import ../rules/sheets/merge { Merged, is_evaluator, merge, new_namesakes }
 import ../rules/sheets/sheet { ScoreColumn, Sheet, has_evaluator_column, read_sheet, score_columns }
 import ../rules/tryout { Child, Tryout }
 import ../state
@@ -28,7 +28,9 @@ fn columns_to_tick(
 ) -> List<ScoreColumn> {
   // try_import reports a sheet whose headings can't be read.
   columns = score_columns(text, marked_by: marked_by) catch _ { return [] }
-  columns.filter(column => column.is_skill or starts_afresh or adds_evaluator(current, column))
+  columns.filter(
+    column => column.is_skill or starts_afresh or not is_evaluator(current, column.heading)
+  )
 }
 
 // The coach's choices go by heading, so that they stay with their columns if the sheet is edited.
@@ -113,7 +115,7 @@ fn describe(start: Tryout, sheet: Sheet, merged: Merged) -> List<Text> {
     lines.push("{sheet.zeros.with_noun("zero is", "zeros are")} read as not seen.")
   }
 
-  if sheet.is_exact {
+  if sheet.matching == :exact {
     lines.push("Names are taken as they’re spelled, since there’s an “Exact names” column.")
   }
 

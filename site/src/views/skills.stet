@@ -3,8 +3,8 @@ import icons { Icon }
 import unicode
 import widgets/dialog
 import ../rules/marks { Skill, Weight, overall }
-import ../rules/names
 import ../rules/pins { Move }
+import ../rules/refusals
 import ../rules/tryout { Tryout }
 import ../state
 import ./dialogs
@@ -37,7 +37,7 @@ pub view SkillsDialog(on.close) {
   fn add() {
     if not dialogs.catch_up() { return }
     name: Text = unicode.trim(@typed)
-    @problem = names.skill_problem(state.tryout.skills, name, none)
+    @problem = refusals.skill_problem(state.tryout.skills, name, none)
     if @problem is not none { return }
     change(tryout => tryout.add_skill(name), "{name} is added.")
     @typed = ""
@@ -46,7 +46,7 @@ pub view SkillsDialog(on.close) {
   fn rename(id: Int, entered: Str) {
     skill = newest(id) else return
     renamed = Skill { ..skill, name: unicode.trim(entered) }
-    @problem = names.skill_problem(state.tryout.skills, renamed.name, skill.id)
+    @problem = refusals.skill_problem(state.tryout.skills, renamed.name, skill.id)
     if @problem is not none { return }
     change(tryout => tryout.update_skill(renamed), "{skill.name} is now called {renamed.name}.")
   }

@@ -1,6 +1,6 @@
 import unicode
 import ../rules/edits { edited_team }
-import ../rules/names
+import ../rules/refusals
 import ../rules/tryout { Age, KeeperCount, Limits, RosterSize, Team }
 import ../state
 import ./form_dialog { FormDialog }
@@ -35,7 +35,7 @@ pub view TeamForm(team: Team?, on.close) {
       return refuse("A team can’t have more goalkeepers than places.")
     }
 
-    if names.team_problem(state.tryout.teams, trimmed, team?.id) is some(message) {
+    if refusals.team_problem(state.tryout.teams, trimmed, team?.id) is some(message) {
       return refuse(message)
     }
 

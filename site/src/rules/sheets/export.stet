@@ -1,11 +1,11 @@
 // Writes the rosters and the scores as CSV files for a spreadsheet.
 import csv
 import ../marks { Slot, days_of, overall }
-import ../names { are_same, could_be_confused, key_of }
+import ../names { are_same, key_of }
 import ./quotes { is_ditto }
 import ./sheet { is_nobody, is_reserved }
 import ../standings { Standings }
-import ../tryout { Child, Score, Tryout }
+import ../tryout { Child, Score, Tryout, could_be_confused }
 
 // Excel needs this mark to read accents rightly.
 const byte_order_mark = "\u{feff}"

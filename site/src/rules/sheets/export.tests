@@ -78,7 +78,7 @@ fn with_names(kind: Kind, odd: [Text]) -> Tryout {
 
   evaluators = names[Kind.evaluator].map(name => tryout.add_evaluator(name))
   skills = names[Kind.skill].map(name => tryout.add_skill(name))
-  days = names[Kind.day].map(name => tryout.enter_day(name, is_exact: true))
+  days = names[Kind.day].map(name => tryout.add_day(name))
   for id in tryout.players.map(player => player.id) {
     for evaluator in evaluators {
       for slot in skills.flat_map(skill => days.map(day => Slot { skill, day })) {
@@ -126,6 +126,7 @@ test "plain scores with such names keep a column for each evaluator, and import 
 }
 
 test "only a download that needs it asks for exact names" {
-  expect not read_sheet(scores_csv(with_names(each(Kind.all), ["D'Arcy", "Ann Li"]))).is_exact
-  expect not read_sheet(scores_csv(merge_all(["Name,Bib,Age\nSam,1,10\nSam,2,10"]).tryout)).is_exact
+  expect read_sheet(scores_csv(with_names(each(Kind.all), ["D'Arcy", "Ann Li"]))).matching == :loose
+  expect read_sheet(scores_csv(merge_all(["Name,Bib,Age\nSam,1,10\nSam,2,10"]).tryout)).matching
+    == :loose
 }

@@ -257,3 +257,11 @@ test "a sheet is refused just if a ticked column would be a new skill with an ev
     expect merge(tryout, sheet).marks == if is_ticked { 1 } else { 0 }
   }
 }
+
+test "with exact names, a skill and an evaluator still aren't confused for another spelling" {
+  marked = "Name,Evaluator,Keeper's hands\nAva,Jo D'Arcy,6"
+  expect refusal([roster, marked, "Name,Keeper’s hands,Exact names\nAva,5"])
+    .starts_with("“Keeper’s hands” is a skill.")
+  expect refusal([roster, marked, "Name,Evaluator,Jo D’Arcy,Exact names\nAva,Gail,5"])
+    .starts_with("“Jo D’Arcy” is an evaluator")
+}

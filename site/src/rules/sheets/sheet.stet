@@ -3,7 +3,7 @@
 import csv
 import unicode
 import ../marks { overall }
-import ../names { key_of }
+import ../names { Matching, key_of }
 import ./quotes { has_line_end, is_ditto, keep_between_tabs, part_dittos }
 import ../tryout { Age, Bib, Score, Tenths }
 
@@ -28,8 +28,7 @@ pub data Sheet {
   has_evaluator_per_row: Bool,
   // The name that stands in for a missing "Evaluator" column.
   marked_by: Text?,
-  // It has an "Exact names" column, as a download does if its names would be misread without one.
-  is_exact: Bool,
+  matching: Matching,
   // The headings of the columns that hold nothing that we use.
   skipped: List<Text> = [],
   zeros: Int = 0,
@@ -123,11 +122,11 @@ pub fn read_sheet(text: Str, left_out: [Int] = [], marked_by: Str = "", day: Str
   var sheet = Sheet {
     has_evaluator_per_row: has_evaluator(roles.has(:evaluator), marked_by),
     marked_by: if roles.has(:evaluator) { none } else { to_evaluator(marked_by) },
-    is_exact: roles.has(:exact_names),
+    matching: if roles.has(:exact_names) { :exact } else { :loose },
     run_on_rows: ([top].list() + body).filter(row => row.runs_on).map(row => row.number),
   }
 
-  if roles.find(:evaluator) is some(at) and not sheet.is_exact {
+  if roles.find(:evaluator) is some(at) and sheet.matching == :loose {
     for edit row in body {
       if at < row.cells.size and is_nobody(row.cells[at]) { row.cells[at] = "" }
     }
@@ -153,7 +152,7 @@ pub fn read_sheet(text: Str, left_out: [Int] = [], marked_by: Str = "", day: Str
     }
 
     for column, heading in headings {
-      if is_read[column] and not sheet.is_exact and is_ditto(row.cell(column)) {
+      if is_read[column] and sheet.matching == :loose and is_ditto(row.cell(column)) {
         fail row.problem("there’s a ditto mark under “{heading}”. Write out what it stands for.")
       }
     }
