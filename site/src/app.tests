@@ -1,6 +1,5 @@
 import test_tabs { BrowserTab, css, in_row, open_tab }
-import ./rules/sheets/merge { merge }
-import ./rules/sheets/sheet { read_sheet }
+import ./rules/helpers { with_sheet }
 import ./rules/tryout { Tryout }
 import ./views/pages {
   card, choose, findings, go_to, open_with, rated, saved, skills_tryout, small_tryout,
@@ -135,7 +134,7 @@ test "a large club's tryout is imported and placed" {
 
 test "a large club with every child in a pair is moved two at a time" {
   set_time_limit(2m)
-  var tryout = merge(Tryout("Spring"), read_sheet(large_sheet())).tryout
+  var tryout = with_sheet(Tryout("Spring"), large_sheet())
   tryout.add_plain_teams(25, 12)
   ids = tryout.players.map(player => player.id)
   for at in 0..149 { tryout.pair(ids[at], ids[299 - at]) }

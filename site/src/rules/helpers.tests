@@ -1,9 +1,10 @@
 import random { Rng }
 import ./board { Board }
-import ./sheets/merge { Merged, merge }
 import ./pins { drop_broken_pins }
 import ./proposal { propose }
-import ./sheets/sheet { read_sheet }
+import ./sheets/merge { Merged, merge }
+import ./sheets/rows { Grid }
+import ./sheets/sheet { Sheet, read_sheet }
 import ./tryout { Age, Child, Limits, Pin, Score, Tenths, Tryout }
 
 // Builds a tryout from a grid, with a row for each child and a column for each evaluator. The
@@ -200,10 +201,16 @@ pub fn draw_club(
   tryout
 }
 
+pub fn read_text(text: Str, left_out: [Int] = [], marked_by: Str = "", day: Str = "") -> Sheet {
+  read_sheet(Grid(text), left_out: left_out, marked_by: marked_by, day: day)
+}
+
+pub fn with_sheet(tryout: Tryout, text: Str) -> Tryout { merge(tryout, read_text(text)).tryout }
+
 // Imports each sheet in turn, into a tryout that starts empty.
 pub fn merge_all(texts: [Str]) -> Merged {
   var merged = Merged { tryout: Tryout("Test") }
-  for text in texts { merged = merge(merged.tryout, read_sheet(text)) }
+  for text in texts { merged = merge(merged.tryout, read_text(text)) }
 
   merged
 }

@@ -1,6 +1,5 @@
+import ./helpers { with_sheet }
 import ./refusals { child_problem, evaluator_problem, skill_problem, team_problem }
-import ./sheets/merge { merge }
-import ./sheets/sheet { read_sheet }
 import ./tryout { Child, Limits, Tryout }
 
 table Apostrophe | typed: Str {
@@ -26,25 +25,25 @@ fn Keyboard.spell(self, name: Str) -> Text {
 }
 
 // It has the name of a child, an evaluator, a day and a skill.
-fn with_sheet(tryout: Tryout, keyboard: Keyboard) -> Tryout {
+fn with_names(tryout: Tryout, keyboard: Keyboard) -> Tryout {
   text = "Player name,Age,Evaluator,Day,Keeper's hands\nBo O'Neil,10,Jo D'Arcy,New Year's Day,7"
-  merge(tryout, read_sheet(keyboard.spell(text))).tryout
+  with_sheet(tryout, keyboard.spell(text))
 }
 
 test "a sheet from another keyboard adds nothing, and changes no spelling" (
   first: Keyboard,
   second: Keyboard,
 ) {
-  tryout = with_sheet(Tryout("Test"), first)
+  tryout = with_names(Tryout("Test"), first)
   expect tryout.players.map(player => player.child.name) == [first.spell("Bo O'Neil")]
-  expect with_sheet(tryout, second) == tryout
+  expect with_names(tryout, second) == tryout
 }
 
 test "no form takes a name that's already there from another keyboard" (
   first: Keyboard,
   second: Keyboard,
 ) {
-  var tryout = with_sheet(Tryout("Test"), first)
+  var tryout = with_names(Tryout("Test"), first)
   tryout.add_team(first.spell("St Mary's"), Limits { size: 9 })
   child = Child { name: second.spell("Bo O'Neil"), age: 9 }
   expect child_problem(tryout.players, child, none) is not none

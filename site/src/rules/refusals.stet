@@ -2,7 +2,7 @@
 // an entry, if anything. `id` is that of the one being edited.
 import ./marks { Skill }
 import ./names { are_same }
-import ./sheets/sheet { is_reserved }
+import ./sheets/layout { is_reserved }
 import ./tryout { Child, Evaluator, Player, Team, could_be_confused }
 
 pub fn child_problem(players: [Player], child: Child, id: Int?) -> Text? {

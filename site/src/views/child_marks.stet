@@ -1,6 +1,6 @@
 // The parts of a child's sheet that are about skills and days.
 import ../rules/marks { Slot, days_of, overall, skill_average }
-import ../rules/sheets/sheet { to_day }
+import ../rules/sheets/cells { to_day }
 import ../rules/tryout { Evaluator, Player, Score }
 import ../state
 import ./day_field { DayField }

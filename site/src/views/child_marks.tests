@@ -1,12 +1,9 @@
 import test_tabs { BrowserTab, css }
-import ../rules/sheets/merge { merge }
-import ../rules/sheets/sheet { read_sheet }
+import ../rules/helpers { with_sheet }
 import ../rules/tryout { Tryout }
 import ./pages { card, go_to, open_with, rated, skills_tryout, small_tryout }
 
 with test_tabs
-
-fn with_sheet(tryout: Tryout, cells: Str) -> Tryout { merge(tryout, read_sheet(cells)).tryout }
 
 fn averages(tab: BrowserTab) -> List<Text> {
   (skills, numbers) = (tab.texts(css(".skill-averages dt")), tab.texts(css(".skill-averages dd")))

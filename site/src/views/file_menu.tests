@@ -1,8 +1,8 @@
 import json
 import test_tabs { css, open_blank_tab, open_tab, wait }
-import ../rules/sheets/merge { merge }
+import ../rules/helpers { read_text }
 import ../rules/sample { sample }
-import ../rules/sheets/sheet { read_sheet }
+import ../rules/sheets/merge { merge }
 import ../rules/tryout { Child, Limits, Team, Tryout }
 import ./pages {
   choose, columns, findings, go_to, import_sheet, open_with, place, rated, skills_tryout,
@@ -165,7 +165,7 @@ test "the scores download with blanks for those that are missing" {
 }
 
 test "marks download with a row for each evaluator and day, and import as a new tryout" {
-  stans = read_sheet("Name,Dribbling,Passing\nAnn,5,4.4\nBo,4,6", marked_by: "Stan")
+  stans = read_text("Name,Dribbling,Passing\nAnn,5,4.4\nBo,4,6", marked_by: "Stan")
   tab = open_with(merge(skills_tryout(), stans).tryout)
   choose(tab, "Download the scores")
   file = tab.downloads()[0]

@@ -2,8 +2,10 @@
 import icons { Icon }
 import uploads
 import ../rules/marks { overall }
+import ../rules/sheets/layout { ScoreColumn, has_evaluator_column, score_columns }
 import ../rules/sheets/merge { Merged, is_evaluator, merge, new_namesakes }
-import ../rules/sheets/sheet { ScoreColumn, Sheet, has_evaluator_column, read_sheet, score_columns }
+import ../rules/sheets/rows { Grid }
+import ../rules/sheets/sheet { Sheet, read_sheet }
 import ../rules/tryout { Child, Tryout }
 import ../state
 import ./day_field { DayField }
@@ -27,7 +29,7 @@ fn columns_to_tick(
   marked_by: Str,
 ) -> List<ScoreColumn> {
   // try_import reports a sheet whose headings can't be read.
-  columns = score_columns(text, marked_by: marked_by) catch _ { return [] }
+  columns = score_columns(Grid(text), marked_by: marked_by) catch _ { return [] }
   columns.filter(
     column => column.is_skill or starts_afresh or not is_evaluator(current, column.heading)
   )
@@ -37,7 +39,7 @@ fn columns_to_tick(
 type Ticks = Map<(Text, Int), Bool>
 
 fn is_ticked(ticks: Ticks, column: ScoreColumn) -> Bool {
-  ticks.get((column.heading, column.repeat)) else (not column.is_blank)
+  ticks.get((column.heading, column.repeat)) else (not column.is_unfilled)
 }
 
 pub fn try_import(
@@ -50,7 +52,7 @@ pub fn try_import(
 ) -> Outcome {
   if text.is_blank() { return :nothing }
   start = if starts_afresh { Tryout("My tryout") } else { current }
-  sheet = read_sheet(text, left_out: left_out, marked_by: marked_by, day: day) catch problem {
+  sheet = read_sheet(Grid(text), left_out: left_out, marked_by: marked_by, day: day) catch problem {
     return :problem(problem.message)
   }
 
@@ -144,7 +146,7 @@ pub view ImportForm(on.close) {
   var ticks: Ticks = Map()
   var marked_by = ""
   var day = ""
-  live asks_who = not (has_evaluator_column(@text) catch _ { true })
+  live asks_who = not (has_evaluator_column(Grid(@text)) catch _ { true })
   live columns = columns_to_tick(@text, state.tryout, @starts_afresh, @marked_by)
   live left_out = @columns.filter(column => not is_ticked(@ticks, column)).map(column => column.at)
   live outcome = try_import(

@@ -1,8 +1,7 @@
 // What the page tests share.
 import json
 import test_tabs { BrowserTab, css, open_blank_tab, role, wait }
-import ../rules/sheets/merge { merge }
-import ../rules/sheets/sheet { read_sheet }
+import ../rules/helpers { with_sheet }
 import ../rules/tryout { Age, Child, Limits, Score, Tryout }
 
 // Gail marks a point high, and Stan a point low. So the ratings are Ava 8.0, Ben 6.5, Cy 6.4,
@@ -33,7 +32,7 @@ pub fn two_teams() -> Tryout {
 
 // The same teams, with Ann and Bo on Reds and Cy on Blues.
 pub fn three_children() -> Tryout {
-  merge(two_teams(), read_sheet("Name,Bib,Age,Gail\nAnn,1,10,9\nBo,2,10,7\nCy,3,10,5")).tryout
+  with_sheet(two_teams(), "Name,Bib,Age,Gail\nAnn,1,10,9\nBo,2,10,7\nCy,3,10,5")
 }
 
 // Adds a child with the next bib, and a score or none from each evaluator in turn.
@@ -57,7 +56,7 @@ pub const two_days = """
 
 // Bo is rated 7.0 and has the only place. Ann is rated 6.7 and Cy 4.0.
 pub fn skills_tryout() -> Tryout {
-  var tryout = merge(Tryout("Spring"), read_sheet(two_days)).tryout
+  var tryout = with_sheet(Tryout("Spring"), two_days)
   tryout.add_team("Reds", Limits { size: 1, keepers: 0 })
   tryout
 }

@@ -2,10 +2,11 @@
 import csv
 import ../marks { Slot, days_of, overall }
 import ../names { are_same, key_of }
-import ./quotes { is_ditto }
-import ./sheet { is_nobody, is_reserved }
 import ../standings { Standings }
 import ../tryout { Child, Score, Tryout, could_be_confused }
+import ./cells { is_nobody }
+import ./layout { is_reserved }
+import ./quotes { is_ditto }
 
 // Excel needs this mark to read accents rightly.
 const byte_order_mark = "\u{feff}"

@@ -1,8 +1,7 @@
 // Downloaded scores import as the same children and marks.
-import ../helpers { Mark, grid_of, merge_all, roster, tryout_of }
-import ./merge { merge }
-import ./sheet { read_sheet }
+import ../helpers { Mark, grid_of, merge_all, read_text, roster, tryout_of }
 import ../tryout { Tenths }
+import ./merge { merge }
 
 test "exported scores import as they were" (marks: List<Mark>) {
   var tryout = tryout_of(grid_of(marks))
@@ -92,7 +91,7 @@ fn with_names(kind: Kind, odd: [Text]) -> Tryout {
 }
 
 fn expect_download_imports(tryout: Tryout) {
-  sheet = read_sheet(scores_csv(tryout))
+  sheet = read_text(scores_csv(tryout))
   imported = merge(Tryout("Test"), sheet).tryout
   expect imported.players.map(player => player.child) == tryout.players.map(player => player.child)
   expect all_marks(imported) == all_marks(tryout) and all_marks(tryout).size == 16
@@ -121,12 +120,12 @@ test "plain scores with such names keep a column for each evaluator, and import 
     for at, id in ids { tryout.set_score(child, id, Tenths.units(10 + 4 * row + at)) }
   }
 
-  expect not read_sheet(scores_csv(tryout)).has_evaluator_per_row
+  expect not read_text(scores_csv(tryout)).has_evaluator_per_row
   expect_download_imports(tryout)
 }
 
 test "only a download that needs it asks for exact names" {
-  expect read_sheet(scores_csv(with_names(each(Kind.all), ["D'Arcy", "Ann Li"]))).matching == :loose
-  expect read_sheet(scores_csv(merge_all(["Name,Bib,Age\nSam,1,10\nSam,2,10"]).tryout)).matching
+  expect read_text(scores_csv(with_names(each(Kind.all), ["D'Arcy", "Ann Li"]))).matching == :loose
+  expect read_text(scores_csv(merge_all(["Name,Bib,Age\nSam,1,10\nSam,2,10"]).tryout)).matching
     == :loose
 }

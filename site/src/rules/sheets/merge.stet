@@ -1,8 +1,9 @@
 // Adds what a spreadsheet holds to a tryout, so that volunteers' sheets can come in one at a time.
 import ../marks { Slot, overall }
 import ../names { Matching, are_same }
-import ./sheet { Entry, Mark, Problem, Sheet }
 import ../tryout { Bib, Child, Player, Tryout }
+import ./rows { Problem, problem_in }
+import ./sheet { Entry, Mark, Sheet }
 
 pub data Merged {
   tryout: Tryout,
@@ -39,8 +40,8 @@ pub fn merge(tryout: Tryout, sheet: Sheet) -> Merged fails Problem {
     player_ids.push(player_id)
     is_repeat = not listed.add((player_id, entry.day.map(day => sheet.matching.key_of(day))))
     if is_repeat and not sheet.has_evaluator_per_row {
-      fail problem(
-        entry,
+      fail problem_in(
+        entry.row,
         "this child is listed twice{for_day(entry)}. If there are two, give each a bib.",
       )
     }
@@ -82,10 +83,10 @@ fn Merging.enter_child(edit self, entry: Entry) -> Int {
   }
 
   if entry.name.is_empty() {
-    fail problem(entry, "there’s no name, and no bib that’s already entered.")
+    fail problem_in(entry.row, "there’s no name, and no bib that’s already entered.")
   }
 
-  age = entry.age else fail problem(entry, "{entry.name} is new, and needs an age.")
+  age = entry.age else fail problem_in(entry.row, "{entry.name} is new, and needs an age.")
   namesakes.push(@tryout.players.size)
   @tryout.add_player(Child {
     name: entry.name,
@@ -100,14 +101,20 @@ fn Merging.enter_child(edit self, entry: Entry) -> Int {
 fn find_child(players: [Player], entry: Entry, namesakes: [Size], is_shared: Bool) -> Int? {
   if entry.bib is some(bib) and players.find_where(player => player.child.bib == bib) is some(at) {
     if entry.name.is_empty() or namesakes.has(at) { return at }
-    fail problem(entry, "bib {bib} belongs to {players[at].child.name}, and not to {entry.name}.")
+    fail problem_in(
+      entry.row,
+      "bib {bib} belongs to {players[at].child.name}, and not to {entry.name}.",
+    )
   }
 
   possible = namesakes.filter(at => players[at].child.bib is none or entry.bib is none)
   first = try possible.first()
   if is_shared or possible.size > 1 {
     needy = if entry.bib is none { "the row" } else { "the one who’s already entered" }
-    fail problem(entry, "more than one child is called {entry.name}, so {needy} needs a bib.")
+    fail problem_in(
+      entry.row,
+      "more than one child is called {entry.name}, so {needy} needs a bib.",
+    )
   }
 
   first
@@ -122,7 +129,7 @@ fn Merging.enter_mark(edit self, entry: Entry, mark: Mark, player_id: Int, skill
   slot = Slot { skill: skill_id, day }
   if not @marked.add((player_id, evaluator_id, slot)) {
     noun = if skill_id == overall.id { "scores" } else { "{mark.skill} marks" }
-    fail problem(entry, "{mark.evaluator} has two {noun} for this child{for_day(entry)}.")
+    fail problem_in(entry.row, "{mark.evaluator} has two {noun} for this child{for_day(entry)}.")
   }
 
   earlier = @tryout.player(player_id)?.mark(evaluator_id, slot)
@@ -132,21 +139,17 @@ fn Merging.enter_mark(edit self, entry: Entry, mark: Mark, player_id: Int, skill
 
 fn for_day(entry: Entry) -> Text { entry.day.map(day => " for {day}") else "" }
 
-fn problem(entry: Entry, message: Str) -> Problem {
-  Problem { message: "Row {entry.row}: {message}" }
-}
-
 // Rows that disagree about a child may well be about two children.
 fn check_details(child: Child, entry: Entry) {
   if (entry.age else child.age) != child.age {
-    fail problem(
-      entry,
+    fail problem_in(
+      entry.row,
       "a later row gives {child.name} another age. If there are two, give each a bib.",
     )
   }
 
   if (entry.is_keeper else child.is_keeper) != child.is_keeper {
-    fail problem(entry, "a later row disagrees about whether {child.name} is a goalkeeper.")
+    fail problem_in(entry.row, "a later row disagrees about whether {child.name} is a goalkeeper.")
   }
 }
 

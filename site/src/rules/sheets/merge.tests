@@ -1,9 +1,10 @@
 import random { Rng }
-import ./export { scores_csv }
-import ../helpers { merge_all, roster }
+import ../helpers { merge_all, read_text, roster, with_sheet }
 import ../marks { plain_slot }
-import ./sheet { read_sheet, score_columns }
 import ../tryout { Score }
+import ./export { scores_csv }
+import ./layout { score_columns }
+import ./rows { Grid }
 
 fn lines(merged: Merged) -> List<Text> {
   scores_csv(merged.tryout).lines()[1..].map(line => Text(line.trim()))
@@ -119,8 +120,8 @@ test "a sheet with a column left out is read as if it didn't have it" (
   for number, cell in strays { rows[number].insert(at, cell) }
 
   text = rows.map(row => row.join(",")).join("\n")
-  expect score_columns(text).any(column => column.at == at)
-  sheet = read_sheet(text, left_out: [at])
+  expect score_columns(Grid(text)).any(column => column.at == at)
+  sheet = read_text(text, left_out: [at])
   expect sheet.skipped == [heading] and sheet.zeros == 1
   expect merge(Tryout("Test"), sheet) == merge_all([plain.map(row => row.join(",")).join("\n")])
 }
@@ -149,9 +150,9 @@ test "two marks for one day are refused, however the day is spelled" {
 
 test "the day that's given for a sheet serves only the rows that have none" {
   start = merge_all([roster]).tryout
-  merged = merge(start, read_sheet("Name,Day,Gail\nAva,Sat,4\nAva,,6", day: " Sun "))
+  merged = merge(start, read_text("Name,Day,Gail\nAva,Sat,4\nAva,,6", day: " Sun "))
   expect merged.tryout.days == ["Sat", "Sun"] and scores_of(merged) == [5.0]
-  expect merge(start, read_sheet("Name,Day,Gail\nAva,Sat,4\nAva,,6", day: "sat")) fails Problem {
+  expect merge(start, read_text("Name,Day,Gail\nAva,Sat,4\nAva,,6", day: "sat")) fails Problem {
     ..,
   }
 }
@@ -184,10 +185,10 @@ test "a skill's mark needs an evaluator, and can't be given twice" {
 test "a name for who marked a sheet acts as its Evaluator column, if it has none" {
   (headings, cells) = each(("Score", "6"), ("Passing,Pace", "6,7"), ("Day,Gail", "Sat,6"))
   with_column = "Name,{headings},Evaluator\nAva,{cells},Stan"
-  expected = read_sheet(with_column)
-  expect read_sheet("Name,{headings}\nAva,{cells}", marked_by: " Stan ")
+  expected = read_text(with_column)
+  expect read_text("Name,{headings}\nAva,{cells}", marked_by: " Stan ")
     == Sheet { ..expected, marked_by: "Stan" }
-  expect read_sheet(with_column, marked_by: "Vic") == expected
+  expect read_text(with_column, marked_by: "Vic") == expected
 }
 
 test "a skill's name doesn't become a new evaluator, but may be one already" {
@@ -199,8 +200,8 @@ test "a skill's name doesn't become a new evaluator, but may be one already" {
   as_evaluator = "Name,Passing\nAva,5"
   var tryout = merge_all([roster, as_evaluator]).tryout
   tryout.add_skill("Passing")
-  tryout = merge(tryout, read_sheet(with_skill)).tryout
-  expect scores_of(merge(tryout, read_sheet(as_evaluator))) == [5.0, 6.0]
+  tryout = with_sheet(tryout, with_skill)
+  expect scores_of(merge(tryout, read_text(as_evaluator))) == [5.0, 6.0]
 }
 
 test "in an older tryout with two spellings, an evaluator's is followed and a child's isn't guessed" {
@@ -210,16 +211,15 @@ test "in an older tryout with two spellings, an evaluator's is followed and a ch
     tryout.add_player(Child { name, age: 10 })
   }
 
-  expect lines(merge(tryout, read_sheet("Name,D’Arcy,d'arcy\nAva,4,7")))[0]
-    == "Ava,1,10,yes,7.0,4.0"
-  expect merge(tryout, read_sheet("Name,Gail\nD’Arcy,4")) fails Problem {
+  expect lines(merge(tryout, read_text("Name,D’Arcy,d'arcy\nAva,4,7")))[0] == "Ava,1,10,yes,7.0,4.0"
+  expect merge(tryout, read_text("Name,Gail\nD’Arcy,4")) fails Problem {
     message: "Row 2: more than one child is called D’Arcy, so the row needs a bib.",
   }
 }
 
 // What comes of a sheet, or the reason that it's refused.
 fn outcome(text: Str, marked_by: Str = "") -> Text {
-  merged = merge(merge_all([roster]).tryout, read_sheet(text, marked_by: marked_by)) catch refused {
+  merged = merge(merge_all([roster]).tryout, read_text(text, marked_by: marked_by)) catch refused {
     return refused.message
   }
 
@@ -249,7 +249,7 @@ test "a sheet is refused just if a ticked column would be a new skill with an ev
     (each("STAN", "Jo D'Arcy", "Walt"), each(true, false), each(true, false))
   text = if has_column { "Name,{heading},Evaluator\nAva,6,{by}" } else { "Name,{heading}\nAva,6" }
   left_out: List<Int> = if is_ticked { [] } else { [1] }
-  sheet = read_sheet(text, left_out: left_out, marked_by: by)
+  sheet = read_text(text, left_out: left_out, marked_by: by)
   is_taken = heading == "jo d’arcy" or (heading == "Stan" and by == "STAN" and not has_column)
   if is_ticked and is_taken {
     expect merge(tryout, sheet) fails Problem { .. }

@@ -1,13 +1,15 @@
-// Reads a spreadsheet, from a CSV file or a paste. It has either a row for each child and a column
-// for each evaluator, or else each row has an evaluator, with a "Score" or a column for each skill.
-import csv
+// Reads a spreadsheet's rows as children and their marks. rows.stet splits the text, layout.stet
+// says what each column holds, and cells.stet what each cell means.
 import unicode
 import ../marks { overall }
-import ../names { Matching, key_of }
-import ./quotes { has_line_end, is_ditto, keep_between_tabs, part_dittos }
-import ../tryout { Age, Bib, Score, Tenths }
-
-pub data Problem { message: Text }
+import ../names { Matching }
+import ../tryout { Age, Bib, Score }
+import ./cells {
+  is_nobody, is_zero, read_age, read_bib, read_keeper, read_position, read_score, to_day,
+}
+import ./layout { Layout }
+import ./quotes { is_ditto }
+import ./rows { Grid, Problem, Row, problem_in }
 
 // `score` is none if the evaluator didn't see the child, and only then may `evaluator` be empty.
 pub data Mark { evaluator: Text, skill: Text = overall.name, score: Score? }
@@ -24,365 +26,129 @@ pub data Entry {
 }
 
 pub data Sheet {
-  entries: List<Entry> = [],
+  entries: List<Entry>,
   has_evaluator_per_row: Bool,
   // The name that stands in for a missing "Evaluator" column.
   marked_by: Text?,
   matching: Matching,
-  // The headings of the columns that hold nothing that we use.
-  skipped: List<Text> = [],
-  zeros: Int = 0,
+  // The headings of the columns that aren't read.
+  skipped: List<Text>,
+  // How many scores are zeros, which are read as not seen.
+  zeros: Int,
   // The numbers of the rows that may have taken in others, since a cell runs over several lines.
   run_on_rows: List<Int>,
 }
 
-type Role =
-  | name
-  | first_name
-  | last_name
-  | bib
-  | age
-  | keeper
-  | position
-  | evaluator
-  | day
-  | score
-  | marks
-  | exact_names
-  | skipped
-
-table role_of(heading: Str) -> Role? {
-  "name" or "player" or "child" or "player name" or "full name" => :name
-  "first name"                     => :first_name
-  "last name" or "surname"         => :last_name
-  "bib" or "#" or "no" or "no." or "number" or "pinnie" => :bib
-  "age"                            => :age
-  "goalkeeper" or "keeper" or "gk" => :keeper
-  "position"                       => :position
-  "evaluator"                      => :evaluator
-  "day" or "session"               => :day
-  "score"                          => :score
-  "exact names"                    => :exact_names
-  "" or "id" or "grade" or "notes" or "comments" or "team" => :skipped
-  "average" or "avg" or "plain average" or "total" or "rank" or "rating" => :skipped
-  else                             => none
-}
-
-// A column with this heading isn't read as an evaluator's or a skill's.
-pub fn is_reserved(heading: Str) -> Bool { role_of(key_of(heading)) is not none }
-
-// These can mean something else, such as a row's number, so they give way to a plainer heading.
-fn is_vague(heading: Str) -> Bool {
-  heading is "player" | "child" | "#" | "no" | "no." | "number"
-}
-
-data Row { number: Int, cells: List<Text>, runs_on: Bool }
-
-fn Row.cell(self, column: Int?) -> Str { @cells.get(column else return "") else "" }
-
-fn Row.problem(self, message: Str) -> Problem { Problem { message: "Row {@number}: {message}" } }
-
-// A column that's headed by an evaluator's name or a skill's. `repeat` is how many before it have
-// that heading.
-pub data ScoreColumn { at: Int, heading: Text, repeat: Int, is_blank: Bool, is_skill: Bool }
-
-pub fn has_evaluator_column(text: Str) -> Bool fails Problem {
-  read_headings(split_sheet(text).0.cells).has(Role.evaluator)
-}
-
-// This doesn't read the scores, so a mistake in one doesn't stop it.
-pub fn score_columns(text: Str, marked_by: Str = "") -> List<ScoreColumn> fails Problem {
-  (top, body) = split_sheet(text)
-  headings = top.cells
-  roles = find_roles(headings, body, marked_by)
-  var columns = List<ScoreColumn>()
-  for at, role in roles {
-    if role != :marks { continue }
-    columns.push(ScoreColumn {
-      at,
-      heading: headings[at],
-      repeat: headings[..at].count(heading => heading == headings[at]),
-      is_blank: body.all(row => is_blank(row.cell(at))),
-      is_skill: has_evaluator(roles.has(:evaluator), marked_by),
-    })
-  }
-
-  columns
-}
-
 // `left_out` has the positions of any score columns to skip. `marked_by` stands in for a missing
 // "Evaluator" column, unless it's blank, and `day` serves the rows that give none.
-pub fn read_sheet(text: Str, left_out: [Int] = [], marked_by: Str = "", day: Str = "") -> Sheet
+pub fn read_sheet(grid: Grid, left_out: [Int] = [], marked_by: Str = "", day: Str = "") -> Sheet
     fails Problem {
-  var (top, body) = split_sheet(text)
-  headings = top.cells
-  var roles = find_roles(headings, body, marked_by)
-  for column in left_out { roles[column] = :skipped }
-
-  var sheet = Sheet {
-    has_evaluator_per_row: has_evaluator(roles.has(:evaluator), marked_by),
-    marked_by: if roles.has(:evaluator) { none } else { to_evaluator(marked_by) },
-    matching: if roles.has(:exact_names) { :exact } else { :loose },
-    run_on_rows: ([top].list() + body).filter(row => row.runs_on).map(row => row.number),
+  layout = Layout(grid, marked_by, left_out: left_out)
+  var entries = List<Entry>(), zeros = 0
+  for row in grid.body {
+    if is_empty_row(layout, row) { continue }
+    check_cells(layout, row)
+    entries.push(read_entry(layout, row, day))
+    zeros += count_zeros(layout, row)
   }
 
-  if roles.find(:evaluator) is some(at) and sheet.matching == :loose {
-    for edit row in body {
-      if at < row.cells.size and is_nobody(row.cells[at]) { row.cells[at] = "" }
-    }
+  Sheet {
+    entries,
+    has_evaluator_per_row: layout.has_evaluator_per_row,
+    marked_by: layout.marked_by,
+    matching: layout.matching,
+    skipped: layout.skipped(grid.body),
+    zeros,
+    run_on_rows: grid.run_on_rows(),
   }
-
-  has_scores = roles.has(:score) or roles.has(:marks)
-  is_read = roles.map(role => role != :skipped and (role != :evaluator or has_scores))
-  for column in 0..roles.size {
-    if is_read[column] { continue }
-    if not headings[column].is_empty() {
-      sheet.skipped.push(headings[column])
-    } else if body.any(row => not row.cell(column).is_empty()) {
-      sheet.skipped.push("column {column + 1}")
-    }
-  }
-
-  for row in body {
-    // A row with nothing else in it, such as a total, isn't a child's.
-    if every column, cell in row.cells { cell.is_empty() or left_out.has(column) } { continue }
-    if row.cells.size > headings.size
-        and row.cells[headings.size..].any(cell => not cell.is_empty()) {
-      fail row.problem("there are more cells than headings.")
-    }
-
-    for column, heading in headings {
-      if is_read[column] and sheet.matching == :loose and is_ditto(row.cell(column)) {
-        fail row.problem("there’s a ditto mark under “{heading}”. Write out what it stands for.")
-      }
-    }
-
-    var entry = read_child(row, roles)
-    entry.day = to_day(row.cell(roles.find(:day)))
-    if entry.day is none { entry.day = to_day(day) }
-    named = sheet.marked_by else row.cell(roles.find(:evaluator))
-    for column, role in roles {
-      if role is not :marks | :score { continue }
-      (evaluator, skill) = if role == :score {
-        (named[..], overall.name[..])
-      } else if sheet.has_evaluator_per_row {
-        (named[..], headings[column][..])
-      } else {
-        (headings[column][..], overall.name[..])
-      }
-
-      score = read_score(row, column)
-      if evaluator.is_empty() and score is not none {
-        fail row.problem("the evaluator’s name is missing.")
-      }
-
-      if to_number(row.cell(column)) == 0.0 { sheet.zeros += 1 }
-      entry.marks.push(Mark { evaluator, skill, score })
-    }
-
-    sheet.entries.push(entry)
-  }
-
-  sheet
 }
 
-fn has_evaluator(has_column: Bool, marked_by: Str) -> Bool {
-  has_column or to_evaluator(marked_by) is not none
-}
-
-fn to_evaluator(typed: Str) -> Text? {
-  name = unicode.trim(typed)
-  if is_nobody(name) { none } else { name }
-}
-
-// Returns the headings, and the rows below them.
-fn split_sheet(text: Str) -> (Row, List<Row>) {
-  var rows = split_rows(text)
-  if rows.size < 2 {
-    fail Problem { message: "The sheet needs a row of headings, and then the children." }
-  }
-
-  top = rows.remove(0)
-  (top, rows)
-}
-
-// Returns the rows that have anything in them, numbered as a spreadsheet would.
-fn split_rows(text: Str) -> List<Row> {
-  // Behind a byte-order mark, the repair would take a heading's opening quote for part of it.
-  unmarked = text.strip_prefix("\u{feff}") else text
-
-  // A stray quote can hide the tabs from the guess too.
-  for_tabs = keep_between_tabs(unmarked)
-  is_tab_in_headings = unmarked.trim().cut('\n').0.has('\t')
-  separator = csv.guess_separator(if is_tab_in_headings { for_tabs } else { unmarked })
-  quoted = if separator == '\t' { for_tabs[..] } else { unmarked }
-  repaired = csv.repair(quoted, separator, csv.Leniency { quotes: :allow_bare })
-  var reader = csv.reader_with_blank_lines(repaired, separator)
-  var rows = List<Row>(), number = 0
-  while (reader.next() catch error {
-    fail Problem { message: "That can’t be read as a sheet: {error}" }
-  }) {
-    number += 1
-    typed = part_dittos(reader.row, separator, rows.first()?.cells.size else 0)
-    cells = typed.map(cell => csv.unescape_formula(unicode.trim(cell)))
-    runs_on = separator != '\t' and typed.any(cell => has_line_end(cell))
-    if cells.any(cell => not cell.is_empty()) { rows.push(Row { number, cells, runs_on }) }
-  }
-
-  rows
-}
-
-fn find_roles(headings: [Text], body: [Row], marked_by: Str) -> List<Role> {
-  named = read_headings(headings)
-  if not named.any(role => role is some(:name | :first_name | :bib)) {
-    fail Problem { message: "The first row needs a “Name” or a “Bib” heading." }
-  }
-
-  if named.has(Role.score) and not has_evaluator(named.has(Role.evaluator), marked_by) {
-    fail Problem {
-      message: "Head each column of scores with its evaluator’s name, or say who gave them, in an “Evaluator” column or in “Marked by”.",
+// A row that has only a dash for its evaluator, or a total in an unticked column, isn't a child's.
+fn is_empty_row(layout: Layout, row: Row) -> Bool {
+  every column, cell in row.cells {
+    match layout.roles.get(column) {
+      some(:left_out) => true
+      some(:evaluator) => evaluator_of(layout, row).is_empty()
+      else => cell.is_empty()
     }
   }
-
-  List.filled_by(headings.size, column => named[column] else {
-    if not named.has(Role.score) and could_be_scores(body, column) { :marks } else { :skipped }
-  })
 }
 
-// The role that each heading names, if any. Only one column is read for each role.
-fn read_headings(headings: [Text]) -> List<Role?> {
-  keys = headings.map(heading => key_of(heading))
-  plain = keys.filter(key => not is_vague(key)).filter_map(key => role_of(key))
-  var roles = List<Role?>()
-  for column, key in keys {
-    role: Role? = match role_of(key) {
-      some(named) if is_vague(key) and plain.has(named) => :skipped
-      some(:position) if plain.has(:keeper) => :skipped
-      named => named
-    }
+// It's empty if the row names nobody. Among exact names, even a dash is someone.
+fn evaluator_of(layout: Layout, row: Row) -> Str {
+  if layout.marked_by is some(name) { return name }
+  cell = layout.cell(row, :evaluator)
+  if layout.matching == :loose and is_nobody(cell) { "" } else { cell }
+}
 
-    if role is not none and role != Role.skipped and roles.find(role) is some(earlier) {
-      fail Problem {
-        message: "“{headings[earlier]}” and “{headings[column]}” seem to hold the same thing. Rename or remove one.",
-      }
-    }
-
-    roles.push(role)
+fn check_cells(layout: Layout, row: Row) {
+  width = layout.headings.size
+  if row.cells.size > width and row.cells[width..].any(cell => not cell.is_empty()) {
+    fail problem_in(row.number, "there are more cells than headings.")
   }
 
-  if not roles.has(Role.name) { return roles }
-
-  // Beside just one part of the name, "Name" may well be the other part.
-  if roles.has(Role.first_name) != roles.has(Role.last_name) {
-    fail Problem { message: "Use either a “Name” column, or “First name” and “Last name”." }
+  // Among exact names, a ditto mark may be one.
+  if layout.matching == :exact { return }
+  for column, heading in layout.headings {
+    if layout.is_read(column) and is_ditto(row.cell(column)) {
+      fail problem_in(
+        row.number,
+        "there’s a ditto mark under “{heading}”. Write out what it stands for.",
+      )
+    }
   }
-
-  roles.map(role => if role is some(:first_name | :last_name) { Role.skipped } else { role })
 }
 
-// A column of words, or of large numbers such as birth years, isn't an evaluator's or a skill's.
-fn could_be_scores(body: [Row], column: Int) -> Bool {
-  body.all(row => is_blank(row.cell(column)))
-    or body.any(row => to_number(row.cell(column)) is some(number) and number <= 10.0)
-}
-
-fn read_child(row: Row, roles: [Role]) -> Entry {
-  parts = [Role.name, :first_name, :last_name].map(role => Text(row.cell(roles.find(role))))
-  name = if parts[0].is_empty() { unicode.trim(parts[1..].join(" ")) } else { parts[0] }
-  (bib, age) = (row.cell(roles.find(:bib)), row.cell(roles.find(:age)))
+fn read_entry(layout: Layout, row: Row, usual_day: Str) -> Entry {
+  own_day = to_day(layout.cell(row, :day))
   Entry {
     row: row.number,
-    name,
-    bib: if bib.is_empty() {
-      none
+    name: name_of(layout, row),
+    bib: read_bib(layout.cell(row, :bib), row.number),
+    age: read_age(layout.cell(row, :age), row.number),
+    is_keeper: if layout.roles.has(:position) {
+      read_position(layout.cell(row, :position), row.number)
     } else {
-      to_bib(bib) else fail row.problem("“{bib}” isn’t a bib number.")
+      read_keeper(layout.cell(row, :keeper), row.number)
     },
-    age: if age.is_empty() {
-      none
-    } else {
-      to_age(age) else fail row.problem("“{age}” isn’t an age from 3 to 19.")
-    },
-    is_keeper: read_keeper(row, roles),
-    marks: [],
+    day: if own_day is none { to_day(usual_day) } else { own_day },
+    marks: read_marks(layout, row),
   }
 }
 
-// A dash or the like names no day, wherever it's typed.
-pub fn to_day(typed: Str) -> Text? {
-  name = unicode.trim(typed)
-  if is_blank(name) { none } else { name }
+fn name_of(layout: Layout, row: Row) -> Text {
+  if layout.roles.has(:name) { return layout.cell(row, :name) }
+  unicode.trim("{layout.cell(row, :first_name)} {layout.cell(row, :last_name)}")
 }
 
-fn to_bib(cell: Str) -> Bib? { Bib.of(try (cell.strip_prefix("#") else cell).to_int()) }
+fn read_marks(layout: Layout, row: Row) -> List<Mark> {
+  named = evaluator_of(layout, row)
+  var marks = List<Mark>()
+  for column, role in layout.roles {
+    heading = layout.headings[column]
+    (evaluator, skill): (Str, Str) = match role {
+      :score => (named, overall.name)
+      :marks if layout.has_evaluator_per_row => (named, heading)
+      :marks => (heading, overall.name)
+      else => continue
+    }
 
-fn to_age(cell: Str) -> Age? { Age.of(try cell.to_int()) }
+    score = read_score(row.cell(column), row.number)
+    if evaluator.is_empty() and score is not none {
+      fail problem_in(row.number, "the evaluator’s name is missing.")
+    }
 
-fn read_keeper(row: Row, roles: [Role]) -> Bool? {
-  position = row.cell(roles.find(:position))
-  if not position.is_empty() { return read_position(row, position) }
-
-  cell = row.cell(roles.find(:keeper))
-  if cell.is_empty() { return none }
-  to_answer(cell.lower_ascii())
-    else fail row.problem("write yes or no for a goalkeeper, not “{cell}”.")
-}
-
-// Says whether the position is a goalkeeper's.
-fn read_position(row: Row, position: Str) -> Bool {
-  key = key_of(position)
-  if parts_of(key).any(part => is_keeper_part(part)) { return true }
-  if ["goal", "keeper", "gk"].any(word => key.contains(word)) {
-    fail row.problem(
-      "it’s unclear whether “{position}” is a goalkeeper. If so, write “GK” or “GK/Defender”. If not, leave out goal, keeper and GK."
-    )
+    marks.push(Mark { evaluator, skill, score })
   }
 
-  if to_number(position) is not none {
-    fail row.problem(
-      "“{position}” under “Position” might be a mark. Write the position in words, or rename the column if it’s a skill."
-    )
+  marks
+}
+
+fn count_zeros(layout: Layout, row: Row) -> Int {
+  var zeros = 0
+  for column, role in layout.roles {
+    if role is :score | :marks and is_zero(row.cell(column)) { zeros += 1 }
   }
 
-  to_answer(key) == true
-}
-
-// Slashes, commas, "or" and "and" separate the parts.
-fn parts_of(position: Str) -> List<Text> {
-  spaced = position.replace("/", " / ").replace(",", " / ")
-  slashed = spaced.words().list().map(word => Text(if word is "or" | "and" { "/" } else { word }))
-  slashed.join(" ").split('/').list().map(part => Text(part.trim()))
-}
-
-fn is_keeper_part(part: Str) -> Bool {
-  part is "g" | "gk" | "goal" | "goalie" | "keeper" | "goalkeeper" | "goal keeper"
-}
-
-fn to_answer(cell: Str) -> Bool? {
-  match cell {
-    "yes" | "y" | "x" | "true" | "1" | "✓" | "✔" | "✅" => true
-    "g" | "gk" | "keeper" | "goalie" | "goalkeeper" => true
-    "no" | "n" | "false" | "0" => false
-    else => if is_blank(cell) { false } else { none }
-  }
-}
-
-// People often write a zero for a child whom they didn't see, so it's read as a blank.
-fn read_score(row: Row, column: Int) -> Score? {
-  cell = row.cell(column)
-  if is_blank(cell) or to_number(cell) == 0.0 { return none }
-  to_score(cell) else fail row.problem("“{cell}” isn’t a score from 1 to 10.")
-}
-
-fn is_blank(cell: Str) -> Bool { is_nobody(cell) or cell.lower_ascii() == "na" }
-
-// This leaves out "NA", since Na is a name.
-pub fn is_nobody(cell: Str) -> Bool {
-  cell.lower_ascii() is "" | "-" | "–" | "—" | "n/a" | "absent"
-}
-
-fn to_number(cell: Str) -> F64? { cell.replace(",", ".").to_float() }
-
-fn to_score(cell: Str) -> Score? {
-  Score.of(try Tenths.from_float(try to_number(cell), :half_up))
+  zeros
 }

@@ -1,3 +1,5 @@
+import ../helpers { read_text }
+
 fn marks(sheet: Sheet) -> List<Text> {
   sheet.entries.map(entry => {
     entry.marks
@@ -7,32 +9,32 @@ fn marks(sheet: Sheet) -> List<Text> {
 }
 
 fn problem(text: Str) -> Text {
-  _ = read_sheet(text) catch problem { return problem.message }
+  _ = read_text(text) catch problem { return problem.message }
   "no problem"
 }
 
 test "a blank, a dash, a short row and a zero all mean not seen" {
-  sheet = read_sheet("Name,Age,Gail,Stan\nAva,10,,7\nBen,11,-,0\nCy,11,7.25\n")
+  sheet = read_text("Name,Age,Gail,Stan\nAva,10,,7\nBen,11,-,0\nCy,11,7.25\n")
   expect marks(sheet) == ["Gail=none Stan=7.0", "Gail=none Stan=none", "Gail=7.3 Stan=none"]
   expect sheet.zeros == 1
 }
 
 test "a paste has tabs, and a European file has semicolons and decimal commas" {
-  expect marks(read_sheet("Name\tGail\nO'Neil, Ava\t6.5")) == ["Gail=6.5"]
-  expect marks(read_sheet("\u{feff}Name;Gail\r\nAva;6,5\r\n")) == ["Gail=6.5"]
+  expect marks(read_text("Name\tGail\nO'Neil, Ava\t6.5")) == ["Gail=6.5"]
+  expect marks(read_text("\u{feff}Name;Gail\r\nAva;6,5\r\n")) == ["Gail=6.5"]
 }
 
 test "a file may have quoted headings after a byte-order mark" {
-  expect marks(read_sheet("\u{feff}\"Name\",\"Gail\"\r\nAva,6\r\n")) == ["Gail=6.0"]
+  expect marks(read_text("\u{feff}\"Name\",\"Gail\"\r\nAva,6\r\n")) == ["Gail=6.0"]
 }
 
 test "a sheet may have a row for each score" {
-  sheet = read_sheet("Bib,Evaluator,Score,Station\n7,Gail,6,1\n7,Stan,4,2")
+  sheet = read_text("Bib,Evaluator,Score,Station\n7,Gail,6,1\n7,Stan,4,2")
   expect marks(sheet) == ["Gail=6.0", "Stan=4.0"] and sheet.skipped == ["Station"]
 }
 
 test "columns that aren't an evaluator's scores are skipped" {
-  sheet = read_sheet(
+  sheet = read_text(
     "First name,Last name,#,Position,Born,Email,Gail,Average\nAva,Li,#4,GK/DF,2016,a@b,6,6"
   )
   expect sheet.skipped == ["Born", "Email", "Average"]
@@ -49,7 +51,7 @@ test "columns that aren't an evaluator's scores are skipped" {
 }
 
 fn is_keeper(heading: Str, cell: Str) -> Bool? {
-  read_sheet("Name,{heading}\nAva,{cell}").entries[0].is_keeper
+  read_text("Name,{heading}\nAva,{cell}").entries[0].is_keeper
 }
 
 test "a tick, or a position that names a keeper among others, makes a goalkeeper" {
@@ -81,10 +83,10 @@ test "a position makes a goalkeeper wherever it names one" {
 }
 
 test "a plain heading is preferred to one that could mean something else" {
-  sheet = read_sheet("No.,Name,Bib,Position,Goalkeeper\n1,Ava,7,Defender,yes")
+  sheet = read_text("No.,Name,Bib,Position,Goalkeeper\n1,Ava,7,Defender,yes")
   expect sheet.entries[0].bib == 7 and sheet.entries[0].is_keeper == true
   expect sheet.skipped == ["No.", "Position"]
-  expect read_sheet("First name,Surname,Name\nAva,Li,Ava Li").entries[0].name == "Ava Li"
+  expect read_text("First name,Surname,Name\nAva,Li,Ava Li").entries[0].name == "Ava Li"
 }
 
 test "a sheet is refused if two columns could hold the same thing" {
@@ -95,11 +97,11 @@ test "a sheet is refused if two columns could hold the same thing" {
 }
 
 test "scores that have no heading are said to be skipped" {
-  expect read_sheet("Name,Gail,,\nAva,6,7,").skipped == ["column 3"]
+  expect read_text("Name,Gail,,\nAva,6,7,").skipped == ["column 3"]
 }
 
 test "an Evaluator column with no scores beside it is said to be skipped" {
-  expect read_sheet("Name,Evaluator,Rating\nAva,Gail,6").skipped == ["Evaluator", "Rating"]
+  expect read_text("Name,Evaluator,Rating\nAva,Gail,6").skipped == ["Evaluator", "Rating"]
 }
 
 table Column | heading: Str | usual: Str | other: Str {
@@ -139,9 +141,9 @@ test "each column of a sheet that's accepted is either read, or said to be skipp
 ) {
   columns =
     [first, second].list() + more.first_items(3) + [each(Column.whole_name, :first_name, :bib)]
-  sheet = read_sheet(sheet_of(columns, -1)) catch _ { return }
+  sheet = read_text(sheet_of(columns, -1)) catch _ { return }
   for at, column in columns {
-    is_read = read_sheet(sheet_of(columns, at)).entries != sheet.entries
+    is_read = read_text(sheet_of(columns, at)).entries != sheet.entries
     expect is_read or sheet.skipped.has(column.heading) or sheet.skipped.has("column {at + 1}")
   }
 }
@@ -178,7 +180,7 @@ test "a ditto mark in any column that's read is refused with its row, and change
   top = "{headings.join(separator)}\n{cells.join(separator)}"
   text = "{top}\n{dittoed.join(separator)}"
   if [first, second].all(at => headings[at] is "Notes" | "Team") {
-    expect read_sheet(text) == read_sheet("{top}\n{cells.join(separator)}")
+    expect read_text(text) == read_text("{top}\n{cells.join(separator)}")
   } else {
     expect problem(text).starts_with("Row 3: there’s a ditto mark")
   }
@@ -189,18 +191,18 @@ test "a ditto mark that ends a row doesn't pair with one that starts the next" {
 }
 
 test "between tabs, a quoted cell with no tab in it loses its quotes" {
-  sheet = read_sheet("Name\tGail\n\"Ava \"\"Ace\"\" Li\"\t\"6\"\n\"Bo\" Li\t7")
+  sheet = read_text("Name\tGail\n\"Ava \"\"Ace\"\" Li\"\t\"6\"\n\"Bo\" Li\t7")
   expect sheet.entries.map(entry => entry.name) == [`Ava "Ace" Li`, `"Bo" Li`]
   expect marks(sheet) == ["Gail=6.0", "Gail=7.0"]
 }
 
 test "between commas, a quoted cell may hold a tab, or just a comma" {
-  sheet = read_sheet("Name,Notes,Gail\nAva,\"a\tb\",6\nBo,\"a\tb\",7\nCy,\",\",8")
+  sheet = read_text("Name,Notes,Gail\nAva,\"a\tb\",6\nBo,\"a\tb\",7\nCy,\",\",8")
   expect marks(sheet) == ["Gail=6.0", "Gail=7.0", "Gail=8.0"]
 }
 
 test "each row with a cell of several lines is noted, even the headings" {
-  sheet = read_sheet("Name,\"Notes\nAva,\"\nBo,ok\nCy,\"\nDi,\"\nEd,\"a\r\nb\"")
+  sheet = read_text("Name,\"Notes\nAva,\"\nBo,ok\nCy,\"\nDi,\"\nEd,\"a\r\nb\"")
   expect sheet.run_on_rows == [1, 3, 4]
 }
 
