@@ -1,8 +1,9 @@
 // Cells that are easy to misread: quotation marks, positions and words for nobody.
 import random { Rng }
 import test_tabs { BrowserTab, css }
+import ../rules/sheets/importing { Outcome, Pasted, try_import }
 import ../rules/tryout { Limits, Tryout }
-import ./import_form { Outcome, try_import }
+import ./import_preview { warning_lines }
 import ./pages {
   columns, findings, go_to, import_sheet, open_with, paste, paste_over, refusal, three_children,
   two_teams, warnings,
@@ -65,7 +66,7 @@ fn draw_noted_rows(edit rng: Rng, separator: Str) -> List<Text> {
 
 fn import_noted(rows: [Text], separator: Str, ending: Str) -> Outcome {
   headings = "Name,Age,Notes,Gail,Comments,Team".replace(",", separator)
-  try_import("{headings}{ending}{rows.join(ending)}", Tryout("Test"), false)
+  try_import(Pasted("{headings}{ending}{rows.join(ending)}"), Tryout("Test"), false)
 }
 
 test "between tabs, every child and score is read, whatever is in the notes" {
@@ -73,9 +74,10 @@ test "between tabs, every child and score is read, whatever is in the notes" {
   ending = each("\n", "\r\n", "\r")
   for _ in 0..1000 {
     rows = draw_noted_rows(edit rng, "\t")
-    :ready(merged, _, warnings) = import_noted(rows, "\t", ending) else panic("refused: {rows}")
-    found = merged.tryout.players.map(player => "{player.child.name}: {player.average() else 0.0}")
-    expect found == List.filled_by(rows.size, at => "Child {at}: {at + 1}") and warnings.is_empty()
+    :ready(imported, changes) = import_noted(rows, "\t", ending) else panic("refused: {rows}")
+    found = imported.players.map(player => "{player.child.name}: {player.average() else 0.0}")
+    expect found == List.filled_by(rows.size, at => "Child {at}: {at + 1}")
+      and warning_lines(changes).is_empty()
   }
 }
 
@@ -84,13 +86,13 @@ test "between other separators, a row is lost only if the preview names the row 
   separator = each(",", ";", "|")
   for _ in 0..3000 {
     rows = draw_noted_rows(edit rng, separator)
-    :ready(merged, _, warnings) = import_noted(rows, separator, "\n") else continue
+    :ready(imported, changes) = import_noted(rows, separator, "\n") else continue
     var read = 0
     for at in 0..rows.size {
-      if merged.tryout.players.any(player => player.child.name == "Child {at}") {
+      if imported.players.any(player => player.child.name == "Child {at}") {
         read += 1
       } else {
-        expect warnings.any(line => line.replace(",", "").contains(" {read + 1} "))
+        expect warning_lines(changes).any(line => line.replace(",", "").contains(" {read + 1} "))
         lost += 1
       }
     }

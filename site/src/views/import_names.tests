@@ -1,8 +1,9 @@
 // Whom a name in a sheet is taken for.
 import random { Rng }
 import test_tabs
+import ../rules/sheets/importing { Pasted, try_import }
 import ../rules/tryout { Tryout }
-import ./import_form { try_import }
+import ./import_preview { warning_lines }
 import ./pages {
   choose, columns, findings, import_sheet, open_with, paste, paste_over, rated, refusal, two_teams,
   warnings,
@@ -80,13 +81,14 @@ test "an import adds a child with another's name only if the preview gives the n
   for _ in 0..500 {
     var tryout = Tryout("Test")
     for _ in 0..3 {
-      :ready(merged, _, lines) = try_import(draw_sheet(edit rng), tryout, false) else continue
-      children = merged.tryout.players.map(player => player.child)
+      :ready(imported, changes) =
+        try_import(Pasted(draw_sheet(edit rng)), tryout, false) else continue
+      children = imported.players.map(player => player.child)
       for is_ann in [true, false] {
         namesakes = children.filter(child => (child.name == "Ann Li") == is_ann)
         were = tryout.players.count(player => (player.child.name == "Ann Li") == is_ann)
         first = namesakes.first() else continue
-        told = lines.filter(line => line.contains("called {first.name}"))
+        told = warning_lines(changes).filter(line => line.contains("called {first.name}"))
         expect told.size == if namesakes.size > max(were, 1) { 1 } else { 0 }
         for line in told {
           expect namesakes.all(child => line.contains(child.bib.map(bib => "{bib}") else "none"))
@@ -94,7 +96,7 @@ test "an import adds a child with another's name only if the preview gives the n
         }
       }
 
-      tryout = merged.tryout
+      tryout = imported
     }
   }
 

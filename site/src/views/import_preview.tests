@@ -1,7 +1,7 @@
 // What the preview says that an import would change.
 import test_tabs { css }
+import ../rules/sheets/importing { Pasted, try_import }
 import ../rules/tryout { Bib, Child, Tryout }
-import ./import_form { try_import }
 import ./pages {
   enter, findings, go_to, import_sheet, open_with, paste, paste_over, rated, small_tryout,
   three_children, two_teams, warnings,
@@ -23,8 +23,10 @@ test "the preview names a child who's already entered if and only if a detail ch
   id = tryout.add_player(known)
 
   cells = "Name,Bib,Age,GK\nZed,{each("", "7")},{each("", "10", "11")},{each("", "yes", "no")}"
-  :ready(merged, findings, _) = try_import(cells, tryout, false) else panic("the sheet is sound")
-  expect findings.any(line => line.contains("Zed")) == (merged.tryout.player(id)?.child != known)
+  :ready(imported, changes) =
+    try_import(Pasted(cells), tryout, false) else panic("the sheet is sound")
+  expect finding_lines(changes).any(line => line.contains("Zed"))
+    == (imported.player(id)?.child != known)
 }
 
 test "a second day replaces the first, unless it's named" {
