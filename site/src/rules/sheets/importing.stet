@@ -88,30 +88,21 @@ pub fn try_import(
   marked_by: Str = "",
   day: Str = "",
 ) -> Outcome {
-  match pasted {
-    :nothing => :nothing
-    :unreadable(problem) => :refused(problem)
-    :grid(grid) => {
-      sheet = read_sheet(grid, left_out: left_out, marked_by: marked_by, day: day)
-      if starts_afresh { import_afresh(sheet) } else { import_into(current, sheet) }
-    } catch problem {
-      :refused(problem)
-    }
+  if pasted is :unreadable(problem) { return :refused(problem) }
+  :grid(grid) = pasted else return :nothing
+  sheet = read_sheet(grid, left_out: left_out, marked_by: marked_by, day: day) catch problem {
+    return :refused(problem)
   }
-}
 
-fn import_into(current: Tryout, sheet: Sheet) -> Outcome {
-  merged = merge(current, sheet)
-  changes = changes_of(current, sheet, merged)
-  :ready(take merged.tryout, changes)
-}
+  before = if starts_afresh { Tryout("My tryout") } else { current }
+  var merged = merge(before, sheet) catch problem { return :refused(problem) }
+  changes = changes_of(before, sheet, merged)
 
-// A new tryout gets enough teams for everyone.
-fn import_afresh(sheet: Sheet) -> Outcome {
-  empty = Tryout("My tryout")
-  var merged = merge(empty, sheet)
-  changes = changes_of(empty, sheet, merged)
-  merged.tryout.add_plain_teams(merged.tryout.players.size.ceil_div(usual_roster), usual_roster)
+  // A new tryout gets enough teams for everyone.
+  if starts_afresh {
+    merged.tryout.add_plain_teams(merged.tryout.players.size.ceil_div(usual_roster), usual_roster)
+  }
+
   :ready(take merged.tryout, changes)
 }
 
