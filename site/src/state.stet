@@ -33,12 +33,8 @@ tested claim every child, player in @standings.board.players {
 // The ids of the children who have just changed columns.
 pub var just_moved = List<Int>()
 
-// Takes in what another tab has saved, and says whether this one had yet to hear of it.
-pub fn catch_up() -> ignorable Bool {
-  shown = copy @tryout
-  @saved.read_again()
-  @tryout != shown
-}
+// Takes in what another tab has saved, which this one may have yet to hear of.
+pub fn catch_up() { @saved.read_again() }
 
 // Makes one step that can be undone, and says whom it moved. `news` is said first, and `subjects`
 // has the ids of the children whose moves it already tells of.
@@ -67,15 +63,24 @@ pub fn change(make_change: pure fn(edit Tryout), news: Str = "", subjects: [Int]
   if not message.is_empty() { toasts.show(message) }
 }
 
-// Puts a whole tryout in place of the open one, as a step that can be undone. `is_same` says that
-// it's the open one with more in it.
-pub fn replace(next: Tryout, news: Str, is_same: Bool = false) {
-  @saved.read_again()
-  var checked = copy next
-  unpinned = pins.drop_broken_pins(edit checked)
+// Puts another tryout in place of the open one, as a step that can be undone. Any form that's open
+// on the old one, in any tab, then saves nothing.
+pub fn replace(take next: Tryout, news: Str) {
+  catch_up()
+  next.take_new_id(@tryout)
+  save_whole(next, news)
+}
+
+// Saves the open tryout with a sheet merged into it, as a step that can be undone.
+pub fn save_merged(take merged: Tryout, news: Str) {
+  catch_up()
+  save_whole(merged, news)
+}
+
+fn save_whole(take next: Tryout, news: Str) {
+  unpinned = pins.drop_broken_pins(edit next)
   @history.record(Version { tryout: @tryout, new_lists: @new_lists })
-  if not is_same { checked.take_place_of(@tryout) }
-  @saved.set(checked)
+  @saved.set(next)
   toasts.show(words.sentences([news, words.unpinned(unpinned)]))
 }
 
@@ -83,7 +88,7 @@ pub fn undo() { travel(version => @history.undo(edit version)) }
 pub fn redo() { travel(version => @history.redo(edit version)) }
 
 fn travel(step: fn(edit Version) -> Bool) {
-  @saved.read_again()
+  catch_up()
   board = copy @standings.board
   var version = Version { tryout: @tryout, new_lists: @new_lists }
   if not step(edit version) { return }

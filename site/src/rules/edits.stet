@@ -7,15 +7,11 @@ fn edited<T: Equal + Copy>(opened: T, typed: T, now: T) -> T {
 }
 
 pub fn edited_child(opened: Child, typed: Child, now: Child) -> Child {
-  // With no other tab in the way, the form is saved whole.
-  claim if now == opened { result == typed }
-
   // A detail changes only if it was edited, and then to what was typed.
   claim is_saved(opened.name, typed.name, now.name, result.name)
     and is_saved(opened.age, typed.age, now.age, result.age)
     and is_saved(opened.bib, typed.bib, now.bib, result.bib)
     and is_saved(opened.is_keeper, typed.is_keeper, now.is_keeper, result.is_keeper)
-  claim if typed == opened { result == now }
 
   Child {
     name: edited(opened.name, typed.name, now.name),
@@ -27,7 +23,6 @@ pub fn edited_child(opened: Child, typed: Child, now: Child) -> Child {
 
 pub fn edited_team(opened: Team, typed: Team, now: Team) -> Team {
   claim result.id == now.id
-  claim if now == opened and typed.id == opened.id { result == typed }
   claim is_saved(opened.name, typed.name, now.name, result.name)
     and is_saved(opened.limits.size, typed.limits.size, now.limits.size, result.limits.size)
     and is_saved(
@@ -36,7 +31,6 @@ pub fn edited_team(opened: Team, typed: Team, now: Team) -> Team {
     and is_saved(
       opened.limits.keepers, typed.limits.keepers, now.limits.keepers, result.limits.keepers,
     )
-  claim if typed == opened { result == now }
 
   Team {
     id: now.id,

@@ -154,8 +154,10 @@ pub Caution is Json
 
 pub fn Tryout.new(title: Str) -> Tryout { Tryout { title } }
 
-pub fn Tryout.take_place_of(edit self, earlier: Tryout) {
-  @retire_ids_of(earlier)
+// A tryout that's to replace another gets an id that no earlier one had, even if it's a copy of the
+// same one. That's how a form in another tab can tell that its child or team isn't the one here.
+pub fn Tryout.take_new_id(edit self, replaced: Tryout) {
+  @retire_ids_of(replaced)
   @id = @next_id
   @next_id += 1
 }

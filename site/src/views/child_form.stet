@@ -13,6 +13,7 @@ pub view ChildForm(player: read Player?, on.close) {
   var bib: Bib? = player?.child.bib
   var is_keeper = player?.child.is_keeper else false
   var problem: Text? = none
+  live now: Child? = if player?.id is some(id) { state.tryout.player(id)?.child } else { none }
 
   fn save() {
     known_age = @age else {
@@ -21,8 +22,8 @@ pub view ChildForm(player: read Player?, on.close) {
     }
 
     typed = Child { name: unicode.trim(@name), age: known_age, bib: @bib, is_keeper: @is_keeper }
-    child = if @opened is some(was) and player?.id is some(id) {
-      edited_child(was, typed, state.tryout.player(id)?.child else panic("FormDialog found them"))
+    child = if @opened is some(opened) and @now is some(now) {
+      edited_child(opened, typed, now)
     } else {
       typed
     }

@@ -71,7 +71,6 @@ pub view AddMark(player: Player) {
   var problem: Text? = none
 
   fn add() {
-    if not dialogs.catch_up() { return }
     @problem = "Choose an evaluator and a skill, and enter a mark from 1 to 10."
     by = state.tryout.evaluator(@evaluator_id else return)?.id else {
       @problem = "The evaluator was removed. Choose another."
@@ -95,7 +94,7 @@ pub view AddMark(player: Player) {
 
   <details>
     <summary>"Add a mark for a skill or a day"</summary>
-    <form on.submit={add()}>
+    <form on.submit={dialogs.guard(() => add())}>
       <div class="field-row">
         <label>
           "Evaluator"

@@ -32,7 +32,7 @@ var current: Dialog? = none
 var opened_in = 0
 
 // Why the open dialog can't be used any more, if it can't.
-pub live lapse: Text? = lapse_of(@current, @opened_in, state.tryout)
+live lapse: Text? = lapse_of(@current, @opened_in, state.tryout)
 
 fn lapse_of(opened: Dialog?, tryout_id: Int, tryout: Tryout) -> Text? {
   match try opened {
@@ -47,10 +47,13 @@ fn lapse_of(opened: Dialog?, tryout_id: Int, tryout: Tryout) -> Text? {
 
 pub fn open(next: Dialog) { (@current, @opened_in) = (next, state.tryout.id) }
 
-// Brings the tryout up to date, and says whether the open dialog can still be used.
-pub fn catch_up() -> Bool {
+// Guards a form against another tab. It brings the tryout up to date, and calls `save` only if the
+// dialog's subject is still there. Otherwise OpenDialog says why nothing was changed.
+//
+// In `save`, live values show the tryout as it now is, while a view's parameters are as last drawn.
+pub fn guard(save: fn()) {
   state.catch_up()
-  @lapse is none
+  if @lapse is none { save() }
 }
 
 pub fn close() { @current = none }
@@ -82,7 +85,7 @@ pub view OpenDialog() {
       <EvaluatorForm key={id} evaluator={evaluator} on.close={close()}/>
     }
     :skills => <SkillsDialog on.close={close()}/>
-    :import_sheet => <ImportForm on.close={close()}/>
+    :import_sheet => <ImportForm previewed={state.tryout} on.close={close()}/>
     :new_tryout => <NewTryoutForm on.close={close()}/>
     :rename_tryout => <RenameForm on.close={close()}/>
     :open_copy => <OpenCopy on.close={close()}/>

@@ -9,18 +9,15 @@ pub view EvaluatorForm(evaluator: Evaluator?, on.close) {
   var opened: Text? = evaluator?.name
   var typed = evaluator?.name else ""
   var problem: Text? = none
+  live now: Evaluator? = if evaluator?.id is some(id) { state.tryout.evaluator(id) } else { none }
 
   fn save() {
     name: Text = unicode.trim(@typed)
     if name == @opened { return on.close() }
     @problem = refusals.evaluator_problem(state.tryout.evaluators, name, evaluator?.id)
     if @problem is not none { return }
-    if evaluator?.id is some(id) {
-      renamed = Evaluator {
-        ..(state.tryout.evaluator(id) else panic("FormDialog found them")),
-        name,
-      }
-
+    if @now is some(now) {
+      renamed = Evaluator { ..now, name }
       state.change(tryout => tryout.update_evaluator(renamed))
     } else {
       state.change(tryout => tryout.add_evaluator(name))

@@ -1,25 +1,11 @@
 import widgets/dialog
-import ../state
 import ./dialogs
 
 // A form in a dialog. A click outside leaves it open, so that a slip doesn't lose what was typed.
-// It's submitted only while its subject is there, and with `state.tryout` up to date. `on.submit`
-// is told whether that took in a change that wasn't on the screen.
-pub view FormDialog(
-  title: Str,
-  accept: Str,
-  problem: Str?,
-  children: view(),
-  on.submit: Bool,
-  on.close,
-) {
-  fn submit() {
-    has_news = state.catch_up()
-    if dialogs.lapse is none { on.submit(has_news) }
-  }
-
+// `on.submit` is called through `dialogs.guard`.
+pub view FormDialog(title: Str, accept: Str, problem: Str?, children: view(), on.submit, on.close) {
   <dialog.AlertDialog aria-label={title} on.close={on.close()}>
-    <form on.submit={submit()}>
+    <form on.submit={dialogs.guard(() => on.submit())}>
       <h2>{title}</h2>
       children()
       if problem is some(message) { <p class="alert danger" role="alert">{message}</p> }

@@ -2,6 +2,7 @@
 import icons { Icon }
 import uploads
 import ../rules/sheets/importing { Pasted, Ticks, try_import }
+import ../rules/tryout { Tryout }
 import ../state
 import ./day_field { DayField }
 import ./file_menu { replacement_warning }
@@ -10,7 +11,8 @@ import ./import_preview { ImportPreview }
 
 const example = "Name, Bib, Age, Goalkeeper, Dana, Walt\nMaya Okafor, 1, 11, , 8, 6.5\nLeo Brandt, 2, 10, yes, , 7"
 
-pub view ImportForm(on.close) {
+// `previewed` is the tryout that the preview on the screen was worked out from.
+pub view ImportForm(previewed: Tryout, on.close) {
   var text = ""
   var starts_afresh = state.tryout.is_sample
   var notice: Text? = none
@@ -45,14 +47,15 @@ pub view ImportForm(on.close) {
     @ticks = Ticks()
   }
 
-  fn accept(is_preview_stale: Bool) {
+  fn accept() {
     match @outcome {
       :nothing => @notice = "Paste some cells or choose a file first."
       :refused(_) => {}
-      :ready(_, _) if is_preview_stale =>
+      :ready(_, _) if previewed != state.tryout =>
         @notice = "Another tab has changed the tryout. Check the preview, and press Import again."
-      :ready(imported, _) => {
-        state.replace(imported, news: "The sheet is imported.", is_same: not @starts_afresh)
+      :ready(next, _) => {
+        news = "The sheet is imported."
+        if @starts_afresh { state.replace(next, news) } else { state.save_merged(next, news) }
         on.close()
       }
     }
@@ -62,7 +65,7 @@ pub view ImportForm(on.close) {
     title="Import a spreadsheet"
     accept="Import"
     problem={@problem}
-    on.submit={accept(value)}
+    on.submit={accept()}
     on.close={on.close()}
   >
     <p class="muted">

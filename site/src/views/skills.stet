@@ -28,14 +28,13 @@ pub view SkillsDialog(on.close) {
     @subject = none
   }
 
-  // The skill as it now is, if it's still there.
-  fn newest(id: Int) -> Skill? {
+  // The skill as it now is. If it has gone, the dialog says so.
+  fn start_editing(id: Int) -> Skill? {
     @subject = id
-    if dialogs.catch_up() { state.tryout.skill(id) } else { none }
+    state.tryout.skill(id)
   }
 
   fn add() {
-    if not dialogs.catch_up() { return }
     name: Text = unicode.trim(@typed)
     @problem = refusals.skill_problem(state.tryout.skills, name, none)
     if @problem is not none { return }
@@ -44,7 +43,7 @@ pub view SkillsDialog(on.close) {
   }
 
   fn rename(id: Int, entered: Str) {
-    skill = newest(id) else return
+    skill = start_editing(id) else return
     renamed = Skill { ..skill, name: unicode.trim(entered) }
     @problem = refusals.skill_problem(state.tryout.skills, renamed.name, skill.id)
     if @problem is not none { return }
@@ -52,11 +51,12 @@ pub view SkillsDialog(on.close) {
   }
 
   fn weigh(id: Int, weight: Weight) {
-    skill = newest(id) else return
+    skill = start_editing(id) else return
     weighed = Skill { ..skill, weight }
     change(tryout => tryout.update_skill(weighed), "{skill.name} has a weight of {weight}.")
   }
 
+  // This reads nothing from the tryout first, so it needs no guard.
   fn remove(skill: Skill) {
     id = skill.id
     change(tryout => tryout.remove_skill(id), "{skill.name} and its marks are removed.")
@@ -79,13 +79,13 @@ pub view SkillsDialog(on.close) {
                 aria-label="Name of {skill.name}"
                 value={skill.name}
                 on.focus={@subject = skill.id}
-                on.change={rename(skill.id, value)}
+                on.change={dialogs.guard(() => rename(skill.id, value))}
               />
             }
             <select
               aria-label="Weight of {skill.name}"
               value={skill.weight}
-              on.change={weigh(skill.id, value)}
+              on.change={dialogs.guard(() => weigh(skill.id, value))}
             >
               for weight in 1..=5 { <option value="{weight}">"Weight {weight}"</option> }
             </select>
@@ -101,7 +101,7 @@ pub view SkillsDialog(on.close) {
           </li>
         }
       </ul>
-      <form on.submit={add()}>
+      <form on.submit={dialogs.guard(() => add())}>
         <input
           autocomplete="off"
           aria-label="New skill"

@@ -16,6 +16,7 @@ pub view TeamForm(team: Team?, on.close) {
   var max_age: Age? = @start.max_age
   var keepers: KeeperCount? = @start.keepers
   var problem: Text? = none
+  live now: Team? = if team?.id is some(id) { state.tryout.team(id) } else { none }
 
   fn save() {
     var trimmed: Text = unicode.trim(@name)
@@ -25,9 +26,8 @@ pub view TeamForm(team: Team?, on.close) {
       keepers: @keepers else 0,
     }
 
-    if @opened is some(was) {
-      now = state.tryout.team(was.id) else panic("FormDialog found it")
-      saved = edited_team(was, Team { ..was, name: trimmed, limits }, now)
+    if @opened is some(opened) and @now is some(now) {
+      saved = edited_team(opened, Team { ..opened, name: trimmed, limits }, now)
       (trimmed, limits) = (saved.name, saved.limits)
     }
 

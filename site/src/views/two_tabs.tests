@@ -321,7 +321,7 @@ test "a score that's being typed doesn't go to a tryout that took the place of i
   go_to(tab, screen)
   tab.type(box, "4")
 
-  tryout.take_place_of(copy tryout)
+  tryout.take_new_id(copy tryout)
   save_elsewhere(tab, tryout)
   tab.press_in(box, "enter")
   expect saved(tab) == tryout and tab.value(box) == ""
@@ -333,7 +333,7 @@ test "a partner who's being typed isn't paired in a tryout that took the place o
   tab.click(card("Ann"))
   tab.type("Goes with", "Bo")
 
-  tryout.take_place_of(copy tryout)
+  tryout.take_new_id(copy tryout)
   save_elsewhere(tab, tryout)
   tab.press("tab")
   expect saved(tab) == tryout and tab.has_text(css("dialog"), "The tryout was replaced")
