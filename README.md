@@ -159,8 +159,8 @@ by shared children, and the *main* one saw the most children.
   goalkeepers, on 100,000 small ones that are crowded with goalkeepers, and on clubs of 60. A slow
   model that tries every way checks those with up to 13 children, and 400 larger ones with up to 7
   goalkeepers. The limit on the search is tested on 40 clubs of up to 400 children, by the memory
-  that it takes. Some mistakes show once in a million, so after a change to keepers.stet or
-  draft.stet, run `stet test site/src/rules/keepers.tests --for 10m`.
+  that it takes. Some mistakes show once in a million, so after a change to keepers.stet,
+  draft.stet, picking.stet or keeper_order.stet, run `stet test site/src/rules/keepers.tests --for 10m`.
 
 ## What was decided where the brief is silent
 

@@ -1,7 +1,7 @@
 // Finds the children whose placement the scores don't settle.
 import ./board { Board }
+import ./draft { most_filled_below }
 import ./grounds { Grounds, has_only_keepers_in_goal }
-import ./keepers { most_filled_below }
 import ./promises { is_passed_over, keeps_field_order }
 import ./ratings { Rating, Ratings }
 import ./tryout { Caution }

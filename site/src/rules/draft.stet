@@ -1,264 +1,350 @@
-// Each team picks in turn from the top: first the goalkeepers that it asks for, and then the
-// strongest children who are left. keepers.stet works out which goalkeepers to hold back.
+// A draft shares out the children. Each team picks in turn from the top: first the goalkeepers that
+// it asks for, and then the strongest children who are left.
+//
+// A Draft is one moment in that, with the steps that may come next. It leaves open only what to do
+// about a goalkeeper, which keepers.stet decides. picking.stet carries a draft out on the board.
 import ./board { Board }
-import ./keepers { Choice, Draft, Opening, Search, Waiting, are_teams_of, too_many_teams }
-import ./promises {
-  all_empty_goals, empty_goals, fills_from_the_top, fills_goals, follows_pins, goes_ahead_of,
-  has_every_pin, has_no_keeper_below, has_nobody_weaker_placed, has_only_pins,
-  holds_back_only_for_gain, is_field_pick_on, is_keeper_on, is_no_worse_than, is_pinned_to,
-  is_ranked, is_spare, is_straight, is_wasted_on, keepers_ahead_of, keepers_on, keeps_field_order,
-  keeps_field_players_up, keeps_keeper_order, leaves_nobody_out, limits_keepers_ahead, outranks,
-  passes_nobody_over, places_held_keepers, places_unscored_by_pin, wastes_a_keeper,
+import ./promises { empty_goals, has_only_pins, is_keeper_on }
+import ./tryout { Age, KeeperCount }
+
+// This stands for the limit of a team that has none.
+pub const oldest: Age = 19
+
+claim every age: Age { age <= oldest }
+
+// Far more goalkeepers' places than a browser could hold teams for.
+const most_places = 1_000_000_000
+
+pub type PlaceCount = Int where 1 <= it <= most_places
+
+pub fn too_many_teams() -> never { panic("the teams ask for fewer than a billion goalkeepers") }
+
+// What's left of a team. `wanted` is how much of its room is for goalkeepers.
+pub data Opening { team: Size, max_age: Age, room: Int, wanted: KeeperCount }
+
+pub type Role = field_player | keeper | held_keeper
+
+// The age is rounded up to the next limit, since no team tells the ages in between apart.
+pub data Waiting { child: Size, age: Age, role: Role, held_by: Size? = none }
+
+pub type Draft {
+  // The first of these is the team that's picking.
+  pub readonly openings: List<Opening>,
+  // The strongest child comes first.
+  pub readonly waiting: List<Waiting>,
+  pub readonly youngest_extra: Age? = none,
+  // How many more goalkeepers' places may go unfilled.
+  pub readonly allowance: Int = 0,
+  // What a place counts for if an extra goalkeeper could have filled it: more than all the others.
+  pub readonly needless_cost: PlaceCount,
 }
-import ./tryout { Pin }
+  claim every opening in @openings { 0 <= opening.wanted <= opening.room <= 99 }
+  // The allowance can't overflow, however many places go unfilled.
+  claim @openings.sum(opening => opening.wanted) < most_places
+  claim (@openings.sum(opening => opening.wanted) - most_places) * most_places
+    <= @allowance
+    <= most_places * most_places
+  claim every next in @waiting { next.held_by is none or next.role == :held_keeper }
 
-part proofs/draft
+// The board has just the pins, and the ranking has the other children, strongest first.
+pub fn Draft.new(board: Board, ranking: [Size]) -> Draft {
+  proved require has_only_pins(board) and every child in ranking { child < board.players.size }
+  claim are_teams_of(board, result.openings) and result.openings.size == board.teams.size
+  claim every opening in result.openings { opening.wanted == empty_goals(board, opening.team) }
+  claim result.allowance == 0 and result.youngest_extra is none
+  claim result.waiting.map(next => next.child) == ranking.filter(child => fits_a_team(board, child))
+  claim every next in result.waiting { next.describes(board) and next.role != :held_keeper }
 
-// A draft that's being carried out on a board. Its claims say that the two stay in step, and that
-// each promise has been kept so far, whichever of the allowed choices were made.
-type Picking {
-  board: Board,
-  draft: Draft,
-  strengths: ProofOnly<List<Int?>>,
-  history: ProofOnly<History>,
-}
-  claim follows_pins(@board)
-    and has_every_pin(@board)
-    and places_unscored_by_pin(@board, @strengths)
-  claim are_teams_of(@board, @draft.openings)
-  claim are_waiting_on(@board, @strengths, @draft.waiting)
-  claim are_in_order(@strengths, @draft.waiting)
-  claim misses_nobody(@board, @strengths, @draft.waiting)
-  claim has_taken_turns(@board, @strengths, @draft)
-  claim keeps_field_order(@board, @strengths)
-  claim keeps_field_players_up(@board, @strengths, @board.teams.size - @draft.openings.size)
-  claim limits_keepers_ahead(@board, @strengths)
-  claim wants_its_empty_goals(@board, @draft)
-  claim has_filled_goals(@board, @strengths, @draft)
-  claim passes_only_held_keepers(@board, @strengths, @draft.waiting)
-  claim @history.has_held or is_straight_so_far(@board, @strengths, @draft)
-  claim pays_for_empty_goals(@board, @draft, @history)
-  claim knows_youngest_extra(@board, @draft, @history)
+  openings = left_by_pins(board)
+  limits = openings.map(opening => opening.max_age).sorted()
+  prove every team in board.teams { limits.has(team.limits.max_age else oldest) }
+  var waiting = List<Waiting>()
+  for at, child in ranking {
+    invariant waiting.map(next => next.child)
+      == ranking[..at].filter(other => fits_a_team(board, other))
+    invariant every next in waiting {
+      next.describes(board) and next.role != :held_keeper and next.held_by is none
+    }
 
-// `is_cut_short` says that it took too long to work out whom to hold back, so nobody is.
-pub data Proposal { board: Board, is_cut_short: Bool = false }
-
-// The board has just the pins.
-pub fn pick_teams(pinned: Board, strengths: [Int?]) -> Proposal {
-  require strengths.size == pinned.players.size
-  proved require follows_pins(pinned) and has_only_pins(pinned) and has_every_pin(pinned)
-  claim identical(result.board.players, pinned.players) and result.board.teams == pinned.teams
-  claim follows_pins(result.board) and places_unscored_by_pin(result.board, strengths)
-  claim leaves_nobody_out(result.board, strengths)
-  claim keeps_field_order(result.board, strengths) and keeps_keeper_order(result.board, strengths)
-  claim keeps_field_players_up(result.board, strengths, result.board.teams.size)
-  claim limits_keepers_ahead(result.board, strengths)
-  claim fills_goals(result.board, strengths) and places_held_keepers(result.board, strengths)
-  claim holds_back_only_for_gain(result.board, strengths)
-  claim never panics except [too_many_teams, "deep recursion"]
-  claim terminates
-
-  start = Picking(pinned, strengths)
-  var straight = copy start
-  straight.pick_straight()
-
-  // Each empty goal costs at least 1, so a board that costs less than this one has fewer of them.
-  prove wastes_a_keeper(straight.board)
-    or all_empty_goals(straight.board) == -straight.draft.allowance
-
-  // Holding goalkeepers back has to do better than that. The best way needs the least allowance.
-  var search = Search()
-  for allowance in 0..-straight.draft.allowance {
-    if search.has_given_up() { break }
-    draft = start.draft.with_allowance(allowance)
-    if not search.can_finish(copy draft) { continue }
-    fresh = Picking { ..(copy start), draft, history: proof_only(History { allowance }) }
-    var guided = copy fresh
-    if not guided.follow(edit search) or search.has_given_up() { continue }
-    if guided.put_in_order(fresh, strengths) { return Proposal { board: guided.board } }
+    age = limits.first_where(limit => limit >= board.players[child].child.age) else continue
+    waiting.push(Waiting {
+      child,
+      age,
+      role: if board.is_keeper(child) { :keeper } else { :field_player },
+    })
   }
 
-  Proposal { board: straight.board, is_cut_short: search.has_given_up() }
+  needless_cost = PlaceCount.of(openings.sum(opening => opening.wanted) + 1) else too_many_teams()
+  Draft { openings, waiting, needless_cost }
 }
 
-fn Picking.new(board: Board, strengths: [Int?]) -> Picking {
-  require strengths.size == board.players.size
-  proved require follows_pins(board) and has_only_pins(board) and has_every_pin(board)
-  claim identical(result.board, board) and result.strengths == strengths
-  claim result.history == History {} and result.draft.allowance == 0
-
-  draft = Draft(board, rank(board, strengths))
-  proof all_goals_are_wanted(board, draft.openings)
-  Picking { board, draft, strengths: proof_only(strengths), history: proof_only(History {}) }
+// The openings are what's left of the teams that haven't finished picking.
+pub spec fn are_teams_of(board: Board, openings: [Opening]) -> Bool {
+  openings.size <= board.teams.size and every at, opening in openings {
+    opening.team == board.teams.size - openings.size + at
+      and opening.max_age == (board.teams[opening.team].limits.max_age else oldest)
+      and opening.room == board.teams[opening.team].limits.size - board.head_count(opening.team)
+  }
 }
 
-data Candidate { child: Size, strength: Int }
+pub spec fn Waiting.describes(self, board: Board) -> Bool {
+  @child < board.players.size
+    and (@role != :field_player) == board.is_keeper(@child)
+    and every column, team in board.teams {
+      (@age <= (team.limits.max_age else oldest)) == board.is_young_enough(@child, column)
+    }
+}
 
-// The children whom the teams can pick, strongest first.
-fn rank(board: Board, strengths: [Int?]) -> List<Size> {
-  require strengths.size == board.players.size
-  claim every child in result { is_free(board, strengths, child) }
-  claim every child in 0..board.players.size {
-    if is_free(board, strengths, child) { result.has(child) }
+pub spec fn fits_a_team(board: Board, child: Size) -> Bool {
+  child < board.players.size
+    and any team in 0..board.teams.size { board.is_young_enough(child, team) }
+}
+
+pub fn Draft.with_allowance(self, allowance: Int) -> Draft {
+  proved require 0 <= allowance <= most_places * most_places
+
+  Draft { ..self, allowance }
+}
+
+// After this, a place doesn't cost more for an extra goalkeeper who has been taken so far.
+pub fn Draft.forget_extras(edit self) { @youngest_extra = none }
+
+// Every step makes this smaller, apart from holding a goalkeeper back.
+pub spec fn Draft.steps_left(self) -> Int {
+  opaque
+
+  claim result >= 0
+
+  @openings.size + @openings.sum(opening => opening.room + opening.wanted) + @waiting.size
+}
+
+// Holding a goalkeeper back makes this smaller.
+pub spec fn Draft.not_yet_held(self) -> Int {
+  opaque
+
+  claim result >= 0
+
+  some(opening) = @openings.first() else return 0
+  @waiting.count(next => next.held_by != opening.team)
+}
+
+pub fn Draft.is_done(self) -> Bool { @openings.is_empty() }
+
+pub fn Draft.holds_anyone(self) -> Bool { @waiting.any(next => next.role == :held_keeper) }
+
+// Every team has picked, within the allowance, and everyone who was held back has a place.
+pub fn Draft.is_complete(self) -> Bool { @is_done() and @allowance >= 0 and not @holds_anyone() }
+
+fn left_by_pins(board: Board) -> List<Opening> {
+  claim result.size == board.teams.size
+    and every opening in result { 0 <= opening.wanted <= opening.room <= 99 }
+  claim if has_only_pins(board) { are_teams_of(board, result) }
+  claim if has_only_pins(board) {
+    every team, opening in result { opening.wanted == empty_goals(board, team) }
   }
 
-  claim every later in 0..result.size {
-    every earlier in 0..later { outranks(strengths, result[earlier], result[later]) }
-  }
+  var openings = List.filled_by(board.teams.size, team => {
+    limits = board.teams[team].limits
+    Opening { team, max_age: limits.max_age else oldest, room: limits.size, wanted: limits.keepers }
+  })
 
-  var ranking = List<Candidate>()
   for child, player in board.players {
-    invariant every later, other in ranking {
-      other.child < child and every earlier in 0..later { ranking[earlier].child < other.child }
+    invariant openings.size == board.teams.size
+    invariant every team, opening in openings {
+      limits = board.teams[team].limits
+      on_team = board.places[..child].count(place => place == team)
+      opening.team == team
+        and opening.max_age == (limits.max_age else oldest)
+        and opening.wanted >= 0
+        and limits.size - on_team <= opening.room <= limits.size
+        and if has_only_pins(board) { opening.room == limits.size - on_team }
     }
 
-    invariant every other in 0..child {
-      if is_free(board, strengths, other) and strengths[other] is some(strength) {
-        ranking.has(Candidate { child: other, strength })
+    invariant if has_only_pins(board) {
+      every team, opening in openings {
+        keepers = range_list(0, child).count(other => is_keeper_on(board, other, team))
+        opening.wanted == max(0, board.teams[team].limits.keepers - keepers)
       }
     }
 
-    strength = strengths[child] else continue
-    if board.is_placed(child) or player.pin == Pin.not_placed { continue }
-    ranking.push(Candidate { child, strength })
+    if player.pin is none or not board.is_placed(child) { continue }
+    edit opening = openings[board.places[child]]
+    opening.room -= 1
+    if board.is_keeper(child) and opening.wanted > 0 { opening.wanted -= 1 }
   }
 
-  ranking.sort_with((first, second) => first.strength > second.strength)
-  ranking.map(candidate => candidate.child)
-}
-
-// Picks every team with nobody held back.
-fn Picking.pick_straight(edit self) {
-  proved require not @history.has_held
-  claim is_same_tryout(self, old self)
-  claim @draft.is_done() and not @history.has_held
-
-  while not @draft.is_done() {
-    decreases @draft.steps_left()
-
-    if @draft.choices().first() is some(choice) { @make(choice) } else { @advance() }
-  }
-}
-
-// Picks every team as the search advises. Returns whether the draft is then complete, so no promise
-// depends on the search being right.
-fn Picking.follow(edit self, edit search: Search) -> Bool {
-  claim is_same_tryout(self, old self)
-  claim if result { @draft.is_complete() }
-
-  while not @draft.is_done() {
-    decreases (@draft.steps_left(), @draft.not_yet_held())
-
-    if @draft.held_next_by_rating() is some(at) {
-      extra = Choice { step: :take_extra, at }
-      is_spare = search.can_finish((copy @draft).after(extra))
-      @make(if is_spare { extra } else { Choice { step: :hold_back, at } })
-    } else if @draft.choices().is_empty() {
-      @advance()
-    } else {
-      @make(search.choose(@draft) else return false)
+  prove if has_only_pins(board) {
+    every team, opening in openings {
+      min(opening.wanted, opening.room) == empty_goals(board, team)
     }
   }
 
-  @draft.is_complete()
+  for edit opening in openings { opening.wanted = min(opening.wanted, opening.room) }
+
+  openings
 }
 
-// The search can hold back a stronger goalkeeper and then take a weaker one. Just swapping the two
-// could put the weaker ahead of others, so the teams pick again from the start. They fill the same
-// goalkeepers' places, or else all that they can, if that would leave an extra whom a team needs.
-fn Picking.put_in_order(edit self, start: Picking, strengths: [Int?]) -> Bool {
-  require strengths.size == @board.players.size
-  proved require @draft.is_complete() and is_same_tryout(self, start)
-  claim is_same_tryout(self, old self) and @draft.is_complete()
-  claim if result { keeps_keeper_order(@board, strengths) }
+// Takes a step in which the team has no choice. Returns the field player whom it picks, if any.
+pub fn Draft.advance(edit self) -> ignorable Size? {
+  proved require @has_no_choice()
+  claim @steps_left() < (old self).steps_left()
 
-  if are_keepers_in_order(@board, strengths) { return true }
-  for goals in [start.draft.filled_on(@board), start.draft.openings] {
-    var again = copy start
-    if again.pick_to_fill(goals) and are_keepers_in_order(again.board, strengths) {
-      self = again
-      return true
+  opening = copy @openings[0]
+  if opening.wanted > 0 {
+    is_needless = @youngest_extra is some(age) and age <= opening.max_age
+    @allowance -= opening.wanted * if is_needless { @needless_cost } else { 1 }
+    @openings[0].wanted = 0
+  } else if @next_by_rating() is some(at) {
+    @openings[0].room -= 1
+    return @waiting.remove(at).child
+  } else {
+    @openings.remove(0)
+  }
+
+  none
+}
+
+// This leaves out the goalkeepers who are held, since taking one as an extra never fills a place.
+fn Draft.next_by_rating(self) -> Size? {
+  opening = @openings[0]
+  if opening.room == 0 { return none }
+  @waiting.find_where(next => next.role != :held_keeper and next.age <= opening.max_age)
+}
+
+// One who was held back from a higher team may no longer be needed when their turn comes again.
+pub fn Draft.held_next_by_rating(self) -> Size? {
+  proved require not @is_done()
+  claim if result is some(at) {
+    @allows(Choice { step: :take_extra, at }) and @waiting[at].held_by != @openings[0].team
+  }
+
+  opening = @openings[0]
+  if opening.room == 0 or opening.wanted > 0 { return none }
+  at = try @waiting.find_where(next => next.held_by != opening.team and next.age <= opening.max_age)
+  if @waiting[at].role == :held_keeper { at } else { none }
+}
+
+pub type Step = put_in_goal | take_extra | hold_back
+
+// `at` is a position in `waiting`.
+pub data Choice { step: Step, at: Size }
+
+// What the team that's picking may do about a goalkeeper, in the order that it prefers.
+pub fn Draft.choices(self) -> List<Choice> {
+  proved require not @is_done()
+  claim every choice in result {
+    @allows(choice) and (choice.step != :hold_back or @waiting[choice.at].role == :keeper)
+  }
+
+  claim result.is_empty() == @has_no_choice()
+  claim if result.first() is some(first) { first.step != :hold_back }
+
+  opening = @openings[0]
+  if opening.wanted == 0 {
+    at = @next_by_rating() else return []
+    if @waiting[at].role == :field_player { return [] }
+    return [Choice { step: :take_extra, at }, Choice { step: :hold_back, at }]
+  }
+
+  // Only a goalkeeper who was held back may pass over a team.
+  var choices = List<Choice>()
+  for at, next in @waiting {
+    if next.role == :field_player or next.age > opening.max_age { continue }
+    choices.push(Choice { step: :put_in_goal, at })
+    if next.role == :keeper { break }
+  }
+
+  choices
+}
+
+// The goalkeeper is young enough, and it's their turn unless someone ahead of them is held.
+pub spec fn Draft.allows(self, choice: Choice) -> Bool {
+  some(opening) = @openings.first() else return false
+  some(keeper) = @waiting.get(choice.at) else return false
+  keeper.role != :field_player
+    and keeper.age <= opening.max_age
+    and opening.room > 0
+    and (choice.step == :hold_back or (choice.step == :put_in_goal) == (opening.wanted > 0))
+    and every at in 0..choice.at { not is_candidate(@waiting[at], opening) }
+}
+
+pub spec fn Draft.has_no_choice(self) -> Bool {
+  some(opening) = @openings.first() else return false
+  if opening.wanted > 0 {
+    every next in @waiting { next.role == :field_player or next.age > opening.max_age }
+  } else {
+    if @next_by_rating() is some(at) { @waiting[at].role == :field_player } else { true }
+  }
+}
+
+// Whether the team may not go past this child.
+spec fn is_candidate(next: Waiting, opening: Opening) -> Bool {
+  next.age <= opening.max_age
+    and (next.role == :keeper or (next.role == :field_player and opening.wanted == 0))
+}
+
+pub fn Draft.after(take self, choice: Choice) -> Draft {
+  proved require @allows(choice)
+  claim if choice.step != :hold_back { result.steps_left() < @steps_left() }
+  claim if choice.step == :hold_back and @waiting[choice.at].held_by != @openings[0].team {
+    result.steps_left() <= @steps_left() and result.not_yet_held() < @not_yet_held()
+  }
+
+  match choice.step {
+    :put_in_goal => @openings[0].wanted -= 1
+    :take_extra => @youngest_extra = min(@waiting[choice.at].age, @youngest_extra else oldest)
+    :hold_back => {
+      @waiting[choice.at].role = :held_keeper
+      @waiting[choice.at].held_by = @openings[0].team
+      return self
     }
   }
 
-  false
+  @waiting.remove(choice.at)
+  @openings[0].room -= 1
+  self
 }
 
-// Picks every team, and lets a goalkeeper go by only if these places need them. That doesn't depend
-// on whose turn has come, so nobody gives way to a weaker goalkeeper who could do the same job.
-fn Picking.pick_to_fill(edit self, goals: [Opening]) -> Bool {
-  claim is_same_tryout(self, old self)
-  claim if result { @draft.is_complete() }
+pub fn Draft.keeper_ages(self) -> List<Age> {
+  @waiting.filter(next => next.role != :field_player).map(keeper => keeper.age)
+}
 
-  while not @draft.is_done() {
-    decreases (@draft.steps_left(), @draft.not_yet_held())
+// How many places these goalkeepers could fill on the teams below this one, going by age alone.
+pub fn most_filled_below(board: Board, team: Size, keepers: [Size]) -> Int {
+  most_filled(left_by_pins(board)[team + 1..], keepers.map(child => board.players[child].child.age))
+}
 
-    if @draft.next_keeper() is some(pick) {
-      @make(if @draft.can_spare(pick, goals) { pick } else { Choice { ..pick, step: :hold_back } })
-    } else if @draft.choices().is_empty() {
-      @advance()
-    } else {
-      return false
-    }
+pub fn most_filled(openings: [Opening], ages: [Age]) -> Int {
+  openings.sum(opening => opening.wanted) - least_unfilled(openings, ages)
+}
+
+// How many places stay unfilled when goalkeepers of these ages are shared out as well as can be.
+// Whoever fits one limit fits every higher one, so it's the worst shortage at any limit.
+pub fn least_unfilled(openings: [Opening], ages: [Age]) -> Int {
+  claim 0 <= result <= 9 * openings.size
+
+  var shortages = [0; oldest + 1]
+  for at, opening in openings {
+    invariant shortages.sum() <= 9 * at and every more in shortages { 0 <= more <= 9 * at }
+
+    shortages[opening.max_age] += opening.wanted
   }
 
-  @draft.is_complete()
-}
+  spec places = shortages
+  for at, age in ages {
+    invariant every limit, more in shortages { -at <= more <= places[limit] }
 
-fn are_keepers_in_order(board: Board, strengths: [Int?]) -> Bool {
-  require strengths.size == board.players.size
-  claim result == keeps_keeper_order(board, strengths)
-
-  for child, place in board.places {
-    if not board.is_keeper(child) or not board.is_placed(child) { continue }
-    for rival, team in board.places {
-      if team >= place or not board.is_keeper(rival) { continue }
-      if board.players[child].pin is not none or board.players[rival].pin is not none { continue }
-      if not board.is_young_enough(child, team) or not board.is_young_enough(rival, place) {
-        continue
-      }
-
-      (some(lower), some(upper)) = (strengths[child], strengths[rival]) else continue
-      if lower > upper or (lower == upper and child < rival) { return false }
-    }
+    shortages[age] -= 1
   }
 
-  true
-}
+  var shortage = 0, worst = 0
+  for limit, more in shortages {
+    invariant -limit * ages.size <= shortage <= places[..limit].sum()
+      and 0 <= worst <= places[..limit].sum()
 
-fn Picking.make(edit self, choice: Choice) {
-  proved require @draft.allows(choice)
-  claim is_same_tryout(self, old self) and identical(@draft, (old @draft).after(choice))
-  claim @history.has_held == (old @history.has_held or choice.step == :hold_back)
-
-  @history = proof_only(@history.after(@draft, choice))
-  if choice.step != :hold_back {
-    place(edit @board, @strengths, @draft.waiting[choice.at].child, @draft.openings[0].team)
+    shortage += more
+    worst = max(worst, shortage)
   }
 
-  @draft = @draft.after(choice)
-}
-
-fn Picking.advance(edit self) {
-  proved require @draft.has_no_choice()
-  claim is_same_tryout(self, old self)
-  claim @draft.steps_left() < (old @draft).steps_left()
-  claim @history.has_held == old @history.has_held
-
-  @history = proof_only(@history.after_advance(@draft))
-  team = @draft.openings[0].team
-  if @draft.advance() is some(child) { place(edit @board, @strengths, child, team) }
-}
-
-fn place(edit board: Board, strengths: ProofOnly<List<Int?>>, child: Size, team: Size) {
-  proved require child < board.players.size
-    and team < board.teams.size
-    and board.can_join(child, team)
-  proved require has_every_pin(board)
-  claim identical(board.players, old board.players) and board.teams == old board.teams
-  claim board.places == (old board).places.with_item_at(child, team)
-  claim counts_one_more(old board, board, strengths, child, team)
-
-  board.place(child, team)
-  proof one_is_placed(old board, board, strengths, child, team)
+  worst
 }

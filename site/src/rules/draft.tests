@@ -1,28 +1,25 @@
-import random
-import ./helpers { draw_larger_tryout, pinned_board }
-import ./standings { Standings }
-import ./tryout { Tryout }
+// This is here since only draft.stet's own tests can build a Draft by hand.
+import ./keepers { Search }
 
-// The teams as the search first picks them, from the least allowance that it accepts. pick_teams
-// would get past advice that leads nowhere, so only this would notice it.
-pub fn first_board(tryout: Tryout) -> Board {
-  strengths = tryout.players.map(player => player.scores.values().first().map(it => Int(it.units)))
-  var guided = Picking(pinned_board(tryout), strengths), search = Search()
-  while not search.can_finish(copy guided.draft) {
-    guided.draft = guided.draft.with_allowance(guided.draft.allowance + 1)
-  }
+// The younger has to go to the first team, so that the place which an extra could have filled isn't
+// one of those that stay unfilled.
+test "a draft isn't ruled out because the older held goalkeeper is needed further down" {
+  openings = [
+    Opening { team: 1, max_age: 19, room: 1, wanted: 1 },
+    Opening { team: 2, max_age: 10, room: 2, wanted: 2 },
+    Opening { team: 3, max_age: 19, room: 1, wanted: 1 },
+  ]
 
-  expect guided.follow(edit search)
-  expect guided.draft.allowance == 0
-  guided.board
-}
-
-test "the search's advice is followed, unless it leaves goalkeepers out of order" (seed: u32) {
-  var rng = random.new(seed)
-  for _ in 0..10 {
-    tryout = draw_larger_tryout(edit rng, 24)
-    (first, standings) = (first_board(tryout), Standings(tryout))
-    expect (first.places == standings.board.places)
-      == are_keepers_in_order(first, standings.strengths)
-  }
+  waiting = [
+    Waiting { child: 0, age: 19, role: :held_keeper },
+    Waiting { child: 1, age: 10, role: :held_keeper },
+  ]
+  var search = Search()
+  expect search.can_finish(Draft {
+    openings,
+    waiting,
+    youngest_extra: 19,
+    allowance: 2,
+    needless_cost: 5,
+  })
 }

@@ -5,8 +5,8 @@ import ./helpers {
   agreed_tryout, change_child, any_age, draw_club, draw_crowded_tryout, draw_larger_tryout,
   draw_tryout, pin_to_team, pinned_board, ranking_of, six_children, tryout_with, under_11,
 }
-import ./draft { first_board }
 import ./model
+import ./picking { first_board }
 import ./standings { Standings }
 import ./tryout { Age, Child, Limits, RosterSize, Tryout }
 
@@ -314,9 +314,7 @@ test "no goalkeeper is wasted or held for nothing, among seven of any ages" {
   }
 }
 
-test "no goalkeeper is wasted or held for nothing, in any tryout that's crowded with them" (
-  seed: u32,
-) {
+test "no goalkeeper is wasted or held for nothing, in any crowded tryout" (seed: u32) {
   var rng = random.new(seed)
   for _ in 0..50 {
     tryout = draw_crowded_tryout(edit rng)
@@ -375,7 +373,7 @@ test "the model agrees on larger tryouts too" {
 // What can_finish should say of a draft, given what it says a step later. This uses none of its
 // shortcuts, so if the two always agree, it's right.
 fn can_finish_by_a_step(edit search: Search, take draft: Draft) -> Bool {
-  draft.skip_to_keeper()
+  skip_to_keeper(edit draft)
   if draft.is_done() { return draft.allowance >= 0 and not draft.holds_anyone() }
   draft.choices().any(choice => search.can_finish((copy draft).after(choice)))
 }
@@ -391,7 +389,7 @@ fn expect_shortcuts_exact(edit rng: Rng, edit search: Search, take draft: Draft)
       expect answer == fresh.can_finish(tried)
     }
 
-    draft.skip_to_keeper()
+    skip_to_keeper(edit draft)
     if draft.is_done() { return }
     choices = draft.choices()
     draft = draft.after(choices[rng.below(choices.size)])
@@ -405,7 +403,7 @@ test "drafts that share a situation have the same children waiting" (seed: u32) 
   var seen = Map<Situation, List<Size>>()
   for _ in 0..40 {
     var draft = copy start
-    draft.skip_to_keeper()
+    skip_to_keeper(edit draft)
     while not draft.is_done() {
       waiting = draft.waiting
         .filter(
@@ -413,35 +411,12 @@ test "drafts that share a situation have the same children waiting" (seed: u32) 
             and draft.openings.any(opening => next.age <= opening.max_age)
         )
         .map(next => next.child)
-      expect seen.get_or_insert(draft.situation(), waiting) == waiting
+      expect seen.get_or_insert(situation_of(draft), waiting) == waiting
       choices = draft.choices()
       draft = draft.after(choices[rng.below(choices.size)])
-      draft.skip_to_keeper()
+      skip_to_keeper(edit draft)
     }
   }
-}
-
-// The younger has to go to the first team, so that the place which an extra could have filled isn't
-// one of those that stay unfilled.
-test "a draft isn't ruled out because the older held goalkeeper is needed further down" {
-  openings = [
-    Opening { team: 1, max_age: 19, room: 1, wanted: 1 },
-    Opening { team: 2, max_age: 10, room: 2, wanted: 2 },
-    Opening { team: 3, max_age: 19, room: 1, wanted: 1 },
-  ]
-
-  waiting = [
-    Waiting { child: 0, age: 19, role: :held_keeper },
-    Waiting { child: 1, age: 10, role: :held_keeper },
-  ]
-  var search = Search()
-  expect search.can_finish(Draft {
-    openings,
-    waiting,
-    youngest_extra: 19,
-    allowance: 2,
-    needless_cost: 5,
-  })
 }
 
 test "no shortcut changes what the search answers" (seed: u32) {

@@ -1,7 +1,7 @@
 // Proposes the teams. The coaches' pins come first, and then the teams pick from the rest.
 import ./board { Board }
-import ./draft { Proposal, pick_teams }
-import ./keepers { too_many_teams }
+import ./draft { too_many_teams }
+import ./picking { Proposal, pick_teams }
 import ./promises {
   fills_goals, follows_pins, has_every_pin, has_only_pins, holds_back_only_for_gain, is_fitting_pin,
   is_pinned_to, keeps_field_order, keeps_field_players_up, keeps_keeper_order, leaves_nobody_out,

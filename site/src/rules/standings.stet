@@ -1,9 +1,9 @@
 // All that's worked out from a tryout. Each list here is in the order of the tryout's players.
 import ./board { Board }
 import ./doubts { Doubt, are_rivals, find_doubts, flags_field_players }
-import ./draft { Proposal }
+import ./draft { too_many_teams }
 import ./grounds { Grounds, find_grounds }
-import ./keepers { too_many_teams }
+import ./picking { Proposal }
 import ./promises {
   fills_goals, follows_pins, holds_back_only_for_gain, is_passed_over, keeps_field_order,
   keeps_field_players_up, keeps_keeper_order, leaves_nobody_out, limits_keepers_ahead,

@@ -1,4 +1,4 @@
-part of draft
+part of picking
 
 // What's true of a Picking between any two steps.
 
