@@ -51,7 +51,7 @@ pub data Player {
   pin: Pin? = none,
   // Second-look scores that are typed but don't count yet, by evaluator. They're saved together,
   // since each one can change the list while someone is still copying from the slips.
-  drafts: Map<Int, Score> = Map(),
+  pending: Map<Int, Score> = Map(),
   // The id of the evaluator whose printed slip has this child on it, until that pairing ends.
   printed_for: Int? = none,
   // The id of this child's partner, such as a sibling, who's to be on the same team.
@@ -94,9 +94,9 @@ pub type Tryout {
   claim every player in @players {
     every id, _ in player.scores { @evaluators.any(evaluator => evaluator.id == id) }
   }
-  // allow(slow-guard): The same goes for drafts.
+  // allow(slow-guard): The same goes for pending scores.
   claim every player in @players {
-    every id, _ in player.drafts { @evaluators.any(evaluator => evaluator.id == id) }
+    every id, _ in player.pending { @evaluators.any(evaluator => evaluator.id == id) }
   }
   // A printed pairing is with an evaluator who's available, and hasn't scored the child.
   // allow(slow-guard): The same goes for these.
@@ -123,7 +123,7 @@ fn follows_marks(player: Player, skills: [Skill]) -> Bool {
   every id, given in player.breakdowns {
     player.scores.has(id)
       and player.scores.get(id) == one_score(given, skills)
-      and not player.drafts.has(id)
+      and not player.pending.has(id)
       and every slot, _ in given { has_skill(skills, slot.skill) }
   }
 }
@@ -146,7 +146,9 @@ fn are_distinct(ids: [Int], next_id: Int) -> Bool {
 }
 
 pub Tryout is Json
-pub Player is Json
+
+// Saved tryouts still call the pending scores by their old name.
+pub Player is Json { pending as "drafts" }
 pub Child is Json
 pub Pin is Json
 pub Evaluator is Json

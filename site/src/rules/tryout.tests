@@ -52,30 +52,37 @@ test "a saved tryout reads back, unless it lists a child twice" {
   expect json.try_decode<Tryout>(saved.replace("PLAYERS", "{mia},{mia}")) is none
 }
 
-test "a draft doesn't count until it's saved, and gives way to a later score" {
+test "a pending score doesn't count until it's saved, and gives way to a later score" {
   (start, mia, _) = two_scores()
   var tryout = start
   lee = tryout.evaluators[2].id
-  tryout.set_draft(mia, lee, 3.0)
+  tryout.set_pending(mia, lee, 3.0)
   expect tryout.players[0].average() == 7.5
 
   var saved = copy tryout
-  saved.save_drafts()
+  saved.save_pending()
   expect saved.players[0].average() == 6.0
 
   tryout.set_score(mia, lee, 9.0)
-  tryout.save_drafts()
+  tryout.save_pending()
   expect tryout.players[0].average() == 8.0
 }
 
-type Ending = scored | marked | draft_saved | unavailable | removed | new_list
+test "a pending score is saved as it always was" {
+  saved = `{"title":"","next_id":3,"evaluators":[{"id":2,"name":"Raj"}],"players":[{"id":1,"child":{"name":"Mia","age":11},"drafts":[[2,7.5]]}]}`
+  tryout = json.decode<Tryout>(saved)
+  expect tryout.players[0].pending.get(2) == 7.5
+  expect json.encode(tryout).contains(`"drafts":[[2,7.5]]`)
+}
+
+type Ending = scored | marked | pending_saved | unavailable | removed | new_list
 
 test "a printed pairing ends with its score, its evaluator or the list, and doesn't come back" {
   (start, mia, _) = two_scores()
   var tryout = start
   lee = copy tryout.evaluators[2]
   tryout.mark_printed(mia, lee.id)
-  tryout.set_draft(mia, lee.id, 3.0)
+  tryout.set_pending(mia, lee.id, 3.0)
   tryout.update_evaluator(Evaluator { ..lee, name: "Leigh" })
   expect tryout.players[0].printed_for == lee.id
   expect json.try_decode<Tryout>(json.encode(tryout)) == tryout
@@ -85,10 +92,10 @@ test "a printed pairing ends with its score, its evaluator or the list, and does
     :marked => {
       slot = Slot { skill: tryout.add_skill("Passing") }
       tryout.set_mark(mia, lee.id, slot, 5.0)
-      expect tryout.draft_count() == 0
+      expect tryout.pending_count() == 0
       tryout.remove_skill(slot.skill)
     }
-    :draft_saved => tryout.save_drafts()
+    :pending_saved => tryout.save_pending()
     :unavailable => tryout.update_evaluator(Evaluator { ..lee, is_available: false })
     :removed => tryout.remove_evaluator(lee.id)
     :new_list => tryout.start_new_list()
@@ -140,7 +147,7 @@ type Step =
   | weigh(skill: Pick, weight: Weight)
   | replace_skill(skill: Pick)
   | replace_evaluator(evaluator: Pick)
-  | save_draft(evaluator: Pick, score: Score)
+  | save_pending(evaluator: Pick, score: Score)
 
 // One child's marks, by evaluator, skill and day. The first skill is Overall, and day 0 is no day.
 data Ledger { marks: Map<(Int, Int, Int), Score> = Map(), weights: List<Int> = [1, 1, 1] }
@@ -186,9 +193,9 @@ test "the scores agree with a plain ledger of marks, whatever is changed" (steps
         evaluators[evaluator] = tryout.add_evaluator("Coach {evaluator}")
         ledger.marks.retain((key, _) => key.0 != evaluator)
       }
-      :save_draft(evaluator, score) => {
-        tryout.set_draft(mia, evaluators[evaluator], score)
-        tryout.save_drafts()
+      :save_pending(evaluator, score) => {
+        tryout.set_pending(mia, evaluators[evaluator], score)
+        tryout.save_pending()
         if not ledger.marks.any((key, _) => key.0 == evaluator and (key.1, key.2) != (0, 0)) {
           ledger.marks[(evaluator, 0, 0)] = score
         }

@@ -112,7 +112,7 @@ test "the sample is untouched once it's loaded again, or a change to it is undon
   expect tab.is_visible("Start") and not tab.screen().contains("This takes the place of")
 }
 
-type Work = nothing | child | score | draft | pin | limits | evaluator | only_teams
+type Work = nothing | child | score | pending | pin | limits | evaluator | only_teams
 
 fn sample_with(work: Work) -> Tryout {
   var tryout = sample()
@@ -121,7 +121,7 @@ fn sample_with(work: Work) -> Tryout {
     :nothing => {}
     :child => tryout.add_player(Child { name: "Mine", age: 10 })
     :score => tryout.set_score(unseen, dana, 5.0)
-    :draft => tryout.set_draft(unseen, dana, 5.0)
+    :pending => tryout.set_pending(unseen, dana, 5.0)
     :pin => tryout.set_pin(unseen, :not_placed)
     :limits => tryout.update_team(Team { ..tryout.teams[0], limits: Limits { size: 9 } })
     :evaluator => tryout.add_evaluator("Vic")

@@ -9,13 +9,13 @@ import ./dialogs
 import ./slips { Slips }
 import ./words
 
-fn save_drafts() {
-  count = state.tryout.draft_count()
+fn save_pending() {
+  count = state.tryout.pending_count()
   if count == 0 {
     return toasts.show("Type the new scores beside the names first.")
   }
 
-  state.change(tryout => tryout.save_drafts(), news: "Saved {count.with_noun("score", "scores")}.")
+  state.change(tryout => tryout.save_pending(), news: "Saved {count.with_noun("score", "scores")}.")
 }
 
 fn print_slips() {
@@ -25,7 +25,7 @@ fn print_slips() {
 
 pub view SecondLookScreen() {
   live unpaired = state.standings.to_watch(none)
-  live typed = state.tryout.draft_count()
+  live typed = state.tryout.pending_count()
 
   <div class="stack screen-only">
     <header class="intro">
@@ -56,10 +56,10 @@ pub view SecondLookScreen() {
           watched = state.standings.to_watch(evaluator.id)
           if not watched.is_empty() { <Assignment evaluator={evaluator} watched={watched}/> }
         }
-        <EarlierDrafts/>
+        <EarlierPending/>
       </div>
       <footer class="row">
-        <button class.primary={@typed > 0} on.click={save_drafts()}>"Save new scores"</button>
+        <button class.primary={@typed > 0} on.click={save_pending()}>"Save new scores"</button>
         <span class="muted">
           if @typed > 0 { "{@typed} typed and not saved yet. " }
           "Saving works out the teams again, and whatever isn’t on a printed slip."
@@ -123,46 +123,46 @@ view Look(child: Size, evaluator: Evaluator?) {
       </small>
       if doubt is some(open) { <p>{words.doubt_reason(state.standings, child, open)}</p> }
     </div>
-    if evaluator is some(fresh) { <DraftField player={player} evaluator={fresh}/> }
+    if evaluator is some(fresh) { <PendingField player={player} evaluator={fresh}/> }
   </li>
 }
 
-data Draft { player: Player, evaluator: Evaluator }
+data PendingScore { player: Player, evaluator: Evaluator }
 
-// The drafts whose child has since been paired with someone else, or is no longer in doubt.
-fn off_the_list(tryout: Tryout, standings: Standings) -> List<Draft> {
-  var drafts = List<Draft>()
+// The pending scores whose child has since been paired with someone else, or is no longer in doubt.
+fn off_the_list(tryout: Tryout, standings: Standings) -> List<PendingScore> {
+  var found = List<PendingScore>()
   for child, player in tryout.players {
     for evaluator in tryout.evaluators {
-      if player.drafts.has(evaluator.id) and standings.pairing[child] != evaluator.id {
-        drafts.push(Draft { player, evaluator })
+      if player.pending.has(evaluator.id) and standings.pairing[child] != evaluator.id {
+        found.push(PendingScore { player, evaluator })
       }
     }
   }
 
-  drafts
+  found
 }
 
-view EarlierDrafts() {
-  live drafts = off_the_list(state.tryout, state.standings)
+view EarlierPending() {
+  live pending = off_the_list(state.tryout, state.standings)
 
-  if @drafts.is_empty() { return }
+  if @pending.is_empty() { return }
 
   <section class="card assignment">
     <h3>"Typed before the list changed"</h3>
     <ul>
-      for draft in @drafts key (draft.player.id, draft.evaluator.id) {
+      for typed in @pending key (typed.player.id, typed.evaluator.id) {
         <li>
-          <div>{draft.player.child.name}" "<small>"from {draft.evaluator.name}"</small></div>
-          <DraftField player={draft.player} evaluator={draft.evaluator}/>
+          <div>{typed.player.child.name}" "<small>"from {typed.evaluator.name}"</small></div>
+          <PendingField player={typed.player} evaluator={typed.evaluator}/>
         </li>
       }
     </ul>
   </section>
 }
 
-view DraftField(player: Player, evaluator: Evaluator) {
-  live draft: Score? = player.drafts.get(evaluator.id)
+view PendingField(player: Player, evaluator: Evaluator) {
+  live score: Score? = player.pending.get(evaluator.id)
 
   <input
     key={state.tryout.id}
@@ -171,11 +171,11 @@ view DraftField(player: Player, evaluator: Evaluator) {
     autocomplete="off"
     placeholder="–"
     aria-label="New score for {player.child.name} from {evaluator.name}"
-    value={@draft}
-    on.change={set_draft(player.id, evaluator.id, value)}
+    value={@score}
+    on.change={set_pending(player.id, evaluator.id, value)}
   />
 }
 
-fn set_draft(player_id: Int, evaluator_id: Int, score: Score?) {
-  state.change(tryout => tryout.set_draft(player_id, evaluator_id, score))
+fn set_pending(player_id: Int, evaluator_id: Int, score: Score?) {
+  state.change(tryout => tryout.set_pending(player_id, evaluator_id, score))
 }

@@ -17,7 +17,7 @@ spec fn is_rescored(before: Player, after: Player, skills: [Skill]) -> Bool {
 }
 
 spec fn has_scores_for_marks(player: Player) -> Bool {
-  every id, _ in player.breakdowns { player.scores.has(id) and not player.drafts.has(id) }
+  every id, _ in player.breakdowns { player.scores.has(id) and not player.pending.has(id) }
 }
 
 proof fn marks_have_skills(players: [Player], skills: [Skill]) {

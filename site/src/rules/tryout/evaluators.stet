@@ -24,7 +24,7 @@ pub fn Tryout.remove_evaluator(edit self, id: Int) {
   for edit player in @players {
     player.scores.swap_remove(id)
     player.breakdowns.swap_remove(id)
-    player.drafts.swap_remove(id)
+    player.pending.swap_remove(id)
     player.end_printed(id)
   }
 }

@@ -9,7 +9,8 @@ pub fn Tryout.set_score(edit self, player_id: Int, evaluator_id: Int, score: Sco
   @set_mark(player_id, evaluator_id, plain_slot, score)
 }
 
-// A mark of none takes back the one that was there. Any other also takes the place of a draft.
+// A mark of none takes back the one that was there. Any other also takes the place of a pending
+// score.
 pub fn Tryout.set_mark(edit self, player_id: Int, evaluator_id: Int, slot: Slot, mark: Score?) {
   spec is_known = (old @evaluators).any(evaluator => evaluator.id == evaluator_id)
     and has_skill(old @skills, slot.skill)
@@ -29,7 +30,7 @@ pub fn Tryout.set_mark(edit self, player_id: Int, evaluator_id: Int, slot: Slot,
   claim every player in @players {
     if is_known and player.id == player_id and mark is not none {
       player.scores.has(evaluator_id)
-        and not player.drafts.has(evaluator_id)
+        and not player.pending.has(evaluator_id)
         and player.printed_for != evaluator_id
     }
   }
@@ -61,7 +62,7 @@ fn Player.set_mark(edit self, evaluator_id: Int, slot: Slot, mark: Score?, skill
   var given = @marks_from(evaluator_id)
   if mark is some(number) {
     given[slot] = number
-    @drafts.swap_remove(evaluator_id)
+    @pending.swap_remove(evaluator_id)
     @end_printed(evaluator_id)
   } else {
     given.swap_remove(slot)

@@ -47,40 +47,40 @@ spec fn keeps_printed(before: Tryout, after: Tryout) -> Bool {
   }
 }
 
-// Marks that have come in from another tab end a draft, even as it's being typed.
-pub fn Tryout.set_draft(edit self, player_id: Int, evaluator_id: Int, score: Score?) {
+// Marks that have come in from another tab end a pending score, even as it's being typed.
+pub fn Tryout.set_pending(edit self, player_id: Int, evaluator_id: Int, score: Score?) {
   claim keeps_printed(old self, self)
 
   at = @players.find_where(player => player.id == player_id) else return
   if @evaluator(evaluator_id) is none or @players[at].breakdowns.has(evaluator_id) { return }
   if score is some(given) {
-    @players[at].drafts[evaluator_id] = given
+    @players[at].pending[evaluator_id] = given
   } else {
-    @players[at].drafts.swap_remove(evaluator_id)
+    @players[at].pending.swap_remove(evaluator_id)
   }
 }
 
-pub fn Tryout.draft_count(self) -> Int { @players.sum(player => player.drafts.size) }
+pub fn Tryout.pending_count(self) -> Int { @players.sum(player => player.pending.size) }
 
-pub fn Tryout.save_drafts(edit self) {
-  // Every draft becomes a score, and no other score changes.
+pub fn Tryout.save_pending(edit self) {
+  // Every pending score comes to count, and no other score changes.
   claim @players.size == old @players.size and every at, player in old @players {
-    @players[at].drafts.is_empty() and every id: Int {
+    @players[at].pending.is_empty() and every id: Int {
       @players[at].scores.get(id)
-        == if player.drafts.has(id) { player.drafts.get(id) } else { player.scores.get(id) }
+        == if player.pending.has(id) { player.pending.get(id) } else { player.scores.get(id) }
     }
   }
 
   claim keeps_printed(old self, self)
 
-  for edit player in @players { player.save_drafts() }
+  for edit player in @players { player.save_pending() }
 }
 
-fn Player.save_drafts(edit self) {
-  claim every id, _ in @scores { (old @scores).has(id) or (old @drafts).has(id) }
+fn Player.save_pending(edit self) {
+  claim every id, _ in @scores { (old @scores).has(id) or (old @pending).has(id) }
 
-  for id, score in @drafts { @scores[id] = score }
+  for id, score in @pending { @scores[id] = score }
 
-  if @printed_for is some(id) and @drafts.has(id) { @printed_for = none }
-  @drafts.clear()
+  if @printed_for is some(id) and @pending.has(id) { @printed_for = none }
+  @pending.clear()
 }
