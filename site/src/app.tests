@@ -2,11 +2,38 @@ import test_tabs { BrowserTab, css, in_row, open_tab }
 import ./rules/helpers { with_sheet }
 import ./rules/tryout { Tryout }
 import ./views/pages {
-  card, choose, findings, go_to, open_with, rated, saved, skills_tryout, small_tryout,
-  three_children,
+  card, choose, choose_for, columns, findings, go_to, open_with, paste, rated, saved, skills_tryout,
+  small_tryout, three_children,
 }
 
 with test_tabs
+
+test "the example in README.md gives the board that's shown there" {
+  tab = open_tab("/")
+  paste(tab, """
+    Name,Age,Goalkeeper,Gail,Stan
+    Ann,10,,9,7
+    Bo,10,,,5.5
+    Cy,10,,7.2,
+    Di,10,yes,6,4
+    Ed,10,yes,4,2
+    Flo,10,,,
+    """)
+  tab.click("Import")
+  choose_for(tab, "Team 1", "Edit name and limits")
+  tab.type("Roster size", "3")
+  tab.click("Save")
+  tab.click("Add team")
+  tab.type("Name", "Team 2")
+  tab.click("Save")
+
+  expect columns(tab) == ["Ann Bo Di", "Cy Ed", "Flo"]
+  expect rated(tab) == ["Ann 8.0", "Bo 6.5", "Di 5.0", "Cy 6.2", "Ed 3.0", "Flo –"]
+  expect tab.texts(css(".player:has(.doubt) .name")) == ["Bo", "Cy", "Flo"]
+  expect tab.texts(css(".tier .doubt")) == ["Close call", "Close call", "No scores"]
+  go_to(tab, "Second look")
+  expect tab.texts(css(".assignment h3")) == ["Gail 2 children", "Stan 1 child"]
+}
 
 test "every screen fits a phone" {
   tab = open_tab("/")
