@@ -1,5 +1,5 @@
 import test_tabs { BrowserTab, css, role }
-import ./pages { columns, enter, go_to, open_with, small_tryout }
+import ./pages { choose_for, columns, enter, go_to, open_with, small_tryout }
 
 with test_tabs
 
@@ -59,12 +59,10 @@ test "evaluators can be added, renamed, stood down and removed" {
   tab.type("Name", "Vic")
   tab.click("Save")
 
-  tab.click("Options for Una")
-  tab.click("Rename")
+  choose_for(tab, "Una", "Rename")
   tab.type("Name", "Uma")
   tab.click("Save")
-  tab.click("Options for Stan")
-  tab.click("Remove, with their scores")
+  choose_for(tab, "Stan", "Remove, with their scores")
   tab.click("Options for Uma")
   tab.click(role(:menuitemcheckbox))
   expect tab.texts(css(".circle .who")) == ["Gail Saw 5", "Uma Saw 1 · Unavailable", "Vic Saw 0"]
